@@ -1,0 +1,80 @@
+// What the user brings: stops, vehicles and the travel times between places.
+
+// The search adds up a few times or loads at once, and nine of these still fit in an Int.
+pub const max_amount = 1_000_000_000_000_000_000
+
+// A moment or a length of time, in one unit of the user's choice.
+pub type Time = Int where 0 <= it <= max_amount
+pub type Load = Int where 0 <= it <= max_amount
+
+// A row and column of the travel times.
+pub type Place = Size
+
+pub const depot: Place = 0
+
+// Both ends are included.
+pub data Window { opens: Time = 0, closes: Time = max_amount } where opens <= closes
+
+// The id is the user's own. Service has to start within the window, but may end after it.
+pub data Stop {
+  id: Int,
+  place: Place,
+  load: Load = 0,
+  service: Time = 0,
+  window: Window = Window {},
+}
+
+// A vehicle leaves the depot and is back there within its shift.
+pub data Vehicle { capacity: Load, shift: Window = Window {} }
+
+pub type InputError = no_depot | wrong_number_of_times(Place) | nonzero_time_to_itself(Place)
+
+InputError is Shown {
+  fn text(self) -> Text {
+    match self {
+      :no_depot => "the travel times need a row for the depot"
+      :wrong_number_of_times(place) => "place {place} needs one travel time for each place"
+      :nonzero_time_to_itself(place) => "the travel time from place {place} to itself isn't 0"
+    }
+  }
+}
+
+// The times may differ by direction, and a detour may be quicker than the direct way.
+pub type TravelTimes { rows: List<List<Time>> }
+  claim every row in @rows { row.size == @rows.size }
+  claim @rows.size > 0 and @rows[depot][depot] == 0
+
+// rows[from][to] is the time from one place to another.
+pub fn TravelTimes.new(take rows: List<List<Time>>) -> TravelTimes fails InputError {
+  spec given = old rows
+
+  claim succeeds
+    == (given.size > 0 and every at, row in given { row.size == given.size and row[at] == 0 })
+  claim if succeeds { result.rows == given }
+
+  if rows.is_empty() { fail :no_depot }
+  for place, row in rows {
+    if row.size != rows.size { fail :wrong_number_of_times(place) }
+
+    // Some tools put a huge number here, which would silently keep stops at one place apart.
+    if row[place] != 0 { fail :nonzero_time_to_itself(place) }
+  }
+
+  TravelTimes { rows }
+}
+
+pub fn TravelTimes.place_count(self) -> Size { @rows.size }
+
+pub fn TravelTimes.between(self, from: Place, to: Place) -> Time {
+  claim result == @time(from, to)
+
+  @rows[from][to]
+}
+
+// What claims say for `between`, since they need a value for any two numbers.
+pub spec fn TravelTimes.time(self, from: Int, to: Int) -> Int {
+  claim result >= 0
+  claim if from == depot and to == depot { result == 0 }
+
+  if 0 <= from < @rows.size and 0 <= to < @rows[from].size { @rows[from][to] } else { 0 }
+}
