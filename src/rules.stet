@@ -1,0 +1,44 @@
+// What it means for a vehicle to be able to serve some stops in order. Only claims use these
+// definitions, and they share nothing with the shortcuts that the search takes.
+import ./problem { Stop, TravelTimes, Vehicle, depot }
+
+// Whether a vehicle that's ready to leave the depot at `ready` can make this round trip.
+pub spec fn can_serve(times: TravelTimes, vehicle: Vehicle, ready: Int, stops: [Stop]) -> Bool {
+  load_of(stops) <= vehicle.capacity
+    and meets_windows(times, ready, stops)
+    and done_at(times, ready, stops) + times.time(last_place(stops), depot) <= vehicle.shift.closes
+}
+
+pub spec fn load_of(stops: [Stop]) -> Int { stops.sum(stop => stop.load) }
+
+pub spec fn meets_windows(times: TravelTimes, ready: Int, stops: [Stop]) -> Bool {
+  last = stops.last() else return true
+  meets_windows(times, ready, stops[..stops.size - 1])
+    and done_at(times, ready, stops) - last.service <= last.window.closes
+}
+
+// When the last service ends, if each starts as early as it can.
+pub spec fn done_at(times: TravelTimes, ready: Int, stops: [Stop]) -> Int {
+  claim result >= ready
+
+  last = stops.last() else return ready
+  earlier = stops[..stops.size - 1]
+  arrival = done_at(times, ready, earlier) + times.time(last_place(earlier), last.place)
+  max(arrival, last.window.opens) + last.service
+}
+
+pub spec fn round_trip_travel(times: TravelTimes, stops: [Stop]) -> Int {
+  outward_travel(times, stops) + times.time(last_place(stops), depot)
+}
+
+pub spec fn outward_travel(times: TravelTimes, stops: [Stop]) -> Int {
+  claim result >= 0
+
+  last = stops.last() else return 0
+  earlier = stops[..stops.size - 1]
+  outward_travel(times, earlier) + times.time(last_place(earlier), last.place)
+}
+
+pub spec fn last_place(stops: [Stop]) -> Int {
+  if stops.size == 0 { depot } else { stops[stops.size - 1].place }
+}

@@ -1,0 +1,121 @@
+// A round trip with its times, as the user gets it.
+import ./problem { Stop, Time, TravelTimes, Vehicle, depot }
+import ./rules {
+  can_serve, done_at, last_place, load_of, meets_windows, outward_travel, round_trip_travel,
+}
+
+// A vehicle that arrives early waits until `start`, and it drives on at `end`.
+pub data Visit { stop: Stop, arrival: Time, start: Time, end: Time }
+
+// `travel` is the time spent driving, without waiting and service.
+pub data Tour { departure: Time, visits: List<Visit>, back_at: Time, load: Int, travel: Int }
+
+pub fn Tour.is_idle(self) -> Bool { @visits.is_empty() }
+
+// Starts each service as early as it can be. The vehicle leaves just in time for the first, since
+// it can still be sent elsewhere while it's at the depot.
+internal fn timed(times: TravelTimes, ready: Time, stops: [Stop]) -> Tour {
+  claim result.is_timing_of(times, ready, stops)
+
+  var departure = ready
+  if stops.first() is some(first) {
+    departure = max(ready, first.window.opens - times.between(depot, first.place))
+  }
+
+  var visits = List<Visit>(), place = depot, clock = departure, load = 0, travel = 0
+  for at, stop in stops {
+    invariant visits.size == at and place == last_place(stops[..at])
+    invariant clock == if at == 0 { departure } else { visits[at - 1].end }
+    invariant load == load_of(stops[..at]) and travel == outward_travel(times, stops[..at])
+    invariant every i in 0..at { visits[i].stop == stops[i] }
+    invariant every i in 0..at { visits[i].end == done_at(times, ready, stops[..i + 1]) }
+    invariant every i in 0..at {
+      visits[i].follows(
+        times,
+        last_place(stops[..i]),
+        if i == 0 { departure } else { visits[i - 1].end },
+      )
+    }
+
+    leg = times.between(place, stop.place)
+    start = max(clock + leg, stop.window.opens)
+    visits.push(Visit { stop, arrival: clock + leg, start, end: start + stop.service })
+    place = stop.place
+    clock = start + stop.service
+    load += stop.load
+    travel += leg
+  }
+
+  way_back = times.between(place, depot)
+  Tour { departure, visits, back_at: clock + way_back, load, travel: travel + way_back }
+}
+
+pub spec fn Tour.stops(self) -> [Stop] { @visits.map(visit => visit.stop) }
+
+// Leg n is the drive to visit n, and the last leg is the drive back to the depot.
+pub spec fn Tour.leg_start(self, leg: Int) -> Int {
+  if 0 < leg <= @visits.size { @visits[leg - 1].end } else { @departure }
+}
+
+pub spec fn Tour.keeps_limits(self, vehicle: Vehicle) -> Bool {
+  load_of(@stops()) <= vehicle.capacity
+    and vehicle.shift.opens <= @departure
+    and @back_at <= vehicle.shift.closes
+    and every visit in @visits {
+      visit.stop.window.opens <= visit.start <= visit.stop.window.closes
+    }
+}
+
+// The times allow for all travel, waiting and service, and the totals are right.
+pub spec fn Tour.adds_up(self, times: TravelTimes) -> Bool {
+  @load == load_of(@stops())
+    and @travel == round_trip_travel(times, @stops())
+    and @back_at == @leg_start(@visits.size) + times.time(last_place(@stops()), depot)
+    and every leg, visit in @visits {
+      visit.follows(times, last_place(@stops()[..leg]), @leg_start(leg))
+    }
+}
+
+spec fn Visit.follows(self, times: TravelTimes, from: Int, left_at: Int) -> Bool {
+  @arrival == left_at + times.time(from, @stop.place)
+    and @start == max(@arrival, @stop.window.opens)
+    and @end == @start + @stop.service
+}
+
+internal spec fn Tour.is_timing_of(self, times: TravelTimes, ready: Int, stops: [Stop]) -> Bool {
+  @stops() == stops
+    and @visits.size == stops.size
+    and @departure == departure_for(times, ready, stops)
+    and @adds_up(times)
+    and every at, visit in @visits { visit.end == done_at(times, ready, stops[..at + 1]) }
+}
+
+internal spec fn departure_for(times: TravelTimes, ready: Int, stops: [Stop]) -> Int {
+  first = stops.first() else return ready
+  max(ready, first.window.opens - times.time(depot, first.place))
+}
+
+internal proof fn timing_keeps_limits(
+  times: TravelTimes,
+  vehicle: Vehicle,
+  ready: Int,
+  stops: [Stop],
+  tour: Tour,
+) {
+  require tour.is_timing_of(times, ready, stops)
+  require ready >= vehicle.shift.opens, can_serve(times, vehicle, ready, stops)
+  claim tour.keeps_limits(vehicle)
+
+  prove every at, visit in tour.visits { visit.start <= visit.stop.window.closes } by {
+    earlier_windows_are_met(times, ready, stops, at + 1)
+  }
+}
+
+proof fn earlier_windows_are_met(times: TravelTimes, ready: Int, stops: [Stop], count: Int) {
+  require 0 <= count <= stops.size, meets_windows(times, ready, stops)
+  claim meets_windows(times, ready, stops[..count])
+
+  if count < stops.size {
+    earlier_windows_are_met(times, ready, stops[..stops.size - 1], count)
+  }
+}
