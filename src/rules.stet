@@ -9,6 +9,18 @@ pub spec fn can_serve(times: TravelTimes, vehicle: Vehicle, ready: Int, stops: [
     and done_at(times, ready, stops) + times.time(last_place(stops), depot) <= vehicle.shift.closes
 }
 
+// Whether `answer` is the trip's travel if the vehicle can make it, and none if it can't.
+pub spec fn is_travel_if_served(
+  answer: Int?,
+  times: TravelTimes,
+  vehicle: Vehicle,
+  ready: Int,
+  stops: [Stop],
+) -> Bool {
+  travel = answer else return not can_serve(times, vehicle, ready, stops)
+  can_serve(times, vehicle, ready, stops) and travel == round_trip_travel(times, stops)
+}
+
 pub spec fn load_of(stops: [Stop]) -> Int { stops.sum(stop => stop.load) }
 
 pub spec fn meets_windows(times: TravelTimes, ready: Int, stops: [Stop]) -> Bool {

@@ -1,0 +1,68 @@
+// Random problems, and a slow, plain model of a round trip to compare the package with.
+import random
+import ./problem { Stop, Time, TravelTimes, Vehicle, Window, max_amount }
+
+pub data Sample { rows: List<List<Time>>, stops: List<Stop>, fleet: List<Vehicle> }
+
+pub fn Sample.times(self) -> TravelTimes { TravelTimes(@rows) }
+
+// Draws amounts in a few coarse units, so that ties and exact fits are common. One seed in four has
+// units so large that amounts reach the greatest that's allowed.
+pub type Dice { rng: random.Rng, unit: Int }
+
+const day = 40
+
+pub fn Dice.new(seed: u32) -> Dice {
+  Dice { rng: random.new(seed), unit: if seed % 4 == 3 { max_amount / day } else { 1 } }
+}
+
+pub fn Dice.below(edit self, limit: Int) -> Int { @rng.below(limit) }
+
+pub fn Dice.amount(edit self, usual_limit: Int) -> Time {
+  @unit * if @below(30) == 0 { day } else { @below(usual_limit + 1) }
+}
+
+fn Dice.window(edit self) -> Window {
+  if @below(3) == 0 { return Window {} }
+  (a, b) = (@amount(day / 2), @amount(day))
+  Window { opens: min(a, b), closes: max(a, b) }
+}
+
+pub fn Dice.stop(edit self, id: Int, place_count: Size) -> Stop {
+  Stop { id, place: @below(place_count), load: @amount(4), service: @amount(2), window: @window() }
+}
+
+// The travel times are neither symmetric nor shortest, and the vehicles all differ.
+pub fn Dice.sample(edit self) -> Sample {
+  place_count = 1 + @below(9)
+  var sample = Sample { rows: List.filled(place_count, []), stops: [], fleet: [] }
+  for from in 0..place_count {
+    for to in 0..place_count {
+      sample.rows[from].push(if from == to { 0 } else { @amount(9) })
+    }
+  }
+
+  for id in 0..@below(16) { sample.stops.push(@stop(id, place_count)) }
+  for _ in 0..@below(5) {
+    sample.fleet.push(Vehicle { capacity: @amount(16), shift: @window() })
+  }
+
+  sample
+}
+
+// Drives the trip one stop at a time. Returns its travel, or none if it breaks a limit.
+pub fn Sample.drive(self, vehicle: Vehicle, ready: Int, stops: [Stop]) -> Int? {
+  var clock = ready, place = 0, load = 0, travel = 0
+  for stop in stops {
+    travel += @rows[place][stop.place]
+    clock += @rows[place][stop.place]
+    if clock < stop.window.opens { clock = stop.window.opens }
+    load += stop.load
+    if clock > stop.window.closes or load > vehicle.capacity { return none }
+    clock += stop.service
+    place = stop.place
+  }
+
+  if clock + @rows[place][0] > vehicle.shift.closes { return none }
+  travel + @rows[place][0]
+}
