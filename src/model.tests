@@ -66,3 +66,10 @@ pub fn Sample.drive(self, vehicle: Vehicle, ready: Int, stops: [Stop]) -> Int? {
   if clock + @rows[place][0] > vehicle.shift.closes { return none }
   travel + @rows[place][0]
 }
+
+// Places along one road, a unit of time apart, with the depot at its end.
+pub fn road(place_count: Size) -> TravelTimes {
+  TravelTimes(
+    List.filled_by(place_count, from => List.filled_by(place_count, to => Time((from - to).abs())))
+  )
+}

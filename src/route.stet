@@ -1,0 +1,134 @@
+// One vehicle's stops while they're being planned, with a summary of each head and tail.
+import ./problem { Stop, Time, TravelTimes, Vehicle }
+import ./rules { can_serve, is_travel_if_served, round_trip_travel }
+import ./summary { Head, Tail, joined_travel }
+
+pub type Route {
+  pub readonly vehicle: Vehicle,
+  pub readonly ready: Time,
+  pub readonly stops: List<Stop>,
+  pub readonly travel: Int,
+  pub readonly heads: List<Head>,  // heads[n] is of stops[..n].
+  pub readonly tails: List<Tail>,  // tails[n] is of stops[n..].
+}
+  claim @heads.size == @stops.size + 1 and @tails.size == @stops.size + 1 and @travel >= 0
+
+pub fn Route.new(
+  times: TravelTimes,
+  vehicle: Vehicle,
+  ready: Time,
+  take stops: List<Stop>,
+) -> Route {
+  proved require can_serve(times, vehicle, ready, stops)
+  claim result.vehicle == vehicle and result.ready == ready and result.stops == old stops
+  claim result.is_valid(times)
+
+  var head = Head.empty(ready), heads: List<Head> = [head]
+  for at, stop in stops {
+    invariant heads.size == at + 1 and head.is_exact(times, ready) and head.stops == stops[..at]
+    invariant every n, each in heads { each.is_exact(times, ready) and each.stops == stops[..n] }
+
+    head = head.followed_by(times, stop)
+    heads.push(head)
+  }
+
+  var tails = List.filled(stops.size + 1, Tail.empty())
+  for at, stop in reverse stops {
+    invariant tails.size == stops.size + 1
+    invariant every n in at..tails.size {
+      tails[n].is_exact(times) and tails[n].stops == stops[n..]
+    }
+
+    tails[at] = tails[at + 1].preceded_by(times, stop)
+  }
+
+  travel = head.travel + times.between(head.place, problem.depot)
+  Route { vehicle, ready, stops, travel, heads, tails }
+}
+
+pub fn Route.idle(times: TravelTimes, vehicle: Vehicle) -> Route {
+  claim result.is_valid(times) and result.stops.is_empty()
+  claim result.vehicle == vehicle and result.ready == vehicle.shift.opens
+
+  Route(times, vehicle, vehicle.shift.opens, [])
+}
+
+pub fn Route.set_stops(edit self, times: TravelTimes, take stops: List<Stop>) {
+  proved require can_serve(times, @vehicle, @ready, stops)
+  claim @stops == old stops and @can_replace(times, old self)
+
+  self = Route(times, @vehicle, @ready, stops)
+}
+
+// Returns the travel with `stop` in place of stops[from..to], or none if that breaks a limit.
+pub inline fn Route.travel_with_stop(
+  self,
+  times: TravelTimes,
+  from: Size,
+  to: Size,
+  stop: Stop,
+) -> Int? {
+  proved require @is_valid(times) and from <= to <= @stops.size
+  claim is_travel_if_served(result, times, @vehicle, @ready, @stops[..from] + [stop] + @stops[to..])
+
+  joined_travel(times, @vehicle, @heads[from].followed_by(times, stop), @tails[to])
+}
+
+// Returns the travel with other.stops[other_cut..] in place of stops[cut..], or none if that breaks
+// a limit.
+pub inline fn Route.travel_with_tail(
+  self,
+  times: TravelTimes,
+  cut: Size,
+  other: Route,
+  other_cut: Size,
+) -> Int? {
+  proved require @is_valid(times) and other.is_valid(times)
+  proved require cut <= @stops.size and other_cut <= other.stops.size
+  claim is_travel_if_served(
+    result,
+    times,
+    @vehicle,
+    @ready,
+    @stops[..cut] + other.stops[other_cut..],
+  )
+
+  joined_travel(times, @vehicle, @heads[cut], other.tails[other_cut])
+}
+
+pub fn Route.has_room_for(self, stop: Stop) -> Bool {
+  @tails[0].load + stop.load <= @vehicle.capacity
+}
+
+pub spec fn Route.is_valid(self, times: TravelTimes) -> Bool {
+  can_serve(times, @vehicle, @ready, @stops)
+    and @travel == round_trip_travel(times, @stops)
+    and @has_exact_summaries(times)
+}
+
+spec fn Route.has_exact_summaries(self, times: TravelTimes) -> Bool {
+  opaque
+  every n in 0..@stops.size + 1 {
+    @heads[n].is_exact(times, @ready)
+      and @heads[n].stops == @stops[..n]
+      and @tails[n].is_exact(times)
+      and @tails[n].stops == @stops[n..]
+  }
+}
+
+pub spec fn Route.can_replace(self, times: TravelTimes, earlier: Route) -> Bool {
+  @is_valid(times) and @vehicle == earlier.vehicle and @ready == earlier.ready
+}
+
+pub spec fn are_valid(times: TravelTimes, routes: [Route]) -> Bool {
+  every route in routes { route.is_valid(times) }
+}
+
+pub spec fn can_replace_all(times: TravelTimes, routes: [Route], earlier: [Route]) -> Bool {
+  routes.size == earlier.size
+    and every at, route in routes { route.can_replace(times, earlier[at]) }
+}
+
+pub spec fn count_in(routes: [Route], stop: Stop) -> Int {
+  routes.sum(route => route.stops.count_of(stop))
+}
