@@ -73,3 +73,7 @@ pub fn road(place_count: Size) -> TravelTimes {
     List.filled_by(place_count, from => List.filled_by(place_count, to => Time((from - to).abs())))
   )
 }
+
+pub fn stop_at(place: Size) -> Stop { Stop { id: place, place, load: 1 } }
+
+pub fn ids(stops: [Stop]) -> List<Int> { stops.map(stop => stop.id) }

@@ -54,3 +54,9 @@ pub spec fn outward_travel(times: TravelTimes, stops: [Stop]) -> Int {
 pub spec fn last_place(stops: [Stop]) -> Int {
   if stops.size == 0 { depot } else { stops[stops.size - 1].place }
 }
+
+pub spec fn inserted(stops: [Stop], at: Int, stop: Stop) -> [Stop] {
+  require 0 <= at <= stops.size
+
+  stops[..at] + [stop] + stops[at..]
+}

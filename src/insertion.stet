@@ -1,0 +1,153 @@
+// Puts stops into routes where they add the least travel.
+import ./problem { Stop, TravelTimes }
+import ./route { Route, are_valid, can_replace_all, count_in }
+import ./rules { can_serve, inserted, round_trip_travel }
+
+// Somewhere a stop fits in a route: it would become stop number `at`.
+pub data Gap { at: Size, extra_travel: Int }
+
+pub fn cheapest_gap(times: TravelTimes, route: Route, stop: Stop) -> Gap? {
+  proved require route.is_valid(times)
+  claim if result is some(gap) {
+    gap.fits(times, route, stop)
+  } else {
+    has_no_gap(times, route, stop)
+  }
+
+  if not route.has_room_for(stop) { return none }
+  var best: Gap? = none
+  for at in 0..route.stops.size + 1 {
+    invariant if best is some(gap) {
+      gap.fits(times, route, stop)
+    } else {
+      every tried in 0..at { not fits_at(times, route, tried, stop) }
+    }
+
+    travel = route.travel_with_stop(times, at, at, stop) else continue
+    extra_travel = travel - route.travel
+    if best is some(gap) and gap.extra_travel <= extra_travel { continue }
+    best = Gap { at, extra_travel }
+  }
+
+  best
+}
+
+data Choice { vehicle: Size, gap: Gap }
+
+fn cheapest_choice(times: TravelTimes, routes: [Route], stop: Stop) -> Choice? {
+  proved require are_valid(times, routes)
+  claim if result is some(choice) {
+    choice.vehicle < routes.size and choice.gap.fits(times, routes[choice.vehicle], stop)
+  } else {
+    fits_nowhere(times, routes, stop)
+  }
+
+  var best: Choice? = none
+  for vehicle, route in routes {
+    invariant if best is some(choice) {
+      choice.vehicle < routes.size and choice.gap.fits(times, routes[choice.vehicle], stop)
+    } else {
+      every tried in 0..vehicle { has_no_gap(times, routes[tried], stop) }
+    }
+
+    gap = cheapest_gap(times, route, stop) else continue
+    if best is some(choice) and choice.gap.extra_travel <= gap.extra_travel { continue }
+    best = Choice { vehicle, gap }
+  }
+
+  best
+}
+
+// Returns the vehicle that takes the stop, or none if it fits nowhere.
+pub fn insert_one(times: TravelTimes, edit routes: List<Route>, stop: Stop) -> Size? {
+  proved require are_valid(times, routes)
+  claim can_replace_all(times, routes, old routes)
+  claim if result is none { routes == old routes and fits_nowhere(times, routes, stop) }
+  claim if result is not none {
+    every other: Stop {
+      count_in(routes, other) == count_in(old routes, other) + Int(other == stop)
+    }
+  }
+
+  Choice { vehicle, gap } = try cheapest_choice(times, routes, stop)
+  stops = routes[vehicle].stops
+  routes[vehicle].set_stops(times, stops[..gap.at] + [stop] + stops[gap.at..])
+  vehicle
+}
+
+// Inserts the cheapest stops first, and returns those that fit nowhere. A stop that didn't fit is
+// tried again after the others, since the way through one of them may be quicker.
+pub fn insert_all(times: TravelTimes, edit routes: List<Route>, stops: [Stop]) -> List<Stop> {
+  proved require are_valid(times, routes)
+  claim can_replace_all(times, routes, old routes)
+  claim every stop in result { fits_nowhere(times, routes, stop) }
+  claim every stop: Stop {
+    count_in(routes, stop) + result.count_of(stop)
+      == count_in(old routes, stop) + stops.count_of(stop)
+  }
+
+  var waiting = copy stops
+  loop {
+    invariant can_replace_all(times, routes, old routes)
+    invariant every stop: Stop {
+      count_in(routes, stop) + waiting.count_of(stop)
+        == count_in(old routes, stop) + stops.count_of(stop)
+    }
+
+    candidates = take_candidates(times, routes, edit waiting)
+    if candidates.is_empty() { return waiting }
+    for at, candidate in candidates {
+      invariant can_replace_all(times, routes, old routes)
+      invariant every stop: Stop {
+        count_in(routes, stop) + waiting.count_of(stop) + candidates[at..].count_of(stop)
+          == count_in(old routes, stop) + stops.count_of(stop)
+      }
+
+      if insert_one(times, edit routes, candidate) is none { waiting.push(candidate) }
+    }
+  }
+}
+
+// Removes the stops that would each fit by themselves, and returns them, cheapest first.
+fn take_candidates(times: TravelTimes, routes: [Route], edit waiting: List<Stop>) -> List<Stop> {
+  proved require are_valid(times, routes)
+  claim every stop in waiting { fits_nowhere(times, routes, stop) }
+  claim every stop: Stop {
+    waiting.count_of(stop) + result.count_of(stop) == (old waiting).count_of(stop)
+  }
+
+  var priced = List<(Int, Stop)>(), left = List<Stop>()
+  for at, stop in waiting {
+    invariant every each in left { fits_nowhere(times, routes, each) }
+    invariant every each: Stop {
+      left.count_of(each) + priced.count(pair => pair.1 == each) == waiting[..at].count_of(each)
+    }
+
+    match cheapest_choice(times, routes, stop) {
+      some(choice) => priced.push((choice.gap.extra_travel, stop))
+      none => left.push(stop)
+    }
+  }
+
+  waiting = left
+  priced.sort_by(((extra_travel, _)) => extra_travel)
+  priced.map(((_, stop)) => stop)
+}
+
+pub spec fn fits_at(times: TravelTimes, route: Route, at: Int, stop: Stop) -> Bool {
+  0 <= at <= route.stops.size
+    and can_serve(times, route.vehicle, route.ready, inserted(route.stops, at, stop))
+}
+
+pub spec fn Gap.fits(self, times: TravelTimes, route: Route, stop: Stop) -> Bool {
+  fits_at(times, route, @at, stop)
+    and @extra_travel == round_trip_travel(times, inserted(route.stops, @at, stop)) - route.travel
+}
+
+pub spec fn has_no_gap(times: TravelTimes, route: Route, stop: Stop) -> Bool {
+  every at in 0..route.stops.size + 1 { not fits_at(times, route, at, stop) }
+}
+
+pub spec fn fits_nowhere(times: TravelTimes, routes: [Route], stop: Stop) -> Bool {
+  every route in routes { has_no_gap(times, route, stop) }
+}

@@ -1,0 +1,28 @@
+import ./model { ids, road, stop_at }
+import ./problem { Vehicle, Window }
+
+test "a stop goes to the route that it lengthens least" {
+  times = road(6)
+  van = Vehicle { capacity: 9 }
+  var routes: List<Route> = [
+    Route(times, van, 0, [stop_at(1)]),
+    Route(times, van, 0, [stop_at(2), stop_at(5)]),
+  ]
+  expect insert_one(times, edit routes, stop_at(3)) == 1
+  expect ids(routes[1].stops) == [2, 3, 5]
+}
+
+test "when there isn't room for all, the cheapest stops get it" {
+  times = road(6)
+  var routes: List<Route> = [Route.idle(times, Vehicle { capacity: 2 })]
+  expect ids(insert_all(times, edit routes, [stop_at(5), stop_at(1), stop_at(2)])) == [5]
+}
+
+test "a stop that can only be reached through another is inserted after it" {
+  times = TravelTimes([[0, 99, 1], [1, 0, 99], [1, 1, 0]])
+  var routes: List<Route> = [
+    Route.idle(times, Vehicle { capacity: 9, shift: Window { closes: 3 } }),
+  ]
+  expect insert_all(times, edit routes, [stop_at(1), stop_at(2)]).is_empty()
+  expect ids(routes[0].stops) == [2, 1]
+}
