@@ -27,7 +27,12 @@ pub data Stop {
 // A vehicle leaves the depot and is back there within its shift.
 pub data Vehicle { capacity: Load, shift: Window = Window {} }
 
-pub type InputError = no_depot | wrong_number_of_times(Place) | nonzero_time_to_itself(Place)
+pub type InputError =
+  | no_depot
+  | wrong_number_of_times(Place)
+  | nonzero_time_to_itself(Place)
+  | unknown_place(Stop)
+  | repeated_id(Int)
 
 InputError is Shown {
   fn text(self) -> Text {
@@ -35,6 +40,8 @@ InputError is Shown {
       :no_depot => "the travel times need a row for the depot"
       :wrong_number_of_times(place) => "place {place} needs one travel time for each place"
       :nonzero_time_to_itself(place) => "the travel time from place {place} to itself isn't 0"
+      :unknown_place(stop) => "stop {stop.id} is at place {stop.place}, which has no travel times"
+      :repeated_id(id) => "two stops have the id {id}"
     }
   }
 }
@@ -77,4 +84,26 @@ pub spec fn TravelTimes.time(self, from: Int, to: Int) -> Int {
   claim if from == depot and to == depot { result == 0 }
 
   if 0 <= from < @rows.size and 0 <= to < @rows[from].size { @rows[from][to] } else { 0 }
+}
+
+pub fn check_stops(times: TravelTimes, stops: [Stop]) fails InputError {
+  claim succeeds == are_well_formed(times, stops)
+
+  var ids = Set<Int>()
+  for at, stop in stops {
+    invariant are_well_formed(times, stops[..at])
+    invariant every id: Int {
+      ids.has(id) == any earlier in stops[..at] { earlier.id == id }
+    }
+
+    if stop.place >= times.place_count() { fail :unknown_place(stop) }
+    if ids.has(stop.id) { fail :repeated_id(stop.id) }
+    ids.add(stop.id)
+  }
+}
+
+pub spec fn are_well_formed(times: TravelTimes, stops: [Stop]) -> Bool {
+  every at, stop in stops {
+    stop.place < times.place_count() and every earlier in 0..at { stops[earlier].id != stop.id }
+  }
 }

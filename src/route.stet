@@ -53,6 +53,13 @@ pub fn Route.idle(times: TravelTimes, vehicle: Vehicle) -> Route {
   Route(times, vehicle, vehicle.shift.opens, [])
 }
 
+pub fn all_idle(times: TravelTimes, fleet: [Vehicle]) -> List<Route> {
+  claim are_for(times, result, fleet) and every route in result { route.stops.is_empty() }
+  claim every stop: Stop { count_in(result, stop) == 0 }
+
+  fleet.map(vehicle => Route.idle(times, vehicle))
+}
+
 pub fn Route.set_stops(edit self, times: TravelTimes, take stops: List<Stop>) {
   proved require can_serve(times, @vehicle, @ready, stops)
   claim @stops == old stops and @can_replace(times, old self)
@@ -122,6 +129,13 @@ pub spec fn Route.can_replace(self, times: TravelTimes, earlier: Route) -> Bool 
 
 pub spec fn are_valid(times: TravelTimes, routes: [Route]) -> Bool {
   every route in routes { route.is_valid(times) }
+}
+
+// There's a valid route for each vehicle, from the start of its shift.
+pub spec fn are_for(times: TravelTimes, routes: [Route], fleet: [Vehicle]) -> Bool {
+  routes.size == fleet.size and every at, route in routes {
+    route.is_valid(times) and route.vehicle == fleet[at] and route.ready == fleet[at].shift.opens
+  }
 }
 
 pub spec fn can_replace_all(times: TravelTimes, routes: [Route], earlier: [Route]) -> Bool {

@@ -12,9 +12,15 @@ pub data Tour { departure: Time, visits: List<Visit>, back_at: Time, load: Int, 
 
 pub fn Tour.is_idle(self) -> Bool { @visits.is_empty() }
 
+pub fn Tour.stops(self) -> List<Stop> {
+  claim result == @visited()
+
+  @visits.map(visit => visit.stop)
+}
+
 // Starts each service as early as it can be. The vehicle leaves just in time for the first, since
 // it can still be sent elsewhere while it's at the depot.
-internal fn timed(times: TravelTimes, ready: Time, stops: [Stop]) -> Tour {
+pub fn timed(times: TravelTimes, ready: Time, stops: [Stop]) -> Tour {
   claim result.is_timing_of(times, ready, stops)
 
   var departure = ready
@@ -50,7 +56,7 @@ internal fn timed(times: TravelTimes, ready: Time, stops: [Stop]) -> Tour {
   Tour { departure, visits, back_at: clock + way_back, load, travel: travel + way_back }
 }
 
-pub spec fn Tour.stops(self) -> [Stop] { @visits.map(visit => visit.stop) }
+pub spec fn Tour.visited(self) -> [Stop] { @visits.map(visit => visit.stop) }
 
 // Leg n is the drive to visit n, and the last leg is the drive back to the depot.
 pub spec fn Tour.leg_start(self, leg: Int) -> Int {
@@ -58,7 +64,7 @@ pub spec fn Tour.leg_start(self, leg: Int) -> Int {
 }
 
 pub spec fn Tour.keeps_limits(self, vehicle: Vehicle) -> Bool {
-  load_of(@stops()) <= vehicle.capacity
+  load_of(@visited()) <= vehicle.capacity
     and vehicle.shift.opens <= @departure
     and @back_at <= vehicle.shift.closes
     and every visit in @visits {
@@ -68,11 +74,11 @@ pub spec fn Tour.keeps_limits(self, vehicle: Vehicle) -> Bool {
 
 // The times allow for all travel, waiting and service, and the totals are right.
 pub spec fn Tour.adds_up(self, times: TravelTimes) -> Bool {
-  @load == load_of(@stops())
-    and @travel == round_trip_travel(times, @stops())
-    and @back_at == @leg_start(@visits.size) + times.time(last_place(@stops()), depot)
+  @load == load_of(@visited())
+    and @travel == round_trip_travel(times, @visited())
+    and @back_at == @leg_start(@visits.size) + times.time(last_place(@visited()), depot)
     and every leg, visit in @visits {
-      visit.follows(times, last_place(@stops()[..leg]), @leg_start(leg))
+      visit.follows(times, last_place(@visited()[..leg]), @leg_start(leg))
     }
 }
 
@@ -82,20 +88,20 @@ spec fn Visit.follows(self, times: TravelTimes, from: Int, left_at: Int) -> Bool
     and @end == @start + @stop.service
 }
 
-internal spec fn Tour.is_timing_of(self, times: TravelTimes, ready: Int, stops: [Stop]) -> Bool {
-  @stops() == stops
+pub spec fn Tour.is_timing_of(self, times: TravelTimes, ready: Int, stops: [Stop]) -> Bool {
+  @visited() == stops
     and @visits.size == stops.size
     and @departure == departure_for(times, ready, stops)
     and @adds_up(times)
     and every at, visit in @visits { visit.end == done_at(times, ready, stops[..at + 1]) }
 }
 
-internal spec fn departure_for(times: TravelTimes, ready: Int, stops: [Stop]) -> Int {
+pub spec fn departure_for(times: TravelTimes, ready: Int, stops: [Stop]) -> Int {
   first = stops.first() else return ready
   max(ready, first.window.opens - times.time(depot, first.place))
 }
 
-internal proof fn timing_keeps_limits(
+pub proof fn timing_keeps_limits(
   times: TravelTimes,
   vehicle: Vehicle,
   ready: Int,

@@ -1,0 +1,19 @@
+// The stages of planning, in order.
+import ./insertion { fits_nowhere }
+import ./problem { Stop, TravelTimes, Vehicle }
+import ./route { Route, are_for, count_in }
+
+pub data Division { routes: List<Route>, unserved: List<Stop> }
+
+pub fn divide(times: TravelTimes, stops: [Stop], fleet: [Vehicle]) -> Division {
+  claim are_for(times, result.routes, fleet)
+  claim every stop in result.unserved { fits_nowhere(times, result.routes, stop) }
+  claim every stop: Stop {
+    count_in(result.routes, stop) + result.unserved.count_of(stop) == stops.count_of(stop)
+  }
+
+  var routes = route.all_idle(times, fleet)
+  var unserved = insertion.insert_all(times, edit routes, stops)
+  unserved.sort_by(stop => stop.id)
+  Division { routes, unserved }
+}
