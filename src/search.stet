@@ -2,6 +2,7 @@
 import ./insertion { fits_nowhere }
 import ./problem { Stop, TravelTimes, Vehicle }
 import ./route { Route, are_for, count_in }
+import ./savings
 
 pub data Division { routes: List<Route>, unserved: List<Stop> }
 
@@ -13,7 +14,8 @@ pub fn divide(times: TravelTimes, stops: [Stop], fleet: [Vehicle]) -> Division {
   }
 
   var routes = route.all_idle(times, fleet)
-  var unserved = insertion.insert_all(times, edit routes, stops)
+  left_over = savings.fill_routes(times, edit routes, stops)
+  var unserved = insertion.insert_all(times, edit routes, left_over)
   unserved.sort_by(stop => stop.id)
   Division { routes, unserved }
 }

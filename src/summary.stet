@@ -69,6 +69,19 @@ pub fn Tail.empty() -> Tail {
   }
 }
 
+pub fn Tail.of(times: TravelTimes, stops: [Stop]) -> Tail {
+  claim result.stops == stops and result.is_exact(times)
+
+  var tail = Tail.empty()
+  for at, stop in reverse stops {
+    invariant tail.stops == stops[at..] and tail.is_exact(times)
+
+    tail = tail.preceded_by(times, stop)
+  }
+
+  tail
+}
+
 pub inline fn Tail.preceded_by(self, times: TravelTimes, stop: Stop) -> Tail {
   claim result.stops == [stop] + @stops
   claim if @is_exact(times) { result.is_exact(times) }

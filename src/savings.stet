@@ -1,0 +1,221 @@
+// Builds the first routes by Clarke and Wright's savings method. Each stop starts as a trip of its
+// own, and trips are joined end to start, wherever that saves the most travel.
+import ./problem { Stop, TravelTimes, Vehicle, depot }
+import ./route { Route, are_valid, can_replace_all, count_in }
+import ./rules { can_serve }
+import ./summary { Head, Tail, joined_travel }
+
+// The travel that's saved by going straight from one stop to another, and not by the depot. Here
+// stops are named by their positions in the user's list.
+data Saving { amount: Int, from: u32, to: u32 }
+
+// A trip that has no vehicle yet. Its tail is the whole trip.
+data Trip { members: List<Size>, tail: Tail }
+
+// Gives trips to the idle routes, and returns the stops that are left over.
+//
+// Several trips may be built with the same large vehicle in mind. Those that don't get one are
+// taken apart, and the next round builds trips for the vehicles that remain.
+pub fn fill_routes(times: TravelTimes, edit routes: List<Route>, stops: [Stop]) -> List<Stop> {
+  proved require are_valid(times, routes)
+  claim can_replace_all(times, routes, old routes)
+  claim every stop: Stop {
+    count_in(routes, stop) + result.count_of(stop)
+      == count_in(old routes, stop) + stops.count_of(stop)
+  }
+
+  var savings = ranked_savings(times, stops)
+  var waiting = List.filled_by(stops.size, member => Size(member))
+  prove waiting.map(member => stops[member]) == stops
+  loop {
+    invariant can_replace_all(times, routes, old routes)
+    invariant every stop: Stop {
+      count_in(routes, stop) + count_among(stops, waiting, stop)
+        == count_in(old routes, stop) + stops.count_of(stop)
+    }
+
+    kinds = idle_kinds(routes)
+    var trips = joined_trips(times, stops, waiting, savings, kinds)
+    sort_by_need(times, stops, kinds, edit trips)
+    left = assign(times, stops, trips, edit routes)
+    if left.size >= waiting.size { return stops_of(stops, left) }
+    waiting = left
+    keep_savings_among(stops, waiting, edit savings)
+  }
+}
+
+// Lists the greatest savings first. It leaves out the pairs that their own windows rule out.
+fn ranked_savings(times: TravelTimes, stops: [Stop]) -> List<Saving> {
+  var savings = List<Saving>()
+  for from, first in stops {
+    way_back = times.between(first.place, depot)
+    for to, second in stops {
+      leg = times.between(first.place, second.place)
+      amount = way_back + times.between(depot, second.place) - leg
+      can_follow = first.window.opens + first.service + leg <= second.window.closes
+      if from != to and amount > 0 and can_follow {
+        savings.push(Saving { amount, from: u32(from), to: u32(to) })
+      }
+    }
+  }
+
+  savings.sort_by_int(saving => -saving.amount)
+  savings
+}
+
+fn keep_savings_among(stops: [Stop], waiting: [Size], edit savings: List<Saving>) {
+  var is_waiting = List.filled(stops.size, false)
+  for member in waiting { is_waiting[member] = true }
+  savings.retain(saving => is_waiting[saving.from] and is_waiting[saving.to])
+}
+
+// One of each kind of vehicle that has no stops yet.
+fn idle_kinds(routes: [Route]) -> List<Vehicle> {
+  var kinds = Set<Vehicle>()
+  for route in routes {
+    if route.stops.is_empty() { kinds.add(route.vehicle) }
+  }
+
+  kinds.keys()
+}
+
+fn joined_trips(
+  times: TravelTimes,
+  stops: [Stop],
+  waiting: [Size],
+  savings: [Saving],
+  kinds: [Vehicle],
+) -> List<Trip> {
+  claim every stop: Stop {
+    count_in_trips(stops, result, stop) == count_among(stops, waiting, stop)
+  }
+
+  var trips =
+    waiting.map(member => Trip { members: [member], tail: Tail.of(times, [stops[member]]) })
+
+  // For each stop, the trip that starts with it and the trip that ends with it.
+  var starting = List<Size?>.filled(stops.size, none)
+  for trip, member in waiting { starting[member] = trip }
+  var ending = copy starting
+
+  for saving in savings {
+    invariant every stop: Stop {
+      count_in_trips(stops, trips, stop) == count_among(stops, waiting, stop)
+    }
+
+    front = ending[saving.from] else continue
+    back = starting[saving.to] else continue
+    if front == back { continue }
+
+    var tail = trips[back].tail
+    for member in reverse trips[front].members { tail = tail.preceded_by(times, stops[member]) }
+    if not kinds.any(vehicle => can_make(times, vehicle, tail)) { continue }
+
+    moved = replace(edit trips[back].members, [])
+    trips[front].members.extend(moved)
+    trips[front].tail = tail
+    ending[saving.from] = none
+    starting[saving.to] = none
+    ending[moved[moved.size - 1]] = front
+  }
+
+  trips.retain(trip => not trip.members.is_empty())
+  trips
+}
+
+// A trip goes first if it has a stop that few kinds of vehicle can serve, since the others can
+// still be split among the rest. Ties go to the most stops, and then to the least travel.
+fn sort_by_need(times: TravelTimes, stops: [Stop], kinds: [Vehicle], edit trips: List<Trip>) {
+  claim every stop: Stop {
+    count_in_trips(stops, trips, stop) == count_in_trips(stops, old trips, stop)
+  }
+
+  choices =
+    stops.map(stop => kinds.count(vehicle => can_make(times, vehicle, Tail.of(times, [stop]))))
+  trips.sort_by(trip => {
+    var fewest = kinds.size
+    for member in trip.members { fewest = min(fewest, choices[member]) }
+    (fewest, -trip.members.size, trip.tail.travel)
+  })
+}
+
+// Gives each trip in turn a vehicle, and returns the members of those that get none.
+fn assign(
+  times: TravelTimes,
+  stops: [Stop],
+  trips: [Trip],
+  edit routes: List<Route>,
+) -> List<Size> {
+  proved require are_valid(times, routes)
+  claim can_replace_all(times, routes, old routes)
+  claim every stop: Stop {
+    count_in(routes, stop) + count_among(stops, result, stop)
+      == count_in(old routes, stop) + count_in_trips(stops, trips, stop)
+  }
+
+  var left = List<Size>()
+  for at, trip in trips {
+    invariant can_replace_all(times, routes, old routes)
+    invariant every stop: Stop {
+      count_in(routes, stop) + count_among(stops, left, stop)
+        == count_in(old routes, stop) + count_in_trips(stops, trips[..at], stop)
+    }
+
+    trip_stops = stops_of(stops, trip.members)
+    match smallest_idle_vehicle(times, routes, trip_stops) {
+      some(vehicle) => routes[vehicle].set_stops(times, trip_stops)
+      none => left.extend(trip.members)
+    }
+  }
+
+  left
+}
+
+// Of those that can make the trip, picks the least capacity, and then the shortest shift.
+fn smallest_idle_vehicle(times: TravelTimes, routes: [Route], stops: [Stop]) -> Size? {
+  proved require are_valid(times, routes)
+  claim if result is some(at) {
+    at < routes.size
+      and routes[at].stops.is_empty()
+      and can_serve(times, routes[at].vehicle, routes[at].ready, stops)
+  }
+
+  whole = Tail.of(times, stops)
+  var able = List<Size>()
+  for at, route in routes {
+    invariant every each in able {
+      each < routes.size
+        and routes[each].stops.is_empty()
+        and can_serve(times, routes[each].vehicle, routes[each].ready, stops)
+    }
+
+    if not route.stops.is_empty() { continue }
+    if joined_travel(times, route.vehicle, Head.empty(route.ready), whole) is not none {
+      able.push(at)
+    }
+  }
+
+  able.min_by(at => size_of(routes[at].vehicle))
+}
+
+fn size_of(vehicle: Vehicle) -> (Int, Int) {
+  (vehicle.capacity, vehicle.shift.closes - vehicle.shift.opens)
+}
+
+fn can_make(times: TravelTimes, vehicle: Vehicle, whole: Tail) -> Bool {
+  joined_travel(times, vehicle, Head.empty(vehicle.shift.opens), whole) is not none
+}
+
+fn stops_of(stops: [Stop], members: [Size]) -> List<Stop> {
+  claim every stop: Stop { result.count_of(stop) == count_among(stops, members, stop) }
+
+  members.map(member => stops[member])
+}
+
+spec fn count_among(stops: [Stop], members: [Size], stop: Stop) -> Int {
+  members.count(member => stops.get(member) == stop)
+}
+
+spec fn count_in_trips(stops: [Stop], trips: [Trip], stop: Stop) -> Int {
+  trips.sum(trip => count_among(stops, trip.members, stop))
+}
