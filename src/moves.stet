@@ -1,0 +1,145 @@
+// The changes that can shorten routes. Each looks for one that helps at a given position, makes it,
+// and returns whether it found one.
+import ./insertion
+import ./problem { Stop, TravelTimes }
+import ./route { Route }
+import ./summary { joined_travel }
+
+// Moves a stop to the best gap in another route.
+pub fn move_stop(times: TravelTimes, edit from: Route, at: Size, edit to: Route) -> Bool {
+  proved require from.is_valid(times) and to.is_valid(times) and at < from.stops.size
+  claim if result {
+    are_shorter(times, from, to, old from, old to)
+  } else {
+    from == old from and to == old to
+  }
+
+  stop = from.stops[at]
+  gap = insertion.cheapest_gap(times, to, stop) else return false
+
+  // Even leaving a stop out can break a limit, if the way through it was a shortcut.
+  travel = from.travel_with_tail(times, at, from, at + 1) else return false
+  if travel + gap.extra_travel >= from.travel { return false }
+
+  from.set_stops(times, from.stops[..at] + from.stops[at + 1..])
+  to.set_stops(times, to.stops[..gap.at] + [stop] + to.stops[gap.at..])
+  true
+}
+
+// Has a stop change places with one in another route.
+pub fn swap_stops(times: TravelTimes, edit a: Route, at: Size, edit b: Route) -> Bool {
+  proved require a.is_valid(times) and b.is_valid(times) and at < a.stops.size
+  claim if result { are_shorter(times, a, b, old a, old b) } else { a == old a and b == old b }
+
+  stop = a.stops[at]
+  for b_at in 0..b.stops.size {
+    other = b.stops[b_at]
+    a_travel = a.travel_with_stop(times, at, at + 1, other) else continue
+    b_travel = b.travel_with_stop(times, b_at, b_at + 1, stop) else continue
+    if a_travel + b_travel >= a.travel + b.travel { continue }
+
+    a.set_stops(times, a.stops[..at] + [other] + a.stops[at + 1..])
+    b.set_stops(times, b.stops[..b_at] + [stop] + b.stops[b_at + 1..])
+    return true
+  }
+
+  false
+}
+
+// Swaps a.stops[cut..] with a tail of another route. Either tail may be empty, or a whole route.
+pub fn swap_tails(times: TravelTimes, edit a: Route, cut: Size, edit b: Route) -> Bool {
+  proved require a.is_valid(times) and b.is_valid(times) and cut <= a.stops.size
+  claim if result { are_shorter(times, a, b, old a, old b) } else { a == old a and b == old b }
+
+  for b_cut in 0..b.stops.size + 1 {
+    a_travel = a.travel_with_tail(times, cut, b, b_cut) else continue
+    b_travel = b.travel_with_tail(times, b_cut, a, cut) else continue
+    if a_travel + b_travel >= a.travel + b.travel { continue }
+
+    a_stops = a.stops[..cut] + b.stops[b_cut..]
+    b_stops = b.stops[..b_cut] + a.stops[cut..]
+    a.set_stops(times, a_stops)
+    b.set_stops(times, b_stops)
+    return true
+  }
+
+  false
+}
+
+// Moves a stop further on in its own route.
+pub fn move_later(times: TravelTimes, edit route: Route, at: Size) -> Bool {
+  proved require route.is_valid(times) and at < route.stops.size
+  claim if result { is_shorter(times, route, old route) } else { route == old route }
+
+  stop = route.stops[at]
+  var head = route.heads[at]
+  for passed in at + 1..route.stops.size {
+    invariant head.is_exact(times, route.ready)
+    invariant head.stops == route.stops[..at] + route.stops[at + 1..passed]
+
+    head = head.followed_by(times, route.stops[passed])
+    if not head.is_on_time { break }
+    travel = joined_travel(
+      times,
+      route.vehicle,
+      head.followed_by(times, stop),
+      route.tails[passed + 1],
+    ) else continue
+    if travel >= route.travel { continue }
+
+    stops = route.stops
+    route.set_stops(times, stops[..at] + stops[at + 1..passed + 1] + [stop] + stops[passed + 1..])
+    return true
+  }
+
+  false
+}
+
+// Moves a stop toward the start of its own route.
+pub fn move_earlier(times: TravelTimes, edit route: Route, at: Size) -> Bool {
+  proved require route.is_valid(times) and at < route.stops.size
+  claim if result { is_shorter(times, route, old route) } else { route == old route }
+
+  stop = route.stops[at]
+  var tail = route.tails[at + 1]
+  for passed in reverse 0..at {
+    invariant tail.is_exact(times)
+    invariant tail.stops == route.stops[passed..at] + route.stops[at + 1..]
+
+    tail = tail.preceded_by(times, route.stops[passed])
+    travel = joined_travel(times, route.vehicle, route.heads[passed].followed_by(times, stop), tail)
+      else continue
+    if travel >= route.travel { continue }
+
+    stops = route.stops
+    route.set_stops(times, stops[..passed] + [stop] + (stops[passed..at] + stops[at + 1..]))
+    return true
+  }
+
+  false
+}
+
+// The route has the stops that it had, and less travel.
+spec fn is_shorter(times: TravelTimes, route: Route, earlier: Route) -> Bool {
+  route.can_replace(times, earlier)
+    and route.travel < earlier.travel
+    and every stop: Stop { route.stops.count_of(stop) == earlier.stops.count_of(stop) }
+}
+
+// Between them, the two routes have the stops that they had, and less travel.
+spec fn are_shorter(times: TravelTimes, a: Route, b: Route, old_a: Route, old_b: Route) -> Bool {
+  have_traded(times, a, b, old_a, old_b) and a.travel + b.travel < old_a.travel + old_b.travel
+}
+
+pub spec fn have_traded(
+  times: TravelTimes,
+  a: Route,
+  b: Route,
+  old_a: Route,
+  old_b: Route,
+) -> Bool {
+  a.can_replace(times, old_a) and b.can_replace(times, old_b) and every stop: Stop {
+    a.stops.count_of(stop) + b.stops.count_of(stop)
+      == old_a.stops.count_of(stop) + old_b.stops.count_of(stop)
+  }
+}
