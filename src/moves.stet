@@ -123,6 +123,7 @@ pub fn move_earlier(times: TravelTimes, edit route: Route, at: Size) -> Bool {
 spec fn is_shorter(times: TravelTimes, route: Route, earlier: Route) -> Bool {
   route.can_replace(times, earlier)
     and route.travel < earlier.travel
+    and route.stops.size == earlier.stops.size
     and every stop: Stop { route.stops.count_of(stop) == earlier.stops.count_of(stop) }
 }
 

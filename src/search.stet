@@ -1,4 +1,5 @@
 // The stages of planning, in order.
+import ./improve { improve }
 import ./insertion { fits_nowhere }
 import ./problem { Stop, TravelTimes, Vehicle }
 import ./route { Route, are_for, count_in }
@@ -16,6 +17,20 @@ pub fn divide(times: TravelTimes, stops: [Stop], fleet: [Vehicle]) -> Division {
   var routes = route.all_idle(times, fleet)
   left_over = savings.fill_routes(times, edit routes, stops)
   var unserved = insertion.insert_all(times, edit routes, left_over)
+
+  // Moves can make room for an unserved stop, and a new stop can make more moves worthwhile.
+  loop {
+    invariant are_for(times, routes, fleet)
+    invariant every stop: Stop {
+      count_in(routes, stop) + unserved.count_of(stop) == stops.count_of(stop)
+    }
+
+    improve(times, edit routes)
+    count_before = unserved.size
+    unserved = insertion.insert_all(times, edit routes, unserved)
+    if unserved.size >= count_before { break }
+  }
+
   unserved.sort_by(stop => stop.id)
   Division { routes, unserved }
 }

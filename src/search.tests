@@ -1,0 +1,57 @@
+import ./model { Dice, Sample }
+
+// Each list of stops with one of them taken out.
+fn removals(stops: [Stop]) -> List<(Stop, List<Stop>)> {
+  List.filled_by(stops.size, at => (stops[at], stops[..at] + stops[at + 1..]))
+}
+
+fn insertions(stops: [Stop], stop: Stop) -> List<List<Stop>> {
+  List.filled_by(stops.size + 1, at => stops[..at] + [stop] + stops[at..])
+}
+
+// Every way to move a stop from a to b, to swap two stops or to swap tails.
+fn trades(a: [Stop], b: [Stop]) -> List<(List<Stop>, List<Stop>)> {
+  var found = List<(List<Stop>, List<Stop>)>()
+  for (stop, rest) in removals(a) {
+    for longer in insertions(b, stop) { found.push((rest, longer)) }
+  }
+
+  for i in 0..=a.size {
+    for j in 0..=b.size {
+      found.push((a[..i] + b[j..], b[..j] + a[i..]))
+      if i < a.size and j < b.size {
+        found.push((a[..i] + [b[j]] + a[i + 1..], b[..j] + [a[i]] + b[j + 1..]))
+      }
+    }
+  }
+
+  found
+}
+
+fn expect_no_move_helps(sample: Sample, routes: [Route]) {
+  for i, a in routes {
+    for (stop, rest) in removals(a.stops) {
+      for reordered in insertions(rest, stop) {
+        travel = sample.drive(a.vehicle, a.ready, reordered) else continue
+        expect travel >= a.travel
+      }
+    }
+
+    for j, b in routes {
+      if i == j { continue }
+      for (a_stops, b_stops) in trades(a.stops, b.stops) {
+        a_travel = sample.drive(a.vehicle, a.ready, a_stops) else continue
+        b_travel = sample.drive(b.vehicle, b.ready, b_stops) else continue
+        expect a_travel + b_travel >= a.travel + b.travel
+      }
+    }
+  }
+}
+
+test "the search ends only when no move helps" {
+  for seed in 0..2000 {
+    var dice = Dice(u32(seed))
+    sample = dice.sample()
+    expect_no_move_helps(sample, divide(sample.times(), sample.stops, sample.fleet).routes)
+  }
+}
