@@ -3,13 +3,12 @@ import ./moves { have_traded }
 import ./problem { Stop, TravelTimes }
 import ./route { Route, are_valid, can_replace_all, count_in }
 
-pub fn improve(times: TravelTimes, edit routes: List<Route>) {
+// A move depends only on the routes that it changes, so two routes need another look only if one of
+// them is stale, which means that it has changed since the last look.
+pub fn improve(times: TravelTimes, edit routes: List<Route>, take is_stale: List<Bool>) {
   proved require are_valid(times, routes)
   claim are_no_worse(times, routes, old routes)
 
-  // A move depends only on the routes that it changes, so two routes need another look only if one
-  // of them changed in the last pass.
-  var is_stale = List.filled(routes.size, true)
   while is_stale.has(true) {
     invariant are_no_worse(times, routes, old routes)
 

@@ -19,16 +19,18 @@ pub fn divide(times: TravelTimes, stops: [Stop], fleet: [Vehicle]) -> Division {
   var unserved = insertion.insert_all(times, edit routes, left_over)
 
   // Moves can make room for an unserved stop, and a new stop can make more moves worthwhile.
+  var is_stale = List.filled(routes.size, true)
   loop {
     invariant are_for(times, routes, fleet)
     invariant every stop: Stop {
       count_in(routes, stop) + unserved.count_of(stop) == stops.count_of(stop)
     }
 
-    improve(times, edit routes)
-    count_before = unserved.size
+    improve(times, edit routes, is_stale)
+    sizes_before = routes.map(each => each.stops.size)
     unserved = insertion.insert_all(times, edit routes, unserved)
-    if unserved.size >= count_before { break }
+    is_stale = List.filled_by(routes.size, at => routes[at].stops.size > sizes_before[at])
+    if not is_stale.has(true) { break }
   }
 
   unserved.sort_by(stop => stop.id)
