@@ -12,11 +12,20 @@ data Saving { amount: Int, from: u32, to: u32 }
 // A trip that has no vehicle yet. Its tail is the whole trip.
 data Trip { members: List<Size>, tail: Tail }
 
+// Whether to join two stops whose windows are so far apart that the vehicle has to wait between
+// them.
+pub type ForcedWaits = allowed | avoided
+
 // Gives trips to the idle routes, and returns the stops that are left over.
 //
 // Several trips may be built with the same large vehicle in mind. Those that don't get one are
 // taken apart, and the next round builds trips for the vehicles that remain.
-pub fn fill_routes(times: TravelTimes, edit routes: List<Route>, stops: [Stop]) -> List<Stop> {
+pub fn fill_routes(
+  times: TravelTimes,
+  edit routes: List<Route>,
+  stops: [Stop],
+  waits: ForcedWaits,
+) -> List<Stop> {
   proved require are_valid(times, routes)
   claim can_replace_all(times, routes, old routes)
   claim every stop: Stop {
@@ -24,38 +33,40 @@ pub fn fill_routes(times: TravelTimes, edit routes: List<Route>, stops: [Stop]) 
       == count_in(old routes, stop) + stops.count_of(stop)
   }
 
-  var savings = ranked_savings(times, stops)
-  var waiting = List.filled_by(stops.size, member => Size(member))
-  prove waiting.map(member => stops[member]) == stops
+  var savings = ranked_savings(times, stops, waits)
+  var unplaced = List.filled_by(stops.size, member => Size(member))
+  prove unplaced.map(member => stops[member]) == stops
   loop {
     invariant can_replace_all(times, routes, old routes)
     invariant every stop: Stop {
-      count_in(routes, stop) + count_among(stops, waiting, stop)
+      count_in(routes, stop) + count_among(stops, unplaced, stop)
         == count_in(old routes, stop) + stops.count_of(stop)
     }
 
     kinds = idle_kinds(routes)
-    var trips = joined_trips(times, stops, waiting, savings, kinds)
+    var trips = joined_trips(times, stops, unplaced, savings, kinds)
     sort_by_need(times, stops, kinds, edit trips)
     left = assign(times, stops, trips, edit routes)
-    if left.size >= waiting.size { return stops_of(stops, left) }
-    waiting = left
-    keep_savings_among(stops, waiting, edit savings)
+    if left.size >= unplaced.size { return stops_of(stops, left) }
+    unplaced = left
+    keep_savings_among(stops, unplaced, edit savings)
   }
 }
 
 // Lists the greatest savings first. It leaves out the pairs that their own windows rule out.
-fn ranked_savings(times: TravelTimes, stops: [Stop]) -> List<Saving> {
+fn ranked_savings(times: TravelTimes, stops: [Stop], waits: ForcedWaits) -> List<Saving> {
   var savings = List<Saving>()
   for from, first in stops {
     way_back = times.between(first.place, depot)
     for to, second in stops {
       leg = times.between(first.place, second.place)
       amount = way_back + times.between(depot, second.place) - leg
-      can_follow = first.window.opens + first.service + leg <= second.window.closes
-      if from != to and amount > 0 and can_follow {
-        savings.push(Saving { amount, from: u32(from), to: u32(to) })
-      }
+      if from == to or amount <= 0 { continue }
+
+      interval = first.service + leg
+      if first.window.opens + interval > second.window.closes { continue }
+      if waits is :avoided and first.window.closes + interval < second.window.opens { continue }
+      savings.push(Saving { amount, from: u32(from), to: u32(to) })
     }
   }
 
@@ -63,10 +74,10 @@ fn ranked_savings(times: TravelTimes, stops: [Stop]) -> List<Saving> {
   savings
 }
 
-fn keep_savings_among(stops: [Stop], waiting: [Size], edit savings: List<Saving>) {
-  var is_waiting = List.filled(stops.size, false)
-  for member in waiting { is_waiting[member] = true }
-  savings.retain(saving => is_waiting[saving.from] and is_waiting[saving.to])
+fn keep_savings_among(stops: [Stop], unplaced: [Size], edit savings: List<Saving>) {
+  var is_unplaced = List.filled(stops.size, false)
+  for member in unplaced { is_unplaced[member] = true }
+  savings.retain(saving => is_unplaced[saving.from] and is_unplaced[saving.to])
 }
 
 // One of each kind of vehicle that has no stops yet.
@@ -82,25 +93,25 @@ fn idle_kinds(routes: [Route]) -> List<Vehicle> {
 fn joined_trips(
   times: TravelTimes,
   stops: [Stop],
-  waiting: [Size],
+  unplaced: [Size],
   savings: [Saving],
   kinds: [Vehicle],
 ) -> List<Trip> {
   claim every stop: Stop {
-    count_in_trips(stops, result, stop) == count_among(stops, waiting, stop)
+    count_in_trips(stops, result, stop) == count_among(stops, unplaced, stop)
   }
 
   var trips =
-    waiting.map(member => Trip { members: [member], tail: Tail.of(times, [stops[member]]) })
+    unplaced.map(member => Trip { members: [member], tail: Tail.of(times, [stops[member]]) })
 
   // For each stop, the trip that starts with it and the trip that ends with it.
   var starting = List<Size?>.filled(stops.size, none)
-  for trip, member in waiting { starting[member] = trip }
+  for trip, member in unplaced { starting[member] = trip }
   var ending = copy starting
 
   for saving in savings {
     invariant every stop: Stop {
-      count_in_trips(stops, trips, stop) == count_among(stops, waiting, stop)
+      count_in_trips(stops, trips, stop) == count_among(stops, unplaced, stop)
     }
 
     front = ending[saving.from] else continue

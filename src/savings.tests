@@ -4,7 +4,7 @@ import ./problem { Window }
 // Returns the ids in each route, and those that are left over.
 fn build(times: TravelTimes, stops: [Stop], capacities: [Int]) -> (List<List<Int>>, List<Int>) {
   var routes = route.all_idle(times, capacities.map(capacity => Vehicle { capacity }))
-  left = fill_routes(times, edit routes, stops)
+  left = fill_routes(times, edit routes, stops, :allowed)
   (routes.map(filled => ids(filled.stops)), ids(left))
 }
 

@@ -3,19 +3,34 @@ import ./improve { improve }
 import ./insertion { fits_nowhere }
 import ./problem { Stop, TravelTimes, Vehicle }
 import ./route { Route, are_for, count_in }
-import ./savings
+import ./savings { ForcedWaits }
 
 pub data Division { routes: List<Route>, unserved: List<Stop> }
 
 pub fn divide(times: TravelTimes, stops: [Stop], fleet: [Vehicle]) -> Division {
-  claim are_for(times, result.routes, fleet)
-  claim every stop in result.unserved { fits_nowhere(times, result.routes, stop) }
-  claim every stop: Stop {
-    count_in(result.routes, stop) + result.unserved.count_of(stop) == stops.count_of(stop)
-  }
+  claim result.keeps_rules(times, stops, fleet)
+
+  // Savings count only travel, so they can fill a vehicle's day with a few neighbors whose windows
+  // are hours apart. Avoiding that often ends far better, but not always, so both are tried.
+  plain = search(times, stops, fleet, :allowed)
+  if all_windows_overlap(stops) { return plain }
+  prompt = search(times, stops, fleet, :avoided)
+  if prompt.cost() < plain.cost() { prompt } else { plain }
+}
+
+fn all_windows_overlap(stops: [Stop]) -> Bool {
+  last_to_open = stops.max_by(stop => stop.window.opens) else return true
+  stops.all(stop => last_to_open.window.opens <= stop.window.closes)
+}
+
+// Serving a stop comes before saving any amount of travel.
+fn Division.cost(self) -> (Int, i128) { (@unserved.size, @routes.sum(each => i128(each.travel))) }
+
+fn search(times: TravelTimes, stops: [Stop], fleet: [Vehicle], waits: ForcedWaits) -> Division {
+  claim result.keeps_rules(times, stops, fleet)
 
   var routes = route.all_idle(times, fleet)
-  left_over = savings.fill_routes(times, edit routes, stops)
+  left_over = savings.fill_routes(times, edit routes, stops, waits)
   var unserved = insertion.insert_all(times, edit routes, left_over)
 
   // Moves can make room for an unserved stop, and a new stop can make more moves worthwhile.
@@ -35,4 +50,17 @@ pub fn divide(times: TravelTimes, stops: [Stop], fleet: [Vehicle]) -> Division {
 
   unserved.sort_by(stop => stop.id)
   Division { routes, unserved }
+}
+
+pub spec fn Division.keeps_rules(
+  self,
+  times: TravelTimes,
+  stops: [Stop],
+  fleet: [Vehicle],
+) -> Bool {
+  are_for(times, @routes, fleet)
+    and (every stop in @unserved { fits_nowhere(times, @routes, stop) })
+    and every stop: Stop {
+      count_in(@routes, stop) + @unserved.count_of(stop) == stops.count_of(stop)
+    }
 }

@@ -55,3 +55,20 @@ test "the search ends only when no move helps" {
     expect_no_move_helps(sample, divide(sample.times(), sample.stops, sample.fleet).routes)
   }
 }
+
+test "the better of the two searches is kept, and each is sometimes the better" {
+  var plain_wins = 0, prompt_wins = 0
+  for seed in 0..2000 {
+    var dice = Dice(u32(seed))
+    sample = dice.sample()
+    times = sample.times()
+    plain = search(times, sample.stops, sample.fleet, :allowed).cost()
+    prompt = search(times, sample.stops, sample.fleet, :avoided).cost()
+    kept = divide(times, sample.stops, sample.fleet).cost()
+    expect kept == if prompt < plain { prompt } else { plain }
+    plain_wins += Int(plain < prompt)
+    prompt_wins += Int(prompt < plain)
+  }
+
+  expect plain_wins > 0 and prompt_wins > 0
+}
