@@ -16,7 +16,7 @@ pub fn cheapest_gap(times: TravelTimes, route: Route, stop: Stop) -> Gap? {
 
   if not route.has_room_for(stop) { return none }
   var best: Gap? = none
-  for at in 0..route.stops.size + 1 {
+  for at in route.begun_legs..route.stops.size + 1 {
     invariant if best is some(gap) {
       gap.fits(times, route, stop)
     } else {
@@ -61,8 +61,12 @@ fn cheapest_choice(times: TravelTimes, routes: [Route], stop: Stop) -> Choice? {
 // Returns the vehicle that takes the stop, or none if it fits nowhere.
 pub fn insert_one(times: TravelTimes, edit routes: List<Route>, stop: Stop) -> Size? {
   proved require are_valid(times, routes)
-  claim can_replace_all(times, routes, old routes)
+  claim have_grown(times, routes, old routes)
   claim if result is none { routes == old routes and fits_nowhere(times, routes, stop) }
+  claim if result is some(vehicle) {
+    vehicle < routes.size and routes[vehicle].stops.count_of(stop) > 0
+  }
+
   claim if result is not none {
     every other: Stop {
       count_in(routes, other) == count_in(old routes, other) + Int(other == stop)
@@ -79,7 +83,7 @@ pub fn insert_one(times: TravelTimes, edit routes: List<Route>, stop: Stop) -> S
 // tried again after the others, since the way through one of them may be quicker.
 pub fn insert_all(times: TravelTimes, edit routes: List<Route>, stops: [Stop]) -> List<Stop> {
   proved require are_valid(times, routes)
-  claim can_replace_all(times, routes, old routes)
+  claim have_grown(times, routes, old routes)
   claim every stop in result { fits_nowhere(times, routes, stop) }
   claim every stop: Stop {
     count_in(routes, stop) + result.count_of(stop)
@@ -88,7 +92,7 @@ pub fn insert_all(times: TravelTimes, edit routes: List<Route>, stops: [Stop]) -
 
   var waiting = copy stops
   loop {
-    invariant can_replace_all(times, routes, old routes)
+    invariant have_grown(times, routes, old routes)
     invariant every stop: Stop {
       count_in(routes, stop) + waiting.count_of(stop)
         == count_in(old routes, stop) + stops.count_of(stop)
@@ -97,7 +101,7 @@ pub fn insert_all(times: TravelTimes, edit routes: List<Route>, stops: [Stop]) -
     candidates = take_candidates(times, routes, edit waiting)
     if candidates.is_empty() { return waiting }
     for at, candidate in candidates {
-      invariant can_replace_all(times, routes, old routes)
+      invariant have_grown(times, routes, old routes)
       invariant every stop: Stop {
         count_in(routes, stop) + waiting.count_of(stop) + candidates[at..].count_of(stop)
           == count_in(old routes, stop) + stops.count_of(stop)
@@ -135,7 +139,7 @@ fn take_candidates(times: TravelTimes, routes: [Route], edit waiting: List<Stop>
 }
 
 pub spec fn fits_at(times: TravelTimes, route: Route, at: Int, stop: Stop) -> Bool {
-  0 <= at <= route.stops.size
+  route.begun_legs <= at <= route.stops.size
     and can_serve(times, route.vehicle, route.ready, inserted(route.stops, at, stop))
 }
 
@@ -150,4 +154,9 @@ pub spec fn has_no_gap(times: TravelTimes, route: Route, stop: Stop) -> Bool {
 
 pub spec fn fits_nowhere(times: TravelTimes, routes: [Route], stop: Stop) -> Bool {
   every route in routes { has_no_gap(times, route, stop) }
+}
+
+pub spec fn have_grown(times: TravelTimes, routes: [Route], earlier: [Route]) -> Bool {
+  can_replace_all(times, routes, earlier)
+    and every at, route in routes { route.extends(earlier[at]) }
 }

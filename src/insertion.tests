@@ -26,3 +26,13 @@ test "a stop that can only be reached through another is inserted after it" {
   expect insert_all(times, edit routes, [stop_at(1), stop_at(2)]).is_empty()
   expect ids(routes[0].stops) == [2, 1]
 }
+
+test "no stop is inserted on a leg that has begun" {
+  times = road(6)
+  (begun_legs, expected) = each((0, "[1, 2, 5]"), (1, "[2, 5, 1]"), (2, "[2, 5, 1]"), (3, "[2, 5]"))
+  var routes: List<Route> = [
+    Route(times, Vehicle { capacity: 9 }, 0, [stop_at(2), stop_at(5)], begun_legs),
+  ]
+  _ = insert_one(times, edit routes, stop_at(1))
+  expect "{ids(routes[0].stops)}" == expected
+}

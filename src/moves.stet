@@ -1,5 +1,5 @@
 // The changes that can shorten routes. Each looks for one that helps at a given position, makes it,
-// and returns whether it found one.
+// and returns whether it found one. They're only for routes that haven't begun.
 import ./insertion
 import ./problem { Stop, TravelTimes }
 import ./route { Route }

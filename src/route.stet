@@ -7,6 +7,7 @@ pub type Route {
   pub readonly vehicle: Vehicle,
   pub readonly ready: Time,
   pub readonly stops: List<Stop>,
+  pub readonly begun_legs: Size,  // No stop can be inserted on a leg that the vehicle has begun.
   pub readonly travel: Int,
   pub readonly heads: List<Head>,  // heads[n] is of stops[..n].
   pub readonly tails: List<Tail>,  // tails[n] is of stops[n..].
@@ -18,10 +19,11 @@ pub fn Route.new(
   vehicle: Vehicle,
   ready: Time,
   take stops: List<Stop>,
+  begun_legs: Size = 0,
 ) -> Route {
   proved require can_serve(times, vehicle, ready, stops)
   claim result.vehicle == vehicle and result.ready == ready and result.stops == old stops
-  claim result.is_valid(times)
+  claim result.begun_legs == begun_legs and result.is_valid(times)
 
   var head = Head.empty(ready), heads: List<Head> = [head]
   for at, stop in stops {
@@ -43,11 +45,11 @@ pub fn Route.new(
   }
 
   travel = head.travel + times.between(head.place, problem.depot)
-  Route { vehicle, ready, stops, travel, heads, tails }
+  Route { vehicle, ready, stops, begun_legs, travel, heads, tails }
 }
 
 pub fn Route.idle(times: TravelTimes, vehicle: Vehicle) -> Route {
-  claim result.is_valid(times) and result.stops.is_empty()
+  claim result.is_valid(times) and result.stops.is_empty() and result.begun_legs == 0
   claim result.vehicle == vehicle and result.ready == vehicle.shift.opens
 
   Route(times, vehicle, vehicle.shift.opens, [])
@@ -64,7 +66,7 @@ pub fn Route.set_stops(edit self, times: TravelTimes, take stops: List<Stop>) {
   proved require can_serve(times, @vehicle, @ready, stops)
   claim @stops == old stops and @can_replace(times, old self)
 
-  self = Route(times, @vehicle, @ready, stops)
+  self = Route(times, @vehicle, @ready, stops, @begun_legs)
 }
 
 // Returns the travel with `stop` in place of stops[from..to], or none if that breaks a limit.
@@ -124,7 +126,16 @@ spec fn Route.has_exact_summaries(self, times: TravelTimes) -> Bool {
 }
 
 pub spec fn Route.can_replace(self, times: TravelTimes, earlier: Route) -> Bool {
-  @is_valid(times) and @vehicle == earlier.vehicle and @ready == earlier.ready
+  @is_valid(times)
+    and @vehicle == earlier.vehicle
+    and @ready == earlier.ready
+    and @begun_legs == earlier.begun_legs
+}
+
+// It has every stop that it had, and each leg that was begun leads where it did.
+pub spec fn Route.extends(self, earlier: Route) -> Bool {
+  (every stop: Stop { @stops.count_of(stop) >= earlier.stops.count_of(stop) })
+    and every leg in 0..earlier.begun_legs { @stops.get(leg) == earlier.stops.get(leg) }
 }
 
 pub spec fn are_valid(times: TravelTimes, routes: [Route]) -> Bool {
@@ -134,7 +145,10 @@ pub spec fn are_valid(times: TravelTimes, routes: [Route]) -> Bool {
 // There's a valid route for each vehicle, from the start of its shift.
 pub spec fn are_for(times: TravelTimes, routes: [Route], fleet: [Vehicle]) -> Bool {
   routes.size == fleet.size and every at, route in routes {
-    route.is_valid(times) and route.vehicle == fleet[at] and route.ready == fleet[at].shift.opens
+    route.is_valid(times)
+      and route.vehicle == fleet[at]
+      and route.ready == fleet[at].shift.opens
+      and route.begun_legs == 0
   }
 }
 
