@@ -2,9 +2,10 @@
 
 pub module
 
+import ./src/late_request
 import ./src/problem
-import ./src/route { Route, count_in }
-import ./src/rules { can_serve, inserted }
+import ./src/progress { cannot_insert, have_same_past, visit_count }
+import ./src/route { count_in }
 import ./src/search { Division }
 import ./src/tour as timing
 
@@ -28,7 +29,8 @@ pub type Plan {
   pub readonly stops: List<Stop>,
   pub readonly fleet: List<Vehicle>,
   pub readonly tours: List<Tour>,
-  pub readonly unserved: List<Stop>,
+  pub readonly unserved: List<Stop>,  // In order of id.
+  pub readonly now: Time = 0,         // When the last late request came.
 }
   claim @tours.size == @fleet.size and problem.are_well_formed(@times, @stops)
   // Each stop is in one tour, once, or else in the unserved list, and nothing else is in either.
@@ -39,9 +41,12 @@ pub type Plan {
   claim every vehicle, tour in @tours { tour.keeps_limits(@fleet[vehicle]) }
   // A driver can keep the times.
   claim every tour in @tours { tour.adds_up(@times) }
-  // No unserved stop can be inserted anywhere.
+  claim every vehicle, tour in @tours {
+    progress.leaves_just_in_time(@times, @fleet[vehicle], tour, @now)
+  }
+  // No unserved stop can be inserted anywhere that's still ahead.
   claim every stop in @unserved {
-    every vehicle, tour in @tours { cannot_insert(@times, @fleet[vehicle], tour, stop) }
+    every vehicle, tour in @tours { cannot_insert(@times, @fleet[vehicle], tour, @now, stop) }
   }
 
 // The same input always gives the same plan.
@@ -65,25 +70,71 @@ pub fn plan(take times: TravelTimes, stops: [Stop], fleet: [Vehicle]) -> Plan fa
   }
 
   prove every stop: Stop { visit_count(tours, stop) == count_in(routes, stop) } by {
-    counts_agree(tours, routes, stop)
+    progress.counts_agree(tours, routes, stop)
   }
 
   Plan { times, stops, fleet, tours, unserved }
 }
 
+// A served stop's number is the position of its vehicle in the fleet.
+pub type Outcome = served_by(Size) | unserved
+
+// Adds a late request where it costs the least travel, or else to the unserved list. The vehicles
+// are taken to have followed the plan until `now`. Stops that are still ahead keep their vehicles
+// and their order, but their times may move within their windows.
+pub fn Plan.insert(edit self, request: Stop, now: Time) -> Outcome fails InputError {
+  spec before = old self
+
+  claim succeeds
+    == (now >= before.now and problem.are_well_formed(@times, before.stops + [request]))
+  claim if succeeds {
+    @stops == before.stops + [request] and @now == now
+  } else {
+    identical(self, before)
+  }
+
+  claim @times == before.times and @fleet == before.fleet
+
+  // What's already done isn't changed, and nothing new is planned in the past.
+  claim every vehicle, tour in @tours { have_same_past(tour, before.tours[vehicle], now) }
+
+  // No stop loses its place in a tour.
+  claim every vehicle, tour in @tours {
+    every stop in before.tours[vehicle].visited() { tour.visited().has(stop) }
+  }
+
+  claim if succeeds { @is_outcome(result, request.id) }
+
+  if now < @now { fail :earlier_than_last_request(@now) }
+  stops = @stops + [request]
+  problem.check_stops(@times, stops)
+
+  prove every vehicle, tour in @tours { progress.is_sound(@times, @fleet[vehicle], tour, now) } by {
+    progress.stays_sound(@times, @fleet[vehicle], tour, @now, now)
+  }
+
+  late_request.insert(@times, @fleet, now, request, edit @tours, edit @unserved)
+  @stops = stops
+  @now = now
+  @outcome(request.id)
+}
+
+fn Plan.outcome(self, id: Int) -> Outcome {
+  claim @is_outcome(result, id)
+
+  vehicle =
+    @tours.find_where(tour => tour.visits.any(visit => visit.stop.id == id)) else return :unserved
+  :served_by(vehicle)
+}
+
 pub fn Plan.total_travel(self) -> i128 { @tours.sum(tour => i128(tour.travel)) }
 
-spec fn visit_count(tours: [Tour], stop: Stop) -> Int {
-  tours.sum(tour => tour.visited().count_of(stop))
-}
-
-spec fn cannot_insert(times: TravelTimes, vehicle: Vehicle, tour: Tour, stop: Stop) -> Bool {
-  every leg in 0..tour.visits.size + 1 {
-    not can_serve(times, vehicle, vehicle.shift.opens, inserted(tour.visited(), leg, stop))
+spec fn Plan.is_outcome(self, outcome: Outcome, id: Int) -> Bool {
+  match outcome {
+    :served_by(vehicle) => vehicle < @tours.size
+      and any visit in @tours[vehicle].visits { visit.stop.id == id }
+    :unserved => every tour in @tours {
+      every visit in tour.visits { visit.stop.id != id }
+    }
   }
-}
-
-proof fn counts_agree(tours: [Tour], routes: [Route], stop: Stop) {
-  require tours.size == routes.size, every at, tour in tours { tour.visited() == routes[at].stops }
-  claim visit_count(tours, stop) == count_in(routes, stop)
 }

@@ -21,19 +21,24 @@ fn expect_rules(sample: Sample, day: Plan) {
   listed = day.tours.flat_map(tour => tour.stops()) + day.unserved
   expect listed.sorted_by(stop => stop.id) == sample.stops
   for vehicle, tour in day.tours { expect_drivable(sample, sample.fleet[vehicle], tour) }
-  for stop in day.unserved { expect insertion_costs(sample, day, stop).is_empty() }
+  for stop in day.unserved {
+    expect insertion_costs(sample, day, day.now, stop).is_empty()
+  }
+
   expect ids(day.unserved).is_sorted()
 }
 
 // The extra travel of each way to insert a stop.
-fn insertion_costs(sample: Sample, day: Plan, stop: Stop) -> List<Int> {
+fn insertion_costs(sample: Sample, day: Plan, now: Int, stop: Stop) -> List<Int> {
   var costs = List<Int>()
   for number, tour in day.tours {
     vehicle = sample.fleet[number]
     stops = tour.stops()
+    has_left = not tour.is_idle() and tour.departure < now
+    ready = if has_left { tour.departure } else { max(now, vehicle.shift.opens) }
     for at in 0..=stops.size {
-      travel =
-        sample.drive(vehicle, vehicle.shift.opens, stops[..at] + [stop] + stops[at..]) else continue
+      if has_left and (at == 0 or tour.visits[at - 1].end < now) { continue }
+      travel = sample.drive(vehicle, ready, stops[..at] + [stop] + stops[at..]) else continue
       costs.push(travel - tour.travel)
     }
   }
@@ -71,4 +76,84 @@ test "a limit may be met exactly, but not missed by one" {
 test "a stop needs a known place and an id of its own" {
   expect plan(road(2), [stop_at(2)], []) fails :unknown_place(Stop { id: 2, .. })
   expect plan(road(3), [stop_at(1), Stop { id: 1, place: 2 }], []) fails :repeated_id(1)
+}
+
+test "a late request goes behind the stop that the vehicle is driving to" {
+  var day = plan(road(10), [stop_at(4), stop_at(9)], [Vehicle { capacity: 9 }])
+  expect day.visited_ids() == [[4, 9]]
+  expect day.insert(stop_at(6), now: 3) == :served_by(0)
+  expect day.insert(stop_at(2), now: 3) == :served_by(0)
+  expect day.visited_ids() == [[4, 6, 9, 2]]
+}
+
+test "once a vehicle is on its way back, a late request needs an idle one" {
+  van = Vehicle { capacity: 9, shift: Window { closes: 20 } }
+  var day = plan(road(5), [stop_at(4)], [van, van, van])
+  expect day.insert(stop_at(2), now: 5) == :served_by(1)
+  expect day.tours[1].departure == 5
+  expect day.insert(stop_at(0), now: each(21, max_amount)) == :unserved
+  expect ids(day.unserved) == [0]
+}
+
+test "a late request can open the way to a stop that was unserved" {
+  times = TravelTimes([[0, 99, 1], [1, 0, 99], [1, 1, 0]])
+  var day = plan(times, [stop_at(1)], [Vehicle { capacity: 9, shift: Window { closes: 9 } }])
+  expect ids(day.unserved) == [1]
+  expect day.insert(stop_at(2), now: 4) == :served_by(0)
+  expect day.visited_ids() == [[2, 1]] and day.unserved.is_empty()
+}
+
+test "a late request that's refused changes nothing" {
+  var day = plan(road(3), [], [Vehicle { capacity: 9 }])
+  _ = day.insert(stop_at(1), now: 5)
+  before = day
+  expect day.insert(stop_at(1), now: 6) fails :repeated_id(1)
+  expect day.insert(stop_at(3), now: 6) fails :unknown_place(_)
+  expect day.insert(stop_at(2), now: 4) fails :earlier_than_last_request(5)
+  expect day == before
+}
+
+// When each leg that began before `now` did so, and where it led.
+fn past_of(tour: Tour, now: Int) -> List<(Int, Visit?)> {
+  if tour.is_idle() { return [] }
+  starts = [tour.departure] + tour.visits.map(visit => visit.end)
+  var past = List<(Int, Visit?)>()
+  for leg, start in starts {
+    if start < now { past.push((start, tour.visits.get(leg))) }
+  }
+
+  past
+}
+
+fn expect_inserts(edit sample: Sample, edit day: Plan, request: Stop, now: Time) {
+  before = day
+  cheapest = insertion_costs(sample, before, now, request).min()
+  outcome = day.insert(request, now)
+  sample.stops.push(request)
+  expect_rules(sample, day)
+  match outcome {
+    :served_by(vehicle) => expect day.tours[vehicle].stops().has(request)
+    :unserved => expect cheapest is none and day.unserved.has(request)
+  }
+
+  if day.unserved == before.unserved {
+    expect cheapest is some(cost) and day.total_travel() == before.total_travel() + cost
+  }
+
+  for vehicle, earlier in before.tours {
+    expect past_of(day.tours[vehicle], now) == past_of(earlier, now)
+    expect day.tours[vehicle].stops().filter(stop => earlier.stops().has(stop)) == earlier.stops()
+  }
+}
+
+test "random late requests take the cheapest gap, and disturb nothing" {
+  for seed in 0..2000 {
+    var dice = Dice(u32(seed))
+    var sample = dice.sample()
+    var day = plan(sample.times(), sample.stops, sample.fleet)
+    for now in List.filled_by(6, _ => dice.amount(30)).sorted() {
+      request = dice.stop(sample.stops.size, sample.rows.size)
+      expect_inserts(edit sample, edit day, request, now)
+    }
+  }
 }

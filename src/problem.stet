@@ -33,6 +33,7 @@ pub type InputError =
   | nonzero_time_to_itself(Place)
   | unknown_place(Stop)
   | repeated_id(Int)
+  | earlier_than_last_request(Time)
 
 InputError is Shown {
   fn text(self) -> Text {
@@ -42,6 +43,7 @@ InputError is Shown {
       :nonzero_time_to_itself(place) => "the travel time from place {place} to itself isn't 0"
       :unknown_place(stop) => "stop {stop.id} is at place {stop.place}, which has no travel times"
       :repeated_id(id) => "two stops have the id {id}"
+      :earlier_than_last_request(last) => "the last request came at {last}, and this one is earlier"
     }
   }
 }

@@ -1,10 +1,11 @@
 // How far a tour has got by some time, and how to take up its planning from there.
 part proofs/progress
 
+import ./insertion { has_no_gap }
 import ./problem { Stop, Time, TravelTimes, Vehicle }
-import ./route { Route }
-import ./rules { can_serve, done_at, meets_windows }
-import ./tour { Tour, departure_for }
+import ./route { Route, count_in }
+import ./rules { can_serve, done_at, inserted, meets_windows }
+import ./tour { Tour, departure_for, timing_keeps_limits }
 
 pub fn resumed(times: TravelTimes, vehicle: Vehicle, tour: Tour, now: Time) -> Route {
   proved require is_sound(times, vehicle, tour, now)
@@ -39,4 +40,36 @@ pub spec fn has_begun(tour: Tour, leg: Int, now: Int) -> Bool {
 // When the vehicle left the depot, or else the earliest that it still can.
 pub spec fn ready_at(vehicle: Vehicle, tour: Tour, now: Int) -> Int {
   if has_begun(tour, 0, now) { tour.departure } else { max(now, vehicle.shift.opens) }
+}
+
+pub spec fn cannot_insert(
+  times: TravelTimes,
+  vehicle: Vehicle,
+  tour: Tour,
+  now: Int,
+  stop: Stop,
+) -> Bool {
+  every leg in 0..tour.visits.size + 1 {
+    has_begun(tour, leg, now)
+      or not can_serve(
+        times,
+        vehicle,
+        ready_at(vehicle, tour, now),
+        inserted(tour.visited(), leg, stop),
+      )
+  }
+}
+
+// Each leg that either tour begins before `now` starts at the same time in the other, and leads to
+// the same visit at the same times, or else to the depot.
+pub spec fn have_same_past(a: Tour, b: Tour, now: Int) -> Bool {
+  every leg in 0..max(a.visits.size, b.visits.size) + 1 {
+    if has_begun(a, leg, now) or has_begun(b, leg, now) {
+      a.leg_start(leg) == b.leg_start(leg) and a.visits.get(leg) == b.visits.get(leg)
+    }
+  }
+}
+
+pub spec fn visit_count(tours: [Tour], stop: Stop) -> Int {
+  tours.sum(tour => tour.visited().count_of(stop))
 }

@@ -1,4 +1,4 @@
-// Why a tour can be turned back into a route.
+// Why a tour can be turned back into a route, and timed again without changing its past.
 part of progress
 
 spec fn resume_time(vehicle: Vehicle, tour: Tour, now: Int) -> Int {
@@ -72,4 +72,69 @@ proof fn can_resume(times: TravelTimes, vehicle: Vehicle, tour: Tour, now: Int) 
     tour.visits[at].end == done_at(times, ready, tour.visited()[..at + 1])
       and meets_windows(times, ready, tour.visited()[..at + 1])
   }
+}
+
+// `after` is `before` with more stops, and `later` is its timing.
+spec fn is_continued(times: TravelTimes, before: Route, after: Route, later: Tour) -> Bool {
+  after.can_replace(times, before)
+    and after.extends(before)
+    and later.is_timing_of(times, after.ready, after.stops)
+}
+
+pub proof fn retiming_keeps_rules(
+  times: TravelTimes,
+  vehicle: Vehicle,
+  now: Time,
+  tour: Tour,
+  before: Route,
+  after: Route,
+  later: Tour,
+) {
+  require is_sound(times, vehicle, tour, now), is_resumed(times, vehicle, tour, now, before)
+  require is_continued(times, before, after, later)
+  claim is_sound(times, vehicle, later, now)
+  claim have_same_past(later, tour, now)
+  claim every stop in tour.visited() { later.visited().has(stop) }
+  claim every stop: Stop {
+    if has_no_gap(times, after, stop) { cannot_insert(times, vehicle, later, now, stop) }
+  }
+
+  timing_keeps_limits(times, vehicle, after.ready, after.stops, later)
+  legs_start_in_order(times, later)
+  prove every stop in tour.visited() { later.visited().has(stop) } by {
+    prove before.stops.count_of(stop) > 0
+    prove after.stops.count_of(stop) > 0
+  }
+
+  if before.begun_legs > 0 { prove after.stops.get(0) == before.stops.get(0) }
+  if tour.visits.size > 0 and before.begun_legs > 0 {
+    same_stops_have_same_times(times, after.ready, tour, later, before.begun_legs)
+    prove every leg in 0..later.visits.size + 1 {
+      has_begun(later, leg, now) == (leg < before.begun_legs)
+    } by {
+      prove later.visits.get(before.begun_legs - 1) == tour.visits.get(before.begun_legs - 1)
+      prove not has_begun(tour, before.begun_legs, now)
+    }
+  }
+}
+
+proof fn same_stops_have_same_times(times: TravelTimes, ready: Int, a: Tour, b: Tour, legs: Int) {
+  require a.is_timing_of(times, ready, a.visited()), b.is_timing_of(times, ready, b.visited())
+  require legs > 0, every leg in 0..legs { a.visited().get(leg) == b.visited().get(leg) }
+  claim a.departure == b.departure
+  claim every leg in 0..legs { a.visits.get(leg) == b.visits.get(leg) }
+
+  prove a.visited().get(0) == b.visited().get(0)
+  prove a.departure == b.departure
+  prove every leg in 0..legs { a.visits.get(leg) == b.visits.get(leg) }
+}
+
+pub proof fn stays_sound(times: TravelTimes, vehicle: Vehicle, tour: Tour, earlier: Int, now: Int) {
+  require is_sound(times, vehicle, tour, earlier), earlier <= now
+  claim is_sound(times, vehicle, tour, now)
+}
+
+pub proof fn counts_agree(tours: [Tour], routes: [Route], stop: Stop) {
+  require tours.size == routes.size, every at, tour in tours { tour.visited() == routes[at].stops }
+  claim visit_count(tours, stop) == count_in(routes, stop)
 }
