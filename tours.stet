@@ -2,10 +2,13 @@
 
 pub module
 
+part src/proofs/new_place
+
 import ./src/late_request
 import ./src/problem
 import ./src/progress { cannot_insert, have_same_past, visit_count }
 import ./src/route { count_in }
+import ./src/rules
 import ./src/search { Division }
 import ./src/tour as timing
 
@@ -125,6 +128,19 @@ fn Plan.outcome(self, id: Int) -> Outcome {
   vehicle =
     @tours.find_where(tour => tour.visits.any(visit => visit.stop.id == id)) else return :unserved
   :served_by(vehicle)
+}
+
+// Adds a place for a late request to name. Each list has a time for every place so far: from there
+// to the new place, and the other way.
+pub fn Plan.add_place(edit self, inbound: [Time], outbound: [Time]) -> Place fails InputError {
+  spec before = old self
+
+  claim @tours == before.tours and @unserved == before.unserved and @times.extends(before.times)
+  claim if fails { identical(self, before) }
+
+  place = @times.add_place(inbound, outbound)
+  proof rules_survive_new_places(old self, @times)
+  place
 }
 
 pub fn Plan.total_travel(self) -> i128 { @tours.sum(tour => i128(tour.travel)) }

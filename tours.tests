@@ -103,6 +103,13 @@ test "a late request can open the way to a stop that was unserved" {
   expect day.visited_ids() == [[2, 1]] and day.unserved.is_empty()
 }
 
+test "a late request can be at a new place" {
+  var day = plan(road(2), [stop_at(1)], [Vehicle { capacity: 9 }])
+  place = day.add_place(inbound: [7, 3], outbound: [5, 8])
+  expect day.insert(stop_at(place), now: 1) == :served_by(0)
+  expect day.tours[0].visits[1].start == 4 and day.tours[0].back_at == 9
+}
+
 test "a late request that's refused changes nothing" {
   var day = plan(road(3), [], [Vehicle { capacity: 9 }])
   _ = day.insert(stop_at(1), now: 5)
@@ -110,6 +117,7 @@ test "a late request that's refused changes nothing" {
   expect day.insert(stop_at(1), now: 6) fails :repeated_id(1)
   expect day.insert(stop_at(3), now: 6) fails :unknown_place(_)
   expect day.insert(stop_at(2), now: 4) fails :earlier_than_last_request(5)
+  expect day.add_place([1, 1, 1], [1, 1]) fails :wrong_number_of_times(3)
   expect day == before
 }
 
@@ -146,12 +154,21 @@ fn expect_inserts(edit sample: Sample, edit day: Plan, request: Stop, now: Time)
   }
 }
 
+fn add_random_place(edit dice: Dice, edit sample: Sample, edit day: Plan) {
+  inbound = List.filled_by(sample.rows.size, _ => dice.amount(9))
+  outbound = List.filled_by(sample.rows.size, _ => dice.amount(9))
+  expect day.add_place(inbound, outbound) == sample.rows.size
+  for place, time in inbound { sample.rows[place].push(time) }
+  sample.rows.push(outbound + [0])
+}
+
 test "random late requests take the cheapest gap, and disturb nothing" {
   for seed in 0..2000 {
     var dice = Dice(u32(seed))
     var sample = dice.sample()
     var day = plan(sample.times(), sample.stops, sample.fleet)
     for now in List.filled_by(6, _ => dice.amount(30)).sorted() {
+      if dice.below(2) == 0 { add_random_place(edit dice, edit sample, edit day) }
       request = dice.stop(sample.stops.size, sample.rows.size)
       expect_inserts(edit sample, edit day, request, now)
     }

@@ -72,6 +72,35 @@ pub fn TravelTimes.new(take rows: List<List<Time>>) -> TravelTimes fails InputEr
   TravelTimes { rows }
 }
 
+// Each list has a time for every place so far: from there to the new place, and the other way.
+pub fn TravelTimes.add_place(edit self, inbound: [Time], outbound: [Time]) -> Place
+    fails InputError {
+  spec count = (old self).place_count()
+
+  claim succeeds == (inbound.size == count and outbound.size == count)
+  claim if succeeds { result == count and @place_count() == count + 1 } else { self == old self }
+  claim @extends(old self)
+  claim if succeeds {
+    every other in 0..count {
+      @time(other, count) == inbound[other] and @time(count, other) == outbound[other]
+    }
+  }
+
+  place = @rows.size
+  if inbound.size != place or outbound.size != place { fail :wrong_number_of_times(place) }
+  for other in 0..place {
+    invariant @rows.size == place
+    invariant every at, row in @rows {
+      row == if at < other { (old @rows)[at] + [inbound[at]] } else { (old @rows)[at] }
+    }
+
+    @rows[other].push(inbound[other])
+  }
+
+  @rows.push(outbound + [0])
+  place
+}
+
 pub fn TravelTimes.place_count(self) -> Size { @rows.size }
 
 pub fn TravelTimes.between(self, from: Place, to: Place) -> Time {
@@ -86,6 +115,13 @@ pub spec fn TravelTimes.time(self, from: Int, to: Int) -> Int {
   claim if from == depot and to == depot { result == 0 }
 
   if 0 <= from < @rows.size and 0 <= to < @rows[from].size { @rows[from][to] } else { 0 }
+}
+
+// It has all the places of `earlier`, with the same times between them.
+pub spec fn TravelTimes.extends(self, earlier: TravelTimes) -> Bool {
+  @rows.size >= earlier.rows.size and every from in 0..earlier.rows.size {
+    every to in 0..earlier.rows.size { @time(from, to) == earlier.time(from, to) }
+  }
 }
 
 pub fn check_stops(times: TravelTimes, stops: [Stop]) fails InputError {
