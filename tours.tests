@@ -73,6 +73,16 @@ test "a limit may be met exactly, but not missed by one" {
   expect plan(road(4), [stop], [unfit]).unserved == [stop]
 }
 
+test "the greatest times and loads can be planned and added up" {
+  half = max_amount / 2
+  stops = List.filled_by(20, id => Stop { id, place: 1, load: max_amount })
+  day = plan(TravelTimes([[0, half], [half, 0]]), stops, List.filled(20, Vehicle {
+    capacity: max_amount,
+  }))
+
+  expect day.total_travel() == i128(max_amount) * 20
+}
+
 test "a stop needs a known place and an id of its own" {
   expect plan(road(2), [stop_at(2)], []) fails :unknown_place(Stop { id: 2, .. })
   expect plan(road(3), [stop_at(1), Stop { id: 1, place: 2 }], []) fails :repeated_id(1)

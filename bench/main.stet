@@ -6,6 +6,8 @@ import tours { Stop, Time, TravelTimes, Vehicle, Window }
 const hour = 3600
 const shift_length = 10 * hour
 
+const late_requests = 10
+
 table Scenario  | stops_per_vehicle: Int | capacity: Int | capacity_spread: Int | window: Int {
   by_capacity   | 15                     | 100           | 1                    | shift_length
   by_windows    | 10                     | 1000          | 1                    | hour
@@ -38,10 +40,20 @@ fn run(scenario: Scenario, stop_count: Size) {
   })
 
   started = Clock.monotonic()
-  plan = tours.plan(times, stops, fleet)
+  var plan = tours.plan(times, stops, fleet)
   Console.print("{scenario.name}: planned in {(Clock.monotonic() - started).ms()} ms")
   used = plan.tours.count(tour => not tour.is_idle())
   Console.print("  {used} tours, {plan.total_travel()} s of travel, {plan.unserved.size} unserved")
+
+  requests_started = Clock.monotonic()
+  for n in 1..=late_requests {
+    stop = random_stop(edit rng, scenario, rng.below(stop_count + 1))
+    _ = plan.insert(Stop { ..stop, id: stop_count + n }, now: n * 600)
+  }
+
+  Console.print(
+    "  {late_requests} late requests in {(Clock.monotonic() - requests_started).ms()} ms"
+  )
 }
 
 fn stop_count_argument() -> Size? {

@@ -33,8 +33,8 @@ pub fn Dice.stop(edit self, id: Int, place_count: Size) -> Stop {
 }
 
 // The travel times are neither symmetric nor shortest, and the vehicles all differ.
-pub fn Dice.sample(edit self) -> Sample {
-  place_count = 1 + @below(9)
+pub fn Dice.sample(edit self, scale: Int = 1) -> Sample {
+  place_count = 1 + @below(9 * scale)
   var sample = Sample { rows: List.filled(place_count, []), stops: [], fleet: [] }
   for from in 0..place_count {
     for to in 0..place_count {
@@ -42,8 +42,8 @@ pub fn Dice.sample(edit self) -> Sample {
     }
   }
 
-  for id in 0..@below(16) { sample.stops.push(@stop(id, place_count)) }
-  for _ in 0..@below(5) {
+  for id in 0..@below(16 * scale) { sample.stops.push(@stop(id, place_count)) }
+  for _ in 0..@below(5 * scale) {
     sample.fleet.push(Vehicle { capacity: @amount(16), shift: @window() })
   }
 

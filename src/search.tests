@@ -49,9 +49,10 @@ fn expect_no_move_helps(sample: Sample, routes: [Route]) {
 }
 
 test "the search ends only when no move helps" {
-  for seed in 0..2000 {
+  (scale, seeds) = each((1, 2000), (5, 200))
+  for seed in 0..seeds {
     var dice = Dice(u32(seed))
-    sample = dice.sample()
+    sample = dice.sample(scale)
     expect_no_move_helps(sample, divide(sample.times(), sample.stops, sample.fleet).routes)
   }
 }
