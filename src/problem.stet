@@ -15,6 +15,11 @@ pub const depot: Place = 0
 // Both ends are included.
 pub data Window { opens: Time = 0, closes: Time = max_amount } where opens <= closes
 
+// For times from outside. Returns none if either isn't a Time, or if they're the wrong way round.
+pub fn Window.checked(opens: Int, closes: Int) -> Window? {
+  if 0 <= opens <= closes <= max_amount { Window { opens, closes } } else { none }
+}
+
 // The id is the user's own. Service has to start within the window, but may end after it.
 pub data Stop {
   id: Int,
