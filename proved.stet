@@ -11,13 +11,9 @@ pub proof fn each_stop_is_listed_once(day: Plan, stop: Stop) {
       + day.unserved.count_of(stop)
     == 1
 
-  prove day.stops.count_of(stop) == 1
   prove every tour in day.tours {
     tour.visits.count(visit => visit.stop == stop) == tour.visited().count_of(stop)
   }
-
-  prove day.tours.sum(tour => tour.visits.count(visit => visit.stop == stop))
-    == progress.visit_count(day.tours, stop)
 }
 
 // Before the day begins, a dispatcher can't fit an unserved stop into a tour by hand, whatever
@@ -38,7 +34,6 @@ pub proof fn no_timetable_fits_an_unserved_stop(
   claim not is_workable(day.times, day.fleet[vehicle], longer, starts)
 
   prove progress.cannot_insert(day.times, day.fleet[vehicle], day.tours[vehicle], 0, stop)
-  prove not progress.has_begun(day.tours[vehicle], at, 0)
   earliest_starts_are_best(day.times, day.fleet[vehicle], longer, starts)
 }
 

@@ -72,9 +72,7 @@ pub fn plan(take times: TravelTimes, stops: [Stop], fleet: [Vehicle]) -> Plan fa
     )
   }
 
-  prove every stop: Stop { visit_count(tours, stop) == count_in(routes, stop) } by {
-    progress.counts_agree(tours, routes, stop)
-  }
+  prove every stop: Stop { visit_count(tours, stop) == count_in(routes, stop) }
 
   Plan { times, stops, fleet, tours, unserved }
 }
@@ -111,10 +109,6 @@ pub fn Plan.insert(edit self, request: Stop, now: Time) -> Outcome fails InputEr
   if now < @now { fail :earlier_than_last_request(@now) }
   stops = @stops + [request]
   problem.check_stops(@times, stops)
-
-  prove every vehicle, tour in @tours { progress.is_sound(@times, @fleet[vehicle], tour, now) } by {
-    progress.stays_sound(@times, @fleet[vehicle], tour, @now, now)
-  }
 
   late_request.insert(@times, @fleet, now, request, edit @tours, edit @unserved)
   @stops = stops

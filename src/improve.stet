@@ -9,11 +9,7 @@ pub fn improve(times: TravelTimes, edit routes: List<Route>, take is_stale: List
   proved require are_valid(times, routes)
   claim are_no_worse(times, routes, old routes)
 
-  while is_stale.has(true) {
-    invariant are_no_worse(times, routes, old routes)
-
-    is_stale = make_pass(times, edit routes, is_stale)
-  }
+  while is_stale.has(true) { is_stale = make_pass(times, edit routes, is_stale) }
 }
 
 // Returns which routes it changed.
@@ -27,8 +23,6 @@ fn make_pass(times: TravelTimes, edit routes: List<Route>, is_stale: [Bool]) -> 
 
     if is_stale[a] and reorder(times, edit routes[a]) { has_changed[a] = true }
     for b in a + 1..routes.size {
-      invariant are_no_worse(times, routes, old routes)
-
       if not (is_stale[a] or is_stale[b]) { continue }
       if routes.edit_two(a, b, (edit first, edit second) => trade(times, edit first, edit second)) {
         has_changed[a] = true
@@ -50,12 +44,6 @@ fn reorder(times: TravelTimes, edit route: Route) -> Bool {
 
   var has_changed = false
   for at in 0..route.stops.size {
-    invariant route.can_replace(times, old route) and route.travel <= old route.travel
-    invariant route.stops.size == old route.stops.size
-    invariant every stop: Stop {
-      route.stops.count_of(stop) == (old route).stops.count_of(stop)
-    }
-
     if moves.move_later(times, edit route, at) or moves.move_earlier(times, edit route, at) {
       has_changed = true
     }

@@ -17,12 +17,6 @@ pub fn cheapest_gap(times: TravelTimes, route: Route, stop: Stop) -> Gap? {
   if not route.has_room_for(stop) { return none }
   var best: Gap? = none
   for at in route.begun_legs..route.stops.size + 1 {
-    invariant if best is some(gap) {
-      gap.fits(times, route, stop)
-    } else {
-      every tried in 0..at { not fits_at(times, route, tried, stop) }
-    }
-
     travel = route.travel_with_stop(times, at, at, stop) else continue
     extra_travel = travel - route.travel
     if best is some(gap) and gap.extra_travel <= extra_travel { continue }
@@ -44,12 +38,6 @@ fn cheapest_choice(times: TravelTimes, routes: [Route], stop: Stop) -> Choice? {
 
   var best: Choice? = none
   for vehicle, route in routes {
-    invariant if best is some(choice) {
-      choice.vehicle < routes.size and choice.gap.fits(times, routes[choice.vehicle], stop)
-    } else {
-      every tried in 0..vehicle { has_no_gap(times, routes[tried], stop) }
-    }
-
     gap = cheapest_gap(times, route, stop) else continue
     if best is some(choice) and choice.gap.extra_travel <= gap.extra_travel { continue }
     best = Choice { vehicle, gap }
@@ -92,7 +80,6 @@ pub fn insert_all(times: TravelTimes, edit routes: List<Route>, stops: [Stop]) -
 
   var waiting = copy stops
   loop {
-    invariant have_grown(times, routes, old routes)
     invariant every stop: Stop {
       count_in(routes, stop) + waiting.count_of(stop)
         == count_in(old routes, stop) + stops.count_of(stop)
@@ -101,7 +88,6 @@ pub fn insert_all(times: TravelTimes, edit routes: List<Route>, stops: [Stop]) -
     candidates = take_candidates(times, routes, edit waiting)
     if candidates.is_empty() { return waiting }
     for at, candidate in candidates {
-      invariant have_grown(times, routes, old routes)
       invariant every stop: Stop {
         count_in(routes, stop) + waiting.count_of(stop) + candidates[at..].count_of(stop)
           == count_in(old routes, stop) + stops.count_of(stop)
@@ -122,7 +108,6 @@ fn take_candidates(times: TravelTimes, routes: [Route], edit waiting: List<Stop>
 
   var priced = List<(Int, Stop)>(), left = List<Stop>()
   for at, stop in waiting {
-    invariant every each in left { fits_nowhere(times, routes, each) }
     invariant every each: Stop {
       left.count_of(each) + priced.count(pair => pair.1 == each) == waiting[..at].count_of(each)
     }

@@ -27,9 +27,7 @@ pub fn insert(
 
   var routes = List.filled_by(fleet.size, at => progress.resumed(times, fleet[at], tours[at], now))
   spec resumed = routes
-  prove every stop: Stop { visit_count(tours, stop) == count_in(routes, stop) } by {
-    progress.counts_agree(tours, routes, stop)
-  }
+  prove every stop: Stop { visit_count(tours, stop) == count_in(routes, stop) }
 
   extend_routes(times, request, edit routes, edit unserved)
   tours = routes.map(route => timed(times, route.ready, route.stops))

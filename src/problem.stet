@@ -93,14 +93,7 @@ pub fn TravelTimes.add_place(edit self, inbound: [Time], outbound: [Time]) -> Pl
 
   place = @rows.size
   if inbound.size != place or outbound.size != place { fail :wrong_number_of_times(place) }
-  for other in 0..place {
-    invariant @rows.size == place
-    invariant every at, row in @rows {
-      row == if at < other { (old @rows)[at] + [inbound[at]] } else { (old @rows)[at] }
-    }
-
-    @rows[other].push(inbound[other])
-  }
+  for other in 0..place { @rows[other].push(inbound[other]) }
 
   @rows.push(outbound + [0])
   place
@@ -134,7 +127,6 @@ pub fn check_stops(times: TravelTimes, stops: [Stop]) fails InputError {
 
   var ids = Set<Int>()
   for at, stop in stops {
-    invariant are_well_formed(times, stops[..at])
     invariant every id: Int {
       ids.has(id) == any earlier in stops[..at] { earlier.id == id }
     }

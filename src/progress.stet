@@ -25,8 +25,6 @@ pub fn resumed(times: TravelTimes, vehicle: Vehicle, tour: Tour, now: Time) -> R
     return Route(times, vehicle, tour.departure, tour.stops(), begun_legs)
   }
 
-  proof legs_start_in_order(times, tour)
-
   // A vehicle that was idle for its whole shift has missed its only leg.
   if now > vehicle.shift.closes { return Route(times, vehicle, vehicle.shift.closes, [], 1) }
   Route(times, vehicle, max(now, vehicle.shift.opens), tour.stops())

@@ -36,7 +36,6 @@ pub fn Route.new(
 
   var tails = List.filled(stops.size + 1, Tail.empty())
   for at, stop in reverse stops {
-    invariant tails.size == stops.size + 1
     invariant every n in at..tails.size {
       tails[n].is_exact(times) and tails[n].stops == stops[n..]
     }

@@ -37,7 +37,6 @@ pub fn fill_routes(
   var unplaced = List.filled_by(stops.size, member => Size(member))
   prove unplaced.map(member => stops[member]) == stops
   loop {
-    invariant can_replace_all(times, routes, old routes)
     invariant every stop: Stop {
       count_in(routes, stop) + count_among(stops, unplaced, stop)
         == count_in(old routes, stop) + stops.count_of(stop)
@@ -165,13 +164,7 @@ fn assign(
   }
 
   var left = List<Size>()
-  for at, trip in trips {
-    invariant can_replace_all(times, routes, old routes)
-    invariant every stop: Stop {
-      count_in(routes, stop) + count_among(stops, left, stop)
-        == count_in(old routes, stop) + count_in_trips(stops, trips[..at], stop)
-    }
-
+  for trip in trips {
     trip_stops = stops_of(stops, trip.members)
     match smallest_idle_vehicle(times, routes, trip_stops) {
       some(vehicle) => routes[vehicle].set_stops(times, trip_stops)

@@ -73,11 +73,7 @@ pub fn Tail.of(times: TravelTimes, stops: [Stop]) -> Tail {
   claim result.stops == stops and result.is_exact(times)
 
   var tail = Tail.empty()
-  for at, stop in reverse stops {
-    invariant tail.stops == stops[at..] and tail.is_exact(times)
-
-    tail = tail.preceded_by(times, stop)
-  }
+  for stop in reverse stops { tail = tail.preceded_by(times, stop) }
 
   tail
 }

@@ -34,7 +34,6 @@ pub fn timed(times: TravelTimes, ready: Time, stops: [Stop]) -> Tour {
     invariant clock == if at == 0 { departure } else { visits[at - 1].end }
     invariant load == load_of(stops[..at]) and travel == outward_travel(times, stops[..at])
     invariant every i in 0..at { visits[i].stop == stops[i] }
-    invariant every i in 0..at { visits[i].end == done_at(times, ready, stops[..i + 1]) }
     invariant every i in 0..at {
       visits[i].follows(
         times,

@@ -9,17 +9,7 @@ proof fn rules_survive_new_places(day: Plan, more: TravelTimes) {
   require more.extends(day.times)
   claim every vehicle, tour in day.tours { survives(day, more, day.fleet[vehicle], tour) }
 
-  prove every stop in day.unserved { day.stops.has(stop) } by {
-    prove day.unserved.count_of(stop) > 0 and visit_count(day.tours, stop) >= 0
-    prove day.stops.count_of(stop) > 0
-  }
-
   prove every vehicle, tour in day.tours { survives(day, more, day.fleet[vehicle], tour) } by {
-    prove every stop in tour.visited() { day.stops.has(stop) } by {
-      prove visit_count(day.tours, stop) >= tour.visited().count_of(stop) > 0
-      prove day.stops.count_of(stop) > 0
-    }
-
     tour_survives(day, more, day.fleet[vehicle], tour)
   }
 }
@@ -35,7 +25,6 @@ proof fn tour_survives(day: Plan, more: TravelTimes, vehicle: Vehicle, tour: Tou
   claim survives(day, more, vehicle, tour)
 
   ready = progress.ready_at(vehicle, tour, day.now)
-  trip_is_unchanged(day.times, more, vehicle, ready, tour.visited())
   prove every stop in day.unserved { cannot_insert(more, vehicle, tour, day.now, stop) } by {
     prove every leg in 0..tour.visits.size + 1 {
       progress.has_begun(tour, leg, day.now)

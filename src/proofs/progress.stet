@@ -52,12 +52,6 @@ proof fn legs_start_in_order(times: TravelTimes, tour: Tour) {
   }
 
   claim tour.departure <= tour.back_at
-
-  prove every later in 0..tour.visits.size + 1 {
-    every leg in 0..later + 1 { tour.leg_start(leg) <= tour.leg_start(later) }
-  }
-
-  prove tour.leg_start(0) <= tour.leg_start(tour.visits.size)
 }
 
 proof fn can_resume(times: TravelTimes, vehicle: Vehicle, tour: Tour, now: Int) {
@@ -101,12 +95,7 @@ pub proof fn retiming_keeps_rules(
 
   timing_keeps_limits(times, vehicle, after.ready, after.stops, later)
   legs_start_in_order(times, later)
-  prove every stop in tour.visited() { later.visited().has(stop) } by {
-    prove before.stops.count_of(stop) > 0
-    prove after.stops.count_of(stop) > 0
-  }
 
-  if before.begun_legs > 0 { prove after.stops.get(0) == before.stops.get(0) }
   if tour.visits.size > 0 and before.begun_legs > 0 {
     same_stops_have_same_times(times, after.ready, tour, later, before.begun_legs)
     prove every leg in 0..later.visits.size + 1 {
@@ -123,15 +112,6 @@ proof fn same_stops_have_same_times(times: TravelTimes, ready: Int, a: Tour, b: 
   require legs > 0, every leg in 0..legs { a.visited().get(leg) == b.visited().get(leg) }
   claim a.departure == b.departure
   claim every leg in 0..legs { a.visits.get(leg) == b.visits.get(leg) }
-
-  prove a.visited().get(0) == b.visited().get(0)
-  prove a.departure == b.departure
-  prove every leg in 0..legs { a.visits.get(leg) == b.visits.get(leg) }
-}
-
-pub proof fn stays_sound(times: TravelTimes, vehicle: Vehicle, tour: Tour, earlier: Int, now: Int) {
-  require is_sound(times, vehicle, tour, earlier), earlier <= now
-  claim is_sound(times, vehicle, tour, now)
 }
 
 pub proof fn counts_agree(tours: [Tour], routes: [Route], stop: Stop) {

@@ -68,7 +68,6 @@ proof fn serving_splits(
 
   if back.first() is some(next) {
     serving_splits(times, vehicle, ready, front + [next], back[1..])
-    prove front + [next] + back[1..] == front + back
   }
 }
 
@@ -79,8 +78,5 @@ proof fn travel_splits(times: TravelTimes, front: [Stop], back: [Stop]) {
       + times.time(last_place(front), first_place(back))
       + homeward_travel(times, back)
 
-  if back.first() is some(next) {
-    travel_splits(times, front + [next], back[1..])
-    prove front + [next] + back[1..] == front + back
-  }
+  if back.first() is some(next) { travel_splits(times, front + [next], back[1..]) }
 }
