@@ -77,7 +77,7 @@ pub fn plan(take times: TravelTimes, stops: [Stop], fleet: [Vehicle]) -> Plan fa
   Plan { times, stops, fleet, tours, unserved }
 }
 
-// A served stop's number is the position of its vehicle in the fleet.
+// What became of a late request. `served_by` holds its vehicle's position in the fleet.
 pub type Outcome = served_by(Size) | unserved
 
 // Adds a late request where it costs the least travel, or else to the unserved list. The vehicles
@@ -130,7 +130,8 @@ pub fn Plan.add_place(edit self, inbound: [Time], outbound: [Time]) -> Place fai
   spec before = old self
 
   claim @tours == before.tours and @unserved == before.unserved and @times.extends(before.times)
-  claim if fails { identical(self, before) }
+  claim @stops == before.stops and @fleet == before.fleet and @now == before.now
+  claim if succeeds { @times.has_times(result, inbound, outbound) } else { identical(self, before) }
 
   place = @times.add_place(inbound, outbound)
   proof rules_survive_new_places(old self, @times)

@@ -85,11 +85,7 @@ pub fn TravelTimes.add_place(edit self, inbound: [Time], outbound: [Time]) -> Pl
   claim succeeds == (inbound.size == count and outbound.size == count)
   claim if succeeds { result == count and @place_count() == count + 1 } else { self == old self }
   claim @extends(old self)
-  claim if succeeds {
-    every other in 0..count {
-      @time(other, count) == inbound[other] and @time(count, other) == outbound[other]
-    }
-  }
+  claim if succeeds { @has_times(result, inbound, outbound) }
 
   place = @rows.size
   if inbound.size != place or outbound.size != place { fail :wrong_number_of_times(place) }
@@ -120,6 +116,11 @@ pub spec fn TravelTimes.extends(self, earlier: TravelTimes) -> Bool {
   @rows.size >= earlier.rows.size and every from in 0..earlier.rows.size {
     every to in 0..earlier.rows.size { @time(from, to) == earlier.time(from, to) }
   }
+}
+
+pub spec fn TravelTimes.has_times(self, place: Int, inbound: [Time], outbound: [Time]) -> Bool {
+  (every other, time in inbound { @time(other, place) == time })
+    and every other, time in outbound { @time(place, other) == time }
 }
 
 pub fn check_stops(times: TravelTimes, stops: [Stop]) fails InputError {
