@@ -44,6 +44,7 @@ pub type Plan {
   claim every vehicle, tour in @tours { tour.keeps_limits(@fleet[vehicle]) }
   // A driver can keep the times.
   claim every tour in @tours { tour.adds_up(@times) }
+  // No vehicle leaves the depot only to wait at its first stop.
   claim every vehicle, tour in @tours {
     progress.leaves_just_in_time(@times, @fleet[vehicle], tour, @now)
   }
@@ -58,6 +59,9 @@ pub fn plan(take times: TravelTimes, stops: [Stop], fleet: [Vehicle]) -> Plan fa
   claim if succeeds {
     result.times == old times and result.stops == stops and result.fleet == fleet
   }
+
+  // Nothing has begun, so the claim about unserved stops covers the whole of each tour.
+  claim if succeeds { result.now == 0 }
 
   problem.check_stops(times, stops)
   Division { routes, unserved } = search.divide(times, stops, fleet)
