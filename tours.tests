@@ -21,16 +21,17 @@ fn expect_rules(sample: Sample, day: Plan) {
   listed = day.tours.flat_map(tour => tour.stops()) + day.unserved
   expect listed.sorted_by(stop => stop.id) == sample.stops
   for vehicle, tour in day.tours { expect_drivable(sample, sample.fleet[vehicle], tour) }
-  for stop in day.unserved {
-    expect insertion_costs(sample, day, day.now, stop).is_empty()
-  }
+  for stop in day.unserved { expect insertions(sample, day, day.now, stop).is_empty() }
 
   expect ids(day.unserved).is_sorted()
 }
 
-// The extra travel of each way to insert a stop.
-fn insertion_costs(sample: Sample, day: Plan, now: Int, stop: Stop) -> List<Int> {
-  var costs = List<Int>()
+// `stops` is the vehicle's tour with the new stop in it.
+data Insertion { vehicle: Size, stops: List<Stop>, extra_travel: Int }
+
+// Each way to insert a stop.
+fn insertions(sample: Sample, day: Plan, now: Int, stop: Stop) -> List<Insertion> {
+  var found = List<Insertion>()
   for number, tour in day.tours {
     vehicle = sample.fleet[number]
     stops = tour.stops()
@@ -38,12 +39,13 @@ fn insertion_costs(sample: Sample, day: Plan, now: Int, stop: Stop) -> List<Int>
     ready = if has_left { tour.departure } else { max(now, vehicle.shift.opens) }
     for at in 0..=stops.size {
       if has_left and (at == 0 or tour.visits[at - 1].end < now) { continue }
-      travel = sample.drive(vehicle, ready, stops[..at] + [stop] + stops[at..]) else continue
-      costs.push(travel - tour.travel)
+      longer = stops[..at] + [stop] + stops[at..]
+      travel = sample.drive(vehicle, ready, longer) else continue
+      found.push(Insertion { vehicle: number, stops: longer, extra_travel: travel - tour.travel })
     }
   }
 
-  costs
+  found
 }
 
 test "plans for random problems keep the rules" {
@@ -113,6 +115,15 @@ test "a late request can open the way to a stop that was unserved" {
   expect day.visited_ids() == [[2, 1]] and day.unserved.is_empty()
 }
 
+test "a late request takes the cheapest gap even if an unserved stop then fits" {
+  times = TravelTimes([[0, 99, 1, 2], [1, 0, 99, 99], [1, 1, 0, 3], [2, 99, 1, 0]])
+  van = Vehicle { capacity: 9, shift: Window { closes: 9 } }
+  var day = plan(times, [stop_at(1), stop_at(3)], [van, van])
+  expect day.visited_ids() == [[3], []]
+  expect day.insert(stop_at(2), now: 0) == :served_by(0)
+  expect day.visited_ids() == [[3, 2, 1], []]
+}
+
 test "a late request can be at a new place" {
   var day = plan(road(2), [stop_at(1)], [Vehicle { capacity: 9 }])
   place = day.add_place(inbound: [7, 3], outbound: [5, 8])
@@ -145,17 +156,24 @@ fn past_of(tour: Tour, now: Int) -> List<(Int, Visit?)> {
 
 fn expect_inserts(edit sample: Sample, edit day: Plan, request: Stop, now: Time) {
   before = day
-  cheapest = insertion_costs(sample, before, now, request).min()
+  ways = insertions(sample, before, now, request)
   outcome = day.insert(request, now)
   sample.stops.push(request)
   expect_rules(sample, day)
   match outcome {
-    :served_by(vehicle) => expect day.tours[vehicle].stops().has(request)
-    :unserved => expect cheapest is none and day.unserved.has(request)
-  }
-
-  if day.unserved == before.unserved {
-    expect cheapest is some(cost) and day.total_travel() == before.total_travel() + cost
+    :served_by(vehicle) => {
+      // The request is placed first, so it's priced without the unserved stops that followed it in.
+      stops = day.tours[vehicle].stops().filter(stop => not before.unserved.has(stop))
+      extra_travel = ways.map(way => way.extra_travel).min() else panic("it fitted nowhere")
+      expect ways.has(Insertion { vehicle, stops, extra_travel })
+      if day.unserved == before.unserved {
+        expect day.total_travel() == before.total_travel() + extra_travel
+      }
+    }
+    :unserved => {
+      expect ways.is_empty() and day.unserved == before.unserved + [request]
+      expect day.visited_ids() == before.visited_ids()
+    }
   }
 
   for vehicle, earlier in before.tours {
@@ -173,6 +191,7 @@ fn add_random_place(edit dice: Dice, edit sample: Sample, edit day: Plan) {
 }
 
 test "random late requests take the cheapest gap, and disturb nothing" {
+  var ways_opened = 0
   for seed in 0..2000 {
     var dice = Dice(u32(seed))
     var sample = dice.sample()
@@ -180,7 +199,12 @@ test "random late requests take the cheapest gap, and disturb nothing" {
     for now in List.filled_by(6, _ => dice.amount(30)).sorted() {
       if dice.below(2) == 0 { add_random_place(edit dice, edit sample, edit day) }
       request = dice.stop(sample.stops.size, sample.rows.size)
+      unserved_before = day.unserved.size
       expect_inserts(edit sample, edit day, request, now)
+      ways_opened += Int(day.unserved.size < unserved_before)
     }
   }
+
+  // Some of the requests bring an unserved stop in with them.
+  expect ways_opened > 0
 }
