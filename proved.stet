@@ -2,7 +2,7 @@
 // is only here for its proofs.
 import ./src/progress
 import ./src/rules
-import ./tours { Plan, Stop, TravelTimes, Vehicle, depot }
+import ./tours { Plan, Stop, TravelTimes, Vehicle, Visit, depot }
 
 // No customer is forgotten, or visited twice, or both visited and reported as unserved.
 pub proof fn each_stop_is_listed_once(day: Plan, stop: Stop) {
@@ -15,6 +15,24 @@ pub proof fn each_stop_is_listed_once(day: Plan, stop: Stop) {
     tour.visits.count(visit => visit.stop == stop) == tour.visited().count_of(stop)
   }
 }
+
+// A dispatcher's total is the time on the road: all that the vehicles are out, less the time that
+// they spend at stops.
+pub proof fn total_travel_is_time_on_the_road(day: Plan) {
+  claim day.total_travel()
+    == day.tours.sum(tour => tour.back_at - tour.departure - time_at_stops(tour.visits))
+
+  prove every tour in day.tours {
+    tour.travel == tour.back_at - tour.departure - time_at_stops(tour.visits)
+  } by {
+    prove every count in 0..tour.visits.size + 1 {
+      rules.outward_travel(day.times, tour.visited()[..count])
+        == tour.leg_start(count) - tour.departure - time_at_stops(tour.visits[..count])
+    }
+  }
+}
+
+spec fn time_at_stops(visits: [Visit]) -> Int { visits.sum(visit => visit.end - visit.arrival) }
 
 // Before the day begins, a dispatcher can't fit an unserved stop into a tour by hand, whatever
 // times they pick for its services.

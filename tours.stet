@@ -32,8 +32,8 @@ pub type Plan {
   pub readonly stops: List<Stop>,
   pub readonly fleet: List<Vehicle>,
   pub readonly tours: List<Tour>,
-  pub readonly unserved: List<Stop>,  // In order of id.
-  pub readonly now: Time = 0,         // When the last late request came.
+  pub readonly unserved: List<Stop>,
+  pub readonly now: Time = 0,  // When the last late request came.
 }
   claim @tours.size == @fleet.size and problem.are_well_formed(@times, @stops)
   // Each stop is in one tour, once, or else in the unserved list, and nothing else is in either.
@@ -52,6 +52,7 @@ pub type Plan {
   claim every stop in @unserved {
     every vehicle, tour in @tours { cannot_insert(@times, @fleet[vehicle], tour, @now, stop) }
   }
+  claim problem.are_in_id_order(@unserved)
 
 // The same input always gives the same plan.
 pub fn plan(take times: TravelTimes, stops: [Stop], fleet: [Vehicle]) -> Plan fails InputError {
@@ -142,7 +143,12 @@ pub fn Plan.add_place(edit self, inbound: [Time], outbound: [Time]) -> Place fai
   place
 }
 
-pub fn Plan.total_travel(self) -> i128 { @tours.sum(tour => i128(tour.travel)) }
+// The time that all the vehicles spend driving, from the depot to their stops in order and back.
+pub fn Plan.total_travel(self) -> i128 {
+  claim result == @tours.sum(tour => rules.round_trip_travel(@times, tour.visited()))
+
+  @tours.sum(tour => i128(tour.travel))
+}
 
 spec fn Plan.is_outcome(self, outcome: Outcome, id: Int) -> Bool {
   match outcome {

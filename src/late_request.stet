@@ -15,7 +15,7 @@ pub fn insert(
 ) {
   proved require tours.size == fleet.size
   proved require every at, tour in tours { is_sound(times, fleet[at], tour, now) }
-  claim tours.size == fleet.size
+  claim tours.size == fleet.size and problem.are_in_id_order(unserved)
   claim every at, tour in tours {
     continues(times, fleet[at], now, (old tours)[at], tour, unserved)
   }
@@ -58,7 +58,7 @@ fn extend_routes(
   edit unserved: List<Stop>,
 ) {
   proved require are_valid(times, routes)
-  claim insertion.have_grown(times, routes, old routes)
+  claim insertion.have_grown(times, routes, old routes) and problem.are_in_id_order(unserved)
   claim every stop in unserved { insertion.fits_nowhere(times, routes, stop) }
   claim every stop: Stop {
     count_in(routes, stop) + unserved.count_of(stop)

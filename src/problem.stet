@@ -143,3 +143,9 @@ pub spec fn are_well_formed(times: TravelTimes, stops: [Stop]) -> Bool {
     stop.place < times.place_count() and every earlier in 0..at { stops[earlier].id != stop.id }
   }
 }
+
+pub spec fn are_in_id_order(stops: [Stop]) -> Bool {
+  every at, stop in stops {
+    every earlier in 0..at { stops[earlier].id <= stop.id }
+  }
+}

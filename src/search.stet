@@ -59,6 +59,7 @@ pub spec fn Division.keeps_rules(
   fleet: [Vehicle],
 ) -> Bool {
   are_for(times, @routes, fleet)
+    and problem.are_in_id_order(@unserved)
     and (every stop in @unserved { fits_nowhere(times, @routes, stop) })
     and every stop: Stop {
       count_in(@routes, stop) + @unserved.count_of(stop) == stops.count_of(stop)
