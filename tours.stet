@@ -2,7 +2,7 @@
 
 pub module
 
-part src/proofs/new_place
+part src/proofs/new_place, src/proofs/request
 
 import ./src/late_request
 import ./src/problem
@@ -109,12 +109,22 @@ pub fn Plan.insert(edit self, request: Stop, now: Time) -> Outcome fails InputEr
     every stop in before.tours[vehicle].visited() { tour.visited().has(stop) }
   }
 
+  // Without the request and the stops that were unserved, each tour has just the stops that it had,
+  // in the same order.
+  claim if succeeds {
+    every vehicle, tour in @tours {
+      rules.apart_from(tour.visited(), before.unserved + [request])
+        == before.tours[vehicle].visited()
+    }
+  }
+
   claim if succeeds { @is_outcome(result, request.id) }
 
   if now < @now { fail :earlier_than_last_request(@now) }
   stops = @stops + [request]
   problem.check_stops(@times, stops)
 
+  proof served_stops_are_not_new(self, request)
   late_request.insert(@times, @fleet, now, request, edit @tours, edit @unserved)
   @stops = stops
   @now = now

@@ -1,7 +1,7 @@
 // Puts stops into routes where they add the least travel.
 import ./problem { Stop, TravelTimes }
 import ./route { Route, are_valid, can_replace_all, count_in }
-import ./rules { can_serve, inserted, round_trip_travel }
+import ./rules { apart_from, can_serve, inserted, round_trip_travel }
 
 // Somewhere a stop fits in a route: it would become stop number `at`.
 pub data Gap { at: Size, extra_travel: Int }
@@ -55,6 +55,10 @@ pub fn insert_one(times: TravelTimes, edit routes: List<Route>, stop: Stop) -> S
     vehicle < routes.size and routes[vehicle].stops.count_of(stop) > 0
   }
 
+  claim every others: List<Stop> {
+    if others.has(stop) { differ_only_in(others, routes, old routes) }
+  }
+
   claim if result is not none {
     every other: Stop {
       count_in(routes, other) == count_in(old routes, other) + Int(other == stop)
@@ -71,7 +75,7 @@ pub fn insert_one(times: TravelTimes, edit routes: List<Route>, stop: Stop) -> S
 // tried again after the others, since the way through one of them may be quicker.
 pub fn insert_all(times: TravelTimes, edit routes: List<Route>, stops: [Stop]) -> List<Stop> {
   proved require are_valid(times, routes)
-  claim have_grown(times, routes, old routes)
+  claim have_grown(times, routes, old routes) and differ_only_in(stops, routes, old routes)
   claim every stop in result { fits_nowhere(times, routes, stop) }
   claim every stop: Stop {
     count_in(routes, stop) + result.count_of(stop)
@@ -80,6 +84,8 @@ pub fn insert_all(times: TravelTimes, edit routes: List<Route>, stops: [Stop]) -
 
   var waiting = copy stops
   loop {
+    invariant differ_only_in(stops, routes, old routes)
+    invariant every stop in waiting { stops.has(stop) }
     invariant every stop: Stop {
       count_in(routes, stop) + waiting.count_of(stop)
         == count_in(old routes, stop) + stops.count_of(stop)
@@ -88,12 +94,17 @@ pub fn insert_all(times: TravelTimes, edit routes: List<Route>, stops: [Stop]) -
     candidates = take_candidates(times, routes, edit waiting)
     if candidates.is_empty() { return waiting }
     for at, candidate in candidates {
+      invariant differ_only_in(stops, routes, old routes)
+      invariant every stop in waiting { stops.has(stop) }
       invariant every stop: Stop {
         count_in(routes, stop) + waiting.count_of(stop) + candidates[at..].count_of(stop)
           == count_in(old routes, stop) + stops.count_of(stop)
       }
 
+      spec before = routes
+      prove stops.has(candidate)
       if insert_one(times, edit routes, candidate) is none { waiting.push(candidate) }
+      prove differ_only_in(stops, routes, before)
     }
   }
 }
@@ -144,4 +155,11 @@ pub spec fn fits_nowhere(times: TravelTimes, routes: [Route], stop: Stop) -> Boo
 pub spec fn have_grown(times: TravelTimes, routes: [Route], earlier: [Route]) -> Bool {
   can_replace_all(times, routes, earlier)
     and every at, route in routes { route.extends(earlier[at]) }
+}
+
+// Apart from `stops`, each route has the stops that it had, in the same order.
+pub spec fn differ_only_in(stops: [Stop], routes: [Route], earlier: [Route]) -> Bool {
+  routes.size == earlier.size and every at, route in routes {
+    apart_from(route.stops, stops) == apart_from(earlier[at].stops, stops)
+  }
 }

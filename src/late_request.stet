@@ -1,8 +1,11 @@
 // Fits a new stop into tours that are under way.
-import ./insertion
+part proofs/late_request
+
+import ./insertion { differ_only_in }
 import ./problem { Stop, Time, TravelTimes, Vehicle }
 import ./progress { cannot_insert, have_same_past, is_sound, visit_count }
 import ./route { Route, are_valid, count_in }
+import ./rules { apart_from }
 import ./tour { Tour, timed }
 
 pub fn insert(
@@ -18,6 +21,11 @@ pub fn insert(
   claim tours.size == fleet.size and problem.are_in_id_order(unserved)
   claim every at, tour in tours {
     continues(times, fleet[at], now, (old tours)[at], tour, unserved)
+  }
+
+  claim every at, tour in tours {
+    apart_from(tour.visited(), old unserved + [request])
+      == apart_from((old tours)[at].visited(), old unserved + [request])
   }
 
   claim every stop: Stop {
@@ -59,6 +67,7 @@ fn extend_routes(
 ) {
   proved require are_valid(times, routes)
   claim insertion.have_grown(times, routes, old routes) and problem.are_in_id_order(unserved)
+  claim differ_only_in(old unserved + [request], routes, old routes)
   claim every stop in unserved { insertion.fits_nowhere(times, routes, stop) }
   claim every stop: Stop {
     count_in(routes, stop) + unserved.count_of(stop)
@@ -66,9 +75,16 @@ fn extend_routes(
   }
 
   if insertion.insert_one(times, edit routes, request) is none { unserved.push(request) }
+  spec with_request = routes
+  spec waiting = unserved
+  prove differ_only_in(old unserved + [request], routes, old routes) by {
+    prove differ_only_in([request], routes, old routes)
+    leaving_out_more([request], old unserved + [request], routes, old routes)
+  }
 
   // The way through the new stop may bring an unserved one within reach.
   unserved = insertion.insert_all(times, edit routes, unserved)
+  proof leaving_out_more(waiting, old unserved + [request], routes, with_request)
   unserved.sort_by(stop => stop.id)
 }
 

@@ -60,3 +60,8 @@ pub spec fn inserted(stops: [Stop], at: Int, stop: Stop) -> [Stop] {
 
   stops[..at] + [stop] + stops[at..]
 }
+
+// The stops that aren't among `others`, in the order that they had.
+pub spec fn apart_from(stops: [Stop], others: [Stop]) -> [Stop] {
+  stops.filter(stop => not others.has(stop))
+}
