@@ -120,23 +120,35 @@ pub fn Plan.insert(edit self, request: Stop, now: Time) -> Outcome fails InputEr
 
   claim if succeeds { @is_outcome(result, request.id) }
 
+  // The request goes where it adds the least travel, before any unserved stop follows it in. It's
+  // only unserved if it fits nowhere, and then no tour gets a stop.
+  claim if succeeds {
+    match result {
+      :served_by(vehicle) => vehicle < @tours.size
+        and late_request.is_cheapest_insertion(
+          @times,
+          @fleet,
+          before.tours,
+          now,
+          request,
+          vehicle,
+          rules.apart_from(@tours[vehicle].visited(), before.unserved),
+        )
+      :unserved => late_request.fits_no_tour(@times, @fleet, before.tours, now, request)
+        and every vehicle, tour in @tours { tour.visited() == before.tours[vehicle].visited() }
+    }
+  }
+
   if now < @now { fail :earlier_than_last_request(@now) }
   stops = @stops + [request]
   problem.check_stops(@times, stops)
 
   proof served_stops_are_not_new(self, request)
-  late_request.insert(@times, @fleet, now, request, edit @tours, edit @unserved)
+  proof waiting_opens_no_gap(self, now)
+  vehicle = late_request.insert(@times, @fleet, now, request, edit @tours, edit @unserved)
   @stops = stops
   @now = now
-  @outcome(request.id)
-}
-
-fn Plan.outcome(self, id: Int) -> Outcome {
-  claim @is_outcome(result, id)
-
-  vehicle =
-    @tours.find_where(tour => tour.visits.any(visit => visit.stop.id == id)) else return :unserved
-  :served_by(vehicle)
+  if vehicle is some(taker) { :served_by(taker) } else { :unserved }
 }
 
 // Adds a place for a late request to name. Each list has a time for every place so far: from there

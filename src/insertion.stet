@@ -9,7 +9,7 @@ pub data Gap { at: Size, extra_travel: Int }
 pub fn cheapest_gap(times: TravelTimes, route: Route, stop: Stop) -> Gap? {
   proved require route.is_valid(times)
   claim if result is some(gap) {
-    gap.fits(times, route, stop)
+    gap.fits(times, route, stop) and costs_at_least(times, route, stop, gap.extra_travel)
   } else {
     has_no_gap(times, route, stop)
   }
@@ -17,6 +17,12 @@ pub fn cheapest_gap(times: TravelTimes, route: Route, stop: Stop) -> Gap? {
   if not route.has_room_for(stop) { return none }
   var best: Gap? = none
   for at in route.begun_legs..route.stops.size + 1 {
+    invariant every earlier in 0..min(at, route.stops.size + 1) {
+      if fits_at(times, route, earlier, stop) {
+        best is some(gap) and gap.extra_travel <= extra_travel_at(times, route, earlier, stop)
+      }
+    }
+
     travel = route.travel_with_stop(times, at, at, stop) else continue
     extra_travel = travel - route.travel
     if best is some(gap) and gap.extra_travel <= extra_travel { continue }
@@ -31,7 +37,9 @@ data Choice { vehicle: Size, gap: Gap }
 fn cheapest_choice(times: TravelTimes, routes: [Route], stop: Stop) -> Choice? {
   proved require are_valid(times, routes)
   claim if result is some(choice) {
-    choice.vehicle < routes.size and choice.gap.fits(times, routes[choice.vehicle], stop)
+    choice.vehicle < routes.size
+      and choice.gap.fits(times, routes[choice.vehicle], stop)
+      and every route in routes { costs_at_least(times, route, stop, choice.gap.extra_travel) }
   } else {
     fits_nowhere(times, routes, stop)
   }
@@ -52,7 +60,9 @@ pub fn insert_one(times: TravelTimes, edit routes: List<Route>, stop: Stop) -> S
   claim have_grown(times, routes, old routes)
   claim if result is none { routes == old routes and fits_nowhere(times, routes, stop) }
   claim if result is some(vehicle) {
-    vehicle < routes.size and routes[vehicle].stops.count_of(stop) > 0
+    vehicle < routes.size
+      and routes[vehicle].stops.count_of(stop) > 0
+      and is_cheapest(times, old routes, stop, vehicle, routes[vehicle].stops)
   }
 
   claim every others: List<Stop> {
@@ -77,6 +87,7 @@ pub fn insert_all(times: TravelTimes, edit routes: List<Route>, stops: [Stop]) -
   proved require are_valid(times, routes)
   claim have_grown(times, routes, old routes) and differ_only_in(stops, routes, old routes)
   claim every stop in result { fits_nowhere(times, routes, stop) }
+  claim if every stop in stops { fits_nowhere(times, old routes, stop) } { routes == old routes }
   claim every stop: Stop {
     count_in(routes, stop) + result.count_of(stop)
       == count_in(old routes, stop) + stops.count_of(stop)
@@ -84,6 +95,10 @@ pub fn insert_all(times: TravelTimes, edit routes: List<Route>, stops: [Stop]) -
 
   var waiting = copy stops
   loop {
+    invariant if every stop in stops { fits_nowhere(times, old routes, stop) } {
+      routes == old routes
+    }
+
     invariant differ_only_in(stops, routes, old routes)
     invariant every stop in waiting { stops.has(stop) }
     invariant every stop: Stop {
@@ -113,12 +128,14 @@ pub fn insert_all(times: TravelTimes, edit routes: List<Route>, stops: [Stop]) -
 fn take_candidates(times: TravelTimes, routes: [Route], edit waiting: List<Stop>) -> List<Stop> {
   proved require are_valid(times, routes)
   claim every stop in waiting { fits_nowhere(times, routes, stop) }
+  claim every stop in result { not fits_nowhere(times, routes, stop) }
   claim every stop: Stop {
     waiting.count_of(stop) + result.count_of(stop) == (old waiting).count_of(stop)
   }
 
   var priced = List<(Int, Stop)>(), left = List<Stop>()
   for at, stop in waiting {
+    invariant every pair in priced { not fits_nowhere(times, routes, pair.1) }
     invariant every each: Stop {
       left.count_of(each) + priced.count(pair => pair.1 == each) == waiting[..at].count_of(each)
     }
@@ -140,8 +157,36 @@ pub spec fn fits_at(times: TravelTimes, route: Route, at: Int, stop: Stop) -> Bo
 }
 
 pub spec fn Gap.fits(self, times: TravelTimes, route: Route, stop: Stop) -> Bool {
-  fits_at(times, route, @at, stop)
-    and @extra_travel == round_trip_travel(times, inserted(route.stops, @at, stop)) - route.travel
+  fits_at(times, route, @at, stop) and @extra_travel == extra_travel_at(times, route, @at, stop)
+}
+
+spec fn extra_travel_at(times: TravelTimes, route: Route, at: Int, stop: Stop) -> Int {
+  require 0 <= at <= route.stops.size
+
+  round_trip_travel(times, inserted(route.stops, at, stop)) - route.travel
+}
+
+// Wherever the stop fits in the route, it adds this much travel or more.
+pub spec fn costs_at_least(times: TravelTimes, route: Route, stop: Stop, amount: Int) -> Bool {
+  every at in 0..route.stops.size + 1 {
+    if fits_at(times, route, at, stop) { extra_travel_at(times, route, at, stop) >= amount }
+  }
+}
+
+// `longer` is this vehicle's stops with `stop` put where it fits, and no gap in any route is
+// cheaper.
+pub spec fn is_cheapest(
+  times: TravelTimes,
+  routes: [Route],
+  stop: Stop,
+  vehicle: Int,
+  longer: [Stop],
+) -> Bool {
+  chosen = routes.get(vehicle) else return false
+  extra_travel = round_trip_travel(times, longer) - chosen.travel
+  (any at in 0..chosen.stops.size + 1 {
+    fits_at(times, chosen, at, stop) and longer == inserted(chosen.stops, at, stop)
+  }) and every route in routes { costs_at_least(times, route, stop, extra_travel) }
 }
 
 pub spec fn has_no_gap(times: TravelTimes, route: Route, stop: Stop) -> Bool {

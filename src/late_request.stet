@@ -1,13 +1,14 @@
 // Fits a new stop into tours that are under way.
 part proofs/late_request
 
-import ./insertion { differ_only_in }
+import ./insertion { differ_only_in, fits_at, fits_nowhere, is_cheapest }
 import ./problem { Stop, Time, TravelTimes, Vehicle }
-import ./progress { cannot_insert, have_same_past, is_sound, visit_count }
+import ./progress { can_insert_on, cannot_insert, have_same_past, is_sound, visit_count }
 import ./route { Route, are_valid, count_in }
-import ./rules { apart_from }
+import ./rules { apart_from, inserted, round_trip_travel }
 import ./tour { Tour, timed }
 
+// Returns the vehicle that takes the request, or none if it fits nowhere.
 pub fn insert(
   times: TravelTimes,
   fleet: [Vehicle],
@@ -15,9 +16,28 @@ pub fn insert(
   request: Stop,
   edit tours: List<Tour>,
   edit unserved: List<Stop>,
-) {
+) -> Size? {
   proved require tours.size == fleet.size
   proved require every at, tour in tours { is_sound(times, fleet[at], tour, now) }
+  proved require every stop in unserved { fits_no_tour(times, fleet, tours, now, stop) }
+  proved require not unserved.has(request)
+  proved require every tour in tours { apart_from(tour.visited(), unserved) == tour.visited() }
+  claim if result is some(vehicle) {
+    vehicle < tours.size
+      and is_cheapest_insertion(
+        times,
+        fleet,
+        old tours,
+        now,
+        request,
+        vehicle,
+        apart_from(tours[vehicle].visited(), old unserved),
+      )
+  } else {
+    fits_no_tour(times, fleet, old tours, now, request)
+      and every at, tour in tours { tour.visited() == (old tours)[at].visited() }
+  }
+
   claim tours.size == fleet.size and problem.are_in_id_order(unserved)
   claim every at, tour in tours {
     continues(times, fleet[at], now, (old tours)[at], tour, unserved)
@@ -36,8 +56,22 @@ pub fn insert(
   var routes = List.filled_by(fleet.size, at => progress.resumed(times, fleet[at], tours[at], now))
   spec resumed = routes
   prove every stop: Stop { visit_count(tours, stop) == count_in(routes, stop) }
+  proof gaps_agree(times, fleet, tours, now, routes)
 
-  extend_routes(times, request, edit routes, edit unserved)
+  vehicle = extend_routes(times, request, edit routes, edit unserved)
+  proof if vehicle is some(taker) {
+    cheapest_in_routes_is_cheapest(
+      times,
+      fleet,
+      tours,
+      now,
+      resumed,
+      request,
+      taker,
+      apart_from(routes[taker].stops, old unserved),
+    )
+  }
+
   tours = routes.map(route => timed(times, route.ready, route.stops))
 
   prove every stop: Stop { visit_count(tours, stop) == count_in(routes, stop) } by {
@@ -57,6 +91,8 @@ pub fn insert(
       tour,
     )
   }
+
+  vehicle
 }
 
 fn extend_routes(
@@ -64,17 +100,38 @@ fn extend_routes(
   request: Stop,
   edit routes: List<Route>,
   edit unserved: List<Stop>,
-) {
+) -> Size? {
   proved require are_valid(times, routes)
+  proved require every stop in unserved { fits_nowhere(times, routes, stop) }
+  proved require not unserved.has(request)
+  proved require every route in routes { apart_from(route.stops, unserved) == route.stops }
+  claim if result is some(vehicle) {
+    vehicle < routes.size
+      and is_cheapest(
+        times,
+        old routes,
+        request,
+        vehicle,
+        apart_from(routes[vehicle].stops, old unserved),
+      )
+  } else {
+    fits_nowhere(times, old routes, request) and routes == old routes
+  }
+
   claim insertion.have_grown(times, routes, old routes) and problem.are_in_id_order(unserved)
   claim differ_only_in(old unserved + [request], routes, old routes)
-  claim every stop in unserved { insertion.fits_nowhere(times, routes, stop) }
+  claim every stop in unserved { fits_nowhere(times, routes, stop) }
   claim every stop: Stop {
     count_in(routes, stop) + unserved.count_of(stop)
       == count_in(old routes, stop) + (old unserved).count_of(stop) + Int(stop == request)
   }
 
-  if insertion.insert_one(times, edit routes, request) is none { unserved.push(request) }
+  vehicle = insertion.insert_one(times, edit routes, request)
+  if vehicle is none { unserved.push(request) }
+  prove if vehicle is some(taker) {
+    apart_from(routes[taker].stops, unserved) == routes[taker].stops
+  }
+
   spec with_request = routes
   spec waiting = unserved
   prove differ_only_in(old unserved + [request], routes, old routes) by {
@@ -86,6 +143,7 @@ fn extend_routes(
   unserved = insertion.insert_all(times, edit routes, unserved)
   proof leaving_out_more(waiting, old unserved + [request], routes, with_request)
   unserved.sort_by(stop => stop.id)
+  vehicle
 }
 
 pub spec fn continues(
@@ -100,4 +158,43 @@ pub spec fn continues(
     and have_same_past(tour, earlier, now)
     and (every stop in earlier.visited() { tour.visited().has(stop) })
     and every stop in unserved { cannot_insert(times, vehicle, tour, now, stop) }
+}
+
+pub spec fn fits_no_tour(
+  times: TravelTimes,
+  fleet: [Vehicle],
+  tours: [Tour],
+  now: Int,
+  stop: Stop,
+) -> Bool {
+  tours.size == fleet.size
+    and every at, tour in tours { cannot_insert(times, fleet[at], tour, now, stop) }
+}
+
+// `longer` is this vehicle's tour with the stop inserted on a leg where it can be, and on no such
+// leg of any tour would it add less travel.
+pub spec fn is_cheapest_insertion(
+  times: TravelTimes,
+  fleet: [Vehicle],
+  tours: [Tour],
+  now: Int,
+  stop: Stop,
+  vehicle: Int,
+  longer: [Stop],
+) -> Bool {
+  if tours.size != fleet.size { return false }
+  chosen = tours.get(vehicle) else return false
+  extra_travel = round_trip_travel(times, longer) - chosen.travel
+  (any leg in 0..chosen.visits.size + 1 {
+    can_insert_on(times, fleet[vehicle], chosen, now, leg, stop)
+      and longer == inserted(chosen.visited(), leg, stop)
+  })
+    and every at, tour in tours {
+      every leg in 0..tour.visits.size + 1 {
+        if can_insert_on(times, fleet[at], tour, now, leg, stop) {
+          round_trip_travel(times, inserted(tour.visited(), leg, stop)) - tour.travel
+            >= extra_travel
+        }
+      }
+    }
 }

@@ -47,15 +47,21 @@ pub spec fn cannot_insert(
   now: Int,
   stop: Stop,
 ) -> Bool {
-  every leg in 0..tour.visits.size + 1 {
-    has_begun(tour, leg, now)
-      or not can_serve(
-        times,
-        vehicle,
-        ready_at(vehicle, tour, now),
-        inserted(tour.visited(), leg, stop),
-      )
-  }
+  every leg in 0..tour.visits.size + 1 { not can_insert_on(times, vehicle, tour, now, leg, stop) }
+}
+
+// The leg is still ahead, and the vehicle can make its tour with the stop on that leg.
+pub spec fn can_insert_on(
+  times: TravelTimes,
+  vehicle: Vehicle,
+  tour: Tour,
+  now: Int,
+  leg: Int,
+  stop: Stop,
+) -> Bool {
+  0 <= leg <= tour.visits.size
+    and not has_begun(tour, leg, now)
+    and can_serve(times, vehicle, ready_at(vehicle, tour, now), inserted(tour.visited(), leg, stop))
 }
 
 // Each leg that either tour begins before `now` starts at the same time in the other, and leads to

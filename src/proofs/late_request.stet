@@ -19,3 +19,73 @@ proof fn leaving_out_twice(stops: [Stop], few: [Stop], more: [Stop]) {
 
   if stops.size > 0 { leaving_out_twice(stops[..stops.size - 1], few, more) }
 }
+
+spec fn are_resumed(
+  times: TravelTimes,
+  fleet: [Vehicle],
+  tours: [Tour],
+  now: Int,
+  routes: [Route],
+) -> Bool {
+  tours.size == fleet.size and routes.size == fleet.size and every at, tour in tours {
+    is_sound(times, fleet[at], tour, now)
+      and progress.is_resumed(times, fleet[at], tour, now, routes[at])
+  }
+}
+
+proof fn gaps_agree(
+  times: TravelTimes,
+  fleet: [Vehicle],
+  tours: [Tour],
+  now: Int,
+  routes: [Route],
+) {
+  require are_resumed(times, fleet, tours, now, routes)
+  claim every stop: Stop {
+    fits_nowhere(times, routes, stop) == fits_no_tour(times, fleet, tours, now, stop)
+  } by {
+    prove every at, tour in tours {
+      insertion.has_no_gap(times, routes[at], stop)
+        == cannot_insert(times, fleet[at], tour, now, stop)
+    } by {
+      gaps_are_legs(times, fleet[at], tour, now, routes[at], stop)
+    }
+  }
+}
+
+proof fn gaps_are_legs(
+  times: TravelTimes,
+  vehicle: Vehicle,
+  tour: Tour,
+  now: Int,
+  route: Route,
+  stop: Stop,
+) {
+  require progress.is_resumed(times, vehicle, tour, now, route)
+  claim every leg in 0..tour.visits.size + 1 {
+    fits_at(times, route, leg, stop) == can_insert_on(times, vehicle, tour, now, leg, stop)
+  }
+}
+
+proof fn cheapest_in_routes_is_cheapest(
+  times: TravelTimes,
+  fleet: [Vehicle],
+  tours: [Tour],
+  now: Int,
+  routes: [Route],
+  stop: Stop,
+  vehicle: Int,
+  longer: [Stop],
+) {
+  require are_resumed(times, fleet, tours, now, routes)
+  require is_cheapest(times, routes, stop, vehicle, longer)
+  claim is_cheapest_insertion(times, fleet, tours, now, stop, vehicle, longer)
+
+  prove every at, tour in tours {
+    routes[at].travel == tour.travel and every leg in 0..tour.visits.size + 1 {
+      fits_at(times, routes[at], leg, stop) == can_insert_on(times, fleet[at], tour, now, leg, stop)
+    }
+  } by {
+    gaps_are_legs(times, fleet[at], tour, now, routes[at], stop)
+  }
+}

@@ -7,19 +7,61 @@ proof fn served_stops_are_not_new(day: Plan, request: Stop) {
     rules.apart_from(tour.visited(), day.unserved + [request]) == tour.visited()
   }
 
-  prove every tour in day.tours {
-    rules.apart_from(tour.visited(), day.unserved + [request]) == tour.visited()
-  } by {
-    prove every stop in tour.visited() { not (day.unserved + [request]).has(stop) } by {
-      listed_once(day.times, day.stops + [request], stop)
-      prove visit_count(day.tours, stop) >= 1
-    }
+  claim every tour in day.tours {
+    rules.apart_from(tour.visited(), day.unserved) == tour.visited()
+  }
 
-    filter_all(tour.visited(), stop => not (day.unserved + [request]).has(stop))
+  claim not day.unserved.has(request)
+  claim every tour in day.tours {
+    every visit in tour.visits { visit.stop.id != request.id }
+  }
+
+  listed_once(day.times, day.stops + [request], request)
+  prove every stop in day.stops { stop.id != request.id }
+  prove every tour in day.tours {
+    every stop in tour.visited() { day.stops.has(stop) and not day.unserved.has(stop) }
+  } by {
+    listed_once(day.times, day.stops + [request], stop)
+    prove visit_count(day.tours, stop) >= 1
   }
 }
 
 proof fn listed_once(times: TravelTimes, stops: [Stop], stop: Stop) {
   require problem.are_well_formed(times, stops)
   claim stops.count_of(stop) <= 1
+}
+
+proof fn waiting_opens_no_gap(day: Plan, now: Int) {
+  require now >= day.now
+  claim every stop in day.unserved {
+    late_request.fits_no_tour(day.times, day.fleet, day.tours, now, stop)
+  } by {
+    prove every vehicle, tour in day.tours {
+      cannot_insert(day.times, day.fleet[vehicle], tour, now, stop)
+    } by {
+      spec earlier = progress.ready_at(day.fleet[vehicle], tour, day.now)
+      spec later = progress.ready_at(day.fleet[vehicle], tour, now)
+      prove every leg in 0..tour.visits.size + 1 {
+        not progress.can_insert_on(day.times, day.fleet[vehicle], tour, now, leg, stop)
+      } by {
+        prove not progress.can_insert_on(day.times, day.fleet[vehicle], tour, day.now, leg, stop)
+        leaving_earlier_is_no_worse(
+          day.times,
+          earlier,
+          later,
+          rules.inserted(tour.visited(), leg, stop),
+        )
+      }
+    }
+  }
+}
+
+proof fn leaving_earlier_is_no_worse(times: TravelTimes, earlier: Int, later: Int, stops: [Stop]) {
+  require earlier <= later
+  claim rules.done_at(times, earlier, stops) <= rules.done_at(times, later, stops)
+  claim if rules.meets_windows(times, later, stops) { rules.meets_windows(times, earlier, stops) }
+
+  if stops.size > 0 {
+    leaving_earlier_is_no_worse(times, earlier, later, stops[..stops.size - 1])
+  }
 }
