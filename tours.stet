@@ -2,6 +2,9 @@
 
 pub module
 
+// A call that never ended would hold up the day's plan.
+must terminate
+
 part src/proofs/new_place, src/proofs/request
 
 import ./src/late_request

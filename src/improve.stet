@@ -9,17 +9,23 @@ pub fn improve(times: TravelTimes, edit routes: List<Route>, take is_stale: List
   proved require are_valid(times, routes)
   claim are_no_worse(times, routes, old routes)
 
-  while is_stale.has(true) { is_stale = make_pass(times, edit routes, is_stale) }
+  while is_stale.has(true) {
+    decreases total_travel(routes) + Int(is_stale.has(true))
+
+    is_stale = make_pass(times, edit routes, is_stale)
+  }
 }
 
 // Returns which routes it changed.
 fn make_pass(times: TravelTimes, edit routes: List<Route>, is_stale: [Bool]) -> List<Bool> {
   proved require are_valid(times, routes)
   claim are_no_worse(times, routes, old routes)
+  claim if result.has(true) { total_travel(routes) < total_travel(old routes) }
 
   var has_changed = List.filled(routes.size, false)
   for a in 0..routes.size {
     invariant are_no_worse(times, routes, old routes)
+    invariant if has_changed.has(true) { total_travel(routes) < total_travel(old routes) }
 
     if is_stale[a] and reorder(times, edit routes[a]) { has_changed[a] = true }
     for b in a + 1..routes.size {
@@ -38,6 +44,7 @@ fn make_pass(times: TravelTimes, edit routes: List<Route>, is_stale: [Bool]) -> 
 fn reorder(times: TravelTimes, edit route: Route) -> Bool {
   proved require route.is_valid(times)
   claim route.can_replace(times, old route) and route.travel <= old route.travel
+  claim result == (route.travel < old route.travel)
   claim every stop: Stop {
     route.stops.count_of(stop) == (old route).stops.count_of(stop)
   }
@@ -57,11 +64,13 @@ fn trade(times: TravelTimes, edit a: Route, edit b: Route) -> Bool {
   proved require a.is_valid(times) and b.is_valid(times)
   claim have_traded(times, a, b, old a, old b)
     and a.travel + b.travel <= old a.travel + old b.travel
+  claim result == (a.travel + b.travel < old a.travel + old b.travel)
 
   travel_before = a.travel + b.travel
   var at: Size = 0
   while at <= max(a.stops.size, b.stops.size) {
     invariant have_traded(times, a, b, old a, old b) and a.travel + b.travel <= travel_before
+    decreases a.stops.size + b.stops.size + 1 - at
 
     if at < a.stops.size { _ = moves.move_stop(times, edit a, at, edit b) }
     if at < b.stops.size { _ = moves.move_stop(times, edit b, at, edit a) }
@@ -76,6 +85,8 @@ fn trade(times: TravelTimes, edit a: Route, edit b: Route) -> Bool {
 // The routes are valid, serve the same stops, and have no more travel in all.
 spec fn are_no_worse(times: TravelTimes, routes: [Route], earlier: [Route]) -> Bool {
   can_replace_all(times, routes, earlier)
-    and routes.sum(route => route.travel) <= earlier.sum(route => route.travel)
+    and total_travel(routes) <= total_travel(earlier)
     and every stop: Stop { count_in(routes, stop) == count_in(earlier, stop) }
 }
+
+spec fn total_travel(routes: [Route]) -> Int { routes.sum(route => route.travel) }

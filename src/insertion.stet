@@ -87,6 +87,7 @@ pub fn insert_all(times: TravelTimes, edit routes: List<Route>, stops: [Stop]) -
   proved require are_valid(times, routes)
   claim have_grown(times, routes, old routes) and differ_only_in(stops, routes, old routes)
   claim every stop in result { fits_nowhere(times, routes, stop) }
+  claim result.size < stops.size or routes == old routes
   claim if every stop in stops { fits_nowhere(times, old routes, stop) } { routes == old routes }
   claim every stop: Stop {
     count_in(routes, stop) + result.count_of(stop)
@@ -95,6 +96,8 @@ pub fn insert_all(times: TravelTimes, edit routes: List<Route>, stops: [Stop]) -
 
   var waiting = copy stops
   loop {
+    decreases waiting.size
+    invariant waiting.size < stops.size or (waiting.size == stops.size and routes == old routes)
     invariant if every stop in stops { fits_nowhere(times, old routes, stop) } {
       routes == old routes
     }
@@ -108,7 +111,16 @@ pub fn insert_all(times: TravelTimes, edit routes: List<Route>, stops: [Stop]) -
 
     candidates = take_candidates(times, routes, edit waiting)
     if candidates.is_empty() { return waiting }
+    spec round = routes
+    spec left = waiting.size
     for at, candidate in candidates {
+      // The first candidate always fits, so fewer are waiting after each round.
+      invariant if at == 0 {
+        routes == round and waiting.size == left
+      } else {
+        waiting.size < left + at
+      }
+
       invariant differ_only_in(stops, routes, old routes)
       invariant every stop in waiting { stops.has(stop) }
       invariant every stop: Stop {
@@ -128,6 +140,7 @@ pub fn insert_all(times: TravelTimes, edit routes: List<Route>, stops: [Stop]) -
 fn take_candidates(times: TravelTimes, routes: [Route], edit waiting: List<Stop>) -> List<Stop> {
   proved require are_valid(times, routes)
   claim every stop in waiting { fits_nowhere(times, routes, stop) }
+  claim waiting.size + result.size == old waiting.size
   claim every stop in result { not fits_nowhere(times, routes, stop) }
   claim every stop: Stop {
     waiting.count_of(stop) + result.count_of(stop) == (old waiting).count_of(stop)

@@ -139,8 +139,11 @@ pub spec fn have_traded(
   old_a: Route,
   old_b: Route,
 ) -> Bool {
-  a.can_replace(times, old_a) and b.can_replace(times, old_b) and every stop: Stop {
-    a.stops.count_of(stop) + b.stops.count_of(stop)
-      == old_a.stops.count_of(stop) + old_b.stops.count_of(stop)
-  }
+  a.can_replace(times, old_a)
+    and b.can_replace(times, old_b)
+    and a.stops.size + b.stops.size == old_a.stops.size + old_b.stops.size
+    and every stop: Stop {
+      a.stops.count_of(stop) + b.stops.count_of(stop)
+        == old_a.stops.count_of(stop) + old_b.stops.count_of(stop)
+    }
 }

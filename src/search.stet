@@ -36,6 +36,7 @@ fn search(times: TravelTimes, stops: [Stop], fleet: [Vehicle], waits: ForcedWait
   // Moves can make room for an unserved stop, and a new stop can make more moves worthwhile.
   var is_stale = List.filled(routes.size, true)
   loop {
+    decreases unserved.size
     invariant are_for(times, routes, fleet)
     invariant every stop: Stop {
       count_in(routes, stop) + unserved.count_of(stop) == stops.count_of(stop)
