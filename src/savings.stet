@@ -9,7 +9,7 @@ import ./summary { Head, Tail, joined_travel }
 // stops are named by their positions in the user's list.
 data Saving { amount: Int, from: u32, to: u32 }
 
-// A trip that has no vehicle yet. Its tail is the whole trip.
+// A trip that has no vehicle yet. Its tail has all its stops, but not the drive to the first.
 data Trip { members: List<Size>, tail: Tail }
 
 // Whether to join two stops whose windows are so far apart that the vehicle has to wait between
@@ -145,7 +145,7 @@ fn sort_by_need(times: TravelTimes, stops: [Stop], kinds: [Vehicle], edit trips:
   trips.sort_by(trip => {
     var fewest = kinds.size
     for member in trip.members { fewest = min(fewest, choices[member]) }
-    (fewest, -trip.members.size, trip.tail.travel)
+    (fewest, -trip.members.size, times.between(depot, trip.tail.place) + trip.tail.travel)
   })
 }
 
