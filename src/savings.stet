@@ -2,7 +2,7 @@
 // own, and trips are joined end to start, wherever that saves the most travel.
 import ./problem { Stop, TravelTimes, Vehicle, depot }
 import ./route { Route, are_valid, can_replace_all, count_in }
-import ./rules { can_serve }
+import ./rules { can_serve, round_trip_travel }
 import ./summary { Head, Tail, joined_travel }
 
 // The travel that's saved by going straight from one stop to another, and not by the depot. Here
@@ -54,10 +54,26 @@ pub fn fill_routes(
 
 // Lists the greatest savings first. It leaves out the pairs that their own windows rule out.
 fn ranked_savings(times: TravelTimes, stops: [Stop], waits: ForcedWaits) -> List<Saving> {
+  claim every saving in result { saving.is_right(times, stops, waits) }
+  claim every at in 1..result.size { result[at - 1].amount >= result[at].amount }
+  claim every from in 0..stops.size { lists_savings(times, stops, waits, result, from, stops.size) }
+
   var savings = List<Saving>()
   for from, first in stops {
+    invariant every saving in savings { saving.is_right(times, stops, waits) }
+    invariant every done in 0..from {
+      lists_savings(times, stops, waits, savings, done, stops.size)
+    }
+
     way_back = times.between(first.place, depot)
     for to, second in stops {
+      invariant every saving in savings { saving.is_right(times, stops, waits) }
+      invariant every done in 0..from {
+        lists_savings(times, stops, waits, savings, done, stops.size)
+      }
+
+      invariant lists_savings(times, stops, waits, savings, from, to)
+
       leg = times.between(first.place, second.place)
       amount = way_back + times.between(depot, second.place) - leg
       if from == to or amount <= 0 { continue }
@@ -178,19 +194,19 @@ fn assign(
 // Of those that can make the trip, picks the least capacity, and then the shortest shift.
 fn smallest_idle_vehicle(times: TravelTimes, routes: [Route], stops: [Stop]) -> Size? {
   proved require are_valid(times, routes)
-  claim if result is some(at) {
-    at < routes.size
-      and routes[at].stops.is_empty()
-      and can_serve(times, routes[at].vehicle, routes[at].ready, stops)
+  claim if result is some(at) { at < routes.size and can_take(times, routes[at], stops) }
+  claim every route in routes {
+    if can_take(times, route, stops) {
+      result is some(at) and is_no_larger(routes[at].vehicle, route.vehicle)
+    }
   }
 
   whole = Tail.of(times, stops)
   var able = List<Size>()
   for at, route in routes {
-    invariant every each in able {
-      each < routes.size
-        and routes[each].stops.is_empty()
-        and can_serve(times, routes[each].vehicle, routes[each].ready, stops)
+    invariant every each in able { each < routes.size and can_take(times, routes[each], stops) }
+    invariant every each in 0..at {
+      if can_take(times, routes[each], stops) { able.has(each) }
     }
 
     if not route.stops.is_empty() { continue }
@@ -222,4 +238,53 @@ spec fn count_among(stops: [Stop], members: [Size], stop: Stop) -> Int {
 
 spec fn count_in_trips(stops: [Stop], trips: [Trip], stop: Stop) -> Int {
   trips.sum(trip => count_among(stops, trip.members, stop))
+}
+
+// Both stops exist, and the amount is what one trip to the two saves over a trip to each.
+spec fn Saving.is_right(self, times: TravelTimes, stops: [Stop], waits: ForcedWaits) -> Bool {
+  @from < stops.size
+    and @to < stops.size
+    and @from != @to
+    and is_worth_trying(times, stops[@from], stops[@to], waits)
+    and @amount == travel_saved(times, stops[@from], stops[@to])
+}
+
+spec fn travel_saved(times: TravelTimes, first: Stop, second: Stop) -> Int {
+  round_trip_travel(times, [first])
+    + round_trip_travel(times, [second])
+    - round_trip_travel(times, [first, second])
+}
+
+spec fn is_worth_trying(times: TravelTimes, first: Stop, second: Stop, waits: ForcedWaits) -> Bool {
+  interval = first.service + times.time(first.place, second.place)
+  travel_saved(times, first, second) > 0
+    and first.window.opens + interval <= second.window.closes
+    and (waits is :allowed or first.window.closes + interval >= second.window.opens)
+}
+
+// It has each join that's worth trying from this stop to one of the first `count`.
+spec fn lists_savings(
+  times: TravelTimes,
+  stops: [Stop],
+  waits: ForcedWaits,
+  savings: [Saving],
+  from: Int,
+  count: Int,
+) -> Bool {
+  require 0 <= from < stops.size, count <= stops.size
+
+  every to in 0..count {
+    if from != to and is_worth_trying(times, stops[from], stops[to], waits) {
+      any saving in savings { saving.from == from and saving.to == to }
+    }
+  }
+}
+
+spec fn can_take(times: TravelTimes, route: Route, stops: [Stop]) -> Bool {
+  route.stops.is_empty() and can_serve(times, route.vehicle, route.ready, stops)
+}
+
+spec fn is_no_larger(a: Vehicle, b: Vehicle) -> Bool {
+  if a.capacity != b.capacity { return a.capacity < b.capacity }
+  a.shift.closes - a.shift.opens <= b.shift.closes - b.shift.opens
 }
