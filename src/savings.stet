@@ -37,6 +37,7 @@ pub fn fill_routes(
   var unplaced = List.filled_by(stops.size, member => Size(member))
   prove unplaced.map(member => stops[member]) == stops
   loop {
+    invariant are_members(stops, unplaced) and are_among(stops, savings)
     invariant every stop: Stop {
       count_in(routes, stop) + count_among(stops, unplaced, stop)
         == count_in(old routes, stop) + stops.count_of(stop)
@@ -90,6 +91,9 @@ fn ranked_savings(times: TravelTimes, stops: [Stop], waits: ForcedWaits) -> List
 }
 
 fn keep_savings_among(stops: [Stop], unplaced: [Size], edit savings: List<Saving>) {
+  proved require are_members(stops, unplaced) and are_among(stops, savings)
+  claim are_among(stops, savings)
+
   var is_unplaced = List.filled(stops.size, false)
   for member in unplaced { is_unplaced[member] = true }
   savings.retain(saving => is_unplaced[saving.from] and is_unplaced[saving.to])
@@ -112,19 +116,28 @@ fn joined_trips(
   savings: [Saving],
   kinds: [Vehicle],
 ) -> List<Trip> {
+  proved require are_members(stops, unplaced) and are_among(stops, savings)
+  claim every trip in result { trip.is_valid(times, stops) }
   claim every stop: Stop {
     count_in_trips(stops, result, stop) == count_among(stops, unplaced, stop)
   }
 
-  var trips =
-    unplaced.map(member => Trip { members: [member], tail: Tail.of(times, [stops[member]]) })
+  var trips = unplaced.map(member => Trip.to_one(times, stops, member))
 
   // For each stop, the trip that starts with it and the trip that ends with it.
   var starting = List<Size?>.filled(stops.size, none)
-  for trip, member in unplaced { starting[member] = trip }
+  for trip, member in unplaced {
+    invariant are_starts(starting, trips) and are_ends(starting, trips)
+
+    starting[member] = trip
+  }
+
   var ending = copy starting
 
   for saving in savings {
+    invariant every trip in trips { trip.members.is_empty() or trip.is_valid(times, stops) }
+    invariant starting.size == stops.size and are_starts(starting, trips)
+    invariant ending.size == stops.size and are_ends(ending, trips)
     invariant every stop: Stop {
       count_in_trips(stops, trips, stop) == count_among(stops, unplaced, stop)
     }
@@ -133,8 +146,7 @@ fn joined_trips(
     back = starting[saving.to] else continue
     if front == back { continue }
 
-    var tail = trips[back].tail
-    for member in reverse trips[front].members { tail = tail.preceded_by(times, stops[member]) }
+    tail = joined_tail(times, stops, trips[front], trips[back])
     if not kinds.any(vehicle => can_make(times, vehicle, tail)) { continue }
 
     moved = replace(edit trips[back].members, [])
@@ -149,9 +161,32 @@ fn joined_trips(
   trips
 }
 
+fn Trip.to_one(times: TravelTimes, stops: [Stop], member: Size) -> Trip {
+  proved require member < stops.size
+  claim result.members == [member] and result.is_valid(times, stops)
+
+  Trip { members: [member], tail: Tail.of(times, [stops[member]]) }
+}
+
+fn joined_tail(times: TravelTimes, stops: [Stop], front: Trip, back: Trip) -> Tail {
+  proved require front.is_valid(times, stops) and back.is_valid(times, stops)
+  claim result.is_exact(times) and result.stops == front.tail.stops + back.tail.stops
+
+  var tail = back.tail
+  for at, member in reverse front.members {
+    invariant tail.is_exact(times) and tail.stops == front.tail.stops[at..] + back.tail.stops
+
+    tail = tail.preceded_by(times, stops[member])
+  }
+
+  tail
+}
+
 // A trip goes first if it has a stop that few kinds of vehicle can serve, since the others can
 // still be split among the rest. Ties go to the most stops, and then to the least travel.
 fn sort_by_need(times: TravelTimes, stops: [Stop], kinds: [Vehicle], edit trips: List<Trip>) {
+  proved require every trip in trips { trip.is_valid(times, stops) }
+  claim every trip in trips { trip.is_valid(times, stops) }
   claim every stop: Stop {
     count_in_trips(stops, trips, stop) == count_in_trips(stops, old trips, stop)
   }
@@ -172,6 +207,8 @@ fn assign(
   trips: [Trip],
   edit routes: List<Route>,
 ) -> List<Size> {
+  proved require every trip in trips { trip.is_valid(times, stops) }
+  claim are_members(stops, result)
   proved require are_valid(times, routes)
   claim can_replace_all(times, routes, old routes)
   claim every stop: Stop {
@@ -227,9 +264,38 @@ fn can_make(times: TravelTimes, vehicle: Vehicle, whole: Tail) -> Bool {
 }
 
 fn stops_of(stops: [Stop], members: [Size]) -> List<Stop> {
+  proved require are_members(stops, members)
   claim every stop: Stop { result.count_of(stop) == count_among(stops, members, stop) }
 
   members.map(member => stops[member])
+}
+
+spec fn are_members(stops: [Stop], members: [Size]) -> Bool {
+  every member in members { member < stops.size }
+}
+
+spec fn are_among(stops: [Stop], savings: [Saving]) -> Bool {
+  every saving in savings { saving.from < stops.size and saving.to < stops.size }
+}
+
+// It has some stops, and its tail sums up just those.
+spec fn Trip.is_valid(self, times: TravelTimes, stops: [Stop]) -> Bool {
+  @members.size > 0
+    and @tail.is_exact(times)
+    and @tail.stops.size == @members.size
+    and every at, member in @members { member < stops.size and @tail.stops[at] == stops[member] }
+}
+
+spec fn are_starts(starting: [Size?], trips: [Trip]) -> Bool {
+  every member, entry in starting {
+    if entry is some(trip) { trip < trips.size and trips[trip].members.first() == member }
+  }
+}
+
+spec fn are_ends(ending: [Size?], trips: [Trip]) -> Bool {
+  every member, entry in ending {
+    if entry is some(trip) { trip < trips.size and trips[trip].members.last() == member }
+  }
 }
 
 spec fn count_among(stops: [Stop], members: [Size], stop: Stop) -> Int {
