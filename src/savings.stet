@@ -1,5 +1,7 @@
 // Builds the first routes by Clarke and Wright's savings method. Each stop starts as a trip of its
 // own, and trips are joined end to start, wherever that saves the most travel.
+part proofs/savings
+
 import ./problem { Stop, TravelTimes, Vehicle, depot }
 import ./route { Route, are_valid, can_replace_all, count_in }
 import ./rules { can_serve, round_trip_travel }
@@ -11,6 +13,10 @@ data Saving { amount: Int, from: u32, to: u32 }
 
 // A trip that has no vehicle yet. Its tail has all its stops, but not the drive to the first.
 data Trip { members: List<Size>, tail: Tail }
+
+// The fewest kinds of vehicle that any of a trip's stops can choose from, its number of stops
+// negated, and its travel. The least goes first.
+type Rank = (Int, Int, Int)
 
 // Whether to join two stops whose windows are so far apart that the vehicle has to wait between
 // them.
@@ -187,17 +193,56 @@ fn joined_tail(times: TravelTimes, stops: [Stop], front: Trip, back: Trip) -> Ta
 fn sort_by_need(times: TravelTimes, stops: [Stop], kinds: [Vehicle], edit trips: List<Trip>) {
   proved require every trip in trips { trip.is_valid(times, stops) }
   claim every trip in trips { trip.is_valid(times, stops) }
+  claim every at in 1..trips.size {
+    may_go_before(times, kinds, trips[at - 1].tail.stops, trips[at].tail.stops)
+  }
+
   claim every stop: Stop {
     count_in_trips(stops, trips, stop) == count_in_trips(stops, old trips, stop)
   }
 
-  choices =
-    stops.map(stop => kinds.count(vehicle => can_make(times, vehicle, Tail.of(times, [stop]))))
-  trips.sort_by(trip => {
-    var fewest = kinds.size
-    for member in trip.members { fewest = min(fewest, choices[member]) }
-    (fewest, -trip.members.size, times.between(depot, trip.tail.place) + trip.tail.travel)
-  })
+  choices = stops.map(stop => count_able(times, kinds, stop))
+  var ranked = trips.map(trip => (trip.rank(times, choices), trip))
+  prove every pair in ranked {
+    pair.1.is_valid(times, stops) and is_rank_of(times, kinds, pair.0, pair.1.tail.stops)
+  } by {
+    rank_is_of_stops(times, stops, kinds, choices, pair.1, pair.0)
+  }
+
+  ranked.sort_by(((rank, _)) => rank)
+  trips = ranked.map(((_, trip)) => trip)
+  prove every at in 1..trips.size {
+    may_go_before(times, kinds, trips[at - 1].tail.stops, trips[at].tail.stops)
+  } by {
+    ranks_decide(
+      times,
+      kinds,
+      ranked[at - 1].0,
+      ranked[at].0,
+      trips[at - 1].tail.stops,
+      trips[at].tail.stops,
+    )
+  }
+}
+
+fn count_able(times: TravelTimes, kinds: [Vehicle], stop: Stop) -> Int {
+  claim result == choices_for(times, kinds, stop)
+
+  alone = Tail.of(times, [stop])
+  kinds.count(vehicle => can_make(times, vehicle, alone))
+}
+
+// `choices` says how many kinds of vehicle can serve each stop.
+fn Trip.rank(self, times: TravelTimes, choices: [Int]) -> Rank {
+  proved require @tail.is_exact(times)
+  proved require @members.size > 0 and every member in @members { member < choices.size }
+  claim @has_rank(times, choices, result)
+
+  var fewest = choices[@members[0]]
+  for member in @members { fewest = min(fewest, choices[member]) }
+
+  proof summary.travel_splits(times, [], @tail.stops)
+  (fewest, -@members.size, times.between(depot, @tail.place) + @tail.travel)
 }
 
 // Gives each trip in turn a vehicle, and returns the members of those that get none.
@@ -260,6 +305,9 @@ fn size_of(vehicle: Vehicle) -> (Int, Int) {
 }
 
 fn can_make(times: TravelTimes, vehicle: Vehicle, whole: Tail) -> Bool {
+  proved require whole.is_exact(times)
+  claim result == can_serve(times, vehicle, vehicle.shift.opens, whole.stops)
+
   joined_travel(times, vehicle, Head.empty(vehicle.shift.opens), whole) is not none
 }
 
@@ -344,6 +392,26 @@ spec fn lists_savings(
       any saving in savings { saving.from == from and saving.to == to }
     }
   }
+}
+
+spec fn choices_for(times: TravelTimes, kinds: [Vehicle], stop: Stop) -> Int {
+  kinds.count(vehicle => can_serve(times, vehicle, vehicle.shift.opens, [stop]))
+}
+
+// One of a's stops has fewer kinds of vehicle to choose from than any of b's.
+spec fn is_needier(times: TravelTimes, kinds: [Vehicle], a: [Stop], b: [Stop]) -> Bool {
+  any stop in a {
+    every other in b {
+      choices_for(times, kinds, stop) < choices_for(times, kinds, other)
+    }
+  }
+}
+
+spec fn may_go_before(times: TravelTimes, kinds: [Vehicle], a: [Stop], b: [Stop]) -> Bool {
+  if is_needier(times, kinds, a, b) { return true }
+  if is_needier(times, kinds, b, a) { return false }
+  if a.size != b.size { return a.size > b.size }
+  round_trip_travel(times, a) <= round_trip_travel(times, b)
 }
 
 spec fn can_take(times: TravelTimes, route: Route, stops: [Stop]) -> Bool {

@@ -71,7 +71,7 @@ proof fn serving_splits(
   }
 }
 
-proof fn travel_splits(times: TravelTimes, front: [Stop], back: [Stop]) {
+pub proof fn travel_splits(times: TravelTimes, front: [Stop], back: [Stop]) {
   decreases back.size
   claim round_trip_travel(times, front + back)
     == outward_travel(times, front)
