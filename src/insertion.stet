@@ -7,7 +7,7 @@ import ./rules { apart_from, can_serve, inserted, round_trip_travel }
 pub data Gap { at: Size, extra_travel: Int }
 
 pub fn cheapest_gap(times: TravelTimes, route: Route, stop: Stop) -> Gap? {
-  proved require route.is_valid(times)
+  proved require route.is_valid(times) and times.knows(stop.place)
   claim if result is some(gap) {
     gap.fits(times, route, stop) and costs_at_least(times, route, stop, gap.extra_travel)
   } else {
@@ -35,7 +35,7 @@ pub fn cheapest_gap(times: TravelTimes, route: Route, stop: Stop) -> Gap? {
 data Choice { vehicle: Size, gap: Gap }
 
 fn cheapest_choice(times: TravelTimes, routes: [Route], stop: Stop) -> Choice? {
-  proved require are_valid(times, routes)
+  proved require are_valid(times, routes) and times.knows(stop.place)
   claim if result is some(choice) {
     choice.vehicle < routes.size
       and choice.gap.fits(times, routes[choice.vehicle], stop)
@@ -56,7 +56,7 @@ fn cheapest_choice(times: TravelTimes, routes: [Route], stop: Stop) -> Choice? {
 
 // Returns the vehicle that takes the stop, or none if it fits nowhere.
 pub fn insert_one(times: TravelTimes, edit routes: List<Route>, stop: Stop) -> Size? {
-  proved require are_valid(times, routes)
+  proved require are_valid(times, routes) and times.knows(stop.place)
   claim have_grown(times, routes, old routes)
   claim if result is none { routes == old routes and fits_nowhere(times, routes, stop) }
   claim if result is some(vehicle) {
@@ -84,7 +84,8 @@ pub fn insert_one(times: TravelTimes, edit routes: List<Route>, stop: Stop) -> S
 // Inserts the cheapest stops first, and returns those that fit nowhere. A stop that didn't fit is
 // tried again after the others, since the way through one of them may be quicker.
 pub fn insert_all(times: TravelTimes, edit routes: List<Route>, stops: [Stop]) -> List<Stop> {
-  proved require are_valid(times, routes)
+  proved require are_valid(times, routes) and times.knows_all(stops)
+  claim times.knows_all(result)
   claim have_grown(times, routes, old routes) and differ_only_in(stops, routes, old routes)
   claim every stop in result { fits_nowhere(times, routes, stop) }
   claim result.size < stops.size or routes == old routes
@@ -138,7 +139,7 @@ pub fn insert_all(times: TravelTimes, edit routes: List<Route>, stops: [Stop]) -
 
 // Removes the stops that would each fit by themselves, and returns them, cheapest first.
 fn take_candidates(times: TravelTimes, routes: [Route], edit waiting: List<Stop>) -> List<Stop> {
-  proved require are_valid(times, routes)
+  proved require are_valid(times, routes) and times.knows_all(waiting)
   claim every stop in waiting { fits_nowhere(times, routes, stop) }
   claim waiting.size + result.size == old waiting.size
   claim every stop in result { not fits_nowhere(times, routes, stop) }

@@ -20,7 +20,9 @@ pub fn insert(
   proved require tours.size == fleet.size
   proved require every at, tour in tours { is_sound(times, fleet[at], tour, now) }
   proved require every stop in unserved { fits_no_tour(times, fleet, tours, now, stop) }
-  proved require not unserved.has(request)
+  proved require times.knows_all(unserved)
+    and times.knows(request.place)
+    and not unserved.has(request)
   proved require every tour in tours { apart_from(tour.visited(), unserved) == tour.visited() }
   claim if result is some(vehicle) {
     vehicle < tours.size
@@ -103,7 +105,9 @@ fn extend_routes(
 ) -> Size? {
   proved require are_valid(times, routes)
   proved require every stop in unserved { fits_nowhere(times, routes, stop) }
-  proved require not unserved.has(request)
+  proved require times.knows_all(unserved)
+    and times.knows(request.place)
+    and not unserved.has(request)
   proved require every route in routes { apart_from(route.stops, unserved) == route.stops }
   claim if result is some(vehicle) {
     vehicle < routes.size

@@ -98,6 +98,7 @@ pub fn TravelTimes.add_place(edit self, inbound: [Time], outbound: [Time]) -> Pl
 pub fn TravelTimes.place_count(self) -> Size { @rows.size }
 
 pub fn TravelTimes.between(self, from: Place, to: Place) -> Time {
+  require from < @place_count() and to < @place_count()
   claim result == @time(from, to)
 
   @rows[from][to]
@@ -109,6 +110,12 @@ pub spec fn TravelTimes.time(self, from: Int, to: Int) -> Int {
   claim if from == depot and to == depot { result == 0 }
 
   if 0 <= from < @rows.size and 0 <= to < @rows[from].size { @rows[from][to] } else { 0 }
+}
+
+pub spec fn TravelTimes.knows(self, place: Int) -> Bool { 0 <= place < @rows.size }
+
+pub spec fn TravelTimes.knows_all(self, stops: [Stop]) -> Bool {
+  every stop in stops { @knows(stop.place) }
 }
 
 // It has all the places of `earlier`, with the same times between them.

@@ -21,7 +21,7 @@ pub fn Route.new(
   take stops: List<Stop>,
   begun_legs: Size = 0,
 ) -> Route {
-  proved require can_serve(times, vehicle, ready, stops)
+  proved require times.knows_all(stops) and can_serve(times, vehicle, ready, stops)
   claim result.vehicle == vehicle and result.ready == ready and result.stops == old stops
   claim result.begun_legs == begun_legs and result.is_valid(times)
 
@@ -62,7 +62,7 @@ pub fn all_idle(times: TravelTimes, fleet: [Vehicle]) -> List<Route> {
 }
 
 pub fn Route.set_stops(edit self, times: TravelTimes, take stops: List<Stop>) {
-  proved require can_serve(times, @vehicle, @ready, stops)
+  proved require times.knows_all(stops) and can_serve(times, @vehicle, @ready, stops)
   claim @stops == old stops and @can_replace(times, old self)
 
   self = Route(times, @vehicle, @ready, stops, @begun_legs)
@@ -76,7 +76,7 @@ pub inline fn Route.travel_with_stop(
   to: Size,
   stop: Stop,
 ) -> Int? {
-  proved require @is_valid(times) and from <= to <= @stops.size
+  proved require @is_valid(times) and from <= to <= @stops.size and times.knows(stop.place)
   claim is_travel_if_served(result, times, @vehicle, @ready, @stops[..from] + [stop] + @stops[to..])
 
   joined_travel(times, @vehicle, @heads[from].followed_by(times, stop), @tails[to])
@@ -109,7 +109,8 @@ pub fn Route.has_room_for(self, stop: Stop) -> Bool {
 }
 
 pub spec fn Route.is_valid(self, times: TravelTimes) -> Bool {
-  can_serve(times, @vehicle, @ready, @stops)
+  times.knows_all(@stops)
+    and can_serve(times, @vehicle, @ready, @stops)
     and @travel == round_trip_travel(times, @stops)
     and @has_exact_summaries(times)
 }

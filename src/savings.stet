@@ -32,7 +32,8 @@ pub fn fill_routes(
   stops: [Stop],
   waits: ForcedWaits,
 ) -> List<Stop> {
-  proved require are_valid(times, routes)
+  proved require are_valid(times, routes) and times.knows_all(stops)
+  claim times.knows_all(result)
   claim can_replace_all(times, routes, old routes)
   claim every stop: Stop {
     count_in(routes, stop) + result.count_of(stop)
@@ -61,6 +62,7 @@ pub fn fill_routes(
 
 // Lists the greatest savings first. It leaves out the pairs that their own windows rule out.
 fn ranked_savings(times: TravelTimes, stops: [Stop], waits: ForcedWaits) -> List<Saving> {
+  proved require times.knows_all(stops)
   claim every saving in result { saving.is_right(times, stops, waits) }
   claim every at in 1..result.size { result[at - 1].amount >= result[at].amount }
   claim every from in 0..stops.size { lists_savings(times, stops, waits, result, from, stops.size) }
@@ -122,7 +124,9 @@ fn joined_trips(
   savings: [Saving],
   kinds: [Vehicle],
 ) -> List<Trip> {
-  proved require are_members(stops, unplaced) and are_among(stops, savings)
+  proved require times.knows_all(stops)
+    and are_members(stops, unplaced)
+    and are_among(stops, savings)
   claim every trip in result { trip.is_valid(times, stops) }
   claim every stop: Stop {
     count_in_trips(stops, result, stop) == count_among(stops, unplaced, stop)
@@ -168,7 +172,7 @@ fn joined_trips(
 }
 
 fn Trip.to_one(times: TravelTimes, stops: [Stop], member: Size) -> Trip {
-  proved require member < stops.size
+  proved require member < stops.size and times.knows_all(stops)
   claim result.members == [member] and result.is_valid(times, stops)
 
   Trip { members: [member], tail: Tail.of(times, [stops[member]]) }
@@ -191,7 +195,7 @@ fn joined_tail(times: TravelTimes, stops: [Stop], front: Trip, back: Trip) -> Ta
 // A trip goes first if it has a stop that few kinds of vehicle can serve, since the others can
 // still be split among the rest. Ties go to the most stops, and then to the least travel.
 fn sort_by_need(times: TravelTimes, stops: [Stop], kinds: [Vehicle], edit trips: List<Trip>) {
-  proved require every trip in trips { trip.is_valid(times, stops) }
+  proved require times.knows_all(stops) and every trip in trips { trip.is_valid(times, stops) }
   claim every trip in trips { trip.is_valid(times, stops) }
   claim every at in 1..trips.size {
     may_go_before(times, kinds, trips[at - 1].tail.stops, trips[at].tail.stops)
@@ -226,6 +230,7 @@ fn sort_by_need(times: TravelTimes, stops: [Stop], kinds: [Vehicle], edit trips:
 }
 
 fn count_able(times: TravelTimes, kinds: [Vehicle], stop: Stop) -> Int {
+  proved require times.knows(stop.place)
   claim result == choices_for(times, kinds, stop)
 
   alone = Tail.of(times, [stop])
@@ -234,7 +239,7 @@ fn count_able(times: TravelTimes, kinds: [Vehicle], stop: Stop) -> Int {
 
 // `choices` says how many kinds of vehicle can serve each stop.
 fn Trip.rank(self, times: TravelTimes, choices: [Int]) -> Rank {
-  proved require @tail.is_exact(times)
+  proved require @tail.is_exact(times) and times.knows(@tail.place)
   proved require @members.size > 0 and every member in @members { member < choices.size }
   claim @has_rank(times, choices, result)
 
@@ -275,7 +280,7 @@ fn assign(
 
 // Of those that can make the trip, picks the least capacity, and then the shortest shift.
 fn smallest_idle_vehicle(times: TravelTimes, routes: [Route], stops: [Stop]) -> Size? {
-  proved require are_valid(times, routes)
+  proved require are_valid(times, routes) and times.knows_all(stops)
   claim if result is some(at) { at < routes.size and can_take(times, routes[at], stops) }
   claim every route in routes {
     if can_take(times, route, stops) {
@@ -305,7 +310,7 @@ fn size_of(vehicle: Vehicle) -> (Int, Int) {
 }
 
 fn can_make(times: TravelTimes, vehicle: Vehicle, whole: Tail) -> Bool {
-  proved require whole.is_exact(times)
+  proved require whole.is_exact(times) and times.knows(whole.place)
   claim result == can_serve(times, vehicle, vehicle.shift.opens, whole.stops)
 
   joined_travel(times, vehicle, Head.empty(vehicle.shift.opens), whole) is not none
@@ -330,6 +335,7 @@ spec fn are_among(stops: [Stop], savings: [Saving]) -> Bool {
 spec fn Trip.is_valid(self, times: TravelTimes, stops: [Stop]) -> Bool {
   @members.size > 0
     and @tail.is_exact(times)
+    and times.knows_all(@tail.stops)
     and @tail.stops.size == @members.size
     and every at, member in @members { member < stops.size and @tail.stops[at] == stops[member] }
 }

@@ -24,6 +24,7 @@ pub fn Head.empty(ready: Time) -> Head {
 }
 
 pub inline fn Head.followed_by(self, times: TravelTimes, stop: Stop) -> Head {
+  proved require times.knows(@place) and times.knows(stop.place)
   claim result.stops == @stops + [stop]
   claim every ready: Time {
     if @is_exact(times, ready) { result.is_exact(times, ready) }
@@ -70,6 +71,7 @@ pub fn Tail.empty() -> Tail {
 }
 
 pub fn Tail.of(times: TravelTimes, stops: [Stop]) -> Tail {
+  proved require times.knows_all(stops)
   claim result.stops == stops and result.is_exact(times)
 
   var tail = Tail.empty()
@@ -79,6 +81,7 @@ pub fn Tail.of(times: TravelTimes, stops: [Stop]) -> Tail {
 }
 
 pub inline fn Tail.preceded_by(self, times: TravelTimes, stop: Stop) -> Tail {
+  proved require times.knows(@place) and times.knows(stop.place)
   claim result.stops == [stop] + @stops
   claim if @is_exact(times) { result.is_exact(times) }
 
@@ -98,6 +101,7 @@ pub inline fn Tail.preceded_by(self, times: TravelTimes, stop: Stop) -> Tail {
 
 // Returns the travel of the whole trip, or none if the vehicle can't make it.
 pub inline fn joined_travel(times: TravelTimes, vehicle: Vehicle, head: Head, tail: Tail) -> Int? {
+  proved require times.knows(head.place) and times.knows(tail.place)
   claim every ready: Time {
     if head.is_exact(times, ready) and tail.is_exact(times) {
       rules.is_travel_if_served(result, times, vehicle, ready, head.stops + tail.stops)

@@ -21,6 +21,7 @@ pub fn Tour.stops(self) -> List<Stop> {
 // Starts each service as early as it can be. The vehicle leaves just in time for the first, since
 // it can still be sent elsewhere while it's at the depot.
 pub fn timed(times: TravelTimes, ready: Time, stops: [Stop]) -> Tour {
+  proved require times.knows_all(stops)
   claim result.is_timing_of(times, ready, stops)
 
   var departure = ready

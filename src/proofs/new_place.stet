@@ -1,10 +1,6 @@
 // Why adding a place leaves a plan's rules true: none of its stops is there.
 part of tours
 
-spec fn are_known(times: TravelTimes, stops: [Stop]) -> Bool {
-  every stop in stops { stop.place < times.place_count() }
-}
-
 proof fn rules_survive_new_places(day: Plan, more: TravelTimes) {
   require more.extends(day.times)
   claim every vehicle, tour in day.tours { survives(day, more, day.fleet[vehicle], tour) }
@@ -21,7 +17,7 @@ spec fn survives(day: Plan, times: TravelTimes, vehicle: Vehicle, tour: Tour) ->
 
 proof fn tour_survives(day: Plan, more: TravelTimes, vehicle: Vehicle, tour: Tour) {
   require more.extends(day.times), survives(day, day.times, vehicle, tour)
-  require are_known(day.times, tour.visited()), are_known(day.times, day.unserved)
+  require day.times.knows_all(day.unserved)
   claim survives(day, more, vehicle, tour)
 
   ready = progress.ready_at(vehicle, tour, day.now)
@@ -42,7 +38,7 @@ proof fn trip_is_unchanged(
   ready: Int,
   stops: [Stop],
 ) {
-  require more.extends(times), are_known(times, stops)
+  require more.extends(times), times.knows_all(stops)
   claim rules.done_at(more, ready, stops) == rules.done_at(times, ready, stops)
   claim rules.meets_windows(more, ready, stops) == rules.meets_windows(times, ready, stops)
   claim rules.outward_travel(more, stops) == rules.outward_travel(times, stops)

@@ -17,7 +17,8 @@ pub spec fn leaves_just_in_time(
 }
 
 pub spec fn is_sound(times: TravelTimes, vehicle: Vehicle, tour: Tour, now: Int) -> Bool {
-  tour.keeps_limits(vehicle)
+  times.knows_all(tour.visited())
+    and tour.keeps_limits(vehicle)
     and tour.adds_up(times)
     and leaves_just_in_time(times, vehicle, tour, now)
 }

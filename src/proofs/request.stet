@@ -11,6 +11,7 @@ proof fn served_stops_are_not_new(day: Plan, request: Stop) {
     rules.apart_from(tour.visited(), day.unserved) == tour.visited()
   }
 
+  claim every tour in day.tours { day.times.knows_all(tour.visited()) }
   claim not day.unserved.has(request)
   claim every tour in day.tours {
     every visit in tour.visits { visit.stop.id != request.id }
