@@ -1,7 +1,7 @@
 // The changes that can shorten routes. Each looks for one that helps at a given position, makes it,
 // and returns whether it found one. They're only for routes that haven't begun.
 import ./insertion
-import ./problem { Stop, TravelTimes }
+import ./problem { Stop, TravelTimes, max_amount }
 import ./route { Route }
 import ./summary { joined_travel }
 
@@ -76,9 +76,11 @@ pub fn move_later(times: TravelTimes, edit route: Route, at: Size) -> Bool {
   for passed in at + 1..route.stops.size {
     invariant head.is_exact(times, route.ready)
     invariant head.stops == route.stops[..at] + route.stops[at + 1..passed]
+    invariant head.is_within(times, 2 * max_amount)
 
     head = head.followed_by(times, route.stops[passed])
     if not head.is_on_time { break }
+    prove head.load <= max_amount
     travel = joined_travel(
       times,
       route.vehicle,
@@ -105,8 +107,12 @@ pub fn move_earlier(times: TravelTimes, edit route: Route, at: Size) -> Bool {
   for passed in reverse 0..at {
     invariant tail.is_exact(times)
     invariant tail.stops == route.stops[passed..at] + route.stops[at + 1..]
+    invariant tail.is_within(times, 4 * max_amount)
 
     tail = tail.preceded_by(times, route.stops[passed])
+    proof summary.tail_with_gap_is_within(
+      times, route.vehicle, route.ready, route.stops, passed, at, tail,
+    )
     travel = joined_travel(times, route.vehicle, route.heads[passed].followed_by(times, stop), tail)
       else continue
     if travel >= route.travel { continue }

@@ -106,7 +106,7 @@ pub fn TravelTimes.between(self, from: Place, to: Place) -> Time {
 
 // What claims say for `between`, since they need a value for any two numbers.
 pub spec fn TravelTimes.time(self, from: Int, to: Int) -> Int {
-  claim result >= 0
+  claim 0 <= result <= max_amount
   claim if from == depot and to == depot { result == 0 }
 
   if 0 <= from < @rows.size and 0 <= to < @rows[from].size { @rows[from][to] } else { 0 }

@@ -1,5 +1,5 @@
 // One vehicle's stops while they're being planned, with a summary of each head and tail.
-import ./problem { Stop, Time, TravelTimes, Vehicle }
+import ./problem { Stop, Time, TravelTimes, Vehicle, max_amount }
 import ./rules { can_serve, is_travel_if_served, round_trip_travel }
 import ./summary { Head, Tail, joined_travel }
 
@@ -8,11 +8,11 @@ pub type Route {
   pub readonly ready: Time,
   pub readonly stops: List<Stop>,
   pub readonly begun_legs: Size,  // No stop can be inserted on a leg that the vehicle has begun.
-  pub readonly travel: Int,
+  pub readonly travel: Time,
   pub readonly heads: List<Head>,  // heads[n] is of stops[..n].
   pub readonly tails: List<Tail>,  // tails[n] is of stops[n..].
 }
-  claim @heads.size == @stops.size + 1 and @tails.size == @stops.size + 1 and @travel >= 0
+  claim @heads.size == @stops.size + 1 and @tails.size == @stops.size + 1
 
 pub fn Route.new(
   times: TravelTimes,
@@ -29,18 +29,25 @@ pub fn Route.new(
   for at, stop in stops {
     invariant heads.size == at + 1 and head.is_exact(times, ready) and head.stops == stops[..at]
     invariant every n, each in heads { each.is_exact(times, ready) and each.stops == stops[..n] }
+    invariant head.is_within(times, max_amount)
+      and every each in heads { each.is_within(times, max_amount) }
 
     head = head.followed_by(times, stop)
+    proof summary.head_is_within(times, vehicle, ready, head, stops[at + 1..])
     heads.push(head)
   }
 
+  proof summary.served_trip_is_short(times, vehicle, ready, stops)
   var tails = List.filled(stops.size + 1, Tail.empty())
   for at, stop in reverse stops {
     invariant every n in at..tails.size {
       tails[n].is_exact(times) and tails[n].stops == stops[n..]
     }
 
+    invariant every each in tails { each.is_within(times, max_amount) }
+
     tails[at] = tails[at + 1].preceded_by(times, stop)
+    proof summary.tail_is_within(times, stops[..at], tails[at], max_amount)
   }
 
   travel = head.travel + times.between(head.place, problem.depot)
@@ -105,7 +112,7 @@ pub inline fn Route.travel_with_tail(
 }
 
 pub fn Route.has_room_for(self, stop: Stop) -> Bool {
-  @tails[0].load + stop.load <= @vehicle.capacity
+  @tails[0].load <= @vehicle.capacity - stop.load
 }
 
 pub spec fn Route.is_valid(self, times: TravelTimes) -> Bool {
@@ -113,6 +120,8 @@ pub spec fn Route.is_valid(self, times: TravelTimes) -> Bool {
     and can_serve(times, @vehicle, @ready, @stops)
     and @travel == round_trip_travel(times, @stops)
     and @has_exact_summaries(times)
+    and (every head in @heads { head.is_within(times, max_amount) })
+    and every tail in @tails { tail.is_within(times, max_amount) }
 }
 
 spec fn Route.has_exact_summaries(self, times: TravelTimes) -> Bool {

@@ -2,10 +2,10 @@
 // own, and trips are joined end to start, wherever that saves the most travel.
 part proofs/savings
 
-import ./problem { Stop, TravelTimes, Vehicle, depot }
+import ./problem { Stop, TravelTimes, Vehicle, depot, max_amount }
 import ./route { Route, are_valid, can_replace_all, count_in }
 import ./rules { can_serve, round_trip_travel }
-import ./summary { Head, Tail, joined_travel }
+import ./summary { Head, Tail, is_short, joined_travel }
 
 // The travel that's saved by going straight from one stop to another, and not by the depot. Here
 // stops are named by their positions in the user's list.
@@ -181,12 +181,16 @@ fn Trip.to_one(times: TravelTimes, stops: [Stop], member: Size) -> Trip {
 fn joined_tail(times: TravelTimes, stops: [Stop], front: Trip, back: Trip) -> Tail {
   proved require front.is_valid(times, stops) and back.is_valid(times, stops)
   claim result.is_exact(times) and result.stops == front.tail.stops + back.tail.stops
+  claim result.is_within(times, 5 * max_amount)
 
+  proof summary.joined_trip_is_short(times, front.tail, back.tail, 2 * max_amount)
   var tail = back.tail
   for at, member in reverse front.members {
     invariant tail.is_exact(times) and tail.stops == front.tail.stops[at..] + back.tail.stops
+    invariant tail.is_within(times, 5 * max_amount)
 
     tail = tail.preceded_by(times, stops[member])
+    proof summary.tail_is_within(times, front.tail.stops[..at], tail, 5 * max_amount)
   }
 
   tail
@@ -239,7 +243,7 @@ fn count_able(times: TravelTimes, kinds: [Vehicle], stop: Stop) -> Int {
 
 // `choices` says how many kinds of vehicle can serve each stop.
 fn Trip.rank(self, times: TravelTimes, choices: [Int]) -> Rank {
-  proved require @tail.is_exact(times) and times.knows(@tail.place)
+  proved require @tail.is_exact(times) and @tail.is_within(times, 2 * max_amount)
   proved require @members.size > 0 and every member in @members { member < choices.size }
   claim @has_rank(times, choices, result)
 
@@ -269,6 +273,7 @@ fn assign(
   var left = List<Size>()
   for trip in trips {
     trip_stops = stops_of(stops, trip.members)
+    prove trip_stops == trip.tail.stops
     match smallest_idle_vehicle(times, routes, trip_stops) {
       some(vehicle) => routes[vehicle].set_stops(times, trip_stops)
       none => left.extend(trip.members)
@@ -280,7 +285,7 @@ fn assign(
 
 // Of those that can make the trip, picks the least capacity, and then the shortest shift.
 fn smallest_idle_vehicle(times: TravelTimes, routes: [Route], stops: [Stop]) -> Size? {
-  proved require are_valid(times, routes) and times.knows_all(stops)
+  proved require are_valid(times, routes) and is_short(times, stops, 2 * max_amount)
   claim if result is some(at) { at < routes.size and can_take(times, routes[at], stops) }
   claim every route in routes {
     if can_take(times, route, stops) {
@@ -310,8 +315,9 @@ fn size_of(vehicle: Vehicle) -> (Int, Int) {
 }
 
 fn can_make(times: TravelTimes, vehicle: Vehicle, whole: Tail) -> Bool {
-  proved require whole.is_exact(times) and times.knows(whole.place)
+  proved require whole.is_exact(times) and whole.is_within(times, 5 * max_amount)
   claim result == can_serve(times, vehicle, vehicle.shift.opens, whole.stops)
+  claim if result { whole.is_within(times, max_amount) }
 
   joined_travel(times, vehicle, Head.empty(vehicle.shift.opens), whole) is not none
 }
@@ -335,6 +341,7 @@ spec fn are_among(stops: [Stop], savings: [Saving]) -> Bool {
 spec fn Trip.is_valid(self, times: TravelTimes, stops: [Stop]) -> Bool {
   @members.size > 0
     and @tail.is_exact(times)
+    and @tail.is_within(times, 2 * max_amount)
     and times.knows_all(@tail.stops)
     and @tail.stops.size == @members.size
     and every at, member in @members { member < stops.size and @tail.stops[at] == stops[member] }

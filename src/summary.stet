@@ -1,6 +1,6 @@
 // Sums up the first and the last stops of a trip in a few numbers each, so that the search can
 // judge any head joined to any tail in constant time.
-part proofs/summary
+part proofs/summary, proofs/ranges
 
 import ./problem { Place, Stop, Time, TravelTimes, Vehicle, depot, max_amount }
 import ./rules {
@@ -24,7 +24,7 @@ pub fn Head.empty(ready: Time) -> Head {
 }
 
 pub inline fn Head.followed_by(self, times: TravelTimes, stop: Stop) -> Head {
-  proved require times.knows(@place) and times.knows(stop.place)
+  proved require @is_within(times, 2 * max_amount) and times.knows(stop.place)
   claim result.stops == @stops + [stop]
   claim every ready: Time {
     if @is_exact(times, ready) { result.is_exact(times, ready) }
@@ -71,17 +71,23 @@ pub fn Tail.empty() -> Tail {
 }
 
 pub fn Tail.of(times: TravelTimes, stops: [Stop]) -> Tail {
-  proved require times.knows_all(stops)
-  claim result.stops == stops and result.is_exact(times)
+  proved require is_short(times, stops, 2 * max_amount)
+  claim result.stops == stops and result.is_exact(times) and result.is_within(times, 2 * max_amount)
 
   var tail = Tail.empty()
-  for stop in reverse stops { tail = tail.preceded_by(times, stop) }
+  for at, stop in reverse stops {
+    invariant tail.is_exact(times) and tail.stops == stops[at..]
+    invariant tail.is_within(times, 2 * max_amount)
+
+    tail = tail.preceded_by(times, stop)
+    proof tail_is_within(times, stops[..at], tail, 2 * max_amount)
+  }
 
   tail
 }
 
 pub inline fn Tail.preceded_by(self, times: TravelTimes, stop: Stop) -> Tail {
-  proved require times.knows(@place) and times.knows(stop.place)
+  proved require @is_within(times, 5 * max_amount) and times.knows(stop.place)
   claim result.stops == [stop] + @stops
   claim if @is_exact(times) { result.is_exact(times) }
 
@@ -101,7 +107,7 @@ pub inline fn Tail.preceded_by(self, times: TravelTimes, stop: Stop) -> Tail {
 
 // Returns the travel of the whole trip, or none if the vehicle can't make it.
 pub inline fn joined_travel(times: TravelTimes, vehicle: Vehicle, head: Head, tail: Tail) -> Int? {
-  proved require times.knows(head.place) and times.knows(tail.place)
+  proved require head.is_within(times, 4 * max_amount) and tail.is_within(times, 5 * max_amount)
   claim every ready: Time {
     if head.is_exact(times, ready) and tail.is_exact(times) {
       rules.is_travel_if_served(result, times, vehicle, ready, head.stops + tail.stops)

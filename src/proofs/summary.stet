@@ -29,12 +29,16 @@ spec fn first_leg(times: TravelTimes, stops: [Stop]) -> Int {
 }
 
 spec fn latest_arrival(times: TravelTimes, stops: [Stop]) -> Int {
+  claim too_late <= result <= max_amount
+
   first = stops.first() else return max_amount
   latest = latest_arrival(times, stops[1..]) - first_leg(times, stops) - first.service
   if first.window.opens <= latest { min(latest, first.window.closes) } else { too_late }
 }
 
 spec fn duration_of(times: TravelTimes, stops: [Stop]) -> Int {
+  claim 0 <= homeward_travel(times, stops) <= result
+
   first = stops.first() else return 0
   first.service + first_leg(times, stops) + duration_of(times, stops[1..])
 }
