@@ -2,7 +2,8 @@
 
 pub module
 
-// A call that never ended would hold up the day's plan.
+// A late request that panicked or never ended would lose the day's plan.
+must not panic
 must terminate
 
 part src/proofs/new_place, src/proofs/request

@@ -6,7 +6,7 @@ import ./route { Route, are_valid, can_replace_all, count_in }
 // A move depends only on the routes that it changes, so two routes need another look only if one of
 // them is stale, which means that it has changed since the last look.
 pub fn improve(times: TravelTimes, edit routes: List<Route>, take is_stale: List<Bool>) {
-  proved require are_valid(times, routes)
+  proved require are_valid(times, routes) and is_stale.size == routes.size
   claim are_no_worse(times, routes, old routes)
 
   while is_stale.has(true) {
@@ -18,8 +18,8 @@ pub fn improve(times: TravelTimes, edit routes: List<Route>, take is_stale: List
 
 // Returns which routes it changed.
 fn make_pass(times: TravelTimes, edit routes: List<Route>, is_stale: [Bool]) -> List<Bool> {
-  proved require are_valid(times, routes)
-  claim are_no_worse(times, routes, old routes)
+  proved require are_valid(times, routes) and is_stale.size == routes.size
+  claim are_no_worse(times, routes, old routes) and result.size == routes.size
   claim if result.has(true) { total_travel(routes) < total_travel(old routes) }
 
   var has_changed = List.filled(routes.size, false)

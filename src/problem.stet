@@ -133,8 +133,12 @@ pub spec fn TravelTimes.has_times(self, place: Int, inbound: [Time], outbound: [
 pub fn check_stops(times: TravelTimes, stops: [Stop]) fails InputError {
   claim succeeds == are_well_formed(times, stops)
 
+  // A Set can't hold more ids than that.
+  claim if succeeds { stops.size <= u32.max_value() }
+
   var ids = Set<Int>()
   for at, stop in stops {
+    invariant ids.size == at
     invariant every id: Int {
       ids.has(id) == any earlier in stops[..at] { earlier.id == id }
     }

@@ -32,7 +32,9 @@ pub fn fill_routes(
   stops: [Stop],
   waits: ForcedWaits,
 ) -> List<Stop> {
-  proved require are_valid(times, routes) and times.knows_all(stops)
+  proved require are_valid(times, routes)
+    and times.knows_all(stops)
+    and stops.size <= u32.max_value()
   claim times.knows_all(result)
   claim can_replace_all(times, routes, old routes)
   claim every stop: Stop {
@@ -62,7 +64,7 @@ pub fn fill_routes(
 
 // Lists the greatest savings first. It leaves out the pairs that their own windows rule out.
 fn ranked_savings(times: TravelTimes, stops: [Stop], waits: ForcedWaits) -> List<Saving> {
-  proved require times.knows_all(stops)
+  proved require times.knows_all(stops) and stops.size <= u32.max_value()
   claim every saving in result { saving.is_right(times, stops, waits) }
   claim every at in 1..result.size { result[at - 1].amount >= result[at].amount }
   claim every from in 0..stops.size { lists_savings(times, stops, waits, result, from, stops.size) }

@@ -8,7 +8,7 @@ import ./savings { ForcedWaits }
 pub data Division { routes: List<Route>, unserved: List<Stop> }
 
 pub fn divide(times: TravelTimes, stops: [Stop], fleet: [Vehicle]) -> Division {
-  proved require times.knows_all(stops)
+  proved require times.knows_all(stops) and stops.size <= u32.max_value()
   claim result.keeps_rules(times, stops, fleet)
 
   // Savings count only travel, so they can fill a vehicle's day with a few neighbors whose windows
@@ -28,7 +28,7 @@ fn all_windows_overlap(stops: [Stop]) -> Bool {
 fn Division.cost(self) -> (Int, i128) { (@unserved.size, @routes.sum(each => i128(each.travel))) }
 
 fn search(times: TravelTimes, stops: [Stop], fleet: [Vehicle], waits: ForcedWaits) -> Division {
-  proved require times.knows_all(stops)
+  proved require times.knows_all(stops) and stops.size <= u32.max_value()
   claim result.keeps_rules(times, stops, fleet)
 
   var routes = route.all_idle(times, fleet)

@@ -1,5 +1,5 @@
 // A round trip with its times, as the user gets it.
-import ./problem { Stop, Time, TravelTimes, Vehicle, depot }
+import ./problem { Stop, Time, TravelTimes, Vehicle, depot, max_amount }
 import ./rules {
   can_serve, done_at, last_place, load_of, meets_windows, outward_travel, round_trip_travel,
 }
@@ -22,6 +22,7 @@ pub fn Tour.stops(self) -> List<Stop> {
 // it can still be sent elsewhere while it's at the depot.
 pub fn timed(times: TravelTimes, ready: Time, stops: [Stop]) -> Tour {
   proved require times.knows_all(stops)
+  proved require can_serve(times, Vehicle { capacity: max_amount }, ready, stops)
   claim result.is_timing_of(times, ready, stops)
 
   var departure = ready
@@ -34,6 +35,7 @@ pub fn timed(times: TravelTimes, ready: Time, stops: [Stop]) -> Tour {
     invariant visits.size == at and place == last_place(stops[..at])
     invariant clock == if at == 0 { departure } else { visits[at - 1].end }
     invariant load == load_of(stops[..at]) and travel == outward_travel(times, stops[..at])
+    invariant at == 0 or clock == done_at(times, ready, stops[..at])
     invariant every i in 0..at { visits[i].stop == stops[i] }
     invariant every i in 0..at {
       visits[i].follows(
@@ -43,6 +45,8 @@ pub fn timed(times: TravelTimes, ready: Time, stops: [Stop]) -> Tour {
       )
     }
 
+    proof earlier_services_end_earlier(times, ready, stops, at + 1)
+    prove load + stop.load <= max_amount
     leg = times.between(place, stop.place)
     start = max(clock + leg, stop.window.opens)
     visits.push(Visit { stop, arrival: clock + leg, start, end: start + stop.service })
@@ -123,5 +127,14 @@ proof fn earlier_windows_are_met(times: TravelTimes, ready: Int, stops: [Stop], 
 
   if count < stops.size {
     earlier_windows_are_met(times, ready, stops[..stops.size - 1], count)
+  }
+}
+
+proof fn earlier_services_end_earlier(times: TravelTimes, ready: Int, stops: [Stop], count: Int) {
+  require 0 <= count <= stops.size
+  claim done_at(times, ready, stops[..count]) <= done_at(times, ready, stops)
+
+  if count < stops.size {
+    earlier_services_end_earlier(times, ready, stops[..stops.size - 1], count)
   }
 }
