@@ -9,23 +9,36 @@ pub fn improve(times: TravelTimes, edit routes: List<Route>, take is_stale: List
   proved require are_valid(times, routes) and is_stale.size == routes.size
   claim are_no_worse(times, routes, old routes)
 
-  while is_stale.has(true) {
-    decreases total_travel(routes) + Int(is_stale.has(true))
+  var travel = total_travel(routes)
+  loop {
+    decreases travel
 
     is_stale = make_pass(times, edit routes, is_stale)
+    travel_left = total_travel(routes)
+    if travel_left >= travel { return }
+    travel = travel_left
   }
+}
+
+pub fn total_travel(routes: [Route]) -> i128 {
+  claim result >= 0
+  claim result == travel_of(routes)
+
+  var total: i128 = 0
+  for route in routes { total += route.travel }
+  total
 }
 
 // Returns which routes it changed.
 fn make_pass(times: TravelTimes, edit routes: List<Route>, is_stale: [Bool]) -> List<Bool> {
   proved require are_valid(times, routes) and is_stale.size == routes.size
   claim are_no_worse(times, routes, old routes) and result.size == routes.size
-  claim if result.has(true) { total_travel(routes) < total_travel(old routes) }
+  claim result.has(true) == (travel_of(routes) < travel_of(old routes))
 
   var has_changed = List.filled(routes.size, false)
   for a in 0..routes.size {
     invariant are_no_worse(times, routes, old routes)
-    invariant if has_changed.has(true) { total_travel(routes) < total_travel(old routes) }
+    invariant has_changed.has(true) == (travel_of(routes) < travel_of(old routes))
 
     if is_stale[a] and reorder(times, edit routes[a]) { has_changed[a] = true }
     for b in a + 1..routes.size {
@@ -67,16 +80,14 @@ fn trade(times: TravelTimes, edit a: Route, edit b: Route) -> Bool {
   claim result == (a.travel + b.travel < old a.travel + old b.travel)
 
   travel_before = a.travel + b.travel
-  var at: Size = 0
-  while at <= max(a.stops.size, b.stops.size) {
+  for at in 0..a.stops.size + b.stops.size + 1 {
     invariant have_traded(times, a, b, old a, old b) and a.travel + b.travel <= travel_before
-    decreases a.stops.size + b.stops.size + 1 - at
 
+    if at > max(a.stops.size, b.stops.size) { break }
     if at < a.stops.size { _ = moves.move_stop(times, edit a, at, edit b) }
     if at < b.stops.size { _ = moves.move_stop(times, edit b, at, edit a) }
     if at < a.stops.size { _ = moves.swap_stops(times, edit a, at, edit b) }
     if at <= a.stops.size { _ = moves.swap_tails(times, edit a, at, edit b) }
-    at += 1
   }
 
   a.travel + b.travel < travel_before
@@ -85,8 +96,8 @@ fn trade(times: TravelTimes, edit a: Route, edit b: Route) -> Bool {
 // The routes are valid, serve the same stops, and have no more travel in all.
 spec fn are_no_worse(times: TravelTimes, routes: [Route], earlier: [Route]) -> Bool {
   can_replace_all(times, routes, earlier)
-    and total_travel(routes) <= total_travel(earlier)
+    and travel_of(routes) <= travel_of(earlier)
     and every stop: Stop { count_in(routes, stop) == count_in(earlier, stop) }
 }
 
-spec fn total_travel(routes: [Route]) -> Int { routes.sum(route => route.travel) }
+spec fn travel_of(routes: [Route]) -> Int { routes.sum(route => route.travel) }

@@ -110,16 +110,16 @@ pub fn insert_all(times: TravelTimes, edit routes: List<Route>, stops: [Stop]) -
         == count_in(old routes, stop) + stops.count_of(stop)
     }
 
+    waiting_before = waiting.size
     candidates = take_candidates(times, routes, edit waiting)
-    if candidates.is_empty() { return waiting }
     spec round = routes
-    spec left = waiting.size
+    spec left = waiting
     for at, candidate in candidates {
       // The first candidate always fits, so fewer are waiting after each round.
       invariant if at == 0 {
-        routes == round and waiting.size == left
+        routes == round and waiting == left
       } else {
-        waiting.size < left + at
+        waiting.size < left.size + at
       }
 
       invariant differ_only_in(stops, routes, old routes)
@@ -134,6 +134,8 @@ pub fn insert_all(times: TravelTimes, edit routes: List<Route>, stops: [Stop]) -
       if insert_one(times, edit routes, candidate) is none { waiting.push(candidate) }
       prove differ_only_in(stops, routes, before)
     }
+
+    if waiting.size >= waiting_before { return waiting }
   }
 }
 

@@ -1,5 +1,5 @@
 // The stages of planning, in order.
-import ./improve { improve }
+import ./improve { improve, total_travel }
 import ./insertion { fits_nowhere }
 import ./problem { Stop, TravelTimes, Vehicle }
 import ./route { Route, are_for, count_in }
@@ -25,7 +25,7 @@ fn all_windows_overlap(stops: [Stop]) -> Bool {
 }
 
 // Serving a stop comes before saving any amount of travel.
-fn Division.cost(self) -> (Int, i128) { (@unserved.size, @routes.sum(each => i128(each.travel))) }
+fn Division.cost(self) -> (Int, i128) { (@unserved.size, total_travel(@routes)) }
 
 fn search(times: TravelTimes, stops: [Stop], fleet: [Vehicle], waits: ForcedWaits) -> Division {
   proved require times.knows_all(stops) and stops.size <= u32.max_value()
@@ -46,9 +46,10 @@ fn search(times: TravelTimes, stops: [Stop], fleet: [Vehicle], waits: ForcedWait
 
     improve(times, edit routes, is_stale)
     sizes_before = routes.map(each => each.stops.size)
+    unserved_before = unserved.size
     unserved = insertion.insert_all(times, edit routes, unserved)
+    if unserved.size >= unserved_before { break }
     is_stale = List.filled_by(routes.size, at => routes[at].stops.size > sizes_before[at])
-    if not is_stale.has(true) { break }
   }
 
   unserved.sort_by(stop => stop.id)
