@@ -159,9 +159,12 @@ pub fn Plan.insert(edit self, request: Stop, now: Time) -> Outcome fails InputEr
 // to the new place, and the other way.
 pub fn Plan.add_place(edit self, inbound: [Time], outbound: [Time]) -> Place fails InputError {
   spec before = old self
+  spec count = before.times.place_count()
 
   claim @tours == before.tours and @unserved == before.unserved and @times.extends(before.times)
   claim @stops == before.stops and @fleet == before.fleet and @now == before.now
+  claim succeeds == (inbound.size == count and outbound.size == count)
+  claim if succeeds { result == count and @times.place_count() == count + 1 }
   claim if succeeds { @times.has_times(result, inbound, outbound) } else { identical(self, before) }
 
   place = @times.add_place(inbound, outbound)

@@ -17,6 +17,12 @@ pub data Window { opens: Time = 0, closes: Time = max_amount } where opens <= cl
 
 // For times from outside. Returns none if either isn't a Time, or if they're the wrong way round.
 pub fn Window.checked(opens: Int, closes: Int) -> Window? {
+  claim if result is some(window) {
+    window.opens == opens and window.closes == closes
+  } else {
+    opens < 0 or closes < opens or closes > max_amount
+  }
+
   if 0 <= opens <= closes <= max_amount { Window { opens, closes } } else { none }
 }
 
@@ -95,7 +101,11 @@ pub fn TravelTimes.add_place(edit self, inbound: [Time], outbound: [Time]) -> Pl
   place
 }
 
-pub fn TravelTimes.place_count(self) -> Size { @rows.size }
+pub fn TravelTimes.place_count(self) -> Size {
+  claim result == @rows.size
+
+  @rows.size
+}
 
 pub fn TravelTimes.between(self, from: Place, to: Place) -> Time {
   require from < @place_count() and to < @place_count()
