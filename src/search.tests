@@ -57,15 +57,25 @@ test "the search ends only when no move helps" {
   }
 }
 
+// The number of unserved stops, and then the travel. The search's own `cost` is what's being
+// tested.
+fn badness(sample: Sample, division: Division) -> (Int, i128) {
+  travel = division.routes.sum(each => {
+    i128(sample.drive(each.vehicle, each.ready, each.stops) else panic("a route can be driven"))
+  })
+
+  (division.unserved.size, travel)
+}
+
 test "the better of the two searches is kept, and each is sometimes the better" {
   var plain_wins = 0, prompt_wins = 0
   for seed in 0..2000 {
     var dice = Dice(u32(seed))
     sample = dice.sample()
     times = sample.times()
-    plain = search(times, sample.stops, sample.fleet, :allowed).cost()
-    prompt = search(times, sample.stops, sample.fleet, :avoided).cost()
-    kept = divide(times, sample.stops, sample.fleet).cost()
+    plain = badness(sample, search(times, sample.stops, sample.fleet, :allowed))
+    prompt = badness(sample, search(times, sample.stops, sample.fleet, :avoided))
+    kept = badness(sample, divide(times, sample.stops, sample.fleet))
     expect kept == if prompt < plain { prompt } else { plain }
     plain_wins += Int(plain < prompt)
     prompt_wins += Int(prompt < plain)
