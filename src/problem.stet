@@ -102,7 +102,7 @@ pub fn TravelTimes.add_place(edit self, inbound: [Time], outbound: [Time]) -> Pl
 }
 
 pub fn TravelTimes.place_count(self) -> Size {
-  claim result == @rows.size
+  claim every place: Place { @knows(place) == (place < result) }
 
   @rows.size
 }
