@@ -38,7 +38,6 @@ fn make_pass(times: TravelTimes, edit routes: List<Route>, is_stale: [Bool]) -> 
   var has_changed = List.filled(routes.size, false)
   for a in 0..routes.size {
     invariant are_no_worse(times, routes, old routes)
-    invariant has_changed.has(true) == (travel_of(routes) < travel_of(old routes))
 
     if is_stale[a] and reorder(times, edit routes[a]) { has_changed[a] = true }
     for b in a + 1..routes.size {
@@ -83,6 +82,7 @@ fn trade(times: TravelTimes, edit a: Route, edit b: Route) -> Bool {
   for at in 0..a.stops.size + b.stops.size + 1 {
     invariant have_traded(times, a, b, old a, old b) and a.travel + b.travel <= travel_before
 
+    // The routes' sizes change as stops move between them.
     if at > max(a.stops.size, b.stops.size) { break }
     if at < a.stops.size { _ = moves.move_stop(times, edit a, at, edit b) }
     if at < b.stops.size { _ = moves.move_stop(times, edit b, at, edit a) }

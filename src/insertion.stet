@@ -17,12 +17,6 @@ pub fn cheapest_gap(times: TravelTimes, route: Route, stop: Stop) -> Gap? {
   if not route.has_room_for(stop) { return none }
   var best: Gap? = none
   for at in route.begun_legs..route.stops.size + 1 {
-    invariant every earlier in 0..min(at, route.stops.size + 1) {
-      if fits_at(times, route, earlier, stop) {
-        best is some(gap) and gap.extra_travel <= extra_travel_at(times, route, earlier, stop)
-      }
-    }
-
     travel = route.travel_with_stop(times, at, at, stop) else continue
     extra_travel = travel - route.travel
     if best is some(gap) and gap.extra_travel <= extra_travel { continue }
@@ -99,11 +93,7 @@ pub fn insert_all(times: TravelTimes, edit routes: List<Route>, stops: [Stop]) -
   loop {
     decreases waiting.size
     invariant waiting.size < stops.size or (waiting.size == stops.size and routes == old routes)
-    invariant if every stop in stops { fits_nowhere(times, old routes, stop) } {
-      routes == old routes
-    }
 
-    invariant differ_only_in(stops, routes, old routes)
     invariant every stop in waiting { stops.has(stop) }
     invariant every stop: Stop {
       count_in(routes, stop) + waiting.count_of(stop)
@@ -122,17 +112,14 @@ pub fn insert_all(times: TravelTimes, edit routes: List<Route>, stops: [Stop]) -
         waiting.size < left.size + at
       }
 
-      invariant differ_only_in(stops, routes, old routes)
       invariant every stop in waiting { stops.has(stop) }
       invariant every stop: Stop {
         count_in(routes, stop) + waiting.count_of(stop) + candidates[at..].count_of(stop)
           == count_in(old routes, stop) + stops.count_of(stop)
       }
 
-      spec before = routes
       prove stops.has(candidate)
       if insert_one(times, edit routes, candidate) is none { waiting.push(candidate) }
-      prove differ_only_in(stops, routes, before)
     }
 
     if waiting.size >= waiting_before { return waiting }

@@ -58,7 +58,6 @@ pub fn insert(
   var routes = List.filled_by(fleet.size, at => progress.resumed(times, fleet[at], tours[at], now))
   spec resumed = routes
   prove every stop: Stop { visit_count(tours, stop) == count_in(routes, stop) }
-  proof gaps_agree(times, fleet, tours, now, routes)
 
   vehicle = extend_routes(times, request, edit routes, edit unserved)
   proof if vehicle is some(taker) {
@@ -138,10 +137,7 @@ fn extend_routes(
 
   spec with_request = routes
   spec waiting = unserved
-  prove differ_only_in(old unserved + [request], routes, old routes) by {
-    prove differ_only_in([request], routes, old routes)
-    leaving_out_more([request], old unserved + [request], routes, old routes)
-  }
+  proof leaving_out_more([request], old unserved + [request], routes, old routes)
 
   // The way through the new stop may bring an unserved one within reach.
   unserved = insertion.insert_all(times, edit routes, unserved)

@@ -76,6 +76,8 @@ pub fn move_later(times: TravelTimes, edit route: Route, at: Size) -> Bool {
   for passed in at + 1..route.stops.size {
     invariant head.is_exact(times, route.ready)
     invariant head.stops == route.stops[..at] + route.stops[at + 1..passed]
+
+    // The head is still on time, so its last service began by `max_amount`.
     invariant head.is_within(times, 2 * max_amount)
 
     head = head.followed_by(times, route.stops[passed])
@@ -107,6 +109,8 @@ pub fn move_earlier(times: TravelTimes, edit route: Route, at: Size) -> Bool {
   for passed in reverse 0..at {
     invariant tail.is_exact(times)
     invariant tail.stops == route.stops[passed..at] + route.stops[at + 1..]
+
+    // The tail is two pieces of a route that fits in a shift, so its sums stay small.
     invariant tail.is_within(times, 4 * max_amount)
 
     tail = tail.preceded_by(times, route.stops[passed])

@@ -65,7 +65,3 @@ pub spec fn inserted(stops: [Stop], at: Int, stop: Stop) -> [Stop] {
 pub spec fn apart_from(stops: [Stop], others: [Stop]) -> [Stop] {
   stops.filter(stop => not others.has(stop))
 }
-
-pub proof fn travel_takes_time(times: TravelTimes, ready: Int, stops: [Stop]) {
-  claim ready + outward_travel(times, stops) <= done_at(times, ready, stops)
-}

@@ -44,9 +44,7 @@ pub fn fill_routes(
 
   var savings = ranked_savings(times, stops, waits)
   var unplaced = List.filled_by(stops.size, member => Size(member))
-  prove unplaced.map(member => stops[member]) == stops
   loop {
-    invariant are_members(stops, unplaced) and are_among(stops, savings)
     invariant every stop: Stop {
       count_in(routes, stop) + count_among(stops, unplaced, stop)
         == count_in(old routes, stop) + stops.count_of(stop)
@@ -71,11 +69,6 @@ fn ranked_savings(times: TravelTimes, stops: [Stop], waits: ForcedWaits) -> List
 
   var savings = List<Saving>()
   for from, first in stops {
-    invariant every saving in savings { saving.is_right(times, stops, waits) }
-    invariant every done in 0..from {
-      lists_savings(times, stops, waits, savings, done, stops.size)
-    }
-
     way_back = times.between(first.place, depot)
     for to, second in stops {
       invariant every saving in savings { saving.is_right(times, stops, waits) }
@@ -188,9 +181,6 @@ fn joined_tail(times: TravelTimes, stops: [Stop], front: Trip, back: Trip) -> Ta
   proof summary.joined_trip_is_short(times, front.tail, back.tail, 2 * max_amount)
   var tail = back.tail
   for at, member in reverse front.members {
-    invariant tail.is_exact(times) and tail.stops == front.tail.stops[at..] + back.tail.stops
-    invariant tail.is_within(times, 5 * max_amount)
-
     tail = tail.preceded_by(times, stops[member])
     proof summary.tail_is_within(times, front.tail.stops[..at], tail, 5 * max_amount)
   }

@@ -76,9 +76,6 @@ pub fn Tail.of(times: TravelTimes, stops: [Stop]) -> Tail {
 
   var tail = Tail.empty()
   for at, stop in reverse stops {
-    invariant tail.is_exact(times) and tail.stops == stops[at..]
-    invariant tail.is_within(times, 2 * max_amount)
-
     tail = tail.preceded_by(times, stop)
     proof tail_is_within(times, stops[..at], tail, 2 * max_amount)
   }

@@ -35,7 +35,6 @@ pub fn timed(times: TravelTimes, ready: Time, stops: [Stop]) -> Tour {
     invariant visits.size == at and place == last_place(stops[..at])
     invariant clock == if at == 0 { departure } else { visits[at - 1].end }
     invariant load == load_of(stops[..at]) and travel == outward_travel(times, stops[..at])
-    invariant at == 0 or clock == done_at(times, ready, stops[..at])
     invariant every i in 0..at { visits[i].stop == stops[i] }
     invariant every i in 0..at {
       visits[i].follows(
@@ -46,7 +45,6 @@ pub fn timed(times: TravelTimes, ready: Time, stops: [Stop]) -> Tour {
     }
 
     proof earlier_services_end_earlier(times, ready, stops, at + 1)
-    prove load + stop.load <= max_amount
     leg = times.between(place, stop.place)
     start = max(clock + leg, stop.window.opens)
     visits.push(Visit { stop, arrival: clock + leg, start, end: start + stop.service })

@@ -1,4 +1,5 @@
-// Why the stops that follow a request into the tours don't change what's claimed of the others.
+// Why the stops that follow a request into the tours leave the others in order, and why the
+// cheapest gap in the routes is the cheapest leg of the tours.
 part of late_request
 
 proof fn leaving_out_more(few: [Stop], more: [Stop], routes: [Route], earlier: [Route]) {
@@ -30,26 +31,6 @@ spec fn are_resumed(
   tours.size == fleet.size and routes.size == fleet.size and every at, tour in tours {
     is_sound(times, fleet[at], tour, now)
       and progress.is_resumed(times, fleet[at], tour, now, routes[at])
-  }
-}
-
-proof fn gaps_agree(
-  times: TravelTimes,
-  fleet: [Vehicle],
-  tours: [Tour],
-  now: Int,
-  routes: [Route],
-) {
-  require are_resumed(times, fleet, tours, now, routes)
-  claim every stop: Stop {
-    fits_nowhere(times, routes, stop) == fits_no_tour(times, fleet, tours, now, stop)
-  } by {
-    prove every at, tour in tours {
-      insertion.has_no_gap(times, routes[at], stop)
-        == cannot_insert(times, fleet[at], tour, now, stop)
-    } by {
-      gaps_are_legs(times, fleet[at], tour, now, routes[at], stop)
-    }
   }
 }
 

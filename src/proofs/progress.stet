@@ -103,7 +103,6 @@ pub proof fn retiming_keeps_rules(
       has_begun(later, leg, now) == (leg < before.begun_legs)
     } by {
       prove later.visits.get(before.begun_legs - 1) == tour.visits.get(before.begun_legs - 1)
-      prove not has_begun(tour, before.begun_legs, now)
     }
   }
 }

@@ -40,16 +40,11 @@ pub proof fn head_is_within(
   require head.is_exact(times, ready), times.knows_all(head.stops)
   require can_serve(times, vehicle, ready, head.stops + back)
   claim head.is_within(times, max_amount)
-
-  serving_splits(times, vehicle, ready, head.stops, back)
-  rules.travel_takes_time(times, ready, head.stops)
 }
 
 pub proof fn tail_is_within(times: TravelTimes, front: [Stop], tail: Tail, limit: Int) {
   require tail.is_exact(times), is_short(times, front + tail.stops, limit)
   claim tail.is_within(times, limit)
-
-  durations_split(times, front, tail.stops)
 }
 
 // Joining two trips, or cutting one, changes a single leg.
@@ -60,10 +55,7 @@ pub proof fn durations_split(times: TravelTimes, front: [Stop], back: [Stop]) {
   claim whole <= duration_of(times, front) + duration_of(times, back) + max_amount
   claim duration_of(times, front) <= whole + max_amount
 
-  if front.size > 0 {
-    durations_split(times, front[1..], back)
-    prove (front + back)[1..] == front[1..] + back
-  }
+  if front.size > 0 { durations_split(times, front[1..], back) }
 }
 
 // The tail is of a trip's stops from `from` on, without the one at `gap`.
@@ -84,7 +76,6 @@ pub proof fn tail_with_gap_is_within(
   served_trip_is_short(times, vehicle, ready, stops)
   durations_split(times, stops[..from], stops[from..])
   durations_split(times, stops[from..gap], stops[gap..])
-  durations_split(times, stops[..gap + 1], stops[gap + 1..])
   durations_split(times, stops[from..gap], stops[gap + 1..])
   tail_is_within(times, [], tail, 4 * max_amount)
 }
@@ -93,6 +84,4 @@ pub proof fn joined_trip_is_short(times: TravelTimes, front: Tail, back: Tail, l
   require front.is_exact(times), front.is_within(times, limit), times.knows_all(front.stops)
   require back.is_exact(times), back.is_within(times, limit), times.knows_all(back.stops)
   claim is_short(times, front.stops + back.stops, 2 * limit + max_amount)
-
-  durations_split(times, front.stops, back.stops)
 }

@@ -1,4 +1,5 @@
-// Why a plan's own stops can be told from a late request and from the unserved ones.
+// What a late request relies on: a plan's served stops are neither new nor unserved, and its
+// unserved ones still fit nowhere at a later time.
 part of tours
 
 proof fn served_stops_are_not_new(day: Plan, request: Stop) {
@@ -17,19 +18,11 @@ proof fn served_stops_are_not_new(day: Plan, request: Stop) {
     every visit in tour.visits { visit.stop.id != request.id }
   }
 
-  listed_once(day.times, day.stops + [request], request)
-  prove every stop in day.stops { stop.id != request.id }
   prove every tour in day.tours {
     every stop in tour.visited() { day.stops.has(stop) and not day.unserved.has(stop) }
   } by {
-    listed_once(day.times, day.stops + [request], stop)
     prove visit_count(day.tours, stop) >= 1
   }
-}
-
-proof fn listed_once(times: TravelTimes, stops: [Stop], stop: Stop) {
-  require problem.are_well_formed(times, stops)
-  claim stops.count_of(stop) <= 1
 }
 
 proof fn waiting_opens_no_gap(day: Plan, now: Int) {
@@ -45,7 +38,6 @@ proof fn waiting_opens_no_gap(day: Plan, now: Int) {
       prove every leg in 0..tour.visits.size + 1 {
         not progress.can_insert_on(day.times, day.fleet[vehicle], tour, now, leg, stop)
       } by {
-        prove not progress.can_insert_on(day.times, day.fleet[vehicle], tour, day.now, leg, stop)
         leaving_earlier_is_no_worse(
           day.times,
           earlier,

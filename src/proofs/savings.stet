@@ -27,10 +27,6 @@ proof fn rank_is_of_stops(
   require choices.size == stops.size,
     every at, stop in stops { choices[at] == choices_for(times, kinds, stop) }
   claim is_rank_of(times, kinds, rank, trip.tail.stops)
-
-  prove every at, member in trip.members {
-    choices[member] == choices_for(times, kinds, trip.tail.stops[at])
-  }
 }
 
 proof fn ranks_decide(
