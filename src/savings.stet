@@ -152,18 +152,46 @@ fn joined_trips(
     if front == back { continue }
 
     tail = joined_tail(times, stops, trips[front], trips[back])
-    if not kinds.any(vehicle => can_make(times, vehicle, tail)) { continue }
+    if not can_any_make(times, kinds, tail) { continue }
 
-    moved = replace(edit trips[back].members, [])
-    trips[front].members.extend(moved)
-    trips[front].tail = tail
+    last = trips[back].members[trips[back].members.size - 1]
+    join(times, stops, edit trips, front, back, tail)
     ending[saving.from] = none
     starting[saving.to] = none
-    ending[moved[moved.size - 1]] = front
+    ending[last] = front
   }
 
   trips.retain(trip => not trip.members.is_empty())
   trips
+}
+
+// Moves the stops of trips[back] to the end of trips[front]. `tail` is of them all.
+fn join(
+  times: TravelTimes,
+  stops: [Stop],
+  edit trips: List<Trip>,
+  front: Size,
+  back: Size,
+  tail: Tail,
+) {
+  proved require front < trips.size and back < trips.size and front != back
+  proved require trips[front].is_valid(times, stops) and trips[back].is_valid(times, stops)
+  proved require tail.is_exact(times) and tail.is_within(times, max_amount)
+  proved require tail.stops == trips[front].tail.stops + trips[back].tail.stops
+
+  spec before = old trips
+
+  claim trips.size == before.size
+  claim every at, trip in trips { at == front or at == back or identical(trip, before[at]) }
+  claim trips[front].members == before[front].members + before[back].members
+  claim trips[front].is_valid(times, stops) and trips[back].members.is_empty()
+  claim every stop: Stop {
+    count_in_trips(stops, trips, stop) == count_in_trips(stops, before, stop)
+  }
+
+  moved = replace(edit trips[back].members, [])
+  trips[front].members.extend(moved)
+  trips[front].tail = tail
 }
 
 fn Trip.to_one(times: TravelTimes, stops: [Stop], member: Size) -> Trip {
@@ -230,7 +258,14 @@ fn count_able(times: TravelTimes, kinds: [Vehicle], stop: Stop) -> Int {
   claim result == choices_for(times, kinds, stop)
 
   alone = Tail.of(times, [stop])
-  kinds.count(vehicle => can_make(times, vehicle, alone))
+  var count = 0
+  for at, vehicle in kinds {
+    invariant count == choices_for(times, kinds[..at], stop)
+
+    if can_make(times, vehicle, alone) { count += 1 }
+  }
+
+  count
 }
 
 // `choices` says how many kinds of vehicle can serve each stop.
@@ -304,6 +339,13 @@ fn smallest_idle_vehicle(times: TravelTimes, routes: [Route], stops: [Stop]) -> 
 
 fn size_of(vehicle: Vehicle) -> (Int, Int) {
   (vehicle.capacity, vehicle.shift.closes - vehicle.shift.opens)
+}
+
+fn can_any_make(times: TravelTimes, kinds: [Vehicle], whole: Tail) -> Bool {
+  proved require whole.is_exact(times) and whole.is_within(times, 5 * max_amount)
+  claim if result { whole.is_within(times, max_amount) }
+
+  kinds.any(vehicle => can_make(times, vehicle, whole))
 }
 
 fn can_make(times: TravelTimes, vehicle: Vehicle, whole: Tail) -> Bool {
