@@ -1,7 +1,7 @@
 # tours
 A Stet package that divides stops among round trips from one depot, within the vehicles' capacities and the stops' time windows. It builds trips by savings, and then moves stops, swaps stops and swaps route tails until none of those helps. It returns timed tours and the unserved stops, and takes late requests during the day.
 
-Add it with `stet add DIR local/tours`, where DIR is this folder.
+Add it with `stet add DIR local/tours`, where DIR is this folder. That checks the proof that no call panics, which takes a minute or two the first time on a machine.
 
 ```stet
 import local/tours { Stop, TravelTimes, Vehicle, Window }
@@ -58,15 +58,25 @@ The search is a heuristic: some other division may have less travel, or serve mo
 
 ## What's proved
 These hold for every Plan, before and after late requests.
-- Each stop is in exactly one tour, once, or else in the unserved list.
+- Each stop is in exactly one tour, once, or else in the unserved list, which is in order of id.
 - No tour exceeds its capacity, starts a service outside its window or leaves its shift.
-- A tour's times allow for all its travel, waiting and service, and its load and travel are added up correctly.
+- A tour's times allow for all its travel, waiting and service, and its load and travel are added up correctly. `total_travel` is all the time that the vehicles are out, less the time that they spend at stops.
 - No unserved stop can be inserted at any point of any tour, even an idle one, apart from drives that have already begun.
-- A late request changes no visit that a vehicle has set off for, plans nothing in the past, and takes no stop off its tour.
 
-It's also proved that the moves and swaps never add to the total travel.
+These hold for every late request.
+- It's refused only for a repeated id, an unknown place or a `now` that's earlier than the last one's, and then nothing changes.
+- It changes no visit that a vehicle has set off for, and plans nothing in the past. A tour's other stops stay on it, in their order.
+- It goes where it adds the least travel, of all the positions still ahead where it fits, and the outcome names that vehicle. This is the request's own travel, before any unserved stop follows it in.
+- It's unserved only if it fits nowhere, and then no tour gets a stop.
+
+Every call ends, and none panics. That leaves out running out of memory, and two mistakes of a caller's, which are checked at run time: making a Time, Load, Place or Window that's out of range, and asking `TravelTimes.between` about a place that it doesn't have. Nothing is proved about how long a call takes.
+
+These steps of the search are proved one by one.
+- The list of savings has the right amounts, greatest first. It has every join that saves travel, unless the two stops' windows rule it out or, in the second search, force a wait.
+- Trips are sorted for their choice of vehicle as NOTES.md says, and the vehicle that's picked for a trip is the smallest idle one that can make it.
+- The moves and swaps never add to the total travel.
 
 ## What's only tested
-- Against a slow model, on thousands of random problems: that the search ends only when no move or swap helps, that a late request gets the cheapest position, and that the other stops keep their order.
-- By examples: that the greatest savings are taken first, which vehicle gets which trip, and `total_travel`.
-- That calls finish and don't panic, even with the greatest times and loads. Indexes and sums are checked at run time.
+A slip in these would give worse tours, and break none of the rules above.
+- Against slow models, on thousands of random problems: that the steps of the savings method, put together, make the right joins and give each trip the right vehicle; that the search ends only when no move or swap helps; and that the better of the two searches is kept.
+- By examples: that when several left-over stops fit, the cheapest goes first, and that 2,000 stops along a road get the best tours.
