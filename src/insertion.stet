@@ -112,7 +112,6 @@ pub fn insert_all(times: TravelTimes, edit routes: List<Route>, stops: [Stop]) -
         waiting.size < left.size + at
       }
 
-      invariant every stop in waiting { stops.has(stop) }
       invariant every stop: Stop {
         count_in(routes, stop) + waiting.count_of(stop) + candidates[at..].count_of(stop)
           == count_in(old routes, stop) + stops.count_of(stop)

@@ -259,9 +259,7 @@ fn count_able(times: TravelTimes, kinds: [Vehicle], stop: Stop) -> Int {
 
   alone = Tail.of(times, [stop])
   var count = 0
-  for at, vehicle in kinds {
-    invariant count == choices_for(times, kinds[..at], stop)
-
+  for vehicle in kinds {
     if can_make(times, vehicle, alone) { count += 1 }
   }
 

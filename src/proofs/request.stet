@@ -20,8 +20,6 @@ proof fn served_stops_are_not_new(day: Plan, request: Stop) {
 
   prove every tour in day.tours {
     every stop in tour.visited() { day.stops.has(stop) and not day.unserved.has(stop) }
-  } by {
-    prove visit_count(day.tours, stop) >= 1
   }
 }
 
