@@ -60,8 +60,7 @@ InputError is Shown {
 }
 
 // The times may differ by direction, and a detour may be quicker than the direct way.
-pub type TravelTimes { rows: List<List<Time>> }
-  claim every row in @rows { row.size == @rows.size }
+pub type TravelTimes { rows: List<List<Time>> } where rows.all(row => row.size == rows.size)
   claim @rows.size > 0 and @rows[depot][depot] == 0
 
 // rows[from][to] is the time from one place to another.
