@@ -6,41 +6,75 @@ import tours { Stop, Time, TravelTimes, Vehicle, Window }
 
 // Times are in minutes.
 const shift = Window { opens: 8 * 60, closes: 18 * 60 }
-const tomorrow = Window { opens: 32 * 60, closes: 42 * 60 }
 
-const van_count = 100
-const servable_count = 400
-const stop_count = 2000
+const van_count = 25
+const servable_count = 300
+const stop_count = 1200
 
-const slowdown_limit = 6
+const truck = Vehicle { capacity: 30, shift }
 
-// The best of a few runs, since the machine may be busy.
-fn time_to_plan(times: TravelTimes, stops: [Stop], fleet: [Vehicle]) -> Duration {
-  runs = List.filled_by(3, _ => {
-    started = Clock.monotonic()
-    _ = tours.plan(times, stops, fleet)
-    Clock.monotonic() - started
+const slowdown_limit = 4
+
+// Each limit that can keep a stop off the vans. With `needs_the_truck`, it's only unservable once
+// the truck has gone to another. `up` and `down` are the times between the valley and the hill.
+table Obstacle    | load: Int | service: Int | opens: Int | closes: Int | up: Int | down: Int {
+  too_heavy       | 31        | 5            | 0          | 1440        | 0       | 0
+  needs_the_truck | 30        | 5            | 0          | 1440        | 0       | 0
+  takes_too_long  | 1         | 601          | 0          | 1440        | 0       | 0
+  due_earlier     | 1         | 5            | 0          | 479         | 0       | 0
+  due_tomorrow    | 1         | 5            | 1920       | 2520        | 0       | 0
+  too_far_out     | 1         | 5            | 0          | 1440        | 600     | 0
+  too_far_back    | 1         | 5            | 0          | 1440        | 0       | 600
+}
+
+// The depot and the servable stops are in a valley, and the other stops are on a hill.
+fn travel_times(obstacle: Obstacle) -> TravelTimes {
+  var rng = random.new(1)
+  points = List.filled_by(stop_count + 1, place => {
+    (rng.below(20), rng.below(20), place > servable_count)
   })
 
-  runs.min() else panic("there was a run")
+  TravelTimes(points.map(((x, y, starts_high)) => points.map(((to_x, to_y, ends_high)) => {
+    slope = if ends_high { obstacle.up } else { obstacle.down }
+    Time((x - to_x).abs() + (y - to_y).abs() + if starts_high == ends_high { 0 } else { slope })
+  })))
+}
+
+fn stop_at(obstacle: Obstacle, place: Size) -> Stop {
+  if place <= servable_count { return Stop { id: place, place, load: 1, service: 5 } }
+
+  window = Window { opens: obstacle.opens, closes: obstacle.closes }
+  Stop { id: place, place, load: obstacle.load, service: obstacle.service, window }
+}
+
+fn time_to_plan(times: TravelTimes, stops: [Stop], vans: [Vehicle]) -> Duration {
+  started = Clock.monotonic()
+  _ = tours.plan(times, stops, vans + [truck])
+  Clock.monotonic() - started
+}
+
+fn is_quick(obstacle: Obstacle) -> Bool {
+  times = travel_times(obstacle)
+  stops = List.filled_by(stop_count, n => stop_at(obstacle, n + 1))
+  mixed = List.filled_by(van_count, n => Vehicle { capacity: n + 1, shift })
+  uniform = List.filled(van_count, mixed[van_count - 1])
+
+  // A busy machine can spoil one measurement.
+  for _ in 0..3 {
+    with_mixed = time_to_plan(times, stops, mixed)
+    with_uniform = time_to_plan(times, stops, uniform)
+    Log.line(
+      "{obstacle.name}: {with_mixed} for vans of many sizes, and {with_uniform} for one size"
+    )
+    if with_mixed <= with_uniform * slowdown_limit { return true }
+  }
+
+  false
 }
 
 fn main() -> u8 {
-  var rng = random.new(1)
-  points = List.filled_by(stop_count + 1, _ => (rng.below(20), rng.below(20)))
-  times = TravelTimes(points.map(a => points.map(b => Time((a.0 - b.0).abs() + (a.1 - b.1).abs()))))
-  stops = List.filled_by(stop_count, id => Stop {
-    id,
-    place: id + 1,
-    load: 20 + rng.below(60),
-    service: 5,
-    window: if id < servable_count { shift } else { tomorrow },
-  })
-
-  mixed = List.filled_by(van_count, n => Vehicle { capacity: 150 + 2 * n, shift })
-  with_mixed = time_to_plan(times, stops, mixed)
-  with_uniform = time_to_plan(times, stops, List.filled(van_count, mixed[van_count - 1]))
-  if with_mixed <= with_uniform * slowdown_limit { return 0 }
-  Log.line("a mixed fleet took {with_mixed}, and a fleet of one size {with_uniform}")
+  slow = Obstacle.all.filter(obstacle => not is_quick(obstacle))
+  if slow.is_empty() { return 0 }
+  Log.line("too slow: {slow}")
   1
 }
