@@ -78,5 +78,5 @@ These steps of the search are proved one by one.
 
 ## What's only tested
 A slip in these would give worse tours, and break none of the rules above.
-- Against slow models, on thousands of random problems: that the steps of the savings method, put together, make the right joins and give each trip the right vehicle; that the search ends only when no move or swap helps; and that the better of the two searches is kept.
-- By examples: that when several left-over stops fit, the cheapest goes first, and that 2,000 stops along a road get the best tours.
+- Against slow models, on thousands of random problems: that the steps of the savings method, put together, make the right joins and give each trip the right vehicle; that they pass over no stop that a vehicle could serve; that the search ends only when no move or swap helps; and that the better of the two searches is kept.
+- By examples: that when several left-over stops fit, the cheapest goes first, that 2,000 stops along a road get the best tours, and that unservable stops don't make a mixed fleet's plan much slower.

@@ -3,6 +3,7 @@
 part proofs/savings
 
 import ./problem { Stop, TravelTimes, Vehicle, depot, max_amount }
+import ./reach
 import ./route { Route, are_valid, can_replace_all, count_in }
 import ./rules { can_serve, round_trip_travel }
 import ./summary { Head, Tail, is_short, joined_travel }
@@ -42,6 +43,7 @@ pub fn fill_routes(
       == count_in(old routes, stop) + stops.count_of(stop)
   }
 
+  destinations = reach.destinations(times, stops)
   var savings = ranked_savings(times, stops, waits)
   var unplaced = List.filled_by(stops.size, member => Size(member))
   loop {
@@ -51,12 +53,17 @@ pub fn fill_routes(
     }
 
     kinds = idle_kinds(routes)
+
+    // Otherwise every round would try each pair of unservable stops on every kind of vehicle.
+    in_reach =
+      unplaced.filter(member => kinds.any(kind => destinations[member].is_in_reach_of(kind)))
+    keep_savings_among(stops, in_reach, edit savings)
+
     var trips = joined_trips(times, stops, unplaced, savings, kinds)
     sort_by_need(times, stops, kinds, edit trips)
     left = assign(times, stops, trips, edit routes)
     if left.size >= unplaced.size { return stops_of(stops, left) }
     unplaced = left
-    keep_savings_among(stops, unplaced, edit savings)
   }
 }
 
@@ -93,13 +100,13 @@ fn ranked_savings(times: TravelTimes, stops: [Stop], waits: ForcedWaits) -> List
   savings
 }
 
-fn keep_savings_among(stops: [Stop], unplaced: [Size], edit savings: List<Saving>) {
-  proved require are_members(stops, unplaced) and are_among(stops, savings)
+fn keep_savings_among(stops: [Stop], members: [Size], edit savings: List<Saving>) {
+  proved require are_members(stops, members) and are_among(stops, savings)
   claim are_among(stops, savings)
 
-  var is_unplaced = List.filled(stops.size, false)
-  for member in unplaced { is_unplaced[member] = true }
-  savings.retain(saving => is_unplaced[saving.from] and is_unplaced[saving.to])
+  var is_member = List.filled(stops.size, false)
+  for member in members { is_member[member] = true }
+  savings.retain(saving => is_member[saving.from] and is_member[saving.to])
 }
 
 // One of each kind of vehicle that has no stops yet.
