@@ -48,20 +48,25 @@ demo/main.stet is a longer example, which `stet run demo/main.stet` builds and r
 | `plan.insert(stop, now)` | Puts a late request where it adds the least travel. It returns `:served_by(vehicle)`, or lists the stop as unserved and returns `:unserved`. |
 | `plan.add_place(inbound, outbound)` | Adds a place, given the times to it from each place so far, and from it to each. |
 
-- Times and loads are whole numbers from 0 to 10^18, in units of your choice. A number out of range panics, as does a Window that closes before it opens, so read outside data with `Time.of`, `Load.of` and `Window.checked`. Other bad input, such as a repeated id or an unknown place, fails with an `InputError` and changes nothing.
+- Times and loads are whole numbers from 0 to 10^18, in units of your choice. A number out of range panics, as does a Window that closes before it opens, so read outside data with `Time.of`, `Load.of`, `Place.of` and `Window.checked`. Other bad input, such as a repeated id or an unknown place, fails with an `InputError` and changes nothing.
 - A service has to start within its window, ends included, and may finish after it. A vehicle that's early waits. A stop with no window can be served at any time.
 - A vehicle makes at most one tour, within its `shift` if you give it one. A tour's loads are added up, so plan deliveries or collections, and not a mix.
-- A late request takes the vehicles to have followed the plan until `now`. A stop that its vehicle has set off for keeps its times. Later ones keep their vehicle and order, but their times may move within their windows.
+- A late request takes the vehicles to have followed the plan until `now`. A stop that its vehicle has set off for keeps its times, and nothing goes before it, even if the vehicle has hours to wait there. Later ones keep their vehicle and order, but their times may move within their windows.
 - A vehicle that's already out can take a late request without going back to the depot, so a late delivery has to be of goods that it carries anyway.
+- `:unserved` isn't final. If a late request opens a shortcut to an unserved stop, that stop joins a tour too, even one that's under way. Only `plan.unserved` and `plan.tours` show it.
 
-The search is a heuristic: some other division may have less travel, or serve more stops. In bench/main.stet, 1,000 stops took under half a second, and 5,000 took 3 to 32 seconds and up to 1 GB. At that size a late request took a millisecond, or a tenth of a second when thousands of stops were unserved.
+The search is a heuristic: some other division may have less travel, or serve more stops.
+- With windows and a distant depot, spare vehicles can add travel, so try a smaller fleet too. For 60 stops in a town 45 minutes away, half of them with two-hour windows, ten vans typically drove 1.6 times as much as two.
+- No stop is moved to make room for another. With loads of 4, 1 and 3, a truck for 7 may take the last two, and leave the first unserved while a van for 2 stands idle.
+
+In bench/main.stet, 1,000 stops took under half a second, and 5,000 took 3 to 32 seconds and up to 1 GB. At that size a late request took a millisecond, or a tenth of a second when thousands of stops were unserved. Very long tours with windows are slower: 5,000 stops on five vehicles took up to two minutes.
 
 ## What's proved
 These hold for every Plan, before and after late requests.
 - Each stop is in exactly one tour, once, or else in the unserved list, which is in order of id.
 - No tour exceeds its capacity, starts a service outside its window or leaves its shift.
 - A tour's times allow for all its travel, waiting and service, and its load and travel are added up correctly. `total_travel` is all the time that the vehicles are out, less the time that they spend at stops.
-- No unserved stop can be inserted at any point of any tour, even an idle one, apart from drives that have already begun.
+- No unserved stop can be inserted at any point of any tour, even an idle one. After a late request, that covers only the drives that hadn't begun by its `now`.
 
 These hold for every late request.
 - It's refused only for a repeated id, an unknown place or a `now` that's earlier than the last one's, and then nothing changes.
