@@ -1,12 +1,6 @@
 # Notes
 
 ## Open questions
-- **May a vehicle reload and go out again?** Taken as no: each makes at most one tour, so a van that's back at 8:20 takes no request at 9:00, however long its shift. To allow two, list it twice, with shifts that don't overlap.
-- **When is a stop "already made"?** Taken as soon as its vehicle has set off for it, by the plan's own times, since travel times say nothing about turning round between two places.
-- **May a vehicle that's waiting for a window to open serve a late request first?** Taken as no, since it has set off for that stop. A van that waits from 8:20 until 15:00 turns down a request five minutes away for 10:00. It could wait at its last stop and leave just in time, but a Visit would then need a time of leaving.
-- **What does "anywhere in the returned tours" mean once the day has begun?** Taken as anywhere that's still ahead. Idle vehicles count too.
-- **Does a late request need goods from the depot?** Taken as no, so a vehicle that's out may take it. Its load still counts with all the tour's others, made or not.
-- **May an unserved stop join a tour later?** Taken as yes, since it mustn't stay unserved if it fits. That happens when the way through a late request is a shortcut. Its vehicle may have left without its goods, and `insert` doesn't report it. A caller can't withdraw a stop.
 - **Should the search also empty a whole tour, or move a stop to make room for an unserved one?** Taken as no, since the spec names neither. So spare vehicles can add travel, and a stop can be unserved beside an idle vehicle. README.md has examples.
 
 ## Rules that must always hold
@@ -21,10 +15,15 @@
 9. No call panics or runs forever, so the day's plan is never lost.
 
 ## Other rules
+- A vehicle makes one tour, so a van that's back at 8:20 takes no request at 9:00, however long its shift. To allow two, list it twice, with shifts that don't overlap.
+- A stop is made once its vehicle has set off for it, by the plan's own times, even if the vehicle then waits there.
+- Once the day has begun, "anywhere" in rule 5 means anywhere still ahead, idle vehicles included.
+- A late request needs no goods from the depot, and its load counts with all the tour's others, made or not.
+- An unserved stop joins a tour as soon as it fits, and `insert`'s outcome speaks only of the request.
 - A vehicle leaves the depot just in time for its first stop. After that it drives on as each service ends, and waits at the next stop.
 - A vehicle that's due to drive on at exactly `now` can still be sent elsewhere. One that's on its way back to the depot takes nothing more.
 - A late request's `now` can't be earlier than the last one's.
-- After each late request the unserved stops are tried again, so one of them may join a tour. The request is placed first, by its own travel alone.
+- A late request is placed by its own travel alone, before the unserved stops are tried again.
 - A stop that fits is served, however much travel it adds, and using another vehicle costs nothing but its travel.
 - When trips compete for vehicles, one with a stop that few kinds of vehicle can serve goes first, then the one with the most stops, then the one with the least travel from the depot and back. Each gets the smallest vehicle that can make it: the least capacity, and then the shortest shift.
 - If some windows don't overlap, a second search leaves out the joins that force a wait, and the plan that serves more stops is kept, or else the one with less travel.
