@@ -90,6 +90,48 @@ test "a stop needs a known place and an id of its own" {
   expect plan(road(3), [stop_at(1), Stop { id: 1, place: 2 }], []) fails :repeated_id(1)
 }
 
+// Stops along a road that has the depot at 0. Stop n is at the nth position, and has the nth load.
+fn road_day(
+  positions: [Int],
+  loads: [Load],
+  capacities: [Load],
+  service: Time = 0,
+  windows: [(Time, Time)] = [],
+) -> Plan {
+  points = [0] + positions
+  times = TravelTimes(points.map(from => points.map(to => Time((from - to).abs()))))
+  var stops =
+    List.filled_by(loads.size, at => Stop { id: at + 1, place: at + 1, load: loads[at], service })
+  for at, (opens, closes) in windows { stops[at].window = Window { opens, closes } }
+  plan(times, stops, capacities.map(capacity => Vehicle { capacity }))
+}
+
+// Which stops share a tour, whatever their order and their vehicle.
+fn Plan.groups(self) -> List<List<Int>> { @visited_ids().map(tour => tour.sorted()).sorted() }
+
+const far_apart: List<(Time, Time)> = [(100, 120), (200, 220), (300, 320)]
+
+test "listing a spare van adds no driving to four stops that one van can serve" {
+  day = road_day([55, 45, 55, 45], [1, 1, 1, 1], List.filled(each(1, 2), 10), 10, far_apart)
+  expect day.groups().last() == [1, 2, 3, 4] and day.total_travel() == 130
+}
+
+test "a tour stays whole if one of its stops fits in no other" {
+  day = road_day([55, 45, 55, 45], [1, 1, 1, 1], [3, 3], 10, far_apart)
+  expect day.unserved.is_empty() and day.tours.all(tour => not tour.is_idle())
+  expect day.total_travel() == 200
+}
+
+test "an emptied tour's stops may go to different vans" {
+  day = road_day([55, 50, 55, 45], [3, 7, 6, 4], [10, 10, 10])
+  expect day.groups() == [[], [1, 2], [3, 4]] and day.total_travel() == 220
+}
+
+test "a tour stays whole if emptying it would add travel" {
+  day = road_day([10, -10, 10], [1, 1, 1], [10, 10], 10, far_apart)
+  expect day.groups() == [[1, 3], [2]] and day.total_travel() == 40
+}
+
 test "a late request goes behind the stop that the vehicle is driving to" {
   var day = plan(road(10), [stop_at(4), stop_at(9)], [Vehicle { capacity: 9 }])
   expect day.visited_ids() == [[4, 9]]
