@@ -50,6 +50,20 @@ pub fn Dice.sample(edit self, scale: Int = 1) -> Sample {
   sample
 }
 
+// The same, but with the depot far from the other places, and more vans than are likely to be
+// needed.
+pub fn Dice.distant_town(edit self, scale: Int = 1) -> Sample {
+  var sample = @sample(scale)
+  for from, row in copy sample.rows {
+    for to, time in row {
+      sample.rows[from][to] = time / 4 + if (from == 0) != (to == 0) { 8 * @unit } else { 0 }
+    }
+  }
+
+  for _ in 0..4 * scale { sample.fleet.push(Vehicle { capacity: @amount(16) }) }
+  sample
+}
+
 // Drives the trip one stop at a time. Returns its travel, or none if it breaks a limit.
 pub fn Sample.drive(self, vehicle: Vehicle, ready: Int, stops: [Stop]) -> Int? {
   var clock = ready, place = 0, load = 0, travel = 0
@@ -65,6 +79,42 @@ pub fn Sample.drive(self, vehicle: Vehicle, ready: Int, stops: [Stop]) -> Int? {
 
   if clock + @rows[place][0] > vehicle.shift.closes { return none }
   travel + @rows[place][0]
+}
+
+// The travel of a tour that's planned before the day begins, or none if it breaks a limit.
+pub fn Sample.travel(self, vehicle: Size, stops: [Stop]) -> Int? {
+  @drive(@fleet[vehicle], @fleet[vehicle].shift.opens, stops)
+}
+
+pub fn Sample.total_travel(self, tours: [List<Stop>]) -> i128 {
+  var total: i128 = 0
+  for vehicle, stops in tours {
+    total += @travel(vehicle, stops) else panic("it can be driven")
+  }
+
+  total
+}
+
+// The tours once this vehicle's has been emptied, or none if it stays whole.
+pub fn Sample.emptied(self, tours: [List<Stop>], vehicle: Size) -> List<List<Stop>>? {
+  var after = copy tours
+  after[vehicle] = []
+  for stop in tours[vehicle] {
+    // Each is the travel that's added, the vehicle and the position.
+    var ways = List<(Int, Int, Int)>()
+    for other, stops in after {
+      if stops.is_empty() { continue }
+      for at in 0..=stops.size {
+        travel = @travel(other, stops[..at] + [stop] + stops[at..]) else continue
+        ways.push((travel - try @travel(other, stops), other, at))
+      }
+    }
+
+    (_, other, at) = try ways.min()
+    after[other].insert(at, stop)
+  }
+
+  if @total_travel(after) < @total_travel(tours) { after } else { none }
 }
 
 // Places along one road, a unit of time apart, with the depot at its end.

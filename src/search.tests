@@ -48,12 +48,16 @@ fn expect_no_move_helps(sample: Sample, routes: [Route]) {
   }
 }
 
-test "the search ends only when no move helps" {
+test "the search ends only when no move helps, and no tour is worth emptying" {
   (scale, seeds) = each((1, 2000), (5, 200))
+  has_spare_vans = each(false, true)
   for seed in 0..seeds {
     var dice = Dice(u32(seed))
-    sample = dice.sample(scale)
-    expect_no_move_helps(sample, divide(sample.times(), sample.stops, sample.fleet).routes)
+    sample = if has_spare_vans { dice.distant_town(scale) } else { dice.sample(scale) }
+    routes = divide(sample.times(), sample.stops, sample.fleet).routes
+    expect_no_move_helps(sample, routes)
+    tours = routes.map(route => route.stops)
+    for vehicle in 0..tours.size { expect sample.emptied(tours, vehicle) is none }
   }
 }
 
