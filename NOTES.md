@@ -1,7 +1,7 @@
 # Notes
 
 ## Open questions
-- **Should the search also empty a whole tour, or move a stop to make room for an unserved one?** Taken as no, since the spec names neither. So spare vehicles can add travel, and a stop can be unserved beside an idle vehicle. README.md has examples.
+- **Should the search also move a stop to make room for an unserved one?** The owner says yes, and it doesn't yet.
 
 ## Rules that must always hold
 1. Each of my stops is in exactly one tour, once, or else in the unserved list.
@@ -10,7 +10,7 @@
 4. A driver can keep the times: they allow for all travel, waiting and service.
 5. A stop is left unserved only if it can't be inserted anywhere in the returned tours.
 6. A late request doesn't disturb a stop that's already made, and takes no stop off its tour or out of its order.
-7. Improving the tours never adds travel or drops a stop.
+7. Moves, swaps and emptying a tour never add travel or drop a stop.
 8. A late request goes where it adds the least travel, and is unserved only if it fits nowhere.
 9. No call panics or runs forever, so the day's plan is never lost.
 
@@ -25,5 +25,6 @@
 - A late request's `now` can't be earlier than the last one's.
 - A late request is placed by its own travel alone, before the unserved stops are tried again.
 - A stop that fits is served, however much travel it adds, and using another vehicle costs nothing but its travel.
+- Planning doesn't end while emptying a tour would lower the total travel. Its stops go in visiting order, each where it adds the least travel in the other tours that have stops, with a tie going to the earlier vehicle and then the earlier position. If one fits nowhere, or the travel wouldn't fall, the tour stays whole. An emptied vehicle is idle like any other.
 - When trips compete for vehicles, one with a stop that few kinds of vehicle can serve goes first, then the one with the most stops, then the one with the least travel from the depot and back. Each gets the smallest vehicle that can make it: the least capacity, and then the shortest shift.
 - If some windows don't overlap, a second search leaves out the joins that force a wait, and the plan that serves more stops is kept, or else the one with less travel.

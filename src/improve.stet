@@ -94,10 +94,10 @@ fn trade(times: TravelTimes, edit a: Route, edit b: Route) -> Bool {
 }
 
 // The routes are valid, serve the same stops, and have no more travel in all.
-spec fn are_no_worse(times: TravelTimes, routes: [Route], earlier: [Route]) -> Bool {
+pub spec fn are_no_worse(times: TravelTimes, routes: [Route], earlier: [Route]) -> Bool {
   can_replace_all(times, routes, earlier)
     and travel_of(routes) <= travel_of(earlier)
     and every stop: Stop { count_in(routes, stop) == count_in(earlier, stop) }
 }
 
-spec fn travel_of(routes: [Route]) -> Int { routes.sum(route => route.travel) }
+pub spec fn travel_of(routes: [Route]) -> Int { routes.sum(route => route.travel) }

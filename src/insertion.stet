@@ -26,20 +26,34 @@ pub fn cheapest_gap(times: TravelTimes, route: Route, stop: Stop) -> Gap? {
   best
 }
 
-data Choice { vehicle: Size, gap: Gap }
+pub data Choice { vehicle: Size, gap: Gap }
 
-fn cheapest_choice(times: TravelTimes, routes: [Route], stop: Stop) -> Choice? {
+// Which routes may take a stop: all of them, or only those that have stops already.
+pub type Takers = all_routes | in_use
+
+// A tie goes to the earlier vehicle, and then to the earlier position.
+pub fn cheapest_choice(
+  times: TravelTimes,
+  routes: [Route],
+  stop: Stop,
+  takers: Takers = :all_routes,
+) -> Choice? {
   proved require are_valid(times, routes) and times.knows(stop.place)
   claim if result is some(choice) {
-    choice.vehicle < routes.size
-      and choice.gap.fits(times, routes[choice.vehicle], stop)
-      and every route in routes { costs_at_least(times, route, stop, choice.gap.extra_travel) }
-  } else {
-    fits_nowhere(times, routes, stop)
+    choice.vehicle < routes.size and choice.gap.fits(times, routes[choice.vehicle], stop)
+  }
+
+  claim if takers is :all_routes {
+    if result is some(choice) {
+      every route in routes { costs_at_least(times, route, stop, choice.gap.extra_travel) }
+    } else {
+      fits_nowhere(times, routes, stop)
+    }
   }
 
   var best: Choice? = none
   for vehicle, route in routes {
+    if takers is :in_use and route.stops.is_empty() { continue }
     gap = cheapest_gap(times, route, stop) else continue
     if best is some(choice) and choice.gap.extra_travel <= gap.extra_travel { continue }
     best = Choice { vehicle, gap }

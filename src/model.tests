@@ -1,6 +1,7 @@
 // Random problems, and a slow, plain model of a round trip to compare the package with.
 import random
 import ./problem { Stop, Time, TravelTimes, Vehicle, Window, max_amount }
+import ./route { Route }
 
 pub data Sample { rows: List<List<Time>>, stops: List<Stop>, fleet: List<Vehicle> }
 
@@ -62,6 +63,28 @@ pub fn Dice.distant_town(edit self, scale: Int = 1) -> Sample {
 
   for _ in 0..4 * scale { sample.fleet.push(Vehicle { capacity: @amount(16) }) }
   sample
+}
+
+// Tours that can be driven, but that nothing has improved. Each stop gets a few tries at random.
+pub fn Dice.scattered_tours(edit self, sample: Sample) -> List<List<Stop>> {
+  var tours = List<List<Stop>>.filled(sample.fleet.size, [])
+  for stop in sample.stops {
+    for _ in 0..tours.size {
+      vehicle = @below(tours.size)
+      at = @below(tours[vehicle].size + 1)
+      longer = tours[vehicle][..at] + [stop] + tours[vehicle][at..]
+      if sample.travel(vehicle, longer) is none { continue }
+      tours[vehicle] = longer
+      break
+    }
+  }
+
+  tours
+}
+
+pub fn Sample.routes(self, tours: [List<Stop>]) -> List<Route> {
+  times = @times()
+  List.filled_by(tours.size, at => Route(times, @fleet[at], @fleet[at].shift.opens, tours[at]))
 }
 
 // Drives the trip one stop at a time. Returns its travel, or none if it breaks a limit.

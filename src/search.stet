@@ -1,5 +1,6 @@
 // The stages of planning, in order.
-import ./improve { improve, total_travel }
+import ./emptying
+import ./improve { improve, total_travel, travel_of }
 import ./insertion { fits_nowhere }
 import ./problem { Stop, TravelTimes, Vehicle }
 import ./route { Route, are_for, count_in }
@@ -31,29 +32,56 @@ fn search(times: TravelTimes, stops: [Stop], fleet: [Vehicle], waits: ForcedWait
   proved require times.knows_all(stops) and stops.size <= u32.max_value()
   claim result.keeps_rules(times, stops, fleet)
 
+  var division = first_division(times, stops, fleet, waits)
+  division.rework(times)
+  division.unserved.sort_by(stop => stop.id)
+  division
+}
+
+// What savings and the single moves come to by themselves.
+fn first_division(
+  times: TravelTimes,
+  stops: [Stop],
+  fleet: [Vehicle],
+  waits: ForcedWaits,
+) -> Division {
+  proved require times.knows_all(stops) and stops.size <= u32.max_value()
+
   var routes = route.all_idle(times, fleet)
   left_over = savings.fill_routes(times, edit routes, stops, waits)
-  var unserved = insertion.insert_all(times, edit routes, left_over)
+  unserved = insertion.insert_all(times, edit routes, left_over)
+  var division = Division { routes, unserved }
+  division.settle(times, List.filled(fleet.size, true))
+  division
+}
 
-  // Moves can make room for an unserved stop, and a new stop can make more moves worthwhile.
-  var is_stale = List.filled(routes.size, true)
+// Makes moves and inserts stops until neither helps. Moves can open a gap for an unserved stop, and
+// a new stop can make more moves worthwhile.
+fn Division.settle(edit self, times: TravelTimes, take is_stale: List<Bool>) {
   loop {
-    decreases unserved.size
-    invariant are_for(times, routes, fleet)
-    invariant every stop: Stop {
-      count_in(routes, stop) + unserved.count_of(stop) == stops.count_of(stop)
-    }
+    decreases @unserved.size
 
-    improve(times, edit routes, is_stale)
-    sizes_before = routes.map(each => each.stops.size)
-    unserved_before = unserved.size
-    unserved = insertion.insert_all(times, edit routes, unserved)
-    if unserved.size >= unserved_before { break }
-    is_stale = List.filled_by(routes.size, at => routes[at].stops.size > sizes_before[at])
+    improve(times, edit @routes, is_stale)
+    sizes_before = @routes.map(each => each.stops.size)
+    unserved_before = @unserved.size
+    @unserved = insertion.insert_all(times, edit @routes, @unserved)
+    if @unserved.size >= unserved_before { return }
+    is_stale = List.filled_by(@routes.size, at => @routes[at].stops.size > sizes_before[at])
   }
+}
 
-  unserved.sort_by(stop => stop.id)
-  Division { routes, unserved }
+// Empties routes until that no longer helps. It starts from a settled division and only ever
+// betters it. Mixed in with the moves, it could lead them to a worse end than they reach alone.
+fn Division.rework(edit self, times: TravelTimes) {
+  loop {
+    decreases (@unserved.size, travel_of(@routes))
+
+    cost_before = @cost()
+    stops_before = @routes.map(each => each.stops)
+    emptying.empty_routes(times, edit @routes)
+    if @cost() >= cost_before { return }
+    @settle(times, List.filled_by(@routes.size, at => @routes[at].stops != stops_before[at]))
+  }
 }
 
 pub spec fn Division.keeps_rules(

@@ -87,3 +87,16 @@ test "the better of the two searches is kept, and each is sometimes the better" 
 
   expect plain_wins > 0 and prompt_wins > 0
 }
+
+test "no plan is worse than what either search's savings and moves come to by themselves" {
+  has_spare_vans = each(false, true)
+  for seed in 0..2000 {
+    var dice = Dice(u32(seed))
+    sample = if has_spare_vans { dice.distant_town() } else { dice.sample() }
+    times = sample.times()
+    kept = badness(sample, divide(times, sample.stops, sample.fleet))
+    for waits in ForcedWaits.all {
+      expect kept <= badness(sample, first_division(times, sample.stops, sample.fleet, waits))
+    }
+  }
+}
