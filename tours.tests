@@ -132,6 +132,27 @@ test "a tour stays whole if emptying it would add travel" {
   expect day.groups() == [[1, 3], [2]] and day.total_travel() == 40
 }
 
+test "a stop moves to an idle van, so that the truck has room for an unserved one" {
+  day = road_day([-10, 20, 25], [4, 1, 3], [7, 2])
+  expect day.visited_ids().map(tour => tour.sorted()) == [[1, 3], [2]]
+  expect day.total_travel() == 110
+}
+
+test "a stop moves to an idle van, so that its own has time for an unserved one" {
+  windows: List<(Time, Time)> = [(50, 50), (80, 80), (70, 70), (30, 30)]
+  day = road_day([30, -10, -10, 10], [1, 1, 1, 1], [10, 10], 10, windows)
+  expect day.visited_ids().sorted() == [[1], [4, 3, 2]] and day.total_travel() == 100
+}
+
+test "no stop moves to make room for a late request" {
+  var day = road_day([20, 25], [1, 3], [7, 2])
+  expect day.tours[1].is_idle() and day.total_travel() == 50
+  tours_before = day.tours
+  place = day.add_place(inbound: [10, 30, 35], outbound: [10, 30, 35])
+  expect day.insert(Stop { id: 3, place, load: 4 }, now: 0) == :unserved
+  expect day.tours == tours_before
+}
+
 test "a late request goes behind the stop that the vehicle is driving to" {
   var day = plan(road(10), [stop_at(4), stop_at(9)], [Vehicle { capacity: 9 }])
   expect day.visited_ids() == [[4, 9]]
