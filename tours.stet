@@ -68,6 +68,11 @@ pub fn plan(take times: TravelTimes, stops: [Stop], fleet: [Vehicle]) -> Plan fa
   // Nothing has begun, so the claim about unserved stops covers the whole of each tour.
   claim if succeeds { result.now == 0 }
 
+  // No stop is unserved that moving one other stop to another vehicle would make room for.
+  claim if succeeds {
+    every stop in result.unserved { result.cannot_make_room_for(stop) }
+  }
+
   problem.check_stops(times, stops)
   Division { routes, unserved } = search.divide(times, stops, fleet)
   tours = routes.map(route => timing.timed(times, route.ready, route.stops))
@@ -177,6 +182,24 @@ pub fn Plan.total_travel(self) -> i128 {
   claim result == @tours.sum(tour => rules.round_trip_travel(@times, tour.visited()))
 
   @tours.sum(tour => i128(tour.travel))
+}
+
+// Each served stop either fits in no other tour, or leaves no gap for `stop` in its own.
+spec fn Plan.cannot_make_room_for(self, stop: Stop) -> Bool {
+  every vehicle, tour in @tours {
+    every at, moved in tour.visited() {
+      @cannot_add(vehicle, rules.removed(tour.visited(), at), stop)
+        or every taker, other in @tours {
+          taker == vehicle or @cannot_add(taker, other.visited(), moved)
+        }
+    }
+  }
+}
+
+spec fn Plan.cannot_add(self, vehicle: Int, stops: [Stop], stop: Stop) -> Bool {
+  require 0 <= vehicle < @fleet.size
+
+  rules.cannot_add(@times, @fleet[vehicle], @fleet[vehicle].shift.opens, stops, stop)
 }
 
 spec fn Plan.is_outcome(self, outcome: Outcome, id: Int) -> Bool {

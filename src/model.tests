@@ -140,6 +140,28 @@ pub fn Sample.emptied(self, tours: [List<Stop>], vehicle: Size) -> List<List<Sto
   if @total_travel(after) < @total_travel(tours) { after } else { none }
 }
 
+pub fn Sample.can_add(self, vehicle: Size, stops: [Stop], stop: Stop) -> Bool {
+  for at in 0..=stops.size {
+    if @travel(vehicle, stops[..at] + [stop] + stops[at..]) is not none { return true }
+  }
+
+  false
+}
+
+// Whether moving one stop to another vehicle's tour lets `stop` into the tour that it left.
+pub fn Sample.can_make_room(self, tours: [List<Stop>], stop: Stop) -> Bool {
+  for vehicle, stops in tours {
+    for at, moved in stops {
+      if not @can_add(vehicle, stops[..at] + stops[at + 1..], stop) { continue }
+      for taker, taker_stops in tours {
+        if taker != vehicle and @can_add(taker, taker_stops, moved) { return true }
+      }
+    }
+  }
+
+  false
+}
+
 // Places along one road, a unit of time apart, with the depot at its end.
 pub fn road(place_count: Size) -> TravelTimes {
   TravelTimes(

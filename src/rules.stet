@@ -61,6 +61,26 @@ pub spec fn inserted(stops: [Stop], at: Int, stop: Stop) -> [Stop] {
   stops[..at] + [stop] + stops[at..]
 }
 
+pub spec fn removed(stops: [Stop], at: Int) -> [Stop] {
+  require 0 <= at < stops.size
+
+  stops[..at] + stops[at + 1..]
+}
+
+// Wherever `stop` is put among these, the vehicle can't make the trip. It needn't be able to make
+// the trip without it.
+pub spec fn cannot_add(
+  times: TravelTimes,
+  vehicle: Vehicle,
+  ready: Int,
+  stops: [Stop],
+  stop: Stop,
+) -> Bool {
+  every at in 0..stops.size + 1 {
+    not can_serve(times, vehicle, ready, inserted(stops, at, stop))
+  }
+}
+
 // The stops that aren't among `others`, in the order that they had.
 pub spec fn apart_from(stops: [Stop], others: [Stop]) -> [Stop] {
   stops.filter(stop => not others.has(stop))

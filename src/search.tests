@@ -48,16 +48,17 @@ fn expect_no_move_helps(sample: Sample, routes: [Route]) {
   }
 }
 
-test "the search ends only when no move helps, and no tour is worth emptying" {
+test "the search ends only when no move helps, no tour is worth emptying and no room can be made" {
   (scale, seeds) = each((1, 2000), (5, 200))
   has_spare_vans = each(false, true)
   for seed in 0..seeds {
     var dice = Dice(u32(seed))
     sample = if has_spare_vans { dice.distant_town(scale) } else { dice.sample(scale) }
-    routes = divide(sample.times(), sample.stops, sample.fleet).routes
+    Division { routes, unserved } = divide(sample.times(), sample.stops, sample.fleet)
     expect_no_move_helps(sample, routes)
     tours = routes.map(route => route.stops)
     for vehicle in 0..tours.size { expect sample.emptied(tours, vehicle) is none }
+    for stop in unserved { expect not sample.can_make_room(tours, stop) }
   }
 }
 
