@@ -52,8 +52,7 @@ fn share_out(
   for stop in stops {
     Choice { vehicle: taker, gap } = cheapest_choice(times, routes, stop, :in_use) else return false
     if not originals.has(taker) { originals[taker] = routes[taker] }
-    taker_stops = routes[taker].stops
-    routes[taker].set_stops(times, taker_stops[..gap.at] + [stop] + taker_stops[gap.at..])
+    routes[taker].insert(times, gap.at, stop)
   }
 
   true

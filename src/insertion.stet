@@ -28,8 +28,16 @@ pub fn cheapest_gap(times: TravelTimes, route: Route, stop: Stop) -> Gap? {
 
 pub data Choice { vehicle: Size, gap: Gap }
 
-// Which routes may take a stop: all of them, or only those that have stops already.
-pub type Takers = all_routes | in_use
+// Which routes may take a stop: all of them, those that have stops already, or all but one.
+pub type Takers = all_routes | in_use | other_than(Size)
+
+pub fn Takers.include(self, vehicle: Size, route: Route) -> Bool {
+  match self {
+    :all_routes => true
+    :in_use => not route.stops.is_empty()
+    :other_than(excluded) => vehicle != excluded
+  }
+}
 
 // A tie goes to the earlier vehicle, and then to the earlier position.
 pub fn cheapest_choice(
@@ -40,20 +48,23 @@ pub fn cheapest_choice(
 ) -> Choice? {
   proved require are_valid(times, routes) and times.knows(stop.place)
   claim if result is some(choice) {
-    choice.vehicle < routes.size and choice.gap.fits(times, routes[choice.vehicle], stop)
-  }
-
-  claim if takers is :all_routes {
-    if result is some(choice) {
-      every route in routes { costs_at_least(times, route, stop, choice.gap.extra_travel) }
-    } else {
-      fits_nowhere(times, routes, stop)
+    choice.vehicle < routes.size
+      and takers.include(choice.vehicle, routes[choice.vehicle])
+      and choice.gap.fits(times, routes[choice.vehicle], stop)
+      and every vehicle, route in routes {
+        if takers.include(vehicle, route) {
+          costs_at_least(times, route, stop, choice.gap.extra_travel)
+        }
+      }
+  } else {
+    every vehicle, route in routes {
+      if takers.include(vehicle, route) { has_no_gap(times, route, stop) }
     }
   }
 
   var best: Choice? = none
   for vehicle, route in routes {
-    if takers is :in_use and route.stops.is_empty() { continue }
+    if not takers.include(vehicle, route) { continue }
     gap = cheapest_gap(times, route, stop) else continue
     if best is some(choice) and choice.gap.extra_travel <= gap.extra_travel { continue }
     best = Choice { vehicle, gap }
@@ -84,8 +95,7 @@ pub fn insert_one(times: TravelTimes, edit routes: List<Route>, stop: Stop) -> S
   }
 
   Choice { vehicle, gap } = try cheapest_choice(times, routes, stop)
-  stops = routes[vehicle].stops
-  routes[vehicle].set_stops(times, stops[..gap.at] + [stop] + stops[gap.at..])
+  routes[vehicle].insert(times, gap.at, stop)
   vehicle
 }
 

@@ -22,7 +22,7 @@ pub fn move_stop(times: TravelTimes, edit from: Route, at: Size, edit to: Route)
   if travel + gap.extra_travel >= from.travel { return false }
 
   from.set_stops(times, from.stops[..at] + from.stops[at + 1..])
-  to.set_stops(times, to.stops[..gap.at] + [stop] + to.stops[gap.at..])
+  to.insert(times, gap.at, stop)
   true
 }
 

@@ -1,6 +1,6 @@
 // One vehicle's stops while they're being planned, with a summary of each head and tail.
 import ./problem { Stop, Time, TravelTimes, Vehicle, max_amount }
-import ./rules { can_serve, is_travel_if_served, round_trip_travel }
+import ./rules { can_serve, inserted, is_travel_if_served, round_trip_travel }
 import ./summary { Head, Tail, joined_travel }
 
 pub type Route {
@@ -73,6 +73,14 @@ pub fn Route.set_stops(edit self, times: TravelTimes, take stops: List<Stop>) {
   claim @stops == old stops and @can_replace(times, old self)
 
   self = Route(times, @vehicle, @ready, stops, @begun_legs)
+}
+
+pub fn Route.insert(edit self, times: TravelTimes, at: Size, stop: Stop) {
+  proved require @is_valid(times) and at <= @stops.size and times.knows(stop.place)
+  proved require can_serve(times, @vehicle, @ready, inserted(@stops, at, stop))
+  claim @stops == inserted(old @stops, at, stop) and @can_replace(times, old self)
+
+  @set_stops(times, @stops[..at] + [stop] + @stops[at..])
 }
 
 // Returns the travel with `stop` in place of stops[from..to], or none if that breaks a limit.

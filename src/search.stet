@@ -3,6 +3,7 @@ import ./emptying
 import ./improve { improve, total_travel, travel_of }
 import ./insertion { fits_nowhere }
 import ./problem { Stop, TravelTimes, Vehicle }
+import ./room
 import ./route { Route, are_for, count_in }
 import ./savings { ForcedWaits }
 
@@ -70,14 +71,15 @@ fn Division.settle(edit self, times: TravelTimes, take is_stale: List<Bool>) {
   }
 }
 
-// Empties routes until that no longer helps. It starts from a settled division and only ever
-// betters it. Mixed in with the moves, it could lead them to a worse end than they reach alone.
+// Makes room and empties routes until neither helps. It starts from a settled division and only
+// betters it. If these came sooner, they could lead the moves to a worse end than they reach alone.
 fn Division.rework(edit self, times: TravelTimes) {
   loop {
     decreases (@unserved.size, travel_of(@routes))
 
     cost_before = @cost()
     stops_before = @routes.map(each => each.stops)
+    @unserved = room.make_room(times, edit @routes, @unserved)
     emptying.empty_routes(times, edit @routes)
     if @cost() >= cost_before { return }
     @settle(times, List.filled_by(@routes.size, at => @routes[at].stops != stops_before[at]))
