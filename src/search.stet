@@ -13,6 +13,15 @@ pub fn divide(times: TravelTimes, stops: [Stop], fleet: [Vehicle]) -> Division {
   proved require times.knows_all(stops) and stops.size <= u32.max_value()
   claim result.keeps_rules(times, stops, fleet)
 
+  var division = better_search(times, stops, fleet)
+  division.rework(times)
+  division.unserved.sort_by(stop => stop.id)
+  division
+}
+
+fn better_search(times: TravelTimes, stops: [Stop], fleet: [Vehicle]) -> Division {
+  proved require times.knows_all(stops) and stops.size <= u32.max_value()
+
   // Savings count only travel, so they can fill a vehicle's day with a few neighbors whose windows
   // are hours apart. Avoiding that often ends far better, but not always, so both are tried.
   plain = search(times, stops, fleet, :allowed)
@@ -30,22 +39,6 @@ fn all_windows_overlap(stops: [Stop]) -> Bool {
 fn Division.cost(self) -> (Int, i128) { (@unserved.size, total_travel(@routes)) }
 
 fn search(times: TravelTimes, stops: [Stop], fleet: [Vehicle], waits: ForcedWaits) -> Division {
-  proved require times.knows_all(stops) and stops.size <= u32.max_value()
-  claim result.keeps_rules(times, stops, fleet)
-
-  var division = first_division(times, stops, fleet, waits)
-  division.rework(times)
-  division.unserved.sort_by(stop => stop.id)
-  division
-}
-
-// What savings and the single moves come to by themselves.
-fn first_division(
-  times: TravelTimes,
-  stops: [Stop],
-  fleet: [Vehicle],
-  waits: ForcedWaits,
-) -> Division {
   proved require times.knows_all(stops) and stops.size <= u32.max_value()
 
   var routes = route.all_idle(times, fleet)

@@ -80,7 +80,7 @@ test "the better of the two searches is kept, and each is sometimes the better" 
     times = sample.times()
     plain = badness(sample, search(times, sample.stops, sample.fleet, :allowed))
     prompt = badness(sample, search(times, sample.stops, sample.fleet, :avoided))
-    kept = badness(sample, divide(times, sample.stops, sample.fleet))
+    kept = badness(sample, better_search(times, sample.stops, sample.fleet))
     expect kept == if prompt < plain { prompt } else { plain }
     plain_wins += Int(plain < prompt)
     prompt_wins += Int(prompt < plain)
@@ -97,7 +97,7 @@ test "no plan is worse than what either search's savings and moves come to by th
     times = sample.times()
     kept = badness(sample, divide(times, sample.stops, sample.fleet))
     for waits in ForcedWaits.all {
-      expect kept <= badness(sample, first_division(times, sample.stops, sample.fleet, waits))
+      expect kept <= badness(sample, search(times, sample.stops, sample.fleet, waits))
     }
   }
 }
