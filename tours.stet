@@ -6,12 +6,14 @@ pub module
 must not panic
 must terminate
 
-part src/proofs/new_place, src/proofs/request
+part src/proofs/new_place, src/proofs/request, src/proofs/room
 
+import ./src/insertion
 import ./src/late_request
 import ./src/problem
 import ./src/progress { cannot_insert, have_same_past, visit_count }
-import ./src/route { count_in }
+import ./src/room
+import ./src/route { Route, are_for, count_in }
 import ./src/rules
 import ./src/search { Division }
 import ./src/tour as timing
@@ -88,7 +90,12 @@ pub fn plan(take times: TravelTimes, stops: [Stop], fleet: [Vehicle]) -> Plan fa
 
   prove every stop: Stop { visit_count(tours, stop) == count_in(routes, stop) }
 
-  Plan { times, stops, fleet, tours, unserved }
+  day = Plan { times, stops, fleet, tours, unserved }
+  prove every stop in day.unserved { day.cannot_make_room_for(stop) } by {
+    timing_makes_no_room(day, routes, stop)
+  }
+
+  day
 }
 
 // What became of a late request. `served_by` holds its vehicle's position in the fleet.

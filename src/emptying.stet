@@ -49,7 +49,12 @@ fn share_out(
   stops = routes[vehicle].stops
   originals[vehicle] = routes[vehicle]
   routes[vehicle].set_stops(times, [])
-  for stop in stops {
+  for at, stop in stops {
+    invariant can_replace_all(times, routes, old routes) and can_undo(routes, originals, old routes)
+    invariant every each: Stop {
+      count_in(routes, each) + stops[at..].count_of(each) == count_in(old routes, each)
+    }
+
     Choice { vehicle: taker, gap } = cheapest_choice(times, routes, stop, :in_use) else return false
     if not originals.has(taker) { originals[taker] = routes[taker] }
     routes[taker].insert(times, gap.at, stop)

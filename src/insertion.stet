@@ -1,5 +1,5 @@
 // Puts stops into routes where they add the least travel.
-import ./problem { Stop, TravelTimes }
+import ./problem { Stop, TravelTimes, max_amount }
 import ./route { Route, are_valid, can_replace_all, count_in }
 import ./rules { apart_from, can_serve, inserted, round_trip_travel }
 
@@ -13,6 +13,8 @@ pub fn cheapest_gap(times: TravelTimes, route: Route, stop: Stop) -> Gap? {
   } else {
     has_no_gap(times, route, stop)
   }
+
+  claim if result is some(gap) { -max_amount <= gap.extra_travel <= max_amount }
 
   if not route.has_room_for(stop) { return none }
   var best: Gap? = none
@@ -106,7 +108,7 @@ pub fn insert_all(times: TravelTimes, edit routes: List<Route>, stops: [Stop]) -
   claim times.knows_all(result)
   claim have_grown(times, routes, old routes) and differ_only_in(stops, routes, old routes)
   claim every stop in result { fits_nowhere(times, routes, stop) }
-  claim result.size < stops.size or routes == old routes
+  claim result.size < stops.size or (result.size == stops.size and routes == old routes)
   claim if every stop in stops { fits_nowhere(times, old routes, stop) } { routes == old routes }
   claim every stop: Stop {
     count_in(routes, stop) + result.count_of(stop)

@@ -177,3 +177,17 @@ pub spec fn can_replace_all(times: TravelTimes, routes: [Route], earlier: [Route
 pub spec fn count_in(routes: [Route], stop: Stop) -> Int {
   routes.sum(route => route.stops.count_of(stop))
 }
+
+// Between them, `routes` and `waiting` have the same stops as before, and none has left the routes.
+pub spec fn keeps_stops(
+  routes: [Route],
+  waiting: [Stop],
+  earlier: [Route],
+  waited: [Stop],
+) -> Bool {
+  every stop: Stop {
+    count_in(routes, stop) + waiting.count_of(stop)
+        == count_in(earlier, stop) + waited.count_of(stop)
+      and count_in(routes, stop) >= count_in(earlier, stop)
+  }
+}

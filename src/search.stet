@@ -3,15 +3,16 @@ import ./emptying
 import ./improve { improve, total_travel, travel_of }
 import ./insertion { fits_nowhere }
 import ./problem { Stop, TravelTimes, Vehicle }
-import ./room
-import ./route { Route, are_for, count_in }
+import ./room { cannot_make_room }
+import ./route { Route, are_for, are_valid, can_replace_all, count_in, keeps_stops }
 import ./savings { ForcedWaits }
 
 pub data Division { routes: List<Route>, unserved: List<Stop> }
 
 pub fn divide(times: TravelTimes, stops: [Stop], fleet: [Vehicle]) -> Division {
   proved require times.knows_all(stops) and stops.size <= u32.max_value()
-  claim result.keeps_rules(times, stops, fleet)
+  claim result.keeps_rules(times, stops, fleet) and problem.are_in_id_order(result.unserved)
+  claim every stop in result.unserved { cannot_make_room(times, result.routes, stop) }
 
   var division = better_search(times, stops, fleet)
   division.rework(times)
@@ -21,6 +22,7 @@ pub fn divide(times: TravelTimes, stops: [Stop], fleet: [Vehicle]) -> Division {
 
 fn better_search(times: TravelTimes, stops: [Stop], fleet: [Vehicle]) -> Division {
   proved require times.knows_all(stops) and stops.size <= u32.max_value()
+  claim result.keeps_rules(times, stops, fleet)
 
   // Savings count only travel, so they can fill a vehicle's day with a few neighbors whose windows
   // are hours apart. Avoiding that often ends far better, but not always, so both are tried.
@@ -40,6 +42,7 @@ fn Division.cost(self) -> (Int, i128) { (@unserved.size, total_travel(@routes)) 
 
 fn search(times: TravelTimes, stops: [Stop], fleet: [Vehicle], waits: ForcedWaits) -> Division {
   proved require times.knows_all(stops) and stops.size <= u32.max_value()
+  claim result.keeps_rules(times, stops, fleet)
 
   var routes = route.all_idle(times, fleet)
   left_over = savings.fill_routes(times, edit routes, stops, waits)
@@ -52,8 +55,13 @@ fn search(times: TravelTimes, stops: [Stop], fleet: [Vehicle], waits: ForcedWait
 // Makes moves and inserts stops until neither helps. Moves can open a gap for an unserved stop, and
 // a new stop can make more moves worthwhile.
 fn Division.settle(edit self, times: TravelTimes, take is_stale: List<Bool>) {
+  proved require are_valid(times, @routes) and times.knows_all(@unserved)
+  proved require is_stale.size == @routes.size
+  claim @is_no_worse_than(times, old self) and @has_no_gaps(times)
+
   loop {
     decreases @unserved.size
+    invariant @is_no_worse_than(times, old self)
 
     improve(times, edit @routes, is_stale)
     sizes_before = @routes.map(each => each.stops.size)
@@ -67,8 +75,13 @@ fn Division.settle(edit self, times: TravelTimes, take is_stale: List<Bool>) {
 // Makes room and empties routes until neither helps. It starts from a settled division and only
 // betters it. If these came sooner, they could lead the moves to a worse end than they reach alone.
 fn Division.rework(edit self, times: TravelTimes) {
+  proved require are_valid(times, @routes) and times.knows_all(@unserved) and @has_no_gaps(times)
+  claim @is_no_worse_than(times, old self) and @has_no_gaps(times)
+  claim every stop in @unserved { cannot_make_room(times, @routes, stop) }
+
   loop {
     decreases (@unserved.size, travel_of(@routes))
+    invariant @is_no_worse_than(times, old self) and @has_no_gaps(times)
 
     cost_before = @cost()
     stops_before = @routes.map(each => each.stops)
@@ -85,10 +98,20 @@ pub spec fn Division.keeps_rules(
   stops: [Stop],
   fleet: [Vehicle],
 ) -> Bool {
-  are_for(times, @routes, fleet)
-    and problem.are_in_id_order(@unserved)
-    and (every stop in @unserved { fits_nowhere(times, @routes, stop) })
-    and every stop: Stop {
-      count_in(@routes, stop) + @unserved.count_of(stop) == stops.count_of(stop)
-    }
+  are_for(times, @routes, fleet) and @has_no_gaps(times) and every stop: Stop {
+    count_in(@routes, stop) + @unserved.count_of(stop) == stops.count_of(stop)
+  }
+}
+
+spec fn Division.has_no_gaps(self, times: TravelTimes) -> Bool {
+  every stop in @unserved { fits_nowhere(times, @routes, stop) }
+}
+
+// It serves every stop that `earlier` did, and either more stops or with no more travel.
+spec fn Division.is_no_worse_than(self, times: TravelTimes, earlier: Division) -> Bool {
+  can_replace_all(times, @routes, earlier.routes)
+    and times.knows_all(@unserved)
+    and keeps_stops(@routes, @unserved, earlier.routes, earlier.unserved)
+    and @unserved.size <= earlier.unserved.size
+    and (@unserved.size < earlier.unserved.size or travel_of(@routes) <= travel_of(earlier.routes))
 }

@@ -52,7 +52,7 @@ spec fn homeward_travel(times: TravelTimes, stops: [Stop]) -> Int {
   if stops.size == 0 { 0 } else { first_leg(times, stops) + homeward_travel(times, stops[1..]) }
 }
 
-proof fn serving_splits(
+pub proof fn serving_splits(
   times: TravelTimes,
   vehicle: Vehicle,
   ready: Time,
