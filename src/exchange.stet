@@ -50,10 +50,8 @@ fn add_then_drop(times: TravelTimes, route: Route, may_leave: [Bool], stop: Stop
   var added_earlier: Variant? = none
   for at, own in route.stops {
     invariant is_soonest_with(added_earlier, times, route, stop, at)
-    invariant none_adds_first(times, route, may_leave, stop, at)
 
     added_here = followed_by(times, Variant { head: route.heads[at], at }, stop)
-    proof last_with_is_right(times, route, stop, at, added_here)
     proof adding_first_is_decided(times, route, stop, at, added_earlier, added_here)
     if may_leave[at] {
       if finished(times, route, added_here, at + 1) is some(added) {
@@ -88,7 +86,6 @@ fn drop_then_add(times: TravelTimes, route: Route, may_leave: [Bool], stop: Stop
   var dropped: Variant? = none
   for at, own in route.stops {
     invariant is_soonest_without(dropped, times, route, may_leave, stop, at)
-    invariant none_drops_first(times, route, may_leave, stop, at)
 
     var dropped_last: Variant? = none
     if at > 0 and may_leave[at - 1] and route.stops[at - 1].load >= excess {

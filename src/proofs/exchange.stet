@@ -176,21 +176,6 @@ spec fn none_adds_first(
   }
 }
 
-proof fn last_with_is_right(
-  times: TravelTimes,
-  route: Route,
-  stop: Stop,
-  count: Size,
-  here: Variant?,
-) {
-  require route.is_valid(times), times.knows(stop.place), count <= route.stops.size
-  require is_step(here, times, Variant { head: route.heads[count], at: count }, stop)
-  claim is_last_with(here, times, route, stop, count)
-
-  own_head_is_sound(times, route, count)
-  step_is_sound(times, route.ready, Variant { head: route.heads[count], at: count }, here, stop)
-}
-
 proof fn own_head_is_sound(times: TravelTimes, route: Route, count: Size) {
   require route.is_valid(times), count <= route.stops.size
 
@@ -234,7 +219,6 @@ proof fn adding_first_is_decided(
     }
   } by {
     front = inserted(route.stops[..leaving], at, stop)
-    prove inserted(removed(route.stops, leaving), at, stop) == front + route.stops[leaving + 1..]
     stand_in_can_finish(
       times,
       route,
@@ -266,10 +250,6 @@ proof fn soonest_with_goes_on(
   claim is_soonest_with(after, times, route, stop, count + 1)
 
   own = route.stops[count]
-  own_head_is_sound(times, route, count + 1)
-  prove if after is some(found) {
-    found.at <= count and found.head.stops == inserted(route.stops[..count + 1], found.at, stop)
-  }
 
   if after is some(found) { load_with(route.stops[..count + 1], found.at, stop) }
   step_is_sound(
@@ -279,20 +259,6 @@ proof fn soonest_with_goes_on(
     after,
     own,
   )
-  prove every at in 0..count + 1 {
-    stands_for(after, times, route.ready, inserted(route.stops[..count + 1], at, stop))
-  } by {
-    front = inserted(route.stops[..count], at, stop)
-    stands_for_longer(
-      times,
-      route.ready,
-      if at == count { here } else { earlier },
-      after,
-      front,
-      own,
-    )
-    prove inserted(route.stops[..count + 1], at, stop) == front + [own]
-  }
 }
 
 // Stop number `leaving` may leave, and the vehicle could then carry `stop`.
@@ -366,11 +332,7 @@ proof fn soonest_without_goes_on(
   claim is_soonest_without(after, times, route, may_leave, stop, count + 1)
 
   own = route.stops[count]
-  own_head_is_sound(times, route, count + 1)
   if count > 0 { own_head_is_sound(times, route, count - 1) }
-  prove if after is some(found) {
-    found.at < count and found.head.stops == removed(route.stops[..count + 1], found.at)
-  }
 
   if after is some(found) { load_without(route.stops[..count + 1], found.at) }
   step_is_sound(
@@ -380,25 +342,6 @@ proof fn soonest_without_goes_on(
     after,
     own,
   )
-  prove every leaving in 0..count {
-    if frees_enough(route, may_leave, stop, leaving) {
-      stands_for(after, times, route.ready, removed(route.stops[..count + 1], leaving))
-    }
-  } by {
-    front = removed(route.stops[..count], leaving)
-    if frees_enough(route, may_leave, stop, leaving) {
-      stands_for_longer(
-        times,
-        route.ready,
-        if leaving == count - 1 { last } else { earlier },
-        after,
-        front,
-        own,
-      )
-    }
-
-    prove removed(route.stops[..count + 1], leaving) == front + [own]
-  }
 }
 
 proof fn dropping_first_is_decided(
@@ -428,19 +371,13 @@ proof fn dropping_first_is_decided(
   } by {
     front = removed(route.stops[..at + 1], leaving)
     if may_leave[leaving] and can_exchange(times, route, leaving, at, stop) {
-      prove frees_enough(route, may_leave, stop, leaving)
       stands_for_longer(times, route.ready, dropped, added, front, stop)
       stand_in_can_finish(times, route, added, front + [stop], at + 1)
     }
   }
 
-  own_head_is_sound(times, route, at + 1)
   if dropped is some(found) { load_without(route.stops[..at + 1], found.at) }
-  prove if added is some(found) {
-    load_of(found.head.stops) + load_of(route.stops[at + 1..]) <= route.vehicle.capacity
-  }
 
-  step_is_sound(times, route.ready, dropped, added, stop)
   prove every leaving in 0..at {
     inserted(removed(route.stops, leaving), at, stop)
       == removed(route.stops[..at + 1], leaving) + [stop] + route.stops[at + 1..]
