@@ -1,5 +1,5 @@
 # tours
-A Stet package that divides stops among round trips from one depot, within the vehicles' capacities and the stops' time windows. It builds trips by savings, and then moves stops, swaps stops and swaps route tails until none of those helps. It returns timed tours and the unserved stops, and takes late requests during the day.
+A Stet package that divides stops among round trips from one depot, within the vehicles' capacities and the stops' time windows. It builds trips by savings, and then moves stops, swaps stops and swaps route tails until none of those helps. It also empties a whole tour into the others if that saves travel, and moves a stop to another vehicle if that makes room for an unserved one. It returns timed tours and the unserved stops, and takes late requests during the day.
 
 Add it with `stet add DIR local/tours`, where DIR is this folder. That checks the proof that no call panics, which takes a minute or two the first time on a machine.
 
@@ -51,15 +51,15 @@ demo/main.stet is a longer example, which `stet run demo/main.stet` builds and r
 - Times and loads are whole numbers from 0 to 10^18, in units of your choice. A number out of range panics, as does a Window that closes before it opens, so read outside data with `Time.of`, `Load.of`, `Place.of` and `Window.checked`. Other bad input, such as a repeated id or an unknown place, fails with an `InputError` and changes nothing.
 - A service has to start within its window, ends included, and may finish after it. A vehicle that's early waits. A stop with no window can be served at any time.
 - A vehicle makes at most one tour, within its `shift` if you give it one. A tour's loads are added up, so plan deliveries or collections, and not a mix.
-- A late request takes the vehicles to have followed the plan until `now`. A stop that its vehicle has set off for keeps its times, and nothing goes before it, even if the vehicle has hours to wait there. Later ones keep their vehicle and order, but their times may move within their windows.
+- A late request takes the vehicles to have followed the plan until `now`. A stop that its vehicle has set off for keeps its times, and nothing goes before it, even if the vehicle has hours to wait there. Later ones keep their vehicle and order, but their times may move within their windows. So no tour is emptied after a late request, and no room is made for one.
 - A vehicle that's already out can take a late request without going back to the depot, so a late delivery has to be of goods that it carries anyway.
 - `:unserved` isn't final. If a late request opens a shortcut to an unserved stop, that stop joins a tour too, even one that's under way. Only `plan.unserved` and `plan.tours` show it.
 
-The search is a heuristic: some other division may have less travel, or serve more stops.
-- With windows and a distant depot, spare vehicles can add travel, so try a smaller fleet too. For 60 stops in a town 45 minutes away, half of them with two-hour windows, ten vans typically drove 1.6 times as much as two.
-- No stop is moved to make room for another. With loads of 4, 1 and 3, a truck for 7 may take the last two, and leave the first unserved while a van for 2 stands idle.
+The search is a heuristic: some other division may have less travel, or serve more stops. bench/limits.stet measures two ways that this shows.
+- Spare vehicles can still add a little travel, since a tour is only emptied whole, in one way, and only if that pays at once. For 60 stops in a town 45 minutes away, half of them with two-hour windows, ten vans drove a median 1.01 times as much as two. On 6 of 300 days it was over 1.1 times, and at worst 1.14.
+- Room is only made by moving one stop. Two stops aren't swapped for it, and a heavy stop isn't given up for two light ones, so an overloaded fleet may serve fewer stops than it could. With loads of 1 to 5 and two vehicles for 1 to 10, that happened on 2 in 10,000 days of three stops, and on 12% of days of six.
 
-In bench/main.stet, 1,000 stops took under half a second, and 5,000 took 3 to 32 seconds and up to 1 GB. At that size a late request took a millisecond, or a tenth of a second when thousands of stops were unserved. Very long tours with windows are slower: 5,000 stops on five vehicles took up to two minutes.
+In bench/main.stet, 1,000 stops took under half a second, and 5,000 took 4 to 34 seconds and up to 1 GB. At that size a late request took a millisecond, or a tenth of a second when thousands of stops were unserved. Very long tours with windows are slower: 5,000 stops on five vehicles took up to three minutes.
 
 ## What's proved
 These hold for every Plan, before and after late requests.
@@ -67,6 +67,8 @@ These hold for every Plan, before and after late requests.
 - No tour exceeds its capacity, starts a service outside its window or leaves its shift.
 - A tour's times allow for all its travel, waiting and service, and its load and travel are added up correctly. `total_travel` is all the time that the vehicles are out, less the time that they spend at stops.
 - No unserved stop can be inserted at any point of any tour, even an idle one. After a late request, that covers only the drives that hadn't begun by its `now`.
+
+When `tours.plan` returns, no stop is unserved that moving one other stop to another vehicle would make room for. That covers any position in either tour, and idle vehicles too.
 
 These hold for every late request.
 - It's refused only for a repeated id, an unknown place or a `now` that's earlier than the last one's, and then nothing changes.
@@ -79,9 +81,10 @@ Every call ends, and none panics. That leaves out running out of memory, and two
 These steps of the search are proved one by one.
 - The list of savings has the right amounts, greatest first. It has every join that saves travel, unless the two stops' windows rule it out or, in the second search, force a wait.
 - Trips are sorted for their choice of vehicle as NOTES.md says, and the vehicle that's picked for a trip is the smallest idle one that can make it.
-- The moves and swaps never add to the total travel.
+- The moves and swaps never add to the total travel, and a tour is only emptied if that lowers it.
+- Emptying tours and making room lose no served stop. The plan that they end with serves more stops than the one that they began with, or as many with no more travel.
 
 ## What's only tested
 A slip in these would give worse tours, and break none of the rules above.
-- Against slow models, on thousands of random problems: that the steps of the savings method, put together, make the right joins and give each trip the right vehicle; that they pass over no stop that a vehicle could serve; that the search ends only when no move or swap helps; and that the better of the two searches is kept.
-- By examples: that when several left-over stops fit, the cheapest goes first, that 2,000 stops along a road get the best tours, and that unservable stops don't make a mixed fleet's plan much slower.
+- Against slow models, on thousands of random problems: that the steps of the savings method, put together, make the right joins and give each trip the right vehicle; that they pass over no stop that a vehicle could serve; that a tour's stops go where NOTES.md says when it's emptied; that the search ends only when no move or swap helps and no tour is worth emptying; and that the better of the two searches is kept.
+- By examples: that when several left-over stops fit, the cheapest goes first, that 2,000 stops along a road get the best tours, and that unservable stops don't make a mixed fleet's plan, or the search for room, much slower.
