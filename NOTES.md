@@ -5,30 +5,35 @@ None.
 
 ## Rules that must always hold
 1. Each of my stops is in exactly one tour, once, or else in the unserved list.
-2. No vehicle is given more than it can carry.
+2. No vehicle is given more than it can carry on one trip.
 3. No service starts outside its window, and no vehicle is out outside its shift.
 4. A driver can keep the times: they allow for all travel, waiting and service.
-5. A stop is left unserved only if it can't be inserted anywhere in the returned tours.
-6. A late request doesn't disturb a stop that's already made, and takes no stop off its tour or out of its order.
-7. Moves, swaps and emptying a tour never add travel or drop a stop.
+5. A stop is left unserved only if it fits at no position in the returned tours.
+6. A late request doesn't disturb a stop that's already made, and takes no stop off its trip or out of its order. It splits no trip and joins none.
+7. Moves, swaps and emptying a trip never add travel or drop a stop.
 8. A late request goes where it adds the least travel, and is unserved only if it fits nowhere.
 9. No call panics or runs forever, so the day's plan is never lost.
-10. Neither emptying a tour nor making room loses a served stop, or breaks a capacity, a window or a shift.
+10. Neither emptying a trip nor making room loses a served stop, or breaks a capacity, a window or a shift.
 11. When the day is planned, no stop is unserved that moving one other stop to another vehicle would make room for.
+12. A vehicle's trips never overlap: each leaves at least the reload time after the one before is back, and all lie within the shift. A vehicle with no reload time makes one trip at most.
+13. A day is never planned worse than with no reload times: it serves more stops, or as many with no more travel.
 
 ## Other rules
-- A vehicle makes one tour, so a van that's back at 8:20 takes no request at 9:00, however long its shift. To allow two, list it twice, with shifts that don't overlap.
+- A vehicle that has a reload time, even 0, may make any number of trips. A trip has at least one stop, and no stop's load is split. Serving a stop at the depot's own place isn't a reload.
+- A vehicle is ready when its shift opens, and again when the reload time has passed since its last return, even if the request that sends it out came later. No reload comes before the first trip or after the last, and reloading isn't travel.
+- A position is any gap in any trip, an idle vehicle's first trip, or a new trip before, between or after a reloading vehicle's trips. A stop fits there if the vehicle's whole day, timed afresh, keeps its capacity, windows and shift.
 - A stop is made once its vehicle has set off for it, by the plan's own times, even if the vehicle then waits there.
-- Once the day has begun, "anywhere" in rule 5 means anywhere still ahead, idle vehicles included.
-- A late request needs no goods from the depot, and its load counts with all the tour's others, made or not.
+- Once the day has begun, rule 5 covers the positions still ahead, idle vehicles included. A trip that has left keeps its departure, and nothing goes before it.
+- A late request needs no goods from the depot, and its load counts with all the others of its own trip, made or not.
 - An unserved stop joins a tour as soon as it fits, and `insert`'s outcome speaks only of the request.
-- A vehicle leaves the depot just in time for its first stop. After that it drives on as each service ends, and waits at the next stop.
-- A vehicle that's due to drive on at exactly `now` can still be sent elsewhere. One that's on its way back to the depot takes nothing more.
+- A vehicle leaves the depot just in time for each trip's first stop, but never before it's ready, or before the request that the trip is for. After that it drives on as each service ends, and waits at the next stop.
+- A vehicle that's due to drive on at exactly `now` can still be sent elsewhere. One that's on its way back to the depot takes nothing more on that trip.
 - A late request's `now` can't be earlier than the last one's.
-- A late request is placed by its own travel alone, before the unserved stops are tried again.
-- A stop that fits is served, however much travel it adds, and using another vehicle costs nothing but its travel.
-- Planning doesn't end while emptying a tour would lower the total travel. Its stops go in visiting order, each where it adds the least travel in the other tours that have stops, with a tie going to the earlier vehicle and then the earlier position. If one fits nowhere, or the travel wouldn't fall, the tour stays whole. An emptied vehicle is idle like any other.
-- To make room, one stop moves to any position in another vehicle's tour, idle or not, and the unserved stop takes any position in the tour that it left. Only the two finished tours have to keep their limits, and it's done however much travel it adds.
+- A late request is placed by its own travel alone, before the unserved stops are tried again. A tie goes to the earlier vehicle, then to an existing trip before a new one, and then to the earlier position.
+- A stop that fits is served, however much travel it adds, and using another vehicle or trip costs nothing but its travel.
+- Planning doesn't end while the total travel would fall by moving a stop to any position, or by swapping two trips' stops or tails, even if both trips are one vehicle's. A trip that loses its last stop goes, with its reload.
+- Nor does it end while emptying a trip would lower the total travel. Its stops go in visiting order, each where it adds the least travel in the other trips that exist, its own vehicle's included, with a tie going to the earlier vehicle and then the earlier position. If one fits nowhere, or the travel wouldn't fall, the trip stays whole. A vehicle with no trip left is idle like any other.
+- To make room, one stop moves to any position in another vehicle's tour, idle or not, and the unserved stop takes any position in the trip that it left. Only the two finished tours have to keep their limits, and it's done however much travel it adds.
 - Emptying and making room belong to planning alone, and never to a late request. They never give a worse plan than savings and the moves reach by themselves: it serves more stops, or as many with no more travel.
 - When trips compete for vehicles, one with a stop that few kinds of vehicle can serve goes first, then the one with the most stops, then the one with the least travel from the depot and back. Each gets the smallest vehicle that can make it: the least capacity, and then the shortest shift.
-- If some windows don't overlap, a second search leaves out the joins that force a wait, and the plan that serves more stops is kept, or else the one with less travel. Only that one has tours emptied and room made.
+- If some windows don't overlap, a second search leaves out the joins that force a wait, and the plan that serves more stops is kept, or else the one with less travel. Only that one has trips emptied and room made.
