@@ -16,7 +16,7 @@ import ./src/room
 import ./src/route { Route, are_for, count_in }
 import ./src/rules
 import ./src/search { Division }
-import ./src/tour as timing
+import ./src/trip as timing
 
 pub const depot: Place = problem.depot
 pub const max_amount = problem.max_amount
@@ -29,7 +29,7 @@ pub type Stop = problem.Stop
 pub type Vehicle = problem.Vehicle
 pub type TravelTimes = problem.TravelTimes
 pub type InputError = problem.InputError
-pub type Tour = timing.Tour
+pub type Tour = timing.Trip
 pub type Visit = timing.Visit
 
 // tours[n] is the tour of fleet[n], and has no visits if that vehicle isn't needed.

@@ -6,7 +6,7 @@ import ./problem { Stop, Time, TravelTimes, Vehicle }
 import ./progress { can_insert_on, cannot_insert, have_same_past, is_sound, visit_count }
 import ./route { Route, are_valid, count_in }
 import ./rules { apart_from, inserted, round_trip_travel }
-import ./tour { Tour, timed }
+import ./trip { Trip, timed }
 
 // Returns the vehicle that takes the request, or none if it fits nowhere.
 pub fn insert(
@@ -14,7 +14,7 @@ pub fn insert(
   fleet: [Vehicle],
   now: Time,
   request: Stop,
-  edit tours: List<Tour>,
+  edit tours: List<Trip>,
   edit unserved: List<Stop>,
 ) -> Size? {
   proved require tours.size == fleet.size
@@ -150,8 +150,8 @@ pub spec fn continues(
   times: TravelTimes,
   vehicle: Vehicle,
   now: Int,
-  earlier: Tour,
-  tour: Tour,
+  earlier: Trip,
+  tour: Trip,
   unserved: [Stop],
 ) -> Bool {
   is_sound(times, vehicle, tour, now)
@@ -163,7 +163,7 @@ pub spec fn continues(
 pub spec fn fits_no_tour(
   times: TravelTimes,
   fleet: [Vehicle],
-  tours: [Tour],
+  tours: [Trip],
   now: Int,
   stop: Stop,
 ) -> Bool {
@@ -176,7 +176,7 @@ pub spec fn fits_no_tour(
 pub spec fn is_cheapest_insertion(
   times: TravelTimes,
   fleet: [Vehicle],
-  tours: [Tour],
+  tours: [Trip],
   now: Int,
   stop: Stop,
   vehicle: Int,

@@ -5,9 +5,9 @@ import ./insertion { has_no_gap }
 import ./problem { Stop, Time, TravelTimes, Vehicle }
 import ./route { Route, count_in }
 import ./rules { can_serve, done_at, inserted, meets_windows }
-import ./tour { Tour, departure_for, timing_keeps_limits }
+import ./trip { Trip, departure_for, timing_keeps_limits }
 
-pub fn resumed(times: TravelTimes, vehicle: Vehicle, tour: Tour, now: Time) -> Route {
+pub fn resumed(times: TravelTimes, vehicle: Vehicle, tour: Trip, now: Time) -> Route {
   proved require is_sound(times, vehicle, tour, now)
   claim is_resumed(times, vehicle, tour, now, result)
 
@@ -31,19 +31,19 @@ pub fn resumed(times: TravelTimes, vehicle: Vehicle, tour: Tour, now: Time) -> R
 }
 
 // A vehicle that's due to drive on at this very moment can still be sent elsewhere.
-pub spec fn has_begun(tour: Tour, leg: Int, now: Int) -> Bool {
+pub spec fn has_begun(tour: Trip, leg: Int, now: Int) -> Bool {
   tour.visits.size > 0 and 0 <= leg <= tour.visits.size and tour.leg_start(leg) < now
 }
 
 // When the vehicle left the depot, or else the earliest that it still can.
-pub spec fn ready_at(vehicle: Vehicle, tour: Tour, now: Int) -> Int {
+pub spec fn ready_at(vehicle: Vehicle, tour: Trip, now: Int) -> Int {
   if has_begun(tour, 0, now) { tour.departure } else { max(now, vehicle.shift.opens) }
 }
 
 pub spec fn cannot_insert(
   times: TravelTimes,
   vehicle: Vehicle,
-  tour: Tour,
+  tour: Trip,
   now: Int,
   stop: Stop,
 ) -> Bool {
@@ -54,7 +54,7 @@ pub spec fn cannot_insert(
 pub spec fn can_insert_on(
   times: TravelTimes,
   vehicle: Vehicle,
-  tour: Tour,
+  tour: Trip,
   now: Int,
   leg: Int,
   stop: Stop,
@@ -66,7 +66,7 @@ pub spec fn can_insert_on(
 
 // Each leg that either tour begins before `now` starts at the same time in the other, and leads to
 // the same visit at the same times, or else to the depot.
-pub spec fn have_same_past(a: Tour, b: Tour, now: Int) -> Bool {
+pub spec fn have_same_past(a: Trip, b: Trip, now: Int) -> Bool {
   every leg in 0..max(a.visits.size, b.visits.size) + 1 {
     if has_begun(a, leg, now) or has_begun(b, leg, now) {
       a.leg_start(leg) == b.leg_start(leg) and a.visits.get(leg) == b.visits.get(leg)
@@ -74,6 +74,6 @@ pub spec fn have_same_past(a: Tour, b: Tour, now: Int) -> Bool {
   }
 }
 
-pub spec fn visit_count(tours: [Tour], stop: Stop) -> Int {
+pub spec fn visit_count(tours: [Trip], stop: Stop) -> Int {
   tours.sum(tour => tour.visited().count_of(stop))
 }

@@ -1,6 +1,6 @@
 import ./model { road, stop_at }
 import ./problem { Window }
-import ./tour { timed }
+import ./trip { timed }
 
 const van = Vehicle { capacity: 9, shift: Window { opens: 5, closes: 50 } }
 

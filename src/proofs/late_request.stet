@@ -24,7 +24,7 @@ proof fn leaving_out_twice(stops: [Stop], few: [Stop], more: [Stop]) {
 spec fn are_resumed(
   times: TravelTimes,
   fleet: [Vehicle],
-  tours: [Tour],
+  tours: [Trip],
   now: Int,
   routes: [Route],
 ) -> Bool {
@@ -37,7 +37,7 @@ spec fn are_resumed(
 proof fn gaps_are_legs(
   times: TravelTimes,
   vehicle: Vehicle,
-  tour: Tour,
+  tour: Trip,
   now: Int,
   route: Route,
   stop: Stop,
@@ -51,7 +51,7 @@ proof fn gaps_are_legs(
 proof fn cheapest_in_routes_is_cheapest(
   times: TravelTimes,
   fleet: [Vehicle],
-  tours: [Tour],
+  tours: [Trip],
   now: Int,
   routes: [Route],
   stop: Stop,

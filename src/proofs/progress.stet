@@ -1,7 +1,7 @@
 // Why a tour can be turned back into a route, and timed again without changing its past.
 part of progress
 
-spec fn resume_time(vehicle: Vehicle, tour: Tour, now: Int) -> Int {
+spec fn resume_time(vehicle: Vehicle, tour: Trip, now: Int) -> Int {
   min(ready_at(vehicle, tour, now), vehicle.shift.closes)
 }
 
@@ -9,14 +9,14 @@ spec fn resume_time(vehicle: Vehicle, tour: Tour, now: Int) -> Int {
 pub spec fn leaves_just_in_time(
   times: TravelTimes,
   vehicle: Vehicle,
-  tour: Tour,
+  tour: Trip,
   now: Int,
 ) -> Bool {
   tour.visits.size == 0
     or tour.departure == departure_for(times, ready_at(vehicle, tour, now), tour.visited())
 }
 
-pub spec fn is_sound(times: TravelTimes, vehicle: Vehicle, tour: Tour, now: Int) -> Bool {
+pub spec fn is_sound(times: TravelTimes, vehicle: Vehicle, tour: Trip, now: Int) -> Bool {
   times.knows_all(tour.visited())
     and tour.keeps_limits(vehicle)
     and tour.adds_up(times)
@@ -26,7 +26,7 @@ pub spec fn is_sound(times: TravelTimes, vehicle: Vehicle, tour: Tour, now: Int)
 pub spec fn is_resumed(
   times: TravelTimes,
   vehicle: Vehicle,
-  tour: Tour,
+  tour: Trip,
   now: Int,
   route: Route,
 ) -> Bool {
@@ -46,7 +46,7 @@ pub spec fn is_resumed(
     }
 }
 
-proof fn legs_start_in_order(times: TravelTimes, tour: Tour) {
+proof fn legs_start_in_order(times: TravelTimes, tour: Trip) {
   require tour.adds_up(times)
   claim every later in 0..tour.visits.size + 1 {
     every leg in 0..later + 1 { tour.leg_start(leg) <= tour.leg_start(later) }
@@ -55,7 +55,7 @@ proof fn legs_start_in_order(times: TravelTimes, tour: Tour) {
   claim tour.departure <= tour.back_at
 }
 
-proof fn can_resume(times: TravelTimes, vehicle: Vehicle, tour: Tour, now: Int) {
+proof fn can_resume(times: TravelTimes, vehicle: Vehicle, tour: Trip, now: Int) {
   require is_sound(times, vehicle, tour, now)
 
   spec ready = resume_time(vehicle, tour, now)
@@ -70,7 +70,7 @@ proof fn can_resume(times: TravelTimes, vehicle: Vehicle, tour: Tour, now: Int) 
 }
 
 // `after` is `before` with more stops, and `later` is its timing.
-spec fn is_continued(times: TravelTimes, before: Route, after: Route, later: Tour) -> Bool {
+spec fn is_continued(times: TravelTimes, before: Route, after: Route, later: Trip) -> Bool {
   after.can_replace(times, before)
     and after.extends(before)
     and later.is_timing_of(times, after.ready, after.stops)
@@ -80,10 +80,10 @@ pub proof fn retiming_keeps_rules(
   times: TravelTimes,
   vehicle: Vehicle,
   now: Time,
-  tour: Tour,
+  tour: Trip,
   before: Route,
   after: Route,
-  later: Tour,
+  later: Trip,
 ) {
   require is_sound(times, vehicle, tour, now), is_resumed(times, vehicle, tour, now, before)
   require is_continued(times, before, after, later)
@@ -107,14 +107,14 @@ pub proof fn retiming_keeps_rules(
   }
 }
 
-proof fn same_stops_have_same_times(times: TravelTimes, ready: Int, a: Tour, b: Tour, legs: Int) {
+proof fn same_stops_have_same_times(times: TravelTimes, ready: Int, a: Trip, b: Trip, legs: Int) {
   require a.is_timing_of(times, ready, a.visited()), b.is_timing_of(times, ready, b.visited())
   require legs > 0, every leg in 0..legs { a.visited().get(leg) == b.visited().get(leg) }
   claim a.departure == b.departure
   claim every leg in 0..legs { a.visits.get(leg) == b.visits.get(leg) }
 }
 
-pub proof fn counts_agree(tours: [Tour], routes: [Route], stop: Stop) {
+pub proof fn counts_agree(tours: [Trip], routes: [Route], stop: Stop) {
   require tours.size == routes.size, every at, tour in tours { tour.visited() == routes[at].stops }
   claim visit_count(tours, stop) == count_in(routes, stop)
 }

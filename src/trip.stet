@@ -8,11 +8,11 @@ import ./rules {
 pub data Visit { stop: Stop, arrival: Time, start: Time, end: Time }
 
 // `travel` is the time spent driving, without waiting and service.
-pub data Tour { departure: Time, visits: List<Visit>, back_at: Time, load: Int, travel: Int }
+pub data Trip { departure: Time, visits: List<Visit>, back_at: Time, load: Int, travel: Int }
 
-pub fn Tour.is_idle(self) -> Bool { @visits.is_empty() }
+pub fn Trip.is_idle(self) -> Bool { @visits.is_empty() }
 
-pub fn Tour.stops(self) -> List<Stop> {
+pub fn Trip.stops(self) -> List<Stop> {
   claim result == @visited()
 
   @visits.map(visit => visit.stop)
@@ -20,7 +20,7 @@ pub fn Tour.stops(self) -> List<Stop> {
 
 // Starts each service as early as it can be. The vehicle leaves just in time for the first, since
 // it can still be sent elsewhere while it's at the depot.
-pub fn timed(times: TravelTimes, ready: Time, stops: [Stop]) -> Tour {
+pub fn timed(times: TravelTimes, ready: Time, stops: [Stop]) -> Trip {
   proved require times.knows_all(stops)
   proved require can_serve(times, Vehicle { capacity: max_amount }, ready, stops)
   claim result.is_timing_of(times, ready, stops)
@@ -55,17 +55,17 @@ pub fn timed(times: TravelTimes, ready: Time, stops: [Stop]) -> Tour {
   }
 
   way_back = times.between(place, depot)
-  Tour { departure, visits, back_at: clock + way_back, load, travel: travel + way_back }
+  Trip { departure, visits, back_at: clock + way_back, load, travel: travel + way_back }
 }
 
-pub spec fn Tour.visited(self) -> [Stop] { @visits.map(visit => visit.stop) }
+pub spec fn Trip.visited(self) -> [Stop] { @visits.map(visit => visit.stop) }
 
 // Leg n is the drive to visit n, and the last leg is the drive back to the depot.
-pub spec fn Tour.leg_start(self, leg: Int) -> Int {
+pub spec fn Trip.leg_start(self, leg: Int) -> Int {
   if 0 < leg <= @visits.size { @visits[leg - 1].end } else { @departure }
 }
 
-pub spec fn Tour.keeps_limits(self, vehicle: Vehicle) -> Bool {
+pub spec fn Trip.keeps_limits(self, vehicle: Vehicle) -> Bool {
   load_of(@visited()) <= vehicle.capacity
     and vehicle.shift.opens <= @departure
     and @back_at <= vehicle.shift.closes
@@ -75,7 +75,7 @@ pub spec fn Tour.keeps_limits(self, vehicle: Vehicle) -> Bool {
 }
 
 // The times allow for all travel, waiting and service, and the totals are right.
-pub spec fn Tour.adds_up(self, times: TravelTimes) -> Bool {
+pub spec fn Trip.adds_up(self, times: TravelTimes) -> Bool {
   @load == load_of(@visited())
     and @travel == round_trip_travel(times, @visited())
     and @back_at == @leg_start(@visits.size) + times.time(last_place(@visited()), depot)
@@ -90,7 +90,7 @@ spec fn Visit.follows(self, times: TravelTimes, from: Int, left_at: Int) -> Bool
     and @end == @start + @stop.service
 }
 
-pub spec fn Tour.is_timing_of(self, times: TravelTimes, ready: Int, stops: [Stop]) -> Bool {
+pub spec fn Trip.is_timing_of(self, times: TravelTimes, ready: Int, stops: [Stop]) -> Bool {
   @visited() == stops
     and @visits.size == stops.size
     and @departure == departure_for(times, ready, stops)
@@ -108,13 +108,13 @@ pub proof fn timing_keeps_limits(
   vehicle: Vehicle,
   ready: Int,
   stops: [Stop],
-  tour: Tour,
+  trip: Trip,
 ) {
-  require tour.is_timing_of(times, ready, stops)
+  require trip.is_timing_of(times, ready, stops)
   require ready >= vehicle.shift.opens, can_serve(times, vehicle, ready, stops)
-  claim tour.keeps_limits(vehicle)
+  claim trip.keeps_limits(vehicle)
 
-  prove every at, visit in tour.visits { visit.start <= visit.stop.window.closes } by {
+  prove every at, visit in trip.visits { visit.start <= visit.stop.window.closes } by {
     earlier_windows_are_met(times, ready, stops, at + 1)
   }
 }

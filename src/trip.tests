@@ -4,7 +4,7 @@ test "a vehicle leaves just in time for its first stop, and waits at later ones"
   times = TravelTimes([[0, 10, 99], [99, 0, 7], [20, 99, 0]])
   first = Stop { id: 1, place: 1, load: 2, service: 5, window: Window { opens: 60 } }
   second = Stop { id: 2, place: 2, load: 3, service: 4, window: Window { opens: 80 } }
-  expect timed(times, 0, [first, second]) == Tour {
+  expect timed(times, 0, [first, second]) == Trip {
     departure: 50,
     visits: [
       Visit { stop: first, arrival: 60, start: 60, end: 65 },
