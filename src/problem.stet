@@ -35,8 +35,17 @@ pub data Stop {
   window: Window = Window {},
 }
 
-// A vehicle leaves the depot and is back there within its shift.
-pub data Vehicle { capacity: Load, shift: Window = Window {} }
+// A vehicle leaves the depot and is back there within its shift. With a `reload` time it may go out
+// again that long after each return, and without one it makes one trip at most.
+pub data Vehicle { capacity: Load, shift: Window = Window {}, reload: Time? = none }
+
+// When a vehicle can next leave the depot, which may be after every shift has closed.
+pub type Ready = Int where 0 <= it <= 2 * max_amount + 1
+
+// The least time between two trips. For a vehicle that can't reload, it's longer than any shift.
+pub fn turnaround(vehicle: Vehicle) -> Int {
+  if vehicle.reload is some(time) { time } else { max_amount + 1 }
+}
 
 pub type InputError =
   | no_depot
@@ -125,6 +134,10 @@ pub spec fn TravelTimes.knows(self, place: Int) -> Bool { 0 <= place < @rows.siz
 
 pub spec fn TravelTimes.knows_all(self, stops: [Stop]) -> Bool {
   every stop in stops { @knows(stop.place) }
+}
+
+pub spec fn TravelTimes.knows_trips(self, trips: [[Stop]]) -> Bool {
+  every stops in trips { @knows_all(stops) }
 }
 
 // It has all the places of `earlier`, with the same times between them.

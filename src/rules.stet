@@ -1,12 +1,48 @@
 // What it means for a vehicle to be able to serve some stops in order. Only claims use these
 // definitions, and they share nothing with the shortcuts that the search takes.
-import ./problem { Stop, TravelTimes, Vehicle, depot }
+import ./problem { Stop, TravelTimes, Vehicle, depot, max_amount }
 
 // Whether a vehicle that's ready to leave the depot at `ready` can make this round trip.
 pub spec fn can_serve(times: TravelTimes, vehicle: Vehicle, ready: Int, stops: [Stop]) -> Bool {
   load_of(stops) <= vehicle.capacity
     and meets_windows(times, ready, stops)
-    and done_at(times, ready, stops) + times.time(last_place(stops), depot) <= vehicle.shift.closes
+    and back_at(times, ready, stops) <= vehicle.shift.closes
+}
+
+// Whether the vehicle can make these trips in order, and reload between them.
+pub spec fn can_make_trips(
+  times: TravelTimes,
+  vehicle: Vehicle,
+  ready: Int,
+  trips: [[Stop]],
+) -> Bool {
+  first = trips.first() else return true
+  first.size > 0
+    and can_serve(times, vehicle, ready, first)
+    and can_make_trips(
+      times,
+      vehicle,
+      back_at(times, ready, first) + reload_time(vehicle),
+      trips[1..],
+    )
+}
+
+// When the vehicle can leave again after these trips.
+pub spec fn ready_after(times: TravelTimes, vehicle: Vehicle, ready: Int, trips: [[Stop]]) -> Int {
+  claim result >= ready
+
+  last = trips.last() else return ready
+  back_at(times, ready_after(times, vehicle, ready, trips[..trips.size - 1]), last)
+    + reload_time(vehicle)
+}
+
+// A vehicle that has no reload time isn't ready again within any shift.
+pub spec fn reload_time(vehicle: Vehicle) -> Int {
+  if vehicle.reload is some(time) { time } else { max_amount + 1 }
+}
+
+pub spec fn back_at(times: TravelTimes, ready: Int, stops: [Stop]) -> Int {
+  done_at(times, ready, stops) + times.time(last_place(stops), depot)
 }
 
 // Whether `answer` is the trip's travel if the vehicle can make it, and none if it can't.

@@ -115,7 +115,7 @@ fn Sample.model_fill(self, waits: ForcedWaits) -> (List<List<Stop>>, List<Stop>)
         .sorted_by(trip => @priority(trip, vehicles)) {
       able = idle.filter(number => @can_drive(@fleet[number], trip))
       smallest = able.min_by(number => {
-        Vehicle { capacity, shift } = @fleet[number]
+        Vehicle { capacity, shift, .. } = @fleet[number]
         (capacity, shift.closes - shift.opens)
       }) else {
         left.extend(trip)
