@@ -1,4 +1,4 @@
-// Random problems, and a slow, plain model of a round trip to compare the package with.
+// Random problems, and a slow, plain model of a vehicle's day to compare the package with.
 import random
 import ./problem { Stop, Time, TravelTimes, Vehicle, Window, max_amount }
 import ./route { Route }
@@ -82,13 +82,68 @@ pub fn Dice.scattered_tours(edit self, sample: Sample) -> List<List<Stop>> {
   tours
 }
 
+// Most of the vehicles get a reload time, and less room so that they need it.
+pub fn Dice.with_reloads(edit self, take sample: Sample) -> Sample {
+  for edit vehicle in sample.fleet {
+    if @below(4) == 0 { continue }
+    vehicle.reload = @amount(3)
+    vehicle.capacity /= 2
+  }
+
+  sample
+}
+
+// One vehicle's trips, in order.
+pub type Trips = List<List<Stop>>
+
+// `trips` is the day with a stop as number `at` of its trip number `trip`.
+pub data Position { is_new: Bool, trip: Size, at: Size, trips: Trips }
+
+// Every position for the stop, whether or not it fits there. Of two that tie, the earlier wins.
+pub fn positions(trips: Trips, stop: Stop) -> List<Position> {
+  var found = List<Position>()
+  for trip, stops in trips {
+    for at in 0..=stops.size {
+      var longer = copy trips
+      longer[trip].insert(at, stop)
+      found.push(Position { is_new: false, trip, at, trips: longer })
+    }
+  }
+
+  for trip in 0..=trips.size {
+    var longer = copy trips
+    longer.insert(trip, [stop])
+    found.push(Position { is_new: true, trip, at: 0, trips: longer })
+  }
+
+  found
+}
+
+// Days that can be driven, but that nothing has improved. Each stop gets a few tries at random.
+pub fn Dice.scattered_days(edit self, sample: Sample) -> List<Trips> {
+  var days = List<Trips>.filled(sample.fleet.size, [])
+  for stop in sample.stops {
+    for _ in 0..2 * days.size {
+      vehicle = @below(days.size)
+      ways = positions(days[vehicle], stop)
+      longer = ways[@below(ways.size)].trips
+      if sample.day_travel(vehicle, longer) is none { continue }
+      days[vehicle] = longer
+      break
+    }
+  }
+
+  days
+}
+
 pub fn Sample.routes(self, tours: [List<Stop>]) -> List<Route> {
   times = @times()
   List.filled_by(tours.size, at => Route(times, @fleet[at], @fleet[at].shift.opens, tours[at]))
 }
 
-// Drives the trip one stop at a time. Returns its travel, or none if it breaks a limit.
-pub fn Sample.drive(self, vehicle: Vehicle, ready: Int, stops: [Stop]) -> Int? {
+// Drives the trip one stop at a time. Returns its travel and its return, or none if it breaks a
+// limit.
+pub fn Sample.drive_trip(self, vehicle: Vehicle, ready: Int, stops: [Stop]) -> (Int, Int)? {
   var clock = ready, place = 0, load = 0, travel = 0
   for stop in stops {
     travel += @rows[place][stop.place]
@@ -101,7 +156,34 @@ pub fn Sample.drive(self, vehicle: Vehicle, ready: Int, stops: [Stop]) -> Int? {
   }
 
   if clock + @rows[place][0] > vehicle.shift.closes { return none }
-  travel + @rows[place][0]
+  (travel + @rows[place][0], clock + @rows[place][0])
+}
+
+pub fn Sample.drive(self, vehicle: Vehicle, ready: Int, stops: [Stop]) -> Int? {
+  (travel, _) = try @drive_trip(vehicle, ready, stops)
+  travel
+}
+
+// Returns the travel of all the trips, or none if they break a limit. The first few have left
+// already, at `departures`, and the others can't leave before `now`.
+pub fn Sample.day_travel(
+  self,
+  number: Size,
+  trips: Trips,
+  now: Int = 0,
+  departures: [Time] = [],
+) -> Int? {
+  vehicle = @fleet[number]
+  var ready: Int = vehicle.shift.opens, total = 0
+  for at, stops in trips {
+    if at > 0 { ready += try vehicle.reload }
+    ready = if at < departures.size { departures[at] } else { max(ready, now) }
+    (travel, back_at) = try @drive_trip(vehicle, ready, stops)
+    total += travel
+    ready = back_at
+  }
+
+  total
 }
 
 // The travel of a tour that's planned before the day begins, or none if it breaks a limit.

@@ -117,6 +117,27 @@ pub spec fn cannot_add(
   }
 }
 
+pub spec fn travel_of_trips(times: TravelTimes, trips: [[Stop]]) -> Int {
+  trips.sum(stops => round_trip_travel(times, stops))
+}
+
+pub spec fn count_in_trips(trips: [[Stop]], stop: Stop) -> Int {
+  trips.sum(stops => stops.count_of(stop))
+}
+
+// A day's slots are its trips, and the places for a new one before, between and after them. Slot
+// 2n + 1 is trip n, and slot 2n is just before it and has no stops.
+pub spec fn stops_in(trips: [[Stop]], slot: Int) -> [Stop] {
+  if 0 <= slot < 2 * trips.size and slot % 2 == 1 { trips[slot / 2] } else { [] }
+}
+
+// The day with these stops in the slot. If there are none, the slot has no trip.
+pub spec fn with_slot(trips: [[Stop]], slot: Int, stops: [Stop]) -> [[Stop]] {
+  require 0 <= slot <= 2 * trips.size
+
+  trips[..slot / 2] + (if stops.size == 0 { [] } else { [stops] }) + trips[(slot + 1) / 2..]
+}
+
 // The stops that aren't among `others`, in the order that they had.
 pub spec fn apart_from(stops: [Stop], others: [Stop]) -> [Stop] {
   stops.filter(stop => not others.has(stop))
