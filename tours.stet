@@ -6,17 +6,13 @@ pub module
 must not panic
 must terminate
 
-part src/proofs/new_place, src/proofs/request, src/proofs/room
-
-import ./src/insertion
 import ./src/late_request
 import ./src/problem
 import ./src/progress { cannot_insert, have_same_past, visit_count }
-import ./src/room
-import ./src/route { Route, are_for, count_in }
-import ./src/rules
+import ./src/rules { stops_in, trips_apart_from }
 import ./src/search { Division }
-import ./src/trip as timing
+import ./src/tour as whole_day
+import ./src/trip as one_trip
 
 pub const depot: Place = problem.depot
 pub const max_amount = problem.max_amount
@@ -29,10 +25,11 @@ pub type Stop = problem.Stop
 pub type Vehicle = problem.Vehicle
 pub type TravelTimes = problem.TravelTimes
 pub type InputError = problem.InputError
-pub type Tour = timing.Trip
-pub type Visit = timing.Visit
+pub type Tour = whole_day.Tour
+pub type Trip = one_trip.Trip
+pub type Visit = one_trip.Visit
 
-// tours[n] is the tour of fleet[n], and has no visits if that vehicle isn't needed.
+// tours[n] is the whole day of fleet[n], and has no visits if that vehicle isn't needed.
 pub type Plan {
   pub readonly times: TravelTimes,
   pub readonly stops: List<Stop>,
@@ -46,7 +43,7 @@ pub type Plan {
   claim every stop: Stop {
     visit_count(@tours, stop) + @unserved.count_of(stop) == @stops.count_of(stop)
   }
-  // No tour breaks its capacity, a window or its shift.
+  // No trip breaks its capacity, a window or its shift, or leaves before its vehicle has reloaded.
   claim every vehicle, tour in @tours { tour.keeps_limits(@fleet[vehicle]) }
   // A driver can keep the times.
   claim every tour in @tours { tour.adds_up(@times) }
@@ -76,33 +73,16 @@ pub fn plan(take times: TravelTimes, stops: [Stop], fleet: [Vehicle]) -> Plan fa
   }
 
   problem.check_stops(times, stops)
-  Division { routes, unserved } = search.divide(times, stops, fleet)
-  tours = routes.map(route => timing.timed(times, route.ready, route.stops))
-  prove every vehicle, tour in tours { tour.keeps_limits(fleet[vehicle]) } by {
-    timing.timing_keeps_limits(
-      times,
-      fleet[vehicle],
-      routes[vehicle].ready,
-      routes[vehicle].stops,
-      tour,
-    )
-  }
-
-  prove every stop: Stop { visit_count(tours, stop) == count_in(routes, stop) }
-
-  day = Plan { times, stops, fleet, tours, unserved }
-  prove every stop in day.unserved { day.cannot_make_room_for(stop) } by {
-    timing_makes_no_room(day, routes, stop)
-  }
-
-  day
+  Division { schedules, unserved } = search.divide(times, stops, fleet)
+  tours = schedules.map(schedule => progress.tour_after(times, [], schedule))
+  Plan { times, stops, fleet, tours, unserved }
 }
 
 // What became of a late request. `served_by` holds its vehicle's position in the fleet.
 pub type Outcome = served_by(Size) | unserved
 
 // Adds a late request where it costs the least travel, or else to the unserved list. The vehicles
-// are taken to have followed the plan until `now`. Stops that are still ahead keep their vehicles
+// are taken to have followed the plan until `now`. Stops that are still ahead keep their trips
 // and their order, but their times may move within their windows.
 pub fn Plan.insert(edit self, request: Stop, now: Time) -> Outcome fails InputError {
   spec before = old self
@@ -125,12 +105,12 @@ pub fn Plan.insert(edit self, request: Stop, now: Time) -> Outcome fails InputEr
     every stop in before.tours[vehicle].visited() { tour.visited().has(stop) }
   }
 
-  // Without the request and the stops that were unserved, each tour has just the stops that it had,
-  // in the same order.
+  // Without the request and the stops that were unserved, each tour has just the trips that it had,
+  // with their stops in the same order.
   claim if succeeds {
     every vehicle, tour in @tours {
-      rules.apart_from(tour.visited(), before.unserved + [request])
-        == before.tours[vehicle].visited()
+      trips_apart_from(tour.trip_stops(), before.unserved + [request])
+        == before.tours[vehicle].trip_stops()
     }
   }
 
@@ -148,10 +128,12 @@ pub fn Plan.insert(edit self, request: Stop, now: Time) -> Outcome fails InputEr
           now,
           request,
           vehicle,
-          rules.apart_from(@tours[vehicle].visited(), before.unserved),
+          trips_apart_from(@tours[vehicle].trip_stops(), before.unserved),
         )
       :unserved => late_request.fits_no_tour(@times, @fleet, before.tours, now, request)
-        and every vehicle, tour in @tours { tour.visited() == before.tours[vehicle].visited() }
+        and every vehicle, tour in @tours {
+          tour.trip_stops() == before.tours[vehicle].trip_stops()
+        }
     }
   }
 
@@ -159,8 +141,6 @@ pub fn Plan.insert(edit self, request: Stop, now: Time) -> Outcome fails InputEr
   stops = @stops + [request]
   problem.check_stops(@times, stops)
 
-  proof served_stops_are_not_new(self, request)
-  proof waiting_opens_no_gap(self, now)
   vehicle = late_request.insert(@times, @fleet, now, request, edit @tours, edit @unserved)
   @stops = stops
   @now = now
@@ -179,34 +159,44 @@ pub fn Plan.add_place(edit self, inbound: [Time], outbound: [Time]) -> Place fai
   claim if succeeds { result == count and @times.place_count() == count + 1 }
   claim if succeeds { @times.has_times(result, inbound, outbound) } else { identical(self, before) }
 
-  place = @times.add_place(inbound, outbound)
-  proof rules_survive_new_places(old self, @times)
-  place
+  @times.add_place(inbound, outbound)
 }
 
-// The time that all the vehicles spend driving, from the depot to their stops in order and back.
+// The time that all the vehicles spend driving, from the depot to each trip's stops in order and
+// back.
 pub fn Plan.total_travel(self) -> i128 {
-  claim result == @tours.sum(tour => rules.round_trip_travel(@times, tour.visited()))
+  claim result == @tours.sum(tour => rules.travel_of_trips(@times, tour.trip_stops()))
 
   @tours.sum(tour => i128(tour.travel))
 }
 
-// Each served stop either fits in no other tour, or leaves no gap for `stop` in its own.
+// Each served stop either fits in no other tour, or leaves no gap for `stop` in its own trip.
 spec fn Plan.cannot_make_room_for(self, stop: Stop) -> Bool {
   every vehicle, tour in @tours {
-    every at, moved in tour.visited() {
-      @cannot_add(vehicle, rules.removed(tour.visited(), at), stop)
-        or every taker, other in @tours {
-          taker == vehicle or @cannot_add(taker, other.visited(), moved)
-        }
+    every trip, stops in tour.trip_stops() {
+      every at, moved in stops {
+        @cannot_add(vehicle, 2 * trip + 1, rules.removed(stops, at), stop)
+          or every taker in 0..@tours.size { taker == vehicle or @cannot_take(taker, moved) }
+      }
     }
   }
 }
 
-spec fn Plan.cannot_add(self, vehicle: Int, stops: [Stop], stop: Stop) -> Bool {
-  require 0 <= vehicle < @fleet.size
+spec fn Plan.cannot_take(self, vehicle: Int, stop: Stop) -> Bool {
+  require 0 <= vehicle < @tours.size
 
-  rules.cannot_add(@times, @fleet[vehicle], @fleet[vehicle].shift.opens, stops, stop)
+  trips = @tours[vehicle].trip_stops()
+  every slot in 0..2 * trips.size + 1 { @cannot_add(vehicle, slot, stops_in(trips, slot), stop) }
+}
+
+// With `stops` in the slot, and `stop` anywhere among them, the vehicle can't get through its day.
+spec fn Plan.cannot_add(self, vehicle: Int, slot: Int, stops: [Stop], stop: Stop) -> Bool {
+  require 0 <= vehicle < @tours.size, 0 <= slot <= 2 * @tours[vehicle].trips.size
+
+  every at in 0..stops.size + 1 {
+    trips = rules.with_slot(@tours[vehicle].trip_stops(), slot, rules.inserted(stops, at, stop))
+    not rules.can_make_trips(@times, @fleet[vehicle], @fleet[vehicle].shift.opens, trips)
+  }
 }
 
 spec fn Plan.is_outcome(self, outcome: Outcome, id: Int) -> Bool {

@@ -1,57 +1,90 @@
-import ./src/model { Dice, Sample, ids, road, stop_at }
+import ./src/model { Dice, Position, Sample, Trips, ids, positions, road, stop_at }
 
 fn Plan.visited_ids(self) -> List<List<Int>> { @tours.map(tour => ids(tour.stops())) }
 
-fn expect_drivable(sample: Sample, vehicle: Vehicle, tour: Tour) {
-  var place = 0, clock = tour.departure
-  for visit in tour.visits {
+fn trips_of(tour: Tour) -> Trips { tour.trips.map(trip => trip.stops()) }
+
+fn expect_drivable(sample: Sample, vehicle: Vehicle, trip: Trip) {
+  var place = 0, clock = trip.departure
+  for visit in trip.visits {
     expect visit.arrival == clock + sample.rows[place][visit.stop.place]
     expect visit.arrival <= visit.start and visit.end == visit.start + visit.stop.service
     expect visit.stop.window.opens <= visit.start <= visit.stop.window.closes
     (place, clock) = (visit.stop.place, visit.end)
   }
 
-  expect tour.back_at == clock + sample.rows[place][0]
+  expect trip.back_at == clock + sample.rows[place][0]
+  expect vehicle.shift.opens <= trip.departure and trip.back_at <= vehicle.shift.closes
+  expect trip.load == trip.visits.sum(visit => visit.stop.load) and trip.load <= vehicle.capacity
+  expect sample.drive(vehicle, trip.departure, trip.stops()) == trip.travel
+}
+
+fn expect_whole_day(sample: Sample, vehicle: Vehicle, tour: Tour, now: Int) {
+  var ready: Int = vehicle.shift.opens
+  for at, trip in tour.trips {
+    expect_drivable(sample, vehicle, trip)
+    if at > 0 {
+      ready += vehicle.reload else panic("it can't make a second trip")
+    }
+
+    expect trip.departure >= ready
+
+    // It waits at the depot only for its first stop's window, or for a request.
+    first = trip.visits[0]
+    expect first.arrival == first.start
+    expect trip.departure <= max(ready, now) or first.start == first.stop.window.opens
+    ready = trip.back_at
+  }
+
   expect vehicle.shift.opens <= tour.departure and tour.back_at <= vehicle.shift.closes
-  expect tour.load == tour.visits.sum(visit => visit.stop.load) and tour.load <= vehicle.capacity
-  expect sample.drive(vehicle, tour.departure, tour.stops()) == tour.travel
+  expect tour.departure == (tour.trips.first()?.departure else tour.back_at)
+  expect tour.back_at == (tour.trips.last()?.back_at else tour.departure)
+  expect tour.visits == tour.trips.flat_map(trip => trip.visits)
+  expect tour.travel == tour.trips.sum(trip => trip.travel)
+  expect tour.load == (tour.trips.map(trip => trip.load).max() else 0)
 }
 
 fn expect_rules(sample: Sample, day: Plan) {
   listed = day.tours.flat_map(tour => tour.stops()) + day.unserved
   expect listed.sorted_by(stop => stop.id) == sample.stops
-  for vehicle, tour in day.tours { expect_drivable(sample, sample.fleet[vehicle], tour) }
+  for vehicle, tour in day.tours {
+    expect_whole_day(sample, sample.fleet[vehicle], tour, day.now)
+  }
+
   for stop in day.unserved { expect insertions(sample, day, day.now, stop).is_empty() }
 
   expect ids(day.unserved).is_sorted()
 }
 
-// `stops` is the vehicle's tour with the new stop in it.
-data Insertion { vehicle: Size, stops: List<Stop>, extra_travel: Int }
+// `trips` is the vehicle's day with the new stop in it.
+data Insertion { vehicle: Size, trips: Trips, extra_travel: Int }
 
-// Each way to insert a stop.
+// Each way to insert a stop. Of two that tie, the earlier wins.
 fn insertions(sample: Sample, day: Plan, now: Int, stop: Stop) -> List<Insertion> {
   var found = List<Insertion>()
-  for number, tour in day.tours {
-    vehicle = sample.fleet[number]
-    stops = tour.stops()
-    has_left = not tour.is_idle() and tour.departure < now
-    ready = if has_left { tour.departure } else { max(now, vehicle.shift.opens) }
-    for at in 0..=stops.size {
-      if has_left and (at == 0 or tour.visits[at - 1].end < now) { continue }
-      longer = stops[..at] + [stop] + stops[at..]
-      travel = sample.drive(vehicle, ready, longer) else continue
-      found.push(Insertion { vehicle: number, stops: longer, extra_travel: travel - tour.travel })
+  for vehicle, tour in day.tours {
+    departures = tour.trips.map(trip => trip.departure).filter(departure => departure < now)
+    for Position { trip, at, trips, .. } in positions(trips_of(tour), stop) {
+      has_left = trip < departures.size
+      if has_left and (at == 0 or tour.trips[trip].visits[at - 1].end < now) { continue }
+      travel = sample.day_travel(vehicle, trips, now, departures) else continue
+      found.push(Insertion { vehicle, trips, extra_travel: travel - tour.travel })
     }
   }
 
   found
 }
 
+fn random_sample(edit dice: Dice, has_reloads: Bool) -> Sample {
+  sample = dice.sample()
+  if has_reloads { dice.with_reloads(sample) } else { sample }
+}
+
 test "plans for random problems keep the rules" {
+  has_reloads = each(false, true)
   for seed in 0..2000 {
     var dice = Dice(u32(seed))
-    sample = dice.sample()
+    sample = random_sample(edit dice, has_reloads)
     expect_rules(sample, plan(sample.times(), sample.stops, sample.fleet))
   }
 }
@@ -92,13 +125,13 @@ test "a stop needs a known place and an id of its own" {
 
 // Stops along a road that has the depot at 0. Stop n is at the nth position, and has the nth load.
 fn road_day(
-  positions: [Int],
+  stops_at: [Int],
   loads: [Load],
   capacities: [Load],
   service: Time = 0,
   windows: [(Time, Time)] = [],
 ) -> Plan {
-  points = [0] + positions
+  points = [0] + stops_at
   times = TravelTimes(points.map(from => points.map(to => Time((from - to).abs()))))
   var stops =
     List.filled_by(loads.size, at => Stop { id: at + 1, place: at + 1, load: loads[at], service })
@@ -207,14 +240,18 @@ test "a late request that's refused changes nothing" {
 
 // When each leg that began before `now` did so, and where it led.
 fn past_of(tour: Tour, now: Int) -> List<(Int, Visit?)> {
-  if tour.is_idle() { return [] }
-  starts = [tour.departure] + tour.visits.map(visit => visit.end)
   var past = List<(Int, Visit?)>()
-  for leg, start in starts {
-    if start < now { past.push((start, tour.visits.get(leg))) }
+  for trip in tour.trips {
+    for leg, start in [trip.departure] + trip.visits.map(visit => visit.end) {
+      if start < now { past.push((start, trip.visits.get(leg))) }
+    }
   }
 
   past
+}
+
+fn only(trips: Trips, is_kept: fn(Stop) -> Bool) -> Trips {
+  trips.map(stops => stops.filter(is_kept)).filter(stops => not stops.is_empty())
 }
 
 fn expect_inserts(edit sample: Sample, edit day: Plan, request: Stop, now: Time) {
@@ -226,9 +263,10 @@ fn expect_inserts(edit sample: Sample, edit day: Plan, request: Stop, now: Time)
   match outcome {
     :served_by(vehicle) => {
       // The request is placed first, so it's priced without the unserved stops that followed it in.
-      stops = day.tours[vehicle].stops().filter(stop => not before.unserved.has(stop))
-      extra_travel = ways.map(way => way.extra_travel).min() else panic("it fitted nowhere")
-      expect ways.has(Insertion { vehicle, stops, extra_travel })
+      trips = only(trips_of(day.tours[vehicle]), stop => not before.unserved.has(stop))
+      best = ways.min_by(way => way.extra_travel) else panic("it fitted nowhere")
+      extra_travel = best.extra_travel
+      expect best == Insertion { vehicle, trips, extra_travel }
       if day.unserved == before.unserved {
         expect day.total_travel() == before.total_travel() + extra_travel
       }
@@ -241,7 +279,8 @@ fn expect_inserts(edit sample: Sample, edit day: Plan, request: Stop, now: Time)
 
   for vehicle, earlier in before.tours {
     expect past_of(day.tours[vehicle], now) == past_of(earlier, now)
-    expect day.tours[vehicle].stops().filter(stop => earlier.stops().has(stop)) == earlier.stops()
+    expect only(trips_of(day.tours[vehicle]), stop => earlier.stops().has(stop))
+      == trips_of(earlier)
   }
 }
 
@@ -254,10 +293,11 @@ fn add_random_place(edit dice: Dice, edit sample: Sample, edit day: Plan) {
 }
 
 test "random late requests take the cheapest gap, and disturb nothing" {
+  has_reloads = each(false, true)
   var ways_opened = 0
   for seed in 0..2000 {
     var dice = Dice(u32(seed))
-    var sample = dice.sample()
+    var sample = random_sample(edit dice, has_reloads)
     var day = plan(sample.times(), sample.stops, sample.fleet)
     for now in List.filled_by(6, _ => dice.amount(30)).sorted() {
       if dice.below(2) == 0 { add_random_place(edit dice, edit sample, edit day) }

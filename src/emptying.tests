@@ -1,18 +1,22 @@
 import ./model { Dice }
 
-test "a route is emptied just as the slow model does it, or else nothing changes" {
+test "a trip is emptied just as the slow model does it, or else nothing changes" {
+  has_reloads = each(false, true)
   var emptied = 0, kept = 0
   for seed in 0..2000 {
     var dice = Dice(u32(seed))
-    sample = if seed % 3 == 0 { dice.sample() } else { dice.distant_town() }
-    var tours = dice.scattered_tours(sample)
-    var routes = sample.routes(tours)
-    for vehicle in 0..tours.size {
-      if tours[vehicle].is_empty() { continue }
-      empty_route(sample.times(), edit routes, vehicle)
-      tours = sample.emptied(tours, vehicle) else tours
-      expect routes.map(route => route.stops) == tours
-      if tours[vehicle].is_empty() { emptied += 1 } else { kept += 1 }
+    var sample = if seed % 3 == 0 { dice.sample() } else { dice.distant_town() }
+    if has_reloads { sample = dice.with_reloads(sample) }
+    var days = dice.scattered_days(sample)
+    var schedules = sample.schedules(days)
+    for vehicle in 0..days.size {
+      for trip in reverse 0..days[vehicle].size {
+        empty_trip(sample.times(), edit schedules, vehicle, trip)
+        after = sample.emptied(days, vehicle, trip)
+        if after is none { kept += 1 } else { emptied += 1 }
+        days = after else days
+        expect schedules.map(schedule => schedule.trips) == days
+      }
     }
   }
 

@@ -1,48 +1,54 @@
-// Makes moves until none shortens the routes.
+// Makes moves until none shortens the schedules.
 import ./moves { have_traded }
 import ./problem { Stop, TravelTimes }
-import ./route { Route, are_valid, can_replace_all, count_in }
+import ./route { Route }
+import ./rules { count_in_trips }
+import ./schedule { Schedule, are_valid, can_replace_all, count_in }
 
-// A move depends only on the routes that it changes, so two routes need another look only if one of
-// them is stale, which means that it has changed since the last look.
-pub fn improve(times: TravelTimes, edit routes: List<Route>, take is_stale: List<Bool>) {
-  proved require are_valid(times, routes) and is_stale.size == routes.size
-  claim are_no_worse(times, routes, old routes)
+// A move depends only on the schedules that it changes, so two schedules need another look only if
+// one of them is stale, which means that it has changed since the last look.
+pub fn improve(times: TravelTimes, edit schedules: List<Schedule>, take is_stale: List<Bool>) {
+  proved require are_valid(times, schedules) and is_stale.size == schedules.size
+  claim are_no_worse(times, schedules, old schedules)
 
-  var travel = total_travel(routes)
+  var travel = total_travel(schedules)
   loop {
     decreases travel
 
-    is_stale = make_pass(times, edit routes, is_stale)
-    travel_left = total_travel(routes)
+    is_stale = make_pass(times, edit schedules, is_stale)
+    travel_left = total_travel(schedules)
     if travel_left >= travel { return }
     travel = travel_left
   }
 }
 
-pub fn total_travel(routes: [Route]) -> i128 {
+pub fn total_travel(schedules: [Schedule]) -> i128 {
   claim result >= 0
-  claim result == travel_of(routes)
+  claim result == travel_of(schedules)
 
   var total: i128 = 0
-  for route in routes { total += route.travel }
+  for schedule in schedules { total += schedule.travel }
   total
 }
 
-// Returns which routes it changed.
-fn make_pass(times: TravelTimes, edit routes: List<Route>, is_stale: [Bool]) -> List<Bool> {
-  proved require are_valid(times, routes) and is_stale.size == routes.size
-  claim are_no_worse(times, routes, old routes) and result.size == routes.size
-  claim result.has(true) == (travel_of(routes) < travel_of(old routes))
+// Returns which schedules it changed.
+fn make_pass(times: TravelTimes, edit schedules: List<Schedule>, is_stale: [Bool]) -> List<Bool> {
+  proved require are_valid(times, schedules) and is_stale.size == schedules.size
+  claim are_no_worse(times, schedules, old schedules) and result.size == schedules.size
+  claim result.has(true) == (travel_of(schedules) < travel_of(old schedules))
 
-  var has_changed = List.filled(routes.size, false)
-  for a in 0..routes.size {
-    invariant are_no_worse(times, routes, old routes)
+  var has_changed = List.filled(schedules.size, false)
+  for a in 0..schedules.size {
+    invariant are_no_worse(times, schedules, old schedules)
 
-    if is_stale[a] and reorder(times, edit routes[a]) { has_changed[a] = true }
-    for b in a + 1..routes.size {
+    if is_stale[a] and reorder_trips(times, edit schedules[a]) { has_changed[a] = true }
+    for b in a + 1..schedules.size {
       if not (is_stale[a] or is_stale[b]) { continue }
-      if routes.edit_two(a, b, (edit first, edit second) => trade(times, edit first, edit second)) {
+      if schedules.edit_two(
+        a,
+        b,
+        (edit first, edit second) => trade_slots(times, edit first, edit second),
+      ) {
         has_changed[a] = true
         has_changed[b] = true
       }
@@ -50,6 +56,57 @@ fn make_pass(times: TravelTimes, edit routes: List<Route>, is_stale: [Bool]) -> 
   }
 
   has_changed
+}
+
+// Returns whether it changed any trip.
+fn reorder_trips(times: TravelTimes, edit schedule: Schedule) -> Bool {
+  proved require schedule.is_valid(times)
+  claim schedule.can_replace(times, old schedule) and schedule.travel <= old schedule.travel
+  claim result == (schedule.travel < old schedule.travel)
+  claim every stop: Stop {
+    count_in_trips(schedule.trips, stop) == count_in_trips((old schedule).trips, stop)
+  }
+
+  travel_before = schedule.travel
+  for at in 0..schedule.trips.size {
+    slot = 2 * at + 1
+    if reorder(times, edit schedule.slots[slot]) {
+      schedule.set_slot(times, slot, schedule.slots[slot].stops)
+    }
+  }
+
+  schedule.travel < travel_before
+}
+
+// Tries each slot of one vehicle with each of another, and returns whether it made any move.
+fn trade_slots(times: TravelTimes, edit a: Schedule, edit b: Schedule) -> Bool {
+  proved require a.is_valid(times) and b.is_valid(times)
+  claim share_stops(times, a, b, old a, old b)
+    and a.travel + b.travel <= old a.travel + old b.travel
+  claim result == (a.travel + b.travel < old a.travel + old b.travel)
+
+  travel_before = a.travel + b.travel
+  for a_slot in 0..a.slots.size {
+    for b_slot in 0..b.slots.size {
+      // Trips come and go as stops move. A pair that's skipped for that is tried in the next pass.
+      if a_slot >= a.slots.size or b_slot >= b.slots.size or not a.slots[a_slot].is_open() { break }
+      if b.slots[b_slot].is_open() { trade_in(times, edit a, a_slot, edit b, b_slot) }
+    }
+  }
+
+  a.travel + b.travel < travel_before
+}
+
+fn trade_in(times: TravelTimes, edit a: Schedule, a_slot: Size, edit b: Schedule, b_slot: Size) {
+  proved require a.is_valid(times) and a_slot < a.slots.size and a.slots[a_slot].is_open()
+  proved require b.is_valid(times) and b_slot < b.slots.size and b.slots[b_slot].is_open()
+  claim share_stops(times, a, b, old a, old b)
+    and a.travel + b.travel <= old a.travel + old b.travel
+
+  if trade(times, edit a.slots[a_slot], edit b.slots[b_slot]) {
+    a.set_slot(times, a_slot, a.slots[a_slot].stops)
+    b.set_slot(times, b_slot, b.slots[b_slot].stops)
+  }
 }
 
 // Tries moving each stop within its route, and returns whether any moved.
@@ -93,11 +150,25 @@ fn trade(times: TravelTimes, edit a: Route, edit b: Route) -> Bool {
   a.travel + b.travel < travel_before
 }
 
-// The routes are valid, serve the same stops, and have no more travel in all.
-pub spec fn are_no_worse(times: TravelTimes, routes: [Route], earlier: [Route]) -> Bool {
-  can_replace_all(times, routes, earlier)
-    and travel_of(routes) <= travel_of(earlier)
-    and every stop: Stop { count_in(routes, stop) == count_in(earlier, stop) }
+// Both are valid, and between them they have the stops that they had.
+spec fn share_stops(
+  times: TravelTimes,
+  a: Schedule,
+  b: Schedule,
+  old_a: Schedule,
+  old_b: Schedule,
+) -> Bool {
+  a.can_replace(times, old_a) and b.can_replace(times, old_b) and every stop: Stop {
+    count_in_trips(a.trips, stop) + count_in_trips(b.trips, stop)
+      == count_in_trips(old_a.trips, stop) + count_in_trips(old_b.trips, stop)
+  }
 }
 
-pub spec fn travel_of(routes: [Route]) -> Int { routes.sum(route => route.travel) }
+// The schedules are valid, serve the same stops, and have no more travel in all.
+pub spec fn are_no_worse(times: TravelTimes, schedules: [Schedule], earlier: [Schedule]) -> Bool {
+  can_replace_all(times, schedules, earlier)
+    and travel_of(schedules) <= travel_of(earlier)
+    and every stop: Stop { count_in(schedules, stop) == count_in(earlier, stop) }
+}
+
+pub spec fn travel_of(schedules: [Schedule]) -> Int { schedules.sum(schedule => schedule.travel) }

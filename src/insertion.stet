@@ -1,7 +1,11 @@
-// Puts stops into routes where they add the least travel.
+// Puts stops into the vehicles' schedules where they add the least travel.
 import ./problem { Stop, TravelTimes, max_amount }
-import ./route { Route, are_valid, can_replace_all, count_in }
-import ./rules { apart_from, can_serve, inserted, round_trip_travel }
+import ./route { Route }
+import ./rules {
+  can_serve, count_in_trips, inserted, round_trip_travel, stops_in, travel_of_trips,
+  trips_apart_from, with_stop,
+}
+import ./schedule { Schedule, are_valid, can_replace_all, count_in }
 
 // Somewhere a stop fits in a route: it would become stop number `at`.
 pub data Gap { at: Size, extra_travel: Int }
@@ -28,123 +32,134 @@ pub fn cheapest_gap(times: TravelTimes, route: Route, stop: Stop) -> Gap? {
   best
 }
 
-pub data Choice { vehicle: Size, gap: Gap }
+pub data Choice { vehicle: Size, slot: Size, gap: Gap }
 
-// Which routes may take a stop: all of them, those that have stops already, or all but one.
-pub type Takers = all_routes | in_use | other_than(Size)
+// Which slots may take a stop: all of them, those that have stops already, or those of all the
+// vehicles but one.
+pub type Takers = all_slots | in_use | other_than(Size)
 
 pub fn Takers.include(self, vehicle: Size, route: Route) -> Bool {
   match self {
-    :all_routes => true
+    :all_slots => true
     :in_use => not route.stops.is_empty()
     :other_than(excluded) => vehicle != excluded
   }
 }
 
-// A tie goes to the earlier vehicle, and then to the earlier position.
+// A tie goes to the earlier vehicle, then to an existing trip before a new one, and then to the
+// earlier position.
 pub fn cheapest_choice(
   times: TravelTimes,
-  routes: [Route],
+  schedules: [Schedule],
   stop: Stop,
-  takers: Takers = :all_routes,
+  takers: Takers = :all_slots,
 ) -> Choice? {
-  proved require are_valid(times, routes) and times.knows(stop.place)
-  claim if result is some(choice) {
-    choice.vehicle < routes.size
-      and takers.include(choice.vehicle, routes[choice.vehicle])
-      and choice.gap.fits(times, routes[choice.vehicle], stop)
-      and every vehicle, route in routes {
-        if takers.include(vehicle, route) {
-          costs_at_least(times, route, stop, choice.gap.extra_travel)
-        }
-      }
-  } else {
-    every vehicle, route in routes {
-      if takers.include(vehicle, route) { has_no_gap(times, route, stop) }
+  proved require are_valid(times, schedules) and times.knows(stop.place)
+  claim if result is some(choice) { choice.fits(times, schedules, stop, takers) }
+  claim every vehicle, schedule in schedules {
+    every route in schedule.slots {
+      if takers.include(vehicle, route) { has_none_cheaper(times, route, stop, result) }
     }
   }
 
   var best: Choice? = none
-  for vehicle, route in routes {
-    if not takers.include(vehicle, route) { continue }
-    gap = cheapest_gap(times, route, stop) else continue
-    if best is some(choice) and choice.gap.extra_travel <= gap.extra_travel { continue }
-    best = Choice { vehicle, gap }
+  for vehicle, schedule in schedules {
+    for slot, route in schedule.slots {
+      if not (route.is_open() and takers.include(vehicle, route)) { continue }
+      gap = cheapest_gap(times, route, stop) else continue
+      choice = Choice { vehicle, slot, gap }
+      if best is some(earlier) and earlier.rank() <= choice.rank() { continue }
+      best = choice
+    }
   }
 
   best
 }
 
+// The least is the best.
+fn Choice.rank(self) -> (Int, Size, Bool) {
+  is_new_trip = @slot % 2 == 0
+  (@gap.extra_travel, @vehicle, is_new_trip)
+}
+
 // Returns the vehicle that takes the stop, or none if it fits nowhere.
-pub fn insert_one(times: TravelTimes, edit routes: List<Route>, stop: Stop) -> Size? {
-  proved require are_valid(times, routes) and times.knows(stop.place)
-  claim have_grown(times, routes, old routes)
-  claim if result is none { routes == old routes and fits_nowhere(times, routes, stop) }
+pub fn insert_one(times: TravelTimes, edit schedules: List<Schedule>, stop: Stop) -> Size? {
+  proved require are_valid(times, schedules) and times.knows(stop.place)
+  claim have_grown(times, schedules, old schedules)
+  claim if result is none {
+    schedules == old schedules and fits_nowhere(times, schedules, stop)
+  }
+
   claim if result is some(vehicle) {
-    vehicle < routes.size
-      and routes[vehicle].stops.count_of(stop) > 0
-      and is_cheapest(times, old routes, stop, vehicle, routes[vehicle].stops)
+    vehicle < schedules.size
+      and count_in_trips(schedules[vehicle].trips, stop) > 0
+      and is_cheapest(times, old schedules, stop, vehicle, schedules[vehicle].trips)
   }
 
   claim every others: List<Stop> {
-    if others.has(stop) { differ_only_in(others, routes, old routes) }
+    if others.has(stop) { differ_only_in(others, schedules, old schedules) }
   }
 
   claim if result is not none {
     every other: Stop {
-      count_in(routes, other) == count_in(old routes, other) + Int(other == stop)
+      count_in(schedules, other) == count_in(old schedules, other) + Int(other == stop)
     }
   }
 
-  Choice { vehicle, gap } = try cheapest_choice(times, routes, stop)
-  routes[vehicle].insert(times, gap.at, stop)
+  Choice { vehicle, slot, gap } = try cheapest_choice(times, schedules, stop)
+  schedules[vehicle].insert(times, slot, gap.at, stop)
   vehicle
 }
 
 // Inserts the cheapest stops first, and returns those that fit nowhere. A stop that didn't fit is
 // tried again after the others, since the way through one of them may be quicker.
-pub fn insert_all(times: TravelTimes, edit routes: List<Route>, stops: [Stop]) -> List<Stop> {
-  proved require are_valid(times, routes) and times.knows_all(stops)
+pub fn insert_all(times: TravelTimes, edit schedules: List<Schedule>, stops: [Stop]) -> List<Stop> {
+  proved require are_valid(times, schedules) and times.knows_all(stops)
   claim times.knows_all(result)
-  claim have_grown(times, routes, old routes) and differ_only_in(stops, routes, old routes)
-  claim every stop in result { fits_nowhere(times, routes, stop) }
-  claim result.size < stops.size or (result.size == stops.size and routes == old routes)
-  claim if every stop in stops { fits_nowhere(times, old routes, stop) } { routes == old routes }
+  claim have_grown(times, schedules, old schedules)
+    and differ_only_in(stops, schedules, old schedules)
+  claim every stop in result { fits_nowhere(times, schedules, stop) }
+  claim result.size < stops.size or (result.size == stops.size and schedules == old schedules)
+  claim if every stop in stops { fits_nowhere(times, old schedules, stop) } {
+    schedules == old schedules
+  }
+
   claim every stop: Stop {
-    count_in(routes, stop) + result.count_of(stop)
-      == count_in(old routes, stop) + stops.count_of(stop)
+    count_in(schedules, stop) + result.count_of(stop)
+      == count_in(old schedules, stop) + stops.count_of(stop)
   }
 
   var waiting = copy stops
   loop {
     decreases waiting.size
-    invariant waiting.size < stops.size or (waiting.size == stops.size and routes == old routes)
+    invariant waiting.size < stops.size
+      or (waiting.size == stops.size and schedules == old schedules)
 
     invariant every stop in waiting { stops.has(stop) }
     invariant every stop: Stop {
-      count_in(routes, stop) + waiting.count_of(stop)
-        == count_in(old routes, stop) + stops.count_of(stop)
+      count_in(schedules, stop) + waiting.count_of(stop)
+        == count_in(old schedules, stop) + stops.count_of(stop)
     }
 
     waiting_before = waiting.size
-    candidates = take_candidates(times, routes, edit waiting)
-    spec round = routes
+    candidates = take_candidates(times, schedules, edit waiting)
+    spec round = schedules
     spec left = waiting
     for at, candidate in candidates {
       // The first candidate always fits, so fewer are waiting after each round.
       invariant if at == 0 {
-        routes == round and waiting == left
+        schedules == round and waiting == left
       } else {
         waiting.size < left.size + at
       }
 
       invariant every stop: Stop {
-        count_in(routes, stop) + waiting.count_of(stop) + candidates[at..].count_of(stop)
-          == count_in(old routes, stop) + stops.count_of(stop)
+        count_in(schedules, stop) + waiting.count_of(stop) + candidates[at..].count_of(stop)
+          == count_in(old schedules, stop) + stops.count_of(stop)
       }
 
       prove stops.has(candidate)
-      if insert_one(times, edit routes, candidate) is none { waiting.push(candidate) }
+      if insert_one(times, edit schedules, candidate) is none { waiting.push(candidate) }
     }
 
     if waiting.size >= waiting_before { return waiting }
@@ -152,23 +167,27 @@ pub fn insert_all(times: TravelTimes, edit routes: List<Route>, stops: [Stop]) -
 }
 
 // Removes the stops that would each fit by themselves, and returns them, cheapest first.
-fn take_candidates(times: TravelTimes, routes: [Route], edit waiting: List<Stop>) -> List<Stop> {
-  proved require are_valid(times, routes) and times.knows_all(waiting)
-  claim every stop in waiting { fits_nowhere(times, routes, stop) }
+fn take_candidates(
+  times: TravelTimes,
+  schedules: [Schedule],
+  edit waiting: List<Stop>,
+) -> List<Stop> {
+  proved require are_valid(times, schedules) and times.knows_all(waiting)
+  claim every stop in waiting { fits_nowhere(times, schedules, stop) }
   claim waiting.size + result.size == old waiting.size
-  claim every stop in result { not fits_nowhere(times, routes, stop) }
+  claim every stop in result { not fits_nowhere(times, schedules, stop) }
   claim every stop: Stop {
     waiting.count_of(stop) + result.count_of(stop) == (old waiting).count_of(stop)
   }
 
   var priced = List<(Int, Stop)>(), left = List<Stop>()
   for at, stop in waiting {
-    invariant every pair in priced { not fits_nowhere(times, routes, pair.1) }
+    invariant every pair in priced { not fits_nowhere(times, schedules, pair.1) }
     invariant every each: Stop {
       left.count_of(each) + priced.count(pair => pair.1 == each) == waiting[..at].count_of(each)
     }
 
-    match cheapest_choice(times, routes, stop) {
+    match cheapest_choice(times, schedules, stop) {
       some(choice) => priced.push((choice.gap.extra_travel, stop))
       none => left.push(stop)
     }
@@ -201,38 +220,67 @@ pub spec fn costs_at_least(times: TravelTimes, route: Route, stop: Stop, amount:
   }
 }
 
-// `longer` is this vehicle's stops with `stop` put where it fits, and no gap in any route is
-// cheaper.
+pub spec fn Choice.fits(
+  self,
+  times: TravelTimes,
+  schedules: [Schedule],
+  stop: Stop,
+  takers: Takers,
+) -> Bool {
+  @vehicle < schedules.size
+    and @slot < schedules[@vehicle].slots.size
+    and takers.include(@vehicle, schedules[@vehicle].slots[@slot])
+    and @gap.fits(times, schedules[@vehicle].slots[@slot], stop)
+}
+
+// No gap in the route is cheaper than `best`, and if that's none there's no gap at all.
+pub spec fn has_none_cheaper(times: TravelTimes, route: Route, stop: Stop, best: Choice?) -> Bool {
+  choice = best else return has_no_gap(times, route, stop)
+  costs_at_least(times, route, stop, choice.gap.extra_travel)
+}
+
+// `longer` is this vehicle's trips with `stop` put where it fits, and no position is cheaper.
 pub spec fn is_cheapest(
   times: TravelTimes,
-  routes: [Route],
+  schedules: [Schedule],
   stop: Stop,
   vehicle: Int,
-  longer: [Stop],
+  longer: [[Stop]],
 ) -> Bool {
-  chosen = routes.get(vehicle) else return false
-  extra_travel = round_trip_travel(times, longer) - chosen.travel
-  (any at in 0..chosen.stops.size + 1 {
-    fits_at(times, chosen, at, stop) and longer == inserted(chosen.stops, at, stop)
-  }) and every route in routes { costs_at_least(times, route, stop, extra_travel) }
+  chosen = schedules.get(vehicle) else return false
+  extra_travel = travel_of_trips(times, longer) - chosen.travel
+  (any slot in 0..2 * chosen.trips.size + 1 {
+    any at in 0..stops_in(chosen.trips, slot).size + 1 {
+      slot < chosen.slots.size
+        and fits_at(times, chosen.slots[slot], at, stop)
+        and longer == with_stop(chosen.trips, slot, at, stop)
+    }
+  })
+    and every schedule in schedules {
+      every route in schedule.slots { costs_at_least(times, route, stop, extra_travel) }
+    }
 }
 
 pub spec fn has_no_gap(times: TravelTimes, route: Route, stop: Stop) -> Bool {
   every at in 0..route.stops.size + 1 { not fits_at(times, route, at, stop) }
 }
 
-pub spec fn fits_nowhere(times: TravelTimes, routes: [Route], stop: Stop) -> Bool {
-  every route in routes { has_no_gap(times, route, stop) }
+pub spec fn has_no_position(times: TravelTimes, schedule: Schedule, stop: Stop) -> Bool {
+  every route in schedule.slots { has_no_gap(times, route, stop) }
 }
 
-pub spec fn have_grown(times: TravelTimes, routes: [Route], earlier: [Route]) -> Bool {
-  can_replace_all(times, routes, earlier)
-    and every at, route in routes { route.extends(earlier[at]) }
+pub spec fn fits_nowhere(times: TravelTimes, schedules: [Schedule], stop: Stop) -> Bool {
+  every schedule in schedules { has_no_position(times, schedule, stop) }
 }
 
-// Apart from `stops`, each route has the stops that it had, in the same order.
-pub spec fn differ_only_in(stops: [Stop], routes: [Route], earlier: [Route]) -> Bool {
-  routes.size == earlier.size and every at, route in routes {
-    apart_from(route.stops, stops) == apart_from(earlier[at].stops, stops)
+pub spec fn have_grown(times: TravelTimes, schedules: [Schedule], earlier: [Schedule]) -> Bool {
+  can_replace_all(times, schedules, earlier)
+    and every at, schedule in schedules { schedule.extends(earlier[at]) }
+}
+
+// Apart from `stops`, each vehicle has the trips that it had, with their stops in the same order.
+pub spec fn differ_only_in(stops: [Stop], schedules: [Schedule], earlier: [Schedule]) -> Bool {
+  schedules.size == earlier.size and every at, schedule in schedules {
+    trips_apart_from(schedule.trips, stops) == trips_apart_from(earlier[at].trips, stops)
   }
 }

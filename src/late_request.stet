@@ -1,12 +1,10 @@
 // Fits a new stop into tours that are under way.
-part proofs/late_request
-
-import ./insertion { differ_only_in, fits_at, fits_nowhere, is_cheapest }
+import ./insertion { differ_only_in, fits_nowhere, is_cheapest }
 import ./problem { Stop, Time, TravelTimes, Vehicle }
 import ./progress { can_insert_on, cannot_insert, have_same_past, is_sound, visit_count }
-import ./route { Route, are_valid, count_in }
-import ./rules { apart_from, inserted, round_trip_travel }
-import ./trip { Trip, timed }
+import ./rules { stops_in, travel_of_trips, trips_apart_from, with_stop }
+import ./schedule { Schedule, are_valid, count_in }
+import ./tour { Tour }
 
 // Returns the vehicle that takes the request, or none if it fits nowhere.
 pub fn insert(
@@ -14,7 +12,7 @@ pub fn insert(
   fleet: [Vehicle],
   now: Time,
   request: Stop,
-  edit tours: List<Trip>,
+  edit tours: List<Tour>,
   edit unserved: List<Stop>,
 ) -> Size? {
   proved require tours.size == fleet.size
@@ -23,7 +21,10 @@ pub fn insert(
   proved require times.knows_all(unserved)
     and times.knows(request.place)
     and not unserved.has(request)
-  proved require every tour in tours { apart_from(tour.visited(), unserved) == tour.visited() }
+  proved require every tour in tours {
+    trips_apart_from(tour.trip_stops(), unserved) == tour.trip_stops()
+  }
+
   claim if result is some(vehicle) {
     vehicle < tours.size
       and is_cheapest_insertion(
@@ -33,11 +34,11 @@ pub fn insert(
         now,
         request,
         vehicle,
-        apart_from(tours[vehicle].visited(), old unserved),
+        trips_apart_from(tours[vehicle].trip_stops(), old unserved),
       )
   } else {
     fits_no_tour(times, fleet, old tours, now, request)
-      and every at, tour in tours { tour.visited() == (old tours)[at].visited() }
+      and every at, tour in tours { tour.trip_stops() == (old tours)[at].trip_stops() }
   }
 
   claim tours.size == fleet.size and problem.are_in_id_order(unserved)
@@ -46,8 +47,8 @@ pub fn insert(
   }
 
   claim every at, tour in tours {
-    apart_from(tour.visited(), old unserved + [request])
-      == apart_from((old tours)[at].visited(), old unserved + [request])
+    trips_apart_from(tour.trip_stops(), old unserved + [request])
+      == trips_apart_from((old tours)[at].trip_stops(), old unserved + [request])
   }
 
   claim every stop: Stop {
@@ -55,93 +56,54 @@ pub fn insert(
       == visit_count(old tours, stop) + (old unserved).count_of(stop) + Int(stop == request)
   }
 
-  var routes = List.filled_by(fleet.size, at => progress.resumed(times, fleet[at], tours[at], now))
-  spec resumed = routes
-  prove every stop: Stop { visit_count(tours, stop) == count_in(routes, stop) }
-
-  vehicle = extend_routes(times, request, edit routes, edit unserved)
-  proof if vehicle is some(taker) {
-    cheapest_in_routes_is_cheapest(
-      times,
-      fleet,
-      tours,
-      now,
-      resumed,
-      request,
-      taker,
-      apart_from(routes[taker].stops, old unserved),
-    )
-  }
-
-  tours = routes.map(route => timed(times, route.ready, route.stops))
-
-  prove every stop: Stop { visit_count(tours, stop) == count_in(routes, stop) } by {
-    progress.counts_agree(tours, routes, stop)
-  }
-
-  prove every at, tour in tours {
-    continues(times, fleet[at], now, (old tours)[at], tour, unserved)
-  } by {
-    progress.retiming_keeps_rules(
-      times,
-      fleet[at],
-      now,
-      (old tours)[at],
-      resumed[at],
-      routes[at],
-      tour,
-    )
-  }
-
+  var schedules =
+    List.filled_by(fleet.size, at => progress.resumed(times, fleet[at], tours[at], now))
+  vehicle = extend_schedules(times, request, edit schedules, edit unserved)
+  tours = List.filled_by(fleet.size, at => progress.retimed(times, tours[at], now, schedules[at]))
   vehicle
 }
 
-fn extend_routes(
+fn extend_schedules(
   times: TravelTimes,
   request: Stop,
-  edit routes: List<Route>,
+  edit schedules: List<Schedule>,
   edit unserved: List<Stop>,
 ) -> Size? {
-  proved require are_valid(times, routes)
-  proved require every stop in unserved { fits_nowhere(times, routes, stop) }
+  proved require are_valid(times, schedules)
+  proved require every stop in unserved { fits_nowhere(times, schedules, stop) }
   proved require times.knows_all(unserved)
     and times.knows(request.place)
     and not unserved.has(request)
-  proved require every route in routes { apart_from(route.stops, unserved) == route.stops }
+  proved require every schedule in schedules {
+    trips_apart_from(schedule.trips, unserved) == schedule.trips
+  }
+
   claim if result is some(vehicle) {
-    vehicle < routes.size
+    vehicle < schedules.size
       and is_cheapest(
         times,
-        old routes,
+        old schedules,
         request,
         vehicle,
-        apart_from(routes[vehicle].stops, old unserved),
+        trips_apart_from(schedules[vehicle].trips, old unserved),
       )
   } else {
-    fits_nowhere(times, old routes, request) and routes == old routes
+    fits_nowhere(times, old schedules, request) and schedules == old schedules
   }
 
-  claim insertion.have_grown(times, routes, old routes) and problem.are_in_id_order(unserved)
-  claim differ_only_in(old unserved + [request], routes, old routes)
-  claim every stop in unserved { fits_nowhere(times, routes, stop) }
+  claim insertion.have_grown(times, schedules, old schedules) and problem.are_in_id_order(unserved)
+  claim differ_only_in(old unserved + [request], schedules, old schedules)
+  claim every stop in unserved { fits_nowhere(times, schedules, stop) }
   claim every stop: Stop {
-    count_in(routes, stop) + unserved.count_of(stop)
-      == count_in(old routes, stop) + (old unserved).count_of(stop) + Int(stop == request)
+    count_in(schedules, stop) + unserved.count_of(stop)
+      == count_in(old schedules, stop) + (old unserved).count_of(stop) + Int(stop == request)
   }
 
-  vehicle = insertion.insert_one(times, edit routes, request)
+  vehicle = insertion.insert_one(times, edit schedules, request)
   if vehicle is none { unserved.push(request) }
-  prove if vehicle is some(taker) {
-    apart_from(routes[taker].stops, unserved) == routes[taker].stops
-  }
-
-  spec with_request = routes
-  spec waiting = unserved
-  proof leaving_out_more([request], old unserved + [request], routes, old routes)
 
   // The way through the new stop may bring an unserved one within reach.
-  unserved = insertion.insert_all(times, edit routes, unserved)
-  proof leaving_out_more(waiting, old unserved + [request], routes, with_request)
+  unserved = insertion.insert_all(times, edit schedules, unserved)
   unserved.sort_by(stop => stop.id)
   vehicle
 }
@@ -150,8 +112,8 @@ pub spec fn continues(
   times: TravelTimes,
   vehicle: Vehicle,
   now: Int,
-  earlier: Trip,
-  tour: Trip,
+  earlier: Tour,
+  tour: Tour,
   unserved: [Stop],
 ) -> Bool {
   is_sound(times, vehicle, tour, now)
@@ -163,7 +125,7 @@ pub spec fn continues(
 pub spec fn fits_no_tour(
   times: TravelTimes,
   fleet: [Vehicle],
-  tours: [Trip],
+  tours: [Tour],
   now: Int,
   stop: Stop,
 ) -> Bool {
@@ -171,30 +133,45 @@ pub spec fn fits_no_tour(
     and every at, tour in tours { cannot_insert(times, fleet[at], tour, now, stop) }
 }
 
-// `longer` is this vehicle's tour with the stop inserted on a leg where it can be, and on no such
-// leg of any tour would it add less travel.
+// `longer` is this vehicle's trips with the stop inserted at a position where it can be, and at no
+// such position in any tour would it add less travel.
 pub spec fn is_cheapest_insertion(
   times: TravelTimes,
   fleet: [Vehicle],
-  tours: [Trip],
+  tours: [Tour],
   now: Int,
   stop: Stop,
   vehicle: Int,
-  longer: [Stop],
+  longer: [[Stop]],
 ) -> Bool {
   if tours.size != fleet.size { return false }
   chosen = tours.get(vehicle) else return false
-  extra_travel = round_trip_travel(times, longer) - chosen.travel
-  (any leg in 0..chosen.visits.size + 1 {
-    can_insert_on(times, fleet[vehicle], chosen, now, leg, stop)
-      and longer == inserted(chosen.visited(), leg, stop)
+  extra_travel = travel_of_trips(times, longer) - chosen.travel
+  (any slot in 0..2 * chosen.trips.size + 1 {
+    any leg in 0..stops_in(chosen.trip_stops(), slot).size + 1 {
+      can_insert_on(times, fleet[vehicle], chosen, now, slot, leg, stop)
+        and longer == with_stop(chosen.trip_stops(), slot, leg, stop)
+    }
   })
     and every at, tour in tours {
-      every leg in 0..tour.visits.size + 1 {
-        if can_insert_on(times, fleet[at], tour, now, leg, stop) {
-          round_trip_travel(times, inserted(tour.visited(), leg, stop)) - tour.travel
-            >= extra_travel
-        }
+      adds_at_least(times, fleet[at], tour, now, stop, extra_travel)
+    }
+}
+
+spec fn adds_at_least(
+  times: TravelTimes,
+  vehicle: Vehicle,
+  tour: Tour,
+  now: Int,
+  stop: Stop,
+  amount: Int,
+) -> Bool {
+  every slot in 0..2 * tour.trips.size + 1 {
+    every leg in 0..stops_in(tour.trip_stops(), slot).size + 1 {
+      if can_insert_on(times, vehicle, tour, now, slot, leg, stop) {
+        travel_of_trips(times, with_stop(tour.trip_stops(), slot, leg, stop)) - tour.travel
+          >= amount
       }
     }
+  }
 }

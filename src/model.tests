@@ -2,6 +2,7 @@
 import random
 import ./problem { Stop, Time, TravelTimes, Vehicle, Window, max_amount }
 import ./route { Route }
+import ./schedule { Schedule }
 
 pub data Sample { rows: List<List<Time>>, stops: List<Stop>, fleet: List<Vehicle> }
 
@@ -141,6 +142,17 @@ pub fn Sample.routes(self, tours: [List<Stop>]) -> List<Route> {
   List.filled_by(tours.size, at => Route(times, @fleet[at], @fleet[at].shift.opens, tours[at]))
 }
 
+pub fn Sample.schedules(self, days: [Trips]) -> List<Schedule> {
+  times = @times()
+  List.filled_by(days.size, at => Schedule(times, @fleet[at], @fleet[at].shift.opens, days[at]))
+}
+
+// The day with `stops` in place of one trip, which goes if there are none.
+pub fn with_trip(take trips: Trips, trip: Size, stops: [Stop]) -> Trips {
+  trips[trip] = stops
+  trips.filter(each => not each.is_empty())
+}
+
 // Drives the trip one stop at a time. Returns its travel and its return, or none if it breaks a
 // limit.
 pub fn Sample.drive_trip(self, vehicle: Vehicle, ready: Int, stops: [Stop]) -> (Int, Int)? {
@@ -191,35 +203,34 @@ pub fn Sample.travel(self, vehicle: Size, stops: [Stop]) -> Int? {
   @drive(@fleet[vehicle], @fleet[vehicle].shift.opens, stops)
 }
 
-pub fn Sample.total_travel(self, tours: [List<Stop>]) -> i128 {
+pub fn Sample.total_travel(self, days: [Trips]) -> i128 {
   var total: i128 = 0
-  for vehicle, stops in tours {
-    total += @travel(vehicle, stops) else panic("it can be driven")
+  for vehicle, trips in days {
+    total += @day_travel(vehicle, trips) else panic("it can be driven")
   }
 
   total
 }
 
-// The tours once this vehicle's has been emptied, or none if it stays whole.
-pub fn Sample.emptied(self, tours: [List<Stop>], vehicle: Size) -> List<List<Stop>>? {
-  var after = copy tours
-  after[vehicle] = []
-  for stop in tours[vehicle] {
-    // Each is the travel that's added, the vehicle and the position.
-    var ways = List<(Int, Int, Int)>()
-    for other, stops in after {
-      if stops.is_empty() { continue }
-      for at in 0..=stops.size {
-        travel = @travel(other, stops[..at] + [stop] + stops[at..]) else continue
-        ways.push((travel - try @travel(other, stops), other, at))
+// The days once this trip has been emptied, or none if it stays whole.
+pub fn Sample.emptied(self, days: [Trips], vehicle: Size, trip: Size) -> List<Trips>? {
+  var after = copy days
+  for stop in after[vehicle].remove(trip) {
+    // Each is the travel that's added, the vehicle and its new day.
+    var ways = List<(Int, Int, Trips)>()
+    for other, trips in after {
+      for position in positions(trips, stop) {
+        if position.is_new { continue }
+        travel = @day_travel(other, position.trips) else continue
+        ways.push((travel - try @day_travel(other, trips), other, position.trips))
       }
     }
 
-    (_, other, at) = try ways.min()
-    after[other].insert(at, stop)
+    (_, other, trips) = try ways.min_by(way => way.0)
+    after[other] = trips
   }
 
-  if @total_travel(after) < @total_travel(tours) { after } else { none }
+  if @total_travel(after) < @total_travel(days) { after } else { none }
 }
 
 pub fn Sample.can_add(self, vehicle: Size, stops: [Stop], stop: Stop) -> Bool {
@@ -230,18 +241,32 @@ pub fn Sample.can_add(self, vehicle: Size, stops: [Stop], stop: Stop) -> Bool {
   false
 }
 
-// Whether moving one stop to another vehicle's tour lets `stop` into the tour that it left.
-pub fn Sample.can_make_room(self, tours: [List<Stop>], stop: Stop) -> Bool {
-  for vehicle, stops in tours {
-    for at, moved in stops {
-      if not @can_add(vehicle, stops[..at] + stops[at + 1..], stop) { continue }
-      for taker, taker_stops in tours {
-        if taker != vehicle and @can_add(taker, taker_stops, moved) { return true }
+fn Sample.can_take(self, vehicle: Size, trips: Trips, stop: Stop) -> Bool {
+  positions(trips, stop).any(position => @day_travel(vehicle, position.trips) is not none)
+}
+
+// Whether moving one stop to another vehicle's tour lets `stop` into the trip that it left.
+pub fn Sample.can_make_room(self, days: [Trips], stop: Stop) -> Bool {
+  for vehicle, trips in days {
+    for trip, stops in trips {
+      for at, moved in stops {
+        exchanges = insertions(stops[..at] + stops[at + 1..], stop)
+        if exchanges.all(each => @day_travel(vehicle, with_trip(trips, trip, each)) is none) {
+          continue
+        }
+
+        for taker, taker_trips in days {
+          if taker != vehicle and @can_take(taker, taker_trips, moved) { return true }
+        }
       }
     }
   }
 
   false
+}
+
+pub fn insertions(stops: [Stop], stop: Stop) -> List<List<Stop>> {
+  List.filled_by(stops.size + 1, at => stops[..at] + [stop] + stops[at..])
 }
 
 // Places along one road, a unit of time apart, with the depot at its end.

@@ -1,6 +1,9 @@
 import ./model { road, stop_at }
 import ./problem { Window }
-import ./trip { timed }
+
+fn planned(times: TravelTimes, vehicle: Vehicle, trips: List<List<Stop>>) -> Tour {
+  tour_after(times, [], Schedule(times, vehicle, vehicle.shift.opens, trips))
+}
 
 const van = Vehicle { capacity: 9, shift: Window { opens: 5, closes: 50 } }
 
@@ -9,25 +12,30 @@ test "a leg has begun just after the time that it's due to" {
   first = Stop { ..stop_at(2), service: 3, window: Window { opens: 12 } }
 
   // Its legs start at 10, 15 and 18.
-  day = timed(times, 5, [first, stop_at(5)])
-  (now, ready, begun_legs) = each(
-    (0, 5, 0),
-    (7, 7, 0),
-    (10, 10, 0),
-    (11, 10, 1),
-    (15, 10, 1),
-    (16, 10, 2),
-    (18, 10, 2),
-    (19, 10, 3),
-    (99, 10, 3),
-  )
-  route = resumed(times, van, day, now)
-  expect route.ready == ready and route.begun_legs == begun_legs
-  expect timed(times, route.ready, route.stops) == day
+  day = planned(times, van, [[first, stop_at(5)]])
+  (now, ready, legs) =
+    each((0, 5, 0), (7, 7, 0), (10, 10, 0), (11, 10, 1), (15, 10, 1), (16, 10, 2), (18, 10, 2))
+  schedule = resumed(times, van, day, now)
+  expect schedule.ready == ready and schedule.begun_legs == legs
+  expect retimed(times, day, now, schedule) == day
+}
+
+test "once a vehicle has set off for the depot, only a reload lets it take more" {
+  times = road(6)
+  reload = each<Time?>(none, 4)
+  vehicle = Vehicle { ..van, reload }
+
+  // Its last leg starts at 10, and it's back at 15.
+  day = planned(times, vehicle, [[stop_at(5)]])
+  (now, ready) = each((11, 19), (19, 19), (20, 20), (99, 99))
+  schedule = resumed(times, vehicle, day, now)
+  expect schedule.trips.is_empty() and retimed(times, day, now, schedule) == day
+  expect schedule.slots[0].is_open() == (reload is not none and now <= 50)
+  expect reload is none or schedule.ready == ready
 }
 
 test "an idle vehicle can be sent out until its shift ends" {
-  idle = timed(road(1), 5, [])
-  expect resumed(road(1), van, idle, 50).begun_legs == 0
-  expect resumed(road(1), van, idle, 51).begun_legs == 1
+  idle = planned(road(1), van, [])
+  expect resumed(road(1), van, idle, 50).slots[0].is_open()
+  expect not resumed(road(1), van, idle, 51).slots[0].is_open()
 }

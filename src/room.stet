@@ -1,25 +1,22 @@
 // Makes room for unserved stops, each by moving one other stop to another vehicle.
 import ./exchange { Exchange }
-import ./insertion { cheapest_choice, has_no_gap }
+import ./insertion { cheapest_choice, has_no_position }
 import ./problem { Stop, TravelTimes }
-import ./route { Route, are_valid, can_replace_all, count_in, keeps_stops }
 import ./rules { cannot_add, removed }
+import ./schedule { Schedule, are_valid, can_replace_all, count_in, keeps_stops }
 
-// Tries each stop once in each route, whatever travel it adds, and returns those still unserved.
-pub fn make_room(times: TravelTimes, edit routes: List<Route>, stops: [Stop]) -> List<Stop> {
-  proved require are_valid(times, routes) and times.knows_all(stops)
-  claim has_only_gained(times, routes, result, old routes, stops)
-  claim result.size < stops.size or every stop in stops { cannot_make_room(times, routes, stop) }
+// Tries each stop once in each trip, whatever travel it adds, and returns those still unserved.
+pub fn make_room(times: TravelTimes, edit schedules: List<Schedule>, stops: [Stop]) -> List<Stop> {
+  proved require are_valid(times, schedules) and times.knows_all(stops)
+  claim has_only_gained(times, schedules, result, old schedules, stops)
+  claim result.size < stops.size or every stop in stops { cannot_make_room(times, schedules, stop) }
 
   var waiting = copy stops
-  for vehicle in 0..routes.size {
-    invariant has_only_gained(times, routes, waiting, old routes, stops)
-    invariant waiting.size < stops.size or every stop in stops {
-      every done in 0..vehicle { cannot_make_room_in(times, routes, done, stop) }
+  for vehicle in 0..schedules.size {
+    for trip in 0..schedules[vehicle].trips.size {
+      if waiting.is_empty() { return waiting }
+      waiting = make_room_in(times, edit schedules, vehicle, 2 * trip + 1, waiting)
     }
-
-    if waiting.is_empty() { break }
-    waiting = make_room_in(times, edit routes, vehicle, waiting)
   }
 
   waiting
@@ -27,27 +24,29 @@ pub fn make_room(times: TravelTimes, edit routes: List<Route>, stops: [Stop]) ->
 
 fn make_room_in(
   times: TravelTimes,
-  edit routes: List<Route>,
+  edit schedules: List<Schedule>,
   vehicle: Size,
+  slot: Size,
   stops: [Stop],
 ) -> List<Stop> {
-  proved require are_valid(times, routes) and times.knows_all(stops) and vehicle < routes.size
-  claim has_only_gained(times, routes, result, old routes, stops)
+  proved require are_valid(times, schedules) and times.knows_all(stops) and vehicle < schedules.size
+  proved require slot < schedules[vehicle].slots.size and slot % 2 == 1
+  claim has_only_gained(times, schedules, result, old schedules, stops)
   claim result.size < stops.size
-    or every stop in stops { cannot_make_room_in(times, routes, vehicle, stop) }
+    or every stop in stops { cannot_make_room_in(times, schedules, vehicle, slot, stop) }
 
   var left = List<Stop>()
-  var may_leave = which_fit_elsewhere(times, routes, vehicle)
+  var may_leave = which_fit_elsewhere(times, schedules, vehicle, slot)
   for at, stop in stops {
-    invariant has_only_gained(times, routes, left, old routes, stops[..at])
-    invariant are_flags_for(times, routes, vehicle, may_leave)
+    invariant has_only_gained(times, schedules, left, old schedules, stops[..at])
+    invariant are_flags_for(times, schedules, vehicle, slot, may_leave)
     invariant left.size < at
-      or every done in stops[..at] { cannot_make_room_in(times, routes, vehicle, done) }
+      or every done in stops[..at] { cannot_make_room_in(times, schedules, vehicle, slot, done) }
 
-    match exchange.find(times, routes[vehicle], may_leave, stop) {
+    match exchange.find(times, schedules[vehicle].slots[slot], may_leave, stop) {
       some(found) => {
-        apply(times, edit routes, vehicle, found, stop)
-        may_leave = which_fit_elsewhere(times, routes, vehicle)
+        apply(times, edit schedules, vehicle, slot, found, stop)
+        may_leave = which_fit_elsewhere(times, schedules, vehicle, slot)
       }
       none => left.push(stop)
     }
@@ -56,72 +55,115 @@ fn make_room_in(
   left
 }
 
-fn which_fit_elsewhere(times: TravelTimes, routes: [Route], vehicle: Size) -> List<Bool> {
-  proved require are_valid(times, routes) and vehicle < routes.size
-  claim are_flags_for(times, routes, vehicle, result)
+fn which_fit_elsewhere(
+  times: TravelTimes,
+  schedules: [Schedule],
+  vehicle: Size,
+  slot: Size,
+) -> List<Bool> {
+  proved require are_valid(times, schedules) and vehicle < schedules.size
+  proved require slot < schedules[vehicle].slots.size
+  claim are_flags_for(times, schedules, vehicle, slot, result)
 
-  routes[vehicle].stops.map(
-    stop => cheapest_choice(times, routes, stop, :other_than(vehicle)) is not none
+  schedules[vehicle].slots[slot].stops.map(
+    stop => cheapest_choice(times, schedules, stop, :other_than(vehicle)) is not none
   )
 }
 
 // The stop that leaves goes where it adds the least travel.
-fn apply(times: TravelTimes, edit routes: List<Route>, vehicle: Size, found: Exchange, stop: Stop) {
-  proved require are_valid(times, routes) and vehicle < routes.size and times.knows(stop.place)
-  proved require found.fits(times, routes[vehicle], stop)
-  proved require fits_elsewhere(times, routes, vehicle, routes[vehicle].stops[found.leaving])
-  claim can_replace_all(times, routes, old routes)
+fn apply(
+  times: TravelTimes,
+  edit schedules: List<Schedule>,
+  vehicle: Size,
+  slot: Size,
+  found: Exchange,
+  stop: Stop,
+) {
+  proved require are_valid(times, schedules)
+    and vehicle < schedules.size
+    and times.knows(stop.place)
+  proved require slot < schedules[vehicle].slots.size and slot % 2 == 1
+  proved require found.fits(times, schedules[vehicle].slots[slot], stop)
+  proved require fits_elsewhere(
+    times,
+    schedules,
+    vehicle,
+    schedules[vehicle].slots[slot].stops[found.leaving],
+  )
+  claim can_replace_all(times, schedules, old schedules)
   claim every other: Stop {
-    count_in(routes, other) == count_in(old routes, other) + Int(other == stop)
+    count_in(schedules, other) == count_in(old schedules, other) + Int(other == stop)
   }
 
-  stops = routes[vehicle].stops
+  stops = schedules[vehicle].slots[slot].stops
   moved = stops[found.leaving]
   choice =
-    cheapest_choice(times, routes, moved, :other_than(vehicle)) else panic("it fits elsewhere")
+    cheapest_choice(times, schedules, moved, :other_than(vehicle)) else panic("it fits elsewhere")
   rest = stops[..found.leaving] + stops[found.leaving + 1..]
-  routes[choice.vehicle].insert(times, choice.gap.at, moved)
-  routes[vehicle].set_stops(times, rest[..found.at] + [stop] + rest[found.at..])
+  schedules[choice.vehicle].insert(times, choice.slot, choice.gap.at, moved)
+  schedules[vehicle].set_slot(times, slot, rest[..found.at] + [stop] + rest[found.at..])
 }
 
-pub spec fn cannot_make_room(times: TravelTimes, routes: [Route], stop: Stop) -> Bool {
-  every vehicle in 0..routes.size { cannot_make_room_in(times, routes, vehicle, stop) }
+pub spec fn cannot_make_room(times: TravelTimes, schedules: [Schedule], stop: Stop) -> Bool {
+  every vehicle, schedule in schedules {
+    every trip in 0..schedule.trips.size {
+      cannot_make_room_in(times, schedules, vehicle, 2 * trip + 1, stop)
+    }
+  }
 }
 
 pub spec fn cannot_make_room_in(
   times: TravelTimes,
-  routes: [Route],
+  schedules: [Schedule],
   vehicle: Int,
+  slot: Int,
   stop: Stop,
 ) -> Bool {
-  route = routes.get(vehicle) else return true
+  schedule = schedules.get(vehicle) else return true
+  route = schedule.slots.get(slot) else return true
   every at, moved in route.stops {
-    if fits_elsewhere(times, routes, vehicle, moved) {
+    if fits_elsewhere(times, schedules, vehicle, moved) {
       cannot_add(times, route.vehicle, route.ready, removed(route.stops, at), stop)
     }
   }
 }
 
-pub spec fn fits_elsewhere(times: TravelTimes, routes: [Route], vehicle: Int, stop: Stop) -> Bool {
-  any other, route in routes { other != vehicle and not has_no_gap(times, route, stop) }
+pub spec fn fits_elsewhere(
+  times: TravelTimes,
+  schedules: [Schedule],
+  vehicle: Int,
+  stop: Stop,
+) -> Bool {
+  any other, schedule in schedules {
+    other != vehicle and not has_no_position(times, schedule, stop)
+  }
 }
 
-spec fn are_flags_for(times: TravelTimes, routes: [Route], vehicle: Int, flags: [Bool]) -> Bool {
-  route = routes.get(vehicle) else return false
-  flags.size == route.stops.size
-    and every at, stop in route.stops { flags[at] == fits_elsewhere(times, routes, vehicle, stop) }
+spec fn are_flags_for(
+  times: TravelTimes,
+  schedules: [Schedule],
+  vehicle: Int,
+  slot: Int,
+  flags: [Bool],
+) -> Bool {
+  schedule = schedules.get(vehicle) else return false
+  route = schedule.slots.get(slot) else return false
+  flags.size == route.stops.size and every at, stop in route.stops {
+    flags[at] == fits_elsewhere(times, schedules, vehicle, stop)
+  }
 }
 
-// The routes are valid and have lost no stop. Either fewer stops are waiting, or nothing changed.
+// The schedules are valid and have lost no stop. Either fewer stops are waiting, or nothing
+// changed.
 pub spec fn has_only_gained(
   times: TravelTimes,
-  routes: [Route],
+  schedules: [Schedule],
   waiting: [Stop],
-  earlier: [Route],
+  earlier: [Schedule],
   waited: [Stop],
 ) -> Bool {
-  can_replace_all(times, routes, earlier)
+  can_replace_all(times, schedules, earlier)
     and times.knows_all(waiting)
-    and keeps_stops(routes, waiting, earlier, waited)
-    and (waiting.size < waited.size or (waiting == waited and routes == earlier))
+    and keeps_stops(schedules, waiting, earlier, waited)
+    and (waiting.size < waited.size or (waiting == waited and schedules == earlier))
 }

@@ -1,4 +1,4 @@
-// One vehicle's stops while they're being planned, with a summary of each head and tail.
+// One trip's stops while they're being planned, with a summary of each head and tail.
 import ./problem { Stop, Time, TravelTimes, Vehicle, max_amount }
 import ./rules { can_serve, inserted, is_travel_if_served, round_trip_travel }
 import ./summary { Head, Tail, joined_travel }
@@ -54,20 +54,6 @@ pub fn Route.new(
   Route { vehicle, ready, stops, begun_legs, travel, heads, tails }
 }
 
-pub fn Route.idle(times: TravelTimes, vehicle: Vehicle) -> Route {
-  claim result.is_valid(times) and result.stops.is_empty() and result.begun_legs == 0
-  claim result.vehicle == vehicle and result.ready == vehicle.shift.opens
-
-  Route(times, vehicle, vehicle.shift.opens, [])
-}
-
-pub fn all_idle(times: TravelTimes, fleet: [Vehicle]) -> List<Route> {
-  claim are_for(times, result, fleet) and every route in result { route.stops.is_empty() }
-  claim every stop: Stop { count_in(result, stop) == 0 }
-
-  fleet.map(vehicle => Route.idle(times, vehicle))
-}
-
 pub fn Route.set_stops(edit self, times: TravelTimes, take stops: List<Stop>) {
   proved require times.knows_all(stops) and can_serve(times, @vehicle, @ready, stops)
   claim @stops == old stops and @can_replace(times, old self)
@@ -119,6 +105,9 @@ pub inline fn Route.travel_with_tail(
   joined_travel(times, @vehicle, @heads[cut], other.tails[other_cut])
 }
 
+// Whether it has a leg that can still take a stop.
+pub fn Route.is_open(self) -> Bool { @begun_legs <= @stops.size }
+
 pub fn Route.has_room_for(self, stop: Stop) -> Bool {
   @tails[0].load <= @vehicle.capacity - stop.load
 }
@@ -147,47 +136,4 @@ pub spec fn Route.can_replace(self, times: TravelTimes, earlier: Route) -> Bool 
     and @vehicle == earlier.vehicle
     and @ready == earlier.ready
     and @begun_legs == earlier.begun_legs
-}
-
-// It has every stop that it had, and each leg that was begun leads where it did.
-pub spec fn Route.extends(self, earlier: Route) -> Bool {
-  (every stop: Stop { @stops.count_of(stop) >= earlier.stops.count_of(stop) })
-    and every leg in 0..earlier.begun_legs { @stops.get(leg) == earlier.stops.get(leg) }
-}
-
-pub spec fn are_valid(times: TravelTimes, routes: [Route]) -> Bool {
-  every route in routes { route.is_valid(times) }
-}
-
-// There's a valid route for each vehicle, from the start of its shift.
-pub spec fn are_for(times: TravelTimes, routes: [Route], fleet: [Vehicle]) -> Bool {
-  routes.size == fleet.size and every at, route in routes {
-    route.is_valid(times)
-      and route.vehicle == fleet[at]
-      and route.ready == fleet[at].shift.opens
-      and route.begun_legs == 0
-  }
-}
-
-pub spec fn can_replace_all(times: TravelTimes, routes: [Route], earlier: [Route]) -> Bool {
-  routes.size == earlier.size
-    and every at, route in routes { route.can_replace(times, earlier[at]) }
-}
-
-pub spec fn count_in(routes: [Route], stop: Stop) -> Int {
-  routes.sum(route => route.stops.count_of(stop))
-}
-
-// Between them, `routes` and `waiting` have the same stops as before, and none has left the routes.
-pub spec fn keeps_stops(
-  routes: [Route],
-  waiting: [Stop],
-  earlier: [Route],
-  waited: [Stop],
-) -> Bool {
-  every stop: Stop {
-    count_in(routes, stop) + waiting.count_of(stop)
-        == count_in(earlier, stop) + waited.count_of(stop)
-      and count_in(routes, stop) >= count_in(earlier, stop)
-  }
 }

@@ -16,7 +16,7 @@ test "a tail is judged by the shift of the vehicle that would take it" {
   times = road(4)
   long =
     Route(times, Vehicle { capacity: 0 }, 0, [Stop { id: 1, place: 3 }, Stop { id: 2, place: 2 }])
-  short = Route.idle(times, Vehicle { capacity: 0, shift: Window { closes: 4 } })
+  short = Route(times, Vehicle { capacity: 0, shift: Window { closes: 4 } }, 0, [])
   expect short.travel_with_tail(times, 0, long, 0) is none
   expect short.travel_with_tail(times, 0, long, 1) == 4
 }

@@ -138,7 +138,18 @@ pub spec fn with_slot(trips: [[Stop]], slot: Int, stops: [Stop]) -> [[Stop]] {
   trips[..slot / 2] + (if stops.size == 0 { [] } else { [stops] }) + trips[(slot + 1) / 2..]
 }
 
+pub spec fn with_stop(trips: [[Stop]], slot: Int, at: Int, stop: Stop) -> [[Stop]] {
+  require 0 <= slot <= 2 * trips.size, 0 <= at <= stops_in(trips, slot).size
+
+  with_slot(trips, slot, inserted(stops_in(trips, slot), at, stop))
+}
+
 // The stops that aren't among `others`, in the order that they had.
 pub spec fn apart_from(stops: [Stop], others: [Stop]) -> [Stop] {
   stops.filter(stop => not others.has(stop))
+}
+
+// The same for each trip, leaving out those that then have no stops.
+pub spec fn trips_apart_from(trips: [[Stop]], others: [Stop]) -> [[Stop]] {
+  trips.map(stops => apart_from(stops, others)).filter(stops => stops.size > 0)
 }

@@ -1,11 +1,12 @@
-// Builds the first routes by Clarke and Wright's savings method. Each stop starts as a trip of its
+// Builds the first trips by Clarke and Wright's savings method. Each stop starts as a trip of its
 // own, and trips are joined end to start, wherever that saves the most travel.
 part proofs/savings
 
 import ./problem { Stop, TravelTimes, Vehicle, depot, max_amount }
 import ./reach
-import ./route { Route, are_valid, can_replace_all, count_in }
+import ./route { Route }
 import ./rules { can_serve, round_trip_travel }
+import ./schedule { Schedule, are_valid, can_replace_all, count_in }
 import ./summary { Head, Tail, is_short, joined_travel }
 
 // The travel that's saved by going straight from one stop to another, and not by the depot. Here
@@ -23,24 +24,25 @@ type Rank = (Int, Int, Int)
 // them.
 pub type ForcedWaits = allowed | avoided
 
-// Gives trips to the idle routes, and returns the stops that are left over.
+// Gives trips to the free slots, and returns the stops that are left over. Here a free slot counts
+// as an idle vehicle, whose shift is the time that its real vehicle's other trips leave.
 //
 // Several trips may be built with the same large vehicle in mind. Those that don't get one are
 // taken apart, and the next round builds trips for the vehicles that remain.
-pub fn fill_routes(
+pub fn fill_slots(
   times: TravelTimes,
-  edit routes: List<Route>,
+  edit schedules: List<Schedule>,
   stops: [Stop],
   waits: ForcedWaits,
 ) -> List<Stop> {
-  proved require are_valid(times, routes)
+  proved require are_valid(times, schedules)
     and times.knows_all(stops)
     and stops.size <= u32.max_value()
   claim times.knows_all(result)
-  claim can_replace_all(times, routes, old routes)
+  claim can_replace_all(times, schedules, old schedules)
   claim every stop: Stop {
-    count_in(routes, stop) + result.count_of(stop)
-      == count_in(old routes, stop) + stops.count_of(stop)
+    count_in(schedules, stop) + result.count_of(stop)
+      == count_in(old schedules, stop) + stops.count_of(stop)
   }
 
   destinations = reach.destinations(times, stops)
@@ -48,11 +50,11 @@ pub fn fill_routes(
   var unplaced = List.filled_by(stops.size, member => Size(member))
   loop {
     invariant every stop: Stop {
-      count_in(routes, stop) + count_among(stops, unplaced, stop)
-        == count_in(old routes, stop) + stops.count_of(stop)
+      count_in(schedules, stop) + count_among(stops, unplaced, stop)
+        == count_in(old schedules, stop) + stops.count_of(stop)
     }
 
-    kinds = idle_kinds(routes)
+    kinds = free_kinds(schedules)
 
     // Otherwise every round would try each pair of unservable stops on every kind of vehicle.
     in_reach =
@@ -61,7 +63,7 @@ pub fn fill_routes(
 
     var trips = joined_trips(times, stops, unplaced, savings, kinds)
     sort_by_need(times, stops, kinds, edit trips)
-    left = assign(times, stops, trips, edit routes)
+    left = assign(times, stops, trips, edit schedules)
     if left.size >= unplaced.size { return stops_of(stops, left) }
     unplaced = left
   }
@@ -109,15 +111,19 @@ fn keep_savings_among(stops: [Stop], members: [Size], edit savings: List<Saving>
   savings.retain(saving => is_member[saving.from] and is_member[saving.to])
 }
 
-// One of each kind of vehicle that has no stops yet.
-fn idle_kinds(routes: [Route]) -> List<Vehicle> {
+// One of each kind of vehicle that a free slot stands for.
+fn free_kinds(schedules: [Schedule]) -> List<Vehicle> {
   var kinds = Set<Vehicle>()
-  for route in routes {
-    if route.stops.is_empty() { kinds.add(route.vehicle) }
+  for schedule in schedules {
+    for route in schedule.slots {
+      if is_free(route) { kinds.add(route.vehicle) }
+    }
   }
 
   kinds.keys()
 }
+
+fn is_free(route: Route) -> Bool { route.stops.is_empty() and route.is_open() }
 
 fn joined_trips(
   times: TravelTimes,
@@ -291,23 +297,23 @@ fn assign(
   times: TravelTimes,
   stops: [Stop],
   trips: [Trip],
-  edit routes: List<Route>,
+  edit schedules: List<Schedule>,
 ) -> List<Size> {
   proved require every trip in trips { trip.is_valid(times, stops) }
   claim are_members(stops, result)
-  proved require are_valid(times, routes)
-  claim can_replace_all(times, routes, old routes)
+  proved require are_valid(times, schedules)
+  claim can_replace_all(times, schedules, old schedules)
   claim every stop: Stop {
-    count_in(routes, stop) + count_among(stops, result, stop)
-      == count_in(old routes, stop) + count_in_trips(stops, trips, stop)
+    count_in(schedules, stop) + count_among(stops, result, stop)
+      == count_in(old schedules, stop) + count_in_trips(stops, trips, stop)
   }
 
   var left = List<Size>()
   for trip in trips {
     trip_stops = stops_of(stops, trip.members)
     prove trip_stops == trip.tail.stops
-    match smallest_idle_vehicle(times, routes, trip_stops) {
-      some(vehicle) => routes[vehicle].set_stops(times, trip_stops)
+    match smallest_free_slot(times, schedules, trip_stops) {
+      some((vehicle, slot)) => schedules[vehicle].set_slot(times, slot, trip_stops)
       none => left.extend(trip.members)
     }
   }
@@ -315,31 +321,37 @@ fn assign(
   left
 }
 
-// Of those that can make the trip, picks the least capacity, and then the shortest shift.
-fn smallest_idle_vehicle(times: TravelTimes, routes: [Route], stops: [Stop]) -> Size? {
-  proved require are_valid(times, routes) and is_short(times, stops, 2 * max_amount)
-  claim if result is some(at) { at < routes.size and can_take(times, routes[at], stops) }
-  claim every route in routes {
-    if can_take(times, route, stops) {
-      result is some(at) and is_no_larger(routes[at].vehicle, route.vehicle)
+// Of those that can take the trip, picks the least capacity, and then the least time. Returns its
+// vehicle and its number.
+fn smallest_free_slot(times: TravelTimes, schedules: [Schedule], stops: [Stop]) -> (Size, Size)? {
+  proved require are_valid(times, schedules) and is_short(times, stops, 2 * max_amount)
+  claim if result is some((vehicle, slot)) {
+    vehicle < schedules.size
+      and slot < schedules[vehicle].slots.size
+      and can_take(times, schedules[vehicle].slots[slot], stops)
+  }
+
+  claim every schedule in schedules {
+    every route in schedule.slots {
+      if can_take(times, route, stops) {
+        result is some((vehicle, slot))
+          and is_no_larger(schedules[vehicle].slots[slot].vehicle, route.vehicle)
+      }
     }
   }
 
   whole = Tail.of(times, stops)
-  var able = List<Size>()
-  for at, route in routes {
-    invariant every each in able { each < routes.size and can_take(times, routes[each], stops) }
-    invariant every each in 0..at {
-      if can_take(times, routes[each], stops) { able.has(each) }
-    }
-
-    if not route.stops.is_empty() { continue }
-    if joined_travel(times, route.vehicle, Head.empty(route.ready), whole) is not none {
-      able.push(at)
+  var able = List<(Size, Size)>()
+  for vehicle, schedule in schedules {
+    for slot, route in schedule.slots {
+      if not is_free(route) { continue }
+      if joined_travel(times, route.vehicle, Head.empty(route.ready), whole) is not none {
+        able.push((vehicle, slot))
+      }
     }
   }
 
-  able.min_by(at => size_of(routes[at].vehicle))
+  able.min_by(((vehicle, slot)) => size_of(schedules[vehicle].slots[slot].vehicle))
 }
 
 fn size_of(vehicle: Vehicle) -> (Int, Int) {
@@ -467,7 +479,7 @@ spec fn may_go_before(times: TravelTimes, kinds: [Vehicle], a: [Stop], b: [Stop]
 }
 
 spec fn can_take(times: TravelTimes, route: Route, stops: [Stop]) -> Bool {
-  route.stops.is_empty() and can_serve(times, route.vehicle, route.ready, stops)
+  is_free(route) and can_serve(times, route.vehicle, route.ready, stops)
 }
 
 spec fn is_no_larger(a: Vehicle, b: Vehicle) -> Bool {

@@ -1,11 +1,11 @@
 import ./model { Dice, Sample, ids, road, stop_at }
 import ./problem { Window }
 
-// Returns the ids in each route, and those that are left over.
+// Returns the ids for each vehicle, and those that are left over.
 fn build(times: TravelTimes, stops: [Stop], capacities: [Int]) -> (List<List<Int>>, List<Int>) {
-  var routes = route.all_idle(times, capacities.map(capacity => Vehicle { capacity }))
-  left = fill_routes(times, edit routes, stops, :allowed)
-  (routes.map(filled => ids(filled.stops)), ids(left))
+  var schedules = schedule.all_idle(times, capacities.map(capacity => Vehicle { capacity }))
+  left = fill_slots(times, edit schedules, stops, :allowed)
+  (schedules.map(filled => ids(filled.trips.flatten())), ids(left))
 }
 
 test "the greatest saving is taken first, in its own direction" {
@@ -49,9 +49,9 @@ test "of two vehicles that can make a trip, the smaller gets it, and then the sh
   small = Vehicle { capacity: 2, shift: Window { opens: 1, closes: 30 } }
   brief = Vehicle { capacity: 2, shift: Window { opens: 40, closes: 50 } }
   large = Vehicle { capacity: 3, shift: Window { closes: 4 } }
-  var routes = route.all_idle(times, [large, small, brief])
-  expect fill_routes(times, edit routes, [stop_at(2)], :allowed).is_empty()
-  expect routes.map(filled => ids(filled.stops)) == [[], [], [2]]
+  var schedules = schedule.all_idle(times, [large, small, brief])
+  expect fill_slots(times, edit schedules, [stop_at(2)], :allowed).is_empty()
+  expect schedules.map(filled => ids(filled.trips.flatten())) == [[], [], [2]]
 }
 
 // What follows is a slow model of the savings method, as NOTES.md words it. It drives each trip in
@@ -144,8 +144,8 @@ test "random problems get the same trips and vehicles as in a slow model" {
     }
 
     times = sample.times()
-    var routes = route.all_idle(times, sample.fleet)
-    left = fill_routes(times, edit routes, sample.stops, waits)
-    expect (routes.map(filled => filled.stops), left) == sample.model_fill(waits)
+    var schedules = schedule.all_idle(times, sample.fleet)
+    left = fill_slots(times, edit schedules, sample.stops, waits)
+    expect (schedules.map(filled => filled.trips.flatten()), left) == sample.model_fill(waits)
   }
 }

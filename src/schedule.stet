@@ -5,8 +5,8 @@
 import ./problem { Ready, Stop, Time, TravelTimes, Vehicle, Window, depot, max_amount, turnaround }
 import ./route { Route }
 import ./rules {
-  back_at, can_make_trips, can_serve, count_in_trips, ready_after, reload_time, round_trip_travel,
-  stops_in, travel_of_trips, with_slot,
+  back_at, can_make_trips, can_serve, count_in_trips, inserted, ready_after, reload_time,
+  round_trip_travel, stops_in, travel_of_trips, with_slot, with_stop,
 }
 import ./summary { Head, Tail }
 
@@ -58,6 +58,21 @@ pub fn Schedule.set_slot(edit self, times: TravelTimes, slot: Size, take stops: 
   claim @trips == with_slot(old @trips, slot, old stops) and @can_replace(times, old self)
 
   self = Schedule(times, @vehicle, @ready, replaced(@trips, slot, stops), @begun_legs)
+}
+
+pub fn Schedule.insert(edit self, times: TravelTimes, slot: Size, at: Size, stop: Stop) {
+  proved require @is_valid(times) and slot < @slots.size and times.knows(stop.place)
+  proved require @slots[slot].begun_legs <= at <= @slots[slot].stops.size
+  proved require can_serve(
+    times,
+    @slots[slot].vehicle,
+    @slots[slot].ready,
+    inserted(@slots[slot].stops, at, stop),
+  )
+  claim @trips == with_stop(old @trips, slot, at, stop) and @can_replace(times, old self)
+
+  stops = @slots[slot].stops
+  @set_slot(times, slot, stops[..at] + [stop] + stops[at..])
 }
 
 pub fn replaced(
@@ -161,6 +176,16 @@ pub spec fn Schedule.can_replace(self, times: TravelTimes, earlier: Schedule) ->
     and @begun_legs == earlier.begun_legs
 }
 
+// It has every stop that it had, and each leg that was begun leads where it did.
+pub spec fn Schedule.extends(self, earlier: Schedule) -> Bool {
+  (every stop: Stop {
+    count_in_trips(@trips, stop) >= count_in_trips(earlier.trips, stop)
+  })
+    and every leg in 0..earlier.begun_legs {
+      stops_in(@trips, 1).get(leg) == stops_in(earlier.trips, 1).get(leg)
+    }
+}
+
 pub spec fn are_valid(times: TravelTimes, schedules: [Schedule]) -> Bool {
   every schedule in schedules { schedule.is_valid(times) }
 }
@@ -175,6 +200,30 @@ pub spec fn are_for(times: TravelTimes, schedules: [Schedule], fleet: [Vehicle])
   }
 }
 
+pub spec fn can_replace_all(
+  times: TravelTimes,
+  schedules: [Schedule],
+  earlier: [Schedule],
+) -> Bool {
+  schedules.size == earlier.size
+    and every at, schedule in schedules { schedule.can_replace(times, earlier[at]) }
+}
+
 pub spec fn count_in(schedules: [Schedule], stop: Stop) -> Int {
   schedules.sum(schedule => count_in_trips(schedule.trips, stop))
+}
+
+// Between them, `schedules` and `waiting` have the same stops as before, and none has left the
+// schedules.
+pub spec fn keeps_stops(
+  schedules: [Schedule],
+  waiting: [Stop],
+  earlier: [Schedule],
+  waited: [Stop],
+) -> Bool {
+  every stop: Stop {
+    count_in(schedules, stop) + waiting.count_of(stop)
+        == count_in(earlier, stop) + waited.count_of(stop)
+      and count_in(schedules, stop) >= count_in(earlier, stop)
+  }
 }

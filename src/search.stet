@@ -4,15 +4,15 @@ import ./improve { improve, total_travel, travel_of }
 import ./insertion { fits_nowhere }
 import ./problem { Stop, TravelTimes, Vehicle }
 import ./room { cannot_make_room }
-import ./route { Route, are_for, are_valid, can_replace_all, count_in, keeps_stops }
 import ./savings { ForcedWaits }
+import ./schedule { Schedule, are_for, are_valid, can_replace_all, count_in, keeps_stops }
 
-pub data Division { routes: List<Route>, unserved: List<Stop> }
+pub data Division { schedules: List<Schedule>, unserved: List<Stop> }
 
 pub fn divide(times: TravelTimes, stops: [Stop], fleet: [Vehicle]) -> Division {
   proved require times.knows_all(stops) and stops.size <= u32.max_value()
   claim result.keeps_rules(times, stops, fleet) and problem.are_in_id_order(result.unserved)
-  claim every stop in result.unserved { cannot_make_room(times, result.routes, stop) }
+  claim every stop in result.unserved { cannot_make_room(times, result.schedules, stop) }
 
   var division = better_search(times, stops, fleet)
   division.rework(times)
@@ -38,16 +38,16 @@ fn all_windows_overlap(stops: [Stop]) -> Bool {
 }
 
 // Serving a stop comes before saving any amount of travel.
-fn Division.cost(self) -> (Int, i128) { (@unserved.size, total_travel(@routes)) }
+fn Division.cost(self) -> (Int, i128) { (@unserved.size, total_travel(@schedules)) }
 
 fn search(times: TravelTimes, stops: [Stop], fleet: [Vehicle], waits: ForcedWaits) -> Division {
   proved require times.knows_all(stops) and stops.size <= u32.max_value()
   claim result.keeps_rules(times, stops, fleet)
 
-  var routes = route.all_idle(times, fleet)
-  left_over = savings.fill_routes(times, edit routes, stops, waits)
-  unserved = insertion.insert_all(times, edit routes, left_over)
-  var division = Division { routes, unserved }
+  var schedules = schedule.all_idle(times, fleet)
+  left_over = savings.fill_slots(times, edit schedules, stops, waits)
+  unserved = insertion.insert_all(times, edit schedules, left_over)
+  var division = Division { schedules, unserved }
   division.settle(times, List.filled(fleet.size, true))
   division
 }
@@ -55,40 +55,40 @@ fn search(times: TravelTimes, stops: [Stop], fleet: [Vehicle], waits: ForcedWait
 // Makes moves and inserts stops until neither helps. Moves can open a gap for an unserved stop, and
 // a new stop can make more moves worthwhile.
 fn Division.settle(edit self, times: TravelTimes, take is_stale: List<Bool>) {
-  proved require are_valid(times, @routes) and times.knows_all(@unserved)
-  proved require is_stale.size == @routes.size
+  proved require are_valid(times, @schedules) and times.knows_all(@unserved)
+  proved require is_stale.size == @schedules.size
   claim @is_no_worse_than(times, old self) and @has_no_gaps(times)
 
   loop {
     decreases @unserved.size
     invariant @is_no_worse_than(times, old self)
 
-    improve(times, edit @routes, is_stale)
-    sizes_before = @routes.map(each => each.stops.size)
+    improve(times, edit @schedules, is_stale)
+    trips_before = @schedules.map(each => each.trips)
     unserved_before = @unserved.size
-    @unserved = insertion.insert_all(times, edit @routes, @unserved)
+    @unserved = insertion.insert_all(times, edit @schedules, @unserved)
     if @unserved.size >= unserved_before { return }
-    is_stale = List.filled_by(@routes.size, at => @routes[at].stops.size > sizes_before[at])
+    is_stale = List.filled_by(@schedules.size, at => @schedules[at].trips != trips_before[at])
   }
 }
 
-// Makes room and empties routes until neither helps. It starts from a settled division and only
+// Makes room and empties trips until neither helps. It starts from a settled division and only
 // betters it. If these came sooner, they could lead the moves to a worse end than they reach alone.
 fn Division.rework(edit self, times: TravelTimes) {
-  proved require are_valid(times, @routes) and times.knows_all(@unserved) and @has_no_gaps(times)
+  proved require are_valid(times, @schedules) and times.knows_all(@unserved) and @has_no_gaps(times)
   claim @is_no_worse_than(times, old self) and @has_no_gaps(times)
-  claim every stop in @unserved { cannot_make_room(times, @routes, stop) }
+  claim every stop in @unserved { cannot_make_room(times, @schedules, stop) }
 
   loop {
-    decreases (@unserved.size, travel_of(@routes))
+    decreases (@unserved.size, travel_of(@schedules))
     invariant @is_no_worse_than(times, old self) and @has_no_gaps(times)
 
     cost_before = @cost()
-    stops_before = @routes.map(each => each.stops)
-    @unserved = room.make_room(times, edit @routes, @unserved)
-    emptying.empty_routes(times, edit @routes)
+    trips_before = @schedules.map(each => each.trips)
+    @unserved = room.make_room(times, edit @schedules, @unserved)
+    emptying.empty_trips(times, edit @schedules)
     if @cost() >= cost_before { return }
-    @settle(times, List.filled_by(@routes.size, at => @routes[at].stops != stops_before[at]))
+    @settle(times, List.filled_by(@schedules.size, at => @schedules[at].trips != trips_before[at]))
   }
 }
 
@@ -98,20 +98,21 @@ pub spec fn Division.keeps_rules(
   stops: [Stop],
   fleet: [Vehicle],
 ) -> Bool {
-  are_for(times, @routes, fleet) and @has_no_gaps(times) and every stop: Stop {
-    count_in(@routes, stop) + @unserved.count_of(stop) == stops.count_of(stop)
+  are_for(times, @schedules, fleet) and @has_no_gaps(times) and every stop: Stop {
+    count_in(@schedules, stop) + @unserved.count_of(stop) == stops.count_of(stop)
   }
 }
 
 spec fn Division.has_no_gaps(self, times: TravelTimes) -> Bool {
-  every stop in @unserved { fits_nowhere(times, @routes, stop) }
+  every stop in @unserved { fits_nowhere(times, @schedules, stop) }
 }
 
 // It serves every stop that `earlier` did, and either more stops or with no more travel.
 spec fn Division.is_no_worse_than(self, times: TravelTimes, earlier: Division) -> Bool {
-  can_replace_all(times, @routes, earlier.routes)
+  can_replace_all(times, @schedules, earlier.schedules)
     and times.knows_all(@unserved)
-    and keeps_stops(@routes, @unserved, earlier.routes, earlier.unserved)
+    and keeps_stops(@schedules, @unserved, earlier.schedules, earlier.unserved)
     and @unserved.size <= earlier.unserved.size
-    and (@unserved.size < earlier.unserved.size or travel_of(@routes) <= travel_of(earlier.routes))
+    and (@unserved.size < earlier.unserved.size
+      or travel_of(@schedules) <= travel_of(earlier.schedules))
 }

@@ -1,21 +1,13 @@
-import ./model { Dice, Sample }
+import ./model { Dice, Sample, Trips, insertions, positions, with_trip }
 
 // Each list of stops with one of them taken out.
 fn removals(stops: [Stop]) -> List<(Stop, List<Stop>)> {
   List.filled_by(stops.size, at => (stops[at], stops[..at] + stops[at + 1..]))
 }
 
-fn insertions(stops: [Stop], stop: Stop) -> List<List<Stop>> {
-  List.filled_by(stops.size + 1, at => stops[..at] + [stop] + stops[at..])
-}
-
-// Every way to move a stop from a to b, to swap two stops or to swap tails.
-fn trades(a: [Stop], b: [Stop]) -> List<(List<Stop>, List<Stop>)> {
+// Every way to swap two trips' stops or tails.
+fn swaps(a: [Stop], b: [Stop]) -> List<(List<Stop>, List<Stop>)> {
   var found = List<(List<Stop>, List<Stop>)>()
-  for (stop, rest) in removals(a) {
-    for longer in insertions(b, stop) { found.push((rest, longer)) }
-  }
-
   for i in 0..=a.size {
     for j in 0..=b.size {
       found.push((a[..i] + b[j..], b[..j] + a[i..]))
@@ -28,48 +20,74 @@ fn trades(a: [Stop], b: [Stop]) -> List<(List<Stop>, List<Stop>)> {
   found
 }
 
-fn expect_no_move_helps(sample: Sample, routes: [Route]) {
-  for i, a in routes {
-    for (stop, rest) in removals(a.stops) {
-      for reordered in insertions(rest, stop) {
-        travel = sample.drive(a.vehicle, a.ready, reordered) else continue
-        expect travel >= a.travel
+// Every way to move a stop from one vehicle's day to another's, or to swap stops or tails.
+fn trades_between(a: Trips, b: Trips) -> List<(Trips, Trips)> {
+  var found = List<(Trips, Trips)>()
+
+  // An idle vehicle can take a tail too.
+  partners: Trips = if b.is_empty() { [[]] } else { b }
+  for i, stops in a {
+    for (stop, rest) in removals(stops) {
+      for position in positions(b, stop) { found.push((with_trip(a, i, rest), position.trips)) }
+    }
+
+    for j, others in partners {
+      for (a_stops, b_stops) in swaps(stops, others) {
+        found.push((with_trip(a, i, a_stops), with_trip(partners, j, b_stops)))
+      }
+    }
+  }
+
+  found
+}
+
+fn expect_no_move_helps(sample: Sample, days: [Trips]) {
+  for i, a in days {
+    a_before = sample.day_travel(i, a) else panic("it can be driven")
+    for trip, stops in a {
+      for (stop, rest) in removals(stops) {
+        for reordered in insertions(rest, stop) {
+          travel = sample.day_travel(i, with_trip(a, trip, reordered)) else continue
+          expect travel >= a_before
+        }
       }
     }
 
-    for j, b in routes {
+    for j, b in days {
       if i == j { continue }
-      for (a_stops, b_stops) in trades(a.stops, b.stops) {
-        a_travel = sample.drive(a.vehicle, a.ready, a_stops) else continue
-        b_travel = sample.drive(b.vehicle, b.ready, b_stops) else continue
-        expect a_travel + b_travel >= a.travel + b.travel
+      b_before = sample.day_travel(j, b) else panic("it can be driven")
+      for (a_trips, b_trips) in trades_between(a, b) {
+        a_travel = sample.day_travel(i, a_trips) else continue
+        b_travel = sample.day_travel(j, b_trips) else continue
+        expect a_travel + b_travel >= a_before + b_before
       }
     }
   }
 }
 
-test "the search ends only when no move helps, no tour is worth emptying and no room can be made" {
+test "the search ends only when no move helps, no trip is worth emptying and no room can be made" {
   (scale, seeds) = each((1, 2000), (5, 200))
   has_spare_vans = each(false, true)
+  has_reloads = each(false, true)
   for seed in 0..seeds {
     var dice = Dice(u32(seed))
-    sample = if has_spare_vans { dice.distant_town(scale) } else { dice.sample(scale) }
-    Division { routes, unserved } = divide(sample.times(), sample.stops, sample.fleet)
-    expect_no_move_helps(sample, routes)
-    tours = routes.map(route => route.stops)
-    for vehicle in 0..tours.size { expect sample.emptied(tours, vehicle) is none }
-    for stop in unserved { expect not sample.can_make_room(tours, stop) }
+    var sample = if has_spare_vans { dice.distant_town(scale) } else { dice.sample(scale) }
+    if has_reloads { sample = dice.with_reloads(sample) }
+    Division { schedules, unserved } = divide(sample.times(), sample.stops, sample.fleet)
+    days = schedules.map(each => each.trips)
+    expect_no_move_helps(sample, days)
+    for vehicle, trips in days {
+      for trip in 0..trips.size { expect sample.emptied(days, vehicle, trip) is none }
+    }
+
+    for stop in unserved { expect not sample.can_make_room(days, stop) }
   }
 }
 
 // The number of unserved stops, and then the travel. The search's own `cost` is what's being
 // tested.
 fn badness(sample: Sample, division: Division) -> (Int, i128) {
-  travel = division.routes.sum(each => {
-    i128(sample.drive(each.vehicle, each.ready, each.stops) else panic("a route can be driven"))
-  })
-
-  (division.unserved.size, travel)
+  (division.unserved.size, sample.total_travel(division.schedules.map(each => each.trips)))
 }
 
 test "the better of the two searches is kept, and each is sometimes the better" {

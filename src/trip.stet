@@ -10,8 +10,6 @@ pub data Visit { stop: Stop, arrival: Time, start: Time, end: Time }
 // `travel` is the time spent driving, without waiting and service.
 pub data Trip { departure: Time, visits: List<Visit>, back_at: Time, load: Int, travel: Int }
 
-pub fn Trip.is_idle(self) -> Bool { @visits.is_empty() }
-
 pub fn Trip.stops(self) -> List<Stop> {
   claim result == @visited()
 

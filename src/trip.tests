@@ -17,11 +17,11 @@ test "a vehicle leaves just in time for its first stop, and waits at later ones"
 }
 
 test "a vehicle doesn't leave before it's ready" {
-  tour = timed(TravelTimes([[0, 10], [10, 0]]), 30, [Stop { id: 1, place: 1 }])
-  expect tour.departure == 30 and tour.visits[0].start == 40 and not tour.is_idle()
+  trip = timed(TravelTimes([[0, 10], [10, 0]]), 30, [Stop { id: 1, place: 1 }])
+  expect trip.departure == 30 and trip.visits[0].start == 40 and trip.visits.size == 1
 }
 
-test "an idle tour goes nowhere" {
-  tour = timed(TravelTimes([[0]]), 30, [])
-  expect tour.is_idle() and tour.travel == 0 and tour.back_at == tour.departure
+test "a trip with no stops goes nowhere" {
+  trip = timed(TravelTimes([[0]]), 30, [])
+  expect trip.visits.is_empty() and trip.travel == 0 and trip.back_at == trip.departure
 }
