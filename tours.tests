@@ -238,6 +238,123 @@ test "a late request that's refused changes nothing" {
   expect day == before
 }
 
+const reloading_van = Vehicle { capacity: 10, reload: 15 }
+
+fn call(id: Int, place: Place, load: Load, opens: Time = 0, closes: Time = max_amount) -> Stop {
+  Stop { id, place, load, service: 5, window: Window { opens, closes } }
+}
+
+// For each trip, its departure, its stops' ids and starts, and its return.
+fn timetable(tour: Tour) -> Text {
+  tour.trips
+    .map(trip => {
+      visits = trip.visits.map(visit => "{visit.stop.id}@{visit.start}").join(" ")
+      "{trip.departure} {visits} {trip.back_at}"
+    })
+    .join(", ")
+}
+
+const two_vanloads: List<Stop> = [call(1, 10, 6, 0, 20), call(2, 20, 6)]
+
+test "a van reloads and goes out again" {
+  shift = each(Window {}, Window { closes: 85 })
+  tour = plan(road(21), two_vanloads, [Vehicle { ..reloading_van, shift }]).tours[0]
+  expect timetable(tour) == "0 1@10 25, 40 2@60 85"
+  expect tour.trips.map(trip => (trip.load, trip.travel)) == [(6, 20), (6, 40)]
+  expect (tour.departure, tour.back_at, tour.load, tour.travel) == (0, 85, 6, 60)
+}
+
+test "a second trip needs a reload time, and has to be back within the shift" {
+  van = each(Vehicle { ..reloading_van, shift: Window { closes: 84 } }, Vehicle { capacity: 10 })
+  expect plan(road(21), two_vanloads, [van]).unserved.size == 1
+}
+
+test "a second trip leaves just in time for its first stop" {
+  day = plan(road(21), [two_vanloads[0], call(2, 20, 6, 100, 120)], [reloading_van])
+  expect timetable(day.tours[0]) == "0 1@10 25, 80 2@100 125"
+}
+
+test "a van doesn't reload if one trip will do" {
+  tour = plan(road(21), [two_vanloads[0], call(2, 20, 4)], [reloading_van]).tours[0]
+  expect tour.trips.map(trip => (trip.load, trip.travel)) == [(10, 40)]
+}
+
+test "a fleet may have both kinds of vehicle, and a reload time may be 0" {
+  stops = [call(1, 10, 3), call(2, 20, 3), call(3, 30, 10), call(4, 40, 11)]
+  day = plan(road(41), stops, [Vehicle { capacity: 10 }, Vehicle { capacity: 3, reload: 0 }])
+  expect day.visited_ids()[0] == [3] and trips_of(day.tours[1]).map(ids).sorted() == [[1], [2]]
+  expect day.tours[1].back_at == 70 and ids(day.unserved) == [4] and day.total_travel() == 120
+}
+
+test "serving a stop at the depot's place isn't a reload" {
+  stops = [call(1, 10, 6), call(2, 0, 0), call(3, 10, 6)]
+  expect plan(road(11), stops, [Vehicle { capacity: 10 }]).unserved.size == 1
+  expect plan(road(11), stops, [reloading_van]).tours[0].back_at >= 70
+}
+
+test "the longest reload time still allows a second trip, if neither takes any time" {
+  stops = List.filled_by(3, id => Stop { id, place: 0, load: 1 })
+  day = plan(road(1), stops, [Vehicle { capacity: 1, reload: max_amount }])
+  expect day.tours[0].trips.map(trip => trip.departure) == [0, max_amount]
+  expect day.unserved.size == 1
+}
+
+test "a van that's driving home, or is there, takes a late request on a new trip" {
+  (now, expected) =
+    each((15, "0 1@10 2@25 50"), (16, "0 1@10 25, 40 2@60 85"), (50, "0 1@10 25, 50 2@70 95"))
+  var day = plan(road(21), [call(1, 10, 6)], [reloading_van])
+  expect day.insert(call(2, 20, 1), now) == :served_by(0)
+  expect timetable(day.tours[0]) == expected
+}
+
+test "a late request may put off a later trip, within its windows" {
+  (closes, outcome, expected) = each(
+    (max_amount, Outcome.served_by(0), "0 1@10 3@20 40, 55 2@75 100"),
+    (74, Outcome.unserved, "0 1@10 25, 40 2@60 85"),
+  )
+  var day = plan(road(21), [two_vanloads[0], call(2, 20, 6, 0, closes)], [reloading_van])
+  expect day.insert(call(3, 15, 4, 0, 30), now: 12) == outcome
+  expect timetable(day.tours[0]) == expected
+}
+
+test "a late request's new trip goes first if there's time, and otherwise after" {
+  (now, expected) =
+    each((150, "150 2@170 195, 210 1@220 235"), (151, "190 1@200 215, 230 2@250 275"))
+  var day = plan(road(21), [call(1, 10, 6, 200, 220)], [reloading_van])
+  expect day.tours[0].departure == 190
+  expect day.insert(call(2, 20, 6), now) == :served_by(0)
+  expect timetable(day.tours[0]) == expected
+}
+
+test "a tie goes to the earlier vehicle, and then to an existing trip before a new one" {
+  var day = plan(road(11), [call(1, 10, 6, 200, 220)], [reloading_van])
+  _ = day.insert(call(2, 0, 1), now: 0)
+  expect trips_of(day.tours[0]).map(ids) == [[2, 1]]
+
+  day = plan(road(11), [call(1, 10, 6)], [Vehicle { ..reloading_van, capacity: 1 }, reloading_van])
+  expect day.insert(call(2, 0, 1), now: 0) == :served_by(0)
+}
+
+// Six small vans for a town of 200 stops.
+fn town_day(window_of: fn(Int) -> Window) -> Plan {
+  points = [(0, 0)] + List.filled_by(200, at => (37 * (at + 1) % 41 - 20, 53 * (at + 1) % 43 - 21))
+  rows = points.map(a => points.map(b => Time((a.0 - b.0).abs() + (a.1 - b.1).abs())))
+  stops = List.filled_by(200, at => {
+    n = at + 1
+    Stop { id: n, place: n, load: 1 + n % 9, service: 5, window: window_of(n) }
+  })
+
+  fleet = List.filled(6, Vehicle { capacity: 80, shift: Window { closes: 600 }, reload: 20 })
+  day = plan(TravelTimes(rows), stops, fleet)
+  expect_rules(Sample { rows, stops, fleet }, day)
+  day
+}
+
+test "six vans that reload serve the whole town" {
+  day = town_day(_ => Window {})
+  expect day.unserved.is_empty() and day.total_travel() <= 1100
+}
+
 // When each leg that began before `now` did so, and where it led.
 fn past_of(tour: Tour, now: Int) -> List<(Int, Visit?)> {
   var past = List<(Int, Visit?)>()
