@@ -1,5 +1,6 @@
 // Makes moves until none shortens the schedules.
 import ./moves { have_traded }
+import ./own_trips
 import ./problem { Stop, TravelTimes }
 import ./route { Route }
 import ./rules { count_in_trips }
@@ -41,7 +42,7 @@ fn make_pass(times: TravelTimes, edit schedules: List<Schedule>, is_stale: [Bool
   for a in 0..schedules.size {
     invariant are_no_worse(times, schedules, old schedules)
 
-    if is_stale[a] and reorder_trips(times, edit schedules[a]) { has_changed[a] = true }
+    if is_stale[a] and rearrange(times, edit schedules[a]) { has_changed[a] = true }
     for b in a + 1..schedules.size {
       if not (is_stale[a] or is_stale[b]) { continue }
       if schedules.edit_two(
@@ -58,14 +59,12 @@ fn make_pass(times: TravelTimes, edit schedules: List<Schedule>, is_stale: [Bool
   has_changed
 }
 
-// Returns whether it changed any trip.
-fn reorder_trips(times: TravelTimes, edit schedule: Schedule) -> Bool {
+// Tries the moves within each of a vehicle's trips and between them, and returns whether it made
+// any.
+fn rearrange(times: TravelTimes, edit schedule: Schedule) -> Bool {
   proved require schedule.is_valid(times)
-  claim schedule.can_replace(times, old schedule) and schedule.travel <= old schedule.travel
+  claim schedule.is_no_longer_than(times, old schedule)
   claim result == (schedule.travel < old schedule.travel)
-  claim every stop: Stop {
-    count_in_trips(schedule.trips, stop) == count_in_trips((old schedule).trips, stop)
-  }
 
   travel_before = schedule.travel
   for at in 0..schedule.trips.size {
@@ -75,6 +74,7 @@ fn reorder_trips(times: TravelTimes, edit schedule: Schedule) -> Bool {
     }
   }
 
+  own_trips.trade(times, edit schedule)
   schedule.travel < travel_before
 }
 

@@ -176,6 +176,13 @@ pub spec fn Schedule.can_replace(self, times: TravelTimes, earlier: Schedule) ->
     and @begun_legs == earlier.begun_legs
 }
 
+// It has just the stops that it had, and no more travel.
+pub spec fn Schedule.is_no_longer_than(self, times: TravelTimes, earlier: Schedule) -> Bool {
+  @can_replace(times, earlier) and @travel <= earlier.travel and every stop: Stop {
+    count_in_trips(@trips, stop) == count_in_trips(earlier.trips, stop)
+  }
+}
+
 // It has every stop that it had, and each leg that was begun leads where it did.
 pub spec fn Schedule.extends(self, earlier: Schedule) -> Bool {
   (every stop: Stop {

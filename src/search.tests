@@ -41,16 +41,28 @@ fn trades_between(a: Trips, b: Trips) -> List<(Trips, Trips)> {
   found
 }
 
+// Every way to move a stop within one vehicle's day, or to swap stops or tails between its trips.
+fn rearrangements(trips: Trips) -> List<Trips> {
+  var found = List<Trips>()
+  for i, stops in trips {
+    for (stop, rest) in removals(stops) {
+      for position in positions(with_trip(trips, i, rest), stop) { found.push(position.trips) }
+    }
+
+    for j in i + 1..trips.size {
+      for (a, b) in swaps(stops, trips[j]) { found.push(with_trip(with_trip(trips, j, b), i, a)) }
+    }
+  }
+
+  found
+}
+
 fn expect_no_move_helps(sample: Sample, days: [Trips]) {
   for i, a in days {
     a_before = sample.day_travel(i, a) else panic("it can be driven")
-    for trip, stops in a {
-      for (stop, rest) in removals(stops) {
-        for reordered in insertions(rest, stop) {
-          travel = sample.day_travel(i, with_trip(a, trip, reordered)) else continue
-          expect travel >= a_before
-        }
-      }
+    for trips in rearrangements(a) {
+      travel = sample.day_travel(i, trips) else continue
+      expect travel >= a_before
     }
 
     for j, b in days {

@@ -1,0 +1,177 @@
+// Moves between two slots of one vehicle. A change to either shifts the time that the other has, so
+// their own routes can't judge it. Each is first tried as if it had the whole shift, which rules
+// out most moves in constant time, and only then is the whole day driven.
+import ./problem { Stop, TravelTimes }
+import ./route { Route }
+import ./rules { count_in_trips, round_trip_travel, stops_in }
+import ./schedule { Schedule, ready_times, replaced }
+
+// A slot's stops, as the vehicle's only trip.
+data Alone { slot: Size, route: Route }
+
+// Tries each pair of slots. One that's skipped because a trip went is tried in the next pass.
+pub fn trade(times: TravelTimes, edit schedule: Schedule) {
+  proved require schedule.is_valid(times)
+  claim schedule.is_no_longer_than(times, old schedule)
+
+  if schedule.vehicle.reload is none { return }
+  for first in 0..schedule.slots.size {
+    for second in first + 1..schedule.slots.size {
+      if first % 2 == 0 and second % 2 == 0 { continue }
+      while second < schedule.slots.size and make_move(times, edit schedule, first, second) {
+        decreases schedule.travel
+      }
+    }
+  }
+}
+
+// Makes one move that helps, and returns whether it found one.
+fn make_move(times: TravelTimes, edit schedule: Schedule, first: Size, second: Size) -> Bool {
+  proved require schedule.is_valid(times) and first < second < schedule.slots.size
+  claim is_outcome(result, times, schedule, old schedule)
+
+  (a, b) = (alone(times, schedule, first), alone(times, schedule, second))
+  move_stop(times, edit schedule, a, b)
+    or move_stop(times, edit schedule, b, a)
+    or swap_stops(times, edit schedule, a, b)
+    or swap_tails(times, edit schedule, a, b)
+}
+
+fn alone(times: TravelTimes, schedule: Schedule, slot: Size) -> Alone {
+  proved require schedule.is_valid(times) and slot < schedule.slots.size
+  claim result.slot == slot and result.is_of(times, schedule)
+
+  vehicle = schedule.vehicle
+  Alone { slot, route: Route(times, vehicle, vehicle.shift.opens, schedule.slots[slot].stops) }
+}
+
+fn move_stop(times: TravelTimes, edit schedule: Schedule, from: Alone, to: Alone) -> Bool {
+  proved require are_pair(times, schedule, from, to)
+  claim is_outcome(result, times, schedule, old schedule)
+
+  (a, b) = (from.route, to.route)
+  for at, stop in a.stops {
+    a_travel = a.travel_with_tail(times, at, a, at + 1) else continue
+    for gap in 0..b.stops.size + 1 {
+      b_travel = b.travel_with_stop(times, gap, gap, stop) else continue
+      if a_travel + b_travel >= a.travel + b.travel { continue }
+
+      a_stops = a.stops[..at] + a.stops[at + 1..]
+      b_stops = b.stops[..gap] + [stop] + b.stops[gap..]
+      if try_trade(times, edit schedule, from.slot, a_stops, to.slot, b_stops) { return true }
+    }
+  }
+
+  false
+}
+
+fn swap_stops(times: TravelTimes, edit schedule: Schedule, first: Alone, second: Alone) -> Bool {
+  proved require are_pair(times, schedule, first, second)
+  claim is_outcome(result, times, schedule, old schedule)
+
+  (a, b) = (first.route, second.route)
+  for at, stop in a.stops {
+    for b_at, other in b.stops {
+      a_travel = a.travel_with_stop(times, at, at + 1, other) else continue
+      b_travel = b.travel_with_stop(times, b_at, b_at + 1, stop) else continue
+      if a_travel + b_travel >= a.travel + b.travel { continue }
+
+      a_stops = a.stops[..at] + [other] + a.stops[at + 1..]
+      b_stops = b.stops[..b_at] + [stop] + b.stops[b_at + 1..]
+      if try_trade(times, edit schedule, first.slot, a_stops, second.slot, b_stops) { return true }
+    }
+  }
+
+  false
+}
+
+fn swap_tails(times: TravelTimes, edit schedule: Schedule, first: Alone, second: Alone) -> Bool {
+  proved require are_pair(times, schedule, first, second)
+  claim is_outcome(result, times, schedule, old schedule)
+
+  (a, b) = (first.route, second.route)
+  for cut in 0..a.stops.size + 1 {
+    for b_cut in 0..b.stops.size + 1 {
+      a_travel = a.travel_with_tail(times, cut, b, b_cut) else continue
+      b_travel = b.travel_with_tail(times, b_cut, a, cut) else continue
+      if a_travel + b_travel >= a.travel + b.travel { continue }
+
+      a_stops = a.stops[..cut] + b.stops[b_cut..]
+      b_stops = b.stops[..b_cut] + a.stops[cut..]
+      if try_trade(times, edit schedule, first.slot, a_stops, second.slot, b_stops) { return true }
+    }
+  }
+
+  false
+}
+
+// Gives the two slots these stops, if the vehicle can then get through its day.
+fn try_trade(
+  times: TravelTimes,
+  edit schedule: Schedule,
+  a_slot: Size,
+  take a: List<Stop>,
+  b_slot: Size,
+  take b: List<Stop>,
+) -> Bool {
+  proved require schedule.is_valid(times) and times.knows_all(a) and times.knows_all(b)
+  proved require a_slot < schedule.slots.size and b_slot < schedule.slots.size and a_slot != b_slot
+  proved require are_shorter(
+    times,
+    a,
+    b,
+    stops_in(schedule.trips, a_slot),
+    stops_in(schedule.trips, b_slot),
+  )
+  claim is_outcome(result, times, schedule, old schedule)
+
+  // The later slot goes first, so that the earlier one keeps its number.
+  trips = if a_slot < b_slot {
+    replaced(replaced(schedule.trips, b_slot, b), a_slot, a)
+  } else {
+    replaced(replaced(schedule.trips, a_slot, a), b_slot, b)
+  }
+
+  if ready_times(times, schedule.vehicle, schedule.ready, trips) is none { return false }
+  schedule = Schedule(times, schedule.vehicle, schedule.ready, trips, schedule.begun_legs)
+  true
+}
+
+spec fn Alone.is_of(self, times: TravelTimes, schedule: Schedule) -> Bool {
+  @slot < schedule.slots.size
+    and @route.is_valid(times)
+    and @route.stops == stops_in(schedule.trips, @slot)
+}
+
+spec fn are_pair(times: TravelTimes, schedule: Schedule, a: Alone, b: Alone) -> Bool {
+  schedule.is_valid(times)
+    and a.is_of(times, schedule)
+    and b.is_of(times, schedule)
+    and a.slot != b.slot
+}
+
+// Between them, the two trips have the stops that they had, and less travel.
+spec fn are_shorter(
+  times: TravelTimes,
+  a: [Stop],
+  b: [Stop],
+  old_a: [Stop],
+  old_b: [Stop],
+) -> Bool {
+  round_trip_travel(times, a) + round_trip_travel(times, b)
+      < round_trip_travel(times, old_a) + round_trip_travel(times, old_b)
+    and every stop: Stop {
+      a.count_of(stop) + b.count_of(stop) == old_a.count_of(stop) + old_b.count_of(stop)
+    }
+}
+
+// Either a move lowered the travel, or nothing changed.
+spec fn is_outcome(
+  has_moved: Bool,
+  times: TravelTimes,
+  schedule: Schedule,
+  earlier: Schedule,
+) -> Bool {
+  if not has_moved { return schedule == earlier }
+  schedule.is_no_longer_than(times, earlier) and schedule.travel < earlier.travel
+}
