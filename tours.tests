@@ -355,6 +355,11 @@ test "six vans that reload serve the whole town" {
   expect day.unserved.is_empty() and day.total_travel() <= 1100
 }
 
+test "with two-hour windows, they leave few of its stops unserved" {
+  day = town_day(n => Window { opens: 60 * (n % 8), closes: 60 * (n % 8) + 120 })
+  expect day.unserved.size <= 10
+}
+
 // When each leg that began before `now` did so, and where it led.
 fn past_of(tour: Tour, now: Int) -> List<(Int, Visit?)> {
   var past = List<(Int, Visit?)>()

@@ -21,8 +21,9 @@ data Trip { members: List<Size>, tail: Tail }
 type Rank = (Int, Int, Int)
 
 // Whether to join two stops whose windows are so far apart that the vehicle has to wait between
-// them.
-pub type ForcedWaits = allowed | avoided
+// them. `avoided` looks only at the two stops that meet, and `banned` at any two of the joined
+// trip.
+pub type ForcedWaits = allowed | avoided | banned
 
 // Gives trips to the free slots, and returns the stops that are left over. Here a free slot counts
 // as an idle vehicle, whose shift is the time that its real vehicle's other trips leave.
@@ -61,7 +62,7 @@ pub fn fill_slots(
       unplaced.filter(member => kinds.any(kind => destinations[member].is_in_reach_of(kind)))
     keep_savings_among(stops, in_reach, edit savings)
 
-    var trips = joined_trips(times, stops, unplaced, savings, kinds)
+    var trips = joined_trips(times, stops, unplaced, savings, kinds, waits)
     sort_by_need(times, stops, kinds, edit trips)
     left = assign(times, stops, trips, edit schedules)
     if left.size >= unplaced.size { return stops_of(stops, left) }
@@ -93,7 +94,7 @@ fn ranked_savings(times: TravelTimes, stops: [Stop], waits: ForcedWaits) -> List
 
       interval = first.service + leg
       if first.window.opens + interval > second.window.closes { continue }
-      if waits is :avoided and first.window.closes + interval < second.window.opens { continue }
+      if waits is not :allowed and first.window.closes + interval < second.window.opens { continue }
       savings.push(Saving { amount, from: u32(from), to: u32(to) })
     }
   }
@@ -131,6 +132,7 @@ fn joined_trips(
   unplaced: [Size],
   savings: [Saving],
   kinds: [Vehicle],
+  waits: ForcedWaits,
 ) -> List<Trip> {
   proved require times.knows_all(stops)
     and are_members(stops, unplaced)
@@ -165,6 +167,7 @@ fn joined_trips(
     if front == back { continue }
 
     tail = joined_tail(times, stops, trips[front], trips[back])
+    if waits is :banned and tail.forces_wait() { continue }
     if not can_any_make(times, kinds, tail) { continue }
 
     last = trips[back].members[trips[back].members.size - 1]

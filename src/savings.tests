@@ -54,6 +54,16 @@ test "of two vehicles that can make a trip, the smaller gets it, and then the sh
   expect schedules.map(filled => ids(filled.trips.flatten())) == [[], [], [2]]
 }
 
+test "a wait is banned even if no two neighbors force it" {
+  early = Stop { ..stop_at(1), window: Window { closes: 1 } }
+  late = Stop { ..stop_at(3), window: Window { opens: 50 } }
+  (waits, expected) =
+    each((ForcedWaits.avoided, "[[1, 2, 3]]"), (ForcedWaits.banned, "[[1], [2, 3]]"))
+  var schedules = schedule.all_idle(road(4), [Vehicle { capacity: 3, reload: 5 }])
+  expect fill_slots(road(4), edit schedules, [early, stop_at(2), late], waits).is_empty()
+  expect "{schedules[0].trips.map(ids)}" == expected
+}
+
 // What follows is a slow model of the savings method, as NOTES.md words it. It drives each trip in
 // full, and keeps no index of the trips' ends.
 
@@ -74,6 +84,19 @@ fn Sample.forces_wait(self, from: Stop, to: Stop) -> Bool {
   from.window.closes + from.service + @rows[from.place][to.place] < to.window.opens
 }
 
+// Whether some stop's window opens too late to reach it from an earlier one without waiting.
+fn Sample.must_wait(self, trip: [Stop]) -> Bool {
+  for from, first in trip {
+    var latest: Int = first.window.closes
+    for to in from + 1..trip.size {
+      latest += trip[to - 1].service + @rows[trip[to - 1].place][trip[to].place]
+      if latest < trip[to].window.opens { return true }
+    }
+  }
+
+  false
+}
+
 fn Sample.model_trips(
   self,
   unplaced: [Stop],
@@ -90,6 +113,7 @@ fn Sample.model_trips(
     back = trips.find_where(trip => trip.first() == to) else continue
     joined = trips[front] + trips[back]
     if front == back or not idle.any(vehicle => @can_drive(vehicle, joined)) { continue }
+    if waits is :banned and @must_wait(joined) { continue }
     trips[front] = joined
     _ = trips.remove(back)
   }

@@ -28,9 +28,13 @@ fn better_search(times: TravelTimes, stops: [Stop], fleet: [Vehicle]) -> Divisio
   // are hours apart. Avoiding that often ends far better, but not always, so both are tried.
   plain = search(times, stops, fleet, :allowed)
   if all_windows_overlap(stops) { return plain }
-  prompt = search(times, stops, fleet, :avoided)
+
+  // Any wait is time that a vehicle which reloads could have spent on another trip.
+  prompt = search(times, stops, fleet, if can_any_reload(fleet) { :banned } else { :avoided })
   if prompt.cost() < plain.cost() { prompt } else { plain }
 }
+
+fn can_any_reload(fleet: [Vehicle]) -> Bool { fleet.any(vehicle => vehicle.reload is not none) }
 
 fn all_windows_overlap(stops: [Stop]) -> Bool {
   last_to_open = stops.max_by(stop => stop.window.opens) else return true

@@ -103,13 +103,21 @@ fn badness(sample: Sample, division: Division) -> (Int, i128) {
 }
 
 test "the better of the two searches is kept, and each is sometimes the better" {
+  has_reloads = each(false, true)
   var plain_wins = 0, prompt_wins = 0
   for seed in 0..2000 {
     var dice = Dice(u32(seed))
-    sample = dice.sample()
+    var sample = dice.sample()
+    if has_reloads { sample = dice.with_reloads(sample) }
+    waits: ForcedWaits = if sample.fleet.all(vehicle => vehicle.reload is none) {
+      :avoided
+    } else {
+      :banned
+    }
+
     times = sample.times()
     plain = badness(sample, search(times, sample.stops, sample.fleet, :allowed))
-    prompt = badness(sample, search(times, sample.stops, sample.fleet, :avoided))
+    prompt = badness(sample, search(times, sample.stops, sample.fleet, waits))
     kept = badness(sample, better_search(times, sample.stops, sample.fleet))
     expect kept == if prompt < plain { prompt } else { plain }
     plain_wins += Int(plain < prompt)
@@ -126,7 +134,7 @@ test "no plan is worse than what either search's savings and moves come to by th
     sample = if has_spare_vans { dice.distant_town() } else { dice.sample() }
     times = sample.times()
     kept = badness(sample, divide(times, sample.stops, sample.fleet))
-    for waits in ForcedWaits.all {
+    for waits in [ForcedWaits.allowed, ForcedWaits.avoided] {
       expect kept <= badness(sample, search(times, sample.stops, sample.fleet, waits))
     }
   }

@@ -102,6 +102,13 @@ pub inline fn Tail.preceded_by(self, times: TravelTimes, stop: Stop) -> Tail {
   }
 }
 
+// Whether the vehicle has to wait somewhere, however late it arrives.
+pub fn Tail.forces_wait(self) -> Bool {
+  proved require 0 <= @duration <= 5 * max_amount and too_late <= @latest_arrival <= max_amount
+
+  @latest_arrival + @duration < @earliest_return
+}
+
 // Returns the travel of the whole trip, or none if the vehicle can't make it.
 pub inline fn joined_travel(times: TravelTimes, vehicle: Vehicle, head: Head, tail: Tail) -> Int? {
   proved require head.is_within(times, 4 * max_amount) and tail.is_within(times, 5 * max_amount)
