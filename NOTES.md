@@ -37,3 +37,4 @@ None.
 - Emptying and making room belong to planning alone, and never to a late request. They never give a worse plan than savings and the moves reach by themselves: it serves more stops, or as many with no more travel.
 - When trips compete for vehicles, one with a stop that few kinds of vehicle can serve goes first, then the one with the most stops, then the one with the least travel from the depot and back. Each gets the smallest vehicle that can make it: the least capacity, and then the shortest shift. For a vehicle that reloads, each free time before, between or after its trips counts here as a shift of its own.
 - If some windows don't overlap, a second search leaves out the joins that force a wait between the two stops that meet, or anywhere in the trip if any vehicle reloads. The plan that serves more stops is kept, or else the one with less travel. Only that one has trips emptied and room made.
+- If any vehicle reloads, the day is also planned as if none could. If that plan is the better, planning goes on from it with the reload times.

@@ -335,6 +335,21 @@ test "a tie goes to the earlier vehicle, and then to an existing trip before a n
   expect day.insert(call(2, 0, 1), now: 0) == :served_by(0)
 }
 
+test "no day is planned worse than with no reload times" {
+  var better_days = 0
+  for seed in 0..4000 {
+    var dice = Dice(u32(seed))
+    sample = dice.with_reloads(if seed % 3 == 0 { dice.distant_town() } else { dice.sample() })
+    day = plan(sample.times(), sample.stops, sample.fleet)
+    single =
+      plan(sample.times(), sample.stops, sample.fleet.map(van => Vehicle { ..van, reload: none }))
+    expect (day.unserved.size, day.total_travel()) <= (single.unserved.size, single.total_travel())
+    better_days += Int(day.unserved.size < single.unserved.size)
+  }
+
+  expect better_days > 500
+}
+
 // Six small vans for a town of 200 stops.
 fn town_day(window_of: fn(Int) -> Window) -> Plan {
   points = [(0, 0)] + List.filled_by(200, at => (37 * (at + 1) % 41 - 20, 53 * (at + 1) % 43 - 21))

@@ -14,9 +14,41 @@ pub fn divide(times: TravelTimes, stops: [Stop], fleet: [Vehicle]) -> Division {
   claim result.keeps_rules(times, stops, fleet) and problem.are_in_id_order(result.unserved)
   claim every stop in result.unserved { cannot_make_room(times, result.schedules, stop) }
 
+  var division = full_search(times, stops, fleet)
+  if can_any_reload(fleet) {
+    // More freedom can lead the search to a worse end. Then it goes on from the better plan
+    // instead.
+    single_trips = full_search(times, stops, without_reloads(fleet))
+    if single_trips.cost() < division.cost() { division = continued(times, single_trips, fleet) }
+  }
+
+  division.unserved.sort_by(stop => stop.id)
+  division
+}
+
+fn without_reloads(fleet: [Vehicle]) -> List<Vehicle> {
+  fleet.map(vehicle => Vehicle { ..vehicle, reload: none })
+}
+
+// Takes up a division that was made as if no vehicle of the fleet could reload.
+fn continued(times: TravelTimes, single_trips: Division, fleet: [Vehicle]) -> Division {
+  schedules = List.filled_by(fleet.size, at => {
+    Schedule(times, fleet[at], fleet[at].shift.opens, single_trips.schedules[at].trips)
+  })
+
+  var division = Division { schedules, unserved: single_trips.unserved }
+  division.settle(times, List.filled(fleet.size, true))
+  division.rework(times)
+  division
+}
+
+fn full_search(times: TravelTimes, stops: [Stop], fleet: [Vehicle]) -> Division {
+  proved require times.knows_all(stops) and stops.size <= u32.max_value()
+  claim result.keeps_rules(times, stops, fleet)
+  claim every stop in result.unserved { cannot_make_room(times, result.schedules, stop) }
+
   var division = better_search(times, stops, fleet)
   division.rework(times)
-  division.unserved.sort_by(stop => stop.id)
   division
 }
 
