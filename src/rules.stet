@@ -1,5 +1,7 @@
 // What it means for a vehicle to be able to serve some stops in order. Only claims use these
 // definitions, and they share nothing with the shortcuts that the search takes.
+part proofs/trips
+
 import ./problem { Stop, TravelTimes, Vehicle, depot, max_amount }
 
 // Whether a vehicle that's ready to leave the depot at `ready` can make this round trip.

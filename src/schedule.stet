@@ -2,13 +2,15 @@
 //
 // Each slot of its day (see rules.stet) has a Route, whose shift is the time that the other trips
 // leave free. So any change to one slot is judged in constant time, as if it were the only trip.
+part proofs/schedule
+
 import ./problem { Ready, Stop, Time, TravelTimes, Vehicle, Window, depot, max_amount, turnaround }
 import ./route { Route }
 import ./rules {
   back_at, can_make_trips, can_serve, count_in_trips, inserted, ready_after, reload_time,
   round_trip_travel, stops_in, travel_of_trips, with_slot, with_stop,
 }
-import ./summary { Head, Tail }
+import ./summary { Head, Tail, latest_departure }
 
 pub type Schedule {
   pub readonly vehicle: Vehicle,
@@ -27,20 +29,25 @@ pub fn Schedule.new(
   begun_legs: Size = 0,
 ) -> Schedule {
   proved require times.knows_trips(trips) and can_make_trips(times, vehicle, ready, trips)
+  proved require ready >= vehicle.shift.opens
   claim result.vehicle == vehicle and result.ready == ready and result.trips == old trips
   claim result.begun_legs == begun_legs and result.is_valid(times)
 
   readies = ready_times(times, vehicle, ready, trips) else panic("it can make the trips")
-  deadlines = deadlines_for(times, vehicle, trips)
+  deadlines = deadlines_for(times, vehicle, ready, trips)
   slots = List.filled_by(2 * trips.size + 1, slot => {
-    (opens, closes) = (readies[slot / 2], deadlines[(slot + 1) / 2])
-    if opens > closes { return closed_route(times) }
-    free = Vehicle { capacity: vehicle.capacity, shift: Window { opens, closes } }
-    Route(times, free, opens, slot_stops(trips, slot), begun_legs_in(slot, begun_legs))
+    route_for(times, vehicle, readies, deadlines, trips, begun_legs, slot)
   })
 
+  proof rules.travel_fits_the_shift(times, vehicle, ready, trips)
   var travel = 0
-  for at in 0..trips.size { travel += slots[2 * at + 1].travel }
+  for at in 0..trips.size {
+    invariant travel == travel_of_trips(times, trips[..at])
+
+    prove travel_of_trips(times, trips[..at + 1]) <= travel_of_trips(times, trips)
+    travel += slots[2 * at + 1].travel
+  }
+
   Schedule { vehicle, ready, trips, begun_legs, travel, slots }
 }
 
@@ -55,8 +62,20 @@ pub fn all_idle(times: TravelTimes, fleet: [Vehicle]) -> List<Schedule> {
 pub fn Schedule.set_slot(edit self, times: TravelTimes, slot: Size, take stops: List<Stop>) {
   proved require slot <= 2 * @trips.size and times.knows_trips(@trips) and times.knows_all(stops)
   proved require can_make_trips(times, @vehicle, @ready, with_slot(@trips, slot, stops))
+  proved require @ready >= @vehicle.shift.opens
   claim @trips == with_slot(old @trips, slot, old stops) and @can_replace(times, old self)
+  claim @travel
+    == travel_of_trips(times, old @trips)
+      - round_trip_travel(times, stops_in(old @trips, slot))
+      + round_trip_travel(times, old stops)
+  claim every stop: Stop {
+    count_in_trips(@trips, stop)
+      == count_in_trips(old @trips, stop)
+        - stops_in(old @trips, slot).count_of(stop)
+        + (old stops).count_of(stop)
+  }
 
+  proof rules.slot_totals(times, @trips, slot, stops)
   self = Schedule(times, @vehicle, @ready, replaced(@trips, slot, stops), @begun_legs)
 }
 
@@ -70,8 +89,12 @@ pub fn Schedule.insert(edit self, times: TravelTimes, slot: Size, at: Size, stop
     inserted(@slots[slot].stops, at, stop),
   )
   claim @trips == with_stop(old @trips, slot, at, stop) and @can_replace(times, old self)
+  claim every each: Stop {
+    count_in_trips(@trips, each) == count_in_trips(old @trips, each) + Int(each == stop)
+  }
 
   stops = @slots[slot].stops
+  proof slot_can_take(times, self, slot, inserted(stops, at, stop))
   @set_slot(times, slot, stops[..at] + [stop] + stops[at..])
 }
 
@@ -104,6 +127,10 @@ pub fn ready_times(
 
   var readies: List<Ready> = [ready]
   for at, stops in trips {
+    invariant readies.size == at + 1 and can_make_trips(times, vehicle, ready, trips[..at])
+    invariant every n, each in readies { each == ready_after(times, vehicle, ready, trips[..n]) }
+
+    proof rules.one_more_trip(times, vehicle, ready, trips, at)
     if stops.is_empty() { return none }
     back = try return_time(times, vehicle, readies[at], stops)
     readies.push(back + turnaround(vehicle))
@@ -119,8 +146,14 @@ fn return_time(times: TravelTimes, vehicle: Vehicle, ready: Ready, stops: [Stop]
 
   if ready > vehicle.shift.closes { return none }
   var head = Head.empty(ready)
-  for stop in stops {
+  for at, stop in stops {
+    invariant head.is_exact(times, ready) and head.stops == stops[..at]
+    invariant head.is_on_time
+      and head.load <= vehicle.capacity
+      and head.is_within(times, 2 * max_amount)
+
     head = head.followed_by(times, stop)
+    proof summary.serving_splits(times, vehicle, ready, head.stops, stops[at + 1..])
     if not head.is_on_time or head.load > vehicle.capacity { return none }
   }
 
@@ -129,15 +162,63 @@ fn return_time(times: TravelTimes, vehicle: Vehicle, ready: Ready, stops: [Stop]
 }
 
 // Entry n is when the vehicle has to be back, if it's then to make trips[n..].
-fn deadlines_for(times: TravelTimes, vehicle: Vehicle, trips: [List<Stop>]) -> List<Int> {
+fn deadlines_for(
+  times: TravelTimes,
+  vehicle: Vehicle,
+  ready: Ready,
+  trips: [List<Stop>],
+) -> List<Int> {
+  proved require times.knows_trips(trips) and can_make_trips(times, vehicle, ready, trips)
+  claim result.size == trips.size + 1
+  claim every at, each in result { each == deadline_for(times, vehicle, trips[at..]) }
+
   var deadlines = List<Int>.filled(trips.size + 1, vehicle.shift.closes)
   for at, stops in reverse trips {
-    whole = Tail.of(times, stops)
-    arrival = min(whole.latest_arrival, deadlines[at + 1] - whole.duration)
-    deadlines[at] = arrival - times.between(depot, whole.place) - turnaround(vehicle)
+    invariant deadlines.size == trips.size + 1
+    invariant every n in at..deadlines.size {
+      deadlines[n] == deadline_for(times, vehicle, trips[n..])
+    }
+
+    proof trip_has_time(times, vehicle, ready, trips, at)
+    proof summary.served_trip_is_short(
+      times,
+      vehicle,
+      ready_after(times, vehicle, ready, trips[..at]),
+      stops,
+    )
+    prove trips[at..][1..] == trips[at + 1..]
+    deadlines[at] = Tail.of(times, stops).leave_by(times, deadlines[at + 1]) - turnaround(vehicle)
   }
 
   deadlines
+}
+
+fn route_for(
+  times: TravelTimes,
+  vehicle: Vehicle,
+  readies: [Ready],
+  deadlines: [Int],
+  trips: [List<Stop>],
+  begun_legs: Size,
+  slot: Size,
+) -> Route {
+  proved require slot <= 2 * trips.size
+    and readies.size == trips.size + 1
+    and deadlines.size == trips.size + 1
+  proved require times.knows_trips(trips) and can_make_trips(times, vehicle, readies[0], trips)
+  proved require readies[slot / 2] == ready_after(times, vehicle, readies[0], trips[..slot / 2])
+  proved require deadlines[(slot + 1) / 2] == deadline_for(times, vehicle, trips[(slot + 1) / 2..])
+  claim result.is_valid(times) and result.stops == stops_in(trips, slot)
+  claim is_route_for(result, times, vehicle, readies[0], trips, begun_legs, slot)
+
+  proof if slot % 2 == 1 { trip_has_time(times, vehicle, readies[0], trips, slot / 2) }
+  (opens, closes) = (readies[slot / 2], deadlines[(slot + 1) / 2])
+  if opens > closes { return closed_route(times) }
+  free = Vehicle { capacity: vehicle.capacity, shift: Window { opens, closes } }
+  stops: List<Stop> = if slot % 2 == 1 { trips[slot / 2] } else { [] }
+
+  // Once the first trip has left, no new one can go before it.
+  Route(times, free, opens, stops, if slot <= 1 { begun_legs } else { 0 })
 }
 
 // For a slot that has no time for a trip. Its only leg counts as begun, so it takes no stop.
@@ -147,25 +228,16 @@ fn closed_route(times: TravelTimes) -> Route {
   Route(times, Vehicle { capacity: 0 }, 0, [], 1)
 }
 
-fn slot_stops(trips: [List<Stop>], slot: Size) -> List<Stop> {
-  proved require slot <= 2 * trips.size
-  claim result == stops_in(trips, slot)
-
-  if slot % 2 == 1 { trips[slot / 2] } else { [] }
-}
-
-// Once the first trip has left, no new one can go before it.
-pub fn begun_legs_in(slot: Size, begun_legs: Size) -> Size {
-  if slot <= 1 { begun_legs } else { 0 }
-}
-
 pub spec fn Schedule.is_valid(self, times: TravelTimes) -> Bool {
   times.knows_trips(@trips)
+    and @ready >= @vehicle.shift.opens
     and can_make_trips(times, @vehicle, @ready, @trips)
     and @travel == travel_of_trips(times, @trips)
     and @slots.size == 2 * @trips.size + 1
     and every slot, each in @slots {
-      each.is_valid(times) and each.stops == stops_in(@trips, slot)
+      each.is_valid(times)
+        and each.stops == stops_in(@trips, slot)
+        and is_route_for(each, times, @vehicle, @ready, @trips, @begun_legs, slot)
     }
 }
 

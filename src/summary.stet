@@ -102,6 +102,14 @@ pub inline fn Tail.preceded_by(self, times: TravelTimes, stop: Stop) -> Tail {
   }
 }
 
+// The latest that a vehicle can leave the depot for these stops, and be back by the deadline.
+pub fn Tail.leave_by(self, times: TravelTimes, deadline: Time) -> Int {
+  proved require @is_exact(times) and @is_within(times, 2 * max_amount)
+  claim result == latest_departure(times, @stops, deadline) and result >= -3 * max_amount
+
+  min(@latest_arrival, deadline - @duration) - times.between(depot, @place)
+}
+
 // Whether the vehicle has to wait somewhere, however late it arrives.
 pub fn Tail.forces_wait(self) -> Bool {
   proved require 0 <= @duration <= 5 * max_amount and too_late <= @latest_arrival <= max_amount

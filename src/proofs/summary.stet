@@ -59,8 +59,6 @@ pub proof fn serving_splits(
   front: [Stop],
   back: [Stop],
 ) {
-  decreases back.size
-
   spec arrival = done_at(times, ready, front) + times.time(last_place(front), first_place(back))
 
   claim can_serve(times, vehicle, ready, front + back)
@@ -70,9 +68,7 @@ pub proof fn serving_splits(
       and arrival + duration_of(times, back) <= vehicle.shift.closes
       and earliest_return(times, back) <= vehicle.shift.closes)
 
-  if back.first() is some(next) {
-    serving_splits(times, vehicle, ready, front + [next], back[1..])
-  }
+  timing_splits(times, ready, front, back, vehicle.shift.closes)
 }
 
 pub proof fn travel_splits(times: TravelTimes, front: [Stop], back: [Stop]) {
@@ -83,4 +79,47 @@ pub proof fn travel_splits(times: TravelTimes, front: [Stop], back: [Stop]) {
       + homeward_travel(times, back)
 
   if back.first() is some(next) { travel_splits(times, front + [next], back[1..]) }
+}
+
+// The latest that a vehicle can leave for these stops, and meet their windows and the deadline.
+pub spec fn latest_departure(times: TravelTimes, stops: [Stop], deadline: Int) -> Int {
+  claim result <= deadline
+
+  arrival = min(latest_arrival(times, stops), deadline - duration_of(times, stops))
+  arrival - times.time(depot, first_place(stops))
+}
+
+// It's only exact if some departure, here `workable`, does meet them.
+pub proof fn latest_departure_is_exact(
+  times: TravelTimes,
+  workable: Int,
+  ready: Int,
+  stops: [Stop],
+  deadline: Int,
+) {
+  require workable >= 0, ready >= 0, deadline <= max_amount
+  require meets_windows(times, workable, stops), rules.back_at(times, workable, stops) <= deadline
+  claim (ready <= latest_departure(times, stops, deadline))
+    == (meets_windows(times, ready, stops) and rules.back_at(times, ready, stops) <= deadline)
+
+  timing_splits(times, workable, [], stops, deadline)
+  timing_splits(times, ready, [], stops, deadline)
+}
+
+proof fn timing_splits(times: TravelTimes, ready: Int, front: [Stop], back: [Stop], deadline: Int) {
+  decreases back.size
+  require ready >= 0, deadline <= max_amount
+
+  spec arrival = done_at(times, ready, front) + times.time(last_place(front), first_place(back))
+
+  claim (meets_windows(times, ready, front + back)
+      and rules.back_at(times, ready, front + back) <= deadline)
+    == (meets_windows(times, ready, front)
+      and arrival <= latest_arrival(times, back)
+      and arrival + duration_of(times, back) <= deadline
+      and earliest_return(times, back) <= deadline)
+
+  if back.first() is some(next) {
+    timing_splits(times, ready, front + [next], back[1..], deadline)
+  }
 }

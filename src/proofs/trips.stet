@@ -1,0 +1,184 @@
+// What follows from the definitions for a day of several trips.
+part of rules
+
+pub proof fn leaving_earlier_is_no_worse(
+  times: TravelTimes,
+  earlier: Int,
+  later: Int,
+  stops: [Stop],
+) {
+  require earlier <= later
+  claim done_at(times, earlier, stops) <= done_at(times, later, stops)
+  claim if meets_windows(times, later, stops) { meets_windows(times, earlier, stops) }
+
+  if stops.size > 0 {
+    leaving_earlier_is_no_worse(times, earlier, later, stops[..stops.size - 1])
+  }
+}
+
+pub proof fn being_ready_earlier_is_no_worse(
+  times: TravelTimes,
+  vehicle: Vehicle,
+  earlier: Int,
+  later: Int,
+  trips: [[Stop]],
+) {
+  decreases trips.size
+  require earlier <= later
+  claim if can_make_trips(times, vehicle, later, trips) {
+    can_make_trips(times, vehicle, earlier, trips)
+  }
+
+  if trips.first() is some(first) {
+    leaving_earlier_is_no_worse(times, earlier, later, first)
+    being_ready_earlier_is_no_worse(
+      times,
+      vehicle,
+      back_at(times, earlier, first) + reload_time(vehicle),
+      back_at(times, later, first) + reload_time(vehicle),
+      trips[1..],
+    )
+  }
+}
+
+pub proof fn readiness_splits(
+  times: TravelTimes,
+  vehicle: Vehicle,
+  ready: Int,
+  front: [[Stop]],
+  back: [[Stop]],
+) {
+  decreases back.size
+  claim ready_after(times, vehicle, ready, front + back)
+    == ready_after(times, vehicle, ready_after(times, vehicle, ready, front), back)
+
+  if back.size > 0 {
+    readiness_splits(times, vehicle, ready, front, back[..back.size - 1])
+    prove (front + back)[..front.size + back.size - 1] == front + back[..back.size - 1]
+  }
+}
+
+pub proof fn day_splits(
+  times: TravelTimes,
+  vehicle: Vehicle,
+  ready: Int,
+  front: [[Stop]],
+  back: [[Stop]],
+) {
+  decreases front.size
+  claim can_make_trips(times, vehicle, ready, front + back)
+    == (can_make_trips(times, vehicle, ready, front)
+      and can_make_trips(times, vehicle, ready_after(times, vehicle, ready, front), back))
+
+  if front.first() is some(first) {
+    day_splits(
+      times,
+      vehicle,
+      back_at(times, ready, first) + reload_time(vehicle),
+      front[1..],
+      back,
+    )
+    readiness_splits(times, vehicle, ready, [first], front[1..])
+    prove [first] + front[1..] == front
+    prove (front + back)[1..] == front[1..] + back
+  }
+}
+
+// The same, for a day that's cut before trip number `at`.
+pub proof fn day_splits_at(
+  times: TravelTimes,
+  vehicle: Vehicle,
+  ready: Int,
+  trips: [[Stop]],
+  at: Int,
+) {
+  require 0 <= at <= trips.size
+
+  spec then = ready_after(times, vehicle, ready, trips[..at])
+
+  claim can_make_trips(times, vehicle, ready, trips)
+    == (can_make_trips(times, vehicle, ready, trips[..at])
+      and can_make_trips(times, vehicle, then, trips[at..]))
+
+  day_splits(times, vehicle, ready, trips[..at], trips[at..])
+  prove trips[..at] + trips[at..] == trips
+}
+
+pub proof fn one_more_trip(
+  times: TravelTimes,
+  vehicle: Vehicle,
+  ready: Int,
+  trips: [[Stop]],
+  at: Int,
+) {
+  require 0 <= at < trips.size
+
+  spec then = ready_after(times, vehicle, ready, trips[..at])
+
+  claim ready_after(times, vehicle, ready, trips[..at + 1])
+    == back_at(times, then, trips[at]) + reload_time(vehicle)
+  claim can_make_trips(times, vehicle, ready, trips[..at + 1])
+    == (can_make_trips(times, vehicle, ready, trips[..at])
+      and trips[at].size > 0
+      and can_serve(times, vehicle, then, trips[at]))
+  claim if can_make_trips(times, vehicle, ready, trips) {
+    can_make_trips(times, vehicle, ready, trips[..at + 1])
+  }
+
+  day_splits_at(times, vehicle, ready, trips, at + 1)
+  day_splits(times, vehicle, ready, trips[..at], [trips[at]])
+  prove trips[..at] + [trips[at]] == trips[..at + 1]
+  prove trips[..at + 1][..at] == trips[..at]
+}
+
+pub proof fn travel_takes_time(times: TravelTimes, ready: Int, stops: [Stop]) {
+  claim ready + outward_travel(times, stops) <= done_at(times, ready, stops)
+
+  if stops.size > 0 { travel_takes_time(times, ready, stops[..stops.size - 1]) }
+}
+
+pub proof fn travel_fits_the_shift(
+  times: TravelTimes,
+  vehicle: Vehicle,
+  ready: Int,
+  trips: [[Stop]],
+) {
+  decreases trips.size
+  require can_make_trips(times, vehicle, ready, trips)
+  claim 0 <= travel_of_trips(times, trips) <= max(vehicle.shift.closes - ready, 0)
+
+  if trips.first() is some(first) {
+    travel_takes_time(times, ready, first)
+    travel_fits_the_shift(
+      times,
+      vehicle,
+      back_at(times, ready, first) + reload_time(vehicle),
+      trips[1..],
+    )
+  }
+}
+
+// Changing a slot changes the day's totals by just as much.
+pub proof fn slot_totals(times: TravelTimes, trips: [[Stop]], slot: Int, stops: [Stop]) {
+  require 0 <= slot <= 2 * trips.size
+
+  spec after = with_slot(trips, slot, stops)
+  spec before = stops_in(trips, slot)
+
+  claim travel_of_trips(times, after)
+    == travel_of_trips(times, trips)
+      - round_trip_travel(times, before)
+      + round_trip_travel(times, stops)
+  claim every stop: Stop {
+    count_in_trips(after, stop)
+      == count_in_trips(trips, stop) - before.count_of(stop) + stops.count_of(stop)
+  }
+
+  claim if times.knows_trips(trips) and times.knows_all(stops) { times.knows_trips(after) }
+}
+
+pub proof fn earlier_slots_are_kept(trips: [[Stop]], slot: Int, stops: [Stop], earlier: Int) {
+  require 0 <= earlier < slot <= 2 * trips.size
+  claim earlier <= 2 * with_slot(trips, slot, stops).size
+  claim stops_in(with_slot(trips, slot, stops), earlier) == stops_in(trips, earlier)
+}
