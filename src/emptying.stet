@@ -12,7 +12,14 @@ pub fn empty_trips(times: TravelTimes, edit schedules: List<Schedule>) {
   claim travel_of(schedules) < travel_of(old schedules) or schedules == old schedules
 
   for vehicle in 0..schedules.size {
+    invariant are_no_worse(times, schedules, old schedules)
+    invariant travel_of(schedules) < travel_of(old schedules) or schedules == old schedules
+
     for trip in reverse 0..schedules[vehicle].trips.size {
+      invariant are_no_worse(times, schedules, old schedules)
+        and trip <= schedules[vehicle].trips.size
+      invariant travel_of(schedules) < travel_of(old schedules) or schedules == old schedules
+
       empty_trip(times, edit schedules, vehicle, trip)
     }
   }
@@ -22,6 +29,7 @@ pub fn empty_trips(times: TravelTimes, edit schedules: List<Schedule>) {
 fn empty_trip(times: TravelTimes, edit schedules: List<Schedule>, vehicle: Size, trip: Size) {
   proved require are_valid(times, schedules) and vehicle < schedules.size
   proved require trip < schedules[vehicle].trips.size
+  claim schedules.size == old schedules.size and schedules[vehicle].trips.size >= trip
   claim are_no_worse(times, schedules, old schedules)
   claim travel_of(schedules) < travel_of(old schedules) or schedules == old schedules
 
@@ -46,6 +54,7 @@ fn share_out(
 ) -> Bool {
   proved require are_valid(times, schedules) and vehicle < schedules.size and originals.is_empty()
   proved require trip < schedules[vehicle].trips.size
+  claim schedules.size == old schedules.size and schedules[vehicle].trips.size >= trip
   claim can_replace_all(times, schedules, old schedules)
     and can_undo(schedules, originals, old schedules)
   claim if result {
@@ -54,8 +63,10 @@ fn share_out(
 
   stops = schedules[vehicle].trips[trip]
   originals[vehicle] = schedules[vehicle]
+  proof schedule.slot_can_take(times, schedules[vehicle], 2 * trip + 1, [])
   schedules[vehicle].set_slot(times, 2 * trip + 1, [])
   for at, stop in stops {
+    invariant schedules.size == old schedules.size and schedules[vehicle].trips.size >= trip
     invariant can_replace_all(times, schedules, old schedules)
       and can_undo(schedules, originals, old schedules)
     invariant every each: Stop {

@@ -4,7 +4,7 @@ import ./own_trips
 import ./problem { Stop, TravelTimes }
 import ./route { Route }
 import ./rules { count_in_trips }
-import ./schedule { Schedule, are_valid, can_replace_all, count_in }
+import ./schedule { Schedule, are_valid, can_replace_all, count_in, slot_can_take }
 
 // A move depends only on the schedules that it changes, so two schedules need another look only if
 // one of them is stale, which means that it has changed since the last look.
@@ -68,14 +68,25 @@ fn rearrange(times: TravelTimes, edit schedule: Schedule) -> Bool {
 
   travel_before = schedule.travel
   for at in 0..schedule.trips.size {
-    slot = 2 * at + 1
-    if reorder(times, edit schedule.slots[slot]) {
-      schedule.set_slot(times, slot, schedule.slots[slot].stops)
-    }
+    invariant schedule.is_no_longer_than(times, old schedule)
+    invariant schedule.trips.size == (old schedule).trips.size
+
+    reorder_in(times, edit schedule, 2 * at + 1)
   }
 
   own_trips.trade(times, edit schedule)
   schedule.travel < travel_before
+}
+
+fn reorder_in(times: TravelTimes, edit schedule: Schedule, slot: Size) {
+  proved require schedule.is_valid(times) and slot < schedule.slots.size and slot % 2 == 1
+  claim schedule.is_no_longer_than(times, old schedule)
+  claim schedule.trips.size == (old schedule).trips.size
+
+  if reorder(times, edit schedule.slots[slot]) {
+    proof slot_can_take(times, old schedule, slot, schedule.slots[slot].stops)
+    schedule.set_slot(times, slot, schedule.slots[slot].stops)
+  }
 }
 
 // Tries each slot of one vehicle with each of another, and returns whether it made any move.
@@ -87,7 +98,11 @@ fn trade_slots(times: TravelTimes, edit a: Schedule, edit b: Schedule) -> Bool {
 
   travel_before = a.travel + b.travel
   for a_slot in 0..a.slots.size {
+    invariant share_stops(times, a, b, old a, old b) and a.travel + b.travel <= travel_before
+
     for b_slot in 0..b.slots.size {
+      invariant share_stops(times, a, b, old a, old b) and a.travel + b.travel <= travel_before
+
       // Trips come and go as stops move. A pair that's skipped for that is tried in the next pass.
       if a_slot >= a.slots.size or b_slot >= b.slots.size or not a.slots[a_slot].is_open() { break }
       if b.slots[b_slot].is_open() { trade_in(times, edit a, a_slot, edit b, b_slot) }
@@ -104,6 +119,8 @@ fn trade_in(times: TravelTimes, edit a: Schedule, a_slot: Size, edit b: Schedule
     and a.travel + b.travel <= old a.travel + old b.travel
 
   if trade(times, edit a.slots[a_slot], edit b.slots[b_slot]) {
+    proof slot_can_take(times, old a, a_slot, a.slots[a_slot].stops)
+    proof slot_can_take(times, old b, b_slot, b.slots[b_slot].stops)
     a.set_slot(times, a_slot, a.slots[a_slot].stops)
     b.set_slot(times, b_slot, b.slots[b_slot].stops)
   }
@@ -113,7 +130,8 @@ fn trade_in(times: TravelTimes, edit a: Schedule, a_slot: Size, edit b: Schedule
 fn reorder(times: TravelTimes, edit route: Route) -> Bool {
   proved require route.is_valid(times)
   claim route.can_replace(times, old route) and route.travel <= old route.travel
-  claim result == (route.travel < old route.travel)
+  claim result == (route.travel < old route.travel) and (result or route == old route)
+  claim route.stops.size == (old route).stops.size
   claim every stop: Stop {
     route.stops.count_of(stop) == (old route).stops.count_of(stop)
   }
@@ -134,10 +152,12 @@ fn trade(times: TravelTimes, edit a: Route, edit b: Route) -> Bool {
   claim have_traded(times, a, b, old a, old b)
     and a.travel + b.travel <= old a.travel + old b.travel
   claim result == (a.travel + b.travel < old a.travel + old b.travel)
+  claim result or (a == old a and b == old b)
 
   travel_before = a.travel + b.travel
   for at in 0..a.stops.size + b.stops.size + 1 {
     invariant have_traded(times, a, b, old a, old b) and a.travel + b.travel <= travel_before
+    invariant a.travel + b.travel < travel_before or (a == old a and b == old b)
 
     // The routes' sizes change as stops move between them.
     if at > max(a.stops.size, b.stops.size) { break }

@@ -1,4 +1,6 @@
 // Puts stops into the vehicles' schedules where they add the least travel.
+part proofs/insertion
+
 import ./problem { Stop, TravelTimes, max_amount }
 import ./route { Route }
 import ./rules {
@@ -64,7 +66,27 @@ pub fn cheapest_choice(
 
   var best: Choice? = none
   for vehicle, schedule in schedules {
+    invariant if best is some(choice) { choice.fits(times, schedules, stop, takers) }
+    invariant every done in 0..vehicle {
+      every route in schedules[done].slots {
+        if takers.include(done, route) { has_none_cheaper(times, route, stop, best) }
+      }
+    }
+
     for slot, route in schedule.slots {
+      invariant if best is some(choice) { choice.fits(times, schedules, stop, takers) }
+      invariant every done in 0..vehicle {
+        every each in schedules[done].slots {
+          if takers.include(done, each) { has_none_cheaper(times, each, stop, best) }
+        }
+      }
+
+      invariant every done in 0..slot {
+        if takers.include(vehicle, schedule.slots[done]) {
+          has_none_cheaper(times, schedule.slots[done], stop, best)
+        }
+      }
+
       if not (route.is_open() and takers.include(vehicle, route)) { continue }
       gap = cheapest_gap(times, route, stop) else continue
       choice = Choice { vehicle, slot, gap }
@@ -107,7 +129,20 @@ pub fn insert_one(times: TravelTimes, edit schedules: List<Schedule>, stop: Stop
   }
 
   Choice { vehicle, slot, gap } = try cheapest_choice(times, schedules, stop)
+  spec before = schedules[vehicle]
   schedules[vehicle].insert(times, slot, gap.at, stop)
+  proof {
+    insertion_extends(times, before, schedules[vehicle], slot, gap.at, stop)
+    insertion_is_cheapest(times, old schedules, stop, vehicle, slot, gap)
+    prove every others: List<Stop> {
+      if others.has(stop) {
+        trips_apart_from(schedules[vehicle].trips, others) == trips_apart_from(before.trips, others)
+      }
+    } by {
+      rules.added_stop_is_left_out(before.trips, slot, gap.at, stop, others)
+    }
+  }
+
   vehicle
 }
 

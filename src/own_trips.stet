@@ -4,7 +4,7 @@
 import ./problem { Stop, TravelTimes }
 import ./route { Route }
 import ./rules { count_in_trips, round_trip_travel, stops_in }
-import ./schedule { Schedule, ready_times, replaced }
+import ./schedule { Schedule, ready_times, replaced, slot_can_go_alone }
 
 // A slot's stops, as the vehicle's only trip.
 data Alone { slot: Size, route: Route }
@@ -16,10 +16,15 @@ pub fn trade(times: TravelTimes, edit schedule: Schedule) {
 
   if schedule.vehicle.reload is none { return }
   for first in 0..schedule.slots.size {
+    invariant schedule.is_no_longer_than(times, old schedule)
+
     for second in first + 1..schedule.slots.size {
+      invariant schedule.is_no_longer_than(times, old schedule)
+
       if first % 2 == 0 and second % 2 == 0 { continue }
       while second < schedule.slots.size and make_move(times, edit schedule, first, second) {
         decreases schedule.travel
+        invariant schedule.is_no_longer_than(times, old schedule)
       }
     }
   }
@@ -41,6 +46,7 @@ fn alone(times: TravelTimes, schedule: Schedule, slot: Size) -> Alone {
   proved require schedule.is_valid(times) and slot < schedule.slots.size
   claim result.slot == slot and result.is_of(times, schedule)
 
+  proof slot_can_go_alone(times, schedule, slot)
   vehicle = schedule.vehicle
   Alone { slot, route: Route(times, vehicle, vehicle.shift.opens, schedule.slots[slot].stops) }
 }
@@ -51,8 +57,12 @@ fn move_stop(times: TravelTimes, edit schedule: Schedule, from: Alone, to: Alone
 
   (a, b) = (from.route, to.route)
   for at, stop in a.stops {
+    invariant schedule == old schedule
+
     a_travel = a.travel_with_tail(times, at, a, at + 1) else continue
     for gap in 0..b.stops.size + 1 {
+      invariant schedule == old schedule
+
       b_travel = b.travel_with_stop(times, gap, gap, stop) else continue
       if a_travel + b_travel >= a.travel + b.travel { continue }
 
@@ -71,7 +81,11 @@ fn swap_stops(times: TravelTimes, edit schedule: Schedule, first: Alone, second:
 
   (a, b) = (first.route, second.route)
   for at, stop in a.stops {
+    invariant schedule == old schedule
+
     for b_at, other in b.stops {
+      invariant schedule == old schedule
+
       a_travel = a.travel_with_stop(times, at, at + 1, other) else continue
       b_travel = b.travel_with_stop(times, b_at, b_at + 1, stop) else continue
       if a_travel + b_travel >= a.travel + b.travel { continue }
@@ -91,7 +105,11 @@ fn swap_tails(times: TravelTimes, edit schedule: Schedule, first: Alone, second:
 
   (a, b) = (first.route, second.route)
   for cut in 0..a.stops.size + 1 {
+    invariant schedule == old schedule
+
     for b_cut in 0..b.stops.size + 1 {
+      invariant schedule == old schedule
+
       a_travel = a.travel_with_tail(times, cut, b, b_cut) else continue
       b_travel = b.travel_with_tail(times, b_cut, a, cut) else continue
       if a_travel + b_travel >= a.travel + b.travel { continue }
@@ -124,6 +142,12 @@ fn try_trade(
     stops_in(schedule.trips, b_slot),
   )
   claim is_outcome(result, times, schedule, old schedule)
+
+  proof if a_slot < b_slot {
+    rules.two_slot_totals(times, schedule.trips, a_slot, a, b_slot, b)
+  } else {
+    rules.two_slot_totals(times, schedule.trips, b_slot, b, a_slot, a)
+  }
 
   // The later slot goes first, so that the earlier one keeps its number.
   trips = if a_slot < b_slot {

@@ -13,7 +13,23 @@ pub fn make_room(times: TravelTimes, edit schedules: List<Schedule>, stops: [Sto
 
   var waiting = copy stops
   for vehicle in 0..schedules.size {
-    for trip in 0..schedules[vehicle].trips.size {
+    invariant has_only_gained(times, schedules, waiting, old schedules, stops)
+    invariant waiting.size < stops.size or every stop in stops {
+      every done in 0..vehicle {
+        cannot_make_room_on(times, schedules, done, schedules[done].trips.size, stop)
+      }
+    }
+
+    trip_count = schedules[vehicle].trips.size
+    for trip in 0..trip_count {
+      invariant has_only_gained(times, schedules, waiting, old schedules, stops)
+      invariant schedules[vehicle].trips.size == trip_count
+      invariant waiting.size < stops.size or every stop in stops {
+        cannot_make_room_on(times, schedules, vehicle, trip, stop) and every done in 0..vehicle {
+          cannot_make_room_on(times, schedules, done, schedules[done].trips.size, stop)
+        }
+      }
+
       if waiting.is_empty() { return waiting }
       waiting = make_room_in(times, edit schedules, vehicle, 2 * trip + 1, waiting)
     }
@@ -31,6 +47,8 @@ fn make_room_in(
 ) -> List<Stop> {
   proved require are_valid(times, schedules) and times.knows_all(stops) and vehicle < schedules.size
   proved require slot < schedules[vehicle].slots.size and slot % 2 == 1
+  claim schedules.size == old schedules.size
+    and schedules[vehicle].trips.size == (old schedules)[vehicle].trips.size
   claim has_only_gained(times, schedules, result, old schedules, stops)
   claim result.size < stops.size
     or every stop in stops { cannot_make_room_in(times, schedules, vehicle, slot, stop) }
@@ -39,6 +57,7 @@ fn make_room_in(
   var may_leave = which_fit_elsewhere(times, schedules, vehicle, slot)
   for at, stop in stops {
     invariant has_only_gained(times, schedules, left, old schedules, stops[..at])
+    invariant schedules[vehicle].trips.size == (old schedules)[vehicle].trips.size
     invariant are_flags_for(times, schedules, vehicle, slot, may_leave)
     invariant left.size < at
       or every done in stops[..at] { cannot_make_room_in(times, schedules, vehicle, slot, done) }
@@ -83,6 +102,8 @@ fn apply(
     and vehicle < schedules.size
     and times.knows(stop.place)
   proved require slot < schedules[vehicle].slots.size and slot % 2 == 1
+  claim schedules.size == old schedules.size
+    and schedules[vehicle].trips.size == (old schedules)[vehicle].trips.size
   proved require found.fits(times, schedules[vehicle].slots[slot], stop)
   proved require fits_elsewhere(
     times,
@@ -100,15 +121,32 @@ fn apply(
   choice =
     cheapest_choice(times, schedules, moved, :other_than(vehicle)) else panic("it fits elsewhere")
   rest = stops[..found.leaving] + stops[found.leaving + 1..]
+  proof schedule.slot_can_take(
+    times,
+    schedules[vehicle],
+    slot,
+    rules.inserted(rest, found.at, stop),
+  )
   schedules[choice.vehicle].insert(times, choice.slot, choice.gap.at, moved)
   schedules[vehicle].set_slot(times, slot, rest[..found.at] + [stop] + rest[found.at..])
 }
 
 pub spec fn cannot_make_room(times: TravelTimes, schedules: [Schedule], stop: Stop) -> Bool {
   every vehicle, schedule in schedules {
-    every trip in 0..schedule.trips.size {
-      cannot_make_room_in(times, schedules, vehicle, 2 * trip + 1, stop)
-    }
+    cannot_make_room_on(times, schedules, vehicle, schedule.trips.size, stop)
+  }
+}
+
+// In any of the vehicle's first `count` trips.
+spec fn cannot_make_room_on(
+  times: TravelTimes,
+  schedules: [Schedule],
+  vehicle: Int,
+  count: Int,
+  stop: Stop,
+) -> Bool {
+  every trip in 0..count {
+    cannot_make_room_in(times, schedules, vehicle, 2 * trip + 1, stop)
   }
 }
 

@@ -2,7 +2,7 @@
 // definitions, and they share nothing with the shortcuts that the search takes.
 part proofs/trips
 
-import ./problem { Stop, TravelTimes, Vehicle, depot, max_amount }
+import ./problem { Stop, Time, TravelTimes, Vehicle, depot, max_amount }
 
 // Whether a vehicle that's ready to leave the depot at `ready` can make this round trip.
 pub spec fn can_serve(times: TravelTimes, vehicle: Vehicle, ready: Int, stops: [Stop]) -> Bool {

@@ -316,7 +316,10 @@ fn assign(
     trip_stops = stops_of(stops, trip.members)
     prove trip_stops == trip.tail.stops
     match smallest_free_slot(times, schedules, trip_stops) {
-      some((vehicle, slot)) => schedules[vehicle].set_slot(times, slot, trip_stops)
+      some((vehicle, slot)) => {
+        proof schedule.slot_can_take(times, schedules[vehicle], slot, trip_stops)
+        schedules[vehicle].set_slot(times, slot, trip_stops)
+      }
       none => left.extend(trip.members)
     }
   }
@@ -328,11 +331,7 @@ fn assign(
 // vehicle and its number.
 fn smallest_free_slot(times: TravelTimes, schedules: [Schedule], stops: [Stop]) -> (Size, Size)? {
   proved require are_valid(times, schedules) and is_short(times, stops, 2 * max_amount)
-  claim if result is some((vehicle, slot)) {
-    vehicle < schedules.size
-      and slot < schedules[vehicle].slots.size
-      and can_take(times, schedules[vehicle].slots[slot], stops)
-  }
+  claim if result is some((vehicle, slot)) { can_take_in(times, schedules, vehicle, slot, stops) }
 
   claim every schedule in schedules {
     every route in schedule.slots {
@@ -346,7 +345,19 @@ fn smallest_free_slot(times: TravelTimes, schedules: [Schedule], stops: [Stop]) 
   whole = Tail.of(times, stops)
   var able = List<(Size, Size)>()
   for vehicle, schedule in schedules {
+    invariant every each in able { can_take_in(times, schedules, each.0, each.1, stops) }
+    invariant every done in 0..vehicle {
+      lists_able(times, schedules, able, done, schedules[done].slots.size, stops)
+    }
+
     for slot, route in schedule.slots {
+      invariant every each in able { can_take_in(times, schedules, each.0, each.1, stops) }
+      invariant every done in 0..vehicle {
+        lists_able(times, schedules, able, done, schedules[done].slots.size, stops)
+      }
+
+      invariant lists_able(times, schedules, able, vehicle, slot, stops)
+
       if not is_free(route) { continue }
       if joined_travel(times, route.vehicle, Head.empty(route.ready), whole) is not none {
         able.push((vehicle, slot))
@@ -483,6 +494,34 @@ spec fn may_go_before(times: TravelTimes, kinds: [Vehicle], a: [Stop], b: [Stop]
 
 spec fn can_take(times: TravelTimes, route: Route, stops: [Stop]) -> Bool {
   is_free(route) and can_serve(times, route.vehicle, route.ready, stops)
+}
+
+spec fn can_take_in(
+  times: TravelTimes,
+  schedules: [Schedule],
+  vehicle: Int,
+  slot: Int,
+  stops: [Stop],
+) -> Bool {
+  0 <= vehicle < schedules.size
+    and 0 <= slot < schedules[vehicle].slots.size
+    and can_take(times, schedules[vehicle].slots[slot], stops)
+}
+
+// It has each of the vehicle's first `count` slots that can take the stops.
+spec fn lists_able(
+  times: TravelTimes,
+  schedules: [Schedule],
+  able: [(Size, Size)],
+  vehicle: Int,
+  count: Int,
+  stops: [Stop],
+) -> Bool {
+  every slot in 0..count {
+    if can_take_in(times, schedules, vehicle, slot, stops) {
+      any each in able { each.0 == vehicle and each.1 == slot }
+    }
+  }
 }
 
 spec fn is_no_larger(a: Vehicle, b: Vehicle) -> Bool {

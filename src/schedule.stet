@@ -89,6 +89,7 @@ pub fn Schedule.insert(edit self, times: TravelTimes, slot: Size, at: Size, stop
     inserted(@slots[slot].stops, at, stop),
   )
   claim @trips == with_stop(old @trips, slot, at, stop) and @can_replace(times, old self)
+  claim @trips.size >= (old self).trips.size
   claim every each: Stop {
     count_in_trips(@trips, each) == count_in_trips(old @trips, each) + Int(each == stop)
   }

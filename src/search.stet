@@ -4,6 +4,7 @@ import ./improve { improve, total_travel, travel_of }
 import ./insertion { fits_nowhere }
 import ./problem { Stop, TravelTimes, Vehicle }
 import ./room { cannot_make_room }
+import ./rules
 import ./savings { ForcedWaits }
 import ./schedule { Schedule, are_for, are_valid, can_replace_all, count_in, keeps_stops }
 
@@ -14,6 +15,12 @@ pub fn divide(times: TravelTimes, stops: [Stop], fleet: [Vehicle]) -> Division {
   claim result.keeps_rules(times, stops, fleet) and problem.are_in_id_order(result.unserved)
   claim every stop in result.unserved { cannot_make_room(times, result.schedules, stop) }
 
+  spec single_trip_cost = full_search(times, stops, without_reloads(fleet)).cost()
+
+  claim result.cost() <= single_trip_cost
+  claim can_any_reload(fleet) or result.cost() == single_trip_cost
+
+  prove can_any_reload(fleet) or without_reloads(fleet) == fleet
   var division = full_search(times, stops, fleet)
   if can_any_reload(fleet) {
     // More freedom can lead the search to a worse end. Then it goes on from the better plan
@@ -26,15 +33,41 @@ pub fn divide(times: TravelTimes, stops: [Stop], fleet: [Vehicle]) -> Division {
   division
 }
 
-fn without_reloads(fleet: [Vehicle]) -> List<Vehicle> {
+pub fn without_reloads(fleet: [Vehicle]) -> List<Vehicle> {
   fleet.map(vehicle => Vehicle { ..vehicle, reload: none })
 }
 
 // Takes up a division that was made as if no vehicle of the fleet could reload.
 fn continued(times: TravelTimes, single_trips: Division, fleet: [Vehicle]) -> Division {
+  proved require are_for(times, single_trips.schedules, without_reloads(fleet))
+    and times.knows_all(single_trips.unserved)
+  claim are_for(times, result.schedules, fleet) and result.has_no_gaps(times)
+  claim keeps_stops(
+    result.schedules, result.unserved, single_trips.schedules, single_trips.unserved,
+  )
+  claim every stop in result.unserved { cannot_make_room(times, result.schedules, stop) }
+  claim result.cost() <= single_trips.cost()
+
   schedules = List.filled_by(fleet.size, at => {
+    proof rules.reloading_is_optional(
+      times,
+      single_trips.schedules[at].vehicle,
+      fleet[at],
+      fleet[at].shift.opens,
+      single_trips.schedules[at].trips,
+    )
     Schedule(times, fleet[at], fleet[at].shift.opens, single_trips.schedules[at].trips)
   })
+
+  prove every at, each in schedules {
+    each.trips == single_trips.schedules[at].trips
+      and each.travel == single_trips.schedules[at].travel
+  }
+
+  prove travel_of(schedules) == travel_of(single_trips.schedules)
+  prove every stop: Stop {
+    count_in(schedules, stop) == count_in(single_trips.schedules, stop)
+  }
 
   var division = Division { schedules, unserved: single_trips.unserved }
   division.settle(times, List.filled(fleet.size, true))
@@ -42,7 +75,7 @@ fn continued(times: TravelTimes, single_trips: Division, fleet: [Vehicle]) -> Di
   division
 }
 
-fn full_search(times: TravelTimes, stops: [Stop], fleet: [Vehicle]) -> Division {
+pub fn full_search(times: TravelTimes, stops: [Stop], fleet: [Vehicle]) -> Division {
   proved require times.knows_all(stops) and stops.size <= u32.max_value()
   claim result.keeps_rules(times, stops, fleet)
   claim every stop in result.unserved { cannot_make_room(times, result.schedules, stop) }
@@ -66,7 +99,7 @@ fn better_search(times: TravelTimes, stops: [Stop], fleet: [Vehicle]) -> Divisio
   if prompt.cost() < plain.cost() { prompt } else { plain }
 }
 
-fn can_any_reload(fleet: [Vehicle]) -> Bool { fleet.any(vehicle => vehicle.reload is not none) }
+pub fn can_any_reload(fleet: [Vehicle]) -> Bool { fleet.any(vehicle => vehicle.reload is not none) }
 
 fn all_windows_overlap(stops: [Stop]) -> Bool {
   last_to_open = stops.max_by(stop => stop.window.opens) else return true
@@ -74,7 +107,7 @@ fn all_windows_overlap(stops: [Stop]) -> Bool {
 }
 
 // Serving a stop comes before saving any amount of travel.
-fn Division.cost(self) -> (Int, i128) { (@unserved.size, total_travel(@schedules)) }
+pub fn Division.cost(self) -> (Int, i128) { (@unserved.size, total_travel(@schedules)) }
 
 fn search(times: TravelTimes, stops: [Stop], fleet: [Vehicle], waits: ForcedWaits) -> Division {
   proved require times.knows_all(stops) and stops.size <= u32.max_value()

@@ -134,14 +134,15 @@ pub proof fn slot_is_exact(
   )
 }
 
-// Whatever an open slot's route can be given, the day can be made with, even no stops at all.
+// Whatever the route of a trip or an open slot can be given, the day can be made with, even no
+// stops at all.
 pub proof fn slot_can_take(times: TravelTimes, schedule: Schedule, slot: Int, stops: [Stop]) {
   require schedule.is_valid(times), 0 <= slot < schedule.slots.size
 
   spec route = schedule.slots[slot]
 
   require stops.size == 0
-    or (route.is_open() and can_serve(times, route.vehicle, route.ready, stops))
+    or ((slot % 2 == 1 or route.is_open()) and can_serve(times, route.vehicle, route.ready, stops))
 
   claim can_make_trips(
     times,
@@ -151,7 +152,10 @@ pub proof fn slot_can_take(times: TravelTimes, schedule: Schedule, slot: Int, st
   )
 
   if stops.size > 0 {
-    slot_is_exact(times, schedule, slot, route.stops.size, stops)
+    slot_has_time(times, schedule.vehicle, schedule.ready, schedule.trips, slot, stops)
+    if slot % 2 == 1 {
+      trip_has_time(times, schedule.vehicle, schedule.ready, schedule.trips, slot / 2)
+    }
   } else {
     (vehicle, ready, trips) = (schedule.vehicle, schedule.ready, schedule.trips)
     (from, to) = (slot / 2, (slot + 1) / 2)

@@ -131,6 +131,26 @@ pub proof fn one_more_trip(
   prove trips[..at + 1][..at] == trips[..at]
 }
 
+pub proof fn reloading_is_optional(
+  times: TravelTimes,
+  plain: Vehicle,
+  vehicle: Vehicle,
+  ready: Time,
+  trips: [[Stop]],
+) {
+  require plain == Vehicle { ..vehicle, reload: none }, can_make_trips(times, plain, ready, trips)
+  claim trips.size <= 1 and can_make_trips(times, vehicle, ready, trips)
+
+  if trips.size > 1 {
+    prove not can_make_trips(
+      times,
+      plain,
+      back_at(times, ready, trips[0]) + reload_time(plain),
+      trips[1..],
+    )
+  }
+}
+
 pub proof fn travel_takes_time(times: TravelTimes, ready: Int, stops: [Stop]) {
   claim ready + outward_travel(times, stops) <= done_at(times, ready, stops)
 
@@ -181,4 +201,64 @@ pub proof fn earlier_slots_are_kept(trips: [[Stop]], slot: Int, stops: [Stop], e
   require 0 <= earlier < slot <= 2 * trips.size
   claim earlier <= 2 * with_slot(trips, slot, stops).size
   claim stops_in(with_slot(trips, slot, stops), earlier) == stops_in(trips, earlier)
+}
+
+pub proof fn two_slot_totals(
+  times: TravelTimes,
+  trips: [[Stop]],
+  first: Int,
+  a: [Stop],
+  second: Int,
+  b: [Stop],
+) {
+  require 0 <= first < second <= 2 * trips.size
+  claim first <= 2 * with_slot(trips, second, b).size
+
+  spec after = with_slot(with_slot(trips, second, b), first, a)
+
+  claim travel_of_trips(times, after)
+      + round_trip_travel(times, stops_in(trips, first))
+      + round_trip_travel(times, stops_in(trips, second))
+    == travel_of_trips(times, trips) + round_trip_travel(times, a) + round_trip_travel(times, b)
+  claim every stop: Stop {
+    count_in_trips(after, stop)
+        + stops_in(trips, first).count_of(stop)
+        + stops_in(trips, second).count_of(stop)
+      == count_in_trips(trips, stop) + a.count_of(stop) + b.count_of(stop)
+  }
+
+  claim if times.knows_trips(trips) and times.knows_all(a) and times.knows_all(b) {
+    times.knows_trips(after)
+  }
+
+  earlier_slots_are_kept(trips, second, b, first)
+  slot_totals(times, trips, second, b)
+  slot_totals(times, with_slot(trips, second, b), first, a)
+}
+
+pub proof fn leaving_out_splits(front: [[Stop]], back: [[Stop]], others: [Stop]) {
+  claim trips_apart_from(front + back, others)
+    == trips_apart_from(front, others) + trips_apart_from(back, others)
+}
+
+pub proof fn added_stop_is_left_out(
+  trips: [[Stop]],
+  slot: Int,
+  at: Int,
+  stop: Stop,
+  others: [Stop],
+) {
+  require 0 <= slot <= 2 * trips.size, 0 <= at <= stops_in(trips, slot).size, others.has(stop)
+  claim trips_apart_from(with_stop(trips, slot, at, stop), others)
+    == trips_apart_from(trips, others)
+
+  (from, to) = (slot / 2, (slot + 1) / 2)
+  longer = inserted(stops_in(trips, slot), at, stop)
+  prove apart_from(longer, others) == apart_from(stops_in(trips, slot), others)
+  prove trips_apart_from([longer], others) == trips_apart_from(trips[from..to], others)
+  prove trips == trips[..from] + trips[from..to] + trips[to..]
+  leaving_out_splits(trips[..from], [longer], others)
+  leaving_out_splits(trips[..from] + [longer], trips[to..], others)
+  leaving_out_splits(trips[..from], trips[from..to], others)
+  leaving_out_splits(trips[..from] + trips[from..to], trips[to..], others)
 }
