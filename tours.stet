@@ -74,7 +74,7 @@ pub fn plan(take times: TravelTimes, stops: [Stop], fleet: [Vehicle]) -> Plan fa
 
   problem.check_stops(times, stops)
   Division { schedules, unserved } = search.divide(times, stops, fleet)
-  tours = schedules.map(schedule => progress.tour_after(times, [], schedule))
+  tours = schedules.map(schedule => progress.planned(times, schedule))
   Plan { times, stops, fleet, tours, unserved }
 }
 

@@ -1,8 +1,8 @@
 import ./model { road, stop_at }
 import ./problem { Window }
 
-fn planned(times: TravelTimes, vehicle: Vehicle, trips: List<List<Stop>>) -> Tour {
-  tour_after(times, [], Schedule(times, vehicle, vehicle.shift.opens, trips))
+fn tour_of(times: TravelTimes, vehicle: Vehicle, trips: List<List<Stop>>) -> Tour {
+  planned(times, Schedule(times, vehicle, vehicle.shift.opens, trips))
 }
 
 const van = Vehicle { capacity: 9, shift: Window { opens: 5, closes: 50 } }
@@ -12,7 +12,7 @@ test "a leg has begun just after the time that it's due to" {
   first = Stop { ..stop_at(2), service: 3, window: Window { opens: 12 } }
 
   // Its legs start at 10, 15 and 18.
-  day = planned(times, van, [[first, stop_at(5)]])
+  day = tour_of(times, van, [[first, stop_at(5)]])
   (now, ready, legs) =
     each((0, 5, 0), (7, 7, 0), (10, 10, 0), (11, 10, 1), (15, 10, 1), (16, 10, 2), (18, 10, 2))
   schedule = resumed(times, van, day, now)
@@ -26,7 +26,7 @@ test "once a vehicle has set off for the depot, only a reload lets it take more"
   vehicle = Vehicle { ..van, reload }
 
   // Its last leg starts at 10, and it's back at 15.
-  day = planned(times, vehicle, [[stop_at(5)]])
+  day = tour_of(times, vehicle, [[stop_at(5)]])
   (now, ready) = each((11, 19), (19, 19), (20, 20), (99, 99))
   schedule = resumed(times, vehicle, day, now)
   expect schedule.trips.is_empty() and retimed(times, day, now, schedule) == day
@@ -35,7 +35,7 @@ test "once a vehicle has set off for the depot, only a reload lets it take more"
 }
 
 test "an idle vehicle can be sent out until its shift ends" {
-  idle = planned(road(1), van, [])
+  idle = tour_of(road(1), van, [])
   expect resumed(road(1), van, idle, 50).slots[0].is_open()
   expect not resumed(road(1), van, idle, 51).slots[0].is_open()
 }

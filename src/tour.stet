@@ -1,6 +1,6 @@
 // A vehicle's whole day with its times, as the user gets it.
 import ./problem { Ready, Stop, Time, TravelTimes, Vehicle, max_amount, turnaround }
-import ./rules { can_make_trips, ready_after, reload_time }
+import ./rules { can_make_trips, count_in_trips, ready_after, reload_time, travel_of_trips }
 import ./trip { Trip, Visit }
 
 // The departure, visits, return and travel cover all the trips, and the load is the heaviest one's.
@@ -23,13 +23,26 @@ pub fn Tour.stops(self) -> List<Stop> {
 
 // With no trips, the tour begins and ends at `idle_at`.
 pub fn Tour.of(take trips: List<Trip>, idle_at: Time) -> Tour {
-  proved require every each in trips { each.load >= 0 and each.travel >= 0 }
-  proved require trips.sum(each => each.travel) <= max_amount
+  proved require every each in trips {
+    each.load >= 0 and 0 <= each.travel <= each.back_at - each.departure
+  }
+
+  proved require every at in 1..trips.size { trips[at - 1].back_at <= trips[at].departure }
   claim result.trips == old trips and result.covers_its_trips()
   claim result.trips.size > 0 or result.departure == idle_at
 
   var visits = List<Visit>(), load = 0, travel = 0
-  for each in trips {
+  for at, each in trips {
+    invariant visits == trips[..at].flat_map(done => done.visits)
+    invariant travel == trips[..at].sum(done => done.travel)
+    invariant 0 <= travel <= if at == 0 { 0 } else { trips[at - 1].back_at }
+    invariant every done in trips[..at] { done.load <= load }
+    invariant if at == 0 {
+      load == 0
+    } else {
+      any done in trips[..at] { done.load == load }
+    }
+
     visits.extend(each.visits)
     load = max(load, each.load)
     travel += each.travel
@@ -51,7 +64,13 @@ pub fn timed(
   claim are_timings_of(result, times, vehicle, ready, trips)
 
   var timings = List<Trip>(), next_ready = ready
-  for stops in trips {
+  for at, stops in trips {
+    invariant next_ready == ready_after(times, vehicle, ready, trips[..at])
+    invariant timings.size == at and every n, each in timings {
+      each.is_timing_of(times, ready_after(times, vehicle, ready, trips[..n]), trips[n])
+    }
+
+    proof rules.one_more_trip(times, vehicle, ready, trips, at)
     timing = trip.timed(times, next_ready, stops)
     next_ready = timing.back_at + turnaround(vehicle)
     timings.push(timing)
@@ -63,7 +82,9 @@ pub fn timed(
 pub spec fn Tour.visited(self) -> [Stop] { @visits.map(visit => visit.stop) }
 
 // The stops of each trip.
-pub spec fn Tour.trip_stops(self) -> [[Stop]] { @trips.map(each => each.visited()) }
+pub spec fn Tour.trip_stops(self) -> [[Stop]] { stops_of(@trips) }
+
+pub spec fn stops_of(trips: [Trip]) -> [[Stop]] { trips.map(each => each.visited()) }
 
 pub spec fn Tour.keeps_limits(self, vehicle: Vehicle) -> Bool {
   vehicle.shift.opens <= @departure
@@ -102,4 +123,21 @@ pub spec fn are_timings_of(
   timings.size == trips.size and every at, timing in timings {
     timing.is_timing_of(times, ready_after(times, vehicle, ready, trips[..at]), trips[at])
   }
+}
+
+pub proof fn totals_are_of_trips(times: TravelTimes, day: Tour) {
+  require day.adds_up(times)
+  claim day.travel == travel_of_trips(times, day.trip_stops())
+  claim every stop: Stop {
+    day.visited().count_of(stop) == count_in_trips(day.trip_stops(), stop)
+  } by {
+    visits_add_up(day.trips, stop)
+  }
+}
+
+proof fn visits_add_up(trips: [Trip], stop: Stop) {
+  claim trips.flat_map(each => each.visits).map(visit => visit.stop).count_of(stop)
+    == count_in_trips(stops_of(trips), stop)
+
+  if trips.size > 0 { visits_add_up(trips[..trips.size - 1], stop) }
 }

@@ -1,4 +1,6 @@
 // A round trip with its times, as the user gets it.
+part proofs/trip
+
 import ./problem { Stop, Time, TravelTimes, Vehicle, depot, max_amount }
 import ./rules {
   can_serve, done_at, last_place, load_of, meets_windows, outward_travel, round_trip_travel,
@@ -99,38 +101,4 @@ pub spec fn Trip.is_timing_of(self, times: TravelTimes, ready: Int, stops: [Stop
 pub spec fn departure_for(times: TravelTimes, ready: Int, stops: [Stop]) -> Int {
   first = stops.first() else return ready
   max(ready, first.window.opens - times.time(depot, first.place))
-}
-
-pub proof fn timing_keeps_limits(
-  times: TravelTimes,
-  vehicle: Vehicle,
-  ready: Int,
-  stops: [Stop],
-  trip: Trip,
-) {
-  require trip.is_timing_of(times, ready, stops)
-  require ready >= vehicle.shift.opens, can_serve(times, vehicle, ready, stops)
-  claim trip.keeps_limits(vehicle)
-
-  prove every at, visit in trip.visits { visit.start <= visit.stop.window.closes } by {
-    earlier_windows_are_met(times, ready, stops, at + 1)
-  }
-}
-
-proof fn earlier_windows_are_met(times: TravelTimes, ready: Int, stops: [Stop], count: Int) {
-  require 0 <= count <= stops.size, meets_windows(times, ready, stops)
-  claim meets_windows(times, ready, stops[..count])
-
-  if count < stops.size {
-    earlier_windows_are_met(times, ready, stops[..stops.size - 1], count)
-  }
-}
-
-proof fn earlier_services_end_earlier(times: TravelTimes, ready: Int, stops: [Stop], count: Int) {
-  require 0 <= count <= stops.size
-  claim done_at(times, ready, stops[..count]) <= done_at(times, ready, stops)
-
-  if count < stops.size {
-    earlier_services_end_earlier(times, ready, stops[..stops.size - 1], count)
-  }
 }

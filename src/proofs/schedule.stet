@@ -78,11 +78,9 @@ proof fn slot_has_time(
     == (can_serve(times, vehicle, opens, stops)
       and back_at(times, opens, stops) <= deadline_for(times, vehicle, trips[(slot + 1) / 2..]))
 
-  (from, to) = (slot / 2, (slot + 1) / 2)
-  rules.day_splits_at(times, vehicle, ready, trips, from)
+  to = (slot + 1) / 2
+  rules.earlier_trips_stay(times, vehicle, ready, trips, slot, stops)
   rules.day_splits_at(times, vehicle, ready, trips, to)
-  rules.day_splits(times, vehicle, ready, trips[..from], [stops] + trips[to..])
-  prove with_slot(trips, slot, stops) == trips[..from] + ([stops] + trips[to..])
   prove ([stops] + trips[to..])[1..] == trips[to..]
   deadline_is_exact(
     times,

@@ -131,6 +131,27 @@ pub proof fn one_more_trip(
   prove trips[..at + 1][..at] == trips[..at]
 }
 
+// A change to one slot leaves the trips before it as they were.
+pub proof fn earlier_trips_stay(
+  times: TravelTimes,
+  vehicle: Vehicle,
+  ready: Int,
+  trips: [[Stop]],
+  slot: Int,
+  stops: [Stop],
+) {
+  require can_make_trips(times, vehicle, ready, trips), 0 <= slot <= 2 * trips.size, stops.size > 0
+
+  spec then = ready_after(times, vehicle, ready, trips[..slot / 2])
+
+  claim can_make_trips(times, vehicle, ready, with_slot(trips, slot, stops))
+    == can_make_trips(times, vehicle, then, [stops] + trips[(slot + 1) / 2..])
+
+  day_splits_at(times, vehicle, ready, trips, slot / 2)
+  day_splits(times, vehicle, ready, trips[..slot / 2], [stops] + trips[(slot + 1) / 2..])
+  prove with_slot(trips, slot, stops) == trips[..slot / 2] + ([stops] + trips[(slot + 1) / 2..])
+}
+
 pub proof fn reloading_is_optional(
   times: TravelTimes,
   plain: Vehicle,
