@@ -1,6 +1,9 @@
 // What a user must never meet, worded apart from the rules that the package's claims use. This file
 // is only here for its proofs.
+import ./src/progress
 import ./src/rules
+import ./src/search
+import ./src/trip as one_trip
 import ./tours { Plan, Stop, TravelTimes, Vehicle, Visit, depot }
 
 // No customer is forgotten, or visited twice, or both visited and reported as unserved.
@@ -15,15 +18,63 @@ pub proof fn each_stop_is_listed_once(day: Plan, stop: Stop) {
   }
 }
 
-// A dispatcher's total is the time on the road: all that the vehicles are out, less the time that
+// A dispatcher's total is the time on the road: all that the trips last, less the time that
 // they spend at stops.
 pub proof fn total_travel_is_time_on_the_road(day: Plan) {
   claim day.total_travel() == day.tours.sum(tour => {
     tour.trips.sum(trip => trip.back_at - trip.departure - time_at_stops(trip.visits))
   })
+
+  prove every tour in day.tours {
+    every trip in tour.trips {
+      trip.travel == trip.back_at - trip.departure - time_at_stops(trip.visits)
+    }
+  } by {
+    prove every count in 0..trip.visits.size + 1 {
+      rules.outward_travel(day.times, trip.visited()[..count])
+        == trip.leg_start(count) - trip.departure - time_at_stops(trip.visits[..count])
+    }
+  }
+
+  prove every tour in day.tours {
+    tour.travel
+      == tour.trips.sum(trip => trip.back_at - trip.departure - time_at_stops(trip.visits))
+  }
 }
 
 spec fn time_at_stops(visits: [Visit]) -> Int { visits.sum(visit => visit.end - visit.arrival) }
+
+// No driver is on two trips at once, or is sent out again with too little time to reload.
+pub proof fn trips_never_overlap(day: Plan, vehicle: Size, earlier: Size, later: Size) {
+  decreases later
+  require vehicle < day.tours.size, earlier < later < day.tours[vehicle].trips.size
+
+  spec trips = day.tours[vehicle].trips
+
+  claim day.fleet[vehicle].reload is some(reload)
+    and trips[earlier].back_at + reload <= trips[later].departure
+
+  if earlier < later - 1 { trips_never_overlap(day, vehicle, earlier, later - 1) }
+  one_trip.legs_start_in_order(day.times, trips[later - 1])
+}
+
+// Nobody is worse off for saying that their vehicles can reload.
+pub proof fn reloading_never_worsens_a_plan(
+  times: TravelTimes,
+  stops: [Stop],
+  fleet: [Vehicle],
+  plain: [Vehicle],
+) {
+  require plain == fleet.map(vehicle => Vehicle { ..vehicle, reload: none })
+  claim if tours.plan(times, stops, fleet) returns day
+      and tours.plan(times, stops, plain) returns other {
+    day.unserved.size < other.unserved.size
+      or (day.unserved.size == other.unserved.size and day.total_travel() <= other.total_travel())
+  }
+
+  prove search.without_reloads(plain) == search.without_reloads(fleet)
+    and not search.can_any_reload(plain)
+}
 
 // Before the day begins, a dispatcher can't fit an unserved stop into a tour by hand, whatever
 // times they pick for its services.
@@ -48,6 +99,18 @@ pub proof fn no_timetable_fits_an_unserved_stop(
     rules.with_stop(trips, slot, at, stop),
     starts,
   )
+
+  van = day.fleet[vehicle]
+  tours.tours_are_sound(day)
+  prove progress.cannot_insert(day.times, van, day.tours[vehicle], 0, stop)
+  progress.whole_day_is_ahead(day.times, van, day.tours[vehicle], slot, at, stop)
+  earliest_trips_are_best(
+    day.times,
+    van,
+    van.shift.opens,
+    rules.with_stop(trips, slot, at, stop),
+    starts,
+  )
 }
 
 // Whether a vehicle can keep the times given for each trip, and reload between them.
@@ -62,9 +125,20 @@ spec fn is_workable_day(
   if not is_workable(times, vehicle, ready, trips[0], starts[0]) { return false }
   if trips.size == 1 { return true }
   reload = vehicle.reload else return false
-  last = trips[0][trips[0].size - 1]
-  back_at = starts[0][trips[0].size - 1] + last.service + times.time(last.place, depot)
-  is_workable_day(times, vehicle, back_at + reload, trips[1..], starts[1..])
+  is_workable_day(
+    times,
+    vehicle,
+    return_of(times, trips[0], starts[0]) + reload,
+    trips[1..],
+    starts[1..],
+  )
+}
+
+spec fn return_of(times: TravelTimes, stops: [Stop], starts: [Int]) -> Int {
+  require 0 < stops.size <= starts.size
+
+  last = stops.size - 1
+  starts[last] + stops[last].service + times.time(stops[last].place, depot)
 }
 
 // Whether a vehicle can start each service at the time given for it.
@@ -79,13 +153,39 @@ spec fn is_workable(
   last = stops.size - 1
   stops.sum(stop => stop.load) <= vehicle.capacity
     and ready + times.time(depot, stops[0].place) <= starts[0]
-    and starts[last] + stops[last].service + times.time(stops[last].place, depot)
-      <= vehicle.shift.closes
+    and return_of(times, stops, starts) <= vehicle.shift.closes
     and (every at, stop in stops { stop.window.opens <= starts[at] <= stop.window.closes })
     and every at in 0..last {
       starts[at] + stops[at].service + times.time(stops[at].place, stops[at + 1].place)
         <= starts[at + 1]
     }
+}
+
+proof fn earliest_trips_are_best(
+  times: TravelTimes,
+  vehicle: Vehicle,
+  ready: Int,
+  trips: [[Stop]],
+  starts: [[Int]],
+) {
+  decreases trips.size
+  claim if is_workable_day(times, vehicle, ready, trips, starts) {
+    rules.can_make_trips(times, vehicle, ready, trips)
+  }
+
+  if is_workable_day(times, vehicle, ready, trips, starts) {
+    earliest_starts_are_best(times, vehicle, ready, trips[0], starts[0])
+    reload = rules.reload_time(vehicle)
+    next_ready = return_of(times, trips[0], starts[0]) + reload
+    earliest_trips_are_best(times, vehicle, next_ready, trips[1..], starts[1..])
+    rules.being_ready_earlier_is_no_worse(
+      times,
+      vehicle,
+      rules.back_at(times, ready, trips[0]) + reload,
+      next_ready,
+      trips[1..],
+    )
+  }
 }
 
 proof fn earliest_starts_are_best(
@@ -97,6 +197,7 @@ proof fn earliest_starts_are_best(
 ) {
   claim if is_workable(times, vehicle, ready, stops, starts) {
     rules.can_serve(times, vehicle, ready, stops)
+      and rules.back_at(times, ready, stops) <= return_of(times, stops, starts)
   }
 
   if is_workable(times, vehicle, ready, stops, starts) {

@@ -6,10 +6,15 @@ pub module
 must not panic
 must terminate
 
+part src/proofs/new_place, src/proofs/request, src/proofs/room
+
+import ./src/insertion
 import ./src/late_request
 import ./src/problem
 import ./src/progress { cannot_insert, have_same_past, visit_count }
-import ./src/rules { stops_in, trips_apart_from }
+import ./src/room
+import ./src/rules { count_in_trips, stops_in, trips_apart_from }
+import ./src/schedule { Schedule, are_for, count_in }
 import ./src/search { Division }
 import ./src/tour as whole_day
 import ./src/trip as one_trip
@@ -72,10 +77,38 @@ pub fn plan(take times: TravelTimes, stops: [Stop], fleet: [Vehicle]) -> Plan fa
     every stop in result.unserved { result.cannot_make_room_for(stop) }
   }
 
+  // It's no worse than the plan for the same vehicles with no reload times.
+  claim if succeeds {
+    single_trip_cost = search.full_search(old times, stops, search.without_reloads(fleet)).cost()
+    cost = (result.unserved.size, result.total_travel())
+    cost <= single_trip_cost and (search.can_any_reload(fleet) or cost == single_trip_cost)
+  }
+
   problem.check_stops(times, stops)
   Division { schedules, unserved } = search.divide(times, stops, fleet)
-  tours = schedules.map(schedule => progress.planned(times, schedule))
-  Plan { times, stops, fleet, tours, unserved }
+  tours = schedules.map(each => progress.planned(times, each))
+  prove every vehicle, tour in tours {
+    tour.travel == schedules[vehicle].travel and every stop: Stop {
+      tour.visited().count_of(stop) == count_in_trips(schedules[vehicle].trips, stop)
+    }
+  } by {
+    whole_day.totals_are_of_trips(times, tour)
+  }
+
+  prove every stop: Stop { visit_count(tours, stop) == count_in(schedules, stop) }
+  prove tours.sum(tour => tour.travel) == schedules.sum(each => each.travel)
+  prove every stop in unserved {
+    every vehicle, tour in tours { cannot_insert(times, fleet[vehicle], tour, 0, stop) }
+  } by {
+    progress.no_position_is_no_gap(times, tour, 0, 0, schedules[vehicle], stop)
+  }
+
+  day = Plan { times, stops, fleet, tours, unserved }
+  prove every stop in day.unserved { day.cannot_make_room_for(stop) } by {
+    timing_makes_no_room(day, schedules, stop)
+  }
+
+  day
 }
 
 // What became of a late request. `served_by` holds its vehicle's position in the fleet.
@@ -141,7 +174,22 @@ pub fn Plan.insert(edit self, request: Stop, now: Time) -> Outcome fails InputEr
   stops = @stops + [request]
   problem.check_stops(@times, stops)
 
+  proof served_stops_are_not_new(self, request)
+  proof waiting_opens_no_gap(self, now)
   vehicle = late_request.insert(@times, @fleet, now, request, edit @tours, edit @unserved)
+  prove if vehicle is none {
+    every tour in @tours {
+      every visit in tour.visits { visit.stop.id != request.id }
+    }
+  } by {
+    prove every at, tour in @tours {
+      every stop in tour.visited() { before.tours[at].visited().has(stop) }
+    } by {
+      whole_day.totals_are_of_trips(@times, tour)
+      whole_day.totals_are_of_trips(@times, before.tours[at])
+    }
+  }
+
   @stops = stops
   @now = now
   if vehicle is some(taker) { :served_by(taker) } else { :unserved }
@@ -159,13 +207,22 @@ pub fn Plan.add_place(edit self, inbound: [Time], outbound: [Time]) -> Place fai
   claim if succeeds { result == count and @times.place_count() == count + 1 }
   claim if succeeds { @times.has_times(result, inbound, outbound) } else { identical(self, before) }
 
-  @times.add_place(inbound, outbound)
+  place = @times.add_place(inbound, outbound)
+  proof rules_survive_new_places(old self, @times)
+  place
 }
 
 // The time that all the vehicles spend driving, from the depot to each trip's stops in order and
 // back.
 pub fn Plan.total_travel(self) -> i128 {
+  claim result == @tours.sum(tour => tour.travel)
   claim result == @tours.sum(tour => rules.travel_of_trips(@times, tour.trip_stops()))
+
+  prove every tour in @tours {
+    tour.travel == rules.travel_of_trips(@times, tour.trip_stops())
+  } by {
+    whole_day.totals_are_of_trips(@times, tour)
+  }
 
   @tours.sum(tour => i128(tour.travel))
 }

@@ -122,9 +122,11 @@ pub fn insert_one(times: TravelTimes, edit schedules: List<Schedule>, stop: Stop
     if others.has(stop) { differ_only_in(others, schedules, old schedules) }
   }
 
-  claim if result is not none {
+  claim if result is some(vehicle) {
     every other: Stop {
       count_in(schedules, other) == count_in(old schedules, other) + Int(other == stop)
+        and count_in_trips(schedules[vehicle].trips, other)
+          == count_in_trips((old schedules)[vehicle].trips, other) + Int(other == stop)
     }
   }
 

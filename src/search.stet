@@ -79,6 +79,8 @@ pub fn full_search(times: TravelTimes, stops: [Stop], fleet: [Vehicle]) -> Divis
   proved require times.knows_all(stops) and stops.size <= u32.max_value()
   claim result.keeps_rules(times, stops, fleet)
   claim every stop in result.unserved { cannot_make_room(times, result.schedules, stop) }
+  claim never panics
+  claim terminates
 
   var division = better_search(times, stops, fleet)
   division.rework(times)

@@ -135,6 +135,18 @@ pub proof fn totals_are_of_trips(times: TravelTimes, day: Tour) {
   }
 }
 
+pub proof fn trips_have_known_places(times: TravelTimes, day: Tour) {
+  require day.adds_up(times), times.knows_all(day.visited())
+  claim times.knows_trips(day.trip_stops())
+
+  totals_are_of_trips(times, day)
+  prove every stops in day.trip_stops() {
+    every stop in stops { day.visited().has(stop) }
+  } by {
+    prove count_in_trips(day.trip_stops(), stop) > 0
+  }
+}
+
 proof fn visits_add_up(trips: [Trip], stop: Stop) {
   claim trips.flat_map(each => each.visits).map(visit => visit.stop).count_of(stop)
     == count_in_trips(stops_of(trips), stop)

@@ -72,7 +72,7 @@ proof fn sound_trips_are_in_order(times: TravelTimes, vehicle: Vehicle, trips: [
 
   claim times.knows_trips(stops_of(trips))
 
-  prove every number, trip in trips { is_sound_at(times, vehicle, trips, now, number) }
+  prove every number in 0..trips.size { is_sound_at(times, vehicle, trips, now, number) }
 }
 
 proof fn first_trips_are_sound(
@@ -442,4 +442,45 @@ pub proof fn whole_day_is_ahead(
     slot,
     inserted(stops_in(trips, slot), leg, stop),
   )
+}
+
+pub proof fn waiting_keeps_departures(
+  times: TravelTimes,
+  vehicle: Vehicle,
+  tour: Tour,
+  earlier: Int,
+  now: Int,
+) {
+  require is_sound(times, vehicle, tour, earlier), earlier <= now
+  claim is_sound(times, vehicle, tour, now)
+}
+
+pub proof fn waiting_opens_no_position(
+  times: TravelTimes,
+  vehicle: Vehicle,
+  tour: Tour,
+  earlier: Int,
+  now: Int,
+  stop: Stop,
+) {
+  require is_sound(times, vehicle, tour, earlier),
+    earlier <= now,
+    cannot_insert(times, vehicle, tour, earlier, stop)
+  claim cannot_insert(times, vehicle, tour, now, stop)
+
+  trips = tour.trip_stops()
+  prove every slot in 0..2 * tour.trips.size + 1 {
+    every leg in 0..stops_in(trips, slot).size + 1 {
+      not can_insert_on(times, vehicle, tour, now, slot, leg, stop)
+    }
+  } by {
+    prove not can_insert_on(times, vehicle, tour, earlier, slot, leg, stop)
+    rules.being_ready_earlier_is_no_worse(
+      times,
+      vehicle,
+      ready_at(vehicle, tour.trips, earlier, slot),
+      ready_at(vehicle, tour.trips, now, slot),
+      [inserted(stops_in(trips, slot), leg, stop)] + trips[(slot + 1) / 2..],
+    )
+  }
 }

@@ -283,3 +283,42 @@ pub proof fn added_stop_is_left_out(
   leaving_out_splits(trips[..from], trips[from..to], others)
   leaving_out_splits(trips[..from] + trips[from..to], trips[to..], others)
 }
+
+pub proof fn nothing_is_left_out(trips: [[Stop]], others: [Stop]) {
+  require every stops in trips { stops.size > 0 }
+  require every stop in others { count_in_trips(trips, stop) == 0 }
+  claim trips_apart_from(trips, others) == trips
+
+  prove every stops in trips { apart_from(stops, others) == stops } by {
+    prove every stop in stops { not others.has(stop) } by { prove count_in_trips(trips, stop) > 0 }
+  }
+}
+
+pub proof fn trips_left_out_twice(trips: [[Stop]], few: [Stop], more: [Stop]) {
+  require every stop in few { more.has(stop) }
+  claim trips_apart_from(trips_apart_from(trips, few), more) == trips_apart_from(trips, more)
+
+  if trips.last() is some(last) {
+    earlier = trips[..trips.size - 1]
+    trips_left_out_twice(earlier, few, more)
+    stops_left_out_twice(last, few, more)
+    leaving_out_splits(earlier, [last], few)
+    leaving_out_splits(earlier, [last], more)
+    leaving_out_splits(trips_apart_from(earlier, few), trips_apart_from([last], few), more)
+    prove earlier + [last] == trips
+  }
+}
+
+proof fn stops_left_out_twice(stops: [Stop], few: [Stop], more: [Stop]) {
+  require every stop in few { more.has(stop) }
+  claim apart_from(apart_from(stops, few), more) == apart_from(stops, more)
+
+  if stops.size > 0 { stops_left_out_twice(stops[..stops.size - 1], few, more) }
+}
+
+pub proof fn no_trip_is_empty(times: TravelTimes, vehicle: Vehicle, ready: Int, trips: [[Stop]]) {
+  require can_make_trips(times, vehicle, ready, trips)
+  claim every at, stops in trips { stops.size > 0 } by {
+    one_more_trip(times, vehicle, ready, trips, at)
+  }
+}
