@@ -15,31 +15,43 @@ pub fn trade(times: TravelTimes, edit schedule: Schedule) {
   claim schedule.is_no_longer_than(times, old schedule)
 
   if schedule.vehicle.reload is none { return }
-  for first in 0..schedule.slots.size {
+  var slots = each_alone(times, schedule)
+  for first in 0..slots.size {
     invariant schedule.is_no_longer_than(times, old schedule)
+      and are_slots_of(times, schedule, slots)
 
-    for second in first + 1..schedule.slots.size {
+    for second in first + 1..slots.size {
       invariant schedule.is_no_longer_than(times, old schedule)
+        and are_slots_of(times, schedule, slots)
 
       if first % 2 == 0 and second % 2 == 0 { continue }
-      while second < schedule.slots.size and make_move(times, edit schedule, first, second) {
+      while second < slots.size and make_move(times, edit schedule, slots[first], slots[second]) {
         decreases schedule.travel
         invariant schedule.is_no_longer_than(times, old schedule)
+          and are_slots_of(times, schedule, slots)
+
+        slots = each_alone(times, schedule)
       }
     }
   }
 }
 
 // Makes one move that helps, and returns whether it found one.
-fn make_move(times: TravelTimes, edit schedule: Schedule, first: Size, second: Size) -> Bool {
-  proved require schedule.is_valid(times) and first < second < schedule.slots.size
+fn make_move(times: TravelTimes, edit schedule: Schedule, a: Alone, b: Alone) -> Bool {
+  proved require are_pair(times, schedule, a, b)
   claim is_outcome(result, times, schedule, old schedule)
 
-  (a, b) = (alone(times, schedule, first), alone(times, schedule, second))
   move_stop(times, edit schedule, a, b)
     or move_stop(times, edit schedule, b, a)
     or swap_stops(times, edit schedule, a, b)
     or swap_tails(times, edit schedule, a, b)
+}
+
+fn each_alone(times: TravelTimes, schedule: Schedule) -> List<Alone> {
+  proved require schedule.is_valid(times)
+  claim are_slots_of(times, schedule, result)
+
+  List.filled_by(schedule.slots.size, slot => alone(times, schedule, slot))
 }
 
 fn alone(times: TravelTimes, schedule: Schedule, slot: Size) -> Alone {
@@ -165,6 +177,11 @@ spec fn Alone.is_of(self, times: TravelTimes, schedule: Schedule) -> Bool {
   @slot < schedule.slots.size
     and @route.is_valid(times)
     and @route.stops == stops_in(schedule.trips, @slot)
+}
+
+spec fn are_slots_of(times: TravelTimes, schedule: Schedule, slots: [Alone]) -> Bool {
+  slots.size == schedule.slots.size
+    and every slot, each in slots { each.slot == slot and each.is_of(times, schedule) }
 }
 
 spec fn are_pair(times: TravelTimes, schedule: Schedule, a: Alone, b: Alone) -> Bool {
