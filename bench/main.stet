@@ -6,14 +6,18 @@ import tours { Stop, Time, TravelTimes, Vehicle, Window }
 const hour = 3600
 const shift_length = 10 * hour
 
+const reload_time = 900
 const late_requests = 10
 
-table Scenario  | stops_per_vehicle: Int | capacity: Int | capacity_spread: Int | window: Int {
-  by_capacity   | 15                     | 100           | 1                    | shift_length
-  by_windows    | 10                     | 1000          | 1                    | hour
-  by_shifts     | 50                     | 1000          | 1                    | shift_length
-  too_few_vans  | 150                    | 1000          | 1                    | 2 * hour
-  all_different | 15                     | 20            | 200                  | shift_length
+table Scenario | stops_per_vehicle: Int | capacity: Int | capacity_spread: Int | window: Int
+    | reloads: Bool {
+  by_capacity   | 15  | 100  | 1   | shift_length | false
+  by_windows    | 10  | 1000 | 1   | hour         | false
+  by_shifts     | 50  | 1000 | 1   | shift_length | false
+  too_few_vans  | 150 | 1000 | 1   | 2 * hour     | false
+  all_different | 15  | 20   | 200 | shift_length | false
+  reloading     | 50  | 80   | 1   | shift_length | true
+  timed_reloads | 50  | 80   | 1   | 2 * hour     | true
 }
 
 fn town(edit rng: random.Rng, stop_count: Size) -> TravelTimes {
@@ -37,13 +41,14 @@ fn run(scenario: Scenario, stop_count: Size) {
   fleet = List.filled_by(stop_count.ceil_div(scenario.stops_per_vehicle), _ => Vehicle {
     capacity: scenario.capacity + rng.below(scenario.capacity_spread),
     shift: Window { closes: shift_length },
+    reload: if scenario.reloads { reload_time } else { none },
   })
 
   started = Clock.monotonic()
   var plan = tours.plan(times, stops, fleet)
   Console.print("{scenario.name}: planned in {(Clock.monotonic() - started).ms()} ms")
-  used = plan.tours.count(tour => not tour.is_idle())
-  Console.print("  {used} tours, {plan.total_travel()} s of travel, {plan.unserved.size} unserved")
+  trips = plan.tours.sum(tour => tour.trips.size)
+  Console.print("  {trips} trips, {plan.total_travel()} s of travel, {plan.unserved.size} unserved")
 
   requests_started = Clock.monotonic()
   for n in 1..=late_requests {
