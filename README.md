@@ -1,5 +1,5 @@
 # tours
-A Stet package that divides stops among round trips from one depot, within the vehicles' capacities and the stops' time windows. It builds trips by savings, and then moves stops, swaps stops and swaps route tails until none of those helps. It also empties a whole tour into the others if that saves travel, and moves a stop to another vehicle if that makes room for an unserved one. It returns timed tours and the unserved stops, and takes late requests during the day.
+A Stet package that divides stops among round trips from one depot, within the vehicles' capacities and the stops' time windows. It builds trips by savings, and then moves stops, swaps stops and swaps route tails until none of those helps. It also empties a whole trip into the others if that saves travel, and moves a stop to another vehicle if that makes room for an unserved one. A vehicle may reload and go out again. It returns timed tours and the unserved stops, and takes late requests during the day.
 
 Add it with `stet add DIR local/tours`, where DIR is this folder. That checks the proof that no call panics, which takes a minute or two the first time on a machine.
 
@@ -37,12 +37,37 @@ unserved: 103
 ```
 demo/main.stet is a longer example, which `stet run demo/main.stet` builds and runs.
 
+## Reloading
+Give a vehicle a `reload` time, and the planner may send it out any number of times. Its tour is its whole day, and lists the trips.
+
+```stet
+import local/tours { Stop, TravelTimes, Vehicle, Window }
+
+fn main() {
+  times = TravelTimes([[0, 10, 20], [10, 0, 10], [20, 10, 0]])
+  stops = [
+    Stop { id: 1, place: 1, load: 6, service: 5, window: Window { closes: 20 } },
+    Stop { id: 2, place: 2, load: 6, service: 5 },
+  ]
+  plan = tours.plan(times, stops, [Vehicle { capacity: 10, reload: 15 }])
+  for trip in plan.tours[0].trips {
+    Console.print("{trip.departure} to {trip.back_at}: {trip.stops().map(stop => stop.id)}")
+  }
+}
+```
+```text
+0 to 25: [1]
+40 to 85: [2]
+```
+
+With no reload times, plans are just what they were before vehicles could reload. But `Vehicle.reload` and `Tour.trips` are new fields, so a pattern that lists all of either type's fields needs a `..`, and a Tour that you build by hand needs its `trips` to equal a planned one.
+
 ## Calls
 | Call | What it does |
 |-|-|
 | `TravelTimes(rows)` | Takes a square of times with zeros on its diagonal. They may differ by direction, and a detour may be quicker than the direct way. |
 | `tours.plan(times, stops, fleet)` | Returns a Plan. The same input always gives the same one. |
-| `plan.tours` | One Tour for each vehicle, in the fleet's order, with its `departure`, `visits`, `back_at`, `load` and `travel`. A Visit has its `stop`, `arrival`, `start` and `end`. An unused vehicle's tour `is_idle()`. |
+| `plan.tours` | One Tour for each vehicle, in the fleet's order, with its `trips` in order. A Trip has its `departure`, `visits`, `back_at`, `load` and `travel`. A Tour has the same for the whole day, and its `load` is the heaviest trip's. A Visit has its `stop`, `arrival`, `start` and `end`. An unused vehicle's tour `is_idle()`. |
 | `plan.unserved` | The stops that fit nowhere, in order of id. |
 | `plan.total_travel()` | The time that all the vehicles spend driving. |
 | `plan.insert(stop, now)` | Puts a late request where it adds the least travel. It returns `:served_by(vehicle)`, or lists the stop as unserved and returns `:unserved`. |
@@ -50,41 +75,48 @@ demo/main.stet is a longer example, which `stet run demo/main.stet` builds and r
 
 - Times and loads are whole numbers from 0 to 10^18, in units of your choice. A number out of range panics, as does a Window that closes before it opens, so read outside data with `Time.of`, `Load.of`, `Place.of` and `Window.checked`. Other bad input, such as a repeated id or an unknown place, fails with an `InputError` and changes nothing.
 - A service has to start within its window, ends included, and may finish after it. A vehicle that's early waits. A stop with no window can be served at any time.
-- A vehicle makes at most one tour, within its `shift` if you give it one. A tour's loads are added up, so plan deliveries or collections, and not a mix.
-- A late request takes the vehicles to have followed the plan until `now`. A stop that its vehicle has set off for keeps its times, and nothing goes before it, even if the vehicle has hours to wait there. Later ones keep their vehicle and order, but their times may move within their windows. So no tour is emptied after a late request, and no room is made for one.
-- A vehicle that's already out can take a late request without going back to the depot, so a late delivery has to be of goods that it carries anyway.
+- A vehicle's trips lie within its `shift`, if you give it one. Without a `reload` time it makes one at most. With one, even 0, it's ready again that long after each return. Reloading isn't travel.
+- Capacity applies to each trip alone, and no stop's load is split. A trip's loads are added up, so plan deliveries or collections, and not a mix.
+- A late request takes the vehicles to have followed the plan until `now`. A stop that its vehicle has set off for keeps its times, and nothing goes before it, even if the vehicle has hours to wait there. Later ones keep their trip and order, but their times may move within their windows. So no trip is split, joined or emptied after a late request, and no room is made for one.
+- A vehicle that's already out can take a late request without going back to the depot, so a late delivery has to be of goods that it carries anyway. One that reloads can also take it on a new trip, which leaves no earlier than `now`.
 - `:unserved` isn't final. If a late request opens a shortcut to an unserved stop, that stop joins a tour too, even one that's under way. Only `plan.unserved` and `plan.tours` show it.
 
 The search is a heuristic: some other division may have less travel, or serve more stops. bench/limits.stet measures two ways that this shows.
-- Spare vehicles can still add a little travel, since a tour is only emptied whole, in one way, and only if that pays at once. For 60 stops in a town 45 minutes away, half of them with two-hour windows, ten vans drove a median 1.01 times as much as two. On 6 of 300 days it was over 1.1 times, and at worst 1.14.
+- Spare vehicles can still add a little travel, since a trip is only emptied whole, in one way, and only if that pays at once. For 60 stops in a town 45 minutes away, half of them with two-hour windows, ten vans drove a median 1.01 times as much as two. On 6 of 300 days it was over 1.1 times, and at worst 1.14.
 - Room is only made by moving one stop. Two stops aren't swapped for it, and a heavy stop isn't given up for two light ones, so an overloaded fleet may serve fewer stops than it could. With loads of 1 to 5 and two vehicles for 1 to 10, that happened on 2 in 10,000 days of three stops, and on 12% of days of six.
 
-In bench/main.stet, 1,000 stops took under half a second, and 5,000 took 4 to 34 seconds and up to 1 GB. At that size a late request took a millisecond, or a tenth of a second when thousands of stops were unserved. Very long tours with windows are slower: 5,000 stops on five vehicles took up to three minutes.
+Reloading has limits of its own.
+- A vehicle has one reload time, whatever the load, and the depot can reload any number of vehicles at once.
+- Work isn't shared out evenly. Only travel counts, so one van may make many trips while another stands idle.
+- No move shifts a whole trip to another time of day, or puts two trips in the other order, unless that saves travel. So with tight windows a day that's cut by hand can still do better. In bench/limits.stet, for 200 towns of 200 stops with two-hour windows, six reloading vans left fewer stops unserved than the same vans listed three times on 157 days, and up to four more on 15.
+
+In bench/main.stet, 1,000 stops took under a second, and 5,000 took 4 to 70 seconds and up to 1 GB. 1,000 stops on 20 reloading vans took up to two seconds, when one van made hundreds of trips. With 5,000 stops a late request took a few milliseconds, or a sixth of a second when thousands of stops were unserved. Very long tours with windows are slower: 5,000 stops on five vehicles took up to three minutes.
 
 ## What's proved
 These hold for every Plan, before and after late requests.
 - Each stop is in exactly one tour, once, or else in the unserved list, which is in order of id.
-- No tour exceeds its capacity, starts a service outside its window or leaves its shift.
-- A tour's times allow for all its travel, waiting and service, and its load and travel are added up correctly. `total_travel` is all the time that the vehicles are out, less the time that they spend at stops.
-- No unserved stop can be inserted at any point of any tour, even an idle one. After a late request, that covers only the drives that hadn't begun by its `now`.
+- No trip exceeds its capacity, starts a service outside its window or leaves its shift.
+- Each of a vehicle's trips has a stop, and leaves at least the reload time after the one before is back. A vehicle with no reload time has one trip at most.
+- A trip's times allow for all its travel, waiting and service, and its load and travel are added up correctly. A tour's departure, visits, return, load and travel agree with its trips. `total_travel` is all the time that the trips last, less the time that's spent at stops.
+- No unserved stop can be inserted in any gap of any trip, or on a new trip of its own. After a late request, that covers only the drives that hadn't begun by its `now`, and new trips from then on.
 
-When `tours.plan` returns, no stop is unserved that moving one other stop to another vehicle would make room for. That covers any position in either tour, and idle vehicles too.
+When `tours.plan` returns, no stop is unserved that moving one other stop to another vehicle would make room for. That covers any gap in the trip that it leaves, and any position in the other vehicle's day, new trips included. The plan also serves more stops than the one for the same fleet with no reload times, or as many with no more travel.
 
 These hold for every late request.
 - It's refused only for a repeated id, an unknown place or a `now` that's earlier than the last one's, and then nothing changes.
-- It changes no visit that a vehicle has set off for, and plans nothing in the past. A tour's other stops stay on it, in their order.
+- It changes no visit that a vehicle has set off for, and plans nothing in the past. A trip's other stops stay on it, in their order, and no trip is split, joined or reordered.
 - It goes where it adds the least travel, of all the positions still ahead where it fits, and the outcome names that vehicle. This is the request's own travel, before any unserved stop follows it in.
 - It's unserved only if it fits nowhere, and then no tour gets a stop.
 
 Every call ends, and none panics. That leaves out running out of memory, and two mistakes of a caller's, which are checked at run time: making a Time, Load, Place or Window that's out of range, and asking `TravelTimes.between` about a place that it doesn't have. Nothing is proved about how long a call takes.
 
 These steps of the search are proved one by one.
-- The list of savings has the right amounts, greatest first. It has every join that saves travel, unless the two stops' windows rule it out or, in the second search, force a wait.
-- Trips are sorted for their choice of vehicle as NOTES.md says, and the vehicle that's picked for a trip is the smallest idle one that can make it.
-- The moves and swaps never add to the total travel, and a tour is only emptied if that lowers it.
-- Emptying tours and making room lose no served stop. The plan that they end with serves more stops than the one that they began with, or as many with no more travel.
+- The list of savings has the right amounts, greatest first. It has every join that saves travel, unless the two stops' windows rule it out or, in the second search, force a wait between them.
+- Trips are sorted for their choice of vehicle as NOTES.md says, and the vehicle that's picked for a trip is the smallest free one that can make it.
+- The moves and swaps never add to the total travel, and a trip is only emptied if that lowers it.
+- Emptying trips and making room lose no served stop. The plan that they end with serves more stops than the one that they began with, or as many with no more travel.
 
 ## What's only tested
 A slip in these would give worse tours, and break none of the rules above.
-- Against slow models, on thousands of random problems: that the steps of the savings method, put together, make the right joins and give each trip the right vehicle; that they pass over no stop that a vehicle could serve; that a tour's stops go where NOTES.md says when it's emptied; that the search ends only when no move or swap helps and no tour is worth emptying; and that the better of the two searches is kept.
-- By examples: that when several left-over stops fit, the cheapest goes first, that 2,000 stops along a road get the best tours, and that unservable stops don't make a mixed fleet's plan, or the search for room, much slower.
+- Against slow models, on thousands of random problems: that the steps of the savings method, put together, make the right joins and give each trip the right vehicle, in a fleet with no reload times; that they pass over no stop that a vehicle could serve; that a trip's stops go where NOTES.md says when it's emptied; that the search ends only when no move or swap helps and no trip is worth emptying, between one vehicle's trips too; that a late request's ties go as NOTES.md says; and that the better of the two searches is kept.
+- By examples: that when several left-over stops fit, the cheapest goes first, that 2,000 stops along a road get the best tours, that six reloading vans serve a town of 200 stops, that 1,000 stops on 20 of them take a few seconds at most, and that unservable stops don't make a mixed fleet's plan, or the search for room, much slower.

@@ -1,4 +1,4 @@
-// Measures the two limits of the search that README.md warns of.
+// Measures the limits of the search that README.md warns of.
 import random
 import tours { Load, Stop, Time, TravelTimes, Vehicle, Window }
 
@@ -66,8 +66,36 @@ fn measure_unserved(stop_count: Size) {
   Console.print("{stop_count} stops: {short_days} of {days} days serve fewer than is possible")
 }
 
+// For 200 stops with two-hour windows, returns how many more are unserved by six vans that reload
+// than by the same vans listed three times.
+fn extra_unserved_by_reloading(edit rng: random.Rng) -> Int {
+  times = travel_times([(25, 25)] + List.filled_by(200, _ => (rng.below(51), rng.below(51))))
+  stops = List.filled_by(200, n => {
+    opens = 60 * rng.below(8)
+    window = Window { opens, closes: opens + 120 }
+    Stop { id: n, place: n + 1, load: 1 + rng.below(9), service: 5, window }
+  })
+
+  reloading = List.filled(6, Vehicle { capacity: 80, shift, reload: 20 })
+  listed = List.filled_by(18, n => {
+    opens = n % 3 * 206
+    Vehicle { capacity: 80, shift: Window { opens, closes: opens + 186 } }
+  })
+
+  tours.plan(times, stops, reloading).unserved.size - tours.plan(times, stops, listed).unserved.size
+}
+
+fn measure_reloading() {
+  var rng = random.new(1)
+  found = List.filled_by(200, _ => extra_unserved_by_reloading(edit rng)).sorted()
+  Console.print("reloading against listing each van three times, on {found.size} days:")
+  Console.print("  fewer unserved on {found.count(extra => extra < 0)} days")
+  Console.print("  up to {found[found.size - 1]} more on {found.count(extra => extra > 0)} days")
+}
+
 fn main() {
   measure_spare_vans()
   measure_unserved(3)
   measure_unserved(6)
+  measure_reloading()
 }
