@@ -96,7 +96,6 @@ pub fn plan(take times: TravelTimes, stops: [Stop], fleet: [Vehicle]) -> Plan fa
   }
 
   prove every stop: Stop { visit_count(tours, stop) == count_in(schedules, stop) }
-  prove tours.sum(tour => tour.travel) == schedules.sum(each => each.travel)
   prove every stop in unserved {
     every vehicle, tour in tours { cannot_insert(times, fleet[vehicle], tour, 0, stop) }
   } by {

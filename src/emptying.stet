@@ -13,13 +13,8 @@ pub fn empty_trips(times: TravelTimes, edit schedules: List<Schedule>) {
 
   for vehicle in 0..schedules.size {
     invariant are_no_worse(times, schedules, old schedules)
-    invariant travel_of(schedules) < travel_of(old schedules) or schedules == old schedules
 
     for trip in reverse 0..schedules[vehicle].trips.size {
-      invariant are_no_worse(times, schedules, old schedules)
-        and trip <= schedules[vehicle].trips.size
-      invariant travel_of(schedules) < travel_of(old schedules) or schedules == old schedules
-
       empty_trip(times, edit schedules, vehicle, trip)
     }
   }
@@ -66,7 +61,6 @@ fn share_out(
   proof schedule.slot_can_take(times, schedules[vehicle], 2 * trip + 1, [])
   schedules[vehicle].set_slot(times, 2 * trip + 1, [])
   for at, stop in stops {
-    invariant schedules.size == old schedules.size and schedules[vehicle].trips.size >= trip
     invariant can_replace_all(times, schedules, old schedules)
       and can_undo(schedules, originals, old schedules)
     invariant every each: Stop {

@@ -67,12 +67,7 @@ fn rearrange(times: TravelTimes, edit schedule: Schedule) -> Bool {
   claim result == (schedule.travel < old schedule.travel)
 
   travel_before = schedule.travel
-  for at in 0..schedule.trips.size {
-    invariant schedule.is_no_longer_than(times, old schedule)
-    invariant schedule.trips.size == (old schedule).trips.size
-
-    reorder_in(times, edit schedule, 2 * at + 1)
-  }
+  for at in 0..schedule.trips.size { reorder_in(times, edit schedule, 2 * at + 1) }
 
   own_trips.trade(times, edit schedule)
   schedule.travel < travel_before
@@ -101,8 +96,6 @@ fn trade_slots(times: TravelTimes, edit a: Schedule, edit b: Schedule) -> Bool {
     invariant share_stops(times, a, b, old a, old b) and a.travel + b.travel <= travel_before
 
     for b_slot in 0..b.slots.size {
-      invariant share_stops(times, a, b, old a, old b) and a.travel + b.travel <= travel_before
-
       // Trips come and go as stops move. A pair that's skipped for that is tried in the next pass.
       if a_slot >= a.slots.size or b_slot >= b.slots.size or not a.slots[a_slot].is_open() { break }
       if b.slots[b_slot].is_open() { trade_in(times, edit a, a_slot, edit b, b_slot) }
@@ -119,6 +112,7 @@ fn trade_in(times: TravelTimes, edit a: Schedule, a_slot: Size, edit b: Schedule
     and a.travel + b.travel <= old a.travel + old b.travel
 
   if trade(times, edit a.slots[a_slot], edit b.slots[b_slot]) {
+    // Each route has kept within its slot's free time, so each vehicle can still make its day.
     proof slot_can_take(times, old a, a_slot, a.slots[a_slot].stops)
     proof slot_can_take(times, old b, b_slot, b.slots[b_slot].stops)
     a.set_slot(times, a_slot, a.slots[a_slot].stops)
@@ -157,7 +151,6 @@ fn trade(times: TravelTimes, edit a: Route, edit b: Route) -> Bool {
   travel_before = a.travel + b.travel
   for at in 0..a.stops.size + b.stops.size + 1 {
     invariant have_traded(times, a, b, old a, old b) and a.travel + b.travel <= travel_before
-    invariant a.travel + b.travel < travel_before or (a == old a and b == old b)
 
     // The routes' sizes change as stops move between them.
     if at > max(a.stops.size, b.stops.size) { break }

@@ -66,7 +66,6 @@ pub fn cheapest_choice(
 
   var best: Choice? = none
   for vehicle, schedule in schedules {
-    invariant if best is some(choice) { choice.fits(times, schedules, stop, takers) }
     invariant every done in 0..vehicle {
       every route in schedules[done].slots {
         if takers.include(done, route) { has_none_cheaper(times, route, stop, best) }
@@ -74,7 +73,6 @@ pub fn cheapest_choice(
     }
 
     for slot, route in schedule.slots {
-      invariant if best is some(choice) { choice.fits(times, schedules, stop, takers) }
       invariant every done in 0..vehicle {
         every each in schedules[done].slots {
           if takers.include(done, each) { has_none_cheaper(times, each, stop, best) }

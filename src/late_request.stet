@@ -71,7 +71,6 @@ pub fn insert(
     }
   } by {
     tour_matches_schedule(times, fleet[at], tours[at], tours[at], now, schedule)
-    absent_stops_change_nothing(times, fleet[at], tours[at], now, schedule, unserved)
   }
 
   vehicle = extend_schedules(times, request, edit schedules, edit unserved)

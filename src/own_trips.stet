@@ -21,14 +21,9 @@ pub fn trade(times: TravelTimes, edit schedule: Schedule) {
       and are_slots_of(times, schedule, slots)
 
     for second in first + 1..slots.size {
-      invariant schedule.is_no_longer_than(times, old schedule)
-        and are_slots_of(times, schedule, slots)
-
       if first % 2 == 0 and second % 2 == 0 { continue }
       while second < slots.size and make_move(times, edit schedule, slots[first], slots[second]) {
         decreases schedule.travel
-        invariant schedule.is_no_longer_than(times, old schedule)
-          and are_slots_of(times, schedule, slots)
 
         slots = each_alone(times, schedule)
       }
@@ -96,8 +91,6 @@ fn swap_stops(times: TravelTimes, edit schedule: Schedule, first: Alone, second:
     invariant schedule == old schedule
 
     for b_at, other in b.stops {
-      invariant schedule == old schedule
-
       a_travel = a.travel_with_stop(times, at, at + 1, other) else continue
       b_travel = b.travel_with_stop(times, b_at, b_at + 1, stop) else continue
       if a_travel + b_travel >= a.travel + b.travel { continue }

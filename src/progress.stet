@@ -54,9 +54,7 @@ pub fn retimed(times: TravelTimes, tour: Tour, now: Time, schedule: Schedule) ->
 
   finished = finished_count(tour, now)
   ahead = timing.timed(times, schedule.vehicle, schedule.ready, schedule.trips)
-  spec timings = ahead
   trips = tour.trips[..finished] + ahead
-  prove trips[..finished] == tour.trips[..finished] and trips[finished..] == timings
   proof resumed_trips_are_sound(times, trips, finished, now, schedule)
   proof sound_trips_are_in_order(times, schedule.vehicle, trips, now)
   Tour.of(trips, idle_at: min(schedule.ready, schedule.vehicle.shift.closes))

@@ -22,8 +22,6 @@ pub fn make_room(times: TravelTimes, edit schedules: List<Schedule>, stops: [Sto
 
     trip_count = schedules[vehicle].trips.size
     for trip in 0..trip_count {
-      invariant has_only_gained(times, schedules, waiting, old schedules, stops)
-      invariant schedules[vehicle].trips.size == trip_count
       invariant waiting.size < stops.size or every stop in stops {
         cannot_make_room_on(times, schedules, vehicle, trip, stop) and every done in 0..vehicle {
           cannot_make_room_on(times, schedules, done, schedules[done].trips.size, stop)
@@ -57,7 +55,6 @@ fn make_room_in(
   var may_leave = which_fit_elsewhere(times, schedules, vehicle, slot)
   for at, stop in stops {
     invariant has_only_gained(times, schedules, left, old schedules, stops[..at])
-    invariant schedules[vehicle].trips.size == (old schedules)[vehicle].trips.size
     invariant are_flags_for(times, schedules, vehicle, slot, may_leave)
     invariant left.size < at
       or every done in stops[..at] { cannot_make_room_in(times, schedules, vehicle, slot, done) }

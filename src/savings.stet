@@ -346,9 +346,6 @@ fn smallest_free_slot(times: TravelTimes, schedules: [Schedule], stops: [Stop]) 
   var able = List<(Size, Size)>()
   for vehicle, schedule in schedules {
     invariant every each in able { can_take_in(times, schedules, each.0, each.1, stops) }
-    invariant every done in 0..vehicle {
-      lists_able(times, schedules, able, done, schedules[done].slots.size, stops)
-    }
 
     for slot, route in schedule.slots {
       invariant every each in able { can_take_in(times, schedules, each.0, each.1, stops) }

@@ -128,7 +128,6 @@ pub fn ready_times(
 
   var readies: List<Ready> = [ready]
   for at, stops in trips {
-    invariant readies.size == at + 1 and can_make_trips(times, vehicle, ready, trips[..at])
     invariant every n, each in readies { each == ready_after(times, vehicle, ready, trips[..n]) }
 
     proof rules.one_more_trip(times, vehicle, ready, trips, at)
@@ -175,7 +174,6 @@ fn deadlines_for(
 
   var deadlines = List<Int>.filled(trips.size + 1, vehicle.shift.closes)
   for at, stops in reverse trips {
-    invariant deadlines.size == trips.size + 1
     invariant every n in at..deadlines.size {
       deadlines[n] == deadline_for(times, vehicle, trips[n..])
     }
@@ -187,7 +185,6 @@ fn deadlines_for(
       ready_after(times, vehicle, ready, trips[..at]),
       stops,
     )
-    prove trips[at..][1..] == trips[at + 1..]
     deadlines[at] = Tail.of(times, stops).leave_by(times, deadlines[at + 1]) - turnaround(vehicle)
   }
 

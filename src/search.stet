@@ -20,7 +20,6 @@ pub fn divide(times: TravelTimes, stops: [Stop], fleet: [Vehicle]) -> Division {
   claim result.cost() <= single_trip_cost
   claim can_any_reload(fleet) or result.cost() == single_trip_cost
 
-  prove can_any_reload(fleet) or without_reloads(fleet) == fleet
   var division = full_search(times, stops, fleet)
   if can_any_reload(fleet) {
     // More freedom can lead the search to a worse end. Then it goes on from the better plan
@@ -64,7 +63,6 @@ fn continued(times: TravelTimes, single_trips: Division, fleet: [Vehicle]) -> Di
       and each.travel == single_trips.schedules[at].travel
   }
 
-  prove travel_of(schedules) == travel_of(single_trips.schedules)
   prove every stop: Stop {
     count_in(schedules, stop) == count_in(single_trips.schedules, stop)
   }

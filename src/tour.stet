@@ -66,9 +66,6 @@ pub fn timed(
   var timings = List<Trip>(), next_ready = ready
   for at, stops in trips {
     invariant next_ready == ready_after(times, vehicle, ready, trips[..at])
-    invariant timings.size == at and every n, each in timings {
-      each.is_timing_of(times, ready_after(times, vehicle, ready, trips[..n]), trips[n])
-    }
 
     proof rules.one_more_trip(times, vehicle, ready, trips, at)
     timing = trip.timed(times, next_ready, stops)
@@ -140,11 +137,6 @@ pub proof fn trips_have_known_places(times: TravelTimes, day: Tour) {
   claim times.knows_trips(day.trip_stops())
 
   totals_are_of_trips(times, day)
-  prove every stops in day.trip_stops() {
-    every stop in stops { day.visited().has(stop) }
-  } by {
-    prove count_in_trips(day.trip_stops(), stop) > 0
-  }
 }
 
 proof fn visits_add_up(trips: [Trip], stop: Stop) {

@@ -97,8 +97,6 @@ proof fn absent_stops_change_nothing(
     count_in_trips(finished, stop) == 0 and count_in_trips(schedule.trips, stop) == 0
   }
 
-  prove every stops in tour.trip_stops() { stops.size > 0 }
-  rules.nothing_is_left_out(finished, others)
   rules.nothing_is_left_out(tour.trip_stops(), others)
 }
 
@@ -126,8 +124,6 @@ proof fn retiming_keeps_rules(
   tour_matches_schedule(times, vehicle, earlier, tour, now, after)
   progress.retiming_keeps_the_past(times, earlier, tour, count, now, before, after)
   progress.retiming_keeps_the_past(times, tour, earlier, count, now, after, before)
-  rules.leaving_out_splits(finished_stops(earlier, now), before.trips, others)
-  rules.leaving_out_splits(finished_stops(earlier, now), after.trips, others)
 }
 
 proof fn counts_agree(
@@ -219,14 +215,7 @@ proof fn gap_is_a_position(
   )
 
   count = progress.finished_count(tour, now)
-  tour_matches_schedule(times, vehicle, tour, tour, now, schedule)
   progress.positions_are_gaps(times, tour, count, now, schedule, 2 * count + slot, leg, stop)
-  progress.slots_are_shifted(
-    finished_stops(tour, now),
-    schedule.trips,
-    slot,
-    rules.inserted(stops_in(schedule.trips, slot), leg, stop),
-  )
   prove with_stop(tour.trip_stops(), 2 * count + slot, leg, stop)
     == finished_stops(tour, now) + with_stop(schedule.trips, slot, leg, stop)
 }
@@ -251,7 +240,6 @@ proof fn cheapest_gap_is_cheapest_position(
   chosen = schedules[vehicle]
   amount = travel_of_trips(times, longer) - chosen.travel
   tour_matches_schedule(times, fleet[vehicle], tours[vehicle], tours[vehicle], now, chosen)
-  prove travel_of_trips(times, whole) - tours[vehicle].travel == amount
   prove every at, tour in tours { adds_at_least(times, fleet[at], tour, now, stop, amount) } by {
     gaps_cost_what_positions_do(times, fleet[at], tour, now, schedules[at], stop, amount)
   }

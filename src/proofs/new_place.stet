@@ -29,14 +29,12 @@ proof fn tour_survives(day: Plan, more: TravelTimes, vehicle: Vehicle, tour: Tou
     trip_is_unchanged(day.times, more, vehicle, 0, trip.visited())
   }
 
-  prove progress.is_sound(more, vehicle, tour, day.now)
   prove every stop in day.unserved { cannot_insert(more, vehicle, tour, day.now, stop) } by {
     prove every slot in 0..2 * tour.trips.size + 1 {
       every leg in 0..stops_in(trips, slot).size + 1 {
         not progress.can_insert_on(more, vehicle, tour, day.now, slot, leg, stop)
       }
     } by {
-      prove not progress.can_insert_on(day.times, vehicle, tour, day.now, slot, leg, stop)
       trips_are_unchanged(
         day.times,
         more,
@@ -61,7 +59,6 @@ proof fn trips_are_unchanged(
     == rules.can_make_trips(times, vehicle, ready, trips)
 
   if trips.first() is some(first) {
-    trip_is_unchanged(times, more, vehicle, ready, first)
     trips_are_unchanged(
       times,
       more,

@@ -71,21 +71,6 @@ proof fn sound_trips_are_in_order(times: TravelTimes, vehicle: Vehicle, trips: [
   }
 
   claim times.knows_trips(stops_of(trips))
-
-  prove every number in 0..trips.size { is_sound_at(times, vehicle, trips, now, number) }
-}
-
-proof fn first_trips_are_sound(
-  times: TravelTimes,
-  vehicle: Vehicle,
-  trips: [Trip],
-  now: Int,
-  count: Int,
-  number: Int,
-) {
-  require 0 <= number < count <= trips.size
-  claim is_sound_at(times, vehicle, trips[..count], now, number)
-    == is_sound_at(times, vehicle, trips, now, number)
 }
 
 // The sound trips from `count` up to `end` are what timing their stops again would give.
@@ -119,11 +104,7 @@ proof fn trips_are_own_timings(
   }
 
   then = ready_after(times, vehicle, ready, stops[..end - count - 1])
-  prove is_sound_at(times, vehicle, trips, now, end - 1)
-  prove then == ready_at(vehicle, trips, now, 2 * (end - 1) + 1)
-  prove stops[end - count - 1] == trips[end - 1].visited()
   one_trip.is_own_timing(times, vehicle, then, trips[end - 1])
-  one_trip.legs_start_in_order(times, trips[end - 1])
   rules.one_more_trip(times, vehicle, ready, stops, end - count - 1)
 }
 
@@ -141,13 +122,9 @@ proof fn can_resume(times: TravelTimes, vehicle: Vehicle, trips: [Trip], count: 
   claim count == trips.size or trips[count].is_timing_of(times, ready, stops[0])
 
   sound_trips_are_in_order(times, vehicle, trips, now)
-  prove every number in 0..count { is_sound_at(times, vehicle, trips[..count], now, number) } by {
-    first_trips_are_sound(times, vehicle, trips, now, count, number)
-  }
 
   if count < trips.size {
     trips_are_own_timings(times, vehicle, trips, count, now, trips.size)
-    trips_are_own_timings(times, vehicle, trips, count, now, count + 1)
     prove every at, trip in trips[count..] {
       trip.is_timing_of(times, ready_after(times, vehicle, ready, stops[..at]), stops[at])
     } by {
@@ -183,16 +160,10 @@ proof fn resumed_trip(
   claim ready_for(vehicle, trips, count + at + 1) >= now
 
   trip = trips[count + at]
-  prove trip == trips[count..][at] and trip.is_timing_of(times, then, schedule.trips[at])
   if at > 0 { resumed_trip(times, trips, count, now, schedule, at - 1) }
-  rules.one_more_trip(times, vehicle, schedule.ready, schedule.trips, at)
   one_trip.legs_start_in_order(times, trip)
-  prove ready_for(vehicle, trips[..count], count) == ready_for(vehicle, trips, count)
   if at == 0 and schedule.begun_legs > 0 {
-    prove then == schedule.ready and trip.departure == then
     prove trip.leg_start(schedule.begun_legs - 1) < now <= trip.leg_start(schedule.begun_legs)
-  } else {
-    prove trip.departure >= then >= now
   }
 }
 
@@ -209,9 +180,7 @@ proof fn resumed_trips_are_sound(
   prove every number in 0..trips.size {
     is_sound_at(times, schedule.vehicle, trips, now, number)
   } by {
-    if number < count {
-      first_trips_are_sound(times, schedule.vehicle, trips, now, count, number)
-    } else {
+    if number >= count {
       at = number - count
       resumed_trip(times, trips, count, now, schedule, at)
       rules.one_more_trip(times, schedule.vehicle, schedule.ready, schedule.trips, at)
@@ -230,8 +199,6 @@ pub proof fn resumed_stops(
 ) {
   require is_resumed(times, trips, count, now, schedule)
   claim stops_of(trips) == stops_of(trips[..count]) + schedule.trips
-
-  prove stops_of(trips[count..]) == schedule.trips
 }
 
 // A tour's slots are those of its finished trips, and then those of its schedule.
@@ -263,11 +230,8 @@ pub proof fn positions_are_gaps(
 
   resumed_stops(times, tour.trips, count, now, schedule)
   if 0 <= slot < 2 * count {
-    prove is_sound_at(times, schedule.vehicle, tour.trips[..count], now, slot / 2)
-    prove is_finished(tour.trips[..count][slot / 2], now)
     one_trip.legs_start_in_order(times, tour.trips[slot / 2])
   } else if 0 <= own < schedule.slots.size {
-    slots_are_shifted(stops_of(tour.trips[..count]), schedule.trips, own, [])
     if 0 <= leg <= stops_in(schedule.trips, own).size {
       longer = inserted(stops_in(schedule.trips, own), leg, stop)
       slot_is_ahead(times, tour.trips, count, now, schedule, own, leg)
@@ -297,9 +261,6 @@ proof fn slot_is_ahead(
       == ready_after(times, schedule.vehicle, schedule.ready, schedule.trips[..slot / 2])
   }
 
-  prove (2 * count + slot) / 2 == count + slot / 2
-  prove ready_for(schedule.vehicle, trips[..count], count)
-    == ready_for(schedule.vehicle, trips, count)
   if slot / 2 < schedule.trips.size { resumed_trip(times, trips, count, now, schedule, slot / 2) }
   if slot / 2 > 0 {
     resumed_trip(times, trips, count, now, schedule, slot / 2 - 1)
@@ -348,14 +309,6 @@ pub proof fn growing_keeps_its_start(
     after.can_replace(times, before),
     after.extends(before)
   claim picks_up(times, finished, now, after)
-
-  legs = before.begun_legs
-  if legs > 0 {
-    (was, is_now) = (stops_in(before.trips, 1), stops_in(after.trips, 1))
-    prove is_now.get(legs - 1) == was.get(legs - 1)
-    prove is_now[..legs] == was[..legs]
-    prove is_now[..legs - 1] == was[..legs - 1] and is_now[0] == was[0]
-  }
 }
 
 pub proof fn retiming_keeps_the_past(
@@ -378,8 +331,6 @@ pub proof fn retiming_keeps_the_past(
   claim keeps_past(a, b, now)
 
   if of_a.begun_legs > 0 {
-    resumed_trip(times, a.trips, count, now, of_a, 0)
-    resumed_trip(times, b.trips, count, now, of_b, 0)
     one_trip.same_stops_have_same_times(
       times,
       of_a.ready,
@@ -398,13 +349,8 @@ pub proof fn retiming_keeps_the_past(
       }
     }
   } by {
-    if number < count {
-      prove a.trips[..count][number] == b.trips[..count][number]
-    } else {
+    if number >= count {
       resumed_trip(times, a.trips, count, now, of_a, number - count)
-      if 0 < leg < of_a.begun_legs {
-        prove a.trips[count].visits.get(leg - 1) == b.trips[count].visits.get(leg - 1)
-      }
     }
   }
 }
@@ -427,8 +373,6 @@ pub proof fn whole_day_is_ahead(
   claim can_insert_on(times, vehicle, tour, 0, slot, leg, stop)
     == can_make_trips(times, vehicle, vehicle.shift.opens, with_stop(trips, slot, leg, stop))
 
-  prove are_sound(times, vehicle, tour.trips, 0)
-  prove tour.trips[0..] == tour.trips
   can_resume(times, vehicle, tour.trips, 0, 0)
   if slot / 2 > 0 {
     trips_are_own_timings(times, vehicle, tour.trips, 0, 0, slot / 2)
@@ -474,7 +418,6 @@ pub proof fn waiting_opens_no_position(
       not can_insert_on(times, vehicle, tour, now, slot, leg, stop)
     }
   } by {
-    prove not can_insert_on(times, vehicle, tour, earlier, slot, leg, stop)
     rules.being_ready_earlier_is_no_worse(
       times,
       vehicle,

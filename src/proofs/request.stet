@@ -22,7 +22,6 @@ pub proof fn tours_are_sound(day: Plan) {
   claim every vehicle, tour in day.tours {
     progress.is_sound(day.times, day.fleet[vehicle], tour, day.now)
   } by {
-    prove every stop in tour.visited() { day.stops.has(stop) }
     whole_day.trips_have_known_places(day.times, tour)
   }
 }

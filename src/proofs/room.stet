@@ -16,7 +16,6 @@ proof fn timing_makes_no_room(day: Plan, schedules: [Schedule], stop: Stop) {
     }
   } by {
     route = schedules[vehicle].slots[2 * trip + 1]
-    prove room.cannot_make_room_in(day.times, schedules, vehicle, 2 * trip + 1, stop)
     prove route.stops == stops
     if room.fits_elsewhere(day.times, schedules, vehicle, moved) {
       no_gap_in_route(
@@ -80,7 +79,6 @@ proof fn no_position_in_schedule(day: Plan, vehicle: Int, source: Schedule, stop
   claim day.cannot_take(vehicle, stop)
 
   prove every slot, route in source.slots { day.cannot_add(vehicle, slot, route.stops, stop) } by {
-    prove insertion.has_no_gap(day.times, route, stop)
     no_gap_in_route(day, vehicle, source, slot, route.stops, stop)
   }
 }

@@ -80,8 +80,6 @@ proof fn slot_has_time(
 
   to = (slot + 1) / 2
   rules.earlier_trips_stay(times, vehicle, ready, trips, slot, stops)
-  rules.day_splits_at(times, vehicle, ready, trips, to)
-  prove ([stops] + trips[to..])[1..] == trips[to..]
   deadline_is_exact(
     times,
     vehicle,
@@ -101,7 +99,6 @@ proof fn trip_has_time(times: TravelTimes, vehicle: Vehicle, ready: Int, trips: 
 
   rules.one_more_trip(times, vehicle, ready, trips, at)
   slot_has_time(times, vehicle, ready, trips, 2 * at + 1, trips[at])
-  prove with_slot(trips, 2 * at + 1, trips[at]) == trips
 }
 
 // A stop can go on a leg of the slot's route just if that's still ahead, and the day can be made.
@@ -127,9 +124,6 @@ pub proof fn slot_is_exact(
       ))
 
   slot_has_time(times, schedule.vehicle, schedule.ready, schedule.trips, slot, stops)
-  unfold is_route_for(
-    route, times, schedule.vehicle, schedule.ready, schedule.trips, schedule.begun_legs, slot,
-  )
 }
 
 // Whatever the route of a trip or an open slot can be given, the day can be made with, even no
@@ -158,8 +152,6 @@ pub proof fn slot_can_take(times: TravelTimes, schedule: Schedule, slot: Int, st
     (vehicle, ready, trips) = (schedule.vehicle, schedule.ready, schedule.trips)
     (from, to) = (slot / 2, (slot + 1) / 2)
     rules.day_splits_at(times, vehicle, ready, trips, from)
-    rules.day_splits_at(times, vehicle, ready, trips, to)
-    if from < to { rules.one_more_trip(times, vehicle, ready, trips, from) }
     rules.being_ready_earlier_is_no_worse(
       times,
       vehicle,
@@ -168,7 +160,6 @@ pub proof fn slot_can_take(times: TravelTimes, schedule: Schedule, slot: Int, st
       trips[to..],
     )
     rules.day_splits(times, vehicle, ready, trips[..from], trips[to..])
-    prove with_slot(trips, slot, stops) == trips[..from] + trips[to..]
   }
 }
 

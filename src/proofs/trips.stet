@@ -54,7 +54,6 @@ pub proof fn readiness_splits(
 
   if back.size > 0 {
     readiness_splits(times, vehicle, ready, front, back[..back.size - 1])
-    prove (front + back)[..front.size + back.size - 1] == front + back[..back.size - 1]
   }
 }
 
@@ -79,8 +78,6 @@ pub proof fn day_splits(
       back,
     )
     readiness_splits(times, vehicle, ready, [first], front[1..])
-    prove [first] + front[1..] == front
-    prove (front + back)[1..] == front[1..] + back
   }
 }
 
@@ -101,7 +98,6 @@ pub proof fn day_splits_at(
       and can_make_trips(times, vehicle, then, trips[at..]))
 
   day_splits(times, vehicle, ready, trips[..at], trips[at..])
-  prove trips[..at] + trips[at..] == trips
 }
 
 pub proof fn one_more_trip(
@@ -125,10 +121,7 @@ pub proof fn one_more_trip(
     can_make_trips(times, vehicle, ready, trips[..at + 1])
   }
 
-  day_splits_at(times, vehicle, ready, trips, at + 1)
   day_splits(times, vehicle, ready, trips[..at], [trips[at]])
-  prove trips[..at] + [trips[at]] == trips[..at + 1]
-  prove trips[..at + 1][..at] == trips[..at]
 }
 
 // A change to one slot leaves the trips before it as they were.
@@ -149,7 +142,6 @@ pub proof fn earlier_trips_stay(
 
   day_splits_at(times, vehicle, ready, trips, slot / 2)
   day_splits(times, vehicle, ready, trips[..slot / 2], [stops] + trips[(slot + 1) / 2..])
-  prove with_slot(trips, slot, stops) == trips[..slot / 2] + ([stops] + trips[(slot + 1) / 2..])
 }
 
 pub proof fn reloading_is_optional(
@@ -161,15 +153,6 @@ pub proof fn reloading_is_optional(
 ) {
   require plain == Vehicle { ..vehicle, reload: none }, can_make_trips(times, plain, ready, trips)
   claim trips.size <= 1 and can_make_trips(times, vehicle, ready, trips)
-
-  if trips.size > 1 {
-    prove not can_make_trips(
-      times,
-      plain,
-      back_at(times, ready, trips[0]) + reload_time(plain),
-      trips[1..],
-    )
-  }
 }
 
 pub proof fn travel_takes_time(times: TravelTimes, ready: Int, stops: [Stop]) {
@@ -189,7 +172,6 @@ pub proof fn travel_fits_the_shift(
   claim 0 <= travel_of_trips(times, trips) <= max(vehicle.shift.closes - ready, 0)
 
   if trips.first() is some(first) {
-    travel_takes_time(times, ready, first)
     travel_fits_the_shift(
       times,
       vehicle,
@@ -252,7 +234,6 @@ pub proof fn two_slot_totals(
     times.knows_trips(after)
   }
 
-  earlier_slots_are_kept(trips, second, b, first)
   slot_totals(times, trips, second, b)
   slot_totals(times, with_slot(trips, second, b), first, a)
 }
@@ -275,12 +256,8 @@ pub proof fn added_stop_is_left_out(
 
   (from, to) = (slot / 2, (slot + 1) / 2)
   longer = inserted(stops_in(trips, slot), at, stop)
-  prove apart_from(longer, others) == apart_from(stops_in(trips, slot), others)
   prove trips_apart_from([longer], others) == trips_apart_from(trips[from..to], others)
-  prove trips == trips[..from] + trips[from..to] + trips[to..]
-  leaving_out_splits(trips[..from], [longer], others)
   leaving_out_splits(trips[..from] + [longer], trips[to..], others)
-  leaving_out_splits(trips[..from], trips[from..to], others)
   leaving_out_splits(trips[..from] + trips[from..to], trips[to..], others)
 }
 
@@ -289,9 +266,7 @@ pub proof fn nothing_is_left_out(trips: [[Stop]], others: [Stop]) {
   require every stop in others { count_in_trips(trips, stop) == 0 }
   claim trips_apart_from(trips, others) == trips
 
-  prove every stops in trips { apart_from(stops, others) == stops } by {
-    prove every stop in stops { not others.has(stop) } by { prove count_in_trips(trips, stop) > 0 }
-  }
+  prove every stops in trips { apart_from(stops, others) == stops }
 }
 
 pub proof fn trips_left_out_twice(trips: [[Stop]], few: [Stop], more: [Stop]) {
@@ -305,7 +280,6 @@ pub proof fn trips_left_out_twice(trips: [[Stop]], few: [Stop], more: [Stop]) {
     leaving_out_splits(earlier, [last], few)
     leaving_out_splits(earlier, [last], more)
     leaving_out_splits(trips_apart_from(earlier, few), trips_apart_from([last], few), more)
-    prove earlier + [last] == trips
   }
 }
 
