@@ -1,7 +1,7 @@
 # tours
 A Stet package that divides stops among round trips from one depot, within the vehicles' capacities and the stops' time windows. It builds trips by savings, and then moves stops, swaps stops and swaps route tails until none of those helps. It also empties a whole trip into the others if that saves travel, and moves a stop to another vehicle if that makes room for an unserved one. A vehicle may reload and go out again. It returns timed tours and the unserved stops, and takes late requests during the day.
 
-Add it with `stet add DIR local/tours`, where DIR is this folder. That checks the proof that no call panics, which takes a minute or two the first time on a machine.
+Add it with `stet add DIR local/tours`, where DIR is this folder. That checks the proof that no call panics, which takes about three minutes the first time on a machine.
 
 ```stet
 import local/tours { Stop, TravelTimes, Vehicle, Window }
