@@ -8,6 +8,7 @@ must terminate
 
 part src/proofs/new_place, src/proofs/request, src/proofs/room
 
+import ./src/cancellation
 import ./src/insertion
 import ./src/late_request
 import ./src/problem
@@ -30,6 +31,7 @@ pub type Stop = problem.Stop
 pub type Vehicle = problem.Vehicle
 pub type TravelTimes = problem.TravelTimes
 pub type InputError = problem.InputError
+pub type CancelError = cancellation.CancelError
 pub type Tour = whole_day.Tour
 pub type Trip = one_trip.Trip
 pub type Visit = one_trip.Visit
@@ -41,7 +43,7 @@ pub type Plan {
   pub readonly fleet: List<Vehicle>,
   pub readonly tours: List<Tour>,
   pub readonly unserved: List<Stop>,
-  pub readonly now: Time = 0,  // When the last late request came.
+  pub readonly now: Time = 0,  // When the last late request or cancellation came.
 }
   claim @tours.size == @fleet.size and problem.are_well_formed(@times, @stops)
   // Each stop is in one tour, once, or else in the unserved list, and nothing else is in either.
@@ -192,6 +194,27 @@ pub fn Plan.insert(edit self, request: Stop, now: Time) -> Outcome fails InputEr
   @stops = stops
   @now = now
   if vehicle is some(taker) { :served_by(taker) } else { :unserved }
+}
+
+// Where a cancelled stop was. `taken_from` holds its vehicle's position in the fleet.
+pub type Cancellation = taken_from(Size) | was_unserved
+
+// Forgets a stop, unless its vehicle has set off for it by `now`. That vehicle's other stops keep
+// their trips and their order, and the rest of its day is timed afresh.
+pub fn Plan.cancel(edit self, id: Int, now: Time) -> Cancellation fails CancelError {
+  if now < @now { fail :earlier_than_last_request(@now) }
+  at = @stops.find_where(stop => stop.id == id) else fail :unknown_id(id)
+  stop = @stops[at]
+  vehicle = @tours.find_where(tour => tour.stops().has(stop))
+  if vehicle is some(owner) {
+    cancellation.take_off(@times, @fleet[owner], now, stop, edit @tours[owner])
+  } else {
+    @unserved.retain(each => each != stop)
+  }
+
+  @stops.remove(at)
+  @now = now
+  if vehicle is some(owner) { :taken_from(owner) } else { :was_unserved }
 }
 
 // Adds a place for a late request to name. Each list has a time for every place so far: from there
