@@ -200,14 +200,15 @@ pub fn Plan.insert(edit self, request: Stop, now: Time) -> Outcome fails InputEr
 pub type Cancellation = taken_from(Size) | was_unserved
 
 // Forgets a stop, unless its vehicle has set off for it by `now`. That vehicle's other stops keep
-// their trips and their order, and the rest of its day is timed afresh.
+// their trips and their order, and the rest of its day is timed afresh. Unserved stops that then
+// fit join its tour.
 pub fn Plan.cancel(edit self, id: Int, now: Time) -> Cancellation fails CancelError {
   if now < @now { fail :earlier_than_last_request(@now) }
   at = @stops.find_where(stop => stop.id == id) else fail :unknown_id(id)
   stop = @stops[at]
   vehicle = @tours.find_where(tour => tour.stops().has(stop))
   if vehicle is some(owner) {
-    cancellation.take_off(@times, @fleet[owner], now, stop, edit @tours[owner])
+    cancellation.take_off(@times, @fleet[owner], now, stop, edit @tours[owner], edit @unserved)
   } else {
     @unserved.retain(each => each != stop)
   }

@@ -46,7 +46,7 @@ fn expect_whole_day(sample: Sample, vehicle: Vehicle, tour: Tour, now: Int) {
 
 fn expect_rules(sample: Sample, day: Plan) {
   listed = day.tours.flat_map(tour => tour.stops()) + day.unserved
-  expect listed.sorted_by(stop => stop.id) == sample.stops
+  expect listed.sorted_by(stop => stop.id) == sample.stops.sorted_by(stop => stop.id)
   for vehicle, tour in day.tours {
     expect_whole_day(sample, sample.fleet[vehicle], tour, day.now)
   }
@@ -409,7 +409,8 @@ fn expect_inserts(edit sample: Sample, edit day: Plan, request: Stop, now: Time)
       }
     }
     :unserved => {
-      expect ways.is_empty() and day.unserved == before.unserved + [request]
+      expect ways.is_empty()
+      expect day.unserved == (before.unserved + [request]).sorted_by(stop => stop.id)
       expect day.visited_ids() == before.visited_ids()
     }
   }
@@ -541,4 +542,86 @@ test "a shortcut can be cancelled only if the slower way keeps the shift and the
     expect day.cancel(2, now: 12) == :taken_from(0)
     expect timetable(day.tours[0]) == "0 1@10 65, 80 3@100 115"
   }
+}
+
+test "an unserved stop takes the room that a cancellation leaves" {
+  var day = plan(road(21), [call(1, 10, 4, 0, 10), call(2, 20, 6)], [Vehicle { capacity: 10 }])
+  expect day.insert(call(3, 15, 6), now: 5) == :unserved
+  expect day.cancel(2, now: 12) == :taken_from(0)
+  expect timetable(day.tours[0]) == "0 1@10 3@20 40" and day.unserved.is_empty()
+}
+
+// The vehicle's trips without the stop, or none if it can't then get through its day.
+fn day_without(sample: Sample, day: Plan, vehicle: Size, id: Int, now: Int) -> Trips? {
+  tour = day.tours[vehicle]
+  departures = tour.trips.map(trip => trip.departure).filter(departure => departure < now)
+  trips = only(trips_of(tour), stop => stop.id != id)
+  if sample.day_travel(vehicle, trips, now, departures) is none { none } else { trips }
+}
+
+fn refusal(sample: Sample, day: Plan, id: Int, now: Time) -> CancelError? {
+  if now < day.now { return :earlier_than_last_request(day.now) }
+  if not ids(sample.stops).has(id) { return :unknown_id(id) }
+  for vehicle, tour in day.tours {
+    if past_of(tour, now).any(((_, visit)) => visit?.stop.id == id) { return :already_set_off(id) }
+    if day_without(sample, day, vehicle, id, now) is none { return :needed_as_shortcut(id) }
+  }
+
+  none
+}
+
+// Returns the error, if the cancellation fails.
+fn expect_cancels(edit sample: Sample, edit day: Plan, id: Int, now: Time) -> CancelError? {
+  before = day
+  expected_error = refusal(sample, before, id, now)
+  answer = day.cancel(id, now) catch error {
+    expect expected_error == error and day == before
+    return error
+  }
+
+  expect expected_error is none
+  sample.stops.retain(stop => stop.id != id)
+  expect_rules(sample, day)
+  expect day.now == now and day.stops == sample.stops
+  expect (answer is :was_unserved) == ids(before.unserved).has(id)
+  for vehicle, earlier in before.tours {
+    tour = day.tours[vehicle]
+    if ids(earlier.stops()).has(id) {
+      expect answer == :taken_from(vehicle) and past_of(tour, now) == past_of(earlier, now)
+      expect day_without(sample, before, vehicle, id, now)
+        == only(trips_of(tour), stop => not before.unserved.has(stop))
+    } else {
+      expect tour == earlier
+    }
+  }
+
+  none
+}
+
+test "random cancellations among late requests fail or succeed as the slow model says" {
+  has_reloads = each(false, true)
+  var rooms_taken = 0, shortcuts = 0, too_late = 0
+  for seed in 0..2000 {
+    var dice = Dice(u32(seed))
+    var sample = random_sample(edit dice, has_reloads)
+    var day = plan(sample.times(), sample.stops, sample.fleet)
+    id_count = sample.stops.size + 1
+    for clock in List.filled_by(12, _ => dice.amount(15)).sorted() {
+      id = dice.below(id_count)
+      if not ids(sample.stops).has(id) and dice.below(3) > 0 {
+        request = dice.stop(id, sample.rows.size)
+        expect_inserts(edit sample, edit day, request, max(clock, day.now))
+        continue
+      }
+
+      now = if dice.below(8) == 0 { dice.amount(15) } else { clock }
+      waiting = day.unserved.count(stop => stop.id != id)
+      error = expect_cancels(edit sample, edit day, id, now)
+      rooms_taken += Int(day.unserved.size < waiting)
+      shortcuts += Int(error is some(:needed_as_shortcut(_)))
+      too_late += Int(error is some(:already_set_off(_)))
+    }
+  }
+
+  expect rooms_taken > 50 and shortcuts > 50 and too_late > 50
 }

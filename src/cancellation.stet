@@ -1,6 +1,8 @@
 // Takes a cancelled stop off a tour that may be under way.
+import ./insertion
 import ./problem { Stop, Time, TravelTimes, Vehicle }
 import ./progress
+import ./schedule { Schedule }
 import ./tour as whole_day { Tour }
 
 pub type CancelError =
@@ -22,8 +24,15 @@ CancelError is Shown {
   }
 }
 
-pub fn take_off(times: TravelTimes, vehicle: Vehicle, now: Time, stop: Stop, edit tour: Tour)
-    fails CancelError {
+// Any unserved stops that then fit join the tour.
+pub fn take_off(
+  times: TravelTimes,
+  vehicle: Vehicle,
+  now: Time,
+  stop: Stop,
+  edit tour: Tour,
+  edit unserved: List<Stop>,
+) fails CancelError {
   var schedule = progress.resumed(times, vehicle, tour, now)
 
   // The schedule leaves out the trips that are finished.
@@ -36,5 +45,10 @@ pub fn take_off(times: TravelTimes, vehicle: Vehicle, now: Time, stop: Stop, edi
   // The direct way may be slower than the way through the stop.
   if route.travel_with_tail(times, at, route, at + 1) is none { fail :needed_as_shortcut(stop.id) }
   schedule.set_slot(times, slot, route.stops[..at] + route.stops[at + 1..])
-  tour = progress.retimed(times, tour, now, schedule)
+
+  // No other vehicle has gained any room or time, so only this one needs trying.
+  var schedules: List<Schedule> = [schedule]
+  unserved = insertion.insert_all(times, edit schedules, unserved)
+  unserved.sort_by(each => each.id)
+  tour = progress.retimed(times, tour, now, schedules[0])
 }
