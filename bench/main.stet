@@ -8,6 +8,7 @@ const shift_length = 10 * hour
 
 const reload_time = 900
 const late_requests = 10
+const cancellations = 10
 
 table Scenario | stops_per_vehicle: Int | capacity: Int | capacity_spread: Int | window: Int
     | reloads: Bool {
@@ -58,6 +59,16 @@ fn run(scenario: Scenario, stop_count: Size) {
 
   Console.print(
     "  {late_requests} late requests in {(Clock.monotonic() - requests_started).ms()} ms"
+  )
+
+  visits = plan.tours.flat_map(tour => tour.visits).sorted_by(visit => visit.arrival)
+  cancelling_started = Clock.monotonic()
+  for visit in visits.last_items(cancellations) {
+    _ = plan.cancel(visit.stop.id, plan.now) catch error { Console.print("  {error}") }
+  }
+
+  Console.print(
+    "  {cancellations} cancellations in {(Clock.monotonic() - cancelling_started).ms()} ms"
   )
 }
 
