@@ -4,7 +4,7 @@ import ./src/progress
 import ./src/rules
 import ./src/search
 import ./src/trip as one_trip
-import ./tours { Plan, Stop, TravelTimes, Vehicle, Visit, depot }
+import ./tours { Plan, Stop, Time, TravelTimes, Vehicle, Visit, depot }
 
 // No customer is forgotten, or visited twice, or both visited and reported as unserved.
 pub proof fn each_stop_is_listed_once(day: Plan, stop: Stop) {
@@ -16,6 +16,20 @@ pub proof fn each_stop_is_listed_once(day: Plan, stop: Stop) {
   prove every tour in day.tours {
     tour.visits.count(visit => visit.stop == stop) == tour.visited().count_of(stop)
   }
+}
+
+// Nobody drives to a customer who has cancelled, or rings them to say that they can't be served.
+pub fn cancelled_stop_is_gone(edit day: Plan, id: Int, now: Time) {
+  claim if succeeds {
+    (every stop in day.unserved { stop.id != id }) and every tour in day.tours {
+      (every visit in tour.visits { visit.stop.id != id }) and every trip in tour.trips {
+        every visit in trip.visits { visit.stop.id != id }
+      }
+    }
+  }
+
+  _ = day.cancel(id, now)
+  proof tours.listed_stops_are_known(day)
 }
 
 // A dispatcher's total is the time on the road: all that the trips last, less the time that

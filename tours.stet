@@ -6,7 +6,7 @@ pub module
 must not panic
 must terminate
 
-part src/proofs/new_place, src/proofs/request, src/proofs/room
+part src/proofs/cancelled, src/proofs/new_place, src/proofs/request, src/proofs/room
 
 import ./src/cancellation
 import ./src/insertion
@@ -203,14 +203,79 @@ pub type Cancellation = taken_from(Size) | was_unserved
 // their trips and their order, and the rest of its day is timed afresh. Unserved stops that then
 // fit join its tour.
 pub fn Plan.cancel(edit self, id: Int, now: Time) -> Cancellation fails CancelError {
+  spec before = old self
+  spec cancelled = before.stops.filter(stop => stop.id == id)
+
+  // The first error that applies is given. With neither of these, the stop's position decides.
+  claim (fails :earlier_than_last_request(_)) == (now < before.now)
+  claim (fails :unknown_id(_))
+    == (now >= before.now and every stop in before.stops { stop.id != id })
+  claim every stop in before.unserved {
+    if stop.id == id and now >= before.now { succeeds and result == :was_unserved }
+  }
+
+  claim every vehicle, tour in before.tours {
+    every number, trip in tour.trips {
+      every leg, visit in trip.visits {
+        if visit.stop.id == id and now >= before.now {
+          if progress.has_begun(tour.trips, number, leg, now) {
+            fails :already_set_off(_)
+          } else if progress.can_skip(before.times, before.fleet[vehicle], tour, now, number, leg) {
+            succeeds and result == :taken_from(vehicle)
+          } else {
+            fails :needed_as_shortcut(_)
+          }
+        }
+      }
+    }
+  }
+
+  claim if succeeds {
+    @stops == before.stops.filter(stop => stop.id != id) and @now == now
+  } else {
+    identical(self, before)
+  }
+
+  claim @times == before.times and @fleet == before.fleet
+
+  // What's already done isn't changed, and nothing new is planned in the past.
+  claim every vehicle, tour in @tours { have_same_past(tour, before.tours[vehicle], now) }
+
+  // Only the tour that the answer names has changed. Without the stops that were unserved, it has
+  // the trips that it had, in their order, less the cancelled stop.
+  claim if succeeds {
+    every vehicle, tour in @tours {
+      if result == :taken_from(vehicle) {
+        trips_apart_from(tour.trip_stops(), before.unserved)
+          == trips_apart_from(before.tours[vehicle].trip_stops(), cancelled)
+      } else {
+        tour == before.tours[vehicle]
+      }
+    }
+  }
+
   if now < @now { fail :earlier_than_last_request(@now) }
+  proof listed_stops_are_known(self)
   at = @stops.find_where(stop => stop.id == id) else fail :unknown_id(id)
   stop = @stops[at]
+  proof id_names_one_stop(@times, @stops, at)
+  proof stop_is_in_one_list(self, stop)
+  proof waiting_opens_no_gap(self, now)
   vehicle = @tours.find_where(tour => tour.stops().has(stop))
   if vehicle is some(owner) {
     cancellation.take_off(@times, @fleet[owner], now, stop, edit @tours[owner], edit @unserved)
   } else {
     @unserved.retain(each => each != stop)
+    prove every tour in @tours { tour.visited().count_of(stop) == 0 }
+    prove before.unserved.count_of(stop) == 1
+    prove every each: Stop {
+      @unserved.count_of(each) + Int(each == stop) == before.unserved.count_of(each)
+    }
+  }
+
+  prove every each: Stop {
+    visit_count(@tours, each) + @unserved.count_of(each) + Int(each == stop)
+      == @stops.count_of(each)
   }
 
   @stops.remove(at)

@@ -82,7 +82,7 @@ pub fn insert(
       schedule,
     )
   } by {
-    progress.growing_keeps_its_start(
+    progress.changing_keeps_its_start(
       times,
       tours[at].trips[..progress.finished_count(tours[at], now)],
       now,

@@ -4,7 +4,7 @@ part proofs/progress
 import ./insertion { fits_at, has_no_position }
 import ./problem { Stop, Time, TravelTimes, Vehicle, turnaround }
 import ./rules {
-  can_make_trips, count_in_trips, done_at, inserted, ready_after, reload_time, stops_in,
+  can_make_trips, count_in_trips, done_at, inserted, ready_after, reload_time, removed, stops_in,
   trips_apart_from, with_stop,
 }
 import ./schedule as schedules { Schedule }
@@ -155,6 +155,28 @@ pub spec fn can_insert_on(
       vehicle,
       ready_at(vehicle, tour.trips, now, slot),
       [inserted(stops_in(trips, slot), leg, stop)] + trips[(slot + 1) / 2..],
+    )
+}
+
+// Without the stop that this leg leads to, the vehicle can still make that trip and all the later
+// ones. A trip with no other stop just goes.
+pub spec fn can_skip(
+  times: TravelTimes,
+  vehicle: Vehicle,
+  tour: Tour,
+  now: Int,
+  number: Int,
+  leg: Int,
+) -> Bool {
+  require 0 <= number < tour.trips.size, 0 <= leg < tour.trips[number].visits.size
+
+  trips = tour.trip_stops()
+  trips[number].size == 1
+    or can_make_trips(
+      times,
+      vehicle,
+      ready_at(vehicle, tour.trips, now, 2 * number + 1),
+      [removed(trips[number], leg)] + trips[number + 1..],
     )
 }
 

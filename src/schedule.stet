@@ -257,10 +257,13 @@ pub spec fn Schedule.is_no_longer_than(self, times: TravelTimes, earlier: Schedu
 pub spec fn Schedule.extends(self, earlier: Schedule) -> Bool {
   (every stop: Stop {
     count_in_trips(@trips, stop) >= count_in_trips(earlier.trips, stop)
-  })
-    and every leg in 0..earlier.begun_legs {
-      stops_in(@trips, 1).get(leg) == stops_in(earlier.trips, 1).get(leg)
-    }
+  }) and @keeps_begun_legs(earlier)
+}
+
+pub spec fn Schedule.keeps_begun_legs(self, earlier: Schedule) -> Bool {
+  every leg in 0..earlier.begun_legs {
+    stops_in(@trips, 1).get(leg) == stops_in(earlier.trips, 1).get(leg)
+  }
 }
 
 pub spec fn are_valid(times: TravelTimes, schedules: [Schedule]) -> Bool {

@@ -132,6 +132,18 @@ pub proof fn totals_are_of_trips(times: TravelTimes, day: Tour) {
   }
 }
 
+pub proof fn visits_of_trips_are_listed(times: TravelTimes, day: Tour) {
+  require day.adds_up(times)
+  claim every number, each in day.trips {
+    every leg, visit in each.visits { day.visited().has(visit.stop) }
+  } by {
+    totals_are_of_trips(times, day)
+    prove day.trip_stops()[number][leg] == visit.stop
+    prove day.trip_stops()[number].count_of(visit.stop) > 0
+    prove count_in_trips(day.trip_stops(), visit.stop) > 0
+  }
+}
+
 pub proof fn trips_have_known_places(times: TravelTimes, day: Tour) {
   require day.adds_up(times), times.knows_all(day.visited())
   claim times.knows_trips(day.trip_stops())

@@ -18,7 +18,7 @@ spec fn are_resumed(
     }
 }
 
-spec fn is_resumed_from(
+pub spec fn is_resumed_from(
   times: TravelTimes,
   vehicle: Vehicle,
   earlier: Tour,
@@ -34,11 +34,11 @@ spec fn is_resumed_from(
     and tour.trips[..count] == earlier.trips[..count]
 }
 
-spec fn finished_stops(tour: Tour, now: Time) -> [[Stop]] {
+pub spec fn finished_stops(tour: Tour, now: Time) -> [[Stop]] {
   whole_day.stops_of(tour.trips[..progress.finished_count(tour, now)])
 }
 
-proof fn tour_matches_schedule(
+pub proof fn tour_matches_schedule(
   times: TravelTimes,
   vehicle: Vehicle,
   earlier: Tour,

@@ -241,6 +241,42 @@ pub proof fn positions_are_gaps(
   }
 }
 
+// A stop's route says whether the vehicle has set off for it, and whether it can be left out.
+pub proof fn route_judges_skipping(
+  times: TravelTimes,
+  tour: Tour,
+  count: Int,
+  now: Int,
+  schedule: Schedule,
+  trip: Int,
+  leg: Int,
+) {
+  require is_resumed(times, tour.trips, count, now, schedule)
+  require 0 <= trip < schedule.trips.size, 0 <= leg < schedule.trips[trip].size
+
+  spec route = schedule.slots[2 * trip + 1]
+
+  claim count + trip < tour.trips.size and tour.trips[count + trip].visited() == route.stops
+  claim has_begun(tour.trips, count + trip, leg, now) == (leg < route.begun_legs)
+  claim (leg < route.begun_legs) == (trip == 0 and leg < schedule.begun_legs)
+  claim if leg >= route.begun_legs {
+    can_skip(times, schedule.vehicle, tour, now, count + trip, leg)
+      == rules.can_serve(times, route.vehicle, route.ready, removed(route.stops, leg))
+  }
+
+  slot = 2 * trip + 1
+  rest = removed(route.stops, leg)
+  resumed_stops(times, tour.trips, count, now, schedule)
+  resumed_trip(times, tour.trips, count, now, schedule, trip)
+  prove rules.with_slot(schedule.trips, slot, route.stops) == schedule.trips
+  schedules.slot_is_exact(times, schedule, slot, leg, route.stops)
+  if rest.size > 0 {
+    schedules.slot_is_exact(times, schedule, slot, leg, rest)
+    rules.earlier_trips_stay(times, schedule.vehicle, schedule.ready, schedule.trips, slot, rest)
+    prove tour.trip_stops()[count + trip + 1..] == schedule.trips[(slot + 1) / 2..]
+  }
+}
+
 proof fn slot_is_ahead(
   times: TravelTimes,
   trips: [Trip],
@@ -298,7 +334,7 @@ pub proof fn no_position_is_no_gap(
   }
 }
 
-pub proof fn growing_keeps_its_start(
+pub proof fn changing_keeps_its_start(
   times: TravelTimes,
   finished: [Trip],
   now: Int,
@@ -307,7 +343,7 @@ pub proof fn growing_keeps_its_start(
 ) {
   require picks_up(times, finished, now, before),
     after.can_replace(times, before),
-    after.extends(before)
+    after.keeps_begun_legs(before)
   claim picks_up(times, finished, now, after)
 }
 

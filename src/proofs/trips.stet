@@ -296,3 +296,35 @@ pub proof fn no_trip_is_empty(times: TravelTimes, vehicle: Vehicle, ready: Int, 
     one_more_trip(times, vehicle, ready, trips, at)
   }
 }
+
+pub proof fn stop_has_one_position(trips: [[Stop]], stop: Stop, trip: Int, at: Int) {
+  require count_in_trips(trips, stop) <= 1, 0 <= trip < trips.size, 0 <= at < trips[trip].size
+  require trips[trip][at] == stop
+  claim every number, stops in trips {
+    every leg, each in stops { (each == stop) == (number == trip and leg == at) }
+  }
+
+  prove trips == trips[..trip] + [trips[trip]] + trips[trip + 1..]
+  prove trips[trip] == trips[trip][..at] + [stop] + trips[trip][at + 1..]
+  prove count_in_trips(trips[..trip], stop) == 0 and count_in_trips(trips[trip + 1..], stop) == 0
+  prove trips[trip][..at].count_of(stop) == 0 and trips[trip][at + 1..].count_of(stop) == 0
+}
+
+pub proof fn removed_stop_is_left_out(trips: [[Stop]], stop: Stop, trip: Int, at: Int) {
+  require count_in_trips(trips, stop) <= 1, 0 <= trip < trips.size, 0 <= at < trips[trip].size
+  require trips[trip][at] == stop, every stops in trips { stops.size > 0 }
+  claim with_slot(trips, 2 * trip + 1, removed(trips[trip], at)) == trips_apart_from(trips, [stop])
+
+  stops = trips[trip]
+  prove trips == trips[..trip] + [stops] + trips[trip + 1..]
+  prove stops == stops[..at] + [stop] + stops[at + 1..]
+  prove count_in_trips(trips[..trip], stop) == 0 and count_in_trips(trips[trip + 1..], stop) == 0
+  prove stops[..at].count_of(stop) == 0 and stops[at + 1..].count_of(stop) == 0
+  prove apart_from(stops[..at], [stop]) == stops[..at]
+  prove apart_from(stops[at + 1..], [stop]) == stops[at + 1..]
+  prove apart_from(stops, [stop]) == removed(stops, at)
+  nothing_is_left_out(trips[..trip], [stop])
+  nothing_is_left_out(trips[trip + 1..], [stop])
+  leaving_out_splits(trips[..trip], [stops], [stop])
+  leaving_out_splits(trips[..trip] + [stops], trips[trip + 1..], [stop])
+}
