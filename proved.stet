@@ -32,6 +32,76 @@ pub fn cancelled_stop_is_gone(edit day: Plan, id: Int, now: Time) {
   proof tours.listed_stops_are_known(day)
 }
 
+// Nobody is told that their stop is needed as a shortcut, unless the direct way really is slower
+// than the way through it.
+pub proof fn only_a_shortcut_is_needed(
+  day: Plan,
+  now: Time,
+  vehicle: Size,
+  number: Size,
+  leg: Size,
+) {
+  require now >= day.now, vehicle < day.tours.size
+
+  spec tour = day.tours[vehicle]
+
+  require number < tour.trips.size, leg < tour.trips[number].visits.size
+  require not progress.has_begun(tour.trips, number, leg, now)
+
+  spec stops = tour.trips[number].visited()
+
+  require not is_shortcut(day.times, stops[..leg], stops[leg], stops[leg + 1..])
+
+  claim progress.can_skip(day.times, day.fleet[vehicle], tour, now, number, leg)
+
+  (times, van) = (day.times, day.fleet[vehicle])
+  ready = progress.ready_at(van, tour.trips, now, 2 * number + 1)
+  later = tour.trip_stops()[number + 1..]
+  rest = rules.removed(stops, leg)
+  tours.tours_are_sound(day)
+  progress.waiting_keeps_departures(times, van, tour, day.now, now)
+  one_trip.legs_start_in_order(times, tour.trips[number])
+  progress.can_resume(times, van, tour.trips, number, now)
+  prove rules.can_make_trips(times, van, ready, [stops] + later)
+  prove stops == stops[..leg] + [stops[leg]] + stops[leg + 1..]
+  direct_way_is_no_worse(times, ready, stops[..leg], stops[leg], stops[leg + 1..])
+  rules.being_ready_earlier_is_no_worse(
+    times,
+    van,
+    rules.back_at(times, ready, rest) + rules.reload_time(van),
+    rules.back_at(times, ready, stops) + rules.reload_time(van),
+    later,
+  )
+}
+
+spec fn is_shortcut(times: TravelTimes, front: [Stop], stop: Stop, back: [Stop]) -> Bool {
+  from = front.last()?.place else depot
+  to = back.first()?.place else depot
+  times.time(from, stop.place) + stop.service + times.time(stop.place, to) < times.time(from, to)
+}
+
+proof fn direct_way_is_no_worse(
+  times: TravelTimes,
+  ready: Int,
+  front: [Stop],
+  stop: Stop,
+  back: [Stop],
+) {
+  decreases back.size
+  require not is_shortcut(times, front, stop, back)
+
+  spec direct = front + back
+  spec detour = front + [stop] + back
+
+  claim rules.done_at(times, ready, direct) <= rules.done_at(times, ready, detour)
+  claim rules.back_at(times, ready, direct) <= rules.back_at(times, ready, detour)
+  claim if rules.meets_windows(times, ready, detour) { rules.meets_windows(times, ready, direct) }
+
+  if back.size > 1 {
+    direct_way_is_no_worse(times, ready, front, stop, back[..back.size - 1])
+  }
+}
+
 // A dispatcher's total is the time on the road: all that the trips last, less the time that
 // they spend at stops.
 pub proof fn total_travel_is_time_on_the_road(day: Plan) {

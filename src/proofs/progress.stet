@@ -108,7 +108,7 @@ proof fn trips_are_own_timings(
   rules.one_more_trip(times, vehicle, ready, stops, end - count - 1)
 }
 
-proof fn can_resume(times: TravelTimes, vehicle: Vehicle, trips: [Trip], count: Int, now: Int) {
+pub proof fn can_resume(times: TravelTimes, vehicle: Vehicle, trips: [Trip], count: Int, now: Int) {
   require are_sound(times, vehicle, trips, now), 0 <= count <= trips.size
   require count == trips.size or not is_finished(trips[count], now)
 
