@@ -59,7 +59,6 @@ pub proof fn only_a_shortcut_is_needed(
   later = tour.trip_stops()[number + 1..]
   rest = rules.removed(stops, leg)
   tours.tours_are_sound(day)
-  progress.waiting_keeps_departures(times, van, tour, day.now, now)
   one_trip.legs_start_in_order(times, tour.trips[number])
   progress.can_resume(times, van, tour.trips, number, now)
   prove rules.can_make_trips(times, van, ready, [stops] + later)

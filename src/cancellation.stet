@@ -68,7 +68,6 @@ pub fn take_off(
 
   var schedule = progress.resumed(times, vehicle, tour, now)
   spec resumed = schedule
-  prove is_resumed_from(times, vehicle, tour, tour, now, schedule)
   proof finished_stop_is_made(times, vehicle, tour, now, schedule, stop)
 
   // The schedule leaves out the trips that are finished.
@@ -99,7 +98,6 @@ pub fn take_off(
     schedules[0],
   )
   tour = progress.retimed(times, tour, now, schedules[0])
-  prove is_resumed_from(times, vehicle, earlier, tour, now, schedules[0])
   proof tour_follows_schedule(
     times,
     vehicle,

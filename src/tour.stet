@@ -137,10 +137,7 @@ pub proof fn visits_of_trips_are_listed(times: TravelTimes, day: Tour) {
   claim every number, each in day.trips {
     every leg, visit in each.visits { day.visited().has(visit.stop) }
   } by {
-    totals_are_of_trips(times, day)
     prove day.trip_stops()[number][leg] == visit.stop
-    prove day.trip_stops()[number].count_of(visit.stop) > 0
-    prove count_in_trips(day.trip_stops(), visit.stop) > 0
   }
 }
 

@@ -19,7 +19,6 @@ proof fn finished_stop_is_made(
   }
 
   count = progress.finished_count(tour, now)
-  tour_matches_schedule(times, vehicle, tour, tour, now, schedule)
   prove every number, trip in tour.trips {
     every leg, visit in trip.visits {
       if number < count {
@@ -30,7 +29,6 @@ proof fn finished_stop_is_made(
     }
   } by {
     one_trip.legs_start_in_order(times, trip)
-    prove tour.trip_stops()[number][leg] == visit.stop
   }
 }
 
@@ -65,7 +63,6 @@ proof fn route_judges_the_stop(
 
   count = progress.finished_count(tour, now)
   tour_matches_schedule(times, vehicle, tour, tour, now, schedule)
-  whole_day.totals_are_of_trips(times, tour)
   progress.route_judges_skipping(times, tour, count, now, schedule, trip, at)
   rules.stop_has_one_position(tour.trip_stops(), stop, count + trip, at)
   prove every number, each in tour.trips {
@@ -108,11 +105,6 @@ proof fn removal_shortens(
   rules.no_trip_is_empty(times, before.vehicle, before.ready, before.trips)
   rules.removed_stop_is_left_out(before.trips, stop, trip, at)
   rules.slot_totals(times, before.trips, 2 * trip + 1, rest)
-  if trip > 0 {
-    rules.earlier_slots_are_kept(before.trips, 2 * trip + 1, rest, 1)
-  }
-
-  prove before.trips[trip] == before.trips[trip][..at] + [stop] + before.trips[trip][at + 1..]
 }
 
 spec fn is_refilled(

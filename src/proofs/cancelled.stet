@@ -15,7 +15,6 @@ proof fn id_names_one_stop(times: TravelTimes, stops: [Stop], at: Int) {
     rest.count_of(each) + Int(each == stop) == stops.count_of(each)
   }
 
-  prove stops == stops[..at] + [stop] + stops[at + 1..]
   prove every each in stops[..at] { each.id != stop.id }
   prove every each in stops[at + 1..] { each.id != stop.id }
 }
@@ -32,10 +31,6 @@ pub proof fn listed_stops_are_known(day: Plan) {
     }
   } by {
     whole_day.visits_of_trips_are_listed(day.times, tour)
-  }
-
-  prove every tour in day.tours {
-    every stop in tour.visited() { day.stops.has(stop) and not day.unserved.has(stop) }
   }
 }
 

@@ -273,7 +273,6 @@ pub proof fn route_judges_skipping(
   if rest.size > 0 {
     schedules.slot_is_exact(times, schedule, slot, leg, rest)
     rules.earlier_trips_stay(times, schedule.vehicle, schedule.ready, schedule.trips, slot, rest)
-    prove tour.trip_stops()[count + trip + 1..] == schedule.trips[(slot + 1) / 2..]
   }
 }
 

@@ -316,7 +316,6 @@ pub proof fn removed_stop_is_left_out(trips: [[Stop]], stop: Stop, trip: Int, at
   claim with_slot(trips, 2 * trip + 1, removed(trips[trip], at)) == trips_apart_from(trips, [stop])
 
   stops = trips[trip]
-  prove trips == trips[..trip] + [stops] + trips[trip + 1..]
   prove stops == stops[..at] + [stop] + stops[at + 1..]
   prove count_in_trips(trips[..trip], stop) == 0 and count_in_trips(trips[trip + 1..], stop) == 0
   prove stops[..at].count_of(stop) == 0 and stops[at + 1..].count_of(stop) == 0
