@@ -1,5 +1,5 @@
 # tours
-A Stet package that divides stops among round trips from one depot, within the vehicles' capacities and the stops' time windows. It builds trips by savings, and then moves stops, swaps stops and swaps route tails until none of those helps. It also empties a whole trip into the others if that saves travel, and moves a stop to another vehicle if that makes room for an unserved one. A vehicle may reload and go out again. It returns timed tours and the unserved stops, and takes late requests during the day.
+A Stet package that divides stops among round trips from one depot, within the vehicles' capacities and the stops' time windows. It builds trips by savings, and then moves stops, swaps stops and swaps route tails until none of those helps. It also empties a whole trip into the others if that saves travel, and moves a stop to another vehicle if that makes room for an unserved one. A vehicle may reload and go out again. It returns timed tours and the unserved stops, and takes late requests and cancellations during the day.
 
 Add it with `stet add DIR local/tours`, where DIR is this folder. That checks the proof that no call panics, which takes about three minutes the first time on a machine.
 
@@ -62,6 +62,48 @@ fn main() {
 
 With no reload times, plans are just what they were before vehicles could reload. But `Vehicle.reload` and `Tour.trips` are new fields, so a pattern that lists all of either type's fields needs a `..`, and a Tour that you build by hand needs its `trips` to equal a planned one.
 
+## Cancelling
+A customer can cancel until the vehicle sets off for their stop. To change a window, cancel the stop and then insert it again with the same id.
+
+```stet
+import local/tours { Stop, TravelTimes, Vehicle, Window }
+
+fn main() {
+  times = TravelTimes([[0, 10, 20], [10, 0, 10], [20, 10, 0]])
+  stops = [
+    Stop { id: 1, place: 1, service: 5, window: Window { closes: 10 } },
+    Stop { id: 2, place: 2, service: 5 },
+  ]
+  var plan = tours.plan(times, stops, [Vehicle { capacity: 10 }])
+  for id in [1, 2] {
+    answer = plan.cancel(id, now: 12) catch error {
+      Console.print("Sorry, {error}")
+      continue
+    }
+
+    match answer {
+      :taken_from(van) => Console.print("Ring driver {van}: back at {plan.tours[van].back_at}")
+      :was_unserved => Console.print("No driver had stop {id}")
+    }
+  }
+}
+```
+```text
+Sorry, the vehicle has already set off for stop 1
+Ring driver 0: back at 25
+```
+
+The vehicle goes straight on, and the cancelled load no longer counts. Its other stops keep their trips and order, and the rest of its day is timed afresh. A trip with no stop left goes, with its reload. Unserved stops that now fit join that vehicle's tour, so read its driver the new list. No other tour changes.
+
+A cancellation that fails changes nothing, and gives the first `CancelError` that applies.
+
+| Error | When |
+|-|-|
+| `:earlier_than_last_request(last)` | `now` is earlier than the last late request or cancellation. The two share one clock. |
+| `:unknown_id(id)` | The plan has no such stop, or it's already cancelled. |
+| `:already_set_off(id)` | The vehicle set off for the stop before `now`. |
+| `:needed_as_shortcut(id)` | The direct way is so much slower than the way through the stop that the vehicle would miss a window or overrun its shift. It can't happen if your travel times have no detour that's quicker than the direct way. |
+
 ## Calls
 | Call | What it does |
 |-|-|
@@ -71,6 +113,7 @@ With no reload times, plans are just what they were before vehicles could reload
 | `plan.unserved` | The stops that fit nowhere, in order of id. |
 | `plan.total_travel()` | The time that all the vehicles spend driving. |
 | `plan.insert(stop, now)` | Puts a late request where it adds the least travel. It returns `:served_by(vehicle)`, or lists the stop as unserved and returns `:unserved`. |
+| `plan.cancel(id, now)` | Forgets a stop. It returns `:taken_from(vehicle)`, or `:was_unserved`. |
 | `plan.add_place(inbound, outbound)` | Adds a place, given the times to it from each place so far, and from it to each. |
 
 - Times and loads are whole numbers from 0 to 10^18, in units of your choice. A number out of range panics, as does a Window that closes before it opens, so read outside data with `Time.of`, `Load.of`, `Place.of` and `Window.checked`. Other bad input, such as a repeated id or an unknown place, fails with an `InputError` and changes nothing.
@@ -90,23 +133,29 @@ Reloading has limits of its own.
 - Work isn't shared out evenly. Only travel counts, so one van may make many trips while another stands idle.
 - No move shifts a whole trip to another time of day, or puts two trips in the other order, unless that saves travel. So with tight windows a day that's cut by hand can still do better. In bench/limits.stet, for 200 towns of 200 stops with two-hour windows, six reloading vans left fewer stops unserved than the same vans listed three times on 157 days, and up to four more on 15.
 
-In bench/main.stet, 1,000 stops took under a second, and 5,000 took 4 to 70 seconds and up to 1 GB. 1,000 stops on 20 reloading vans took up to two seconds, when one van made hundreds of trips. With 5,000 stops a late request took a few milliseconds, or a sixth of a second when thousands of stops were unserved. Very long tours with windows are slower: 5,000 stops on five vehicles took up to three minutes.
+In bench/main.stet, 1,000 stops took under a second, and 5,000 took 4 to 70 seconds and up to 1 GB. 1,000 stops on 20 reloading vans took up to two seconds, when one van made hundreds of trips. With 5,000 stops a late request took a few milliseconds, or a sixth of a second when thousands of stops were unserved. A cancellation took about as long or less, but each unserved stop that it lets in costs about one more request. Very long tours with windows are slower: 5,000 stops on five vehicles took up to three minutes.
 
 ## What's proved
-These hold for every Plan, before and after late requests.
-- Each stop is in exactly one tour, once, or else in the unserved list, which is in order of id.
+These hold for every Plan, before and after late requests and cancellations.
+- Each stop that isn't cancelled is in exactly one tour, once, or else in the unserved list, which is in order of id.
 - No trip exceeds its capacity, starts a service outside its window or leaves its shift.
 - Each of a vehicle's trips has a stop, and leaves at least the reload time after the one before is back. A vehicle with no reload time has one trip at most.
 - A trip's times allow for all its travel, waiting and service, and its load and travel are added up correctly. A tour's departure, visits, return, load and travel agree with its trips. `total_travel` is all the time that the trips last, less the time that's spent at stops.
-- No unserved stop can be inserted in any gap of any trip, or on a new trip of its own. After a late request, that covers only the drives that hadn't begun by its `now`, and new trips from then on.
+- No unserved stop can be inserted in any gap of any trip, or on a new trip of its own. After a late request or a cancellation, that covers only the drives that hadn't begun by its `now`, and new trips from then on.
 
 When `tours.plan` returns, no stop is unserved that moving one other stop to another vehicle would make room for. That covers any gap in the trip that it leaves, and any position in the other vehicle's day, new trips included. The plan also serves more stops than the one for the same fleet with no reload times, or as many with no more travel.
 
 These hold for every late request.
-- It's refused only for a repeated id, an unknown place or a `now` that's earlier than the last one's, and then nothing changes.
+- It's refused only for a repeated id, an unknown place or a `now` that's earlier than the last request's or cancellation's, and then nothing changes.
 - It changes no visit that a vehicle has set off for, and plans nothing in the past. A trip's other stops stay on it, in their order, and no trip is split, joined or reordered.
 - It goes where it adds the least travel, of all the positions still ahead where it fits, and the outcome names that vehicle. This is the request's own travel, before any unserved stop follows it in.
 - It's unserved only if it fits nowhere, and then no tour gets a stop.
+
+These hold for every cancellation.
+- It fails just when one of the four errors applies, gives the first that does, and then changes nothing. A stop is only needed as a shortcut if the direct way takes longer than driving through it and serving it.
+- Otherwise the stop is in no tour, in neither `plan.unserved` nor `plan.stops`, and the answer says where it was.
+- It changes no visit that a vehicle has set off for, and plans nothing in the past.
+- The vehicle's other stops stay on their trips, in their order. It gains only stops that were unserved, and no other tour changes.
 
 Every call ends, and none panics. That leaves out running out of memory, and two mistakes of a caller's, which are checked at run time: making a Time, Load, Place or Window that's out of range, and asking `TravelTimes.between` about a place that it doesn't have. Nothing is proved about how long a call takes.
 
@@ -119,4 +168,4 @@ These steps of the search are proved one by one.
 ## What's only tested
 A slip in these would give worse tours, and break none of the rules above.
 - Against slow models, on thousands of random problems: that the steps of the savings method, put together, make the right joins and give each trip the right vehicle, in a fleet with no reload times; that they pass over no stop that a vehicle could serve; that a trip's stops go where NOTES.md says when it's emptied; that the search ends only when no move or swap helps and no trip is worth emptying, between one vehicle's trips too; that a late request's ties go as NOTES.md says; and that the better of the two searches is kept.
-- By examples: that when several left-over stops fit, the cheapest goes first, that 2,000 stops along a road get the best tours, that six reloading vans serve a town of 200 stops, that 1,000 stops on 20 of them take a few seconds at most, and that unservable stops don't make a mixed fleet's plan, or the search for room, much slower.
+- By examples: that when several left-over stops fit, the cheapest goes first, that 2,000 stops along a road get the best tours, that six reloading vans serve a town of 200 stops, that 1,000 stops on 20 of them take a few seconds at most, that a cancellation among 1,000 stops is about as quick as a late request, and that unservable stops don't make a mixed fleet's plan, or the search for room, much slower.
