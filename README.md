@@ -63,7 +63,7 @@ fn main() {
 With no reload times, plans are just what they were before vehicles could reload. But `Vehicle.reload` and `Tour.trips` are new fields, so a pattern that lists all of either type's fields needs a `..`, and a Tour that you build by hand needs its `trips` to equal a planned one.
 
 ## Cancelling
-A customer can cancel until the vehicle sets off for their stop. To change a window, cancel the stop and then insert it again with the same id.
+A customer can cancel until the vehicle sets off for their stop. To change a window, cancel the stop and then insert it again with the same id. An unserved stop may take its room in between, so check the answer, even for a wider window.
 
 ```stet
 import local/tours { Stop, TravelTimes, Vehicle, Window }
@@ -141,9 +141,11 @@ These hold for every Plan, before and after late requests and cancellations.
 - No trip exceeds its capacity, starts a service outside its window or leaves its shift.
 - Each of a vehicle's trips has a stop, and leaves at least the reload time after the one before is back. A vehicle with no reload time has one trip at most.
 - A trip's times allow for all its travel, waiting and service, and its load and travel are added up correctly. A tour's departure, visits, return, load and travel agree with its trips. `total_travel` is all the time that the trips last, less the time that's spent at stops.
-- No unserved stop can be inserted in any gap of any trip, or on a new trip of its own. After a late request or a cancellation, that covers only the drives that hadn't begun by its `now`, and new trips from then on.
+- No unserved stop can be inserted in any gap of any trip, or on a new trip of its own, while the other stops keep their trips and order. After a late request or a cancellation, that covers only the drives that hadn't begun by its `now`, and new trips from then on.
 
-When `tours.plan` returns, no stop is unserved that moving one other stop to another vehicle would make room for. That covers any gap in the trip that it leaves, and any position in the other vehicle's day, new trips included. The plan also serves more stops than the one for the same fleet with no reload times, or as many with no more travel.
+These hold when `tours.plan` returns, but may not after a late request or a cancellation.
+- No stop is unserved that moving one other stop to another vehicle would make room for. That covers any gap in the trip that it leaves, and any position in the other vehicle's day, new trips included.
+- The plan serves more stops than the one for the same fleet with no reload times, or as many with no more travel. It may still end later, and leave less room for late requests.
 
 These hold for every late request.
 - It's refused only for a repeated id, an unknown place or a `now` that's earlier than the last request's or cancellation's, and then nothing changes.
@@ -152,15 +154,16 @@ These hold for every late request.
 - It's unserved only if it fits nowhere, and then no tour gets a stop.
 
 These hold for every cancellation.
-- It fails just when one of the four errors applies, gives the first that does, and then changes nothing. A stop is only needed as a shortcut if the direct way takes longer than driving through it and serving it.
-- Otherwise the stop is in no tour, in neither `plan.unserved` nor `plan.stops`, and the answer says where it was.
+- It fails if any of the four errors applies, and only then. It gives the first that does, and changes nothing.
+- A stop is only needed as a shortcut if the direct way takes longer than driving through it and serving it.
+- If the cancellation succeeds, the stop is gone from the tours, `plan.unserved` and `plan.stops`, and the answer says where it was.
 - It changes no visit that a vehicle has set off for, and plans nothing in the past.
-- The vehicle's other stops stay on their trips, in their order. It gains only stops that were unserved, and no other tour changes.
+- The vehicle's other stops stay on their trips, in their order. It gains only stops that were unserved, and no other tour changes. Its day isn't always shorter: the direct way may be slower, and an unserved stop may join even a trip that has left without its goods.
 
 Every call ends, and none panics. That leaves out running out of memory, and two mistakes of a caller's, which are checked at run time: making a Time, Load, Place or Window that's out of range, and asking `TravelTimes.between` about a place that it doesn't have. Nothing is proved about how long a call takes.
 
-These steps of the search are proved one by one.
-- The list of savings has the right amounts, greatest first. It has every join that saves travel, unless the two stops' windows rule it out or, in the second search, force a wait between them.
+These steps of the search are proved one by one. That the savings method puts its steps together rightly is only tested.
+- The list of savings has the right amounts, greatest first. It has every join that saves travel, unless the two stops' windows rule it out. If some windows don't overlap, a second search is tried, whose list also leaves out the joins that force a wait between the two stops.
 - Trips are sorted for their choice of vehicle as NOTES.md says, and the vehicle that's picked for a trip is the smallest free one that can make it.
 - The moves and swaps never add to the total travel, and a trip is only emptied if that lowers it.
 - Emptying trips and making room lose no served stop. The plan that they end with serves more stops than the one that they began with, or as many with no more travel.
