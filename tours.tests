@@ -335,6 +335,19 @@ test "a tie goes to the earlier vehicle, and then to an existing trip before a n
   expect day.insert(call(2, 0, 1), now: 0) == :served_by(0)
 }
 
+const van_and_bike: List<Vehicle> = [Vehicle { capacity: 10 }, Vehicle { capacity: 1 }]
+
+test "a small late request goes to the bike, and leaves the van for a large one" {
+  var day = plan(road(21), [], van_and_bike)
+  expect day.insert(call(1, 10, 1), now: 0) == :served_by(1)
+  expect day.insert(call(2, 20, 10), now: 0) == :served_by(0)
+}
+
+test "a small late request still goes to the van if it adds less travel there" {
+  var day = plan(road(21), [call(1, 20, 5)], van_and_bike)
+  expect day.insert(call(2, 10, 1), now: 0) == :served_by(0)
+}
+
 test "no day is planned worse than with no reload times" {
   var better_days = 0
   for seed in 0..4000 {
