@@ -59,7 +59,7 @@ fn expect_rules(sample: Sample, day: Plan) {
 // `trips` is the vehicle's day with the new stop in it.
 data Insertion { vehicle: Size, trips: Trips, extra_travel: Int }
 
-// Each way to insert a stop. Of two that tie, the earlier wins.
+// Each way to insert a stop. Of two that tie in travel and capacity, the earlier wins.
 fn insertions(sample: Sample, day: Plan, now: Int, stop: Stop) -> List<Insertion> {
   var found = List<Insertion>()
   for vehicle, tour in day.tours {
@@ -414,7 +414,8 @@ fn expect_inserts(edit sample: Sample, edit day: Plan, request: Stop, now: Time)
     :served_by(vehicle) => {
       // The request is placed first, so it's priced without the unserved stops that followed it in.
       trips = only(trips_of(day.tours[vehicle]), stop => not before.unserved.has(stop))
-      best = ways.min_by(way => way.extra_travel) else panic("it fitted nowhere")
+      best = ways.min_by(way => (way.extra_travel, sample.fleet[way.vehicle].capacity))
+        else panic("it fitted nowhere")
       extra_travel = best.extra_travel
       expect best == Insertion { vehicle, trips, extra_travel }
       if day.unserved == before.unserved {
