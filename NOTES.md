@@ -35,7 +35,7 @@
 - The plan forgets a cancelled stop, so its id is free again, and its load no longer counts even on a trip that has left. A stop that's made can't be cancelled.
 - After a cancellation the vehicle's other stops keep their trip and order, and the rest of its day is timed afresh. A trip that loses its last stop goes, with its reload. No other vehicle's tour changes.
 - A cancellation fails for the first of these that applies: a time that's too early, an unknown id, a stop that's made, and a stop that's needed as a shortcut. The last is judged before any unserved stop is tried in its place.
-- A late request is placed by its own travel alone, before the unserved stops are tried again. A tie goes to the earlier vehicle, then to an existing trip before a new one, and then to the earlier position.
+- A late request is placed by its own travel alone, before the unserved stops are tried again. A tie goes to the vehicle with the least capacity, then to the earlier vehicle, then to an existing trip before a new one, and then to the earlier position.
 - A stop that fits is served, however much travel it adds, and using another vehicle or trip costs nothing but its travel.
 - Planning doesn't end while the total travel would fall by moving a stop to any position, or by swapping two trips' stops or tails, even if both trips are one vehicle's. A trip that loses its last stop goes, with its reload.
 - Nor does it end while emptying a trip would lower the total travel. Its stops go in visiting order, each where it adds the least travel in the other trips that exist, its own vehicle's included, with a tie going to the earlier vehicle and then the earlier position. If one fits nowhere, or the travel wouldn't fall, the trip stays whole. A vehicle with no trip left is idle like any other.

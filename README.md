@@ -112,7 +112,7 @@ A cancellation that fails changes nothing, and gives the first `CancelError` tha
 | `plan.tours` | One Tour for each vehicle, in the fleet's order, with its `trips` in order. A Trip has its `departure`, `visits`, `back_at`, `load` and `travel`. A Tour has the same for the whole day, and its `load` is the heaviest trip's. A Visit has its `stop`, `arrival`, `start` and `end`. An unused vehicle's tour `is_idle()`. |
 | `plan.unserved` | The stops that fit nowhere, in order of id. |
 | `plan.total_travel()` | The time that all the vehicles spend driving. |
-| `plan.insert(stop, now)` | Puts a late request where it adds the least travel. It returns `:served_by(vehicle)`, or lists the stop as unserved and returns `:unserved`. |
+| `plan.insert(stop, now)` | Puts a late request where it adds the least travel, and on a tie gives it to the vehicle with the least capacity. It returns `:served_by(vehicle)`, or lists the stop as unserved and returns `:unserved`. |
 | `plan.cancel(id, now)` | Forgets a stop. It returns `:taken_from(vehicle)`, or `:was_unserved`. |
 | `plan.add_place(inbound, outbound)` | Adds a place, given the times to it from each place so far, and from it to each. |
 

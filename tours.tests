@@ -326,12 +326,19 @@ test "a late request's new trip goes first if there's time, and otherwise after"
   expect timetable(day.tours[0]) == expected
 }
 
-test "a tie goes to the earlier vehicle, and then to an existing trip before a new one" {
+test "a tie in capacity goes to the earlier vehicle, and then to an existing trip before a new one" {
   var day = plan(road(11), [call(1, 10, 6, 200, 220)], [reloading_van])
   _ = day.insert(call(2, 0, 1), now: 0)
   expect trips_of(day.tours[0]).map(ids) == [[2, 1]]
 
   day = plan(road(11), [call(1, 10, 6)], [Vehicle { ..reloading_van, capacity: 1 }, reloading_van])
+  expect day.insert(call(2, 0, 1), now: 0) == :served_by(0)
+
+  day = plan(
+    road(11),
+    [call(1, 10, 6)],
+    [Vehicle { ..reloading_van, shift: Window { closes: 9 } }, reloading_van],
+  )
   expect day.insert(call(2, 0, 1), now: 0) == :served_by(0)
 }
 

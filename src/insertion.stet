@@ -48,13 +48,17 @@ pub fn Takers.include(self, vehicle: Size, route: Route) -> Bool {
   }
 }
 
-// A tie goes to the earlier vehicle, then to an existing trip before a new one, and then to the
-// earlier position.
+// Whether a tie in travel goes first of all to the vehicle with the least capacity.
+pub type Ties = in_fleet_order | smallest_first
+
+// Any tie that's left goes to the earlier vehicle, then to an existing trip before a new one, and
+// then to the earlier position.
 pub fn cheapest_choice(
   times: TravelTimes,
   schedules: [Schedule],
   stop: Stop,
   takers: Takers = :all_slots,
+  ties: Ties = :in_fleet_order,
 ) -> Choice? {
   proved require are_valid(times, schedules) and times.knows(stop.place)
   claim if result is some(choice) { choice.fits(times, schedules, stop, takers) }
@@ -88,7 +92,10 @@ pub fn cheapest_choice(
       if not (route.is_open() and takers.include(vehicle, route)) { continue }
       gap = cheapest_gap(times, route, stop) else continue
       choice = Choice { vehicle, slot, gap }
-      if best is some(earlier) and earlier.rank() <= choice.rank() { continue }
+      if best is some(earlier) and earlier.rank(schedules, ties) <= choice.rank(schedules, ties) {
+        continue
+      }
+
       best = choice
     }
   }
@@ -97,13 +104,21 @@ pub fn cheapest_choice(
 }
 
 // The least is the best.
-fn Choice.rank(self) -> (Int, Size, Bool) {
+fn Choice.rank(self, schedules: [Schedule], ties: Ties) -> (Int, Int, Size, Bool) {
+  proved require @vehicle < schedules.size
+
+  capacity = if ties is :smallest_first { schedules[@vehicle].vehicle.capacity } else { 0 }
   is_new_trip = @slot % 2 == 0
-  (@gap.extra_travel, @vehicle, is_new_trip)
+  (@gap.extra_travel, capacity, @vehicle, is_new_trip)
 }
 
 // Returns the vehicle that takes the stop, or none if it fits nowhere.
-pub fn insert_one(times: TravelTimes, edit schedules: List<Schedule>, stop: Stop) -> Size? {
+pub fn insert_one(
+  times: TravelTimes,
+  edit schedules: List<Schedule>,
+  stop: Stop,
+  ties: Ties = :in_fleet_order,
+) -> Size? {
   proved require are_valid(times, schedules) and times.knows(stop.place)
   claim have_grown(times, schedules, old schedules)
   claim if result is none {
@@ -128,7 +143,7 @@ pub fn insert_one(times: TravelTimes, edit schedules: List<Schedule>, stop: Stop
     }
   }
 
-  Choice { vehicle, slot, gap } = try cheapest_choice(times, schedules, stop)
+  Choice { vehicle, slot, gap } = try cheapest_choice(times, schedules, stop, :all_slots, ties)
   spec before = schedules[vehicle]
   schedules[vehicle].insert(times, slot, gap.at, stop)
   proof {

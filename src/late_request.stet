@@ -184,7 +184,8 @@ fn extend_schedules(
       == count_in(old schedules, stop) + (old unserved).count_of(stop) + Int(stop == request)
   }
 
-  vehicle = insertion.insert_one(times, edit schedules, request)
+  // The next request may be one that only a large vehicle can carry.
+  vehicle = insertion.insert_one(times, edit schedules, request, :smallest_first)
   if vehicle is none { unserved.push(request) }
 
   proof if vehicle is some(taker) {
