@@ -123,6 +123,12 @@ test "a stop needs a known place and an id of its own" {
   expect plan(road(3), [stop_at(1), Stop { id: 1, place: 2 }], []) fails :repeated_id(1)
 }
 
+// A road that has the depot at 0, and place n at the nth position.
+fn road_through(places_at: [Int]) -> TravelTimes {
+  points = [0] + places_at
+  TravelTimes(points.map(from => points.map(to => Time((from - to).abs()))))
+}
+
 // Stops along a road that has the depot at 0. Stop n is at the nth position, and has the nth load.
 fn road_day(
   stops_at: [Int],
@@ -131,12 +137,10 @@ fn road_day(
   service: Time = 0,
   windows: [(Time, Time)] = [],
 ) -> Plan {
-  points = [0] + stops_at
-  times = TravelTimes(points.map(from => points.map(to => Time((from - to).abs()))))
   var stops =
     List.filled_by(loads.size, at => Stop { id: at + 1, place: at + 1, load: loads[at], service })
   for at, (opens, closes) in windows { stops[at].window = Window { opens, closes } }
-  plan(times, stops, capacities.map(capacity => Vehicle { capacity }))
+  plan(road_through(stops_at), stops, capacities.map(capacity => Vehicle { capacity }))
 }
 
 // Which stops share a tour, whatever their order and their vehicle.
@@ -277,6 +281,20 @@ test "a second trip leaves just in time for its first stop" {
 test "a van doesn't reload if one trip will do" {
   tour = plan(road(21), [two_vanloads[0], call(2, 20, 4)], [reloading_van]).tours[0]
   expect tour.trips.map(trip => (trip.load, trip.travel)) == [(10, 40)]
+}
+
+const slow_reloader = Vehicle { capacity: 10, shift: Window { closes: 110 }, reload: 60 }
+
+test "a van doesn't reload if one trip has the same travel, and so has time for a late request" {
+  var day = plan(road_through([10, -10]), [call(1, 1, 1), call(2, 2, 1)], [slow_reloader])
+  expect day.tours[0].trips.size == 1 and day.total_travel() == 40 and day.tours[0].back_at == 50
+  expect day.insert(call(3, 1, 1), now: 0) == :served_by(0)
+  expect day.tours[0].back_at == 55
+}
+
+test "two trips stay apart if the van can't carry both loads" {
+  day = plan(road_through([10, -10]), [call(1, 1, 6), call(2, 2, 6)], [slow_reloader])
+  expect day.tours[0].trips.size == 2 and day.unserved.is_empty()
 }
 
 test "a fleet may have both kinds of vehicle, and a reload time may be 0" {
