@@ -77,7 +77,16 @@ fn expect_no_move_helps(sample: Sample, days: [Trips]) {
   }
 }
 
-test "the search ends only when no move helps, no trip is worth emptying and no room can be made" {
+fn expect_no_needless_reload(sample: Sample, vehicle: Size, trips: Trips) {
+  travel_before = sample.day_travel(vehicle, trips) else panic("it can be driven")
+  for at in 1..trips.size {
+    joined = with_trip(with_trip(trips, at, []), at - 1, trips[at - 1] + trips[at])
+    travel = sample.day_travel(vehicle, joined) else continue
+    expect travel > travel_before
+  }
+}
+
+test "the search ends only when no change that NOTES.md lists would help" {
   (scale, seeds) = each((1, 2000), (5, 200))
   has_spare_vans = each(false, true)
   has_reloads = each(false, true)
@@ -89,6 +98,7 @@ test "the search ends only when no move helps, no trip is worth emptying and no 
     days = schedules.map(each => each.trips)
     expect_no_move_helps(sample, days)
     for vehicle, trips in days {
+      expect_no_needless_reload(sample, vehicle, trips)
       for trip in 0..trips.size { expect sample.emptied(days, vehicle, trip) is none }
     }
 
