@@ -7,6 +7,7 @@ import ./room { cannot_make_room }
 import ./rules
 import ./savings { ForcedWaits }
 import ./schedule { Schedule, are_for, are_valid, can_replace_all, count_in, keeps_stops }
+import ./tidying
 
 pub data Division { schedules: List<Schedule>, unserved: List<Stop> }
 
@@ -28,6 +29,7 @@ pub fn divide(times: TravelTimes, stops: [Stop], fleet: [Vehicle]) -> Division {
     if single_trips.cost() < division.cost() { division = continued(times, single_trips, fleet) }
   }
 
+  division.tidy(times)
   division.unserved.sort_by(stop => stop.id)
   division
 }
@@ -158,6 +160,29 @@ fn Division.rework(edit self, times: TravelTimes) {
     emptying.empty_trips(times, edit @schedules)
     if @cost() >= cost_before { return }
     @settle(times, List.filled_by(@schedules.size, at => @schedules[at].trips != trips_before[at]))
+  }
+}
+
+// Tidies each vehicle's day, and goes on with the search if that lets it. It comes last, for the
+// same reason that `rework` comes late.
+fn Division.tidy(edit self, times: TravelTimes) {
+  proved require are_valid(times, @schedules) and times.knows_all(@unserved)
+  proved require @has_no_gaps(times)
+    and every stop in @unserved { cannot_make_room(times, @schedules, stop) }
+  claim @is_no_worse_than(times, old self) and @has_no_gaps(times)
+  claim every stop in @unserved { cannot_make_room(times, @schedules, stop) }
+
+  loop {
+    decreases (@unserved.size, travel_of(@schedules))
+    invariant @is_no_worse_than(times, old self) and @has_no_gaps(times)
+    invariant every stop in @unserved { cannot_make_room(times, @schedules, stop) }
+
+    is_stale = tidying.tidy_all(times, edit @schedules)
+    if not is_stale.has(true) { return }
+    cost_before = @cost()
+    @settle(times, is_stale)
+    @rework(times)
+    if @cost() >= cost_before { return }
   }
 }
 

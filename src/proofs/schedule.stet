@@ -163,6 +163,33 @@ pub proof fn slot_can_take(times: TravelTimes, schedule: Schedule, slot: Int, st
   }
 }
 
+// A trip can be joined to the one before it, if together they fit the time of both their slots.
+pub proof fn trips_can_join(times: TravelTimes, schedule: Schedule, trip: Int) {
+  require schedule.is_valid(times), 1 <= trip < schedule.trips.size
+
+  spec first = schedule.slots[2 * trip - 1]
+  spec second = schedule.slots[2 * trip + 1]
+  spec stops = first.stops + second.stops
+  spec fewer = with_slot(schedule.trips, 2 * trip + 1, [])
+
+  require can_serve(times, second.vehicle, first.ready, stops)
+
+  claim can_make_trips(times, schedule.vehicle, schedule.ready, fewer)
+  claim can_make_trips(
+    times,
+    schedule.vehicle,
+    schedule.ready,
+    with_slot(fewer, 2 * trip - 1, stops),
+  )
+
+  slot_can_take(times, schedule, 2 * trip + 1, [])
+  trip_has_time(times, schedule.vehicle, schedule.ready, schedule.trips, trip - 1)
+  trip_has_time(times, schedule.vehicle, schedule.ready, schedule.trips, trip)
+  prove fewer[..trip - 1] == schedule.trips[..trip - 1]
+    and fewer[trip..] == schedule.trips[trip + 1..]
+  slot_has_time(times, schedule.vehicle, schedule.ready, fewer, 2 * trip - 1, stops)
+}
+
 // The vehicle could make any one of its trips from the start of its shift.
 pub proof fn slot_can_go_alone(times: TravelTimes, schedule: Schedule, slot: Int) {
   require schedule.is_valid(times), 0 <= slot < schedule.slots.size
