@@ -297,6 +297,14 @@ test "two trips stay apart if the van can't carry both loads" {
   expect day.tours[0].trips.size == 2 and day.unserved.is_empty()
 }
 
+test "the order in which stops are listed doesn't leave a van waiting at a door" {
+  (near, far) = (call(1, 10, 1), call(2, 20, 1, 400, 420))
+  var day = plan(road(21), each([near, far], [far, near]), [reloading_van])
+  expect timetable(day.tours[0]) == "380 2@400 1@415 430"
+  expect day.insert(call(3, 10, 1, 60, 120), now: 20) == :served_by(0)
+  expect day.tours[0].departure == 50
+}
+
 test "a fleet may have both kinds of vehicle, and a reload time may be 0" {
   stops = [call(1, 10, 3), call(2, 20, 3), call(3, 30, 10), call(4, 40, 11)]
   day = plan(road(41), stops, [Vehicle { capacity: 10 }, Vehicle { capacity: 3, reload: 0 }])
