@@ -66,6 +66,24 @@ pub fn Dice.distant_town(edit self, scale: Int = 1) -> Sample {
   sample
 }
 
+// Along one road, many ways to drive the same stops tie in travel.
+pub fn Dice.along_a_road(edit self, scale: Int = 1) -> Sample {
+  var sample = @sample(scale)
+  points = List.filled_by(sample.rows.size, _ => @unit * @below(7))
+  sample.rows = points.map(from => points.map(to => Time((from - to).abs())))
+  sample
+}
+
+pub type Layout = any_times | distant_town | along_a_road
+
+pub fn Dice.laid_out(edit self, layout: Layout, scale: Int = 1) -> Sample {
+  match layout {
+    :any_times => @sample(scale)
+    :distant_town => @distant_town(scale)
+    :along_a_road => @along_a_road(scale)
+  }
+}
+
 // Tours that can be driven, but that nothing has improved. Each stop gets a few tries at random.
 pub fn Dice.scattered_tours(edit self, sample: Sample) -> List<List<Stop>> {
   var tours = List<List<Stop>>.filled(sample.fleet.size, [])
@@ -193,6 +211,25 @@ pub fn Sample.day_travel(
     (travel, back_at) = try @drive_trip(vehicle, ready, stops)
     total += travel
     ready = back_at
+  }
+
+  total
+}
+
+// The time that a vehicle waits at stops, on a day that it can get through. It waits for each
+// trip's first stop at the depot, which doesn't count.
+pub fn Sample.waiting(self, number: Size, trips: Trips) -> Int {
+  var clock: Int = @fleet[number].shift.opens, total = 0
+  for stops in trips {
+    var place = 0
+    for at, stop in stops {
+      clock += @rows[place][stop.place]
+      wait = max(stop.window.opens - clock, 0)
+      if at > 0 { total += wait }
+      (place, clock) = (stop.place, clock + wait + stop.service)
+    }
+
+    clock += @rows[place][0] + (@fleet[number].reload else 0)
   }
 
   total

@@ -1,4 +1,4 @@
-import ./model { Dice, Sample, Trips, insertions, positions, with_trip }
+import ./model { Dice, Layout, Sample, Trips, insertions, positions, with_trip }
 
 // Each list of stops with one of them taken out.
 fn removals(stops: [Stop]) -> List<(Stop, List<Stop>)> {
@@ -86,19 +86,30 @@ fn expect_no_needless_reload(sample: Sample, vehicle: Size, trips: Trips) {
   }
 }
 
+fn expect_no_needless_wait(sample: Sample, vehicle: Size, trips: Trips) {
+  travel_before = sample.day_travel(vehicle, trips) else panic("it can be driven")
+  for at, stops in trips {
+    turned = with_trip(trips, at, stops.reversed())
+    travel = sample.day_travel(vehicle, turned) else continue
+    expect travel > travel_before
+      or sample.waiting(vehicle, turned) >= sample.waiting(vehicle, trips)
+  }
+}
+
 test "the search ends only when no change that NOTES.md lists would help" {
   (scale, seeds) = each((1, 2000), (5, 200))
-  has_spare_vans = each(false, true)
+  layout = each(Layout.all)
   has_reloads = each(false, true)
   for seed in 0..seeds {
     var dice = Dice(u32(seed))
-    var sample = if has_spare_vans { dice.distant_town(scale) } else { dice.sample(scale) }
+    var sample = dice.laid_out(layout, scale)
     if has_reloads { sample = dice.with_reloads(sample) }
     Division { schedules, unserved } = divide(sample.times(), sample.stops, sample.fleet)
     days = schedules.map(each => each.trips)
     expect_no_move_helps(sample, days)
     for vehicle, trips in days {
       expect_no_needless_reload(sample, vehicle, trips)
+      expect_no_needless_wait(sample, vehicle, trips)
       for trip in 0..trips.size { expect sample.emptied(days, vehicle, trip) is none }
     }
 
