@@ -40,8 +40,9 @@
 - Planning doesn't end while the total travel would fall by moving a stop to any position, or by swapping two trips' stops or tails, even if both trips are one vehicle's. A trip that loses its last stop goes, with its reload.
 - Nor does it end while emptying a trip would lower the total travel. Its stops go in visiting order, each where it adds the least travel in the other trips that exist, its own vehicle's included, with a tie going to the earlier vehicle and then the earlier position. If one fits nowhere, or the travel wouldn't fall, the trip stays whole. A vehicle with no trip left is idle like any other.
 - Nor does it end while two consecutive trips of one vehicle could be driven as one, with their stops in the same order, within its limits and with no more travel.
+- Nor while driving one trip backwards would keep its vehicle's limits, add no travel, and cut that vehicle's total waiting at stops. Waiting at the depot doesn't count.
 - To make room, one stop moves to any position in another vehicle's tour, idle or not, and the unserved stop takes any position in the trip that it left. Only the two finished tours have to keep their limits, and it's done however much travel it adds.
-- Emptying and making room belong to planning alone, and never to a late request or a cancellation. They never give a worse plan than savings and the moves reach by themselves: it serves more stops, or as many with no more travel.
+- Emptying, making room, and joining and reversing trips belong to planning alone, and never to a late request or a cancellation. They never give a worse plan than savings and the moves reach by themselves: it serves more stops, or as many with no more travel.
 - When trips compete for vehicles, one with a stop that few kinds of vehicle can serve goes first, then the one with the most stops, then the one with the least travel from the depot and back. Each gets the smallest vehicle that can make it: the least capacity, and then the shortest shift. For a vehicle that reloads, each free time before, between or after its trips counts here as a shift of its own.
 - If some windows don't overlap, a second search leaves out the joins that force a wait between the two stops that meet, or anywhere in the trip if any vehicle reloads. The plan that serves more stops is kept, or else the one with less travel. Only that one has trips emptied and room made.
 - If any vehicle reloads, the day is also planned as if none could. If that plan is the better, planning goes on from it with the reload times.

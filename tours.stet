@@ -81,7 +81,8 @@ pub fn plan(take times: TravelTimes, stops: [Stop], fleet: [Vehicle]) -> Plan fa
 
   // It's no worse than the plan for the same vehicles with no reload times.
   claim if succeeds {
-    single_trip_cost = search.full_search(old times, stops, search.without_reloads(fleet)).cost()
+    single_trip_cost =
+      search.full_search(old times, stops, search.without_reloads(fleet)).tidied(old times).cost()
     cost = (result.unserved.size, result.total_travel())
     cost <= single_trip_cost and (search.can_any_reload(fleet) or cost == single_trip_cost)
   }

@@ -139,7 +139,7 @@ pub fn ready_times(
   readies
 }
 
-fn return_time(times: TravelTimes, vehicle: Vehicle, ready: Ready, stops: [Stop]) -> Time? {
+pub fn return_time(times: TravelTimes, vehicle: Vehicle, ready: Ready, stops: [Stop]) -> Time? {
   proved require times.knows_all(stops)
   claim (result is not none) == can_serve(times, vehicle, ready, stops)
   claim if result is some(back) { back == back_at(times, ready, stops) }

@@ -16,22 +16,39 @@ pub fn divide(times: TravelTimes, stops: [Stop], fleet: [Vehicle]) -> Division {
   claim result.keeps_rules(times, stops, fleet) and problem.are_in_id_order(result.unserved)
   claim every stop in result.unserved { cannot_make_room(times, result.schedules, stop) }
 
-  spec single_trip_cost = full_search(times, stops, without_reloads(fleet)).cost()
+  spec single_trip_cost = full_search(times, stops, without_reloads(fleet)).tidied(times).cost()
 
   claim result.cost() <= single_trip_cost
   claim can_any_reload(fleet) or result.cost() == single_trip_cost
 
-  var division = full_search(times, stops, fleet)
-  if can_any_reload(fleet) {
-    // More freedom can lead the search to a worse end. Then it goes on from the better plan
-    // instead.
-    single_trips = full_search(times, stops, without_reloads(fleet))
-    if single_trips.cost() < division.cost() { division = continued(times, single_trips, fleet) }
-  }
+  Plans { as_given, single_trips } = searched(times, stops, fleet)
+  var division = as_given
 
-  division.tidy(times)
+  // Tidying can change which of the two is the better.
+  if single_trips.cost() < division.cost() { division = continued(times, single_trips, fleet) }
   division.unserved.sort_by(stop => stop.id)
   division
+}
+
+// A fleet's plan, and the one for the same vehicles with no reload times.
+data Plans { as_given: Division, single_trips: Division }
+
+fn searched(times: TravelTimes, stops: [Stop], fleet: [Vehicle]) -> Plans {
+  proved require times.knows_all(stops) and stops.size <= u32.max_value()
+
+  untidy = full_search(times, stops, without_reloads(fleet))
+  single_trips = untidy.tidied(times)
+  if not can_any_reload(fleet) { return Plans { as_given: single_trips, single_trips } }
+
+  // More freedom can lead the search to a worse end. Then it goes on from the better plan instead.
+  reloading = full_search(times, stops, fleet)
+  as_given = if untidy.cost() < reloading.cost() {
+    continued(times, untidy, fleet)
+  } else {
+    reloading.tidied(times)
+  }
+
+  Plans { as_given, single_trips }
 }
 
 pub fn without_reloads(fleet: [Vehicle]) -> List<Vehicle> {
@@ -72,7 +89,7 @@ fn continued(times: TravelTimes, single_trips: Division, fleet: [Vehicle]) -> Di
   var division = Division { schedules, unserved: single_trips.unserved }
   division.settle(times, List.filled(fleet.size, true))
   division.rework(times)
-  division
+  division.tidied(times)
 }
 
 pub fn full_search(times: TravelTimes, stops: [Stop], fleet: [Vehicle]) -> Division {
@@ -165,24 +182,21 @@ fn Division.rework(edit self, times: TravelTimes) {
 
 // Tidies each vehicle's day, and goes on with the search if that lets it. It comes last, for the
 // same reason that `rework` comes late.
-fn Division.tidy(edit self, times: TravelTimes) {
-  proved require are_valid(times, @schedules) and times.knows_all(@unserved)
-  proved require @has_no_gaps(times)
-    and every stop in @unserved { cannot_make_room(times, @schedules, stop) }
-  claim @is_no_worse_than(times, old self) and @has_no_gaps(times)
-  claim every stop in @unserved { cannot_make_room(times, @schedules, stop) }
+pub fn Division.tidied(take self, times: TravelTimes) -> Division {
+  proved require are_valid(times, @schedules) and times.knows_all(@unserved) and @has_no_room(times)
+  claim result.is_no_worse_than(times, old self) and result.has_no_room(times)
 
+  var division = self
   loop {
-    decreases (@unserved.size, travel_of(@schedules))
-    invariant @is_no_worse_than(times, old self) and @has_no_gaps(times)
-    invariant every stop in @unserved { cannot_make_room(times, @schedules, stop) }
+    decreases (division.unserved.size, travel_of(division.schedules))
+    invariant division.is_no_worse_than(times, old self) and division.has_no_room(times)
 
-    is_stale = tidying.tidy_all(times, edit @schedules)
-    if not is_stale.has(true) { return }
-    cost_before = @cost()
-    @settle(times, is_stale)
-    @rework(times)
-    if @cost() >= cost_before { return }
+    is_stale = tidying.tidy_all(times, edit division.schedules)
+    if not is_stale.has(true) { return division }
+    cost_before = division.cost()
+    division.settle(times, is_stale)
+    division.rework(times)
+    if division.cost() >= cost_before { return division }
   }
 }
 
@@ -199,6 +213,11 @@ pub spec fn Division.keeps_rules(
 
 spec fn Division.has_no_gaps(self, times: TravelTimes) -> Bool {
   every stop in @unserved { fits_nowhere(times, @schedules, stop) }
+}
+
+// No unserved stop fits anywhere, even if another stop moves to make room.
+pub spec fn Division.has_no_room(self, times: TravelTimes) -> Bool {
+  @has_no_gaps(times) and every stop in @unserved { cannot_make_room(times, @schedules, stop) }
 }
 
 // It serves every stop that `earlier` did, and either more stops or with no more travel.

@@ -1,8 +1,11 @@
 // Changes to one vehicle's day that may save no travel, but leave it more time for other stops.
 import ./improve { are_no_worse }
-import ./problem { TravelTimes }
-import ./schedule { Schedule, are_valid, trips_can_join }
+import ./problem { Stop, TravelTimes }
+import ./route { Route }
+import ./rules { can_make_trips, can_serve, round_trip_travel }
+import ./schedule { Schedule, are_valid, replaced, return_time, slot_can_take, trips_can_join }
 import ./summary { joined_travel }
+import ./tour
 
 // Returns which schedules it changed.
 pub fn tidy_all(times: TravelTimes, edit schedules: List<Schedule>) -> List<Bool> {
@@ -21,16 +24,17 @@ pub fn tidy_all(times: TravelTimes, edit schedules: List<Schedule>) -> List<Bool
   has_changed
 }
 
-// Joins trips until no more can be, and returns whether it joined any.
+// Turns trips round and joins them until neither helps, and returns whether it changed any.
 fn tidy(times: TravelTimes, edit schedule: Schedule) -> Bool {
   proved require schedule.is_valid(times)
   claim schedule.is_no_longer_than(times, old schedule) and (result or schedule == old schedule)
 
-  var has_changed = false
+  var has_changed = turn_trips(times, edit schedule)
   while join_trips(times, edit schedule) {
     decreases schedule.trips.size
 
     has_changed = true
+    _ = turn_trips(times, edit schedule)
   }
 
   has_changed
@@ -68,4 +72,66 @@ fn join(times: TravelTimes, edit schedule: Schedule, trip: Size) {
   proof trips_can_join(times, schedule, trip)
   schedule.set_slot(times, 2 * trip + 1, [])
   schedule.set_slot(times, 2 * trip - 1, stops)
+}
+
+// Has trips driven backwards for as long as that cuts the waiting, and returns whether it did.
+fn turn_trips(times: TravelTimes, edit schedule: Schedule) -> Bool {
+  proved require schedule.is_valid(times)
+  claim schedule.is_no_longer_than(times, old schedule) and (result or schedule == old schedule)
+  claim schedule.trips.size == (old schedule).trips.size
+
+  waiting_at_first = waiting_with(times, schedule, schedule.trips)
+  var waiting = waiting_at_first
+  while waiting > 0 {
+    decreases waiting
+    invariant schedule.is_no_longer_than(times, old schedule)
+
+    waiting_before = waiting
+    for trip in 0..schedule.trips.size {
+      invariant schedule.is_no_longer_than(times, old schedule)
+      invariant waiting <= waiting_before
+        and (waiting < waiting_at_first or schedule == old schedule)
+
+      slot = 2 * trip + 1
+      stops = backwards(times, schedule.slots[slot]) else continue
+      proof slot_can_take(times, schedule, slot, stops)
+      proof rules.slot_totals(times, schedule.trips, slot, stops)
+
+      // The later trips may leave at other times, so their waiting counts too.
+      waiting_after = waiting_with(times, schedule, replaced(schedule.trips, slot, stops))
+      if waiting_after >= waiting { continue }
+      schedule.set_slot(times, slot, stops)
+      waiting = waiting_after
+    }
+
+    if waiting == waiting_before { break }
+  }
+
+  waiting < waiting_at_first
+}
+
+// The route's stops the other way round, unless that breaks a limit or adds travel.
+fn backwards(times: TravelTimes, route: Route) -> List<Stop>? {
+  proved require route.is_valid(times)
+  claim if result is some(stops) {
+    stops.size > 0
+      and times.knows_all(stops)
+      and can_serve(times, route.vehicle, route.ready, stops)
+      and round_trip_travel(times, stops) <= route.travel
+      and every stop: Stop { stops.count_of(stop) == route.stops.count_of(stop) }
+  }
+
+  if route.stops.size < 2 { return none }
+  stops = route.stops.reversed()
+  _ = try return_time(times, route.vehicle, route.ready, stops)
+  if Route(times, route.vehicle, route.ready, stops).travel <= route.travel { stops } else { none }
+}
+
+// The time that the schedule's vehicle would wait at stops, if it made these trips.
+fn waiting_with(times: TravelTimes, schedule: Schedule, trips: [List<Stop>]) -> i128 {
+  proved require times.knows_trips(trips)
+    and can_make_trips(times, schedule.vehicle, schedule.ready, trips)
+
+  visits = tour.timed(times, schedule.vehicle, schedule.ready, trips).flat_map(trip => trip.visits)
+  visits.sum(visit => i128(visit.start - visit.arrival))
 }
