@@ -181,6 +181,27 @@ test "a stop moves to an idle van, so that its own has time for an unserved one"
   expect day.visited_ids().sorted() == [[1], [4, 3, 2]] and day.total_travel() == 100
 }
 
+test "an extra bike doesn't cost the van its ten stops" {
+  day = road_day(
+    List.filled(10, 10) + [20],
+    List<Load>.filled(10, 1) + [10],
+    each([10, 1], [1, 10]),
+    5,
+  )
+  expect ids(day.unserved) == [11] and day.total_travel() == 20
+}
+
+test "nor does it cost two vans of different sizes theirs" {
+  capacities = each<List<Load>>([10, 5], [10, 5, 1])
+  day = road_day(
+    List.filled(15, 10) + [20, 20, 20],
+    List<Load>.filled(15, 1) + [5, 5, 5],
+    capacities,
+    5,
+  )
+  expect ids(day.unserved) == [16, 17, 18]
+}
+
 test "no stop moves to make room for a late request" {
   var day = road_day([20, 25], [1, 3], [7, 2])
   expect day.tours[1].is_idle() and day.total_travel() == 50
