@@ -1,4 +1,4 @@
-import ./src/model { Dice, Position, Sample, Trips, ids, positions, road, stop_at }
+import ./src/model { Dice, Layout, Position, Sample, Trips, ids, positions, road, stop_at }
 
 fn Plan.visited_ids(self) -> List<List<Int>> { @tours.map(tour => ids(tour.stops())) }
 
@@ -415,6 +415,23 @@ test "no day is planned worse than with no reload times" {
   }
 
   expect better_days > 500
+}
+
+test "adding smaller vehicles to a fleet of up to three capacities never serves fewer stops" {
+  (scale, seeds) = each((1, 1500), (3, 150))
+  has_reloads = each(false, true)
+  for seed in 0..seeds {
+    var dice = Dice(u32(seed))
+    var sample = dice.laid_out(Layout.all[seed % 3], scale)
+    if has_reloads { sample = dice.with_reloads(sample) }
+    day = plan(sample.times(), sample.stops, sample.fleet)
+    expect_rules(sample, day)
+    capacities = Set.of(sample.fleet.map(vehicle => vehicle.capacity)).keys().sorted()
+    for least in capacities.last_items(3) {
+      mine = sample.fleet.filter(vehicle => vehicle.capacity >= least)
+      expect day.unserved.size <= plan(sample.times(), sample.stops, mine).unserved.size
+    }
+  }
 }
 
 // Six small vans for a town of 200 stops.
