@@ -20,6 +20,7 @@
 14. A cancelled stop is in no tour, and isn't in the unserved list.
 15. A cancellation changes nothing that a vehicle has set off for, and plans nothing in the past.
 16. A cancellation that fails changes nothing.
+17. Adding vehicles that are smaller than all of mine never serves fewer stops, if mine have three different capacities at most.
 
 ## Other rules
 - A vehicle that has a reload time, even 0, may make any number of trips. A trip has at least one stop, and no stop's load is split. Serving a stop at the depot's own place isn't a reload.
@@ -46,3 +47,4 @@
 - When trips compete for vehicles, one with a stop that few kinds of vehicle can serve goes first, then the one with the most stops, then the one with the least travel from the depot and back. Each gets the smallest vehicle that can make it: the least capacity, and then the shortest shift. For a vehicle that reloads, each free time before, between or after its trips counts here as a shift of its own.
 - If some windows don't overlap, a second search leaves out the joins that force a wait between the two stops that meet, or anywhere in the trip if any vehicle reloads. The plan that serves more stops is kept, or else the one with less travel. Only that one has trips emptied and room made.
 - If any vehicle reloads, the day is also planned as if none could. If that plan is the better, planning goes on from it with the reload times.
+- If stops are left unserved, the day is also planned with only the vehicles of the greatest capacity, of the two greatest and of the three greatest, in the fleet's order. If one of those plans serves more stops, planning goes on from it with the other vehicles idle, whichever trips would have gone first.

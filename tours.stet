@@ -11,6 +11,7 @@ part src/proofs/cancelled, src/proofs/new_place, src/proofs/request, src/proofs/
 import ./src/cancellation
 import ./src/insertion
 import ./src/late_request
+import ./src/planning
 import ./src/problem
 import ./src/progress { cannot_insert, have_same_past, visit_count }
 import ./src/room
@@ -79,16 +80,13 @@ pub fn plan(take times: TravelTimes, stops: [Stop], fleet: [Vehicle]) -> Plan fa
     every stop in result.unserved { result.cannot_make_room_for(stop) }
   }
 
-  // It's no worse than the plan for the same vehicles with no reload times.
+  // proved.stet uses this to compare the plans for two fleets.
   claim if succeeds {
-    single_trip_cost =
-      search.full_search(old times, stops, search.without_reloads(fleet)).tidied(old times).cost()
-    cost = (result.unserved.size, result.total_travel())
-    cost <= single_trip_cost and (search.can_any_reload(fleet) or cost == single_trip_cost)
+    (result.unserved.size, result.total_travel()) == planning.divide(old times, stops, fleet).cost()
   }
 
   problem.check_stops(times, stops)
-  Division { schedules, unserved } = search.divide(times, stops, fleet)
+  Division { schedules, unserved } = planning.divide(times, stops, fleet)
   tours = schedules.map(each => progress.planned(times, each))
   prove every vehicle, tour in tours {
     tour.travel == schedules[vehicle].travel and every stop: Stop {

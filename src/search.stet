@@ -11,52 +11,12 @@ import ./tidying
 
 pub data Division { schedules: List<Schedule>, unserved: List<Stop> }
 
-pub fn divide(times: TravelTimes, stops: [Stop], fleet: [Vehicle]) -> Division {
-  proved require times.knows_all(stops) and stops.size <= u32.max_value()
-  claim result.keeps_rules(times, stops, fleet) and problem.are_in_id_order(result.unserved)
-  claim every stop in result.unserved { cannot_make_room(times, result.schedules, stop) }
-
-  spec single_trip_cost = full_search(times, stops, without_reloads(fleet)).tidied(times).cost()
-
-  claim result.cost() <= single_trip_cost
-  claim can_any_reload(fleet) or result.cost() == single_trip_cost
-
-  Plans { as_given, single_trips } = searched(times, stops, fleet)
-  var division = as_given
-
-  // Tidying can change which of the two is the better.
-  if single_trips.cost() < division.cost() { division = continued(times, single_trips, fleet) }
-  division.unserved.sort_by(stop => stop.id)
-  division
-}
-
-// A fleet's plan, and the one for the same vehicles with no reload times.
-data Plans { as_given: Division, single_trips: Division }
-
-fn searched(times: TravelTimes, stops: [Stop], fleet: [Vehicle]) -> Plans {
-  proved require times.knows_all(stops) and stops.size <= u32.max_value()
-
-  untidy = full_search(times, stops, without_reloads(fleet))
-  single_trips = untidy.tidied(times)
-  if not can_any_reload(fleet) { return Plans { as_given: single_trips, single_trips } }
-
-  // More freedom can lead the search to a worse end. Then it goes on from the better plan instead.
-  reloading = full_search(times, stops, fleet)
-  as_given = if untidy.cost() < reloading.cost() {
-    continued(times, untidy, fleet)
-  } else {
-    reloading.tidied(times)
-  }
-
-  Plans { as_given, single_trips }
-}
-
 pub fn without_reloads(fleet: [Vehicle]) -> List<Vehicle> {
   fleet.map(vehicle => Vehicle { ..vehicle, reload: none })
 }
 
 // Takes up a division that was made as if no vehicle of the fleet could reload.
-fn continued(times: TravelTimes, single_trips: Division, fleet: [Vehicle]) -> Division {
+pub fn continued(times: TravelTimes, single_trips: Division, fleet: [Vehicle]) -> Division {
   proved require are_for(times, single_trips.schedules, without_reloads(fleet))
     and times.knows_all(single_trips.unserved)
   claim are_for(times, result.schedules, fleet) and result.has_no_gaps(times)
@@ -86,8 +46,16 @@ fn continued(times: TravelTimes, single_trips: Division, fleet: [Vehicle]) -> Di
     count_in(schedules, stop) == count_in(single_trips.schedules, stop)
   }
 
-  var division = Division { schedules, unserved: single_trips.unserved }
-  division.settle(times, List.filled(fleet.size, true))
+  Division { schedules, unserved: single_trips.unserved }.finished(times)
+}
+
+// Takes a division that some other search made through the stages that follow savings.
+pub fn Division.finished(take self, times: TravelTimes) -> Division {
+  proved require are_valid(times, @schedules) and times.knows_all(@unserved)
+  claim result.is_no_worse_than(times, old self) and result.has_no_room(times)
+
+  var division = self
+  division.settle(times, List.filled(division.schedules.size, true))
   division.rework(times)
   division.tidied(times)
 }

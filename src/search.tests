@@ -1,4 +1,5 @@
 import ./model { Dice, Layout, Sample, Trips, insertions, positions, with_trip }
+import ./planning { divide }
 
 // Each list of stops with one of them taken out.
 fn removals(stops: [Stop]) -> List<(Stop, List<Stop>)> {

@@ -98,7 +98,7 @@ fn turn_trips(times: TravelTimes, edit schedule: Schedule) -> Bool {
       proof rules.slot_totals(times, schedule.trips, slot, stops)
 
       // The later trips may leave at other times, so their waiting counts too.
-      waiting_after = waiting_with(times, schedule, replaced(schedule.trips, slot, stops))
+      waiting_after = waiting_with(times, schedule, replaced(copy schedule.trips, slot, stops))
       if waiting_after >= waiting { continue }
       schedule.set_slot(times, slot, stops)
       waiting = waiting_after
