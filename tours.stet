@@ -8,12 +8,12 @@ must terminate
 
 part src/proofs/cancelled, src/proofs/new_place, src/proofs/request, src/proofs/room
 
-import ./src/cancellation
 import ./src/insertion
 import ./src/late_request
 import ./src/planning
 import ./src/problem
 import ./src/progress { cannot_insert, have_same_past, visit_count }
+import ./src/revision
 import ./src/room
 import ./src/rules { count_in_trips, stops_in, trips_apart_from }
 import ./src/schedule { Schedule, are_for, count_in }
@@ -32,7 +32,7 @@ pub type Stop = problem.Stop
 pub type Vehicle = problem.Vehicle
 pub type TravelTimes = problem.TravelTimes
 pub type InputError = problem.InputError
-pub type CancelError = cancellation.CancelError
+pub type CancelError = revision.CancelError
 pub type Tour = whole_day.Tour
 pub type Trip = one_trip.Trip
 pub type Visit = one_trip.Visit
@@ -262,7 +262,19 @@ pub fn Plan.cancel(edit self, id: Int, now: Time) -> Cancellation fails CancelEr
   proof waiting_opens_no_gap(self, now)
   vehicle = @tours.find_where(tour => tour.stops().has(stop))
   if vehicle is some(owner) {
-    cancellation.take_off(@times, @fleet[owner], now, stop, edit @tours[owner], edit @unserved)
+    match revision.revise(
+      @times,
+      @fleet[owner],
+      now,
+      stop,
+      none,
+      edit @tours[owner],
+      edit @unserved,
+    ) {
+      :done => {}
+      :already_set_off => fail :already_set_off(id)
+      :does_not_fit => fail :needed_as_shortcut(id)
+    }
   } else {
     @unserved.retain(each => each != stop)
     prove every tour in @tours { tour.visited().count_of(stop) == 0 }

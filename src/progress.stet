@@ -158,8 +158,28 @@ pub spec fn can_insert_on(
     )
 }
 
-// Without the stop that this leg leads to, the vehicle can still make that trip and all the later
-// ones. A trip with no other stop just goes.
+// With these stops in place of that trip's, the vehicle can still make it and all the later ones. A
+// trip with no stop just goes.
+pub spec fn can_make_instead(
+  times: TravelTimes,
+  vehicle: Vehicle,
+  tour: Tour,
+  now: Int,
+  number: Int,
+  stops: [Stop],
+) -> Bool {
+  require 0 <= number < tour.trips.size
+
+  stops.size == 0
+    or can_make_trips(
+      times,
+      vehicle,
+      ready_at(vehicle, tour.trips, now, 2 * number + 1),
+      [stops] + tour.trip_stops()[number + 1..],
+    )
+}
+
+// The vehicle can do without the stop that this leg leads to.
 pub spec fn can_skip(
   times: TravelTimes,
   vehicle: Vehicle,
@@ -170,14 +190,7 @@ pub spec fn can_skip(
 ) -> Bool {
   require 0 <= number < tour.trips.size, 0 <= leg < tour.trips[number].visits.size
 
-  trips = tour.trip_stops()
-  trips[number].size == 1
-    or can_make_trips(
-      times,
-      vehicle,
-      ready_at(vehicle, tour.trips, now, 2 * number + 1),
-      [removed(trips[number], leg)] + trips[number + 1..],
-    )
+  can_make_instead(times, vehicle, tour, now, number, removed(tour.trips[number].visited(), leg))
 }
 
 // Each leg that either tour begins before `now` starts at the same time in the other, on the same

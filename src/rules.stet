@@ -105,6 +105,14 @@ pub spec fn removed(stops: [Stop], at: Int) -> [Stop] {
   stops[..at] + stops[at + 1..]
 }
 
+// With the replacement as stop number `at`, or with no stop there if it's none.
+pub spec fn revised(stops: [Stop], at: Int, replacement: Stop?) -> [Stop] {
+  require 0 <= at < stops.size
+
+  other = replacement else return removed(stops, at)
+  stops[..at] + [other] + stops[at + 1..]
+}
+
 // Wherever `stop` is put among these, the vehicle can't make the trip. It needn't be able to make
 // the trip without it.
 pub spec fn cannot_add(
@@ -154,4 +162,10 @@ pub spec fn apart_from(stops: [Stop], others: [Stop]) -> [Stop] {
 // The same for each trip, leaving out those that then have no stops.
 pub spec fn trips_apart_from(trips: [[Stop]], others: [Stop]) -> [[Stop]] {
   trips.map(stops => apart_from(stops, others)).filter(stops => stops.size > 0)
+}
+
+// The trips with the replacement wherever they have `stop`, or without that if it's none.
+pub spec fn revised_trips(trips: [[Stop]], stop: Stop, replacement: Stop?) -> [[Stop]] {
+  other = replacement else return trips_apart_from(trips, [stop])
+  trips.map(stops => stops.map(each => if each == stop { other } else { each }))
 }

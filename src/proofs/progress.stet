@@ -241,8 +241,9 @@ pub proof fn positions_are_gaps(
   }
 }
 
-// A stop's route says whether the vehicle has set off for it, and whether it can be left out.
-pub proof fn route_judges_skipping(
+// A stop's route says whether the vehicle has set off for it, and whether its trip could have other
+// stops.
+pub proof fn route_judges_revising(
   times: TravelTimes,
   tour: Tour,
   count: Int,
@@ -250,6 +251,7 @@ pub proof fn route_judges_skipping(
   schedule: Schedule,
   trip: Int,
   leg: Int,
+  stops: [Stop],
 ) {
   require is_resumed(times, tour.trips, count, now, schedule)
   require 0 <= trip < schedule.trips.size, 0 <= leg < schedule.trips[trip].size
@@ -260,19 +262,18 @@ pub proof fn route_judges_skipping(
   claim has_begun(tour.trips, count + trip, leg, now) == (leg < route.begun_legs)
   claim (leg < route.begun_legs) == (trip == 0 and leg < schedule.begun_legs)
   claim if leg >= route.begun_legs {
-    can_skip(times, schedule.vehicle, tour, now, count + trip, leg)
-      == rules.can_serve(times, route.vehicle, route.ready, removed(route.stops, leg))
+    can_make_instead(times, schedule.vehicle, tour, now, count + trip, stops)
+      == rules.can_serve(times, route.vehicle, route.ready, stops)
   }
 
   slot = 2 * trip + 1
-  rest = removed(route.stops, leg)
   resumed_stops(times, tour.trips, count, now, schedule)
   resumed_trip(times, tour.trips, count, now, schedule, trip)
   prove rules.with_slot(schedule.trips, slot, route.stops) == schedule.trips
   schedules.slot_is_exact(times, schedule, slot, leg, route.stops)
-  if rest.size > 0 {
-    schedules.slot_is_exact(times, schedule, slot, leg, rest)
-    rules.earlier_trips_stay(times, schedule.vehicle, schedule.ready, schedule.trips, slot, rest)
+  if stops.size > 0 {
+    schedules.slot_is_exact(times, schedule, slot, leg, stops)
+    rules.earlier_trips_stay(times, schedule.vehicle, schedule.ready, schedule.trips, slot, stops)
   }
 }
 

@@ -327,3 +327,44 @@ pub proof fn removed_stop_is_left_out(trips: [[Stop]], stop: Stop, trip: Int, at
   leaving_out_splits(trips[..trip], [stops], [stop])
   leaving_out_splits(trips[..trip] + [stops], trips[trip + 1..], [stop])
 }
+
+pub proof fn revising_splits(front: [[Stop]], back: [[Stop]], stop: Stop, replacement: Stop?) {
+  require every stops in front { stops.size > 0 }
+  require count_in_trips(front, stop) == 0
+  claim revised_trips(front + back, stop, replacement)
+    == front + revised_trips(back, stop, replacement)
+
+  nothing_is_left_out(front, [stop])
+  leaving_out_splits(front, back, [stop])
+  if replacement is some(other) {
+    prove every stops in front {
+      stops.map(each => if each == stop { other } else { each }) == stops
+    }
+
+    prove revised_trips(front, stop, replacement) == front
+  }
+}
+
+pub proof fn one_slot_is_revised(
+  trips: [[Stop]],
+  stop: Stop,
+  replacement: Stop?,
+  trip: Int,
+  at: Int,
+) {
+  require count_in_trips(trips, stop) <= 1, 0 <= trip < trips.size, 0 <= at < trips[trip].size
+  require trips[trip][at] == stop, every stops in trips { stops.size > 0 }
+
+  spec after = with_slot(trips, 2 * trip + 1, revised(trips[trip], at, replacement))
+
+  claim after == revised_trips(trips, stop, replacement)
+
+  if replacement is some(other) {
+    stop_has_one_position(trips, stop, trip, at)
+    prove every number, stops in trips {
+      stops.map(each => if each == stop { other } else { each }) == after[number]
+    }
+  } else {
+    removed_stop_is_left_out(trips, stop, trip, at)
+  }
+}

@@ -1,5 +1,5 @@
-// Why what's true of a schedule, before and after a cancellation, is true of its tour.
-part of cancellation
+// Why what's true of a schedule, before and after a revision, is true of its tour.
+part of revision
 
 proof fn finished_stop_is_made(
   times: TravelTimes,
@@ -39,6 +39,7 @@ proof fn route_judges_the_stop(
   now: Time,
   schedule: Schedule,
   stop: Stop,
+  replacement: Stop?,
   trip: Int,
   at: Int,
 ) {
@@ -47,6 +48,7 @@ proof fn route_judges_the_stop(
   require 0 <= at < schedule.trips[trip].size, schedule.trips[trip][at] == stop
 
   spec route = schedule.slots[2 * trip + 1]
+  spec stops = revised(schedule.trips[trip], at, replacement)
 
   claim count_in_trips(schedule.trips, stop) <= 1
   claim (at < route.begun_legs) == (trip == 0 and at < schedule.begun_legs)
@@ -55,15 +57,21 @@ proof fn route_judges_the_stop(
       if visit.stop == stop {
         has_begun(tour.trips, number, leg, now) == (at < route.begun_legs)
           and (at < route.begun_legs
-            or can_skip(times, vehicle, tour, now, number, leg)
-              == rules.can_serve(times, route.vehicle, route.ready, removed(route.stops, at)))
+            or can_make_instead(
+              times,
+              vehicle,
+              tour,
+              now,
+              number,
+              revised(each.visited(), leg, replacement),
+            ) == rules.can_serve(times, route.vehicle, route.ready, stops))
       }
     }
   }
 
   count = progress.finished_count(tour, now)
   tour_matches_schedule(times, vehicle, tour, tour, now, schedule)
-  progress.route_judges_skipping(times, tour, count, now, schedule, trip, at)
+  progress.route_judges_revising(times, tour, count, now, schedule, trip, at, stops)
   rules.stop_has_one_position(tour.trip_stops(), stop, count + trip, at)
   prove every number, each in tour.trips {
     every leg, visit in each.visits {
@@ -74,20 +82,28 @@ proof fn route_judges_the_stop(
   }
 }
 
-spec fn is_shortened(times: TravelTimes, before: Schedule, after: Schedule, stop: Stop) -> Bool {
-  after.can_replace(times, before)
-    and after.keeps_begun_legs(before)
-    and after.trips == trips_apart_from(before.trips, [stop])
-    and every each: Stop {
-      count_in_trips(after.trips, each) + Int(each == stop) == count_in_trips(before.trips, each)
-    }
-}
-
-proof fn removal_shortens(
+spec fn is_revised(
   times: TravelTimes,
   before: Schedule,
   after: Schedule,
   stop: Stop,
+  replacement: Stop?,
+) -> Bool {
+  after.can_replace(times, before)
+    and after.keeps_begun_legs(before)
+    and after.trips == revised_trips(before.trips, stop, replacement)
+    and every each: Stop {
+      count_in_trips(after.trips, each) + Int(each == stop)
+        == count_in_trips(before.trips, each) + Int(replacement == each)
+    }
+}
+
+proof fn slot_is_revised(
+  times: TravelTimes,
+  before: Schedule,
+  after: Schedule,
+  stop: Stop,
+  replacement: Stop?,
   trip: Int,
   at: Int,
 ) {
@@ -96,15 +112,15 @@ proof fn removal_shortens(
   require before.trips[trip][at] == stop, count_in_trips(before.trips, stop) <= 1
   require trip > 0 or at >= before.begun_legs
 
-  spec rest = removed(before.trips[trip], at)
+  spec stops = revised(before.trips[trip], at, replacement)
 
-  require after.trips == rules.with_slot(before.trips, 2 * trip + 1, rest)
+  require after.trips == rules.with_slot(before.trips, 2 * trip + 1, stops)
 
-  claim is_shortened(times, before, after, stop)
+  claim is_revised(times, before, after, stop, replacement)
 
   rules.no_trip_is_empty(times, before.vehicle, before.ready, before.trips)
-  rules.removed_stop_is_left_out(before.trips, stop, trip, at)
-  rules.slot_totals(times, before.trips, 2 * trip + 1, rest)
+  rules.one_slot_is_revised(before.trips, stop, replacement, trip, at)
+  rules.slot_totals(times, before.trips, 2 * trip + 1, stops)
 }
 
 spec fn is_refilled(
@@ -129,21 +145,23 @@ proof fn tour_follows_schedule(
   vehicle: Vehicle,
   now: Time,
   stop: Stop,
+  replacement: Stop?,
   earlier: Tour,
   waited: [Stop],
   tour: Tour,
   unserved: [Stop],
   resumed: Schedule,
-  shortened: Schedule,
+  changed: Schedule,
   refilled: Schedule,
 ) {
   require is_resumed_from(times, vehicle, earlier, earlier, now, resumed)
   require is_resumed_from(times, vehicle, earlier, tour, now, refilled)
   require earlier.visited().count_of(stop) == 1,
     every each in waited { not earlier.visited().has(each) }
-  require is_shortened(times, resumed, shortened, stop),
-    is_refilled(times, shortened, waited, refilled, unserved)
-  claim goes_on_without(times, vehicle, now, stop, earlier, waited, tour, unserved)
+  require if replacement is some(other) { not waited.has(other) }
+  require is_revised(times, resumed, changed, stop, replacement),
+    is_refilled(times, changed, waited, refilled, unserved)
+  claim is_revision(times, vehicle, now, stop, replacement, earlier, waited, tour, unserved)
 
   count = progress.finished_count(earlier, now)
   finished = finished_stops(earlier, now)
@@ -152,14 +170,13 @@ proof fn tour_follows_schedule(
   progress.retiming_keeps_the_past(times, earlier, tour, count, now, resumed, refilled)
   progress.retiming_keeps_the_past(times, tour, earlier, count, now, refilled, resumed)
   prove every each in waited {
-    count_in_trips(finished, each) == 0 and count_in_trips(shortened.trips, each) == 0
+    count_in_trips(finished, each) == 0 and count_in_trips(changed.trips, each) == 0
   }
 
   prove count_in_trips(finished, stop) == 0
-  rules.no_trip_is_empty(times, vehicle, shortened.ready, shortened.trips)
-  rules.nothing_is_left_out(shortened.trips, waited)
+  rules.no_trip_is_empty(times, vehicle, changed.ready, changed.trips)
+  rules.nothing_is_left_out(changed.trips, waited)
   rules.nothing_is_left_out(finished, waited)
-  rules.nothing_is_left_out(finished, [stop])
   rules.leaving_out_splits(finished, refilled.trips, waited)
-  rules.leaving_out_splits(finished, resumed.trips, [stop])
+  rules.revising_splits(finished, resumed.trips, stop, replacement)
 }

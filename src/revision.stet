@@ -1,12 +1,12 @@
-// Takes a cancelled stop off a tour that may be under way.
-part proofs/cancellation
+// Takes a stop off a tour that may be under way, or puts another in its place.
+part proofs/revision
 
 import ./insertion
 import ./late_request { finished_stops, is_resumed_from, tour_matches_schedule }
 import ./problem { Stop, Time, TravelTimes, Vehicle }
-import ./progress { can_skip, cannot_insert, has_begun, have_same_past, is_sound }
-import ./rules { count_in_trips, removed, trips_apart_from }
-import ./schedule as whole_schedule { Schedule }
+import ./progress { can_make_instead, cannot_insert, has_begun, have_same_past, is_sound }
+import ./rules { count_in_trips, revised, revised_trips, trips_apart_from }
+import ./schedule as whole_schedule { Schedule, return_time }
 import ./tour as whole_day { Tour }
 import ./trip as one_trip
 
@@ -29,18 +29,25 @@ CancelError is Shown {
   }
 }
 
-// Any unserved stops that then fit join the tour.
-pub fn take_off(
+pub type Verdict = done | already_set_off | does_not_fit
+
+// Any unserved stops that then fit join the tour. With no replacement, the vehicle goes straight
+// on.
+pub fn revise(
   times: TravelTimes,
   vehicle: Vehicle,
   now: Time,
   stop: Stop,
+  replacement: Stop?,
   edit tour: Tour,
   edit unserved: List<Stop>,
-) fails CancelError {
+) -> Verdict {
   proved require is_sound(times, vehicle, tour, now) and tour.visited().count_of(stop) == 1
   proved require times.knows_all(unserved)
     and every each in unserved { not tour.visited().has(each) }
+  proved require if replacement is some(other) {
+    times.knows(other.place) and not unserved.has(other)
+  }
 
   spec earlier = old tour
 
@@ -48,19 +55,25 @@ pub fn take_off(
     every leg, visit in trip.visits {
       if visit.stop == stop {
         if has_begun(earlier.trips, number, leg, now) {
-          fails :already_set_off(_)
-        } else if can_skip(times, vehicle, earlier, now, number, leg) {
-          succeeds
+          result == :already_set_off
+        } else if can_make_instead(
+          times,
+          vehicle,
+          earlier,
+          now,
+          number,
+          revised(trip.visited(), leg, replacement),
+        ) {
+          result == :done
         } else {
-          fails :needed_as_shortcut(_)
+          result == :does_not_fit
         }
       }
     }
   }
 
-  claim succeeds or fails :already_set_off(_) or fails :needed_as_shortcut(_)
-  claim if succeeds {
-    goes_on_without(times, vehicle, now, stop, earlier, old unserved, tour, unserved)
+  claim if result == :done {
+    is_revision(times, vehicle, now, stop, replacement, earlier, old unserved, tour, unserved)
       and problem.are_in_id_order(unserved)
   } else {
     tour == earlier and unserved == old unserved
@@ -71,25 +84,29 @@ pub fn take_off(
   proof finished_stop_is_made(times, vehicle, tour, now, schedule, stop)
 
   // The schedule leaves out the trips that are finished.
-  trip = schedule.trips.find_where(stops => stops.has(stop)) else fail :already_set_off(stop.id)
+  trip = schedule.trips.find_where(stops => stops.has(stop)) else return :already_set_off
   slot = 2 * trip + 1
   route = schedule.slots[slot]
   at = route.stops.find(stop) else panic("it's on this trip")
-  proof route_judges_the_stop(times, vehicle, tour, now, schedule, stop, trip, at)
-  if at < route.begun_legs { fail :already_set_off(stop.id) }
+  proof route_judges_the_stop(times, vehicle, tour, now, schedule, stop, replacement, trip, at)
+  if at < route.begun_legs { return :already_set_off }
 
-  // The direct way may be slower than the way through the stop.
-  if route.travel_with_tail(times, at, route, at + 1) is none { fail :needed_as_shortcut(stop.id) }
-  proof whole_schedule.slot_can_take(times, schedule, slot, removed(route.stops, at))
-  schedule.set_slot(times, slot, route.stops[..at] + route.stops[at + 1..])
-  spec shortened = schedule
-  proof removal_shortens(times, resumed, shortened, stop, trip, at)
+  // Even leaving the stop out can break a limit, if the direct way is slower than the way through
+  // it.
+  var stops = copy route.stops
+  if replacement is some(other) { stops[at] = other } else { stops.remove(at) }
+  prove stops == revised(route.stops, at, replacement)
+  if return_time(times, route.vehicle, route.ready, stops) is none { return :does_not_fit }
+  proof whole_schedule.slot_can_take(times, schedule, slot, stops)
+  schedule.set_slot(times, slot, stops)
+  spec changed = schedule
+  proof slot_is_revised(times, resumed, changed, stop, replacement, trip, at)
 
   // No other vehicle has gained any room or time, so only this one needs trying.
   var schedules: List<Schedule> = [schedule]
   unserved = insertion.insert_all(times, edit schedules, unserved)
   unserved.sort_by(each => each.id)
-  prove is_refilled(times, shortened, old unserved, schedules[0], unserved)
+  prove is_refilled(times, changed, old unserved, schedules[0], unserved)
   proof progress.changing_keeps_its_start(
     times,
     tour.trips[..progress.finished_count(tour, now)],
@@ -103,23 +120,26 @@ pub fn take_off(
     vehicle,
     now,
     stop,
+    replacement,
     earlier,
     old unserved,
     tour,
     unserved,
     resumed,
-    shortened,
+    changed,
     schedules[0],
   )
+  :done
 }
 
-// The tour has lost just this stop, and gained only stops that `waited`. The rest of those still
-// don't fit.
-pub spec fn goes_on_without(
+// The tour has lost just this stop, and gained only its replacement and stops that `waited`. The
+// rest of those still don't fit.
+pub spec fn is_revision(
   times: TravelTimes,
   vehicle: Vehicle,
   now: Int,
   stop: Stop,
+  replacement: Stop?,
   earlier: Tour,
   waited: [Stop],
   tour: Tour,
@@ -128,12 +148,12 @@ pub spec fn goes_on_without(
   is_sound(times, vehicle, tour, now)
     and have_same_past(tour, earlier, now)
     and trips_apart_from(tour.trip_stops(), waited)
-      == trips_apart_from(earlier.trip_stops(), [stop])
+      == revised_trips(earlier.trip_stops(), stop, replacement)
     and (every each in unserved {
       waited.has(each) and cannot_insert(times, vehicle, tour, now, each)
     })
     and every each: Stop {
       tour.visited().count_of(each) + unserved.count_of(each) + Int(each == stop)
-        == earlier.visited().count_of(each) + waited.count_of(each)
+        == earlier.visited().count_of(each) + waited.count_of(each) + Int(replacement == each)
     }
 }
