@@ -33,6 +33,7 @@ pub type Vehicle = problem.Vehicle
 pub type TravelTimes = problem.TravelTimes
 pub type InputError = problem.InputError
 pub type CancelError = revision.CancelError
+pub type WindowError = revision.WindowError
 pub type Tour = whole_day.Tour
 pub type Trip = one_trip.Trip
 pub type Visit = one_trip.Visit
@@ -44,7 +45,7 @@ pub type Plan {
   pub readonly fleet: List<Vehicle>,
   pub readonly tours: List<Tour>,
   pub readonly unserved: List<Stop>,
-  pub readonly now: Time = 0,  // When the last late request or cancellation came.
+  pub readonly now: Time = 0,  // When the last late request, cancellation or window change came.
 }
   claim @tours.size == @fleet.size and problem.are_well_formed(@times, @stops)
   // Each stop is in one tour, once, or else in the unserved list, and nothing else is in either.
@@ -111,7 +112,8 @@ pub fn plan(take times: TravelTimes, stops: [Stop], fleet: [Vehicle]) -> Plan fa
   day
 }
 
-// What became of a late request. `served_by` holds its vehicle's position in the fleet.
+// What became of a late request, or of a stop whose window changed. `served_by` holds its vehicle's
+// position in the fleet.
 pub type Outcome = served_by(Size) | unserved
 
 // Adds a late request where it costs the least travel, or else to the unserved list. The vehicles
@@ -294,6 +296,96 @@ pub fn Plan.cancel(edit self, id: Int, now: Time) -> Cancellation fails CancelEr
   if vehicle is some(owner) { :taken_from(owner) } else { :was_unserved }
 }
 
+// Gives a stop a new window, unless its vehicle has set off for it by `now`. A served stop keeps
+// its vehicle, its trip and its place in the order, and the rest of that day is timed afresh. An
+// unserved one is placed like a late request. Other unserved stops then join if they fit.
+pub fn Plan.change_window(edit self, id: Int, window: Window, now: Time) -> Outcome
+    fails WindowError {
+  spec before = old self
+
+  // The first error that applies is given. With neither of these, the stop's position decides.
+  claim (fails :earlier_than_last_request(_)) == (now < before.now)
+  claim (fails :unknown_id(_))
+    == (now >= before.now and every stop in before.stops { stop.id != id })
+  claim every stop in before.unserved {
+    if stop.id == id and now >= before.now {
+      succeeds and @has_placed_again(before, stop, Stop { ..stop, window }, result)
+    }
+  }
+
+  claim every vehicle, tour in before.tours {
+    every number, trip in tour.trips {
+      every leg, visit in trip.visits {
+        if visit.stop.id == id and now >= before.now {
+          changed = Stop { ..visit.stop, window }
+          stops = rules.revised(trip.visited(), leg, changed)
+          if progress.has_begun(tour.trips, number, leg, now) {
+            fails :already_set_off(_)
+          } else if progress.can_make_instead(
+            before.times,
+            before.fleet[vehicle],
+            tour,
+            now,
+            number,
+            stops,
+          ) {
+            succeeds
+              and result == :served_by(vehicle)
+              and @has_swapped(before, vehicle, visit.stop, changed)
+          } else {
+            fails :does_not_fit(_)
+          }
+        }
+      }
+    }
+  }
+
+  claim if succeeds {
+    @stops == before.stops.map(stop => if stop.id == id { Stop { ..stop, window } } else { stop })
+      and @now == now
+      and @is_outcome(result, id)
+  } else {
+    identical(self, before)
+  }
+
+  claim @times == before.times and @fleet == before.fleet
+
+  // What's already done isn't changed, and nothing new is planned in the past.
+  claim every vehicle, tour in @tours { have_same_past(tour, before.tours[vehicle], now) }
+
+  if now < @now { fail :earlier_than_last_request(@now) }
+  proof listed_stops_are_known(self)
+  at = @stops.find_where(stop => stop.id == id) else fail :unknown_id(id)
+  stop = @stops[at]
+  changed = Stop { ..stop, window }
+  proof id_names_one_stop(@times, @stops, at)
+  proof stop_is_in_one_list(self, stop)
+  proof waiting_opens_no_gap(self, now)
+  var vehicle = @tours.find_where(tour => tour.stops().has(stop))
+  if vehicle is some(owner) {
+    match revision.revise(
+      @times,
+      @fleet[owner],
+      now,
+      stop,
+      changed,
+      edit @tours[owner],
+      edit @unserved,
+    ) {
+      :done => {}
+      :already_set_off => fail :already_set_off(id)
+      :does_not_fit => fail :does_not_fit(id)
+    }
+  } else {
+    @unserved.retain(each => each != stop)
+    vehicle = late_request.insert(@times, @fleet, now, changed, edit @tours, edit @unserved)
+  }
+
+  @stops[at] = changed
+  @now = now
+  if vehicle is some(taker) { :served_by(taker) } else { :unserved }
+}
+
 // Adds a place for a late request to name. Each list has a time for every place so far: from there
 // to the new place, and the other way.
 pub fn Plan.add_place(edit self, inbound: [Time], outbound: [Time]) -> Place fails InputError {
@@ -353,6 +445,47 @@ spec fn Plan.cannot_add(self, vehicle: Int, slot: Int, stops: [Stop], stop: Stop
     trips = rules.with_slot(@tours[vehicle].trip_stops(), slot, rules.inserted(stops, at, stop))
     not rules.can_make_trips(@times, @fleet[vehicle], @fleet[vehicle].shift.opens, trips)
   }
+}
+
+// Only this vehicle's tour has changed. Without the stops that were unserved, it has the trips that
+// it had, in their order, with `changed` in the place of `stop`.
+spec fn Plan.has_swapped(self, before: Plan, vehicle: Int, stop: Stop, changed: Stop) -> Bool {
+  @tours.size == before.tours.size and every at, tour in @tours {
+    if at == vehicle {
+      trips_apart_from(tour.trip_stops(), before.unserved)
+        == rules.revised_trips(before.tours[at].trip_stops(), stop, changed)
+    } else {
+      tour == before.tours[at]
+    }
+  }
+}
+
+// The unserved `stop` has given way to `changed`, which was placed as `insert` claims of a request.
+spec fn Plan.has_placed_again(
+  self,
+  before: Plan,
+  stop: Stop,
+  changed: Stop,
+  outcome: Outcome,
+) -> Bool {
+  others = before.unserved.filter(each => each != stop)
+  @tours.size == before.tours.size
+    and (every at, tour in @tours {
+      trips_apart_from(tour.trip_stops(), others + [changed]) == before.tours[at].trip_stops()
+    })
+    and match outcome {
+      :served_by(vehicle) => vehicle < @tours.size
+        and late_request.is_cheapest_insertion(
+          @times,
+          @fleet,
+          before.tours,
+          @now,
+          changed,
+          vehicle,
+          trips_apart_from(@tours[vehicle].trip_stops(), others),
+        )
+      :unserved => late_request.fits_no_tour(@times, @fleet, before.tours, @now, changed)
+    }
 }
 
 spec fn Plan.is_outcome(self, outcome: Outcome, id: Int) -> Bool {

@@ -313,6 +313,13 @@ test "a van doesn't reload if one trip has the same travel, and so has time for 
   expect day.tours[0].back_at == 55
 }
 
+test "two trips are joined even if the van then waits at a door, as NOTES.md asks about" {
+  var day =
+    plan(road_through([10, -10]), [call(1, 1, 1, 0, 20), call(2, 2, 1, 400)], [reloading_van])
+  expect timetable(day.tours[0]) == "0 1@10 2@400 415"
+  expect day.insert(call(3, 1, 1, 60, 120), now: 30) == :unserved
+}
+
 test "two trips stay apart if the van can't carry both loads" {
   day = plan(road_through([10, -10]), [call(1, 1, 6), call(2, 2, 6)], [slow_reloader])
   expect day.tours[0].trips.size == 2 and day.unserved.is_empty()
@@ -709,4 +716,159 @@ test "random cancellations among late requests fail or succeed as the slow model
   }
 
   expect rooms_taken > 50 and shortcuts > 50 and too_late > 50
+}
+
+test "a customer who changes their window keeps their place" {
+  (window, expected) = each(
+    (Window { opens: 100, closes: 130 }, "90 1@100 115"),
+    (Window { closes: 60 }, "50 1@60 75"),
+  )
+  var day = plan(road(21), [call(1, 10, 6, 100, 120), call(2, 20, 6)], [Vehicle { capacity: 10 }])
+  before = day
+  expect day.change_window(1, Window { closes: 59 }, now: 50) fails :does_not_fit(1)
+  expect day == before
+  expect day.change_window(1, window, now: 50) == :served_by(0)
+  expect timetable(day.tours[0]) == expected and ids(day.unserved) == [2]
+  expect day.stops[0].window == window
+}
+
+test "a window can change until the van sets off, if the stop then fits where it is" {
+  stops = [call(1, 10, 1, 0, 10), call(2, 20, 1, 0, 25), call(3, 30, 1, 0, 50)]
+  var day = plan(road(31), stops, [Vehicle { capacity: 10 }])
+  expect timetable(day.tours[0]) == "0 1@10 2@25 3@40 75"
+  too_late = Window { opens: 36, closes: 60 }
+  expect day.change_window(2, too_late, now: 16) fails :already_set_off(2)
+  expect day.change_window(2, too_late, now: 12) fails :does_not_fit(2)
+  expect day.change_window(2, Window { opens: 35, closes: 60 }, now: 12) == :served_by(0)
+  expect timetable(day.tours[0]) == "0 1@10 2@35 3@50 85"
+
+  expect day.change_window(9, too_late, now: 12) fails :unknown_id(9)
+  expect day.change_window(9, too_late, now: 11) fails :earlier_than_last_request(12)
+  expect day.insert(call(4, 10, 1), now: 11) fails :earlier_than_last_request(12)
+  expect day.cancel(3, now: 11) fails :earlier_than_last_request(12)
+}
+
+fn two_stops_due_at_once() -> Plan {
+  stops = [call(1, 1, 1, 100, 100), call(2, 2, 1, 100, 100)]
+  plan(road_through([10, -20]), stops, [Vehicle { capacity: 10 }])
+}
+
+test "an unserved stop takes the room that another's longer window leaves" {
+  var day = two_stops_due_at_once()
+  expect ids(day.unserved) == [2]
+  expect day.change_window(1, Window { opens: 100, closes: 200 }, now: 50) == :served_by(0)
+  expect timetable(day.tours[0]) == "80 2@100 1@135 150" and day.unserved.is_empty()
+}
+
+test "an unserved stop gets its new window, and is served if it then fits" {
+  var day = two_stops_due_at_once()
+  expect day.change_window(2, Window { opens: 100, closes: 134 }, now: 50) == :unserved
+  expect day.unserved == [call(2, 2, 1, 100, 134)]
+  expect day.change_window(2, Window { opens: 100, closes: 135 }, now: 50) == :served_by(0)
+  expect timetable(day.tours[0]) == "90 1@100 2@135 160"
+}
+
+fn with_window(stops: [Stop], id: Int, window: Window) -> List<Stop> {
+  stops.map(stop => if stop.id == id { Stop { ..stop, window } } else { stop })
+}
+
+fn window_refusal(sample: Sample, day: Plan, id: Int, window: Window, now: Time) -> WindowError? {
+  if now < day.now { return :earlier_than_last_request(day.now) }
+  if not ids(sample.stops).has(id) { return :unknown_id(id) }
+  for vehicle, tour in day.tours {
+    if past_of(tour, now).any(((_, visit)) => visit?.stop.id == id) { return :already_set_off(id) }
+    departures = tour.trips.map(trip => trip.departure).filter(departure => departure < now)
+    trips = trips_of(tour).map(stops => with_window(stops, id, window))
+    if sample.day_travel(vehicle, trips, now, departures) is none { return :does_not_fit(id) }
+  }
+
+  none
+}
+
+// Returns the error, if the change fails.
+fn expect_changes(
+  edit sample: Sample,
+  edit day: Plan,
+  id: Int,
+  window: Window,
+  now: Time,
+) -> WindowError? {
+  before = day
+  expected_error = window_refusal(sample, before, id, window, now)
+  outcome = day.change_window(id, window, now) catch error {
+    expect expected_error == error and day == before
+    return error
+  }
+
+  expect expected_error is none
+  sample.stops = with_window(sample.stops, id, window)
+  expect_rules(sample, day)
+  expect day.now == now and day.stops == sample.stops
+  owner = day.tours.find_where(tour => ids(tour.stops()).has(id))
+  expect outcome == if owner is some(vehicle) { :served_by(vehicle) } else { :unserved }
+
+  // An unserved stop has no room to lose, so it's as if it were cancelled and asked for again.
+  if before.unserved.first_where(stop => stop.id == id) is some(stop) {
+    var twin = copy before
+    _ = twin.cancel(id, now)
+    _ = twin.insert(Stop { ..stop, window }, now)
+    expect day.tours == twin.tours and day.unserved == twin.unserved
+    return none
+  }
+
+  for vehicle, earlier in before.tours {
+    tour = day.tours[vehicle]
+    expect owner == vehicle or tour == earlier
+    expect past_of(tour, now) == past_of(earlier, now)
+    expect only(trips_of(tour), stop => not before.unserved.has(stop))
+      == trips_of(earlier).map(stops => with_window(stops, id, window))
+  }
+
+  none
+}
+
+test "random window changes among other calls fail or succeed as the slow model says" {
+  has_reloads = each(false, true)
+  var rooms_taken = 0, newly_served = 0, misfits = 0, too_late = 0
+  for seed in 0..2000 {
+    var dice = Dice(u32(seed))
+    var sample = random_sample(edit dice, has_reloads)
+    var day = plan(sample.times(), sample.stops, sample.fleet)
+    id_count = sample.stops.size + 1
+    for clock in List.filled_by(12, _ => dice.amount(15)).sorted() {
+      drawn = dice.stop(dice.below(id_count), sample.rows.size)
+      known = sample.stops.first_where(stop => stop.id == drawn.id)?.window
+      if dice.below(4) == 0 {
+        if known is none {
+          expect_inserts(edit sample, edit day, drawn, max(clock, day.now))
+        } else {
+          _ = expect_cancels(edit sample, edit day, drawn.id, clock)
+        }
+
+        continue
+      }
+
+      var window = drawn.window, is_wider = false
+      if known is some(current) and dice.below(2) == 0 {
+        window = Window {
+          opens: min(window.opens, current.opens),
+          closes: max(window.closes, current.closes),
+        }
+
+        is_wider = true
+      }
+
+      now = if dice.below(8) == 0 { dice.amount(15) } else { clock }
+      waiting = ids(day.unserved)
+      error = expect_changes(edit sample, edit day, drawn.id, window, now)
+      expect not (is_wider and error is some(:does_not_fit(_)))
+      joined = waiting.filter(id => not ids(day.unserved).has(id))
+      rooms_taken += joined.count(id => id != drawn.id)
+      newly_served += joined.count(id => id == drawn.id)
+      misfits += Int(error is some(:does_not_fit(_)))
+      too_late += Int(error is some(:already_set_off(_)))
+    }
+  }
+
+  expect rooms_taken > 10 and newly_served > 50 and misfits > 50 and too_late > 50
 }

@@ -29,6 +29,25 @@ CancelError is Shown {
   }
 }
 
+pub type WindowError =
+  | earlier_than_last_request(Time)
+  | unknown_id(Int)
+  | already_set_off(Int)
+  | does_not_fit(Int)
+
+WindowError is Shown {
+  fn text(self) -> Text {
+    match self {
+      :earlier_than_last_request(last) =>
+        "the last request, cancellation or change came at {last}, and this one is earlier"
+      :unknown_id(id) => "no stop has the id {id}"
+      :already_set_off(id) => "the vehicle has already set off for stop {id}"
+      :does_not_fit(id) =>
+        "with that window for stop {id}, its vehicle would miss a window or overrun its shift"
+    }
+  }
+}
+
 pub type Verdict = done | already_set_off | does_not_fit
 
 // Any unserved stops that then fit join the tour. With no replacement, the vehicle goes straight
