@@ -1,32 +1,45 @@
 // More freedom can lead the search to a worse end. So the day is also planned with no reload times,
 // and with only the larger vehicles, and if one of those is better the search goes on from it.
-import ./problem { Stop, TravelTimes, Vehicle }
+part proofs/planning
+
+import ./problem { Stop, TravelTimes, Vehicle, max_amount }
+import ./rules
 import ./schedule { Schedule, are_for, count_in }
 import ./search { Division, can_any_reload, continued, full_search, without_reloads }
-
-// Each of these takes one more search, when stops are left unserved.
-const most_fallbacks = 3
 
 // A fleet's plan, and the one for the same vehicles with no reload times.
 data Plans { as_given: Division, single_trips: Division }
 
+// The plans for only those vehicles whose capacity is `least` or more.
+data Fallback { least: Int, plans: Plans }
+
 pub fn divide(times: TravelTimes, stops: [Stop], fleet: [Vehicle]) -> Division {
   proved require times.knows_all(stops) and stops.size <= u32.max_value()
-  claim result.keeps_rules(times, stops, fleet) and result.has_no_room(times)
-  claim problem.are_in_id_order(result.unserved)
+  claim result.is_plan_for(times, stops, fleet) and problem.are_in_id_order(result.unserved)
+  claim result.cost() == best_division(times, stops, fleet).cost()
 
-  var plans = searched(times, stops, fleet)
-  if plans.could_gain(stops, fleet) {
-    plans = with_fallback(times, fleet, plans, plans_for_larger(times, stops, fleet))
-  }
-
-  var division = plans.as_given
+  var division = best_division(times, stops, fleet)
   division.unserved.sort_by(stop => stop.id)
   division
 }
 
-// Even if every stop is served, a better plan with no reload times might serve them with less
-// travel. It can't if they're more than one trip each could carry.
+fn best_division(times: TravelTimes, stops: [Stop], fleet: [Vehicle]) -> Division {
+  proved require times.knows_all(stops) and stops.size <= u32.max_value()
+  claim result.is_plan_for(times, stops, fleet)
+
+  own = searched(times, stops, fleet)
+  if not own.could_gain(stops, fleet) { return own.as_given }
+
+  // Each fallback has one more capacity than the one before, and falls back on that in its turn. So
+  // it serves just as many stops as it would if it were the whole fleet.
+  first = widened(times, stops, fleet, no_vehicles(stops))
+  second = widened(times, stops, fleet, first)
+  third = widened(times, stops, fleet, second)
+  with_fallback(times, stops, fleet, own, third).as_given
+}
+
+// Even if every stop is served, a fallback with no reload times might serve them with less travel.
+// It can't if they're more than one trip each could carry.
 fn Plans.could_gain(self, stops: [Stop], fleet: [Vehicle]) -> Bool {
   if @single_trips.unserved.is_empty() { return false }
   not @as_given.unserved.is_empty()
@@ -35,7 +48,11 @@ fn Plans.could_gain(self, stops: [Stop], fleet: [Vehicle]) -> Bool {
 
 fn searched(times: TravelTimes, stops: [Stop], fleet: [Vehicle]) -> Plans {
   proved require times.knows_all(stops) and stops.size <= u32.max_value()
-  claim result.keep_rules(times, stops, fleet)
+  claim result.are_plans_for(times, stops, fleet)
+  claim identical(
+    result.single_trips,
+    full_search(times, stops, without_reloads(fleet)).tidied(times),
+  )
 
   untidy = full_search(times, stops, without_reloads(fleet))
   single_trips = untidy.tidied(times)
@@ -49,84 +66,165 @@ fn searched(times: TravelTimes, stops: [Stop], fleet: [Vehicle]) -> Plans {
     reloading.tidied(times)
   }
 
-  paired(times, fleet, as_given, single_trips)
+  paired(times, stops, fleet, as_given, single_trips)
 }
 
 fn paired(
   times: TravelTimes,
+  stops: [Stop],
   fleet: [Vehicle],
   take as_given: Division,
   take single_trips: Division,
 ) -> Plans {
+  proved require times.knows_all(stops)
+    and can_any_reload(fleet)
+    and as_given.is_plan_for(times, stops, fleet)
+  proved require single_trips.is_plan_for(times, stops, without_reloads(fleet))
+  claim result.are_plans_for(times, stops, fleet)
+    and identical(result.single_trips, old single_trips)
+  claim result.as_given.cost() <= (old as_given).cost()
+
   if single_trips.cost() < as_given.cost() { as_given = continued(times, single_trips, fleet) }
   Plans { as_given, single_trips }
 }
 
-// The plans for `larger_vehicles(fleet)`. They fall back on their own larger vehicles in turn, just
-// as they would if they were the whole fleet.
-fn plans_for_larger(times: TravelTimes, stops: [Stop], fleet: [Vehicle]) -> Plans {
+fn no_vehicles(stops: [Stop]) -> Fallback {
+  claim result.least == max_amount + 1
+  claim every times: TravelTimes { result.plans.are_plans_for(times, stops, []) }
+
+  division = Division { schedules: [], unserved: stops }
+  Fallback { least: max_amount + 1, plans: Plans { as_given: division, single_trips: division } }
+}
+
+// Lets in the vehicles of the next capacity down, unless that would be the whole fleet.
+fn widened(times: TravelTimes, stops: [Stop], fleet: [Vehicle], fallback: Fallback) -> Fallback {
   proved require times.knows_all(stops) and stops.size <= u32.max_value()
+  proved require fallback.is_for(times, stops, fleet)
+  claim result.is_for(times, stops, fleet)
+  claim result.plans.as_given.unserved.size <= fallback.plans.as_given.unserved.size
 
-  var fleets = List<List<Vehicle>>(), larger = larger_vehicles(fleet)
-  while not larger.is_empty() {
-    decreases larger.size
-
-    fleets.push(larger)
-    larger = larger_vehicles(larger)
+  least = next_capacity(fleet, fallback.least) else return fallback
+  larger = at_least(fleet, least)
+  proof filtering_twice(fleet, least, fallback.least)
+  Fallback {
+    least,
+    plans: with_fallback(times, stops, larger, searched(times, stops, larger), fallback),
   }
-
-  none_served = Division { schedules: [], unserved: stops }
-  var plans = Plans { as_given: none_served, single_trips: none_served }
-  for each in reverse fleets {
-    plans = with_fallback(times, each, searched(times, stops, each), plans)
-  }
-
-  plans
 }
 
-// `larger` has the plans for `larger_vehicles(fleet)`.
-fn with_fallback(times: TravelTimes, fleet: [Vehicle], own: Plans, larger: Plans) -> Plans {
-  single_trips = serving_most(times, without_reloads(fleet), own.single_trips, larger.single_trips)
-  if not can_any_reload(fleet) { return Plans { as_given: single_trips, single_trips } }
-  paired(times, fleet, serving_most(times, fleet, own.as_given, larger.as_given), single_trips)
+// The greatest capacity below `limit`, or none if there's no smaller one than that.
+fn next_capacity(fleet: [Vehicle], limit: Int) -> Int? {
+  claim is_next_capacity(result, fleet, limit)
+
+  below = fleet.filter(vehicle => vehicle.capacity < limit)
+  next = (try below.max_by(vehicle => vehicle.capacity)).capacity
+  if fleet.any(vehicle => vehicle.capacity < next) { next } else { none }
 }
 
-fn serving_most(times: TravelTimes, fleet: [Vehicle], own: Division, larger: Division) -> Division {
-  if own.unserved.size <= larger.unserved.size { return own }
-
-  // The smaller vehicles start out idle.
-  least = least_of_larger(fleet)
-  var schedules = schedule.all_idle(times, fleet), taken = 0
-  for at, vehicle in fleet {
-    if vehicle.capacity < least { continue }
-    schedules[at] = larger.schedules[taken]
-    taken += 1
-  }
-
-  Division { schedules, unserved: copy larger.unserved }.finished(times)
-}
-
-// Leaves out those of the least capacity, and any that don't have one of the three greatest.
-fn larger_vehicles(fleet: [Vehicle]) -> List<Vehicle> {
-  least = least_of_larger(fleet)
+pub fn at_least(fleet: [Vehicle], least: Int) -> List<Vehicle> {
   fleet.filter(vehicle => vehicle.capacity >= least)
 }
 
-// It's more than any capacity if they're all the same.
-fn least_of_larger(fleet: [Vehicle]) -> Int {
-  var least = problem.max_amount + 1
-  for _ in 0..most_fallbacks {
-    next =
-      fleet.map(vehicle => vehicle.capacity).filter(capacity => capacity < least).max() else break
-    if fleet.any(vehicle => vehicle.capacity < next) { least = next }
-  }
+fn with_fallback(
+  times: TravelTimes,
+  stops: [Stop],
+  fleet: [Vehicle],
+  own: Plans,
+  fallback: Fallback,
+) -> Plans {
+  proved require times.knows_all(stops)
+    and own.are_plans_for(times, stops, fleet)
+    and fallback.is_for(times, stops, fleet)
+  claim result.are_plans_for(times, stops, fleet)
+  claim result.as_given.unserved.size
+    <= min(own.as_given.unserved.size, fallback.plans.as_given.unserved.size)
+  claim identical(
+    result.single_trips,
+    serving_most(
+      times,
+      stops,
+      without_reloads(fleet),
+      own.single_trips,
+      fallback.least,
+      fallback.plans.single_trips,
+    ),
+  )
 
-  least
+  Fallback { least, plans: larger } = fallback
+  proof reloads_are_not_capacities(fleet, least)
+  single_trips =
+    serving_most(times, stops, without_reloads(fleet), own.single_trips, least, larger.single_trips)
+  if not can_any_reload(fleet) { return Plans { as_given: single_trips, single_trips } }
+  as_given = serving_most(times, stops, fleet, own.as_given, least, larger.as_given)
+  paired(times, stops, fleet, as_given, single_trips)
 }
 
-spec fn Plans.keep_rules(self, times: TravelTimes, stops: [Stop], fleet: [Vehicle]) -> Bool {
-  @as_given.keeps_rules(times, stops, fleet)
-    and @as_given.has_no_room(times)
-    and @single_trips.keeps_rules(times, stops, without_reloads(fleet))
-    and @single_trips.has_no_room(times)
+// If the plan for the larger vehicles serves more stops, goes on from it with the others idle.
+fn serving_most(
+  times: TravelTimes,
+  stops: [Stop],
+  fleet: [Vehicle],
+  own: Division,
+  least: Int,
+  larger: Division,
+) -> Division {
+  proved require times.knows_all(stops) and own.is_plan_for(times, stops, fleet)
+  proved require larger.is_plan_for(times, stops, at_least(fleet, least))
+  claim result.is_plan_for(times, stops, fleet)
+  claim result.unserved.size <= min(own.unserved.size, larger.unserved.size)
+
+  if own.unserved.size <= larger.unserved.size { return own }
+  schedules = with_smaller_idle(times, fleet, least, larger.schedules)
+  Division { schedules, unserved: larger.unserved }.finished(times)
+}
+
+fn with_smaller_idle(
+  times: TravelTimes,
+  fleet: [Vehicle],
+  least: Int,
+  larger: [Schedule],
+) -> List<Schedule> {
+  proved require are_for(times, larger, at_least(fleet, least))
+  claim are_for(times, result, fleet)
+  claim every stop: Stop { count_in(result, stop) == count_in(larger, stop) }
+
+  var schedules = List<Schedule>(), taken = 0
+  for at, vehicle in fleet {
+    invariant taken == fleet[..at].filter(each => each.capacity >= least).size
+      and taken <= larger.size
+    invariant are_for(times, schedules, fleet[..at])
+    invariant every stop: Stop { count_in(schedules, stop) == count_in(larger[..taken], stop) }
+
+    proof filtering_keeps_order(fleet, least, at)
+    if vehicle.capacity >= least {
+      schedules.push(larger[taken])
+      taken += 1
+    } else {
+      schedules.push(Schedule(times, vehicle, vehicle.shift.opens, []))
+    }
+  }
+
+  schedules
+}
+
+spec fn Plans.are_plans_for(self, times: TravelTimes, stops: [Stop], fleet: [Vehicle]) -> Bool {
+  @as_given.is_plan_for(times, stops, fleet)
+    and @single_trips.is_plan_for(times, stops, without_reloads(fleet))
+    and @as_given.cost() <= @single_trips.cost()
+    and (can_any_reload(fleet) or @as_given.cost() == @single_trips.cost())
+}
+
+spec fn Fallback.is_for(self, times: TravelTimes, stops: [Stop], fleet: [Vehicle]) -> Bool {
+  @plans.are_plans_for(times, stops, at_least(fleet, @least))
+}
+
+spec fn is_next_capacity(answer: Int?, fleet: [Vehicle], limit: Int) -> Bool {
+  next = answer else return every a in fleet {
+    every b in fleet { not (a.capacity < b.capacity < limit) }
+  }
+
+  next < limit
+    and (any vehicle in fleet { vehicle.capacity == next })
+    and (any vehicle in fleet { vehicle.capacity < next })
+    and every vehicle in fleet { not (next < vehicle.capacity < limit) }
 }

@@ -179,6 +179,15 @@ pub spec fn Division.keeps_rules(
   }
 }
 
+pub spec fn Division.is_plan_for(
+  self,
+  times: TravelTimes,
+  stops: [Stop],
+  fleet: [Vehicle],
+) -> Bool {
+  @keeps_rules(times, stops, fleet) and @has_no_room(times)
+}
+
 spec fn Division.has_no_gaps(self, times: TravelTimes) -> Bool {
   every stop in @unserved { fits_nowhere(times, @schedules, stop) }
 }
@@ -189,7 +198,7 @@ pub spec fn Division.has_no_room(self, times: TravelTimes) -> Bool {
 }
 
 // It serves every stop that `earlier` did, and either more stops or with no more travel.
-spec fn Division.is_no_worse_than(self, times: TravelTimes, earlier: Division) -> Bool {
+pub spec fn Division.is_no_worse_than(self, times: TravelTimes, earlier: Division) -> Bool {
   can_replace_all(times, @schedules, earlier.schedules)
     and times.knows_all(@unserved)
     and keeps_stops(@schedules, @unserved, earlier.schedules, earlier.unserved)
