@@ -1,10 +1,11 @@
 // What a user must never meet, worded apart from the rules that the package's claims use. This file
 // is only here for its proofs.
+import ./src/planning
 import ./src/progress
 import ./src/rules
 import ./src/search
 import ./src/trip as one_trip
-import ./tours { Plan, Stop, Time, TravelTimes, Vehicle, Visit, depot }
+import ./tours { Load, Plan, Stop, Time, TravelTimes, Vehicle, Visit, Window, depot }
 
 // No customer is forgotten, or visited twice, or both visited and reported as unserved.
 pub proof fn each_stop_is_listed_once(day: Plan, stop: Stop) {
@@ -30,6 +31,103 @@ pub fn cancelled_stop_is_gone(edit day: Plan, id: Int, now: Time) {
 
   _ = day.cancel(id, now)
   proof tours.listed_stops_are_known(day)
+}
+
+// Nobody is turned down for offering all the time that they offered before.
+pub fn wider_window_always_fits(edit day: Plan, id: Int, window: Window, now: Time) {
+  require day.stops.all(stop => stop.id != id or contains(window, stop.window))
+  claim never (fails :does_not_fit(_))
+
+  proof if now >= day.now {
+    tours.listed_stops_are_known(day)
+    prove every vehicle, tour in day.tours {
+      every number, trip in tour.trips {
+        every leg, visit in trip.visits {
+          if visit.stop.id == id and not progress.has_begun(tour.trips, number, leg, now) {
+            progress.can_make_instead(
+              day.times,
+              day.fleet[vehicle],
+              tour,
+              now,
+              number,
+              rules.revised(trip.visited(), leg, Stop { ..visit.stop, window }),
+            )
+          }
+        }
+      }
+    } by {
+      if visit.stop.id == id and not progress.has_begun(tour.trips, number, leg, now) {
+        trip_fits_wider_window(day, now, vehicle, number, leg, window)
+      }
+    }
+
+    prove every stop in day.stops { day.unserved.has(stop) or tours.is_on_a_trip(day, stop) } by {
+      tours.served_stop_is_on_a_trip(day, stop)
+    }
+  }
+
+  _ = day.change_window(id, window, now)
+}
+
+fn contains(outer: Window, inner: Window) -> Bool {
+  outer.opens <= inner.opens and inner.closes <= outer.closes
+}
+
+proof fn trip_fits_wider_window(
+  day: Plan,
+  now: Time,
+  vehicle: Int,
+  number: Int,
+  leg: Int,
+  window: Window,
+) {
+  require now >= day.now, 0 <= vehicle < day.tours.size
+
+  spec tour = day.tours[vehicle]
+
+  require 0 <= number < tour.trips.size, 0 <= leg < tour.trips[number].visits.size
+  require not progress.has_begun(tour.trips, number, leg, now)
+
+  spec stops = tour.trips[number].visited()
+  spec wider = rules.revised(stops, leg, Stop { ..stops[leg], window })
+
+  require contains(window, stops[leg].window)
+
+  claim progress.can_make_instead(day.times, day.fleet[vehicle], tour, now, number, wider)
+
+  (times, van) = (day.times, day.fleet[vehicle])
+  ready = progress.ready_at(van, tour.trips, now, 2 * number + 1)
+  later = tour.trip_stops()[number + 1..]
+  tours.tours_are_sound(day)
+  one_trip.legs_start_in_order(times, tour.trips[number])
+  progress.can_resume(times, van, tour.trips, number, now)
+  prove rules.can_make_trips(times, van, ready, [stops] + later)
+  wider_windows_are_no_worse(times, ready, stops, wider)
+  rules.being_ready_earlier_is_no_worse(
+    times,
+    van,
+    rules.back_at(times, ready, wider) + rules.reload_time(van),
+    rules.back_at(times, ready, stops) + rules.reload_time(van),
+    later,
+  )
+}
+
+proof fn wider_windows_are_no_worse(times: TravelTimes, ready: Int, stops: [Stop], wider: [Stop]) {
+  decreases stops.size
+  require wider.size == stops.size,
+    every at, stop in stops {
+      wider[at] == Stop { ..stop, window: wider[at].window }
+        and contains(wider[at].window, stop.window)
+    }
+
+  claim rules.load_of(wider) == rules.load_of(stops)
+  claim rules.done_at(times, ready, wider) <= rules.done_at(times, ready, stops)
+  claim rules.back_at(times, ready, wider) <= rules.back_at(times, ready, stops)
+  claim if rules.meets_windows(times, ready, stops) { rules.meets_windows(times, ready, wider) }
+
+  if stops.size > 0 {
+    wider_windows_are_no_worse(times, ready, stops[..stops.size - 1], wider[..stops.size - 1])
+  }
 }
 
 // Nobody is told that their stop is needed as a shortcut, unless the direct way really is slower
@@ -150,8 +248,40 @@ pub proof fn reloading_never_worsens_a_plan(
       or (day.unserved.size == other.unserved.size and day.total_travel() <= other.total_travel())
   }
 
-  // Both plans are measured against the same search with no reload times.
-  prove search.without_reloads(plain) == search.without_reloads(fleet)
+  prove plain == search.without_reloads(fleet)
+
+  if tours.plan(times, stops, fleet) returns _ and tours.plan(times, stops, plain) returns _ {
+    planning.reloading_is_no_worse(times, stops, fleet)
+  }
+}
+
+// Nobody serves fewer customers for adding vehicles that are smaller than all of theirs, wherever
+// those go in the list, if their own have no capacities but `a`, `b` and `c`.
+pub proof fn smaller_vehicles_cost_no_stops(
+  times: TravelTimes,
+  stops: [Stop],
+  fleet: [Vehicle],
+  mine: [Vehicle],
+  a: Load,
+  b: Load,
+  c: Load,
+) {
+  spec least = min(a, min(b, c))
+
+  require mine.size > 0, mine == fleet.filter(vehicle => vehicle.capacity >= least)
+  require every vehicle in mine {
+    vehicle.capacity == a or vehicle.capacity == b or vehicle.capacity == c
+  }
+
+  claim if tours.plan(times, stops, fleet) returns day
+      and tours.plan(times, stops, mine) returns other {
+    day.unserved.size <= other.unserved.size
+  }
+
+  prove mine == planning.at_least(fleet, least)
+  if tours.plan(times, stops, fleet) returns _ and tours.plan(times, stops, mine) returns _ {
+    planning.smaller_vehicles_are_no_worse(times, stops, fleet, least, a, b, c)
+  }
 }
 
 // Before the day begins, a dispatcher can't fit an unserved stop into a tour by hand, whatever

@@ -353,6 +353,15 @@ pub fn Plan.change_window(edit self, id: Int, window: Window, now: Time) -> Outc
   // What's already done isn't changed, and nothing new is planned in the past.
   claim every vehicle, tour in @tours { have_same_past(tour, before.tours[vehicle], now) }
 
+  // No stop loses its place in a tour.
+  claim if succeeds {
+    every vehicle, tour in @tours {
+      every stop in before.tours[vehicle].visited() {
+        tour.visited().has(if stop.id == id { Stop { ..stop, window } } else { stop })
+      }
+    }
+  }
+
   if now < @now { fail :earlier_than_last_request(@now) }
   proof listed_stops_are_known(self)
   at = @stops.find_where(stop => stop.id == id) else fail :unknown_id(id)
@@ -361,6 +370,8 @@ pub fn Plan.change_window(edit self, id: Int, window: Window, now: Time) -> Outc
   proof id_names_one_stop(@times, @stops, at)
   proof stop_is_in_one_list(self, stop)
   proof waiting_opens_no_gap(self, now)
+  proof no_other_stop_has_its_id(self, stop)
+  proof id_keeps_its_place(@times, @stops, at, window)
   var vehicle = @tours.find_where(tour => tour.stops().has(stop))
   if vehicle is some(owner) {
     match revision.revise(
@@ -376,9 +387,49 @@ pub fn Plan.change_window(edit self, id: Int, window: Window, now: Time) -> Outc
       :already_set_off => fail :already_set_off(id)
       :does_not_fit => fail :does_not_fit(id)
     }
+
+    prove not before.unserved.has(changed) and @unserved.count_of(changed) == 0
+    prove before.tours[owner].visited().count_of(stop) == 1
+    prove @tours[owner].visited().count_of(changed)
+        + @unserved.count_of(changed)
+        + Int(changed == stop)
+      == before.tours[owner].visited().count_of(changed) + before.unserved.count_of(changed) + 1
+    prove @tours[owner].visited().count_of(changed) > 0
+    prove any visit in @tours[owner].visits { visit.stop.id == id }
+    prove every each in before.tours[owner].visited() {
+      each == stop or @tours[owner].visited().has(each)
+    } by {
+      prove not before.unserved.has(each) and @unserved.count_of(each) == 0
+      prove before.tours[owner].visited().count_of(each) > 0
+      prove each == stop or @tours[owner].visited().count_of(each) > 0
+    }
   } else {
     @unserved.retain(each => each != stop)
+    prove every tour in @tours { tour.visited().count_of(stop) == 0 }
+    prove before.unserved.count_of(stop) == 1
+    prove every each: Stop {
+      @unserved.count_of(each) + Int(each == stop) == before.unserved.count_of(each)
+    }
+
+    prove every tour in @tours {
+      every each in tour.visited() { each.id != id }
+    }
+
+    prove every each in @unserved { before.unserved.has(each) and each.id != id }
+    prove every tour in @tours {
+      every trip in tour.trips {
+        every visit in trip.visits { visit.stop.id != id }
+      }
+    }
+
+    prove every tour in @tours { not tour.visited().has(changed) }
     vehicle = late_request.insert(@times, @fleet, now, changed, edit @tours, edit @unserved)
+    proof if vehicle is none { same_trips_have_no_new_id(@times, @tours, before.tours, id) }
+  }
+
+  prove every each: Stop {
+    visit_count(@tours, each) + @unserved.count_of(each) + Int(each == stop)
+      == @stops.count_of(each) + Int(each == changed)
   }
 
   @stops[at] = changed

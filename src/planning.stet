@@ -23,7 +23,7 @@ pub fn divide(times: TravelTimes, stops: [Stop], fleet: [Vehicle]) -> Division {
   division
 }
 
-fn best_division(times: TravelTimes, stops: [Stop], fleet: [Vehicle]) -> Division {
+pub fn best_division(times: TravelTimes, stops: [Stop], fleet: [Vehicle]) -> Division {
   proved require times.knows_all(stops) and stops.size <= u32.max_value()
   claim result.is_plan_for(times, stops, fleet)
 
@@ -102,6 +102,16 @@ fn widened(times: TravelTimes, stops: [Stop], fleet: [Vehicle], fallback: Fallba
   proved require fallback.is_for(times, stops, fleet)
   claim result.is_for(times, stops, fleet)
   claim result.plans.as_given.unserved.size <= fallback.plans.as_given.unserved.size
+  claim if next_capacity(fleet, fallback.least) is some(least) {
+    larger = at_least(fleet, least)
+    result.least == least
+      and identical(
+        result.plans,
+        with_fallback(times, stops, larger, searched(times, stops, larger), fallback),
+      )
+  } else {
+    identical(result, fallback)
+  }
 
   least = next_capacity(fleet, fallback.least) else return fallback
   larger = at_least(fleet, least)

@@ -69,8 +69,14 @@ fn join(times: TravelTimes, edit schedule: Schedule, trip: Size) {
   if travel > first.travel + second.travel { return }
 
   stops = first.stops + second.stops
+  proof rules.no_trip_is_empty(times, schedule.vehicle, schedule.ready, schedule.trips)
+  prove first.stops == schedule.trips[trip - 1] and stops.size > 0
   proof trips_can_join(times, schedule, trip)
   schedule.set_slot(times, 2 * trip + 1, [])
+  prove schedule.trips.size == (old schedule).trips.size - 1
+  prove rules.stops_in(schedule.trips, 2 * trip - 1) == (old schedule).trips[trip - 1]
+    and stops.size > 0
+  prove travel == round_trip_travel(times, stops)
   schedule.set_slot(times, 2 * trip - 1, stops)
 }
 
@@ -85,10 +91,12 @@ fn turn_trips(times: TravelTimes, edit schedule: Schedule) -> Bool {
   while waiting > 0 {
     decreases waiting
     invariant schedule.is_no_longer_than(times, old schedule)
+    invariant schedule.trips.size == (old schedule).trips.size
 
     waiting_before = waiting
     for trip in 0..schedule.trips.size {
       invariant schedule.is_no_longer_than(times, old schedule)
+      invariant schedule.trips.size == (old schedule).trips.size
       invariant waiting <= waiting_before
         and (waiting < waiting_at_first or schedule == old schedule)
 

@@ -1,4 +1,5 @@
-// What a cancellation relies on: an id names one stop, and the plan lists that in one place.
+// What a cancellation or a window change relies on: an id names one stop, and the plan lists that
+// in one place.
 part of tours
 
 proof fn id_names_one_stop(times: TravelTimes, stops: [Stop], at: Int) {
@@ -17,6 +18,22 @@ proof fn id_names_one_stop(times: TravelTimes, stops: [Stop], at: Int) {
 
   prove every each in stops[..at] { each.id != stop.id }
   prove every each in stops[at + 1..] { each.id != stop.id }
+}
+
+proof fn id_keeps_its_place(times: TravelTimes, stops: [Stop], at: Int, window: Window) {
+  require problem.are_well_formed(times, stops), 0 <= at < stops.size
+
+  spec stop = stops[at]
+  spec changed = Stop { ..stop, window }
+  spec after = stops.with_item_at(at, changed)
+
+  claim stops.map(each => if each.id == stop.id { Stop { ..each, window } } else { each }) == after
+  claim problem.are_well_formed(times, after)
+  claim every each: Stop {
+    after.count_of(each) + Int(each == stop) == stops.count_of(each) + Int(each == changed)
+  }
+
+  id_names_one_stop(times, stops, at)
 }
 
 pub proof fn listed_stops_are_known(day: Plan) {
@@ -41,6 +58,70 @@ proof fn stop_is_in_one_list(day: Plan, stop: Stop) {
     if tour.visited().has(stop) {
       tour.visited().count_of(stop) == 1
         and every other, each in day.tours { other == vehicle or not each.visited().has(stop) }
+    }
+  }
+}
+
+proof fn no_other_stop_has_its_id(day: Plan, stop: Stop) {
+  require day.stops.has(stop)
+  claim every each in day.unserved { each.id != stop.id or each == stop }
+  claim every tour in day.tours {
+    every each in tour.visited() { each.id != stop.id or each == stop }
+  }
+
+  prove every each in day.stops { each.id != stop.id or each == stop }
+  prove every tour in day.tours {
+    every each in tour.visited() { day.stops.has(each) }
+  }
+}
+
+proof fn same_trips_have_no_new_id(times: TravelTimes, tours: [Tour], earlier: [Tour], id: Int) {
+  require tours.size == earlier.size,
+    every at, tour in tours {
+      tour.adds_up(times)
+        and earlier[at].adds_up(times)
+        and tour.trip_stops() == earlier[at].trip_stops()
+    }
+
+  require every tour in earlier {
+    every stop in tour.visited() { stop.id != id }
+  }
+
+  claim every tour in tours {
+    every visit in tour.visits { visit.stop.id != id }
+  }
+
+  prove every at, tour in tours {
+    every stop in tour.visited() { earlier[at].visited().has(stop) }
+  } by {
+    whole_day.totals_are_of_trips(times, tour)
+    whole_day.totals_are_of_trips(times, earlier[at])
+  }
+}
+
+pub spec fn is_on_a_trip(day: Plan, stop: Stop) -> Bool {
+  any tour in day.tours {
+    any trip in tour.trips {
+      any visit in trip.visits { visit.stop == stop }
+    }
+  }
+}
+
+pub proof fn served_stop_is_on_a_trip(day: Plan, stop: Stop) {
+  require day.stops.has(stop)
+  claim day.unserved.has(stop) or is_on_a_trip(day, stop)
+
+  stop_is_in_one_list(day, stop)
+  prove every tour in day.tours {
+    if tour.visited().has(stop) {
+      any trip in tour.trips {
+        any visit in trip.visits { visit.stop == stop }
+      }
+    }
+  } by {
+    whole_day.totals_are_of_trips(day.times, tour)
+    prove if tour.visited().has(stop) {
+      any stops in tour.trip_stops() { stops.has(stop) }
     }
   }
 }

@@ -27,3 +27,207 @@ proof fn reloads_are_not_capacities(fleet: [Vehicle], least: Int) {
 
   if fleet.size > 0 { reloads_are_not_capacities(fleet[..fleet.size - 1], least) }
 }
+
+// With no reload times, a fleet can't serve more load than it can carry at once.
+proof fn one_trip_each_is_a_limit(
+  times: TravelTimes,
+  stops: [Stop],
+  fleet: [Vehicle],
+  division: Division,
+) {
+  require division.keeps_rules(times, stops, without_reloads(fleet)), division.unserved.size == 0
+  claim rules.load_of(stops) <= fleet.sum(vehicle => vehicle.capacity)
+
+  served = served_by(division.schedules)
+  one_trip_each(times, division.schedules, fleet)
+  prove every stop: Stop { served.count_of(stop) == stops.count_of(stop) }
+  prove is_permutation(served, stops)
+  permutation_sum(served, stops, stop => stop.load)
+}
+
+spec fn served_by(schedules: [Schedule]) -> [Stop] {
+  schedules.flat_map(each => rules.stops_in(each.trips, 1))
+}
+
+proof fn one_trip_each(times: TravelTimes, schedules: [Schedule], fleet: [Vehicle]) {
+  require are_for(times, schedules, without_reloads(fleet))
+  claim rules.load_of(served_by(schedules)) <= fleet.sum(vehicle => vehicle.capacity)
+  claim every stop: Stop {
+    served_by(schedules).count_of(stop) == count_in(schedules, stop)
+  }
+
+  if schedules.last() is some(last) {
+    at = schedules.size - 1
+    one_trip_each(times, schedules[..at], fleet[..at])
+    rules.reloading_is_optional(times, last.vehicle, fleet[at], last.ready, last.trips)
+    prove served_by(schedules) == served_by(schedules[..at]) + rules.stops_in(last.trips, 1)
+  }
+}
+
+proof fn reloads_keep_the_next_capacity(fleet: [Vehicle], limit: Int) {
+  claim next_capacity(fleet, limit) == next_capacity(without_reloads(fleet), limit)
+
+  plain = without_reloads(fleet)
+  prove plain.size == fleet.size
+    and every at, vehicle in fleet { plain[at].capacity == vehicle.capacity }
+  prove every at, vehicle in plain { fleet[at].capacity == vehicle.capacity }
+}
+
+spec fn have_same_single_trips(a: Fallback, b: Fallback) -> Bool {
+  a.least == b.least and identical(a.plans.single_trips, b.plans.single_trips)
+}
+
+proof fn widening_ignores_reloads(
+  times: TravelTimes,
+  stops: [Stop],
+  fleet: [Vehicle],
+  a: Fallback,
+  b: Fallback,
+) {
+  spec plain = without_reloads(fleet)
+
+  require times.knows_all(stops), stops.size <= u32.max_value()
+  require a.is_for(times, stops, fleet), b.is_for(times, stops, plain), have_same_single_trips(a, b)
+  require widened(times, stops, fleet, a) returns _, widened(times, stops, plain, b) returns _
+
+  claim have_same_single_trips(widened(times, stops, fleet, a), widened(times, stops, plain, b))
+
+  reloads_keep_the_next_capacity(fleet, a.least)
+  if next_capacity(fleet, a.least) is some(least) {
+    reloads_are_not_capacities(fleet, least)
+    (larger, plain_larger) = (at_least(fleet, least), at_least(plain, least))
+    (next_a, next_b) = (widened(times, stops, fleet, a), widened(times, stops, plain, b))
+    prove next_a.least == least and next_b.least == least
+    prove without_reloads(plain_larger) == without_reloads(larger)
+    (own_a, own_b) = (searched(times, stops, larger), searched(times, stops, plain_larger))
+    prove identical(own_a.single_trips, own_b.single_trips)
+    filtering_twice(fleet, least, a.least)
+    filtering_twice(plain, least, a.least)
+    prove identical(next_a.plans, with_fallback(times, stops, larger, own_a, a))
+    prove identical(next_b.plans, with_fallback(times, stops, plain_larger, own_b, b))
+    prove identical(next_a.plans.single_trips, next_b.plans.single_trips)
+  }
+}
+
+pub proof fn reloading_is_no_worse(times: TravelTimes, stops: [Stop], fleet: [Vehicle]) {
+  spec plain = without_reloads(fleet)
+
+  require times.knows_all(stops), stops.size <= u32.max_value()
+  require best_division(times, stops, fleet) returns _, best_division(times, stops, plain) returns _
+
+  claim best_division(times, stops, fleet).cost() <= best_division(times, stops, plain).cost()
+
+  prove without_reloads(plain) == plain and not can_any_reload(plain)
+  (given, other) = (best_division(times, stops, fleet), best_division(times, stops, plain))
+  (own, plain_own) = (searched(times, stops, fleet), searched(times, stops, plain))
+  prove identical(own.single_trips, plain_own.single_trips)
+  if own.could_gain(stops, fleet) {
+    prove plain_own.could_gain(stops, plain)
+    start = no_vehicles(stops)
+    (a1, b1) = (widened(times, stops, fleet, start), widened(times, stops, plain, start))
+    widening_ignores_reloads(times, stops, fleet, start, start)
+    (a2, b2) = (widened(times, stops, fleet, a1), widened(times, stops, plain, b1))
+    widening_ignores_reloads(times, stops, fleet, a1, b1)
+    (a3, b3) = (widened(times, stops, fleet, a2), widened(times, stops, plain, b2))
+    widening_ignores_reloads(times, stops, fleet, a2, b2)
+    (a, b) = (
+      with_fallback(times, stops, fleet, own, a3),
+      with_fallback(times, stops, plain, plain_own, b3),
+    )
+    prove identical(given, a.as_given)
+    prove identical(other, b.as_given)
+    prove identical(a.single_trips, b.single_trips)
+    prove given.cost() <= other.cost()
+  } else if own.single_trips.unserved.size > 0 {
+    if other.unserved.size == 0 { one_trip_each_is_a_limit(times, stops, fleet, other) }
+    prove given.unserved.size < other.unserved.size
+  } else {
+    prove identical(other, plain_own.as_given)
+    prove given.cost() <= other.cost()
+  }
+}
+
+// The fallback for a fleet's larger vehicles takes the same steps as the whole fleet's, and the
+// whole fleet's then takes one more, which is their own plan.
+proof fn widening_passes_through(
+  times: TravelTimes,
+  stops: [Stop],
+  fleet: [Vehicle],
+  least: Int,
+  fallback: Fallback,
+) {
+  spec mine = at_least(fleet, least)
+
+  require times.knows_all(stops), stops.size <= u32.max_value()
+  require fallback.is_for(times, stops, fleet), fallback.is_for(times, stops, mine)
+  require any vehicle in fleet { vehicle.capacity < least }
+  require any vehicle in mine { vehicle.capacity < fallback.least }
+
+  claim if next_capacity(mine, fallback.least) is some(next) {
+    next_capacity(fleet, fallback.least) == next and at_least(fleet, next) == at_least(mine, next)
+  } else {
+    next_capacity(fleet, fallback.least) is some(next) and at_least(fleet, next) == mine
+  }
+
+  prove every vehicle in fleet { mine.has(vehicle) == (vehicle.capacity >= least) }
+  prove every vehicle in mine { fleet.has(vehicle) and vehicle.capacity >= least }
+  if next_capacity(fleet, fallback.least) is some(next) {
+    prove next >= least
+    filtering_twice(fleet, least, next)
+    if next_capacity(mine, fallback.least) is none {
+      prove every vehicle in fleet { (vehicle.capacity >= next) == (vehicle.capacity >= least) }
+    }
+  }
+}
+
+pub proof fn smaller_vehicles_are_no_worse(
+  times: TravelTimes,
+  stops: [Stop],
+  fleet: [Vehicle],
+  least: Int,
+  a: Int,
+  b: Int,
+  c: Int,
+) {
+  spec mine = at_least(fleet, least)
+
+  require times.knows_all(stops), stops.size <= u32.max_value(), mine.size > 0
+  require best_division(times, stops, fleet) returns _, best_division(times, stops, mine) returns _
+  require every vehicle in mine {
+    vehicle.capacity == a or vehicle.capacity == b or vehicle.capacity == c
+  }
+
+  claim best_division(times, stops, fleet).unserved.size
+    <= best_division(times, stops, mine).unserved.size
+
+  if fleet.all(vehicle => vehicle.capacity >= least) {
+    prove mine == fleet
+  } else {
+    (whole, part) = (best_division(times, stops, fleet), best_division(times, stops, mine))
+    if searched(times, stops, fleet).could_gain(stops, fleet) {
+      start = no_vehicles(stops)
+      first = widened(times, stops, fleet, start)
+      second = widened(times, stops, fleet, first)
+      third = widened(times, stops, fleet, second)
+      prove whole.unserved.size <= third.plans.as_given.unserved.size
+      prove mine[0].capacity < start.least
+      widening_passes_through(times, stops, fleet, least, start)
+      if next_capacity(mine, start.least) is none {
+        prove first.plans.as_given.unserved.size <= part.unserved.size
+      } else {
+        prove identical(first, widened(times, stops, mine, start))
+        filtering_twice(fleet, least, first.least)
+        widening_passes_through(times, stops, fleet, least, first)
+        if next_capacity(mine, first.least) is none {
+          prove second.plans.as_given.unserved.size <= part.unserved.size
+        } else {
+          prove identical(second, widened(times, stops, mine, first))
+          prove next_capacity(mine, second.least) is none
+          filtering_twice(fleet, least, second.least)
+          widening_passes_through(times, stops, fleet, least, second)
+          prove third.plans.as_given.unserved.size <= part.unserved.size
+        }
+      }
+    }
+  }
+}

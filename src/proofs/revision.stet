@@ -159,6 +159,7 @@ proof fn tour_follows_schedule(
   require earlier.visited().count_of(stop) == 1,
     every each in waited { not earlier.visited().has(each) }
   require if replacement is some(other) { not waited.has(other) }
+  require count_in_trips(resumed.trips, stop) > 0
   require is_revised(times, resumed, changed, stop, replacement),
     is_refilled(times, changed, waited, refilled, unserved)
   claim is_revision(times, vehicle, now, stop, replacement, earlier, waited, tour, unserved)
@@ -169,6 +170,12 @@ proof fn tour_follows_schedule(
   tour_matches_schedule(times, vehicle, earlier, tour, now, refilled)
   progress.retiming_keeps_the_past(times, earlier, tour, count, now, resumed, refilled)
   progress.retiming_keeps_the_past(times, tour, earlier, count, now, refilled, resumed)
+  prove count_in_trips(resumed.trips, stop) == 1
+  prove every each in unserved { waited.has(each) } by {
+    prove count_in_trips(refilled.trips, each) >= count_in_trips(changed.trips, each)
+    prove unserved.count_of(each) > 0
+  }
+
   prove every each in waited {
     count_in_trips(finished, each) == 0 and count_in_trips(changed.trips, each) == 0
   }
