@@ -6,7 +6,7 @@ pub module
 must not panic
 must terminate
 
-part src/proofs/cancelled, src/proofs/new_place, src/proofs/request, src/proofs/room
+part src/proofs/revised, src/proofs/new_place, src/proofs/request, src/proofs/room
 
 import ./src/insertion
 import ./src/late_request
@@ -388,41 +388,10 @@ pub fn Plan.change_window(edit self, id: Int, window: Window, now: Time) -> Outc
       :does_not_fit => fail :does_not_fit(id)
     }
 
-    prove not before.unserved.has(changed) and @unserved.count_of(changed) == 0
-    prove before.tours[owner].visited().count_of(stop) == 1
-    prove @tours[owner].visited().count_of(changed)
-        + @unserved.count_of(changed)
-        + Int(changed == stop)
-      == before.tours[owner].visited().count_of(changed) + before.unserved.count_of(changed) + 1
-    prove @tours[owner].visited().count_of(changed) > 0
-    prove any visit in @tours[owner].visits { visit.stop.id == id }
-    prove every each in before.tours[owner].visited() {
-      each == stop or @tours[owner].visited().has(each)
-    } by {
-      prove not before.unserved.has(each) and @unserved.count_of(each) == 0
-      prove before.tours[owner].visited().count_of(each) > 0
-      prove each == stop or @tours[owner].visited().count_of(each) > 0
-    }
+    proof revision_loses_no_stop(before, now, owner, stop, changed, @tours[owner], @unserved)
   } else {
+    proof unserved_stop_takes_its_id(self, stop)
     @unserved.retain(each => each != stop)
-    prove every tour in @tours { tour.visited().count_of(stop) == 0 }
-    prove before.unserved.count_of(stop) == 1
-    prove every each: Stop {
-      @unserved.count_of(each) + Int(each == stop) == before.unserved.count_of(each)
-    }
-
-    prove every tour in @tours {
-      every each in tour.visited() { each.id != id }
-    }
-
-    prove every each in @unserved { before.unserved.has(each) and each.id != id }
-    prove every tour in @tours {
-      every trip in tour.trips {
-        every visit in trip.visits { visit.stop.id != id }
-      }
-    }
-
-    prove every tour in @tours { not tour.visited().has(changed) }
     vehicle = late_request.insert(@times, @fleet, now, changed, edit @tours, edit @unserved)
     proof if vehicle is none { same_trips_have_no_new_id(@times, @tours, before.tours, id) }
   }

@@ -42,10 +42,6 @@ pub fn continued(times: TravelTimes, single_trips: Division, fleet: [Vehicle]) -
       and each.travel == single_trips.schedules[at].travel
   }
 
-  prove every stop: Stop {
-    count_in(schedules, stop) == count_in(single_trips.schedules, stop)
-  }
-
   Division { schedules, unserved: single_trips.unserved }.finished(times)
 }
 

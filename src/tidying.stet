@@ -15,9 +15,6 @@ pub fn tidy_all(times: TravelTimes, edit schedules: List<Schedule>) -> List<Bool
 
   var has_changed = List.filled(schedules.size, false)
   for vehicle in 0..schedules.size {
-    invariant are_no_worse(times, schedules, old schedules)
-    invariant has_changed.has(true) or schedules == old schedules
-
     if tidy(times, edit schedules[vehicle]) { has_changed[vehicle] = true }
   }
 
@@ -73,9 +70,6 @@ fn join(times: TravelTimes, edit schedule: Schedule, trip: Size) {
   prove first.stops == schedule.trips[trip - 1] and stops.size > 0
   proof trips_can_join(times, schedule, trip)
   schedule.set_slot(times, 2 * trip + 1, [])
-  prove schedule.trips.size == (old schedule).trips.size - 1
-  prove rules.stops_in(schedule.trips, 2 * trip - 1) == (old schedule).trips[trip - 1]
-    and stops.size > 0
   prove travel == round_trip_travel(times, stops)
   schedule.set_slot(times, 2 * trip - 1, stops)
 }
@@ -95,15 +89,9 @@ fn turn_trips(times: TravelTimes, edit schedule: Schedule) -> Bool {
 
     waiting_before = waiting
     for trip in 0..schedule.trips.size {
-      invariant schedule.is_no_longer_than(times, old schedule)
-      invariant schedule.trips.size == (old schedule).trips.size
-      invariant waiting <= waiting_before
-        and (waiting < waiting_at_first or schedule == old schedule)
-
       slot = 2 * trip + 1
       stops = backwards(times, schedule.slots[slot]) else continue
       proof slot_can_take(times, schedule, slot, stops)
-      proof rules.slot_totals(times, schedule.trips, slot, stops)
 
       // The later trips may leave at other times, so their waiting counts too.
       waiting_after = waiting_with(times, schedule, replaced(copy schedule.trips, slot, stops))

@@ -14,11 +14,6 @@ proof fn filtering_keeps_order(fleet: [Vehicle], least: Int, at: Int) {
 
   claim at_least(fleet[..at + 1], least).size == count + Int(fleet[at].capacity >= least)
   claim if fleet[at].capacity >= least { at_least(fleet, least).get(count) == fleet[at] }
-
-  prove at_least(fleet, least)
-    == at_least(fleet[..at], least)
-      + at_least([fleet[at]], least)
-      + at_least(fleet[at + 1..], least)
 }
 
 proof fn reloads_are_not_capacities(fleet: [Vehicle], least: Int) {
@@ -40,9 +35,7 @@ proof fn one_trip_each_is_a_limit(
 
   served = served_by(division.schedules)
   one_trip_each(times, division.schedules, fleet)
-  prove every stop: Stop { served.count_of(stop) == stops.count_of(stop) }
   prove is_permutation(served, stops)
-  permutation_sum(served, stops, stop => stop.load)
 }
 
 spec fn served_by(schedules: [Schedule]) -> [Stop] {
@@ -66,11 +59,6 @@ proof fn one_trip_each(times: TravelTimes, schedules: [Schedule], fleet: [Vehicl
 
 proof fn reloads_keep_the_next_capacity(fleet: [Vehicle], limit: Int) {
   claim next_capacity(fleet, limit) == next_capacity(without_reloads(fleet), limit)
-
-  plain = without_reloads(fleet)
-  prove plain.size == fleet.size
-    and every at, vehicle in fleet { plain[at].capacity == vehicle.capacity }
-  prove every at, vehicle in plain { fleet[at].capacity == vehicle.capacity }
 }
 
 spec fn have_same_single_trips(a: Fallback, b: Fallback) -> Bool {
@@ -99,13 +87,8 @@ proof fn widening_ignores_reloads(
     (next_a, next_b) = (widened(times, stops, fleet, a), widened(times, stops, plain, b))
     prove next_a.least == least and next_b.least == least
     prove without_reloads(plain_larger) == without_reloads(larger)
-    (own_a, own_b) = (searched(times, stops, larger), searched(times, stops, plain_larger))
-    prove identical(own_a.single_trips, own_b.single_trips)
     filtering_twice(fleet, least, a.least)
     filtering_twice(plain, least, a.least)
-    prove identical(next_a.plans, with_fallback(times, stops, larger, own_a, a))
-    prove identical(next_b.plans, with_fallback(times, stops, plain_larger, own_b, b))
-    prove identical(next_a.plans.single_trips, next_b.plans.single_trips)
   }
 }
 
@@ -169,7 +152,6 @@ proof fn widening_passes_through(
     next_capacity(fleet, fallback.least) is some(next) and at_least(fleet, next) == mine
   }
 
-  prove every vehicle in fleet { mine.has(vehicle) == (vehicle.capacity >= least) }
   prove every vehicle in mine { fleet.has(vehicle) and vehicle.capacity >= least }
   if next_capacity(fleet, fallback.least) is some(next) {
     prove next >= least
@@ -223,7 +205,6 @@ pub proof fn smaller_vehicles_are_no_worse(
         } else {
           prove identical(second, widened(times, stops, mine, first))
           prove next_capacity(mine, second.least) is none
-          filtering_twice(fleet, least, second.least)
           widening_passes_through(times, stops, fleet, least, second)
           prove third.plans.as_given.unserved.size <= part.unserved.size
         }

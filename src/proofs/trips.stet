@@ -335,13 +335,10 @@ pub proof fn revising_splits(front: [[Stop]], back: [[Stop]], stop: Stop, replac
     == front + revised_trips(back, stop, replacement)
 
   nothing_is_left_out(front, [stop])
-  leaving_out_splits(front, back, [stop])
   if replacement is some(other) {
     prove every stops in front {
       stops.map(each => if each == stop { other } else { each }) == stops
     }
-
-    prove revised_trips(front, stop, replacement) == front
   }
 }
 
@@ -359,12 +356,5 @@ pub proof fn one_slot_is_revised(
 
   claim after == revised_trips(trips, stop, replacement)
 
-  if replacement is some(other) {
-    stop_has_one_position(trips, stop, trip, at)
-    prove every number, stops in trips {
-      stops.map(each => if each == stop { other } else { each }) == after[number]
-    }
-  } else {
-    removed_stop_is_left_out(trips, stop, trip, at)
-  }
+  if replacement is none { removed_stop_is_left_out(trips, stop, trip, at) }
 }

@@ -15,9 +15,6 @@ proof fn id_names_one_stop(times: TravelTimes, stops: [Stop], at: Int) {
   claim every each: Stop {
     rest.count_of(each) + Int(each == stop) == stops.count_of(each)
   }
-
-  prove every each in stops[..at] { each.id != stop.id }
-  prove every each in stops[at + 1..] { each.id != stop.id }
 }
 
 proof fn id_keeps_its_place(times: TravelTimes, stops: [Stop], at: Int, window: Window) {
@@ -32,8 +29,6 @@ proof fn id_keeps_its_place(times: TravelTimes, stops: [Stop], at: Int, window: 
   claim every each: Stop {
     after.count_of(each) + Int(each == stop) == stops.count_of(each) + Int(each == changed)
   }
-
-  id_names_one_stop(times, stops, at)
 }
 
 pub proof fn listed_stops_are_known(day: Plan) {
@@ -69,10 +64,77 @@ proof fn no_other_stop_has_its_id(day: Plan, stop: Stop) {
     every each in tour.visited() { each.id != stop.id or each == stop }
   }
 
-  prove every each in day.stops { each.id != stop.id or each == stop }
   prove every tour in day.tours {
     every each in tour.visited() { day.stops.has(each) }
   }
+}
+
+proof fn revision_loses_no_stop(
+  day: Plan,
+  now: Int,
+  owner: Int,
+  stop: Stop,
+  changed: Stop,
+  tour: Tour,
+  unserved: [Stop],
+) {
+  require 0 <= owner < day.tours.size, day.stops.has(stop), changed.id == stop.id
+
+  spec earlier = day.tours[owner]
+
+  require earlier.visited().has(stop)
+  require revision.is_revision(
+    day.times,
+    day.fleet[owner],
+    now,
+    stop,
+    changed,
+    earlier,
+    day.unserved,
+    tour,
+    unserved,
+  )
+
+  claim tour.visited().has(changed) and any visit in tour.visits { visit.stop.id == stop.id }
+  claim every each in earlier.visited() { each == stop or tour.visited().has(each) } by {
+    prove not day.unserved.has(each) and unserved.count_of(each) == 0
+    prove earlier.visited().count_of(each) > 0
+    prove each == stop or tour.visited().count_of(each) > 0
+  }
+
+  listed_stops_are_known(day)
+  no_other_stop_has_its_id(day, stop)
+  prove not day.unserved.has(changed) and unserved.count_of(changed) == 0
+  prove earlier.visited().count_of(stop) > 0
+  prove tour.visited().count_of(changed) > 0
+}
+
+// Once an unserved stop has left its list, nothing has its id.
+proof fn unserved_stop_takes_its_id(day: Plan, stop: Stop) {
+  require day.stops.has(stop), every tour in day.tours { not tour.visited().has(stop) }
+
+  spec rest = day.unserved.filter(each => each != stop)
+
+  claim every each: Stop {
+    rest.count_of(each) + Int(each == stop) == day.unserved.count_of(each)
+  }
+
+  claim every each in rest { day.unserved.has(each) and each.id != stop.id }
+  claim every tour in day.tours {
+    every each in tour.visited() { each.id != stop.id }
+  }
+
+  claim every tour in day.tours {
+    every trip in tour.trips {
+      every visit in trip.visits { visit.stop.id != stop.id }
+    }
+  }
+
+  listed_stops_are_known(day)
+  stop_is_in_one_list(day, stop)
+  no_other_stop_has_its_id(day, stop)
+  prove every tour in day.tours { tour.visited().count_of(stop) == 0 }
+  prove day.unserved.count_of(stop) == 1
 }
 
 proof fn same_trips_have_no_new_id(times: TravelTimes, tours: [Tour], earlier: [Tour], id: Int) {
