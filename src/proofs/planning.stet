@@ -154,7 +154,6 @@ proof fn widening_passes_through(
 
   prove every vehicle in mine { fleet.has(vehicle) and vehicle.capacity >= least }
   if next_capacity(fleet, fallback.least) is some(next) {
-    prove next >= least
     filtering_twice(fleet, least, next)
     if next_capacity(mine, fallback.least) is none {
       prove every vehicle in fleet { (vehicle.capacity >= next) == (vehicle.capacity >= least) }

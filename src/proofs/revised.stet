@@ -99,14 +99,12 @@ proof fn revision_loses_no_stop(
   claim every each in earlier.visited() { each == stop or tour.visited().has(each) } by {
     prove not day.unserved.has(each) and unserved.count_of(each) == 0
     prove earlier.visited().count_of(each) > 0
-    prove each == stop or tour.visited().count_of(each) > 0
   }
 
   listed_stops_are_known(day)
   no_other_stop_has_its_id(day, stop)
   prove not day.unserved.has(changed) and unserved.count_of(changed) == 0
   prove earlier.visited().count_of(stop) > 0
-  prove tour.visited().count_of(changed) > 0
 }
 
 // Once an unserved stop has left its list, nothing has its id.
@@ -131,10 +129,7 @@ proof fn unserved_stop_takes_its_id(day: Plan, stop: Stop) {
   }
 
   listed_stops_are_known(day)
-  stop_is_in_one_list(day, stop)
   no_other_stop_has_its_id(day, stop)
-  prove every tour in day.tours { tour.visited().count_of(stop) == 0 }
-  prove day.unserved.count_of(stop) == 1
 }
 
 proof fn same_trips_have_no_new_id(times: TravelTimes, tours: [Tour], earlier: [Tour], id: Int) {

@@ -335,11 +335,6 @@ pub proof fn revising_splits(front: [[Stop]], back: [[Stop]], stop: Stop, replac
     == front + revised_trips(back, stop, replacement)
 
   nothing_is_left_out(front, [stop])
-  if replacement is some(other) {
-    prove every stops in front {
-      stops.map(each => if each == stop { other } else { each }) == stops
-    }
-  }
 }
 
 pub proof fn one_slot_is_revised(
