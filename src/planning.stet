@@ -28,22 +28,23 @@ pub fn best_division(times: TravelTimes, stops: [Stop], fleet: [Vehicle]) -> Div
   claim result.is_plan_for(times, stops, fleet)
 
   own = searched(times, stops, fleet)
-  if not own.could_gain(stops, fleet) { return own.as_given }
+  if not own.as_given.unserved.is_empty() {
+    return with_fallback(times, stops, fleet, own, last_fallback(times, stops, fleet)).as_given
+  }
 
-  // Each fallback has one more capacity than the one before, and falls back on that in its turn. So
-  // it serves just as many stops as it would if it were the whole fleet.
-  first = widened(times, stops, fleet, no_vehicles(stops))
-  second = widened(times, stops, fleet, first)
-  third = widened(times, stops, fleet, second)
-  with_fallback(times, stops, fleet, own, third).as_given
+  // Every stop is served. But if that took reloading, a fallback with no reload times might serve
+  // them all too, and with less travel.
+  if own.single_trips.unserved.is_empty() or needs_reloads(stops, fleet) { return own.as_given }
+  plain = without_reloads(fleet)
+  plain_own = Plans { as_given: own.single_trips, single_trips: own.single_trips }
+  proof without_reloads_twice(fleet)
+  single_trips =
+    with_fallback(times, stops, plain, plain_own, last_fallback(times, stops, plain)).single_trips
+  paired(times, stops, fleet, own.as_given, single_trips).as_given
 }
 
-// Even if every stop is served, a fallback with no reload times might serve them with less travel.
-// It can't if they're more than one trip each could carry.
-fn Plans.could_gain(self, stops: [Stop], fleet: [Vehicle]) -> Bool {
-  if @single_trips.unserved.is_empty() { return false }
-  not @as_given.unserved.is_empty()
-    or stops.sum(stop => i128(stop.load)) <= fleet.sum(vehicle => i128(vehicle.capacity))
+fn needs_reloads(stops: [Stop], fleet: [Vehicle]) -> Bool {
+  stops.sum(stop => i128(stop.load)) > fleet.sum(vehicle => i128(vehicle.capacity))
 }
 
 fn searched(times: TravelTimes, stops: [Stop], fleet: [Vehicle]) -> Plans {
@@ -86,6 +87,17 @@ fn paired(
 
   if single_trips.cost() < as_given.cost() { as_given = continued(times, single_trips, fleet) }
   Plans { as_given, single_trips }
+}
+
+// Each fallback has one more capacity than the one before, and falls back on that in its turn. So
+// it serves just as many stops as it would if it were the whole fleet.
+fn last_fallback(times: TravelTimes, stops: [Stop], fleet: [Vehicle]) -> Fallback {
+  proved require times.knows_all(stops) and stops.size <= u32.max_value()
+  claim result.is_for(times, stops, fleet)
+
+  first = widened(times, stops, fleet, no_vehicles(stops))
+  second = widened(times, stops, fleet, first)
+  widened(times, stops, fleet, second)
 }
 
 fn no_vehicles(stops: [Stop]) -> Fallback {

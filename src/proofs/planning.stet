@@ -16,6 +16,12 @@ proof fn filtering_keeps_order(fleet: [Vehicle], least: Int, at: Int) {
   claim if fleet[at].capacity >= least { at_least(fleet, least).get(count) == fleet[at] }
 }
 
+proof fn without_reloads_twice(fleet: [Vehicle]) {
+  spec plain = without_reloads(fleet)
+
+  claim without_reloads(plain) == plain and not can_any_reload(plain)
+}
+
 proof fn reloads_are_not_capacities(fleet: [Vehicle], least: Int) {
   claim at_least(without_reloads(fleet), least) == without_reloads(at_least(fleet, least))
   claim can_any_reload(fleet) or not can_any_reload(at_least(fleet, least))
@@ -92,6 +98,30 @@ proof fn widening_ignores_reloads(
   }
 }
 
+proof fn fallbacks_ignore_reloads(times: TravelTimes, stops: [Stop], fleet: [Vehicle]) {
+  spec plain = without_reloads(fleet)
+
+  require times.knows_all(stops), stops.size <= u32.max_value()
+  require last_fallback(times, stops, fleet) returns _, last_fallback(times, stops, plain) returns _
+
+  claim have_same_single_trips(
+    last_fallback(times, stops, fleet),
+    last_fallback(times, stops, plain),
+  )
+
+  start = no_vehicles(stops)
+  widening_ignores_reloads(times, stops, fleet, start, start)
+  (a, b) = (widened(times, stops, fleet, start), widened(times, stops, plain, start))
+  widening_ignores_reloads(times, stops, fleet, a, b)
+  widening_ignores_reloads(
+    times,
+    stops,
+    fleet,
+    widened(times, stops, fleet, a),
+    widened(times, stops, plain, b),
+  )
+}
+
 pub proof fn reloading_is_no_worse(times: TravelTimes, stops: [Stop], fleet: [Vehicle]) {
   spec plain = without_reloads(fleet)
 
@@ -100,32 +130,28 @@ pub proof fn reloading_is_no_worse(times: TravelTimes, stops: [Stop], fleet: [Ve
 
   claim best_division(times, stops, fleet).cost() <= best_division(times, stops, plain).cost()
 
-  prove without_reloads(plain) == plain and not can_any_reload(plain)
+  without_reloads_twice(fleet)
   (given, other) = (best_division(times, stops, fleet), best_division(times, stops, plain))
   (own, plain_own) = (searched(times, stops, fleet), searched(times, stops, plain))
   prove identical(own.single_trips, plain_own.single_trips)
-  if own.could_gain(stops, fleet) {
-    prove plain_own.could_gain(stops, plain)
-    start = no_vehicles(stops)
-    (a1, b1) = (widened(times, stops, fleet, start), widened(times, stops, plain, start))
-    widening_ignores_reloads(times, stops, fleet, start, start)
-    (a2, b2) = (widened(times, stops, fleet, a1), widened(times, stops, plain, b1))
-    widening_ignores_reloads(times, stops, fleet, a1, b1)
-    (a3, b3) = (widened(times, stops, fleet, a2), widened(times, stops, plain, b2))
-    widening_ignores_reloads(times, stops, fleet, a2, b2)
-    (a, b) = (
-      with_fallback(times, stops, fleet, own, a3),
-      with_fallback(times, stops, plain, plain_own, b3),
-    )
+  if own.single_trips.unserved.size == 0 {
+    prove identical(other, plain_own.as_given)
+    prove given.cost() <= other.cost()
+  } else if own.as_given.unserved.size > 0 {
+    fallbacks_ignore_reloads(times, stops, fleet)
+    a = with_fallback(times, stops, fleet, own, last_fallback(times, stops, fleet))
+    b = with_fallback(times, stops, plain, plain_own, last_fallback(times, stops, plain))
     prove identical(given, a.as_given)
     prove identical(other, b.as_given)
     prove identical(a.single_trips, b.single_trips)
     prove given.cost() <= other.cost()
-  } else if own.single_trips.unserved.size > 0 {
+  } else if needs_reloads(stops, fleet) {
     if other.unserved.size == 0 { one_trip_each_is_a_limit(times, stops, fleet, other) }
     prove given.unserved.size < other.unserved.size
   } else {
-    prove identical(other, plain_own.as_given)
+    b = with_fallback(times, stops, plain, plain_own, last_fallback(times, stops, plain))
+    prove identical(other, b.as_given)
+    prove given.cost() <= b.single_trips.cost()
     prove given.cost() <= other.cost()
   }
 }
@@ -185,7 +211,7 @@ pub proof fn smaller_vehicles_are_no_worse(
     prove mine == fleet
   } else {
     (whole, part) = (best_division(times, stops, fleet), best_division(times, stops, mine))
-    if searched(times, stops, fleet).could_gain(stops, fleet) {
+    if searched(times, stops, fleet).as_given.unserved.size > 0 {
       start = no_vehicles(stops)
       first = widened(times, stops, fleet, start)
       second = widened(times, stops, fleet, first)
