@@ -8,6 +8,7 @@ const shift_length = 10 * hour
 
 const reload_time = 900
 const late_requests = 10
+const window_changes = 10
 const cancellations = 10
 
 table Scenario | stops_per_vehicle: Int | capacity: Int | capacity_spread: Int | window: Int
@@ -17,6 +18,7 @@ table Scenario | stops_per_vehicle: Int | capacity: Int | capacity_spread: Int |
   by_shifts     | 50  | 1000 | 1   | shift_length | false
   too_few_vans  | 150 | 1000 | 1   | 2 * hour     | false
   all_different | 15  | 20   | 200 | shift_length | false
+  too_few_mixed | 40  | 20   | 200 | 2 * hour     | false
   reloading     | 50  | 80   | 1   | shift_length | true
   timed_reloads | 50  | 80   | 1   | 2 * hour     | true
 }
@@ -62,6 +64,17 @@ fn run(scenario: Scenario, stop_count: Size) {
   )
 
   visits = plan.tours.flat_map(tour => tour.visits).sorted_by(visit => visit.arrival)
+  changing_started = Clock.monotonic()
+  for visit in visits.last_items(window_changes) {
+    _ = plan.change_window(visit.stop.id, Window {}, plan.now) catch error {
+      Console.print("  {error}")
+    }
+  }
+
+  Console.print(
+    "  {window_changes} window changes in {(Clock.monotonic() - changing_started).ms()} ms"
+  )
+
   cancelling_started = Clock.monotonic()
   for visit in visits.last_items(cancellations) {
     _ = plan.cancel(visit.stop.id, plan.now) catch error { Console.print("  {error}") }

@@ -1,5 +1,5 @@
-// With 1,000 stops, a cancellation has to be about as quick as a late request. It's slowest when
-// one van has all the work, or when many unserved stops are waiting for room.
+// With 1,000 stops, a cancellation or a window change has to be about as quick as a late request.
+// It's slowest when one van has all the work, or when many unserved stops are waiting for room.
 import random
 import tours { Plan, Stop, Time, TravelTimes, Vehicle, Window, max_amount }
 
@@ -36,13 +36,20 @@ fn cancels_quickly(day: Day) -> Bool {
   // A busy machine can spoil one measurement.
   for _ in 0..3 {
     stops = plan.tours.flat_map(tour => tour.stops()).first_items(change_count)
+    changing_started = Clock.monotonic()
+    for stop in stops {
+      _ = plan.change_window(stop.id, Window { closes: day.closes }, now: 0)
+    }
+
     started = Clock.monotonic()
     for stop in stops { _ = plan.cancel(stop.id, now: 0) }
     halfway = Clock.monotonic()
     for stop in stops { _ = plan.insert(stop, now: 0) }
     (cancelling, inserting) = (halfway - started, Clock.monotonic() - halfway)
     Log.line("{day.name}: {cancelling} to cancel {stops.size} stops, and {inserting} to ask again")
-    if cancelling <= inserting * greatest_ratio { return true }
+    changing = started - changing_started
+    Log.line("{day.name}: {changing} to change their windows")
+    if max(cancelling, changing) <= inserting * greatest_ratio { return true }
   }
 
   false
