@@ -161,3 +161,32 @@ test "no plan is worse than what either search's savings and moves come to by th
     }
   }
 }
+
+// The plan with no trip joined or reversed, and no fallback on the larger vehicles.
+fn untidy_plan(sample: Sample) -> Division {
+  times = sample.times()
+  reloading = full_search(times, sample.stops, sample.fleet)
+  single_trips = full_search(times, sample.stops, without_reloads(sample.fleet))
+  if badness(sample, reloading) <= badness(sample, single_trips) { return reloading }
+
+  schedules = sample.schedules(single_trips.schedules.map(each => each.trips))
+  var division = Division { schedules, unserved: single_trips.unserved }
+  division.settle(times, List.filled(sample.fleet.size, true))
+  division.rework(times)
+  division
+}
+
+test "tidying and the fallbacks never make a plan worse, and sometimes make it better" {
+  layout = each(Layout.all)
+  var better_days = 0
+  for seed in 0..1500 {
+    var dice = Dice(u32(seed))
+    sample = dice.with_reloads(dice.laid_out(layout))
+    kept = badness(sample, divide(sample.times(), sample.stops, sample.fleet))
+    untidy = badness(sample, untidy_plan(sample))
+    expect kept <= untidy
+    better_days += Int(kept < untidy)
+  }
+
+  expect better_days > 0
+}
