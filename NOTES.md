@@ -2,6 +2,7 @@
 
 ## Open questions
 - Should two trips be joined if the van then waits at a door? With a stop at 10 that closes at 20, and one at -10 that opens at 400, one trip has the same travel as two. So the rule for joining has the van wait six hours at the second stop, where it would have been free at the depot, and a request at 30 for 60 to 120 is unserved. For now they're joined, as the rule says.
+- May a day that serves every stop take longer to plan, to keep rule 13? If it needs reloading to do so, though the fleet could carry the whole load at once, the larger vehicles' plans with no reload times have to be tried too. That's up to five searches in place of two. For now rule 13 comes first.
 
 ## Rules that must always hold
 1. Each of my stops that isn't cancelled is in exactly one tour, once, or else in the unserved list.
