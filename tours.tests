@@ -313,7 +313,7 @@ test "a van doesn't reload if one trip has the same travel, and so has time for 
   expect day.tours[0].back_at == 55
 }
 
-test "two trips are joined even if the van then waits at a door, as NOTES.md asks about" {
+test "two trips are joined even if the van then waits at a door" {
   var day =
     plan(road_through([10, -10]), [call(1, 1, 1, 0, 20), call(2, 2, 1, 400)], [reloading_van])
   expect timetable(day.tours[0]) == "0 1@10 2@400 415"
