@@ -202,6 +202,45 @@ test "nor does it cost two vans of different sizes theirs" {
   expect ids(day.unserved) == [16, 17, 18]
 }
 
+fn ten_small_stops_and_a_heavy_one() -> List<Stop> {
+  List.filled_by(10, at => call(at + 1, 10, 1)) + [call(11, 20, 10)]
+}
+
+test "a bike that planning leaves idle still takes a late request" {
+  var day = plan(road(21), ten_small_stops_and_a_heavy_one(), van_and_bike.reversed())
+  expect day.tours[0].is_idle() and day.tours[1].visits.size == 10 and ids(day.unserved) == [11]
+  expect day.insert(call(12, 10, 1), now: 0) == :served_by(0)
+  expect ids(day.unserved) == [11] and day.total_travel() == 40
+}
+
+test "beside a bike, a van reloads for the heavy stop if its shift has time" {
+  shift = Window { closes: each(70, 130) }
+  fleet = [Vehicle { ..reloading_van, shift }, Vehicle { capacity: 1, shift }]
+  day = plan(road(21), ten_small_stops_and_a_heavy_one(), fleet)
+  if shift.closes == 70 {
+    expect ids(day.unserved) == [11] and day.total_travel() == 20
+  } else {
+    expect day.tours[0].visits.size == 11 and day.tours[0].trips.size == 2
+    expect day.tours[0].back_at == 130 and day.tours[1].is_idle() and day.total_travel() == 60
+  }
+}
+
+test "with a large number for no road, stops can be unserved that one trip would serve" {
+  // The only roads make a one-way ring.
+  no_road = 1_000_000_000
+  times = TravelTimes([
+    [0, 10, no_road, no_road],
+    [no_road, 0, 10, no_road],
+    [no_road, no_road, 0, 10],
+    [10, no_road, no_road, 0],
+  ])
+  stops = [call(1, 1, 1), call(2, 2, 1), call(3, 3, 1)]
+  expect timetable(plan(times, stops, [Vehicle { capacity: 10 }]).tours[0]) == "0 1@10 2@25 3@40 55"
+
+  with_shift = plan(times, stops, [Vehicle { capacity: 10, shift: Window { closes: 480 } }])
+  expect ids(with_shift.unserved) == [1, 2, 3]
+}
+
 test "no stop moves to make room for a late request" {
   var day = road_day([20, 25], [1, 3], [7, 2])
   expect day.tours[1].is_idle() and day.total_travel() == 50
@@ -766,6 +805,60 @@ test "an unserved stop gets its new window, and is served if it then fits" {
   expect day.unserved == [call(2, 2, 1, 100, 134)]
   expect day.change_window(2, Window { opens: 100, closes: 135 }, now: 50) == :served_by(0)
   expect timetable(day.tours[0]) == "90 1@100 2@135 160"
+}
+
+test "a changed window moves the later trips, if their own windows allow it" {
+  stops = [call(1, 10, 6, 0, 20), call(2, 20, 6, 0, 100), call(3, 30, 6, 0, 170)]
+  var day = plan(road(31), stops, [reloading_van])
+  as_planned = "0 1@10 25, 40 2@60 85, 100 3@130 165"
+  expect timetable(day.tours[0]) == as_planned
+  expect day.change_window(2, Window { opens: 101, closes: 120 }, now: 30) fails :does_not_fit(2)
+  expect day.change_window(2, Window { opens: 100, closes: 120 }, now: 30) == :served_by(0)
+  expect timetable(day.tours[0]) == "0 1@10 25, 80 2@100 125, 140 3@170 205"
+  expect day.change_window(2, Window { closes: 200 }, now: 31) == :served_by(0)
+  expect timetable(day.tours[0]) == as_planned
+}
+
+test "an unserved stop with a new window goes to the smallest vehicle, as a late request does" {
+  var day = plan(road(11), [call(1, 10, 1, 0, 5)], van_and_bike)
+  expect ids(day.unserved) == [1]
+  expect day.change_window(1, Window { closes: 10 }, now: 0) == :served_by(1)
+  expect timetable(day.tours[1]) == "0 1@10 25"
+}
+
+// The text of the error that the call fails with.
+fn error_text<T, E: Shown>(action: fn() -> T fails E) -> Text {
+  _ = action() catch error { return "{error}" }
+  panic("the call succeeded")
+}
+
+test "the same window again moves only the clock, and each refusal says why" {
+  var day = plan(road(11), [call(1, 10, 1, 100, 120)], [Vehicle { capacity: 10 }])
+  tours_before = day.tours
+  window = Window { opens: 100, closes: 120 }
+  expect day.change_window(1, window, now: 50) == :served_by(0)
+  expect day.tours == tours_before
+
+  expect error_text(() => day.insert(call(2, 10, 1), now: 49))
+    == "the last request came at 50, and this one is earlier"
+  expect error_text(() => day.cancel(1, now: 49))
+    == "the last request or cancellation came at 50, and this one is earlier"
+  expect error_text(() => day.change_window(1, window, now: 49))
+    == "the last request, cancellation or change came at 50, and this one is earlier"
+  expect error_text(() => day.cancel(9, now: 50)) == "no stop has the id 9"
+  expect error_text(() => day.change_window(1, Window { closes: 59 }, now: 50))
+    == "with that window for stop 1, its vehicle would miss a window or overrun its shift"
+  expect error_text(() => day.cancel(1, now: 91)) == "the vehicle has already set off for stop 1"
+}
+
+test "a mistyped time moves the clock for good, but not in a copy of the plan" {
+  van = Vehicle { capacity: 10, shift: Window { closes: 480 } }
+  var day = plan(road(21), [call(1, 10, 1, 100, 200)], [van])
+  var kept = copy day
+  expect day.insert(call(2, 20, 1), now: 5000) == :unserved
+  expect day.cancel(1, now: 51) fails :earlier_than_last_request(5000)
+  expect kept.cancel(1, now: 51) == :taken_from(0)
+  expect kept.tours[0].is_idle()
 }
 
 fn with_window(stops: [Stop], id: Int, window: Window) -> List<Stop> {
