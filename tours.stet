@@ -6,7 +6,8 @@ pub module
 must not panic
 must terminate
 
-part src/proofs/revised, src/proofs/new_place, src/proofs/request, src/proofs/room
+part src/proofs/tours/every_plan, src/proofs/tours/plan
+part src/proofs/tours/revise, src/proofs/tours/add_place
 
 import ./src/insertion
 import ./src/late_request
@@ -89,26 +90,9 @@ pub fn plan(take times: TravelTimes, stops: [Stop], fleet: [Vehicle]) -> Plan fa
   problem.check_stops(times, stops)
   Division { schedules, unserved } = planning.divide(times, stops, fleet)
   tours = schedules.map(each => progress.planned(times, each))
-  prove every vehicle, tour in tours {
-    tour.travel == schedules[vehicle].travel and every stop: Stop {
-      tour.visited().count_of(stop) == count_in_trips(schedules[vehicle].trips, stop)
-    }
-  } by {
-    whole_day.totals_are_of_trips(times, tour)
-  }
-
-  prove every stop: Stop { visit_count(tours, stop) == count_in(schedules, stop) }
-  prove every stop in unserved {
-    every vehicle, tour in tours { cannot_insert(times, fleet[vehicle], tour, 0, stop) }
-  } by {
-    progress.no_position_is_no_gap(times, tour, 0, 0, schedules[vehicle], stop)
-  }
-
+  proof timing_keeps_the_division(times, fleet, schedules, unserved, tours)
   day = Plan { times, stops, fleet, tours, unserved }
-  prove every stop in day.unserved { day.cannot_make_room_for(stop) } by {
-    timing_makes_no_room(day, schedules, stop)
-  }
-
+  proof timing_makes_no_room(day, schedules)
   day
 }
 
@@ -176,20 +160,11 @@ pub fn Plan.insert(edit self, request: Stop, now: Time) -> Outcome fails InputEr
   stops = @stops + [request]
   problem.check_stops(@times, stops)
 
-  proof served_stops_are_not_new(self, request)
+  proof listed_stops_are_known(self)
   proof waiting_opens_no_gap(self, now)
   vehicle = late_request.insert(@times, @fleet, now, request, edit @tours, edit @unserved)
-  prove if vehicle is none {
-    every tour in @tours {
-      every visit in tour.visits { visit.stop.id != request.id }
-    }
-  } by {
-    prove every at, tour in @tours {
-      every stop in tour.visited() { before.tours[at].visited().has(stop) }
-    } by {
-      whole_day.totals_are_of_trips(@times, tour)
-      whole_day.totals_are_of_trips(@times, before.tours[at])
-    }
+  proof if vehicle is none {
+    same_trips_have_no_new_id(@times, @tours, before.tours, request.id)
   }
 
   @stops = stops
@@ -429,12 +404,7 @@ pub fn Plan.total_travel(self) -> i128 {
   claim result == @tours.sum(tour => tour.travel)
   claim result == @tours.sum(tour => rules.travel_of_trips(@times, tour.trip_stops()))
 
-  prove every tour in @tours {
-    tour.travel == rules.travel_of_trips(@times, tour.trip_stops())
-  } by {
-    whole_day.totals_are_of_trips(@times, tour)
-  }
-
+  proof tours_have_their_travel(self)
   @tours.sum(tour => i128(tour.travel))
 }
 

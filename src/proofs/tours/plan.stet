@@ -1,7 +1,47 @@
-// Why a stop that the search can't make room for in its schedules has none in the timed tours.
+// Why what's true of the search's schedules is true of the timed tours that `plan` returns.
 part of tours
 
-proof fn timing_makes_no_room(day: Plan, schedules: [Schedule], stop: Stop) {
+proof fn timing_keeps_the_division(
+  times: TravelTimes,
+  fleet: [Vehicle],
+  schedules: [Schedule],
+  unserved: [Stop],
+  tours: [Tour],
+) {
+  require are_for(times, schedules, fleet), tours.size == schedules.size
+  require every stop in unserved { insertion.fits_nowhere(times, schedules, stop) }
+  require every vehicle, tour in tours {
+    progress.is_sound(times, fleet[vehicle], tour, 0)
+      and tour.trip_stops() == schedules[vehicle].trips
+      and progress.is_resumed(times, tour.trips, 0, 0, schedules[vehicle])
+  }
+
+  claim every vehicle, tour in tours {
+    tour.travel == schedules[vehicle].travel and every stop: Stop {
+      tour.visited().count_of(stop) == count_in_trips(schedules[vehicle].trips, stop)
+    }
+  } by {
+    whole_day.totals_are_of_trips(times, tour)
+  }
+
+  claim every stop: Stop { visit_count(tours, stop) == count_in(schedules, stop) }
+  claim every stop in unserved {
+    every vehicle, tour in tours { cannot_insert(times, fleet[vehicle], tour, 0, stop) }
+  } by {
+    progress.no_position_is_no_gap(times, tour, 0, 0, schedules[vehicle], stop)
+  }
+}
+
+proof fn timing_makes_no_room(day: Plan, schedules: [Schedule]) {
+  require are_for(day.times, schedules, day.fleet)
+  require every stop in day.unserved { room.cannot_make_room(day.times, schedules, stop) }
+  require every vehicle, tour in day.tours { tour.trip_stops() == schedules[vehicle].trips }
+  claim every stop in day.unserved { day.cannot_make_room_for(stop) } by {
+    timing_makes_no_room_for(day, schedules, stop)
+  }
+}
+
+proof fn timing_makes_no_room_for(day: Plan, schedules: [Schedule], stop: Stop) {
   require are_for(day.times, schedules, day.fleet),
     room.cannot_make_room(day.times, schedules, stop)
   require every vehicle, tour in day.tours { tour.trip_stops() == schedules[vehicle].trips }

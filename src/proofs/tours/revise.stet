@@ -1,5 +1,4 @@
-// What a cancellation or a window change relies on: an id names one stop, and the plan lists that
-// in one place.
+// What a cancellation or a window change relies on: an id names one stop, and no other is lost.
 part of tours
 
 proof fn id_names_one_stop(times: TravelTimes, stops: [Stop], at: Int) {
@@ -28,44 +27,6 @@ proof fn id_keeps_its_place(times: TravelTimes, stops: [Stop], at: Int, window: 
   claim problem.are_well_formed(times, after)
   claim every each: Stop {
     after.count_of(each) + Int(each == stop) == stops.count_of(each) + Int(each == changed)
-  }
-}
-
-pub proof fn listed_stops_are_known(day: Plan) {
-  claim day.times.knows_all(day.unserved) and every stop in day.unserved { day.stops.has(stop) }
-  claim every tour in day.tours {
-    every stop in day.unserved { not tour.visited().has(stop) }
-  }
-
-  claim every tour in day.tours {
-    every trip in tour.trips {
-      every visit in trip.visits { tour.visited().has(visit.stop) and day.stops.has(visit.stop) }
-    }
-  } by {
-    whole_day.visits_of_trips_are_listed(day.times, tour)
-  }
-}
-
-proof fn stop_is_in_one_list(day: Plan, stop: Stop) {
-  require day.stops.has(stop)
-  claim visit_count(day.tours, stop) + day.unserved.count_of(stop) == 1
-  claim every vehicle, tour in day.tours {
-    if tour.visited().has(stop) {
-      tour.visited().count_of(stop) == 1
-        and every other, each in day.tours { other == vehicle or not each.visited().has(stop) }
-    }
-  }
-}
-
-proof fn no_other_stop_has_its_id(day: Plan, stop: Stop) {
-  require day.stops.has(stop)
-  claim every each in day.unserved { each.id != stop.id or each == stop }
-  claim every tour in day.tours {
-    every each in tour.visited() { each.id != stop.id or each == stop }
-  }
-
-  prove every tour in day.tours {
-    every each in tour.visited() { day.stops.has(each) }
   }
 }
 
@@ -130,55 +91,4 @@ proof fn unserved_stop_takes_its_id(day: Plan, stop: Stop) {
 
   listed_stops_are_known(day)
   no_other_stop_has_its_id(day, stop)
-}
-
-proof fn same_trips_have_no_new_id(times: TravelTimes, tours: [Tour], earlier: [Tour], id: Int) {
-  require tours.size == earlier.size,
-    every at, tour in tours {
-      tour.adds_up(times)
-        and earlier[at].adds_up(times)
-        and tour.trip_stops() == earlier[at].trip_stops()
-    }
-
-  require every tour in earlier {
-    every stop in tour.visited() { stop.id != id }
-  }
-
-  claim every tour in tours {
-    every visit in tour.visits { visit.stop.id != id }
-  }
-
-  prove every at, tour in tours {
-    every stop in tour.visited() { earlier[at].visited().has(stop) }
-  } by {
-    whole_day.totals_are_of_trips(times, tour)
-    whole_day.totals_are_of_trips(times, earlier[at])
-  }
-}
-
-pub spec fn is_on_a_trip(day: Plan, stop: Stop) -> Bool {
-  any tour in day.tours {
-    any trip in tour.trips {
-      any visit in trip.visits { visit.stop == stop }
-    }
-  }
-}
-
-pub proof fn served_stop_is_on_a_trip(day: Plan, stop: Stop) {
-  require day.stops.has(stop)
-  claim day.unserved.has(stop) or is_on_a_trip(day, stop)
-
-  stop_is_in_one_list(day, stop)
-  prove every tour in day.tours {
-    if tour.visited().has(stop) {
-      any trip in tour.trips {
-        any visit in trip.visits { visit.stop == stop }
-      }
-    }
-  } by {
-    whole_day.totals_are_of_trips(day.times, tour)
-    prove if tour.visited().has(stop) {
-      any stops in tour.trip_stops() { stops.has(stop) }
-    }
-  }
 }
