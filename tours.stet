@@ -230,45 +230,14 @@ pub fn Plan.cancel(edit self, id: Int, now: Time) -> Cancellation fails CancelEr
     }
   }
 
-  if now < @now { fail :earlier_than_last_request(@now) }
-  proof listed_stops_are_known(self)
-  at = @stops.find_where(stop => stop.id == id) else fail :unknown_id(id)
-  stop = @stops[at]
-  proof id_names_one_stop(@times, @stops, at)
-  proof stop_is_in_one_list(self, stop)
-  proof waiting_opens_no_gap(self, now)
-  vehicle = @tours.find_where(tour => tour.stops().has(stop))
-  if vehicle is some(owner) {
-    match revision.revise(
-      @times,
-      @fleet[owner],
-      now,
-      stop,
-      none,
-      edit @tours[owner],
-      edit @unserved,
-    ) {
-      :done => {}
-      :already_set_off => fail :already_set_off(id)
-      :does_not_fit => fail :needed_as_shortcut(id)
-    }
-  } else {
-    @unserved.retain(each => each != stop)
-    prove every tour in @tours { tour.visited().count_of(stop) == 0 }
-    prove before.unserved.count_of(stop) == 1
-    prove every each: Stop {
-      @unserved.count_of(each) + Int(each == stop) == before.unserved.count_of(each)
-    }
+  match @revise(id, :cancel, now) {
+    :on_tour(vehicle) => :taken_from(vehicle)
+    :on_no_tour => :was_unserved
+    :too_early => fail :earlier_than_last_request(@now)
+    :unknown_id => fail :unknown_id(id)
+    :already_set_off => fail :already_set_off(id)
+    :does_not_fit => fail :needed_as_shortcut(id)
   }
-
-  prove every each: Stop {
-    visit_count(@tours, each) + @unserved.count_of(each) + Int(each == stop)
-      == @stops.count_of(each)
-  }
-
-  @stops.remove(at)
-  @now = now
-  if vehicle is some(owner) { :taken_from(owner) } else { :was_unserved }
 }
 
 // Gives a stop a new window, unless its vehicle has set off for it by `now`. A served stop keeps
@@ -337,16 +306,44 @@ pub fn Plan.change_window(edit self, id: Int, window: Window, now: Time) -> Outc
     }
   }
 
-  if now < @now { fail :earlier_than_last_request(@now) }
+  match @revise(id, :new_window(window), now) {
+    :on_tour(vehicle) => :served_by(vehicle)
+    :on_no_tour => :unserved
+    :too_early => fail :earlier_than_last_request(@now)
+    :unknown_id => fail :unknown_id(id)
+    :already_set_off => fail :already_set_off(id)
+    :does_not_fit => fail :does_not_fit(id)
+  }
+}
+
+type Change = cancel | new_window(Window)
+
+// The stop that takes this one's place, if any does.
+fn Change.replacement_for(self, stop: Stop) -> Stop? {
+  match self {
+    :cancel => none
+    :new_window(window) => Stop { ..stop, window }
+  }
+}
+
+// The first two say where a cancelled stop was, or where a changed one is now. The rest are
+// refusals, which each call words as its own error.
+type Answer = on_tour(Size) | on_no_tour | too_early | unknown_id | already_set_off | does_not_fit
+
+// Does the work of `cancel` and `change_window`.
+fn Plan.revise(edit self, id: Int, change: Change, now: Time) -> Answer {
   proof listed_stops_are_known(self)
-  at = @stops.find_where(stop => stop.id == id) else fail :unknown_id(id)
+  if now < @now { return :too_early }
+  at = @stops.find_where(stop => stop.id == id) else return :unknown_id
   stop = @stops[at]
-  changed = Stop { ..stop, window }
-  proof id_names_one_stop(@times, @stops, at)
-  proof stop_is_in_one_list(self, stop)
-  proof waiting_opens_no_gap(self, now)
-  proof no_other_stop_has_its_id(self, stop)
-  proof id_keeps_its_place(@times, @stops, at, window)
+  replacement = change.replacement_for(stop)
+  proof {
+    id_names_one_stop(@times, @stops, at, change)
+    stop_is_in_one_list(self, stop)
+    no_other_stop_has_its_id(self, stop)
+    waiting_opens_no_gap(self, now)
+  }
+
   var vehicle = @tours.find_where(tour => tour.stops().has(stop))
   if vehicle is some(owner) {
     match revision.revise(
@@ -354,31 +351,28 @@ pub fn Plan.change_window(edit self, id: Int, window: Window, now: Time) -> Outc
       @fleet[owner],
       now,
       stop,
-      changed,
+      replacement,
       edit @tours[owner],
       edit @unserved,
     ) {
       :done => {}
-      :already_set_off => fail :already_set_off(id)
-      :does_not_fit => fail :does_not_fit(id)
+      :already_set_off => return :already_set_off
+      :does_not_fit => return :does_not_fit
     }
 
-    proof revision_loses_no_stop(before, now, owner, stop, changed, @tours[owner], @unserved)
+    proof revision_loses_no_stop(old self, now, owner, stop, change, @tours[owner], @unserved)
   } else {
     proof unserved_stop_takes_its_id(self, stop)
     @unserved.retain(each => each != stop)
-    vehicle = late_request.insert(@times, @fleet, now, changed, edit @tours, edit @unserved)
-    proof if vehicle is none { same_trips_have_no_new_id(@times, @tours, before.tours, id) }
+    if replacement is some(changed) {
+      vehicle = late_request.insert(@times, @fleet, now, changed, edit @tours, edit @unserved)
+      proof if vehicle is none { same_trips_have_no_new_id(@times, @tours, old @tours, id) }
+    }
   }
 
-  prove every each: Stop {
-    visit_count(@tours, each) + @unserved.count_of(each) + Int(each == stop)
-      == @stops.count_of(each) + Int(each == changed)
-  }
-
-  @stops[at] = changed
+  if replacement is some(changed) { @stops[at] = changed } else { @stops.remove(at) }
   @now = now
-  if vehicle is some(taker) { :served_by(taker) } else { :unserved }
+  if vehicle is some(number) { :on_tour(number) } else { :on_no_tour }
 }
 
 // Adds a place for a late request to name. Each list has a time for every place so far: from there

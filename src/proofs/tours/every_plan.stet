@@ -27,16 +27,6 @@ proof fn stop_is_in_one_list(day: Plan, stop: Stop) {
   }
 }
 
-proof fn no_other_stop_has_its_id(day: Plan, stop: Stop) {
-  require day.stops.has(stop)
-  claim every each in day.unserved { each.id != stop.id or each == stop }
-  claim every tour in day.tours {
-    every each in tour.visited() { each.id != stop.id or each == stop }
-  }
-
-  listed_stops_are_known(day)
-}
-
 pub spec fn is_on_a_trip(day: Plan, stop: Stop) -> Bool {
   any tour in day.tours {
     any trip in tour.trips {
