@@ -1,11 +1,25 @@
-// More freedom can lead the search to a worse end. So the day is also planned with no reload times,
-// and with only the larger vehicles, and if one of those is better the search goes on from it.
+// Decides which searches to run for a day. search.stet has the stages of each.
+//
+// More freedom can lead a search to a worse end, so a fleet is also searched with less:
+//
+// 1. Every fleet is searched with no reload times. If any vehicle reloads, it's searched as given
+//    too.
+// 2. If stops are left unserved, step 1 is repeated for each *fallback*: the vehicles of the
+//    greatest capacity, of the two greatest and of the three greatest, unless that's the whole
+//    fleet.
+// 3. If every stop is served, but only by reloading, the fallbacks are searched with no reload
+//    times alone. `fallbacks_to_search` says when even that can be left out.
+//
+// Wherever less freedom did better, a `catch_up_with_` function has the search go on from that
+// plan, with the whole fleet and its reload times.
 part proofs/planning
 
 import ./problem { Stop, TravelTimes, Vehicle, max_amount }
 import ./rules
 import ./schedule { Schedule, are_for, count_in }
-import ./search { Division, can_any_reload, continued, full_search, without_reloads }
+import ./search {
+  Division, can_any_reload, search_from_scratch, search_on_with_reloads, without_reloads,
+}
 
 // A fleet's plan, and the one for the same vehicles with no reload times.
 data Plans { as_given: Division, single_trips: Division }
@@ -27,50 +41,59 @@ pub fn best_division(times: TravelTimes, stops: [Stop], fleet: [Vehicle]) -> Div
   proved require times.knows_all(stops) and stops.size <= u32.max_value()
   claim result.is_plan_for(times, stops, fleet)
 
-  own = searched(times, stops, fleet)
-  if not own.as_given.unserved.is_empty() {
-    return with_fallback(times, stops, fleet, own, last_fallback(times, stops, fleet)).as_given
+  own = search_with_and_without_reloads(times, stops, fleet)
+  match fallbacks_to_search(stops, fleet, own) {
+    :no_fallbacks => own.as_given
+    :with_and_without_reloads => after_fallbacks(times, stops, fleet, own).as_given
+    :without_reloads => {
+      single_trips = single_trips_after_fallbacks(times, stops, fleet, own.single_trips)
+      catch_up_with_single_trips(times, stops, fleet, own.as_given, single_trips).as_given
+    }
   }
-
-  // Every stop is served. But if that took reloading, a fallback with no reload times might serve
-  // them all too, and with less travel.
-  if own.single_trips.unserved.is_empty() or needs_reloads(stops, fleet) { return own.as_given }
-  plain = without_reloads(fleet)
-  plain_own = Plans { as_given: own.single_trips, single_trips: own.single_trips }
-  proof without_reloads_twice(fleet)
-  single_trips =
-    with_fallback(times, stops, plain, plain_own, last_fallback(times, stops, plain)).single_trips
-  paired(times, stops, fleet, own.as_given, single_trips).as_given
 }
 
-fn needs_reloads(stops: [Stop], fleet: [Vehicle]) -> Bool {
+type FallbackSearches = no_fallbacks | with_and_without_reloads | without_reloads
+
+// A fallback is only taken if it serves more stops. So a plan that serves them all needs none for
+// its own sake. But it mustn't be worse than the plan for the same fleet with no reload times,
+// which may come to serve them all by a fallback, and with less travel.
+fn fallbacks_to_search(stops: [Stop], fleet: [Vehicle], own: Plans) -> FallbackSearches {
+  if not own.as_given.unserved.is_empty() { return :with_and_without_reloads }
+  if own.single_trips.unserved.is_empty() or outweighs_fleet(stops, fleet) { return :no_fallbacks }
+  :without_reloads
+}
+
+// If the loads are more than the fleet can carry at once, no plan without reloading serves them
+// all, so it would be a waste to search for one. `one_trip_each_is_a_limit` proves that.
+fn outweighs_fleet(stops: [Stop], fleet: [Vehicle]) -> Bool {
   stops.sum(stop => i128(stop.load)) > fleet.sum(vehicle => i128(vehicle.capacity))
 }
 
-fn searched(times: TravelTimes, stops: [Stop], fleet: [Vehicle]) -> Plans {
+fn search_with_and_without_reloads(times: TravelTimes, stops: [Stop], fleet: [Vehicle]) -> Plans {
   proved require times.knows_all(stops) and stops.size <= u32.max_value()
   claim result.are_plans_for(times, stops, fleet)
   claim identical(
     result.single_trips,
-    full_search(times, stops, without_reloads(fleet)).tidied(times),
+    search_from_scratch(times, stops, without_reloads(fleet)).tidied(times),
   )
 
-  untidy = full_search(times, stops, without_reloads(fleet))
+  untidy = search_from_scratch(times, stops, without_reloads(fleet))
   single_trips = untidy.tidied(times)
   if not can_any_reload(fleet) { return Plans { as_given: single_trips, single_trips } }
 
   // Tidying can change which of the two is the better, so they're compared before it and after.
-  reloading = full_search(times, stops, fleet)
+  reloading = search_from_scratch(times, stops, fleet)
   as_given = if untidy.cost() < reloading.cost() {
-    continued(times, untidy, fleet)
+    search_on_with_reloads(times, untidy, fleet)
   } else {
     reloading.tidied(times)
   }
 
-  paired(times, stops, fleet, as_given, single_trips)
+  catch_up_with_single_trips(times, stops, fleet, as_given, single_trips)
 }
 
-fn paired(
+// If the plan with no reload times is the better, goes on from it with them.
+fn catch_up_with_single_trips(
   times: TravelTimes,
   stops: [Stop],
   fleet: [Vehicle],
@@ -85,19 +108,48 @@ fn paired(
     and identical(result.single_trips, old single_trips)
   claim result.as_given.cost() <= (old as_given).cost()
 
-  if single_trips.cost() < as_given.cost() { as_given = continued(times, single_trips, fleet) }
+  if single_trips.cost() < as_given.cost() {
+    as_given = search_on_with_reloads(times, single_trips, fleet)
+  }
+
   Plans { as_given, single_trips }
+}
+
+fn after_fallbacks(times: TravelTimes, stops: [Stop], fleet: [Vehicle], own: Plans) -> Plans {
+  proved require times.knows_all(stops) and stops.size <= u32.max_value()
+  proved require own.are_plans_for(times, stops, fleet)
+
+  catch_up_with_fallback(times, stops, fleet, own, third_fallback(times, stops, fleet))
+}
+
+// What `best_division` gives for the fleet with no reload times, if its own search leaves stops
+// unserved.
+fn single_trips_after_fallbacks(
+  times: TravelTimes,
+  stops: [Stop],
+  fleet: [Vehicle],
+  own: Division,
+) -> Division {
+  proved require times.knows_all(stops) and stops.size <= u32.max_value()
+  proved require own.is_plan_for(times, stops, without_reloads(fleet))
+
+  proof without_reloads_twice(fleet)
+  plans = Plans { as_given: own, single_trips: own }
+  after_fallbacks(times, stops, without_reloads(fleet), plans).single_trips
 }
 
 // Each fallback has one more capacity than the one before, and falls back on that in its turn. So
 // it serves just as many stops as it would if it were the whole fleet.
-fn last_fallback(times: TravelTimes, stops: [Stop], fleet: [Vehicle]) -> Fallback {
+//
+// The three are written out for the proofs in proofs/planning.stet, which compare two fleets'
+// fallbacks step by step. They can't follow a loop or a recursion through code that allocates.
+fn third_fallback(times: TravelTimes, stops: [Stop], fleet: [Vehicle]) -> Fallback {
   proved require times.knows_all(stops) and stops.size <= u32.max_value()
   claim result.is_for(times, stops, fleet)
 
-  first = widened(times, stops, fleet, no_vehicles(stops))
-  second = widened(times, stops, fleet, first)
-  widened(times, stops, fleet, second)
+  first = next_fallback(times, stops, fleet, no_vehicles(stops))
+  second = next_fallback(times, stops, fleet, first)
+  next_fallback(times, stops, fleet, second)
 }
 
 fn no_vehicles(stops: [Stop]) -> Fallback {
@@ -108,8 +160,14 @@ fn no_vehicles(stops: [Stop]) -> Fallback {
   Fallback { least: max_amount + 1, plans: Plans { as_given: division, single_trips: division } }
 }
 
-// Lets in the vehicles of the next capacity down, unless that would be the whole fleet.
-fn widened(times: TravelTimes, stops: [Stop], fleet: [Vehicle], fallback: Fallback) -> Fallback {
+// Lets in the vehicles of the next capacity down and searches with them, unless that would be the
+// whole fleet.
+fn next_fallback(
+  times: TravelTimes,
+  stops: [Stop],
+  fleet: [Vehicle],
+  fallback: Fallback,
+) -> Fallback {
   proved require times.knows_all(stops) and stops.size <= u32.max_value()
   proved require fallback.is_for(times, stops, fleet)
   claim result.is_for(times, stops, fleet)
@@ -119,7 +177,13 @@ fn widened(times: TravelTimes, stops: [Stop], fleet: [Vehicle], fallback: Fallba
     result.least == least
       and identical(
         result.plans,
-        with_fallback(times, stops, larger, searched(times, stops, larger), fallback),
+        catch_up_with_fallback(
+          times,
+          stops,
+          larger,
+          search_with_and_without_reloads(times, stops, larger),
+          fallback,
+        ),
       )
   } else {
     identical(result, fallback)
@@ -128,10 +192,8 @@ fn widened(times: TravelTimes, stops: [Stop], fleet: [Vehicle], fallback: Fallba
   least = next_capacity(fleet, fallback.least) else return fallback
   larger = at_least(fleet, least)
   proof filtering_twice(fleet, least, fallback.least)
-  Fallback {
-    least,
-    plans: with_fallback(times, stops, larger, searched(times, stops, larger), fallback),
-  }
+  own = search_with_and_without_reloads(times, stops, larger)
+  Fallback { least, plans: catch_up_with_fallback(times, stops, larger, own, fallback) }
 }
 
 // The greatest capacity below `limit`, or none if there's no smaller one than that.
@@ -147,7 +209,8 @@ pub fn at_least(fleet: [Vehicle], least: Int) -> List<Vehicle> {
   fleet.filter(vehicle => vehicle.capacity >= least)
 }
 
-fn with_fallback(
+// Has each of the two plans catch up with its like in the fallback.
+fn catch_up_with_fallback(
   times: TravelTimes,
   stops: [Stop],
   fleet: [Vehicle],
@@ -162,7 +225,7 @@ fn with_fallback(
     <= min(own.as_given.unserved.size, fallback.plans.as_given.unserved.size)
   claim identical(
     result.single_trips,
-    serving_most(
+    catch_up_with_larger(
       times,
       stops,
       without_reloads(fleet),
@@ -174,15 +237,21 @@ fn with_fallback(
 
   Fallback { least, plans: larger } = fallback
   proof reloads_are_not_capacities(fleet, least)
-  single_trips =
-    serving_most(times, stops, without_reloads(fleet), own.single_trips, least, larger.single_trips)
+  single_trips = catch_up_with_larger(
+    times,
+    stops,
+    without_reloads(fleet),
+    own.single_trips,
+    least,
+    larger.single_trips,
+  )
   if not can_any_reload(fleet) { return Plans { as_given: single_trips, single_trips } }
-  as_given = serving_most(times, stops, fleet, own.as_given, least, larger.as_given)
-  paired(times, stops, fleet, as_given, single_trips)
+  as_given = catch_up_with_larger(times, stops, fleet, own.as_given, least, larger.as_given)
+  catch_up_with_single_trips(times, stops, fleet, as_given, single_trips)
 }
 
 // If the plan for the larger vehicles serves more stops, goes on from it with the others idle.
-fn serving_most(
+fn catch_up_with_larger(
   times: TravelTimes,
   stops: [Stop],
   fleet: [Vehicle],
@@ -197,7 +266,7 @@ fn serving_most(
 
   if own.unserved.size <= larger.unserved.size { return own }
   schedules = with_smaller_idle(times, fleet, least, larger.schedules)
-  Division { schedules, unserved: larger.unserved }.finished(times)
+  Division { schedules, unserved: larger.unserved }.search_on(times)
 }
 
 fn with_smaller_idle(

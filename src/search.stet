@@ -1,4 +1,13 @@
-// The stages of planning, in order.
+// One search for one fleet. planning.stet decides which searches to run. The stages are:
+//
+// 1. `savings_and_moves` builds trips by savings and settles them, by moves and insertions. If some
+//    windows don't overlap, `better_start` runs it twice and keeps the better.
+// 2. `rework` makes room for unserved stops and empties trips.
+// 3. `tidied` joins and reverses trips.
+//
+// Whenever a stage changes something, the search settles again and repeats the stages before it.
+// `search_from_scratch` runs 1 and 2, and leaves 3 to its caller. `search_on` takes another
+// search's trips in place of those from savings, and runs the rest.
 import ./emptying
 import ./improve { improve, total_travel, travel_of }
 import ./insertion { fits_nowhere }
@@ -11,19 +20,49 @@ import ./tidying
 
 pub data Division { schedules: List<Schedule>, unserved: List<Stop> }
 
+// Serving a stop comes before saving any amount of travel.
+pub fn Division.cost(self) -> (Int, i128) { (@unserved.size, total_travel(@schedules)) }
+
 pub fn without_reloads(fleet: [Vehicle]) -> List<Vehicle> {
   fleet.map(vehicle => Vehicle { ..vehicle, reload: none })
 }
 
-// Takes up a division that was made as if no vehicle of the fleet could reload.
-pub fn continued(times: TravelTimes, single_trips: Division, fleet: [Vehicle]) -> Division {
+pub fn can_any_reload(fleet: [Vehicle]) -> Bool { fleet.any(vehicle => vehicle.reload is not none) }
+
+pub fn search_from_scratch(times: TravelTimes, stops: [Stop], fleet: [Vehicle]) -> Division {
+  proved require times.knows_all(stops) and stops.size <= u32.max_value()
+  claim result.is_plan_for(times, stops, fleet)
+  claim never panics
+  claim terminates
+
+  var division = better_start(times, stops, fleet)
+  division.rework(times)
+  division
+}
+
+// Takes a division that some other search made through the stages that follow savings.
+pub fn Division.search_on(take self, times: TravelTimes) -> Division {
+  proved require are_valid(times, @schedules) and times.knows_all(@unserved)
+  claim result.is_no_worse_than(times, old self) and result.has_no_room(times)
+
+  var division = self
+  division.settle(times, List.filled(division.schedules.size, true))
+  division.rework(times)
+  division.tidied(times)
+}
+
+// The same, from a division that was made as if no vehicle of the fleet could reload.
+pub fn search_on_with_reloads(
+  times: TravelTimes,
+  single_trips: Division,
+  fleet: [Vehicle],
+) -> Division {
   proved require are_for(times, single_trips.schedules, without_reloads(fleet))
     and times.knows_all(single_trips.unserved)
-  claim are_for(times, result.schedules, fleet) and result.has_no_gaps(times)
+  claim are_for(times, result.schedules, fleet) and result.has_no_room(times)
   claim keeps_stops(
     result.schedules, result.unserved, single_trips.schedules, single_trips.unserved,
   )
-  claim every stop in result.unserved { cannot_make_room(times, result.schedules, stop) }
   claim result.cost() <= single_trips.cost()
 
   schedules = List.filled_by(fleet.size, at => {
@@ -42,57 +81,35 @@ pub fn continued(times: TravelTimes, single_trips: Division, fleet: [Vehicle]) -
       and each.travel == single_trips.schedules[at].travel
   }
 
-  Division { schedules, unserved: single_trips.unserved }.finished(times)
+  Division { schedules, unserved: single_trips.unserved }.search_on(times)
 }
 
-// Takes a division that some other search made through the stages that follow savings.
-pub fn Division.finished(take self, times: TravelTimes) -> Division {
-  proved require are_valid(times, @schedules) and times.knows_all(@unserved)
-  claim result.is_no_worse_than(times, old self) and result.has_no_room(times)
-
-  var division = self
-  division.settle(times, List.filled(division.schedules.size, true))
-  division.rework(times)
-  division.tidied(times)
-}
-
-pub fn full_search(times: TravelTimes, stops: [Stop], fleet: [Vehicle]) -> Division {
-  proved require times.knows_all(stops) and stops.size <= u32.max_value()
-  claim result.keeps_rules(times, stops, fleet)
-  claim every stop in result.unserved { cannot_make_room(times, result.schedules, stop) }
-  claim never panics
-  claim terminates
-
-  var division = better_search(times, stops, fleet)
-  division.rework(times)
-  division
-}
-
-fn better_search(times: TravelTimes, stops: [Stop], fleet: [Vehicle]) -> Division {
+fn better_start(times: TravelTimes, stops: [Stop], fleet: [Vehicle]) -> Division {
   proved require times.knows_all(stops) and stops.size <= u32.max_value()
   claim result.keeps_rules(times, stops, fleet)
 
   // Savings count only travel, so they can fill a vehicle's day with a few neighbors whose windows
   // are hours apart. Avoiding that often ends far better, but not always, so both are tried.
-  plain = search(times, stops, fleet, :allowed)
+  plain = savings_and_moves(times, stops, fleet, :allowed)
   if all_windows_overlap(stops) { return plain }
 
   // Any wait is time that a vehicle which reloads could have spent on another trip.
-  prompt = search(times, stops, fleet, if can_any_reload(fleet) { :banned } else { :avoided })
+  prompt =
+    savings_and_moves(times, stops, fleet, if can_any_reload(fleet) { :banned } else { :avoided })
   if prompt.cost() < plain.cost() { prompt } else { plain }
 }
-
-pub fn can_any_reload(fleet: [Vehicle]) -> Bool { fleet.any(vehicle => vehicle.reload is not none) }
 
 fn all_windows_overlap(stops: [Stop]) -> Bool {
   last_to_open = stops.max_by(stop => stop.window.opens) else return true
   stops.all(stop => last_to_open.window.opens <= stop.window.closes)
 }
 
-// Serving a stop comes before saving any amount of travel.
-pub fn Division.cost(self) -> (Int, i128) { (@unserved.size, total_travel(@schedules)) }
-
-fn search(times: TravelTimes, stops: [Stop], fleet: [Vehicle], waits: ForcedWaits) -> Division {
+fn savings_and_moves(
+  times: TravelTimes,
+  stops: [Stop],
+  fleet: [Vehicle],
+  waits: ForcedWaits,
+) -> Division {
   proved require times.knows_all(stops) and stops.size <= u32.max_value()
   claim result.keeps_rules(times, stops, fleet)
 
@@ -128,8 +145,7 @@ fn Division.settle(edit self, times: TravelTimes, take is_stale: List<Bool>) {
 // betters it. If these came sooner, they could lead the moves to a worse end than they reach alone.
 fn Division.rework(edit self, times: TravelTimes) {
   proved require are_valid(times, @schedules) and times.knows_all(@unserved) and @has_no_gaps(times)
-  claim @is_no_worse_than(times, old self) and @has_no_gaps(times)
-  claim every stop in @unserved { cannot_make_room(times, @schedules, stop) }
+  claim @is_no_worse_than(times, old self) and @has_no_room(times)
 
   loop {
     decreases (@unserved.size, travel_of(@schedules))

@@ -138,9 +138,9 @@ test "the better of the two searches is kept, and each is sometimes the better" 
     }
 
     times = sample.times()
-    plain = badness(sample, search(times, sample.stops, sample.fleet, :allowed))
-    prompt = badness(sample, search(times, sample.stops, sample.fleet, waits))
-    kept = badness(sample, better_search(times, sample.stops, sample.fleet))
+    plain = badness(sample, savings_and_moves(times, sample.stops, sample.fleet, :allowed))
+    prompt = badness(sample, savings_and_moves(times, sample.stops, sample.fleet, waits))
+    kept = badness(sample, better_start(times, sample.stops, sample.fleet))
     expect kept == if prompt < plain { prompt } else { plain }
     plain_wins += Int(plain < prompt)
     prompt_wins += Int(prompt < plain)
@@ -157,7 +157,7 @@ test "no plan is worse than what either search's savings and moves come to by th
     times = sample.times()
     kept = badness(sample, divide(times, sample.stops, sample.fleet))
     for waits in [ForcedWaits.allowed, ForcedWaits.avoided] {
-      expect kept <= badness(sample, search(times, sample.stops, sample.fleet, waits))
+      expect kept <= badness(sample, savings_and_moves(times, sample.stops, sample.fleet, waits))
     }
   }
 }
@@ -165,8 +165,8 @@ test "no plan is worse than what either search's savings and moves come to by th
 // The plan with no trip joined or reversed, and no fallback on the larger vehicles.
 fn untidy_plan(sample: Sample) -> Division {
   times = sample.times()
-  reloading = full_search(times, sample.stops, sample.fleet)
-  single_trips = full_search(times, sample.stops, without_reloads(sample.fleet))
+  reloading = search_from_scratch(times, sample.stops, sample.fleet)
+  single_trips = search_from_scratch(times, sample.stops, without_reloads(sample.fleet))
   if badness(sample, reloading) <= badness(sample, single_trips) { return reloading }
 
   schedules = sample.schedules(single_trips.schedules.map(each => each.trips))

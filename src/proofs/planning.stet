@@ -71,7 +71,7 @@ spec fn have_same_single_trips(a: Fallback, b: Fallback) -> Bool {
   a.least == b.least and identical(a.plans.single_trips, b.plans.single_trips)
 }
 
-proof fn widening_ignores_reloads(
+proof fn next_fallback_ignores_reloads(
   times: TravelTimes,
   stops: [Stop],
   fleet: [Vehicle],
@@ -82,15 +82,20 @@ proof fn widening_ignores_reloads(
 
   require times.knows_all(stops), stops.size <= u32.max_value()
   require a.is_for(times, stops, fleet), b.is_for(times, stops, plain), have_same_single_trips(a, b)
-  require widened(times, stops, fleet, a) returns _, widened(times, stops, plain, b) returns _
+  require next_fallback(times, stops, fleet, a) returns _,
+    next_fallback(times, stops, plain, b) returns _
 
-  claim have_same_single_trips(widened(times, stops, fleet, a), widened(times, stops, plain, b))
+  claim have_same_single_trips(
+    next_fallback(times, stops, fleet, a),
+    next_fallback(times, stops, plain, b),
+  )
 
   reloads_keep_the_next_capacity(fleet, a.least)
   if next_capacity(fleet, a.least) is some(least) {
     reloads_are_not_capacities(fleet, least)
     (larger, plain_larger) = (at_least(fleet, least), at_least(plain, least))
-    (next_a, next_b) = (widened(times, stops, fleet, a), widened(times, stops, plain, b))
+    (next_a, next_b) =
+      (next_fallback(times, stops, fleet, a), next_fallback(times, stops, plain, b))
     prove next_a.least == least and next_b.least == least
     prove without_reloads(plain_larger) == without_reloads(larger)
     filtering_twice(fleet, least, a.least)
@@ -102,23 +107,24 @@ proof fn fallbacks_ignore_reloads(times: TravelTimes, stops: [Stop], fleet: [Veh
   spec plain = without_reloads(fleet)
 
   require times.knows_all(stops), stops.size <= u32.max_value()
-  require last_fallback(times, stops, fleet) returns _, last_fallback(times, stops, plain) returns _
+  require third_fallback(times, stops, fleet) returns _,
+    third_fallback(times, stops, plain) returns _
 
   claim have_same_single_trips(
-    last_fallback(times, stops, fleet),
-    last_fallback(times, stops, plain),
+    third_fallback(times, stops, fleet),
+    third_fallback(times, stops, plain),
   )
 
   start = no_vehicles(stops)
-  widening_ignores_reloads(times, stops, fleet, start, start)
-  (a, b) = (widened(times, stops, fleet, start), widened(times, stops, plain, start))
-  widening_ignores_reloads(times, stops, fleet, a, b)
-  widening_ignores_reloads(
+  next_fallback_ignores_reloads(times, stops, fleet, start, start)
+  (a, b) = (next_fallback(times, stops, fleet, start), next_fallback(times, stops, plain, start))
+  next_fallback_ignores_reloads(times, stops, fleet, a, b)
+  next_fallback_ignores_reloads(
     times,
     stops,
     fleet,
-    widened(times, stops, fleet, a),
-    widened(times, stops, plain, b),
+    next_fallback(times, stops, fleet, a),
+    next_fallback(times, stops, plain, b),
   )
 }
 
@@ -132,24 +138,27 @@ pub proof fn reloading_is_no_worse(times: TravelTimes, stops: [Stop], fleet: [Ve
 
   without_reloads_twice(fleet)
   (given, other) = (best_division(times, stops, fleet), best_division(times, stops, plain))
-  (own, plain_own) = (searched(times, stops, fleet), searched(times, stops, plain))
+  (own, plain_own) = (
+    search_with_and_without_reloads(times, stops, fleet),
+    search_with_and_without_reloads(times, stops, plain),
+  )
   prove identical(own.single_trips, plain_own.single_trips)
   if own.single_trips.unserved.size == 0 {
     prove identical(other, plain_own.as_given)
     prove given.cost() <= other.cost()
   } else if own.as_given.unserved.size > 0 {
     fallbacks_ignore_reloads(times, stops, fleet)
-    a = with_fallback(times, stops, fleet, own, last_fallback(times, stops, fleet))
-    b = with_fallback(times, stops, plain, plain_own, last_fallback(times, stops, plain))
+    a = catch_up_with_fallback(times, stops, fleet, own, third_fallback(times, stops, fleet))
+    b = catch_up_with_fallback(times, stops, plain, plain_own, third_fallback(times, stops, plain))
     prove identical(given, a.as_given)
     prove identical(other, b.as_given)
     prove identical(a.single_trips, b.single_trips)
     prove given.cost() <= other.cost()
-  } else if needs_reloads(stops, fleet) {
+  } else if outweighs_fleet(stops, fleet) {
     if other.unserved.size == 0 { one_trip_each_is_a_limit(times, stops, fleet, other) }
     prove given.unserved.size < other.unserved.size
   } else {
-    b = with_fallback(times, stops, plain, plain_own, last_fallback(times, stops, plain))
+    b = catch_up_with_fallback(times, stops, plain, plain_own, third_fallback(times, stops, plain))
     prove identical(other, b.as_given)
     prove given.cost() <= b.single_trips.cost()
     prove given.cost() <= other.cost()
@@ -158,7 +167,7 @@ pub proof fn reloading_is_no_worse(times: TravelTimes, stops: [Stop], fleet: [Ve
 
 // The fallback for a fleet's larger vehicles takes the same steps as the whole fleet's, and the
 // whole fleet's then takes one more, which is their own plan.
-proof fn widening_passes_through(
+proof fn fallbacks_pass_through(
   times: TravelTimes,
   stops: [Stop],
   fleet: [Vehicle],
@@ -211,26 +220,26 @@ pub proof fn smaller_vehicles_are_no_worse(
     prove mine == fleet
   } else {
     (whole, part) = (best_division(times, stops, fleet), best_division(times, stops, mine))
-    if searched(times, stops, fleet).as_given.unserved.size > 0 {
+    if search_with_and_without_reloads(times, stops, fleet).as_given.unserved.size > 0 {
       start = no_vehicles(stops)
-      first = widened(times, stops, fleet, start)
-      second = widened(times, stops, fleet, first)
-      third = widened(times, stops, fleet, second)
+      first = next_fallback(times, stops, fleet, start)
+      second = next_fallback(times, stops, fleet, first)
+      third = next_fallback(times, stops, fleet, second)
       prove whole.unserved.size <= third.plans.as_given.unserved.size
       prove mine[0].capacity < start.least
-      widening_passes_through(times, stops, fleet, least, start)
+      fallbacks_pass_through(times, stops, fleet, least, start)
       if next_capacity(mine, start.least) is none {
         prove first.plans.as_given.unserved.size <= part.unserved.size
       } else {
-        prove identical(first, widened(times, stops, mine, start))
+        prove identical(first, next_fallback(times, stops, mine, start))
         filtering_twice(fleet, least, first.least)
-        widening_passes_through(times, stops, fleet, least, first)
+        fallbacks_pass_through(times, stops, fleet, least, first)
         if next_capacity(mine, first.least) is none {
           prove second.plans.as_given.unserved.size <= part.unserved.size
         } else {
-          prove identical(second, widened(times, stops, mine, first))
+          prove identical(second, next_fallback(times, stops, mine, first))
           prove next_capacity(mine, second.least) is none
-          widening_passes_through(times, stops, fleet, least, second)
+          fallbacks_pass_through(times, stops, fleet, least, second)
           prove third.plans.as_given.unserved.size <= part.unserved.size
         }
       }
