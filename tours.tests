@@ -75,16 +75,11 @@ fn insertions(sample: Sample, day: Plan, now: Int, stop: Stop) -> List<Insertion
   found
 }
 
-fn random_sample(edit dice: Dice, has_reloads: Bool) -> Sample {
-  sample = dice.sample()
-  if has_reloads { dice.with_reloads(sample) } else { sample }
-}
-
 test "plans for random problems keep the rules" {
   has_reloads = each(false, true)
   for seed in 0..2000 {
     var dice = Dice(u32(seed))
-    sample = random_sample(edit dice, has_reloads)
+    sample = dice.sample(:any_times, has_reloads)
     expect_rules(sample, plan(sample.times(), sample.stops, sample.fleet))
   }
 }
@@ -452,7 +447,7 @@ test "no day is planned worse than with no reload times" {
   var better_days = 0
   for seed in 0..4000 {
     var dice = Dice(u32(seed))
-    sample = dice.with_reloads(if seed % 3 == 0 { dice.distant_town() } else { dice.sample() })
+    sample = dice.sample(if seed % 3 == 0 { :distant_town } else { :any_times }, has_reloads: true)
     day = plan(sample.times(), sample.stops, sample.fleet)
     single =
       plan(sample.times(), sample.stops, sample.fleet.map(van => Vehicle { ..van, reload: none }))
@@ -468,8 +463,7 @@ test "adding smaller vehicles to a fleet of up to three capacities never serves 
   has_reloads = each(false, true)
   for seed in 0..seeds {
     var dice = Dice(u32(seed))
-    var sample = dice.laid_out(Layout.all[seed % 3], scale)
-    if has_reloads { sample = dice.with_reloads(sample) }
+    sample = dice.sample(Layout.all[seed % 3], has_reloads, scale)
     day = plan(sample.times(), sample.stops, sample.fleet)
     expect_rules(sample, day)
     capacities = Set.of(sample.fleet.map(vehicle => vehicle.capacity)).keys().sorted()
@@ -566,7 +560,7 @@ test "random late requests take the cheapest gap, and disturb nothing" {
   var ways_opened = 0
   for seed in 0..2000 {
     var dice = Dice(u32(seed))
-    var sample = random_sample(edit dice, has_reloads)
+    var sample = dice.sample(:any_times, has_reloads)
     var day = plan(sample.times(), sample.stops, sample.fleet)
     for now in List.filled_by(6, _ => dice.amount(30)).sorted() {
       if dice.below(2) == 0 { add_random_place(edit dice, edit sample, edit day) }
@@ -734,7 +728,7 @@ test "random cancellations among late requests fail or succeed as the slow model
   var rooms_taken = 0, shortcuts = 0, too_late = 0
   for seed in 0..2000 {
     var dice = Dice(u32(seed))
-    var sample = random_sample(edit dice, has_reloads)
+    var sample = dice.sample(:any_times, has_reloads)
     var day = plan(sample.times(), sample.stops, sample.fleet)
     id_count = sample.stops.size + 1
     for clock in List.filled_by(12, _ => dice.amount(15)).sorted() {
@@ -925,7 +919,7 @@ test "random window changes among other calls fail or succeed as the slow model 
   var rooms_taken = 0, newly_served = 0, misfits = 0, too_late = 0
   for seed in 0..2000 {
     var dice = Dice(u32(seed))
-    var sample = random_sample(edit dice, has_reloads)
+    var sample = dice.sample(:any_times, has_reloads)
     var day = plan(sample.times(), sample.stops, sample.fleet)
     id_count = sample.stops.size + 1
     for clock in List.filled_by(12, _ => dice.amount(15)).sorted() {

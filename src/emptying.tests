@@ -5,8 +5,7 @@ test "a trip is emptied just as the slow model does it, or else nothing changes"
   var emptied = 0, kept = 0
   for seed in 0..2000 {
     var dice = Dice(u32(seed))
-    var sample = if seed % 3 == 0 { dice.sample() } else { dice.distant_town() }
-    if has_reloads { sample = dice.with_reloads(sample) }
+    sample = dice.sample(if seed % 3 == 0 { :any_times } else { :distant_town }, has_reloads)
     var days = dice.scattered_days(sample)
     var schedules = sample.schedules(days)
     for vehicle in 0..days.size {

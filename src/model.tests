@@ -1,7 +1,6 @@
 // Random problems, and a slow, plain model of a vehicle's day to compare the package with.
 import random
 import ./problem { Stop, Time, TravelTimes, Vehicle, Window, max_amount }
-import ./route { Route }
 import ./schedule { Schedule }
 
 pub data Sample { rows: List<List<Time>>, stops: List<Stop>, fleet: List<Vehicle> }
@@ -34,8 +33,26 @@ pub fn Dice.stop(edit self, id: Int, place_count: Size) -> Stop {
   Stop { id, place: @below(place_count), load: @amount(4), service: @amount(2), window: @window() }
 }
 
+pub type Layout = any_times | distant_town | along_a_road
+
+// `scale` multiplies the greatest number of places, stops and vehicles.
+pub fn Dice.sample(
+  edit self,
+  layout: Layout = :any_times,
+  has_reloads: Bool = false,
+  scale: Int = 1,
+) -> Sample {
+  sample = match layout {
+    :any_times => @any_times(scale)
+    :distant_town => @distant_town(scale)
+    :along_a_road => @along_a_road(scale)
+  }
+
+  if has_reloads { @with_reloads(sample) } else { sample }
+}
+
 // The travel times are neither symmetric nor shortest, and the vehicles all differ.
-pub fn Dice.sample(edit self, scale: Int = 1) -> Sample {
+fn Dice.any_times(edit self, scale: Int) -> Sample {
   place_count = 1 + @below(9 * scale)
   var sample = Sample { rows: List.filled(place_count, []), stops: [], fleet: [] }
   for from in 0..place_count {
@@ -54,8 +71,8 @@ pub fn Dice.sample(edit self, scale: Int = 1) -> Sample {
 
 // The same, but with the depot far from the other places, and more vans than are likely to be
 // needed.
-pub fn Dice.distant_town(edit self, scale: Int = 1) -> Sample {
-  var sample = @sample(scale)
+fn Dice.distant_town(edit self, scale: Int) -> Sample {
+  var sample = @any_times(scale)
   for from, row in copy sample.rows {
     for to, time in row {
       sample.rows[from][to] = time / 4 + if (from == 0) != (to == 0) { 8 * @unit } else { 0 }
@@ -67,42 +84,15 @@ pub fn Dice.distant_town(edit self, scale: Int = 1) -> Sample {
 }
 
 // Along one road, many ways to drive the same stops tie in travel.
-pub fn Dice.along_a_road(edit self, scale: Int = 1) -> Sample {
-  var sample = @sample(scale)
+fn Dice.along_a_road(edit self, scale: Int) -> Sample {
+  var sample = @any_times(scale)
   points = List.filled_by(sample.rows.size, _ => @unit * @below(7))
   sample.rows = points.map(from => points.map(to => Time((from - to).abs())))
   sample
 }
 
-pub type Layout = any_times | distant_town | along_a_road
-
-pub fn Dice.laid_out(edit self, layout: Layout, scale: Int = 1) -> Sample {
-  match layout {
-    :any_times => @sample(scale)
-    :distant_town => @distant_town(scale)
-    :along_a_road => @along_a_road(scale)
-  }
-}
-
-// Tours that can be driven, but that nothing has improved. Each stop gets a few tries at random.
-pub fn Dice.scattered_tours(edit self, sample: Sample) -> List<List<Stop>> {
-  var tours = List<List<Stop>>.filled(sample.fleet.size, [])
-  for stop in sample.stops {
-    for _ in 0..tours.size {
-      vehicle = @below(tours.size)
-      at = @below(tours[vehicle].size + 1)
-      longer = tours[vehicle][..at] + [stop] + tours[vehicle][at..]
-      if sample.travel(vehicle, longer) is none { continue }
-      tours[vehicle] = longer
-      break
-    }
-  }
-
-  tours
-}
-
 // Most of the vehicles get a reload time, and less room so that they need it.
-pub fn Dice.with_reloads(edit self, take sample: Sample) -> Sample {
+fn Dice.with_reloads(edit self, take sample: Sample) -> Sample {
   for edit vehicle in sample.fleet {
     if @below(4) == 0 { continue }
     vehicle.reload = @amount(3)
@@ -153,11 +143,6 @@ pub fn Dice.scattered_days(edit self, sample: Sample) -> List<Trips> {
   }
 
   days
-}
-
-pub fn Sample.routes(self, tours: [List<Stop>]) -> List<Route> {
-  times = @times()
-  List.filled_by(tours.size, at => Route(times, @fleet[at], @fleet[at].shift.opens, tours[at]))
 }
 
 pub fn Sample.schedules(self, days: [Trips]) -> List<Schedule> {
@@ -235,11 +220,6 @@ pub fn Sample.waiting(self, number: Size, trips: Trips) -> Int {
   total
 }
 
-// The travel of a tour that's planned before the day begins, or none if it breaks a limit.
-pub fn Sample.travel(self, vehicle: Size, stops: [Stop]) -> Int? {
-  @drive(@fleet[vehicle], @fleet[vehicle].shift.opens, stops)
-}
-
 pub fn Sample.total_travel(self, days: [Trips]) -> i128 {
   var total: i128 = 0
   for vehicle, trips in days {
@@ -270,9 +250,19 @@ pub fn Sample.emptied(self, days: [Trips], vehicle: Size, trip: Size) -> List<Tr
   if @total_travel(after) < @total_travel(days) { after } else { none }
 }
 
-pub fn Sample.can_add(self, vehicle: Size, stops: [Stop], stop: Stop) -> Bool {
+// Whether the vehicle can get through its day with `stop` somewhere among `stops`, in place of
+// that trip.
+pub fn Sample.can_add(
+  self,
+  vehicle: Size,
+  trips: Trips,
+  trip: Size,
+  stops: [Stop],
+  stop: Stop,
+) -> Bool {
   for at in 0..=stops.size {
-    if @travel(vehicle, stops[..at] + [stop] + stops[at..]) is not none { return true }
+    longer = with_trip(trips, trip, stops[..at] + [stop] + stops[at..])
+    if @day_travel(vehicle, longer) is not none { return true }
   }
 
   false
@@ -287,11 +277,7 @@ pub fn Sample.can_make_room(self, days: [Trips], stop: Stop) -> Bool {
   for vehicle, trips in days {
     for trip, stops in trips {
       for at, moved in stops {
-        exchanges = insertions(stops[..at] + stops[at + 1..], stop)
-        if exchanges.all(each => @day_travel(vehicle, with_trip(trips, trip, each)) is none) {
-          continue
-        }
-
+        if not @can_add(vehicle, trips, trip, stops[..at] + stops[at + 1..], stop) { continue }
         for taker, taker_trips in days {
           if taker != vehicle and @can_take(taker, taker_trips, moved) { return true }
         }
@@ -300,10 +286,6 @@ pub fn Sample.can_make_room(self, days: [Trips], stop: Stop) -> Bool {
   }
 
   false
-}
-
-pub fn insertions(stops: [Stop], stop: Stop) -> List<List<Stop>> {
-  List.filled_by(stops.size + 1, at => stops[..at] + [stop] + stops[at..])
 }
 
 // Places along one road, a unit of time apart, with the depot at its end.

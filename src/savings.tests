@@ -160,7 +160,7 @@ test "random problems get the same trips and vehicles as in a slow model" {
   waits = each(ForcedWaits.all)
   for seed in 0..seeds {
     var dice = Dice(u32(seed))
-    var sample = dice.sample(scale)
+    var sample = dice.sample(scale: scale)
 
     // Random vehicles all differ, so some fleets get several of one kind.
     if dice.below(2) == 0 {

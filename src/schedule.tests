@@ -38,7 +38,7 @@ test "a slot judges each position as driving the whole day does" {
   var new_trips = 0, in_later_trips = 0
   for seed in 0..2000 {
     var dice = Dice(u32(seed))
-    sample = dice.with_reloads(dice.sample())
+    sample = dice.sample(has_reloads: true)
     times = sample.times()
     for vehicle, trips in dice.scattered_days(sample) {
       day = Schedule(times, sample.fleet[vehicle], sample.fleet[vehicle].shift.opens, trips)

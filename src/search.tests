@@ -1,4 +1,4 @@
-import ./model { Dice, Layout, Sample, Trips, insertions, positions, with_trip }
+import ./model { Dice, Layout, Sample, Trips, positions, with_trip }
 import ./planning { divide }
 
 // Each list of stops with one of them taken out.
@@ -103,8 +103,7 @@ test "the search ends only when no change that NOTES.md lists would help" {
   has_reloads = each(false, true)
   for seed in 0..seeds {
     var dice = Dice(u32(seed))
-    var sample = dice.laid_out(layout, scale)
-    if has_reloads { sample = dice.with_reloads(sample) }
+    sample = dice.sample(layout, has_reloads, scale)
     Division { schedules, unserved } = divide(sample.times(), sample.stops, sample.fleet)
     days = schedules.map(each => each.trips)
     expect_no_move_helps(sample, days)
@@ -129,8 +128,7 @@ test "the better of the two searches is kept, and each is sometimes the better" 
   var plain_wins = 0, prompt_wins = 0
   for seed in 0..2000 {
     var dice = Dice(u32(seed))
-    var sample = dice.sample()
-    if has_reloads { sample = dice.with_reloads(sample) }
+    sample = dice.sample(:any_times, has_reloads)
     waits: ForcedWaits = if sample.fleet.all(vehicle => vehicle.reload is none) {
       :avoided
     } else {
@@ -150,10 +148,10 @@ test "the better of the two searches is kept, and each is sometimes the better" 
 }
 
 test "no plan is worse than what either search's savings and moves come to by themselves" {
-  has_spare_vans = each(false, true)
+  layout = each(Layout.any_times, Layout.distant_town)
   for seed in 0..2000 {
     var dice = Dice(u32(seed))
-    sample = if has_spare_vans { dice.distant_town() } else { dice.sample() }
+    sample = dice.sample(layout)
     times = sample.times()
     kept = badness(sample, divide(times, sample.stops, sample.fleet))
     for waits in [ForcedWaits.allowed, ForcedWaits.avoided] {
@@ -181,7 +179,7 @@ test "tidying and the fallbacks never make a plan worse, and sometimes make it b
   var better_days = 0
   for seed in 0..1500 {
     var dice = Dice(u32(seed))
-    sample = dice.with_reloads(dice.laid_out(layout))
+    sample = dice.sample(layout, has_reloads: true)
     kept = badness(sample, divide(sample.times(), sample.stops, sample.fleet))
     untidy = badness(sample, untidy_plan(sample))
     expect kept <= untidy
