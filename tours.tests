@@ -1,4 +1,5 @@
-import ./src/model { Dice, Layout, Position, Sample, Trips, ids, positions, road, stop_at }
+import ./src/model { Dice, Layout, Position, Sample, Trips, positions }
+import ./src/roads { behind, call, ids, road, stop_at }
 
 fn Plan.visited_ids(self) -> List<List<Int>> { @tours.map(tour => ids(tour.stops())) }
 
@@ -85,22 +86,22 @@ test "plans for random problems keep the rules" {
 }
 
 test "with no stops every vehicle is idle, and with no vehicles every stop is unserved" {
-  quiet = plan(road(1), [], [Vehicle { capacity: 1 }])
+  quiet = plan(road(), [], [Vehicle { capacity: 1 }])
   expect quiet.tours[0].is_idle() and quiet.total_travel() == 0
-  expect ids(plan(road(3), [stop_at(2), stop_at(1)], []).unserved) == [1, 2]
+  expect ids(plan(road(), [stop_at(2), stop_at(1)], []).unserved) == [1, 2]
 }
 
 test "a limit may be met exactly, but not missed by one" {
   stop = Stop { id: 7, place: 3, load: 5, service: 2, window: Window { opens: 13, closes: 13 } }
   exact = Vehicle { capacity: 5, shift: Window { opens: 10, closes: 18 } }
-  expect plan(road(4), [stop], [exact]).visited_ids() == [[7]]
+  expect plan(road(), [stop], [exact]).visited_ids() == [[7]]
 
   unfit = each(
     Vehicle { ..exact, capacity: 4 },
     Vehicle { ..exact, shift: Window { opens: 11 } },
     Vehicle { ..exact, shift: Window { closes: 17 } },
   )
-  expect plan(road(4), [stop], [unfit]).unserved == [stop]
+  expect plan(road(), [stop], [unfit]).unserved == [stop]
 }
 
 test "the greatest times and loads can be planned and added up" {
@@ -114,95 +115,98 @@ test "the greatest times and loads can be planned and added up" {
 }
 
 test "a stop needs a known place and an id of its own" {
-  expect plan(road(2), [stop_at(2)], []) fails :unknown_place(Stop { id: 2, .. })
-  expect plan(road(3), [stop_at(1), Stop { id: 1, place: 2 }], []) fails :repeated_id(1)
+  expect plan(TravelTimes([[0, 1], [1, 0]]), [stop_at(2)], []) fails :unknown_place(Stop {
+    id: 2,
+    ..,
+  })
+
+  expect plan(road(), [stop_at(1), Stop { id: 1, place: 2 }], []) fails :repeated_id(1)
 }
 
-// A road that has the depot at 0, and place n at the nth position.
-fn road_through(places_at: [Int]) -> TravelTimes {
-  points = [0] + places_at
-  TravelTimes(points.map(from => points.map(to => Time((from - to).abs()))))
-}
-
-// Stops along a road that has the depot at 0. Stop n is at the nth position, and has the nth load.
-fn road_day(
-  stops_at: [Int],
-  loads: [Load],
-  capacities: [Load],
-  service: Time = 0,
-  windows: [(Time, Time)] = [],
-) -> Plan {
-  var stops =
-    List.filled_by(loads.size, at => Stop { id: at + 1, place: at + 1, load: loads[at], service })
-  for at, (opens, closes) in windows { stops[at].window = Window { opens, closes } }
-  plan(road_through(stops_at), stops, capacities.map(capacity => Vehicle { capacity }))
-}
+fn vans(capacities: [Load]) -> List<Vehicle> { capacities.map(capacity => Vehicle { capacity }) }
 
 // Which stops share a tour, whatever their order and their vehicle.
 fn Plan.groups(self) -> List<List<Int>> { @visited_ids().map(tour => tour.sorted()).sorted() }
 
-const far_apart: List<(Time, Time)> = [(100, 120), (200, 220), (300, 320)]
+// The first three stops' windows are far apart, and the rest have none.
+fn spread_over_the_day(places: [Place]) -> List<Stop> {
+  List.filled_by(places.size, at => {
+    window = if at < 3 {
+      Window { opens: 100 * (at + 1), closes: 100 * (at + 1) + 20 }
+    } else {
+      Window {}
+    }
+
+    Stop { id: at + 1, place: places[at], load: 1, service: 10, window }
+  })
+}
 
 test "listing a spare van adds no driving to four stops that one van can serve" {
-  day = road_day([55, 45, 55, 45], [1, 1, 1, 1], List.filled(each(1, 2), 10), 10, far_apart)
+  day = plan(road(), spread_over_the_day([55, 45, 55, 45]), vans(List.filled(each(1, 2), 10)))
   expect day.groups().last() == [1, 2, 3, 4] and day.total_travel() == 130
 }
 
 test "a tour stays whole if one of its stops fits in no other" {
-  day = road_day([55, 45, 55, 45], [1, 1, 1, 1], [3, 3], 10, far_apart)
+  day = plan(road(), spread_over_the_day([55, 45, 55, 45]), vans([3, 3]))
   expect day.unserved.is_empty() and day.tours.all(tour => not tour.is_idle())
   expect day.total_travel() == 200
 }
 
 test "an emptied tour's stops may go to different vans" {
-  day = road_day([55, 50, 55, 45], [3, 7, 6, 4], [10, 10, 10])
+  stops = [
+    call(1, 55, 3, service: 0),
+    call(2, 50, 7, service: 0),
+    call(3, 55, 6, service: 0),
+    call(4, 45, 4, service: 0),
+  ]
+  day = plan(road(), stops, vans([10, 10, 10]))
   expect day.groups() == [[], [1, 2], [3, 4]] and day.total_travel() == 220
 }
 
 test "a tour stays whole if emptying it would add travel" {
-  day = road_day([10, -10, 10], [1, 1, 1], [10, 10], 10, far_apart)
+  day = plan(road(), spread_over_the_day([10, behind(10), 10]), vans([10, 10]))
   expect day.groups() == [[1, 3], [2]] and day.total_travel() == 40
 }
 
 test "a stop moves to an idle van, so that the truck has room for an unserved one" {
-  day = road_day([-10, 20, 25], [4, 1, 3], [7, 2])
+  stops = [
+    call(1, behind(10), 4, service: 0),
+    call(2, 20, 1, service: 0),
+    call(3, 25, 3, service: 0),
+  ]
+  day = plan(road(), stops, vans([7, 2]))
   expect day.visited_ids().map(tour => tour.sorted()) == [[1, 3], [2]]
   expect day.total_travel() == 110
 }
 
 test "a stop moves to an idle van, so that its own has time for an unserved one" {
-  windows: List<(Time, Time)> = [(50, 50), (80, 80), (70, 70), (30, 30)]
-  day = road_day([30, -10, -10, 10], [1, 1, 1, 1], [10, 10], 10, windows)
+  stops = [
+    call(1, 30, 1, 50, 50, service: 10),
+    call(2, behind(10), 1, 80, 80, service: 10),
+    call(3, behind(10), 1, 70, 70, service: 10),
+    call(4, 10, 1, 30, 30, service: 10),
+  ]
+  day = plan(road(), stops, vans([10, 10]))
   expect day.visited_ids().sorted() == [[1], [4, 3, 2]] and day.total_travel() == 100
-}
-
-test "an extra bike doesn't cost the van its ten stops" {
-  day = road_day(
-    List.filled(10, 10) + [20],
-    List<Load>.filled(10, 1) + [10],
-    each([10, 1], [1, 10]),
-    5,
-  )
-  expect ids(day.unserved) == [11] and day.total_travel() == 20
-}
-
-test "nor does it cost two vans of different sizes theirs" {
-  capacities = each<List<Load>>([10, 5], [10, 5, 1])
-  day = road_day(
-    List.filled(15, 10) + [20, 20, 20],
-    List<Load>.filled(15, 1) + [5, 5, 5],
-    capacities,
-    5,
-  )
-  expect ids(day.unserved) == [16, 17, 18]
 }
 
 fn ten_small_stops_and_a_heavy_one() -> List<Stop> {
   List.filled_by(10, at => call(at + 1, 10, 1)) + [call(11, 20, 10)]
 }
 
+test "an extra bike doesn't cost the van its ten stops" {
+  day = plan(road(), ten_small_stops_and_a_heavy_one(), vans(each([10, 1], [1, 10])))
+  expect ids(day.unserved) == [11] and day.total_travel() == 20
+}
+
+test "nor does it cost two vans of different sizes theirs" {
+  stops = List.filled_by(18, at => if at < 15 { call(at + 1, 10, 1) } else { call(at + 1, 20, 5) })
+  day = plan(road(), stops, vans(each<List<Load>>([10, 5], [10, 5, 1])))
+  expect ids(day.unserved) == [16, 17, 18]
+}
+
 test "a bike that planning leaves idle still takes a late request" {
-  var day = plan(road(21), ten_small_stops_and_a_heavy_one(), van_and_bike.reversed())
+  var day = plan(road(), ten_small_stops_and_a_heavy_one(), van_and_bike.reversed())
   expect day.tours[0].is_idle() and day.tours[1].visits.size == 10 and ids(day.unserved) == [11]
   expect day.insert(call(12, 10, 1), now: 0) == :served_by(0)
   expect ids(day.unserved) == [11] and day.total_travel() == 40
@@ -211,7 +215,7 @@ test "a bike that planning leaves idle still takes a late request" {
 test "beside a bike, a van reloads for the heavy stop if its shift has time" {
   shift = Window { closes: each(70, 130) }
   fleet = [Vehicle { ..reloading_van, shift }, Vehicle { capacity: 1, shift }]
-  day = plan(road(21), ten_small_stops_and_a_heavy_one(), fleet)
+  day = plan(road(), ten_small_stops_and_a_heavy_one(), fleet)
   if shift.closes == 70 {
     expect ids(day.unserved) == [11] and day.total_travel() == 20
   } else {
@@ -237,7 +241,8 @@ test "with a large number for no road, stops can be unserved that one trip would
 }
 
 test "no stop moves to make room for a late request" {
-  var day = road_day([20, 25], [1, 3], [7, 2])
+  times = TravelTimes([[0, 20, 25], [20, 0, 5], [25, 5, 0]])
+  var day = plan(times, [call(1, 1, 1, service: 0), call(2, 2, 3, service: 0)], vans([7, 2]))
   expect day.tours[1].is_idle() and day.total_travel() == 50
   tours_before = day.tours
   place = day.add_place(inbound: [10, 30, 35], outbound: [10, 30, 35])
@@ -246,7 +251,7 @@ test "no stop moves to make room for a late request" {
 }
 
 test "a late request goes behind the stop that the vehicle is driving to" {
-  var day = plan(road(10), [stop_at(4), stop_at(9)], [Vehicle { capacity: 9 }])
+  var day = plan(road(), [stop_at(4), stop_at(9)], [Vehicle { capacity: 9 }])
   expect day.visited_ids() == [[4, 9]]
   expect day.insert(stop_at(6), now: 3) == :served_by(0)
   expect day.insert(stop_at(2), now: 3) == :served_by(0)
@@ -255,7 +260,7 @@ test "a late request goes behind the stop that the vehicle is driving to" {
 
 test "once a vehicle is on its way back, a late request needs an idle one" {
   van = Vehicle { capacity: 9, shift: Window { closes: 20 } }
-  var day = plan(road(5), [stop_at(4)], [van, van, van])
+  var day = plan(road(), [stop_at(4)], [van, van, van])
   expect day.insert(stop_at(2), now: 5) == :served_by(1)
   expect day.tours[1].departure == 5
   expect day.insert(stop_at(0), now: each(21, max_amount)) == :unserved
@@ -280,14 +285,14 @@ test "a late request takes the cheapest gap even if an unserved stop then fits" 
 }
 
 test "a late request can be at a new place" {
-  var day = plan(road(2), [stop_at(1)], [Vehicle { capacity: 9 }])
+  var day = plan(TravelTimes([[0, 1], [1, 0]]), [stop_at(1)], [Vehicle { capacity: 9 }])
   place = day.add_place(inbound: [7, 3], outbound: [5, 8])
   expect day.insert(stop_at(place), now: 1) == :served_by(0)
   expect day.tours[0].visits[1].start == 4 and day.tours[0].back_at == 9
 }
 
 test "a late request that's refused changes nothing" {
-  var day = plan(road(3), [], [Vehicle { capacity: 9 }])
+  var day = plan(TravelTimes([[0, 1, 2], [1, 0, 1], [2, 1, 0]]), [], [Vehicle { capacity: 9 }])
   _ = day.insert(stop_at(1), now: 5)
   before = day
   expect day.insert(stop_at(1), now: 6) fails :repeated_id(1)
@@ -298,10 +303,6 @@ test "a late request that's refused changes nothing" {
 }
 
 const reloading_van = Vehicle { capacity: 10, reload: 15 }
-
-fn call(id: Int, place: Place, load: Load, opens: Time = 0, closes: Time = max_amount) -> Stop {
-  Stop { id, place, load, service: 5, window: Window { opens, closes } }
-}
 
 // For each trip, its departure, its stops' ids and starts, and its return.
 fn timetable(tour: Tour) -> Text {
@@ -317,7 +318,7 @@ const two_vanloads: List<Stop> = [call(1, 10, 6, 0, 20), call(2, 20, 6)]
 
 test "a van reloads and goes out again" {
   shift = each(Window {}, Window { closes: 85 })
-  tour = plan(road(21), two_vanloads, [Vehicle { ..reloading_van, shift }]).tours[0]
+  tour = plan(road(), two_vanloads, [Vehicle { ..reloading_van, shift }]).tours[0]
   expect timetable(tour) == "0 1@10 25, 40 2@60 85"
   expect tour.trips.map(trip => (trip.load, trip.travel)) == [(6, 20), (6, 40)]
   expect (tour.departure, tour.back_at, tour.load, tour.travel) == (0, 85, 6, 60)
@@ -325,43 +326,42 @@ test "a van reloads and goes out again" {
 
 test "a second trip needs a reload time, and has to be back within the shift" {
   van = each(Vehicle { ..reloading_van, shift: Window { closes: 84 } }, Vehicle { capacity: 10 })
-  expect plan(road(21), two_vanloads, [van]).unserved.size == 1
+  expect plan(road(), two_vanloads, [van]).unserved.size == 1
 }
 
 test "a second trip leaves just in time for its first stop" {
-  day = plan(road(21), [two_vanloads[0], call(2, 20, 6, 100, 120)], [reloading_van])
+  day = plan(road(), [two_vanloads[0], call(2, 20, 6, 100, 120)], [reloading_van])
   expect timetable(day.tours[0]) == "0 1@10 25, 80 2@100 125"
 }
 
 test "a van doesn't reload if one trip will do" {
-  tour = plan(road(21), [two_vanloads[0], call(2, 20, 4)], [reloading_van]).tours[0]
+  tour = plan(road(), [two_vanloads[0], call(2, 20, 4)], [reloading_van]).tours[0]
   expect tour.trips.map(trip => (trip.load, trip.travel)) == [(10, 40)]
 }
 
 const slow_reloader = Vehicle { capacity: 10, shift: Window { closes: 110 }, reload: 60 }
 
 test "a van doesn't reload if one trip has the same travel, and so has time for a late request" {
-  var day = plan(road_through([10, -10]), [call(1, 1, 1), call(2, 2, 1)], [slow_reloader])
+  var day = plan(road(), [call(1, 10, 1), call(2, behind(10), 1)], [slow_reloader])
   expect day.tours[0].trips.size == 1 and day.total_travel() == 40 and day.tours[0].back_at == 50
-  expect day.insert(call(3, 1, 1), now: 0) == :served_by(0)
+  expect day.insert(call(3, 10, 1), now: 0) == :served_by(0)
   expect day.tours[0].back_at == 55
 }
 
 test "two trips are joined even if the van then waits at a door" {
-  var day =
-    plan(road_through([10, -10]), [call(1, 1, 1, 0, 20), call(2, 2, 1, 400)], [reloading_van])
+  var day = plan(road(), [call(1, 10, 1, 0, 20), call(2, behind(10), 1, 400)], [reloading_van])
   expect timetable(day.tours[0]) == "0 1@10 2@400 415"
-  expect day.insert(call(3, 1, 1, 60, 120), now: 30) == :unserved
+  expect day.insert(call(3, 10, 1, 60, 120), now: 30) == :unserved
 }
 
 test "two trips stay apart if the van can't carry both loads" {
-  day = plan(road_through([10, -10]), [call(1, 1, 6), call(2, 2, 6)], [slow_reloader])
+  day = plan(road(), [call(1, 10, 6), call(2, behind(10), 6)], [slow_reloader])
   expect day.tours[0].trips.size == 2 and day.unserved.is_empty()
 }
 
 test "the order in which stops are listed doesn't leave a van waiting at a door" {
   (near, far) = (call(1, 10, 1), call(2, 20, 1, 400, 420))
-  var day = plan(road(21), each([near, far], [far, near]), [reloading_van])
+  var day = plan(road(), each([near, far], [far, near]), [reloading_van])
   expect timetable(day.tours[0]) == "380 2@400 1@415 430"
   expect day.insert(call(3, 10, 1, 60, 120), now: 20) == :served_by(0)
   expect day.tours[0].departure == 50
@@ -369,20 +369,20 @@ test "the order in which stops are listed doesn't leave a van waiting at a door"
 
 test "a fleet may have both kinds of vehicle, and a reload time may be 0" {
   stops = [call(1, 10, 3), call(2, 20, 3), call(3, 30, 10), call(4, 40, 11)]
-  day = plan(road(41), stops, [Vehicle { capacity: 10 }, Vehicle { capacity: 3, reload: 0 }])
+  day = plan(road(), stops, [Vehicle { capacity: 10 }, Vehicle { capacity: 3, reload: 0 }])
   expect day.visited_ids()[0] == [3] and trips_of(day.tours[1]).map(ids).sorted() == [[1], [2]]
   expect day.tours[1].back_at == 70 and ids(day.unserved) == [4] and day.total_travel() == 120
 }
 
 test "serving a stop at the depot's place isn't a reload" {
   stops = [call(1, 10, 6), call(2, 0, 0), call(3, 10, 6)]
-  expect plan(road(11), stops, [Vehicle { capacity: 10 }]).unserved.size == 1
-  expect plan(road(11), stops, [reloading_van]).tours[0].back_at >= 70
+  expect plan(road(), stops, [Vehicle { capacity: 10 }]).unserved.size == 1
+  expect plan(road(), stops, [reloading_van]).tours[0].back_at >= 70
 }
 
 test "the longest reload time still allows a second trip, if neither takes any time" {
   stops = List.filled_by(3, id => Stop { id, place: 0, load: 1 })
-  day = plan(road(1), stops, [Vehicle { capacity: 1, reload: max_amount }])
+  day = plan(road(), stops, [Vehicle { capacity: 1, reload: max_amount }])
   expect day.tours[0].trips.map(trip => trip.departure) == [0, max_amount]
   expect day.unserved.size == 1
 }
@@ -390,7 +390,7 @@ test "the longest reload time still allows a second trip, if neither takes any t
 test "a van that's driving home, or is there, takes a late request on a new trip" {
   (now, expected) =
     each((15, "0 1@10 2@25 50"), (16, "0 1@10 25, 40 2@60 85"), (50, "0 1@10 25, 50 2@70 95"))
-  var day = plan(road(21), [call(1, 10, 6)], [reloading_van])
+  var day = plan(road(), [call(1, 10, 6)], [reloading_van])
   expect day.insert(call(2, 20, 1), now) == :served_by(0)
   expect timetable(day.tours[0]) == expected
 }
@@ -400,7 +400,7 @@ test "a late request may put off a later trip, within its windows" {
     (max_amount, Outcome.served_by(0), "0 1@10 3@20 40, 55 2@75 100"),
     (74, Outcome.unserved, "0 1@10 25, 40 2@60 85"),
   )
-  var day = plan(road(21), [two_vanloads[0], call(2, 20, 6, 0, closes)], [reloading_van])
+  var day = plan(road(), [two_vanloads[0], call(2, 20, 6, 0, closes)], [reloading_van])
   expect day.insert(call(3, 15, 4, 0, 30), now: 12) == outcome
   expect timetable(day.tours[0]) == expected
 }
@@ -408,22 +408,22 @@ test "a late request may put off a later trip, within its windows" {
 test "a late request's new trip goes first if there's time, and otherwise after" {
   (now, expected) =
     each((150, "150 2@170 195, 210 1@220 235"), (151, "190 1@200 215, 230 2@250 275"))
-  var day = plan(road(21), [call(1, 10, 6, 200, 220)], [reloading_van])
+  var day = plan(road(), [call(1, 10, 6, 200, 220)], [reloading_van])
   expect day.tours[0].departure == 190
   expect day.insert(call(2, 20, 6), now) == :served_by(0)
   expect timetable(day.tours[0]) == expected
 }
 
 test "a tie in capacity goes to the earlier vehicle, and then to an existing trip before a new one" {
-  var day = plan(road(11), [call(1, 10, 6, 200, 220)], [reloading_van])
+  var day = plan(road(), [call(1, 10, 6, 200, 220)], [reloading_van])
   _ = day.insert(call(2, 0, 1), now: 0)
   expect trips_of(day.tours[0]).map(ids) == [[2, 1]]
 
-  day = plan(road(11), [call(1, 10, 6)], [Vehicle { ..reloading_van, capacity: 1 }, reloading_van])
+  day = plan(road(), [call(1, 10, 6)], [Vehicle { ..reloading_van, capacity: 1 }, reloading_van])
   expect day.insert(call(2, 0, 1), now: 0) == :served_by(0)
 
   day = plan(
-    road(11),
+    road(),
     [call(1, 10, 6)],
     [Vehicle { ..reloading_van, shift: Window { closes: 9 } }, reloading_van],
   )
@@ -433,13 +433,13 @@ test "a tie in capacity goes to the earlier vehicle, and then to an existing tri
 const van_and_bike: List<Vehicle> = [Vehicle { capacity: 10 }, Vehicle { capacity: 1 }]
 
 test "a small late request goes to the bike, and leaves the van for a large one" {
-  var day = plan(road(21), [], van_and_bike)
+  var day = plan(road(), [], van_and_bike)
   expect day.insert(call(1, 10, 1), now: 0) == :served_by(1)
   expect day.insert(call(2, 20, 10), now: 0) == :served_by(0)
 }
 
 test "a small late request still goes to the van if it adds less travel there" {
-  var day = plan(road(21), [call(1, 20, 5)], van_and_bike)
+  var day = plan(road(), [call(1, 20, 5)], van_and_bike)
   expect day.insert(call(2, 10, 1), now: 0) == :served_by(0)
 }
 
@@ -584,7 +584,7 @@ test "a van goes straight on past a cancelled stop, or straight back" {
     (2, 15, "0 1@10 3@35 70", 60),
     (1, 0, "0 2@20 3@35 70", 60),
   )
-  var day = plan(road(31), one_vanload, [reloading_van])
+  var day = plan(road(), one_vanload, [reloading_van])
   expect timetable(day.tours[0]) == "0 1@10 2@25 3@40 75"
   expect day.cancel(id, now) == :taken_from(0)
   expect timetable(day.tours[0]) == expected
@@ -593,7 +593,7 @@ test "a van goes straight on past a cancelled stop, or straight back" {
 
 test "it's too late to cancel a stop that the van has set off for" {
   (id, now) = each((2, 16), (1, 1), (3, 46), (3, max_amount))
-  var day = plan(road(31), one_vanload, [reloading_van])
+  var day = plan(road(), one_vanload, [reloading_van])
   before = day
   expect day.cancel(id, now) fails :already_set_off(_)
   expect day == before
@@ -604,7 +604,7 @@ test "a trip that loses its last stop goes, with its reload" {
   (id, now, expected, travel) =
     each((2, 30, "0 1@10 25, 40 3@70 105", 80), (3, 90, "0 1@10 25, 40 2@60 85", 60))
   stops = [call(1, 10, 6, 0, 20), call(2, 20, 6, 0, 60), call(3, 30, 6)]
-  var day = plan(road(31), stops, [reloading_van])
+  var day = plan(road(), stops, [reloading_van])
   expect timetable(day.tours[0]) == "0 1@10 25, 40 2@60 85, 100 3@130 165"
   expect day.cancel(id, now) == :taken_from(0)
   expect timetable(day.tours[0]) == expected and day.total_travel() == travel
@@ -612,14 +612,14 @@ test "a trip that loses its last stop goes, with its reload" {
 
 test "a trip may leave earlier for a cancellation, but not before it came" {
   (now, expected) = each((50, "70 2@90 115"), (80, "80 2@100 125"))
-  var day = plan(road(21), [call(1, 10, 1, 100, 100), call(2, 20, 1, 90, 200)], [reloading_van])
+  var day = plan(road(), [call(1, 10, 1, 100, 100), call(2, 20, 1, 90, 200)], [reloading_van])
   expect day.tours[0].departure == 90
   expect day.cancel(1, now) == :taken_from(0)
   expect timetable(day.tours[0]) == expected
 }
 
 test "a van with no stop left is idle, and a cancelled id can be used again" {
-  var day = plan(road(21), [call(1, 10, 6, 100, 120)], [Vehicle { capacity: 10 }])
+  var day = plan(road(), [call(1, 10, 6, 100, 120)], [Vehicle { capacity: 10 }])
   expect day.cancel(1, now: 50) == :taken_from(0)
   expect day.tours[0].is_idle() and day.total_travel() == 0 and day.stops.is_empty()
   expect day.insert(call(1, 20, 6), now: 60) == :served_by(0)
@@ -627,7 +627,7 @@ test "a van with no stop left is idle, and a cancelled id can be used again" {
 }
 
 test "an unserved stop can be cancelled once, and that moves the clock" {
-  var day = plan(road(21), [call(1, 10, 6), call(2, 20, 11)], [reloading_van])
+  var day = plan(road(), [call(1, 10, 6), call(2, 20, 11)], [reloading_van])
   tours_before = day.tours
   expect day.cancel(2, now: 500) == :was_unserved
   expect day.unserved.is_empty() and day.tours == tours_before
@@ -638,7 +638,7 @@ test "an unserved stop can be cancelled once, and that moves the clock" {
 
 test "a cancelled load no longer counts on a trip that has left" {
   fleet = [Vehicle { capacity: 1 }, Vehicle { capacity: 10 }]
-  var day = plan(road(21), [call(1, 10, 4, 0, 10), call(2, 20, 6)], fleet)
+  var day = plan(road(), [call(1, 10, 4, 0, 10), call(2, 20, 6)], fleet)
   expect day.cancel(2, now: 12) == :taken_from(1)
   expect timetable(day.tours[1]) == "0 1@10 25"
   expect day.insert(call(3, 15, 6), now: 13) == :served_by(1)
@@ -670,7 +670,7 @@ test "a shortcut can be cancelled only if the slower way keeps the shift and the
 }
 
 test "an unserved stop takes the room that a cancellation leaves" {
-  var day = plan(road(21), [call(1, 10, 4, 0, 10), call(2, 20, 6)], [Vehicle { capacity: 10 }])
+  var day = plan(road(), [call(1, 10, 4, 0, 10), call(2, 20, 6)], [Vehicle { capacity: 10 }])
   expect day.insert(call(3, 15, 6), now: 5) == :unserved
   expect day.cancel(2, now: 12) == :taken_from(0)
   expect timetable(day.tours[0]) == "0 1@10 3@20 40" and day.unserved.is_empty()
@@ -756,7 +756,7 @@ test "a customer who changes their window keeps their place" {
     (Window { opens: 100, closes: 130 }, "90 1@100 115"),
     (Window { closes: 60 }, "50 1@60 75"),
   )
-  var day = plan(road(21), [call(1, 10, 6, 100, 120), call(2, 20, 6)], [Vehicle { capacity: 10 }])
+  var day = plan(road(), [call(1, 10, 6, 100, 120), call(2, 20, 6)], [Vehicle { capacity: 10 }])
   before = day
   expect day.change_window(1, Window { closes: 59 }, now: 50) fails :does_not_fit(1)
   expect day == before
@@ -767,7 +767,7 @@ test "a customer who changes their window keeps their place" {
 
 test "a window can change until the van sets off, if the stop then fits where it is" {
   stops = [call(1, 10, 1, 0, 10), call(2, 20, 1, 0, 25), call(3, 30, 1, 0, 50)]
-  var day = plan(road(31), stops, [Vehicle { capacity: 10 }])
+  var day = plan(road(), stops, [Vehicle { capacity: 10 }])
   expect timetable(day.tours[0]) == "0 1@10 2@25 3@40 75"
   too_late = Window { opens: 36, closes: 60 }
   expect day.change_window(2, too_late, now: 16) fails :already_set_off(2)
@@ -782,8 +782,8 @@ test "a window can change until the van sets off, if the stop then fits where it
 }
 
 fn two_stops_due_at_once() -> Plan {
-  stops = [call(1, 1, 1, 100, 100), call(2, 2, 1, 100, 100)]
-  plan(road_through([10, -20]), stops, [Vehicle { capacity: 10 }])
+  stops = [call(1, 10, 1, 100, 100), call(2, behind(20), 1, 100, 100)]
+  plan(road(), stops, [Vehicle { capacity: 10 }])
 }
 
 test "an unserved stop takes the room that another's longer window leaves" {
@@ -796,14 +796,14 @@ test "an unserved stop takes the room that another's longer window leaves" {
 test "an unserved stop gets its new window, and is served if it then fits" {
   var day = two_stops_due_at_once()
   expect day.change_window(2, Window { opens: 100, closes: 134 }, now: 50) == :unserved
-  expect day.unserved == [call(2, 2, 1, 100, 134)]
+  expect day.unserved == [call(2, behind(20), 1, 100, 134)]
   expect day.change_window(2, Window { opens: 100, closes: 135 }, now: 50) == :served_by(0)
   expect timetable(day.tours[0]) == "90 1@100 2@135 160"
 }
 
 test "a changed window moves the later trips, if their own windows allow it" {
   stops = [call(1, 10, 6, 0, 20), call(2, 20, 6, 0, 100), call(3, 30, 6, 0, 170)]
-  var day = plan(road(31), stops, [reloading_van])
+  var day = plan(road(), stops, [reloading_van])
   as_planned = "0 1@10 25, 40 2@60 85, 100 3@130 165"
   expect timetable(day.tours[0]) == as_planned
   expect day.change_window(2, Window { opens: 101, closes: 120 }, now: 30) fails :does_not_fit(2)
@@ -814,7 +814,7 @@ test "a changed window moves the later trips, if their own windows allow it" {
 }
 
 test "an unserved stop with a new window goes to the smallest vehicle, as a late request does" {
-  var day = plan(road(11), [call(1, 10, 1, 0, 5)], van_and_bike)
+  var day = plan(road(), [call(1, 10, 1, 0, 5)], van_and_bike)
   expect ids(day.unserved) == [1]
   expect day.change_window(1, Window { closes: 10 }, now: 0) == :served_by(1)
   expect timetable(day.tours[1]) == "0 1@10 25"
@@ -827,7 +827,7 @@ fn error_text<T, E: Shown>(action: fn() -> T fails E) -> Text {
 }
 
 test "the same window again moves only the clock, and each refusal says why" {
-  var day = plan(road(11), [call(1, 10, 1, 100, 120)], [Vehicle { capacity: 10 }])
+  var day = plan(road(), [call(1, 10, 1, 100, 120)], [Vehicle { capacity: 10 }])
   tours_before = day.tours
   window = Window { opens: 100, closes: 120 }
   expect day.change_window(1, window, now: 50) == :served_by(0)
@@ -847,7 +847,7 @@ test "the same window again moves only the clock, and each refusal says why" {
 
 test "a mistyped time moves the clock for good, but not in a copy of the plan" {
   van = Vehicle { capacity: 10, shift: Window { closes: 480 } }
-  var day = plan(road(21), [call(1, 10, 1, 100, 200)], [van])
+  var day = plan(road(), [call(1, 10, 1, 100, 200)], [van])
   var kept = copy day
   expect day.insert(call(2, 20, 1), now: 5000) == :unserved
   expect day.cancel(1, now: 51) fails :earlier_than_last_request(5000)

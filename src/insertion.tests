@@ -1,8 +1,8 @@
-import ./model { ids, road, stop_at }
 import ./problem { Vehicle, Window }
+import ./roads { ids, road, stop_at }
 
 test "a stop goes to the route that it lengthens least" {
-  times = road(6)
+  times = road()
   van = Vehicle { capacity: 9 }
   var schedules: List<Schedule> = [
     Schedule(times, van, 0, [[stop_at(1)]]),
@@ -13,7 +13,7 @@ test "a stop goes to the route that it lengthens least" {
 }
 
 test "when there isn't room for all, the cheapest stops get it" {
-  times = road(6)
+  times = road()
   var schedules: List<Schedule> = [Schedule(times, Vehicle { capacity: 2 }, 0, [])]
   expect ids(insert_all(times, edit schedules, [stop_at(5), stop_at(1), stop_at(2)])) == [5]
 }
@@ -28,7 +28,7 @@ test "a stop that can only be reached through another is inserted after it" {
 }
 
 test "no stop is inserted on a leg that has begun" {
-  times = road(6)
+  times = road()
   (begun_legs, expected) = each((0, "[1, 2, 5]"), (1, "[2, 5, 1]"), (2, "[2, 5, 1]"), (3, "[2, 5]"))
   var schedules: List<Schedule> = [
     Schedule(times, Vehicle { capacity: 9 }, 0, [[stop_at(2), stop_at(5)]], begun_legs),

@@ -1,6 +1,7 @@
 // Random problems, and a slow, plain model of a vehicle's day to compare the package with.
 import random
 import ./problem { Stop, Time, TravelTimes, Vehicle, Window, max_amount }
+import ./roads { rows_along }
 import ./schedule { Schedule }
 
 pub data Sample { rows: List<List<Time>>, stops: List<Stop>, fleet: List<Vehicle> }
@@ -87,7 +88,7 @@ fn Dice.distant_town(edit self, scale: Int) -> Sample {
 fn Dice.along_a_road(edit self, scale: Int) -> Sample {
   var sample = @any_times(scale)
   points = List.filled_by(sample.rows.size, _ => @unit * @below(7))
-  sample.rows = points.map(from => points.map(to => Time((from - to).abs())))
+  sample.rows = rows_along(points)
   sample
 }
 
@@ -287,14 +288,3 @@ pub fn Sample.can_make_room(self, days: [Trips], stop: Stop) -> Bool {
 
   false
 }
-
-// Places along one road, a unit of time apart, with the depot at its end.
-pub fn road(place_count: Size) -> TravelTimes {
-  TravelTimes(
-    List.filled_by(place_count, from => List.filled_by(place_count, to => Time((from - to).abs())))
-  )
-}
-
-pub fn stop_at(place: Size) -> Stop { Stop { id: place, place, load: 1 } }
-
-pub fn ids(stops: [Stop]) -> List<Int> { stops.map(stop => stop.id) }

@@ -1,12 +1,12 @@
-import ./model { ids, road, stop_at }
 import ./problem { Vehicle, Window }
+import ./roads { ids, road, stop_at }
 
 fn route_by(times: TravelTimes, capacity: Int, places: [Size]) -> Route {
   Route(times, Vehicle { capacity }, 0, places.map(stop_at))
 }
 
 test "a stop moves to a route that passes it, if that has room" {
-  times = road(6)
+  times = road()
   var near = route_by(times, 2, [1, 4])
   var full = route_by(times, 1, [5])
   var far = route_by(times, 2, [5])
@@ -25,7 +25,7 @@ test "a stop stays if it's the shortcut that keeps the next one on time" {
 }
 
 test "two full routes swap stops" {
-  times = road(10)
+  times = road()
   var a = route_by(times, 2, [1, 8]), b = route_by(times, 2, [2, 9])
   expect swap_stops(times, edit a, 1, edit b)
   expect ids(a.stops) == [1, 2] and ids(b.stops) == [8, 9]
@@ -33,14 +33,14 @@ test "two full routes swap stops" {
 }
 
 test "two routes swap tails" {
-  times = road(10)
+  times = road()
   var a = route_by(times, 3, [1, 8, 7]), b = route_by(times, 3, [9, 3, 2])
   expect swap_tails(times, edit a, 1, edit b)
   expect ids(a.stops) == [1, 3, 2] and ids(b.stops) == [9, 8, 7]
 }
 
 test "a stop moves either way within its route" {
-  times = road(5)
+  times = road()
   var a = route_by(times, 3, [3, 1, 4]), b = route_by(times, 3, [3, 1, 4])
   expect move_later(times, edit a, 1)
   expect move_earlier(times, edit b, 1)

@@ -1,5 +1,5 @@
-import ./model { road, stop_at }
 import ./problem { Window }
+import ./roads { road, stop_at }
 
 fn tour_of(times: TravelTimes, vehicle: Vehicle, trips: List<List<Stop>>) -> Tour {
   planned(times, Schedule(times, vehicle, vehicle.shift.opens, trips))
@@ -8,7 +8,7 @@ fn tour_of(times: TravelTimes, vehicle: Vehicle, trips: List<List<Stop>>) -> Tou
 const van = Vehicle { capacity: 9, shift: Window { opens: 5, closes: 50 } }
 
 test "a leg has begun just after the time that it's due to" {
-  times = road(6)
+  times = road()
   first = Stop { ..stop_at(2), service: 3, window: Window { opens: 12 } }
 
   // Its legs start at 10, 15 and 18.
@@ -21,7 +21,7 @@ test "a leg has begun just after the time that it's due to" {
 }
 
 test "once a vehicle has set off for the depot, only a reload lets it take more" {
-  times = road(6)
+  times = road()
   reload = each<Time?>(none, 4)
   vehicle = Vehicle { ..van, reload }
 
@@ -35,7 +35,7 @@ test "once a vehicle has set off for the depot, only a reload lets it take more"
 }
 
 test "an idle vehicle can be sent out until its shift ends" {
-  idle = tour_of(road(1), van, [])
-  expect resumed(road(1), van, idle, 50).slots[0].is_open()
-  expect not resumed(road(1), van, idle, 51).slots[0].is_open()
+  idle = tour_of(road(), van, [])
+  expect resumed(road(), van, idle, 50).slots[0].is_open()
+  expect not resumed(road(), van, idle, 51).slots[0].is_open()
 }

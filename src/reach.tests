@@ -1,5 +1,6 @@
-import ./model { Dice, stop_at }
+import ./model { Dice }
 import ./problem { Window }
+import ./roads { stop_at }
 
 test "a stop may be in reach only by way of others, out and back" {
   // The only quick roads make a one-way ring.

@@ -1,8 +1,8 @@
-import ./model { road }
 import ./problem { Window }
+import ./roads { road }
 
 test "a stop is priced where it fits, and refused where it makes a later one late" {
-  times = road(4)
+  times = road()
   urgent = Stop { id: 1, place: 1, window: Window { closes: 2 } }
   route = Route(times, Vehicle { capacity: 1 }, 0, [urgent])
   far = Stop { id: 2, place: 3, load: 1 }
@@ -13,7 +13,7 @@ test "a stop is priced where it fits, and refused where it makes a later one lat
 }
 
 test "a tail is judged by the shift of the vehicle that would take it" {
-  times = road(4)
+  times = road()
   long =
     Route(times, Vehicle { capacity: 0 }, 0, [Stop { id: 1, place: 3 }, Stop { id: 2, place: 2 }])
   short = Route(times, Vehicle { capacity: 0, shift: Window { closes: 4 } }, 0, [])

@@ -1,5 +1,6 @@
-import ./model { Dice, Sample, ids, road, stop_at }
+import ./model { Dice, Sample }
 import ./problem { Window }
+import ./roads { ids, road, stop_at }
 
 // Returns the ids for each vehicle, and those that are left over.
 fn build(times: TravelTimes, stops: [Stop], capacities: [Int]) -> (List<List<Int>>, List<Int>) {
@@ -21,22 +22,22 @@ test "trips aren't joined where that adds travel" {
 test "windows decide which way round trips are joined" {
   urgent = Stop { ..stop_at(2), window: Window { closes: 2 } }
   later = Stop { ..stop_at(1), window: Window { opens: 5 } }
-  expect build(road(3), [later, urgent], [2]) == ([[2, 1]], [])
+  expect build(road(), [later, urgent], [2]) == ([[2, 1]], [])
 }
 
 test "a trip that finds no large vehicle is rebuilt for the small ones" {
   stops = List.filled_by(8, n => stop_at(n + 1))
-  expect build(road(9), stops, [2, 4, 2]) == ([[5, 6], [1, 2, 3, 4], [7, 8]], [])
+  expect build(road(), stops, [2, 4, 2]) == ([[5, 6], [1, 2, 3, 4], [7, 8]], [])
 }
 
 test "the only truck goes to the stop that no van can carry" {
   stops = [stop_at(1), stop_at(2), stop_at(3), stop_at(4), Stop { ..stop_at(5), load: 5 }]
-  expect build(road(6), stops, [5, 2, 2]) == ([[5], [1, 2], [3, 4]], [])
+  expect build(road(), stops, [5, 2, 2]) == ([[5], [1, 2], [3, 4]], [])
 }
 
 test "when vehicles run out, they go to the most stops, and then to the least travel" {
-  expect build(road(4), [stop_at(1), stop_at(2), stop_at(3)], [2]) == ([[2, 3]], [1])
-  expect build(road(4), [stop_at(3), stop_at(1)], [1]) == ([[1]], [3])
+  expect build(road(), [stop_at(1), stop_at(2), stop_at(3)], [2]) == ([[2, 3]], [1])
+  expect build(road(), [stop_at(3), stop_at(1)], [1]) == ([[1]], [3])
 }
 
 test "a trip's travel includes the drive to its first stop" {
@@ -45,7 +46,7 @@ test "a trip's travel includes the drive to its first stop" {
 }
 
 test "of two vehicles that can make a trip, the smaller gets it, and then the shorter shift" {
-  times = road(3)
+  times = road()
   small = Vehicle { capacity: 2, shift: Window { opens: 1, closes: 30 } }
   brief = Vehicle { capacity: 2, shift: Window { opens: 40, closes: 50 } }
   large = Vehicle { capacity: 3, shift: Window { closes: 4 } }
@@ -59,8 +60,8 @@ test "a wait is banned even if no two neighbors force it" {
   late = Stop { ..stop_at(3), window: Window { opens: 50 } }
   (waits, expected) =
     each((ForcedWaits.avoided, "[[1, 2, 3]]"), (ForcedWaits.banned, "[[1], [2, 3]]"))
-  var schedules = schedule.all_idle(road(4), [Vehicle { capacity: 3, reload: 5 }])
-  expect fill_slots(road(4), edit schedules, [early, stop_at(2), late], waits).is_empty()
+  var schedules = schedule.all_idle(road(), [Vehicle { capacity: 3, reload: 5 }])
+  expect fill_slots(road(), edit schedules, [early, stop_at(2), late], waits).is_empty()
   expect "{schedules[0].trips.map(ids)}" == expected
 }
 

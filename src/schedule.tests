@@ -1,4 +1,5 @@
-import ./model { Dice, road }
+import ./model { Dice }
+import ./roads { road }
 
 const van = Vehicle { capacity: 10, shift: Window { closes: 300 }, reload: 15 }
 const early = Stop { id: 1, place: 10, load: 6, service: 5, window: Window { closes: 20 } }
@@ -18,19 +19,19 @@ fn Schedule.free_times(self) -> List<(Int, Int)?> {
 }
 
 test "each slot has the time that the other trips and their reloads leave free" {
-  day = Schedule(road(21), van, 0, [[early], [late]])
+  day = Schedule(road(), van, 0, [[early], [late]])
   expect day.free_times() == [none, (0, 85), (40, 85), (40, 300), (140, 300)]
   expect day.travel == 60
 }
 
 test "a vehicle that can't reload has no time for a second trip" {
-  day = Schedule(road(21), Vehicle { ..van, reload: none }, 0, [[late]])
+  day = Schedule(road(), Vehicle { ..van, reload: none }, 0, [[late]])
   expect day.free_times() == [none, (0, 300), none]
 }
 
 test "a trip that loses its last stop goes, with its reload" {
-  var day = Schedule(road(21), van, 0, [[early], [late]])
-  day.set_slot(road(21), 1, [])
+  var day = Schedule(road(), van, 0, [[early], [late]])
+  day.set_slot(road(), 1, [])
   expect day.trips == [[late]] and day.free_times() == [(0, 85), (0, 300), (140, 300)]
 }
 
