@@ -5,6 +5,12 @@ fn Plan.visited_ids(self) -> List<List<Int>> { @tours.map(tour => ids(tour.stops
 
 fn trips_of(tour: Tour) -> Trips { tour.trips.map(trip => trip.stops()) }
 
+fn departures_before(tour: Tour, now: Int) -> List<Time> {
+  tour.trips.map(trip => trip.departure).filter(departure => departure < now)
+}
+
+fn owner_of(day: Plan, id: Int) -> Size? { day.tours.find_where(tour => ids(tour.stops()).has(id)) }
+
 fn expect_drivable(sample: Sample, vehicle: Vehicle, trip: Trip) {
   var place = 0, clock = trip.departure
   for visit in trip.visits {
@@ -64,7 +70,7 @@ data Insertion { vehicle: Size, trips: Trips, extra_travel: Int }
 fn insertions(sample: Sample, day: Plan, now: Int, stop: Stop) -> List<Insertion> {
   var found = List<Insertion>()
   for vehicle, tour in day.tours {
-    departures = tour.trips.map(trip => trip.departure).filter(departure => departure < now)
+    departures = departures_before(tour, now)
     for Position { trip, at, trips, .. } in positions(trips_of(tour), stop) {
       has_left = trip < departures.size
       if has_left and (at == 0 or tour.trips[trip].visits[at - 1].end < now) { continue }
@@ -676,29 +682,55 @@ test "an unserved stop takes the room that a cancellation leaves" {
   expect timetable(day.tours[0]) == "0 1@10 3@20 40" and day.unserved.is_empty()
 }
 
-// The vehicle's trips without the stop, or none if it can't then get through its day.
-fn day_without(sample: Sample, day: Plan, vehicle: Size, id: Int, now: Int) -> Trips? {
-  tour = day.tours[vehicle]
-  departures = tour.trips.map(trip => trip.departure).filter(departure => departure < now)
-  trips = only(trips_of(tour), stop => stop.id != id)
-  if sample.day_travel(vehicle, trips, now, departures) is none { none } else { trips }
+fn with_window(stops: [Stop], id: Int, window: Window) -> List<Stop> {
+  stops.map(stop => if stop.id == id { Stop { ..stop, window } } else { stop })
 }
 
-fn refusal(sample: Sample, day: Plan, id: Int, now: Time) -> CancelError? {
-  if now < day.now { return :earlier_than_last_request(day.now) }
-  if not ids(sample.stops).has(id) { return :unknown_id(id) }
+// The tour's trips once the stop has the new window, or has been cancelled if there's none.
+fn revised_trips(tour: Tour, id: Int, new_window: Window?) -> Trips {
+  window = new_window else return only(trips_of(tour), stop => stop.id != id)
+  trips_of(tour).map(stops => with_window(stops, id, window))
+}
+
+type Refusal = too_early | unknown_id | already_set_off | breaks_a_limit
+
+// Why the stop can't have the new window, or can't be cancelled if there's none.
+fn refusal(sample: Sample, day: Plan, id: Int, new_window: Window?, now: Time) -> Refusal? {
+  if now < day.now { return :too_early }
+  if not ids(sample.stops).has(id) { return :unknown_id }
   for vehicle, tour in day.tours {
-    if past_of(tour, now).any(((_, visit)) => visit?.stop.id == id) { return :already_set_off(id) }
-    if day_without(sample, day, vehicle, id, now) is none { return :needed_as_shortcut(id) }
+    if past_of(tour, now).any(((_, visit)) => visit?.stop.id == id) { return :already_set_off }
+    trips = revised_trips(tour, id, new_window)
+    if sample.day_travel(vehicle, trips, now, departures_before(tour, now)) is none {
+      return :breaks_a_limit
+    }
   }
 
   none
 }
 
+// Only the tour that had the stop has changed, by the revision and by gaining unserved stops.
+fn expect_revised(before: Plan, day: Plan, id: Int, new_window: Window?, now: Time) {
+  for vehicle, earlier in before.tours {
+    tour = day.tours[vehicle]
+    expect ids(earlier.stops()).has(id) or tour == earlier
+    expect past_of(tour, now) == past_of(earlier, now)
+    expect only(trips_of(tour), stop => not before.unserved.has(stop))
+      == revised_trips(earlier, id, new_window)
+  }
+}
+
 // Returns the error, if the cancellation fails.
 fn expect_cancels(edit sample: Sample, edit day: Plan, id: Int, now: Time) -> CancelError? {
   before = day
-  expected_error = refusal(sample, before, id, now)
+  expected_error: CancelError? = match refusal(sample, before, id, none, now) {
+    none => none
+    some(:too_early) => :earlier_than_last_request(before.now)
+    some(:unknown_id) => :unknown_id(id)
+    some(:already_set_off) => :already_set_off(id)
+    some(:breaks_a_limit) => :needed_as_shortcut(id)
+  }
+
   answer = day.cancel(id, now) catch error {
     expect expected_error == error and day == before
     return error
@@ -709,17 +741,9 @@ fn expect_cancels(edit sample: Sample, edit day: Plan, id: Int, now: Time) -> Ca
   expect_rules(sample, day)
   expect day.now == now and day.stops == sample.stops
   expect (answer is :was_unserved) == ids(before.unserved).has(id)
-  for vehicle, earlier in before.tours {
-    tour = day.tours[vehicle]
-    if ids(earlier.stops()).has(id) {
-      expect answer == :taken_from(vehicle) and past_of(tour, now) == past_of(earlier, now)
-      expect day_without(sample, before, vehicle, id, now)
-        == only(trips_of(tour), stop => not before.unserved.has(stop))
-    } else {
-      expect tour == earlier
-    }
-  }
-
+  expect answer
+    == if owner_of(before, id) is some(vehicle) { :taken_from(vehicle) } else { :was_unserved }
+  expect_revised(before, day, id, none, now)
   none
 }
 
@@ -855,23 +879,6 @@ test "a mistyped time moves the clock for good, but not in a copy of the plan" {
   expect kept.tours[0].is_idle()
 }
 
-fn with_window(stops: [Stop], id: Int, window: Window) -> List<Stop> {
-  stops.map(stop => if stop.id == id { Stop { ..stop, window } } else { stop })
-}
-
-fn window_refusal(sample: Sample, day: Plan, id: Int, window: Window, now: Time) -> WindowError? {
-  if now < day.now { return :earlier_than_last_request(day.now) }
-  if not ids(sample.stops).has(id) { return :unknown_id(id) }
-  for vehicle, tour in day.tours {
-    if past_of(tour, now).any(((_, visit)) => visit?.stop.id == id) { return :already_set_off(id) }
-    departures = tour.trips.map(trip => trip.departure).filter(departure => departure < now)
-    trips = trips_of(tour).map(stops => with_window(stops, id, window))
-    if sample.day_travel(vehicle, trips, now, departures) is none { return :does_not_fit(id) }
-  }
-
-  none
-}
-
 // Returns the error, if the change fails.
 fn expect_changes(
   edit sample: Sample,
@@ -881,7 +888,14 @@ fn expect_changes(
   now: Time,
 ) -> WindowError? {
   before = day
-  expected_error = window_refusal(sample, before, id, window, now)
+  expected_error: WindowError? = match refusal(sample, before, id, window, now) {
+    none => none
+    some(:too_early) => :earlier_than_last_request(before.now)
+    some(:unknown_id) => :unknown_id(id)
+    some(:already_set_off) => :already_set_off(id)
+    some(:breaks_a_limit) => :does_not_fit(id)
+  }
+
   outcome = day.change_window(id, window, now) catch error {
     expect expected_error == error and day == before
     return error
@@ -891,8 +905,7 @@ fn expect_changes(
   sample.stops = with_window(sample.stops, id, window)
   expect_rules(sample, day)
   expect day.now == now and day.stops == sample.stops
-  owner = day.tours.find_where(tour => ids(tour.stops()).has(id))
-  expect outcome == if owner is some(vehicle) { :served_by(vehicle) } else { :unserved }
+  expect outcome == if owner_of(day, id) is some(vehicle) { :served_by(vehicle) } else { :unserved }
 
   // An unserved stop has no room to lose, so it's as if it were cancelled and asked for again.
   if before.unserved.first_where(stop => stop.id == id) is some(stop) {
@@ -900,15 +913,8 @@ fn expect_changes(
     _ = twin.cancel(id, now)
     _ = twin.insert(Stop { ..stop, window }, now)
     expect day.tours == twin.tours and day.unserved == twin.unserved
-    return none
-  }
-
-  for vehicle, earlier in before.tours {
-    tour = day.tours[vehicle]
-    expect owner == vehicle or tour == earlier
-    expect past_of(tour, now) == past_of(earlier, now)
-    expect only(trips_of(tour), stop => not before.unserved.has(stop))
-      == trips_of(earlier).map(stops => with_window(stops, id, window))
+  } else {
+    expect_revised(before, day, id, window, now)
   }
 
   none
