@@ -1,95 +1,7 @@
-import ./src/model { Dice, Layout, Position, Sample, Trips, positions }
-import ./src/roads { behind, call, ids, road, stop_at }
-
-fn Plan.visited_ids(self) -> List<List<Int>> { @tours.map(tour => ids(tour.stops())) }
-
-fn trips_of(tour: Tour) -> Trips { tour.trips.map(trip => trip.stops()) }
-
-fn departures_before(tour: Tour, now: Int) -> List<Time> {
-  tour.trips.map(trip => trip.departure).filter(departure => departure < now)
-}
-
-fn owner_of(day: Plan, id: Int) -> Size? { day.tours.find_where(tour => ids(tour.stops()).has(id)) }
-
-fn expect_drivable(sample: Sample, vehicle: Vehicle, trip: Trip) {
-  var place = 0, clock = trip.departure
-  for visit in trip.visits {
-    expect visit.arrival == clock + sample.rows[place][visit.stop.place]
-    expect visit.arrival <= visit.start and visit.end == visit.start + visit.stop.service
-    expect visit.stop.window.opens <= visit.start <= visit.stop.window.closes
-    (place, clock) = (visit.stop.place, visit.end)
-  }
-
-  expect trip.back_at == clock + sample.rows[place][0]
-  expect vehicle.shift.opens <= trip.departure and trip.back_at <= vehicle.shift.closes
-  expect trip.load == trip.visits.sum(visit => visit.stop.load) and trip.load <= vehicle.capacity
-  expect sample.drive(vehicle, trip.departure, trip.stops()) == trip.travel
-}
-
-fn expect_whole_day(sample: Sample, vehicle: Vehicle, tour: Tour, now: Int) {
-  var ready: Int = vehicle.shift.opens
-  for at, trip in tour.trips {
-    expect_drivable(sample, vehicle, trip)
-    if at > 0 {
-      ready += vehicle.reload else panic("it can't make a second trip")
-    }
-
-    expect trip.departure >= ready
-
-    // It waits at the depot only for its first stop's window, or for a request.
-    first = trip.visits[0]
-    expect first.arrival == first.start
-    expect trip.departure <= max(ready, now) or first.start == first.stop.window.opens
-    ready = trip.back_at
-  }
-
-  expect vehicle.shift.opens <= tour.departure and tour.back_at <= vehicle.shift.closes
-  expect tour.departure == (tour.trips.first()?.departure else tour.back_at)
-  expect tour.back_at == (tour.trips.last()?.back_at else tour.departure)
-  expect tour.visits == tour.trips.flat_map(trip => trip.visits)
-  expect tour.travel == tour.trips.sum(trip => trip.travel)
-  expect tour.load == (tour.trips.map(trip => trip.load).max() else 0)
-}
-
-fn expect_rules(sample: Sample, day: Plan) {
-  listed = day.tours.flat_map(tour => tour.stops()) + day.unserved
-  expect listed.sorted_by(stop => stop.id) == sample.stops.sorted_by(stop => stop.id)
-  for vehicle, tour in day.tours {
-    expect_whole_day(sample, sample.fleet[vehicle], tour, day.now)
-  }
-
-  for stop in day.unserved { expect insertions(sample, day, day.now, stop).is_empty() }
-
-  expect ids(day.unserved).is_sorted()
-}
-
-// `trips` is the vehicle's day with the new stop in it.
-data Insertion { vehicle: Size, trips: Trips, extra_travel: Int }
-
-// Each way to insert a stop. Of two that tie in travel and capacity, the earlier wins.
-fn insertions(sample: Sample, day: Plan, now: Int, stop: Stop) -> List<Insertion> {
-  var found = List<Insertion>()
-  for vehicle, tour in day.tours {
-    departures = departures_before(tour, now)
-    for Position { trip, at, trips, .. } in positions(trips_of(tour), stop) {
-      has_left = trip < departures.size
-      if has_left and (at == 0 or tour.trips[trip].visits[at - 1].end < now) { continue }
-      travel = sample.day_travel(vehicle, trips, now, departures) else continue
-      found.push(Insertion { vehicle, trips, extra_travel: travel - tour.travel })
-    }
-  }
-
-  found
-}
-
-test "plans for random problems keep the rules" {
-  has_reloads = each(false, true)
-  for seed in 0..2000 {
-    var dice = Dice(u32(seed))
-    sample = dice.sample(:any_times, has_reloads)
-    expect_rules(sample, plan(sample.times(), sample.stops, sample.fleet))
-  }
-}
+import /src/model { Sample }
+import /src/roads { behind, call, ids, road, stop_at }
+import /tests/helpers { reloading_van, timetable, trips_of, van_and_bike, vans, visited_ids }
+import /tests/plan_model { expect_rules }
 
 test "with no stops every vehicle is idle, and with no vehicles every stop is unserved" {
   quiet = plan(road(), [], [Vehicle { capacity: 1 }])
@@ -100,7 +12,7 @@ test "with no stops every vehicle is idle, and with no vehicles every stop is un
 test "a limit may be met exactly, but not missed by one" {
   stop = Stop { id: 7, place: 3, load: 5, service: 2, window: Window { opens: 13, closes: 13 } }
   exact = Vehicle { capacity: 5, shift: Window { opens: 10, closes: 18 } }
-  expect plan(road(), [stop], [exact]).visited_ids() == [[7]]
+  expect visited_ids(plan(road(), [stop], [exact])) == [[7]]
 
   unfit = each(
     Vehicle { ..exact, capacity: 4 },
@@ -129,10 +41,8 @@ test "a stop needs a known place and an id of its own" {
   expect plan(road(), [stop_at(1), Stop { id: 1, place: 2 }], []) fails :repeated_id(1)
 }
 
-fn vans(capacities: [Load]) -> List<Vehicle> { capacities.map(capacity => Vehicle { capacity }) }
-
 // Which stops share a tour, whatever their order and their vehicle.
-fn Plan.groups(self) -> List<List<Int>> { @visited_ids().map(tour => tour.sorted()).sorted() }
+fn groups(day: Plan) -> List<List<Int>> { visited_ids(day).map(tour => tour.sorted()).sorted() }
 
 // The first three stops' windows are far apart, and the rest have none.
 fn spread_over_the_day(places: [Place]) -> List<Stop> {
@@ -149,7 +59,7 @@ fn spread_over_the_day(places: [Place]) -> List<Stop> {
 
 test "listing a spare van adds no driving to four stops that one van can serve" {
   day = plan(road(), spread_over_the_day([55, 45, 55, 45]), vans(List.filled(each(1, 2), 10)))
-  expect day.groups().last() == [1, 2, 3, 4] and day.total_travel() == 130
+  expect groups(day).last() == [1, 2, 3, 4] and day.total_travel() == 130
 }
 
 test "a tour stays whole if one of its stops fits in no other" {
@@ -166,12 +76,12 @@ test "an emptied tour's stops may go to different vans" {
     call(4, 45, 4, service: 0),
   ]
   day = plan(road(), stops, vans([10, 10, 10]))
-  expect day.groups() == [[], [1, 2], [3, 4]] and day.total_travel() == 220
+  expect groups(day) == [[], [1, 2], [3, 4]] and day.total_travel() == 220
 }
 
 test "a tour stays whole if emptying it would add travel" {
   day = plan(road(), spread_over_the_day([10, behind(10), 10]), vans([10, 10]))
-  expect day.groups() == [[1, 3], [2]] and day.total_travel() == 40
+  expect groups(day) == [[1, 3], [2]] and day.total_travel() == 40
 }
 
 test "a stop moves to an idle van, so that the truck has room for an unserved one" {
@@ -181,7 +91,7 @@ test "a stop moves to an idle van, so that the truck has room for an unserved on
     call(3, 25, 3, service: 0),
   ]
   day = plan(road(), stops, vans([7, 2]))
-  expect day.visited_ids().map(tour => tour.sorted()) == [[1, 3], [2]]
+  expect visited_ids(day).map(tour => tour.sorted()) == [[1, 3], [2]]
   expect day.total_travel() == 110
 }
 
@@ -193,7 +103,7 @@ test "a stop moves to an idle van, so that its own has time for an unserved one"
     call(4, 10, 1, 30, 30, service: 10),
   ]
   day = plan(road(), stops, vans([10, 10]))
-  expect day.visited_ids().sorted() == [[1], [4, 3, 2]] and day.total_travel() == 100
+  expect visited_ids(day).sorted() == [[1], [4, 3, 2]] and day.total_travel() == 100
 }
 
 fn ten_small_stops_and_a_heavy_one() -> List<Stop> {
@@ -258,10 +168,10 @@ test "no stop moves to make room for a late request" {
 
 test "a late request goes behind the stop that the vehicle is driving to" {
   var day = plan(road(), [stop_at(4), stop_at(9)], [Vehicle { capacity: 9 }])
-  expect day.visited_ids() == [[4, 9]]
+  expect visited_ids(day) == [[4, 9]]
   expect day.insert(stop_at(6), now: 3) == :served_by(0)
   expect day.insert(stop_at(2), now: 3) == :served_by(0)
-  expect day.visited_ids() == [[4, 6, 9, 2]]
+  expect visited_ids(day) == [[4, 6, 9, 2]]
 }
 
 test "once a vehicle is on its way back, a late request needs an idle one" {
@@ -278,16 +188,16 @@ test "a late request can open the way to a stop that was unserved" {
   var day = plan(times, [stop_at(1)], [Vehicle { capacity: 9, shift: Window { closes: 9 } }])
   expect ids(day.unserved) == [1]
   expect day.insert(stop_at(2), now: 4) == :served_by(0)
-  expect day.visited_ids() == [[2, 1]] and day.unserved.is_empty()
+  expect visited_ids(day) == [[2, 1]] and day.unserved.is_empty()
 }
 
 test "a late request takes the cheapest gap even if an unserved stop then fits" {
   times = TravelTimes([[0, 99, 1, 2], [1, 0, 99, 99], [1, 1, 0, 3], [2, 99, 1, 0]])
   van = Vehicle { capacity: 9, shift: Window { closes: 9 } }
   var day = plan(times, [stop_at(1), stop_at(3)], [van, van])
-  expect day.visited_ids() == [[3], []]
+  expect visited_ids(day) == [[3], []]
   expect day.insert(stop_at(2), now: 0) == :served_by(0)
-  expect day.visited_ids() == [[3, 2, 1], []]
+  expect visited_ids(day) == [[3, 2, 1], []]
 }
 
 test "a late request can be at a new place" {
@@ -306,18 +216,6 @@ test "a late request that's refused changes nothing" {
   expect day.insert(stop_at(2), now: 4) fails :earlier_than_last_request(5)
   expect day.add_place([1, 1, 1], [1, 1]) fails :wrong_number_of_times(3)
   expect day == before
-}
-
-const reloading_van = Vehicle { capacity: 10, reload: 15 }
-
-// For each trip, its departure, its stops' ids and starts, and its return.
-fn timetable(tour: Tour) -> Text {
-  tour.trips
-    .map(trip => {
-      visits = trip.visits.map(visit => "{visit.stop.id}@{visit.start}").join(" ")
-      "{trip.departure} {visits} {trip.back_at}"
-    })
-    .join(", ")
 }
 
 const two_vanloads: List<Stop> = [call(1, 10, 6, 0, 20), call(2, 20, 6)]
@@ -376,7 +274,7 @@ test "the order in which stops are listed doesn't leave a van waiting at a door"
 test "a fleet may have both kinds of vehicle, and a reload time may be 0" {
   stops = [call(1, 10, 3), call(2, 20, 3), call(3, 30, 10), call(4, 40, 11)]
   day = plan(road(), stops, [Vehicle { capacity: 10 }, Vehicle { capacity: 3, reload: 0 }])
-  expect day.visited_ids()[0] == [3] and trips_of(day.tours[1]).map(ids).sorted() == [[1], [2]]
+  expect visited_ids(day)[0] == [3] and trips_of(day.tours[1]).map(ids).sorted() == [[1], [2]]
   expect day.tours[1].back_at == 70 and ids(day.unserved) == [4] and day.total_travel() == 120
 }
 
@@ -406,7 +304,7 @@ test "a late request may put off a later trip, within its windows" {
     (max_amount, Outcome.served_by(0), "0 1@10 3@20 40, 55 2@75 100"),
     (74, Outcome.unserved, "0 1@10 25, 40 2@60 85"),
   )
-  var day = plan(road(), [two_vanloads[0], call(2, 20, 6, 0, closes)], [reloading_van])
+  var day = plan(road(), [call(1, 10, 6, 0, 20), call(2, 20, 6, 0, closes)], [reloading_van])
   expect day.insert(call(3, 15, 4, 0, 30), now: 12) == outcome
   expect timetable(day.tours[0]) == expected
 }
@@ -436,8 +334,6 @@ test "a tie in capacity goes to the earlier vehicle, and then to an existing tri
   expect day.insert(call(2, 0, 1), now: 0) == :served_by(0)
 }
 
-const van_and_bike: List<Vehicle> = [Vehicle { capacity: 10 }, Vehicle { capacity: 1 }]
-
 test "a small late request goes to the bike, and leaves the van for a large one" {
   var day = plan(road(), [], van_and_bike)
   expect day.insert(call(1, 10, 1), now: 0) == :served_by(1)
@@ -447,37 +343,6 @@ test "a small late request goes to the bike, and leaves the van for a large one"
 test "a small late request still goes to the van if it adds less travel there" {
   var day = plan(road(), [call(1, 20, 5)], van_and_bike)
   expect day.insert(call(2, 10, 1), now: 0) == :served_by(0)
-}
-
-test "no day is planned worse than with no reload times" {
-  var better_days = 0
-  for seed in 0..4000 {
-    var dice = Dice(u32(seed))
-    sample = dice.sample(if seed % 3 == 0 { :distant_town } else { :any_times }, has_reloads: true)
-    day = plan(sample.times(), sample.stops, sample.fleet)
-    single =
-      plan(sample.times(), sample.stops, sample.fleet.map(van => Vehicle { ..van, reload: none }))
-    expect (day.unserved.size, day.total_travel()) <= (single.unserved.size, single.total_travel())
-    better_days += Int(day.unserved.size < single.unserved.size)
-  }
-
-  expect better_days > 500
-}
-
-test "adding smaller vehicles to a fleet of up to three capacities never serves fewer stops" {
-  (scale, seeds) = each((1, 1500), (3, 150))
-  has_reloads = each(false, true)
-  for seed in 0..seeds {
-    var dice = Dice(u32(seed))
-    sample = dice.sample(Layout.all[seed % 3], has_reloads, scale)
-    day = plan(sample.times(), sample.stops, sample.fleet)
-    expect_rules(sample, day)
-    capacities = Set.of(sample.fleet.map(vehicle => vehicle.capacity)).keys().sorted()
-    for least in capacities.last_items(3) {
-      mine = sample.fleet.filter(vehicle => vehicle.capacity >= least)
-      expect day.unserved.size <= plan(sample.times(), sample.stops, mine).unserved.size
-    }
-  }
 }
 
 // Six small vans for a town of 200 stops.
@@ -503,82 +368,6 @@ test "six vans that reload serve the whole town" {
 test "with two-hour windows, they leave few of its stops unserved" {
   day = town_day(n => Window { opens: 60 * (n % 8), closes: 60 * (n % 8) + 120 })
   expect day.unserved.size <= 10
-}
-
-// When each leg that began before `now` did so, and where it led.
-fn past_of(tour: Tour, now: Int) -> List<(Int, Visit?)> {
-  var past = List<(Int, Visit?)>()
-  for trip in tour.trips {
-    for leg, start in [trip.departure] + trip.visits.map(visit => visit.end) {
-      if start < now { past.push((start, trip.visits.get(leg))) }
-    }
-  }
-
-  past
-}
-
-fn only(trips: Trips, is_kept: fn(Stop) -> Bool) -> Trips {
-  trips.map(stops => stops.filter(is_kept)).filter(stops => not stops.is_empty())
-}
-
-fn expect_inserts(edit sample: Sample, edit day: Plan, request: Stop, now: Time) {
-  before = day
-  ways = insertions(sample, before, now, request)
-  outcome = day.insert(request, now)
-  sample.stops.push(request)
-  expect_rules(sample, day)
-  match outcome {
-    :served_by(vehicle) => {
-      // The request is placed first, so it's priced without the unserved stops that followed it in.
-      trips = only(trips_of(day.tours[vehicle]), stop => not before.unserved.has(stop))
-      best = ways.min_by(way => (way.extra_travel, sample.fleet[way.vehicle].capacity))
-        else panic("it fitted nowhere")
-      extra_travel = best.extra_travel
-      expect best == Insertion { vehicle, trips, extra_travel }
-      if day.unserved == before.unserved {
-        expect day.total_travel() == before.total_travel() + extra_travel
-      }
-    }
-    :unserved => {
-      expect ways.is_empty()
-      expect day.unserved == (before.unserved + [request]).sorted_by(stop => stop.id)
-      expect day.visited_ids() == before.visited_ids()
-    }
-  }
-
-  for vehicle, earlier in before.tours {
-    expect past_of(day.tours[vehicle], now) == past_of(earlier, now)
-    expect only(trips_of(day.tours[vehicle]), stop => earlier.stops().has(stop))
-      == trips_of(earlier)
-  }
-}
-
-fn add_random_place(edit dice: Dice, edit sample: Sample, edit day: Plan) {
-  inbound = List.filled_by(sample.rows.size, _ => dice.amount(9))
-  outbound = List.filled_by(sample.rows.size, _ => dice.amount(9))
-  expect day.add_place(inbound, outbound) == sample.rows.size
-  for place, time in inbound { sample.rows[place].push(time) }
-  sample.rows.push(outbound + [0])
-}
-
-test "random late requests take the cheapest gap, and disturb nothing" {
-  has_reloads = each(false, true)
-  var ways_opened = 0
-  for seed in 0..2000 {
-    var dice = Dice(u32(seed))
-    var sample = dice.sample(:any_times, has_reloads)
-    var day = plan(sample.times(), sample.stops, sample.fleet)
-    for now in List.filled_by(6, _ => dice.amount(30)).sorted() {
-      if dice.below(2) == 0 { add_random_place(edit dice, edit sample, edit day) }
-      request = dice.stop(sample.stops.size, sample.rows.size)
-      unserved_before = day.unserved.size
-      expect_inserts(edit sample, edit day, request, now)
-      ways_opened += Int(day.unserved.size < unserved_before)
-    }
-  }
-
-  // Some of the requests bring an unserved stop in with them.
-  expect ways_opened > 0
 }
 
 const one_vanload: List<Stop> = [call(1, 10, 3, 0, 10), call(2, 20, 3, 0, 25), call(3, 30, 3)]
@@ -680,99 +469,6 @@ test "an unserved stop takes the room that a cancellation leaves" {
   expect day.insert(call(3, 15, 6), now: 5) == :unserved
   expect day.cancel(2, now: 12) == :taken_from(0)
   expect timetable(day.tours[0]) == "0 1@10 3@20 40" and day.unserved.is_empty()
-}
-
-fn with_window(stops: [Stop], id: Int, window: Window) -> List<Stop> {
-  stops.map(stop => if stop.id == id { Stop { ..stop, window } } else { stop })
-}
-
-// The tour's trips once the stop has the new window, or has been cancelled if there's none.
-fn revised_trips(tour: Tour, id: Int, new_window: Window?) -> Trips {
-  window = new_window else return only(trips_of(tour), stop => stop.id != id)
-  trips_of(tour).map(stops => with_window(stops, id, window))
-}
-
-type Refusal = too_early | unknown_id | already_set_off | breaks_a_limit
-
-// Why the stop can't have the new window, or can't be cancelled if there's none.
-fn refusal(sample: Sample, day: Plan, id: Int, new_window: Window?, now: Time) -> Refusal? {
-  if now < day.now { return :too_early }
-  if not ids(sample.stops).has(id) { return :unknown_id }
-  for vehicle, tour in day.tours {
-    if past_of(tour, now).any(((_, visit)) => visit?.stop.id == id) { return :already_set_off }
-    trips = revised_trips(tour, id, new_window)
-    if sample.day_travel(vehicle, trips, now, departures_before(tour, now)) is none {
-      return :breaks_a_limit
-    }
-  }
-
-  none
-}
-
-// Only the tour that had the stop has changed, by the revision and by gaining unserved stops.
-fn expect_revised(before: Plan, day: Plan, id: Int, new_window: Window?, now: Time) {
-  for vehicle, earlier in before.tours {
-    tour = day.tours[vehicle]
-    expect ids(earlier.stops()).has(id) or tour == earlier
-    expect past_of(tour, now) == past_of(earlier, now)
-    expect only(trips_of(tour), stop => not before.unserved.has(stop))
-      == revised_trips(earlier, id, new_window)
-  }
-}
-
-// Returns the error, if the cancellation fails.
-fn expect_cancels(edit sample: Sample, edit day: Plan, id: Int, now: Time) -> CancelError? {
-  before = day
-  expected_error: CancelError? = match refusal(sample, before, id, none, now) {
-    none => none
-    some(:too_early) => :earlier_than_last_request(before.now)
-    some(:unknown_id) => :unknown_id(id)
-    some(:already_set_off) => :already_set_off(id)
-    some(:breaks_a_limit) => :needed_as_shortcut(id)
-  }
-
-  answer = day.cancel(id, now) catch error {
-    expect expected_error == error and day == before
-    return error
-  }
-
-  expect expected_error is none
-  sample.stops.retain(stop => stop.id != id)
-  expect_rules(sample, day)
-  expect day.now == now and day.stops == sample.stops
-  expect (answer is :was_unserved) == ids(before.unserved).has(id)
-  expect answer
-    == if owner_of(before, id) is some(vehicle) { :taken_from(vehicle) } else { :was_unserved }
-  expect_revised(before, day, id, none, now)
-  none
-}
-
-test "random cancellations among late requests fail or succeed as the slow model says" {
-  has_reloads = each(false, true)
-  var rooms_taken = 0, shortcuts = 0, too_late = 0
-  for seed in 0..2000 {
-    var dice = Dice(u32(seed))
-    var sample = dice.sample(:any_times, has_reloads)
-    var day = plan(sample.times(), sample.stops, sample.fleet)
-    id_count = sample.stops.size + 1
-    for clock in List.filled_by(12, _ => dice.amount(15)).sorted() {
-      id = dice.below(id_count)
-      if not ids(sample.stops).has(id) and dice.below(3) > 0 {
-        request = dice.stop(id, sample.rows.size)
-        expect_inserts(edit sample, edit day, request, max(clock, day.now))
-        continue
-      }
-
-      now = if dice.below(8) == 0 { dice.amount(15) } else { clock }
-      waiting = day.unserved.count(stop => stop.id != id)
-      error = expect_cancels(edit sample, edit day, id, now)
-      rooms_taken += Int(day.unserved.size < waiting)
-      shortcuts += Int(error is some(:needed_as_shortcut(_)))
-      too_late += Int(error is some(:already_set_off(_)))
-    }
-  }
-
-  expect rooms_taken > 50 and shortcuts > 50 and too_late > 50
 }
 
 test "a customer who changes their window keeps their place" {
@@ -877,91 +573,4 @@ test "a mistyped time moves the clock for good, but not in a copy of the plan" {
   expect day.cancel(1, now: 51) fails :earlier_than_last_request(5000)
   expect kept.cancel(1, now: 51) == :taken_from(0)
   expect kept.tours[0].is_idle()
-}
-
-// Returns the error, if the change fails.
-fn expect_changes(
-  edit sample: Sample,
-  edit day: Plan,
-  id: Int,
-  window: Window,
-  now: Time,
-) -> WindowError? {
-  before = day
-  expected_error: WindowError? = match refusal(sample, before, id, window, now) {
-    none => none
-    some(:too_early) => :earlier_than_last_request(before.now)
-    some(:unknown_id) => :unknown_id(id)
-    some(:already_set_off) => :already_set_off(id)
-    some(:breaks_a_limit) => :does_not_fit(id)
-  }
-
-  outcome = day.change_window(id, window, now) catch error {
-    expect expected_error == error and day == before
-    return error
-  }
-
-  expect expected_error is none
-  sample.stops = with_window(sample.stops, id, window)
-  expect_rules(sample, day)
-  expect day.now == now and day.stops == sample.stops
-  expect outcome == if owner_of(day, id) is some(vehicle) { :served_by(vehicle) } else { :unserved }
-
-  // An unserved stop has no room to lose, so it's as if it were cancelled and asked for again.
-  if before.unserved.first_where(stop => stop.id == id) is some(stop) {
-    var twin = copy before
-    _ = twin.cancel(id, now)
-    _ = twin.insert(Stop { ..stop, window }, now)
-    expect day.tours == twin.tours and day.unserved == twin.unserved
-  } else {
-    expect_revised(before, day, id, window, now)
-  }
-
-  none
-}
-
-test "random window changes among other calls fail or succeed as the slow model says" {
-  has_reloads = each(false, true)
-  var rooms_taken = 0, newly_served = 0, misfits = 0, too_late = 0
-  for seed in 0..2000 {
-    var dice = Dice(u32(seed))
-    var sample = dice.sample(:any_times, has_reloads)
-    var day = plan(sample.times(), sample.stops, sample.fleet)
-    id_count = sample.stops.size + 1
-    for clock in List.filled_by(12, _ => dice.amount(15)).sorted() {
-      drawn = dice.stop(dice.below(id_count), sample.rows.size)
-      known = sample.stops.first_where(stop => stop.id == drawn.id)?.window
-      if dice.below(4) == 0 {
-        if known is none {
-          expect_inserts(edit sample, edit day, drawn, max(clock, day.now))
-        } else {
-          _ = expect_cancels(edit sample, edit day, drawn.id, clock)
-        }
-
-        continue
-      }
-
-      var window = drawn.window, is_wider = false
-      if known is some(current) and dice.below(2) == 0 {
-        window = Window {
-          opens: min(window.opens, current.opens),
-          closes: max(window.closes, current.closes),
-        }
-
-        is_wider = true
-      }
-
-      now = if dice.below(8) == 0 { dice.amount(15) } else { clock }
-      waiting = ids(day.unserved)
-      error = expect_changes(edit sample, edit day, drawn.id, window, now)
-      expect not (is_wider and error is some(:does_not_fit(_)))
-      joined = waiting.filter(id => not ids(day.unserved).has(id))
-      rooms_taken += joined.count(id => id != drawn.id)
-      newly_served += joined.count(id => id == drawn.id)
-      misfits += Int(error is some(:does_not_fit(_)))
-      too_late += Int(error is some(:already_set_off(_)))
-    }
-  }
-
-  expect rooms_taken > 10 and newly_served > 50 and misfits > 50 and too_late > 50
 }
