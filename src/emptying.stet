@@ -4,6 +4,7 @@ import ./improve { are_no_worse, total_travel, travel_of }
 import ./insertion { Choice, cheapest_choice }
 import ./problem { Stop, TravelTimes }
 import ./schedule { Schedule, are_valid, can_replace_all, count_in }
+import ./slots { slot_of_trip }
 
 // Tries each trip once, in the fleet's order, and each vehicle's last trip first.
 pub fn empty_trips(times: TravelTimes, edit schedules: List<Schedule>) {
@@ -58,8 +59,8 @@ fn share_out(
 
   stops = schedules[vehicle].trips[trip]
   originals[vehicle] = schedules[vehicle]
-  proof schedule.slot_can_take(times, schedules[vehicle], 2 * trip + 1, [])
-  schedules[vehicle].set_slot(times, 2 * trip + 1, [])
+  proof schedule.slot_can_take(times, schedules[vehicle], slot_of_trip(trip), [])
+  schedules[vehicle].set_slot(times, slot_of_trip(trip), [])
   for at, stop in stops {
     invariant can_replace_all(times, schedules, old schedules)
       and can_undo(schedules, originals, old schedules)

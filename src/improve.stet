@@ -5,6 +5,7 @@ import ./problem { Stop, TravelTimes }
 import ./route { Route }
 import ./rules { count_in_trips }
 import ./schedule { Schedule, are_valid, can_replace_all, count_in, slot_can_take }
+import ./slots { holds_trip, slot_of_trip }
 
 // A move depends only on the schedules that it changes, so two schedules need another look only if
 // one of them is stale, which means that it has changed since the last look.
@@ -67,14 +68,14 @@ fn rearrange(times: TravelTimes, edit schedule: Schedule) -> Bool {
   claim result == (schedule.travel < old schedule.travel)
 
   travel_before = schedule.travel
-  for at in 0..schedule.trips.size { reorder_in(times, edit schedule, 2 * at + 1) }
+  for trip in 0..schedule.trips.size { reorder_in(times, edit schedule, slot_of_trip(trip)) }
 
   own_trips.trade(times, edit schedule)
   schedule.travel < travel_before
 }
 
 fn reorder_in(times: TravelTimes, edit schedule: Schedule, slot: Size) {
-  proved require schedule.is_valid(times) and slot < schedule.slots.size and slot % 2 == 1
+  proved require schedule.is_valid(times) and slot < schedule.slots.size and holds_trip(slot)
   claim schedule.is_no_longer_than(times, old schedule)
   claim schedule.trips.size == (old schedule).trips.size
 

@@ -8,6 +8,7 @@ import ./rules {
   trips_apart_from, with_stop,
 }
 import ./schedule { Schedule, are_valid, can_replace_all, count_in }
+import ./slots { holds_trip }
 
 // Somewhere a stop fits in a route: it would become stop number `at`.
 pub data Gap { at: Size, extra_travel: Int }
@@ -108,7 +109,7 @@ fn Choice.rank(self, schedules: [Schedule], ties: Ties) -> (Int, Int, Size, Bool
   proved require @vehicle < schedules.size
 
   capacity = if ties is :smallest_first { schedules[@vehicle].vehicle.capacity } else { 0 }
-  is_new_trip = @slot % 2 == 0
+  is_new_trip = not holds_trip(@slot)
   (@gap.extra_travel, capacity, @vehicle, is_new_trip)
 }
 

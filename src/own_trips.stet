@@ -5,6 +5,7 @@ import ./problem { Stop, TravelTimes }
 import ./route { Route }
 import ./rules { count_in_trips, round_trip_travel, stops_in }
 import ./schedule { Schedule, ready_times, replaced, slot_can_go_alone }
+import ./slots { holds_trip }
 
 // A slot's stops, as the vehicle's only trip.
 data Alone { slot: Size, route: Route }
@@ -21,7 +22,7 @@ pub fn trade(times: TravelTimes, edit schedule: Schedule) {
       and are_slots_of(times, schedule, slots)
 
     for second in first + 1..slots.size {
-      if first % 2 == 0 and second % 2 == 0 { continue }
+      if not (holds_trip(first) or holds_trip(second)) { continue }
       while second < slots.size and make_move(times, edit schedule, slots[first], slots[second]) {
         decreases schedule.travel
 

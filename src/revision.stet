@@ -7,6 +7,7 @@ import ./problem { Stop, Time, TravelTimes, Vehicle }
 import ./progress { can_make_instead, cannot_insert, has_begun, have_same_past, is_sound }
 import ./rules { count_in_trips, revised, revised_trips, trips_apart_from }
 import ./schedule as whole_schedule { Schedule, return_time }
+import ./slots { slot_of_trip }
 import ./tour as whole_day { Tour }
 import ./trip as one_trip
 
@@ -104,7 +105,7 @@ pub fn revise(
 
   // The schedule leaves out the trips that are finished.
   trip = schedule.trips.find_where(stops => stops.has(stop)) else return :already_set_off
-  slot = 2 * trip + 1
+  slot = slot_of_trip(trip)
   route = schedule.slots[slot]
   at = route.stops.find(stop) else panic("it's on this trip")
   proof route_judges_the_stop(times, vehicle, tour, now, schedule, stop, replacement, trip, at)

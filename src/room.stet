@@ -4,6 +4,7 @@ import ./insertion { cheapest_choice, has_no_position }
 import ./problem { Stop, TravelTimes }
 import ./rules { cannot_add, removed }
 import ./schedule { Schedule, are_valid, can_replace_all, count_in, keeps_stops }
+import ./slots { holds_trip, slot_of_trip }
 
 // Tries each stop once in each trip, whatever travel it adds, and returns those still unserved.
 pub fn make_room(times: TravelTimes, edit schedules: List<Schedule>, stops: [Stop]) -> List<Stop> {
@@ -29,7 +30,7 @@ pub fn make_room(times: TravelTimes, edit schedules: List<Schedule>, stops: [Sto
       }
 
       if waiting.is_empty() { return waiting }
-      waiting = make_room_in(times, edit schedules, vehicle, 2 * trip + 1, waiting)
+      waiting = make_room_in(times, edit schedules, vehicle, slot_of_trip(trip), waiting)
     }
   }
 
@@ -44,7 +45,7 @@ fn make_room_in(
   stops: [Stop],
 ) -> List<Stop> {
   proved require are_valid(times, schedules) and times.knows_all(stops) and vehicle < schedules.size
-  proved require slot < schedules[vehicle].slots.size and slot % 2 == 1
+  proved require slot < schedules[vehicle].slots.size and holds_trip(slot)
   claim schedules.size == old schedules.size
     and schedules[vehicle].trips.size == (old schedules)[vehicle].trips.size
   claim has_only_gained(times, schedules, result, old schedules, stops)
@@ -98,7 +99,7 @@ fn apply(
   proved require are_valid(times, schedules)
     and vehicle < schedules.size
     and times.knows(stop.place)
-  proved require slot < schedules[vehicle].slots.size and slot % 2 == 1
+  proved require slot < schedules[vehicle].slots.size and holds_trip(slot)
   claim schedules.size == old schedules.size
     and schedules[vehicle].trips.size == (old schedules)[vehicle].trips.size
   proved require found.fits(times, schedules[vehicle].slots[slot], stop)

@@ -1,4 +1,5 @@
 // One trip's stops while they're being planned, with a summary of each head and tail.
+// schedule.stet says how Route, Schedule, Trip and Tour relate.
 import ./problem { Stop, Time, TravelTimes, Vehicle, max_amount }
 import ./rules { can_serve, inserted, is_travel_if_served, round_trip_travel }
 import ./summary { Head, Tail, joined_travel }

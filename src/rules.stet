@@ -135,8 +135,7 @@ pub spec fn count_in_trips(trips: [[Stop]], stop: Stop) -> Int {
   trips.sum(stops => stops.count_of(stop))
 }
 
-// A day's slots are its trips, and the places for a new one before, between and after them. Slot
-// 2n + 1 is trip n, and slot 2n is just before it and has no stops.
+// Slot 2n + 1 is trip n, and slot 2n is just before it and has no stops (see slots.stet).
 pub spec fn stops_in(trips: [[Stop]], slot: Int) -> [Stop] {
   if 0 <= slot < 2 * trips.size and slot % 2 == 1 { trips[slot / 2] } else { [] }
 }

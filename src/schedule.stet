@@ -1,7 +1,17 @@
 // One vehicle's trips while they're being planned.
 //
-// Each slot of its day (see rules.stet) has a Route, whose shift is the time that the other trips
-// leave free. So any change to one slot is judged in constant time, as if it were the only trip.
+// The search works on a Route and a Schedule, and the user gets a Trip and a Tour:
+//
+//                        being planned    with its times
+//     one round trip     Route            Trip
+//     a vehicle's day    Schedule         Tour
+//
+// A Schedule lists the stops of each trip, and has a Route for each slot of the day (slots.stet),
+// even one that has no trip yet. That Route's shift is the time that the other trips leave free. So
+// any change to one slot is judged in constant time, as if it were the only trip.
+//
+// A Plan keeps only Tours. progress.stet times a Schedule to make one, and for each call during the
+// day it turns the Tour's unfinished trips back into a Schedule.
 part proofs/schedule
 
 import ./problem { Ready, Stop, Time, TravelTimes, Vehicle, Window, depot, max_amount, turnaround }
@@ -10,6 +20,7 @@ import ./rules {
   back_at, can_make_trips, can_serve, count_in_trips, inserted, ready_after, reload_time,
   round_trip_travel, stops_in, travel_of_trips, with_slot, with_stop,
 }
+import ./slots { first_trip_after, holds_trip, slot_count, slot_of_trip, trips_before }
 import ./summary { Head, Tail, latest_departure }
 
 pub type Schedule {
@@ -35,7 +46,7 @@ pub fn Schedule.new(
 
   readies = ready_times(times, vehicle, ready, trips) else panic("it can make the trips")
   deadlines = deadlines_for(times, vehicle, ready, trips)
-  slots = List.filled_by(2 * trips.size + 1, slot => {
+  slots = List.filled_by(slot_count(trips.size), slot => {
     route_for(times, vehicle, readies, deadlines, trips, begun_legs, slot)
   })
 
@@ -45,7 +56,7 @@ pub fn Schedule.new(
     invariant travel == travel_of_trips(times, trips[..at])
 
     prove travel_of_trips(times, trips[..at + 1]) <= travel_of_trips(times, trips)
-    travel += slots[2 * at + 1].travel
+    travel += slots[slot_of_trip(at)].travel
   }
 
   Schedule { vehicle, ready, trips, begun_legs, travel, slots }
@@ -107,8 +118,9 @@ pub fn replaced(
   proved require slot <= 2 * trips.size
   claim result == with_slot(old trips, slot, old stops)
 
-  if slot % 2 == 1 { trips.remove(slot / 2) }
-  if not stops.is_empty() { trips.insert(slot / 2, stops) }
+  trip = trips_before(slot)
+  if holds_trip(slot) { trips.remove(trip) }
+  if not stops.is_empty() { trips.insert(trip, stops) }
   trips
 }
 
@@ -209,14 +221,15 @@ fn route_for(
   claim result.is_valid(times) and result.stops == stops_in(trips, slot)
   claim is_route_for(result, times, vehicle, readies[0], trips, begun_legs, slot)
 
-  proof if slot % 2 == 1 { trip_has_time(times, vehicle, readies[0], trips, slot / 2) }
-  (opens, closes) = (readies[slot / 2], deadlines[(slot + 1) / 2])
+  trip = trips_before(slot)
+  proof if holds_trip(slot) { trip_has_time(times, vehicle, readies[0], trips, trip) }
+  (opens, closes) = (readies[trip], deadlines[first_trip_after(slot)])
   if opens > closes { return closed_route(times) }
   free = Vehicle { capacity: vehicle.capacity, shift: Window { opens, closes } }
-  stops: List<Stop> = if slot % 2 == 1 { trips[slot / 2] } else { [] }
+  stops: List<Stop> = if holds_trip(slot) { trips[trip] } else { [] }
 
   // Once the first trip has left, no new one can go before it.
-  Route(times, free, opens, stops, if slot <= 1 { begun_legs } else { 0 })
+  Route(times, free, opens, stops, if trip == 0 { begun_legs } else { 0 })
 }
 
 // For a slot that has no time for a trip. Its only leg counts as begun, so it takes no stop.

@@ -4,6 +4,7 @@ import ./problem { Stop, TravelTimes }
 import ./route { Route }
 import ./rules { can_make_trips, can_serve, round_trip_travel }
 import ./schedule { Schedule, are_valid, replaced, return_time, slot_can_take, trips_can_join }
+import ./slots { slot_of_trip }
 import ./summary { joined_travel }
 import ./tour
 
@@ -59,8 +60,10 @@ fn join(times: TravelTimes, edit schedule: Schedule, trip: Size) {
   claim schedule.is_no_longer_than(times, old schedule)
   claim schedule == old schedule or schedule.trips.size == (old schedule).trips.size - 1
 
+  (first_slot, second_slot) = (slot_of_trip(trip - 1), slot_of_trip(trip))
+
   // The one trip could leave when the first can, and has to be back when the second must.
-  (first, second) = (schedule.slots[2 * trip - 1], schedule.slots[2 * trip + 1])
+  (first, second) = (schedule.slots[first_slot], schedule.slots[second_slot])
   head = first.heads[first.stops.size]
   travel = joined_travel(times, second.vehicle, head, second.tails[0]) else return
   if travel > first.travel + second.travel { return }
@@ -69,9 +72,9 @@ fn join(times: TravelTimes, edit schedule: Schedule, trip: Size) {
   proof rules.no_trip_is_empty(times, schedule.vehicle, schedule.ready, schedule.trips)
   prove first.stops == schedule.trips[trip - 1] and stops.size > 0
   proof trips_can_join(times, schedule, trip)
-  schedule.set_slot(times, 2 * trip + 1, [])
+  schedule.set_slot(times, second_slot, [])
   prove travel == round_trip_travel(times, stops)
-  schedule.set_slot(times, 2 * trip - 1, stops)
+  schedule.set_slot(times, first_slot, stops)
 }
 
 // Has trips driven backwards for as long as that cuts the waiting, and returns whether it did.
@@ -89,7 +92,7 @@ fn turn_trips(times: TravelTimes, edit schedule: Schedule) -> Bool {
 
     waiting_before = waiting
     for trip in 0..schedule.trips.size {
-      slot = 2 * trip + 1
+      slot = slot_of_trip(trip)
       stops = backwards(times, schedule.slots[slot]) else continue
       proof slot_can_take(times, schedule, slot, stops)
 

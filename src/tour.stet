@@ -1,4 +1,5 @@
 // A vehicle's whole day with its times, as the user gets it.
+// schedule.stet says how Route, Schedule, Trip and Tour relate.
 import ./problem { Ready, Stop, Time, TravelTimes, Vehicle, max_amount, turnaround }
 import ./rules { can_make_trips, count_in_trips, ready_after, reload_time, travel_of_trips }
 import ./trip { Trip, Visit }

@@ -1,4 +1,5 @@
 // A round trip with its times, as the user gets it.
+// schedule.stet says how Route, Schedule, Trip and Tour relate.
 part proofs/trip
 
 import ./problem { Stop, Time, TravelTimes, Vehicle, depot, max_amount }
