@@ -4,7 +4,7 @@ import ./src/planning
 import ./src/progress
 import ./src/rules
 import ./src/search
-import ./src/trip as one_trip
+import ./src/trip { legs_start_in_order }
 import ./tours { Load, Plan, Stop, Time, TravelTimes, Vehicle, Visit, Window, depot }
 
 // No customer is forgotten, or visited twice, or both visited and reported as unserved.
@@ -99,7 +99,7 @@ proof fn trip_fits_wider_window(
   ready = progress.ready_at(van, tour.trips, now, 2 * number + 1)
   later = tour.trip_stops()[number + 1..]
   tours.tours_are_sound(day)
-  one_trip.legs_start_in_order(times, tour.trips[number])
+  legs_start_in_order(times, tour.trips[number])
   progress.can_resume(times, van, tour.trips, number, now)
   prove rules.can_make_trips(times, van, ready, [stops] + later)
   wider_windows_are_no_worse(times, ready, stops, wider)
@@ -157,7 +157,7 @@ pub proof fn only_a_shortcut_is_needed(
   later = tour.trip_stops()[number + 1..]
   rest = rules.removed(stops, leg)
   tours.tours_are_sound(day)
-  one_trip.legs_start_in_order(times, tour.trips[number])
+  legs_start_in_order(times, tour.trips[number])
   progress.can_resume(times, van, tour.trips, number, now)
   prove rules.can_make_trips(times, van, ready, [stops] + later)
   prove stops == stops[..leg] + [stops[leg]] + stops[leg + 1..]
@@ -231,7 +231,7 @@ pub proof fn trips_never_overlap(day: Plan, vehicle: Size, earlier: Size, later:
     and trips[earlier].back_at + reload <= trips[later].departure
 
   if earlier < later - 1 { trips_never_overlap(day, vehicle, earlier, later - 1) }
-  one_trip.legs_start_in_order(day.times, trips[later - 1])
+  legs_start_in_order(day.times, trips[later - 1])
 }
 
 // Nobody is worse off for saying that their vehicles can reload.

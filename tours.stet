@@ -19,8 +19,8 @@ import ./src/room
 import ./src/rules { count_in_trips, stops_in, trips_apart_from }
 import ./src/schedule { Schedule, are_for, count_in }
 import ./src/search { Division }
-import ./src/tour as whole_day
-import ./src/trip as one_trip
+import ./src/tour { totals_are_of_trips, trips_have_known_places, visits_of_trips_are_listed }
+import ./src/trip
 
 pub const depot: Place = problem.depot
 pub const max_amount = problem.max_amount
@@ -35,9 +35,9 @@ pub type TravelTimes = problem.TravelTimes
 pub type InputError = problem.InputError
 pub type CancelError = revision.CancelError
 pub type WindowError = revision.WindowError
-pub type Tour = whole_day.Tour
-pub type Trip = one_trip.Trip
-pub type Visit = one_trip.Visit
+pub type Tour = tour.Tour
+pub type Trip = trip.Trip
+pub type Visit = trip.Visit
 
 // tours[n] is the whole day of fleet[n], and has no visits if that vehicle isn't needed.
 pub type Plan {

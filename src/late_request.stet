@@ -6,7 +6,7 @@ import ./problem { Stop, Time, TravelTimes, Vehicle }
 import ./progress { can_insert_on, cannot_insert, have_same_past, is_sound, visit_count }
 import ./rules { count_in_trips, stops_in, travel_of_trips, trips_apart_from, with_stop }
 import ./schedule { Schedule, are_valid, count_in }
-import ./tour as whole_day { Tour }
+import ./tour { Tour, stops_of, totals_are_of_trips }
 
 // Returns the vehicle that takes the request, or none if it fits nowhere.
 pub fn insert(

@@ -7,9 +7,12 @@ import ./rules {
   can_make_trips, count_in_trips, done_at, inserted, ready_after, reload_time, removed, stops_in,
   trips_apart_from, with_stop,
 }
-import ./schedule as schedules { Schedule }
-import ./tour as timing { Tour, are_timings_of, stops_of }
-import ./trip as one_trip { Trip, departure_for }
+import ./schedule { Schedule, slot_is_exact }
+import ./tour { Tour, are_timings_of, stops_of, timed_trips }
+import ./trip {
+  Trip, departure_for, is_own_timing, legs_start_in_order, same_stops_have_same_times,
+  timing_keeps_limits, travel_is_within_the_trip,
+}
 
 // The tour of a vehicle whose day hasn't begun.
 pub fn planned(times: TravelTimes, schedule: Schedule) -> Tour {
@@ -53,7 +56,7 @@ pub fn retimed(times: TravelTimes, tour: Tour, now: Time, schedule: Schedule) ->
     and result.trips[..count] == tour.trips[..count]
 
   finished = finished_count(tour, now)
-  ahead = timing.timed(times, schedule.vehicle, schedule.ready, schedule.trips)
+  ahead = timed_trips(times, schedule.vehicle, schedule.ready, schedule.trips)
   trips = tour.trips[..finished] + ahead
   proof resumed_trips_are_sound(times, trips, finished, now, schedule)
   proof sound_trips_are_in_order(times, schedule.vehicle, trips, now)

@@ -6,10 +6,10 @@ import ./late_request { finished_stops, is_resumed_from, tour_matches_schedule }
 import ./problem { Stop, Time, TravelTimes, Vehicle }
 import ./progress { can_make_instead, cannot_insert, has_begun, have_same_past, is_sound }
 import ./rules { count_in_trips, revised, revised_trips, trips_apart_from }
-import ./schedule as whole_schedule { Schedule, return_time }
+import ./schedule { Schedule, return_time, slot_can_take }
 import ./slots { slot_of_trip }
-import ./tour as whole_day { Tour }
-import ./trip as one_trip
+import ./tour { Tour }
+import ./trip { legs_start_in_order }
 
 pub type CancelError =
   | earlier_than_last_request(Time)
@@ -117,7 +117,7 @@ pub fn revise(
   if replacement is some(other) { stops[at] = other } else { stops.remove(at) }
   prove stops == revised(route.stops, at, replacement)
   if return_time(times, route.vehicle, route.ready, stops) is none { return :does_not_fit }
-  proof whole_schedule.slot_can_take(times, schedule, slot, stops)
+  proof slot_can_take(times, schedule, slot, stops)
   schedule.set_slot(times, slot, stops)
   spec changed = schedule
   proof slot_is_revised(times, resumed, changed, stop, replacement, trip, at)

@@ -6,7 +6,7 @@ import ./rules { can_make_trips, can_serve, round_trip_travel }
 import ./schedule { Schedule, are_valid, replaced, return_time, slot_can_take, trips_can_join }
 import ./slots { slot_of_trip }
 import ./summary { joined_travel }
-import ./tour
+import ./tour { timed_trips }
 
 // Returns which schedules it changed.
 pub fn tidy_all(times: TravelTimes, edit schedules: List<Schedule>) -> List<Bool> {
@@ -131,6 +131,6 @@ fn waiting_with(times: TravelTimes, schedule: Schedule, trips: [List<Stop>]) -> 
   proved require times.knows_trips(trips)
     and can_make_trips(times, schedule.vehicle, schedule.ready, trips)
 
-  visits = tour.timed(times, schedule.vehicle, schedule.ready, trips).flat_map(trip => trip.visits)
+  visits = timed_trips(times, schedule.vehicle, schedule.ready, trips).flat_map(trip => trip.visits)
   visits.sum(visit => i128(visit.start - visit.arrival))
 }

@@ -55,7 +55,7 @@ pub fn Tour.of(take trips: List<Trip>, idle_at: Time) -> Tour {
 }
 
 // Each trip is timed from when the vehicle is ready for it.
-pub fn timed(
+pub fn timed_trips(
   times: TravelTimes,
   vehicle: Vehicle,
   ready: Ready,

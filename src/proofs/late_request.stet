@@ -35,7 +35,7 @@ pub spec fn is_resumed_from(
 }
 
 pub spec fn finished_stops(tour: Tour, now: Time) -> [[Stop]] {
-  whole_day.stops_of(tour.trips[..progress.finished_count(tour, now)])
+  stops_of(tour.trips[..progress.finished_count(tour, now)])
 }
 
 pub proof fn tour_matches_schedule(
@@ -73,7 +73,7 @@ pub proof fn tour_matches_schedule(
   }
 
   progress.resumed_stops(times, tour.trips, progress.finished_count(earlier, now), now, schedule)
-  whole_day.totals_are_of_trips(times, tour)
+  totals_are_of_trips(times, tour)
 }
 
 // A stop that a tour doesn't have is in neither part of it.
@@ -175,7 +175,7 @@ proof fn gaps_cost_what_positions_do(
   count = progress.finished_count(tour, now)
   trips = tour.trip_stops()
   tour_matches_schedule(times, vehicle, tour, tour, now, schedule)
-  whole_day.totals_are_of_trips(times, tour)
+  totals_are_of_trips(times, tour)
   prove every slot in 0..2 * tour.trips.size + 1 {
     every leg in 0..stops_in(trips, slot).size + 1 {
       if can_insert_on(times, vehicle, tour, now, slot, leg, stop) {

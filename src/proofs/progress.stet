@@ -59,7 +59,7 @@ proof fn sound_trips_are_in_order(times: TravelTimes, vehicle: Vehicle, trips: [
   claim every trip in trips {
     trip.load >= 0 and 0 <= trip.travel <= trip.back_at - trip.departure
   } by {
-    one_trip.travel_is_within_the_trip(times, trip)
+    travel_is_within_the_trip(times, trip)
   }
 
   claim every at in 1..trips.size {
@@ -104,7 +104,7 @@ proof fn trips_are_own_timings(
   }
 
   then = ready_after(times, vehicle, ready, stops[..end - count - 1])
-  one_trip.is_own_timing(times, vehicle, then, trips[end - 1])
+  is_own_timing(times, vehicle, then, trips[end - 1])
   rules.one_more_trip(times, vehicle, ready, stops, end - count - 1)
 }
 
@@ -161,7 +161,7 @@ proof fn resumed_trip(
 
   trip = trips[count + at]
   if at > 0 { resumed_trip(times, trips, count, now, schedule, at - 1) }
-  one_trip.legs_start_in_order(times, trip)
+  legs_start_in_order(times, trip)
   if at == 0 and schedule.begun_legs > 0 {
     prove trip.leg_start(schedule.begun_legs - 1) < now <= trip.leg_start(schedule.begun_legs)
   }
@@ -185,7 +185,7 @@ proof fn resumed_trips_are_sound(
       resumed_trip(times, trips, count, now, schedule, at)
       rules.one_more_trip(times, schedule.vehicle, schedule.ready, schedule.trips, at)
       then = ready_after(times, schedule.vehicle, schedule.ready, schedule.trips[..at])
-      one_trip.timing_keeps_limits(times, schedule.vehicle, then, schedule.trips[at], trips[number])
+      timing_keeps_limits(times, schedule.vehicle, then, schedule.trips[at], trips[number])
     }
   }
 }
@@ -230,12 +230,12 @@ pub proof fn positions_are_gaps(
 
   resumed_stops(times, tour.trips, count, now, schedule)
   if 0 <= slot < 2 * count {
-    one_trip.legs_start_in_order(times, tour.trips[slot / 2])
+    legs_start_in_order(times, tour.trips[slot / 2])
   } else if 0 <= own < schedule.slots.size {
     if 0 <= leg <= stops_in(schedule.trips, own).size {
       longer = inserted(stops_in(schedule.trips, own), leg, stop)
       slot_is_ahead(times, tour.trips, count, now, schedule, own, leg)
-      schedules.slot_is_exact(times, schedule, own, leg, longer)
+      slot_is_exact(times, schedule, own, leg, longer)
       rules.earlier_trips_stay(times, schedule.vehicle, schedule.ready, schedule.trips, own, longer)
     }
   }
@@ -270,9 +270,9 @@ pub proof fn route_judges_revising(
   resumed_stops(times, tour.trips, count, now, schedule)
   resumed_trip(times, tour.trips, count, now, schedule, trip)
   prove rules.with_slot(schedule.trips, slot, route.stops) == schedule.trips
-  schedules.slot_is_exact(times, schedule, slot, leg, route.stops)
+  slot_is_exact(times, schedule, slot, leg, route.stops)
   if stops.size > 0 {
-    schedules.slot_is_exact(times, schedule, slot, leg, stops)
+    slot_is_exact(times, schedule, slot, leg, stops)
     rules.earlier_trips_stay(times, schedule.vehicle, schedule.ready, schedule.trips, slot, stops)
   }
 }
@@ -367,13 +367,7 @@ pub proof fn retiming_keeps_the_past(
   claim keeps_past(a, b, now)
 
   if of_a.begun_legs > 0 {
-    one_trip.same_stops_have_same_times(
-      times,
-      of_a.ready,
-      a.trips[count],
-      b.trips[count],
-      of_a.begun_legs,
-    )
+    same_stops_have_same_times(times, of_a.ready, a.trips[count], b.trips[count], of_a.begun_legs)
   }
 
   prove every number, trip in a.trips {

@@ -28,7 +28,7 @@ proof fn finished_stop_is_made(
       }
     }
   } by {
-    one_trip.legs_start_in_order(times, trip)
+    legs_start_in_order(times, trip)
   }
 }
 

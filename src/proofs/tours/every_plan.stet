@@ -12,7 +12,7 @@ pub proof fn listed_stops_are_known(day: Plan) {
       every visit in trip.visits { tour.visited().has(visit.stop) and day.stops.has(visit.stop) }
     }
   } by {
-    whole_day.visits_of_trips_are_listed(day.times, tour)
+    visits_of_trips_are_listed(day.times, tour)
   }
 }
 
@@ -47,7 +47,7 @@ pub proof fn served_stop_is_on_a_trip(day: Plan, stop: Stop) {
       }
     }
   } by {
-    whole_day.totals_are_of_trips(day.times, tour)
+    totals_are_of_trips(day.times, tour)
     prove if tour.visited().has(stop) {
       any stops in tour.trip_stops() { stops.has(stop) }
     }
@@ -58,7 +58,7 @@ pub proof fn tours_are_sound(day: Plan) {
   claim every vehicle, tour in day.tours {
     progress.is_sound(day.times, day.fleet[vehicle], tour, day.now)
   } by {
-    whole_day.trips_have_known_places(day.times, tour)
+    trips_have_known_places(day.times, tour)
   }
 }
 
@@ -66,7 +66,7 @@ proof fn tours_have_their_travel(day: Plan) {
   claim every tour in day.tours {
     tour.travel == rules.travel_of_trips(day.times, tour.trip_stops())
   } by {
-    whole_day.totals_are_of_trips(day.times, tour)
+    totals_are_of_trips(day.times, tour)
   }
 }
 
@@ -110,7 +110,7 @@ proof fn same_trips_have_no_new_id(times: TravelTimes, tours: [Tour], earlier: [
   prove every at, tour in tours {
     every stop in tour.visited() { earlier[at].visited().has(stop) }
   } by {
-    whole_day.totals_are_of_trips(times, tour)
-    whole_day.totals_are_of_trips(times, earlier[at])
+    totals_are_of_trips(times, tour)
+    totals_are_of_trips(times, earlier[at])
   }
 }

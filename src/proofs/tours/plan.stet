@@ -21,7 +21,7 @@ proof fn timing_keeps_the_division(
       tour.visited().count_of(stop) == count_in_trips(schedules[vehicle].trips, stop)
     }
   } by {
-    whole_day.totals_are_of_trips(times, tour)
+    totals_are_of_trips(times, tour)
   }
 
   claim every stop: Stop { visit_count(tours, stop) == count_in(schedules, stop) }
