@@ -14,7 +14,7 @@ import ./summary { Head, Tail, is_short, joined_travel }
 data Saving { amount: Int, from: u32, to: u32 }
 
 // A trip that has no vehicle yet. Its tail has all its stops, but not the drive to the first.
-data Trip { members: List<Size>, tail: Tail }
+data DraftTrip { members: List<Size>, tail: Tail }
 
 // The fewest kinds of vehicle that any of a trip's stops can choose from, its number of stops
 // negated, and its travel. The least goes first.
@@ -133,16 +133,16 @@ fn joined_trips(
   savings: [Saving],
   kinds: [Vehicle],
   waits: ForcedWaits,
-) -> List<Trip> {
+) -> List<DraftTrip> {
   proved require times.knows_all(stops)
     and are_members(stops, unplaced)
     and are_among(stops, savings)
   claim every trip in result { trip.is_valid(times, stops) }
   claim every stop: Stop {
-    count_in_trips(stops, result, stop) == count_among(stops, unplaced, stop)
+    count_in_drafts(stops, result, stop) == count_among(stops, unplaced, stop)
   }
 
-  var trips = unplaced.map(member => Trip.to_one(times, stops, member))
+  var trips = unplaced.map(member => DraftTrip.to_one(times, stops, member))
 
   // For each stop, the trip that starts with it and the trip that ends with it.
   var starting = List<Size?>.filled(stops.size, none)
@@ -159,7 +159,7 @@ fn joined_trips(
     invariant starting.size == stops.size and are_starts(starting, trips)
     invariant ending.size == stops.size and are_ends(ending, trips)
     invariant every stop: Stop {
-      count_in_trips(stops, trips, stop) == count_among(stops, unplaced, stop)
+      count_in_drafts(stops, trips, stop) == count_among(stops, unplaced, stop)
     }
 
     front = ending[saving.from] else continue
@@ -185,7 +185,7 @@ fn joined_trips(
 fn join(
   times: TravelTimes,
   stops: [Stop],
-  edit trips: List<Trip>,
+  edit trips: List<DraftTrip>,
   front: Size,
   back: Size,
   tail: Tail,
@@ -202,7 +202,7 @@ fn join(
   claim trips[front].members == before[front].members + before[back].members
   claim trips[front].is_valid(times, stops) and trips[back].members.is_empty()
   claim every stop: Stop {
-    count_in_trips(stops, trips, stop) == count_in_trips(stops, before, stop)
+    count_in_drafts(stops, trips, stop) == count_in_drafts(stops, before, stop)
   }
 
   moved = replace(edit trips[back].members, [])
@@ -210,14 +210,14 @@ fn join(
   trips[front].tail = tail
 }
 
-fn Trip.to_one(times: TravelTimes, stops: [Stop], member: Size) -> Trip {
+fn DraftTrip.to_one(times: TravelTimes, stops: [Stop], member: Size) -> DraftTrip {
   proved require member < stops.size and times.knows_all(stops)
   claim result.members == [member] and result.is_valid(times, stops)
 
-  Trip { members: [member], tail: Tail.of(times, [stops[member]]) }
+  DraftTrip { members: [member], tail: Tail.of(times, [stops[member]]) }
 }
 
-fn joined_tail(times: TravelTimes, stops: [Stop], front: Trip, back: Trip) -> Tail {
+fn joined_tail(times: TravelTimes, stops: [Stop], front: DraftTrip, back: DraftTrip) -> Tail {
   proved require front.is_valid(times, stops) and back.is_valid(times, stops)
   claim result.is_exact(times) and result.stops == front.tail.stops + back.tail.stops
   claim result.is_within(times, 5 * max_amount)
@@ -234,7 +234,7 @@ fn joined_tail(times: TravelTimes, stops: [Stop], front: Trip, back: Trip) -> Ta
 
 // A trip goes first if it has a stop that few kinds of vehicle can serve, since the others can
 // still be split among the rest. Ties go to the most stops, and then to the least travel.
-fn sort_by_need(times: TravelTimes, stops: [Stop], kinds: [Vehicle], edit trips: List<Trip>) {
+fn sort_by_need(times: TravelTimes, stops: [Stop], kinds: [Vehicle], edit trips: List<DraftTrip>) {
   proved require times.knows_all(stops) and every trip in trips { trip.is_valid(times, stops) }
   claim every trip in trips { trip.is_valid(times, stops) }
   claim every at in 1..trips.size {
@@ -242,7 +242,7 @@ fn sort_by_need(times: TravelTimes, stops: [Stop], kinds: [Vehicle], edit trips:
   }
 
   claim every stop: Stop {
-    count_in_trips(stops, trips, stop) == count_in_trips(stops, old trips, stop)
+    count_in_drafts(stops, trips, stop) == count_in_drafts(stops, old trips, stop)
   }
 
   choices = stops.map(stop => count_able(times, kinds, stop))
@@ -283,7 +283,7 @@ fn count_able(times: TravelTimes, kinds: [Vehicle], stop: Stop) -> Int {
 }
 
 // `choices` says how many kinds of vehicle can serve each stop.
-fn Trip.rank(self, times: TravelTimes, choices: [Int]) -> Rank {
+fn DraftTrip.rank(self, times: TravelTimes, choices: [Int]) -> Rank {
   proved require @tail.is_exact(times) and @tail.is_within(times, 2 * max_amount)
   proved require @members.size > 0 and every member in @members { member < choices.size }
   claim @has_rank(times, choices, result)
@@ -299,7 +299,7 @@ fn Trip.rank(self, times: TravelTimes, choices: [Int]) -> Rank {
 fn assign(
   times: TravelTimes,
   stops: [Stop],
-  trips: [Trip],
+  trips: [DraftTrip],
   edit schedules: List<Schedule>,
 ) -> List<Size> {
   proved require every trip in trips { trip.is_valid(times, stops) }
@@ -308,7 +308,7 @@ fn assign(
   claim can_replace_all(times, schedules, old schedules)
   claim every stop: Stop {
     count_in(schedules, stop) + count_among(stops, result, stop)
-      == count_in(old schedules, stop) + count_in_trips(stops, trips, stop)
+      == count_in(old schedules, stop) + count_in_drafts(stops, trips, stop)
   }
 
   var left = List<Size>()
@@ -400,7 +400,7 @@ spec fn are_among(stops: [Stop], savings: [Saving]) -> Bool {
 }
 
 // It has some stops, and its tail sums up just those.
-spec fn Trip.is_valid(self, times: TravelTimes, stops: [Stop]) -> Bool {
+spec fn DraftTrip.is_valid(self, times: TravelTimes, stops: [Stop]) -> Bool {
   @members.size > 0
     and @tail.is_exact(times)
     and @tail.is_within(times, 2 * max_amount)
@@ -409,13 +409,13 @@ spec fn Trip.is_valid(self, times: TravelTimes, stops: [Stop]) -> Bool {
     and every at, member in @members { member < stops.size and @tail.stops[at] == stops[member] }
 }
 
-spec fn are_starts(starting: [Size?], trips: [Trip]) -> Bool {
+spec fn are_starts(starting: [Size?], trips: [DraftTrip]) -> Bool {
   every member, entry in starting {
     if entry is some(trip) { trip < trips.size and trips[trip].members.first() == member }
   }
 }
 
-spec fn are_ends(ending: [Size?], trips: [Trip]) -> Bool {
+spec fn are_ends(ending: [Size?], trips: [DraftTrip]) -> Bool {
   every member, entry in ending {
     if entry is some(trip) { trip < trips.size and trips[trip].members.last() == member }
   }
@@ -425,7 +425,7 @@ spec fn count_among(stops: [Stop], members: [Size], stop: Stop) -> Int {
   members.count(member => stops.get(member) == stop)
 }
 
-spec fn count_in_trips(stops: [Stop], trips: [Trip], stop: Stop) -> Int {
+spec fn count_in_drafts(stops: [Stop], trips: [DraftTrip], stop: Stop) -> Int {
   trips.sum(trip => count_among(stops, trip.members, stop))
 }
 

@@ -1,7 +1,7 @@
 // Why sorting trips by rank puts the neediest first.
 part of savings
 
-spec fn Trip.has_rank(self, times: TravelTimes, choices: [Int], rank: Rank) -> Bool {
+spec fn DraftTrip.has_rank(self, times: TravelTimes, choices: [Int], rank: Rank) -> Bool {
   (every member in @members { member < choices.size and rank.0 <= choices[member] })
     and (any member in @members { choices.get(member) == rank.0 })
     and rank.1 == -@members.size
@@ -20,7 +20,7 @@ proof fn rank_is_of_stops(
   stops: [Stop],
   kinds: [Vehicle],
   choices: [Int],
-  trip: Trip,
+  trip: DraftTrip,
   rank: Rank,
 ) {
   require trip.is_valid(times, stops), trip.has_rank(times, choices, rank)
