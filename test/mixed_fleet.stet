@@ -2,7 +2,9 @@
 // are left unserved. A fleet of one size has nothing to fall back on, so that's the yardstick,
 // whatever the machine's speed.
 import random
-import tours { Stop, Time, TravelTimes, Vehicle, Window }
+import tours { Stop, TravelTimes, Vehicle, Window }
+import ./support/stopwatch { in_three_tries, time_taken }
+import ./support/town
 
 const stop_count = 1500
 
@@ -19,32 +21,22 @@ fn time_to_plan(day: Day, times: TravelTimes, stops: [Stop], smaller_count: Int)
     reload: if day.reloads { 20 } else { none },
   })
 
-  started = Clock.monotonic()
-  plan = tours.plan(times, stops, fleet)
-  if plan.unserved.is_empty() != day.serves_all { panic("it isn't the day that was meant") }
-  Clock.monotonic() - started
+  time_taken(() => {
+    plan = tours.plan(times, stops, fleet)
+    if plan.unserved.is_empty() != day.serves_all { panic("it isn't the day that was meant") }
+  })
 }
 
 fn is_quick(day: Day) -> Bool {
   var rng = random.new(1)
-  points = [(20, 20)] + List.filled_by(stop_count, _ => (rng.below(41), rng.below(41)))
-  times = TravelTimes(points.map(a => points.map(b => Time((a.0 - b.0).abs() + (a.1 - b.1).abs()))))
-  stops = List.filled_by(stop_count, n => Stop {
-    id: n,
-    place: n + 1,
-    load: 1 + rng.below(9),
-    service: 5,
-  })
-
-  // A busy machine can spoil one measurement.
-  for _ in 0..3 {
+  times = town.travel_times(edit rng, stop_count)
+  stops = List.filled_by(stop_count, n => town.stop(edit rng, n))
+  in_three_tries(() => {
     with_mixed = time_to_plan(day, times, stops, 5)
     with_uniform = time_to_plan(day, times, stops, 0)
     Log.line("{day.name}: {with_mixed} for vans of six sizes, and {with_uniform} for one size")
-    if with_mixed <= with_uniform * day.slowdown_limit { return true }
-  }
-
-  false
+    with_mixed <= with_uniform * day.slowdown_limit
+  })
 }
 
 fn main() -> u8 {

@@ -1,7 +1,9 @@
 // 1,000 stops on 20 vans that reload have to be planned in a few seconds. It's slowest with tiny
 // vans and no end to the shift, since one van then makes hundreds of trips.
 import random
-import tours { Stop, Time, TravelTimes, Vehicle, Window, max_amount }
+import tours { Vehicle, Window, max_amount }
+import ./support/stopwatch { in_three_tries, time_taken }
+import ./support/town
 
 const stop_count = 1000
 const van_count = 20
@@ -17,27 +19,23 @@ table Day      | capacity: Int | closes: Int | has_windows: Bool {
 
 fn is_planned_quickly(day: Day) -> Bool {
   var rng = random.new(1)
-  points = [(20, 20)] + List.filled_by(stop_count, _ => (rng.below(41), rng.below(41)))
-  times = TravelTimes(points.map(a => points.map(b => Time((a.0 - b.0).abs() + (a.1 - b.1).abs()))))
+  times = town.travel_times(edit rng, stop_count)
   stops = List.filled_by(stop_count, n => {
     opens = rng.below(720)
     window = if day.has_windows { Window { opens, closes: opens + 120 } } else { Window {} }
-    Stop { id: n, place: n + 1, load: 1 + rng.below(9), service: 5, window }
+    town.stop(edit rng, n, window)
   })
 
   van = Vehicle { capacity: day.capacity, shift: Window { closes: day.closes }, reload: 20 }
+  in_three_tries(() => {
+    taken = time_taken(() => {
+      plan = tours.plan(times, stops, List.filled(van_count, van))
+      if not plan.unserved.is_empty() { panic("every stop should be served") }
+    })
 
-  // A busy machine can spoil one measurement.
-  for _ in 0..3 {
-    started = Clock.monotonic()
-    plan = tours.plan(copy times, stops, List.filled(van_count, van))
-    taken = Clock.monotonic() - started
-    Log.line("{day.name}: {taken}, with {plan.unserved.size} unserved")
-    if not plan.unserved.is_empty() { return false }
-    if taken <= time_limit { return true }
-  }
-
-  false
+    Log.line("{day.name}: {taken}")
+    taken <= time_limit
+  })
 }
 
 fn main() -> u8 {

@@ -2,7 +2,9 @@
 // whose stops could all move. With one truck none can, so that's the yardstick for two trucks,
 // whatever the machine's speed.
 import random
-import tours { Stop, Time, TravelTimes, Vehicle, Window }
+import tours { Stop, TravelTimes, Vehicle, Window }
+import ./support/stopwatch { in_three_tries, time_taken }
+import ./support/town
 
 const servable_count = 1000
 const stop_count = 3000
@@ -19,29 +21,28 @@ const unservable: List<Stop> = [
 ]
 
 fn time_to_plan(times: TravelTimes, stops: [Stop], fleet: [Vehicle]) -> Duration {
-  started = Clock.monotonic()
-  plan = tours.plan(times, stops, fleet)
-  if plan.unserved.size != stop_count - servable_count { panic("the wrong stops are served") }
-  Clock.monotonic() - started
+  time_taken(() => {
+    plan = tours.plan(times, stops, fleet)
+    if plan.unserved.size != stop_count - servable_count { panic("the wrong stops are served") }
+  })
 }
 
 fn main() -> u8 {
   var rng = random.new(1)
   points = List.filled_by(servable_count + 1, _ => (rng.below(100), rng.below(100)))
-  times = TravelTimes(points.map(a => points.map(b => Time((a.0 - b.0).abs() + (a.1 - b.1).abs()))))
+  times = town.grid_times(points)
   stops = List.filled_by(stop_count, id => if id < servable_count {
     Stop { id, place: id + 1, load: 1, service: 5 }
   } else {
     Stop { ..unservable[id % unservable.size], id, place: 1 + rng.below(servable_count) }
   })
 
-  // A busy machine can spoil one measurement.
-  for _ in 0..3 {
+  is_quick = in_three_tries(() => {
     with_two = time_to_plan(times, stops, [truck, truck])
     with_one = time_to_plan(times, stops, [truck])
     Log.line("{with_two} for two trucks, and {with_one} for one")
-    if with_two <= with_one * slowdown_limit { return 0 }
-  }
+    with_two <= with_one * slowdown_limit
+  })
 
-  1
+  if is_quick { 0 } else { 1 }
 }

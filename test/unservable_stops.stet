@@ -3,6 +3,7 @@
 // yardstick for the second, whatever the machine's speed.
 import random
 import tours { Stop, Time, TravelTimes, Vehicle, Window }
+import ./support/stopwatch { in_three_tries, time_taken }
 
 // Times are in minutes.
 const shift = Window { opens: 8 * 60, closes: 18 * 60 }
@@ -48,9 +49,7 @@ fn stop_at(obstacle: Obstacle, place: Size) -> Stop {
 }
 
 fn time_to_plan(times: TravelTimes, stops: [Stop], vans: [Vehicle]) -> Duration {
-  started = Clock.monotonic()
-  _ = tours.plan(times, stops, vans + [truck])
-  Clock.monotonic() - started
+  time_taken(() => { _ = tours.plan(times, stops, vans + [truck]) })
 }
 
 fn is_quick(obstacle: Obstacle) -> Bool {
@@ -58,18 +57,14 @@ fn is_quick(obstacle: Obstacle) -> Bool {
   stops = List.filled_by(stop_count, n => stop_at(obstacle, n + 1))
   mixed = List.filled_by(van_count, n => Vehicle { capacity: n + 1, shift })
   uniform = List.filled(van_count, mixed[van_count - 1])
-
-  // A busy machine can spoil one measurement.
-  for _ in 0..3 {
+  in_three_tries(() => {
     with_mixed = time_to_plan(times, stops, mixed)
     with_uniform = time_to_plan(times, stops, uniform)
     Log.line(
       "{obstacle.name}: {with_mixed} for vans of many sizes, and {with_uniform} for one size"
     )
-    if with_mixed <= with_uniform * slowdown_limit { return true }
-  }
-
-  false
+    with_mixed <= with_uniform * slowdown_limit
+  })
 }
 
 fn main() -> u8 {
