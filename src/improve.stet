@@ -155,8 +155,8 @@ fn trade(times: TravelTimes, edit a: Route, edit b: Route) -> Bool {
 
     // The routes' sizes change as stops move between them.
     if at > max(a.stops.size, b.stops.size) { break }
-    if at < a.stops.size { _ = moves.move_stop(times, edit a, at, edit b) }
-    if at < b.stops.size { _ = moves.move_stop(times, edit b, at, edit a) }
+    if at < a.stops.size { _ = moves.move_to_best_gap(times, edit a, at, edit b) }
+    if at < b.stops.size { _ = moves.move_to_best_gap(times, edit b, at, edit a) }
     if at < a.stops.size { _ = moves.swap_stops(times, edit a, at, edit b) }
     if at <= a.stops.size { _ = moves.swap_tails(times, edit a, at, edit b) }
   }

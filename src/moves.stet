@@ -1,12 +1,13 @@
 // The changes that can shorten routes. Each looks for one that helps at a given position, makes it,
-// and returns whether it found one. They're only for routes that haven't begun.
+// and returns whether it found one. They're only for routes that haven't begun, and two routes have
+// to be of different vehicles. own_trips.stet has the moves between one vehicle's trips.
 import ./insertion
 import ./problem { Stop, TravelTimes, max_amount }
 import ./route { Route }
 import ./summary { joined_travel }
 
-// Moves a stop to the best gap in another route.
-pub fn move_stop(times: TravelTimes, edit from: Route, at: Size, edit to: Route) -> Bool {
+// Moves a stop to the gap in another route where it adds the least travel.
+pub fn move_to_best_gap(times: TravelTimes, edit from: Route, at: Size, edit to: Route) -> Bool {
   proved require from.is_valid(times) and to.is_valid(times) and at < from.stops.size
   claim if result {
     are_shorter(times, from, to, old from, old to)
@@ -33,13 +34,9 @@ pub fn swap_stops(times: TravelTimes, edit a: Route, at: Size, edit b: Route) ->
 
   stop = a.stops[at]
   for b_at in 0..b.stops.size {
-    other = b.stops[b_at]
-    a_travel = a.travel_with_stop(times, at, at + 1, other) else continue
-    b_travel = b.travel_with_stop(times, b_at, b_at + 1, stop) else continue
-    if a_travel + b_travel >= a.travel + b.travel { continue }
-
-    a.set_stops(times, a.stops[..at] + [other] + a.stops[at + 1..])
-    b.set_stops(times, b.stops[..b_at] + [stop] + b.stops[b_at + 1..])
+    (a_stops, b_stops) = stop_swap(times, a, at, stop, b, b_at) else continue
+    a.set_stops(times, a_stops)
+    b.set_stops(times, b_stops)
     return true
   }
 
@@ -52,18 +49,51 @@ pub fn swap_tails(times: TravelTimes, edit a: Route, cut: Size, edit b: Route) -
   claim if result { are_shorter(times, a, b, old a, old b) } else { a == old a and b == old b }
 
   for b_cut in 0..b.stops.size + 1 {
-    a_travel = a.travel_with_tail(times, cut, b, b_cut) else continue
-    b_travel = b.travel_with_tail(times, b_cut, a, cut) else continue
-    if a_travel + b_travel >= a.travel + b.travel { continue }
-
-    a_stops = a.stops[..cut] + b.stops[b_cut..]
-    b_stops = b.stops[..b_cut] + a.stops[cut..]
+    (a_stops, b_stops) = tail_swap(times, a, cut, b, b_cut) else continue
     a.set_stops(times, a_stops)
     b.set_stops(times, b_stops)
     return true
   }
 
   false
+}
+
+// The two routes' stops once a.stops[at] and b.stops[b_at] have changed places, or none if that
+// breaks a limit or saves no travel.
+// `stop` is a.stops[at], which is quicker to read once, outside the caller's loop.
+pub inline fn stop_swap(
+  times: TravelTimes,
+  a: Route,
+  at: Size,
+  stop: Stop,
+  b: Route,
+  b_at: Size,
+) -> (List<Stop>, List<Stop>)? {
+  proved require a.is_valid(times) and b.is_valid(times)
+  proved require at < a.stops.size and stop == a.stops[at] and b_at < b.stops.size
+
+  other = b.stops[b_at]
+  a_travel = try a.travel_with_stop(times, at, at + 1, other)
+  b_travel = try b.travel_with_stop(times, b_at, b_at + 1, stop)
+  if a_travel + b_travel >= a.travel + b.travel { return none }
+  (a.stops[..at] + [other] + a.stops[at + 1..], b.stops[..b_at] + [stop] + b.stops[b_at + 1..])
+}
+
+// The same for the tails a.stops[cut..] and b.stops[b_cut..].
+pub inline fn tail_swap(
+  times: TravelTimes,
+  a: Route,
+  cut: Size,
+  b: Route,
+  b_cut: Size,
+) -> (List<Stop>, List<Stop>)? {
+  proved require a.is_valid(times) and b.is_valid(times)
+  proved require cut <= a.stops.size and b_cut <= b.stops.size
+
+  a_travel = try a.travel_with_tail(times, cut, b, b_cut)
+  b_travel = try b.travel_with_tail(times, b_cut, a, cut)
+  if a_travel + b_travel >= a.travel + b.travel { return none }
+  (a.stops[..cut] + b.stops[b_cut..], b.stops[..b_cut] + a.stops[cut..])
 }
 
 // Moves a stop further on in its own route.

@@ -10,8 +10,8 @@ test "a stop moves to a route that passes it, if that has room" {
   var near = route_by(times, 2, [1, 4])
   var full = route_by(times, 1, [5])
   var far = route_by(times, 2, [5])
-  expect not move_stop(times, edit near, 1, edit full)
-  expect move_stop(times, edit near, 1, edit far)
+  expect not move_to_best_gap(times, edit near, 1, edit full)
+  expect move_to_best_gap(times, edit near, 1, edit far)
   expect ids(near.stops) == [1] and ids(far.stops) == [4, 5]
 }
 
@@ -21,7 +21,7 @@ test "a stop stays if it's the shortcut that keeps the next one on time" {
   next = Stop { ..stop_at(2), window: Window { closes } }
   var from = Route(times, Vehicle { capacity: 2 }, 0, [stop_at(1), next])
   var to = route_by(times, 2, [3])
-  expect move_stop(times, edit from, 0, edit to) == (closes == 3)
+  expect move_to_best_gap(times, edit from, 0, edit to) == (closes == 3)
 }
 
 test "two full routes swap stops" {

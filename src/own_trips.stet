@@ -1,6 +1,10 @@
 // Moves between two slots of one vehicle. A change to either shifts the time that the other has, so
 // their own routes can't judge it. Each is first tried as if it had the whole shift, which rules
 // out most moves in constant time, and only then is the whole day driven.
+//
+// The swaps are those of moves.stet. But there a move that suits both routes is made at once, and
+// here the whole day may still refuse it, so each function goes on to the next until one is taken.
+import ./moves { stop_swap, tail_swap }
 import ./problem { Stop, TravelTimes }
 import ./route { Route }
 import ./rules { count_in_trips, round_trip_travel, stops_in }
@@ -37,10 +41,10 @@ fn make_move(times: TravelTimes, edit schedule: Schedule, a: Alone, b: Alone) ->
   proved require are_pair(times, schedule, a, b)
   claim is_outcome(result, times, schedule, old schedule)
 
-  move_stop(times, edit schedule, a, b)
-    or move_stop(times, edit schedule, b, a)
-    or swap_stops(times, edit schedule, a, b)
-    or swap_tails(times, edit schedule, a, b)
+  move_to_first_gap(times, edit schedule, a, b)
+    or move_to_first_gap(times, edit schedule, b, a)
+    or try_stop_swaps(times, edit schedule, a, b)
+    or try_tail_swaps(times, edit schedule, a, b)
 }
 
 fn each_alone(times: TravelTimes, schedule: Schedule) -> List<Alone> {
@@ -59,7 +63,9 @@ fn alone(times: TravelTimes, schedule: Schedule, slot: Size) -> Alone {
   Alone { slot, route: Route(times, vehicle, vehicle.shift.opens, schedule.slots[slot].stops) }
 }
 
-fn move_stop(times: TravelTimes, edit schedule: Schedule, from: Alone, to: Alone) -> Bool {
+// Takes the first gap that helps, where `moves.move_to_best_gap` looks only at the cheapest. The
+// whole day may refuse the cheapest gap and still allow another.
+fn move_to_first_gap(times: TravelTimes, edit schedule: Schedule, from: Alone, to: Alone) -> Bool {
   proved require are_pair(times, schedule, from, to)
   claim is_outcome(result, times, schedule, old schedule)
 
@@ -83,46 +89,34 @@ fn move_stop(times: TravelTimes, edit schedule: Schedule, from: Alone, to: Alone
   false
 }
 
-fn swap_stops(times: TravelTimes, edit schedule: Schedule, first: Alone, second: Alone) -> Bool {
-  proved require are_pair(times, schedule, first, second)
+fn try_stop_swaps(times: TravelTimes, edit schedule: Schedule, a: Alone, b: Alone) -> Bool {
+  proved require are_pair(times, schedule, a, b)
   claim is_outcome(result, times, schedule, old schedule)
 
-  (a, b) = (first.route, second.route)
-  for at, stop in a.stops {
+  for at, stop in a.route.stops {
     invariant schedule == old schedule
 
-    for b_at, other in b.stops {
-      a_travel = a.travel_with_stop(times, at, at + 1, other) else continue
-      b_travel = b.travel_with_stop(times, b_at, b_at + 1, stop) else continue
-      if a_travel + b_travel >= a.travel + b.travel { continue }
-
-      a_stops = a.stops[..at] + [other] + a.stops[at + 1..]
-      b_stops = b.stops[..b_at] + [stop] + b.stops[b_at + 1..]
-      if try_trade(times, edit schedule, first.slot, a_stops, second.slot, b_stops) { return true }
+    for b_at in 0..b.route.stops.size {
+      (a_stops, b_stops) = stop_swap(times, a.route, at, stop, b.route, b_at) else continue
+      if try_trade(times, edit schedule, a.slot, a_stops, b.slot, b_stops) { return true }
     }
   }
 
   false
 }
 
-fn swap_tails(times: TravelTimes, edit schedule: Schedule, first: Alone, second: Alone) -> Bool {
-  proved require are_pair(times, schedule, first, second)
+fn try_tail_swaps(times: TravelTimes, edit schedule: Schedule, a: Alone, b: Alone) -> Bool {
+  proved require are_pair(times, schedule, a, b)
   claim is_outcome(result, times, schedule, old schedule)
 
-  (a, b) = (first.route, second.route)
-  for cut in 0..a.stops.size + 1 {
+  for cut in 0..a.route.stops.size + 1 {
     invariant schedule == old schedule
 
-    for b_cut in 0..b.stops.size + 1 {
+    for b_cut in 0..b.route.stops.size + 1 {
       invariant schedule == old schedule
 
-      a_travel = a.travel_with_tail(times, cut, b, b_cut) else continue
-      b_travel = b.travel_with_tail(times, b_cut, a, cut) else continue
-      if a_travel + b_travel >= a.travel + b.travel { continue }
-
-      a_stops = a.stops[..cut] + b.stops[b_cut..]
-      b_stops = b.stops[..b_cut] + a.stops[cut..]
-      if try_trade(times, edit schedule, first.slot, a_stops, second.slot, b_stops) { return true }
+      (a_stops, b_stops) = tail_swap(times, a.route, cut, b.route, b_cut) else continue
+      if try_trade(times, edit schedule, a.slot, a_stops, b.slot, b_stops) { return true }
     }
   }
 
