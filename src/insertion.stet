@@ -71,6 +71,7 @@ pub fn cheapest_choice(
 
   var best: Choice? = none
   for vehicle, schedule in schedules {
+    // No earlier vehicle has a cheaper gap than `best`.
     invariant every done in 0..vehicle {
       every route in schedules[done].slots {
         if takers.include(done, route) { has_none_cheaper(times, route, stop, best) }
@@ -84,6 +85,7 @@ pub fn cheapest_choice(
         }
       }
 
+      // Nor has an earlier slot of this one.
       invariant every done in 0..slot {
         if takers.include(vehicle, schedule.slots[done]) {
           has_none_cheaper(times, schedule.slots[done], stop, best)

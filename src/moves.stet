@@ -137,6 +137,7 @@ pub fn move_earlier(times: TravelTimes, edit route: Route, at: Size) -> Bool {
   stop = route.stops[at]
   var tail = route.tails[at + 1]
   for passed in reverse 0..at {
+    // The tail has the stops that were passed, and those after the one that moves.
     invariant tail.stops == route.stops[passed..at] + route.stops[at + 1..]
 
     // The tail is two pieces of a route that fits in a shift, so its sums stay small.

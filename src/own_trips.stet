@@ -113,8 +113,6 @@ fn try_tail_swaps(times: TravelTimes, edit schedule: Schedule, a: Alone, b: Alon
     invariant schedule == old schedule
 
     for b_cut in 0..b.route.stops.size + 1 {
-      invariant schedule == old schedule
-
       (a_stops, b_stops) = tail_swap(times, a.route, cut, b.route, b_cut) else continue
       if try_trade(times, edit schedule, a.slot, a_stops, b.slot, b_stops) { return true }
     }

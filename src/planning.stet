@@ -133,7 +133,6 @@ fn single_trips_after_fallbacks(
   proved require times.knows_all(stops) and stops.size <= u32.max_value()
   proved require own.is_plan_for(times, stops, without_reloads(fleet))
 
-  proof without_reloads_twice(fleet)
   plans = Plans { as_given: own, single_trips: own }
   after_fallbacks(times, stops, without_reloads(fleet), plans).single_trips
 }

@@ -348,7 +348,6 @@ fn smallest_free_slot(times: TravelTimes, schedules: [Schedule], stops: [Stop]) 
     invariant every each in able { can_take_in(times, schedules, each.0, each.1, stops) }
 
     for slot, route in schedule.slots {
-      invariant every each in able { can_take_in(times, schedules, each.0, each.1, stops) }
       invariant every done in 0..vehicle {
         lists_able(times, schedules, able, done, schedules[done].slots.size, stops)
       }

@@ -216,9 +216,8 @@ pub proof fn smaller_vehicles_are_no_worse(
   claim best_division(times, stops, fleet).unserved.size
     <= best_division(times, stops, mine).unserved.size
 
-  if fleet.all(vehicle => vehicle.capacity >= least) {
-    prove mine == fleet
-  } else {
+  // Otherwise the two fleets are the same.
+  if fleet.any(vehicle => vehicle.capacity < least) {
     (whole, part) = (best_division(times, stops, fleet), best_division(times, stops, mine))
     if search_with_and_without_reloads(times, stops, fleet).as_given.unserved.size > 0 {
       start = no_vehicles(stops)
@@ -232,7 +231,6 @@ pub proof fn smaller_vehicles_are_no_worse(
         prove first.plans.as_given.unserved.size <= part.unserved.size
       } else {
         prove identical(first, next_fallback(times, stops, mine, start))
-        filtering_twice(fleet, least, first.least)
         fallbacks_pass_through(times, stops, fleet, least, first)
         if next_capacity(mine, first.least) is none {
           prove second.plans.as_given.unserved.size <= part.unserved.size

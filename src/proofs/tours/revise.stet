@@ -58,7 +58,6 @@ proof fn unserved_stop_takes_its_id(day: Plan, stop: Stop) {
   }
 
   listed_stops_are_known(day)
-  no_other_stop_has_its_id(day, stop)
 }
 
 proof fn revision_loses_no_stop(
@@ -92,16 +91,11 @@ proof fn revision_loses_no_stop(
     tour.visited().has(changed) and any visit in tour.visits { visit.stop.id == stop.id }
   }
 
-  claim every each in earlier.visited() { each == stop or tour.visited().has(each) } by {
-    prove not day.unserved.has(each) and unserved.count_of(each) == 0
-    prove earlier.visited().count_of(each) > 0
-  }
+  claim every each in earlier.visited() { each == stop or tour.visited().has(each) }
 
   listed_stops_are_known(day)
   no_other_stop_has_its_id(day, stop)
   if replacement is some(changed) {
     prove not day.unserved.has(changed) and unserved.count_of(changed) == 0
   }
-
-  prove earlier.visited().count_of(stop) > 0
 }
